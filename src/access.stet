@@ -1,0 +1,40 @@
+// Who may see what. A farm is its grower's alone, and handlers look inside its rows only through
+// a Viewer.
+import server/http
+import server/private_rows { Private, Reader }
+import server/saved_state { Tx }
+import ./farm { Pump }
+import ./state { State }
+
+// Who is asking. The field is private, so that handlers can't test a role or read a row themselves.
+pub check Viewer { reader: Reader }
+
+pub fn viewer_for(caller: http.SignedIn<Text>) -> Viewer {
+  claim result.reader.owner == caller.id
+
+  Viewer { reader: private_rows.read_as(caller.id) }
+}
+
+// Who a change is for, which a handler can't set. Use this inside a change, so that a proof of the
+// rules knows it too.
+pub fn writer_for(tx: Tx) -> Viewer {
+  claim result.reader.owner == tx.user_id
+
+  Viewer { reader: private_rows.read_as(tx.user_id) }
+}
+
+pub fn Viewer.grower(self) -> Str { @reader.owner }
+
+// The key of the viewer's pump or field.
+pub fn Viewer.key(self, name: Str) -> (Text, Text) { (@grower(), name) }
+
+// Wraps a row to be saved, so that only the viewer can read it.
+pub fn Viewer.own<T>(self, take row: T) -> Private<T> { Private(@grower(), row) }
+
+fn Viewer.open<T: Copy>(self, stored: Private<T>) -> T {
+  stored.read(@reader) else panic("a row under a grower's key is that grower's")
+}
+
+pub fn Viewer.pumps(self, state: State) -> Map<Text, Pump> {
+  Map.of(state.pumps.all().under(@grower()).to_list(), ((key, stored)) => (key.1, @open(stored)))
+}

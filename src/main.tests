@@ -1,0 +1,65 @@
+// These tests run the real server on a simulated network, disk and clock.
+import tasks
+import server/access_test { Customer }
+import server/request_search
+import server/scenarios { Reply, TestClient, anonymous, as_user, day, kill, start, wait }
+import server/two_worlds
+import ./scenes { log_in, sign_up, well }
+
+fn with_server(scenario: fn()) { scenarios.run(main, scenario) }
+
+test "a pump is saved, replaced by its name, and survives a crash" with scenarios {
+  with_server(() => {
+    ann = sign_up("ann")
+    expect ann.put("/pumps/well", well.replace("1000", "5")).status() == 200
+    expect ann.put("/pumps/well", well).status() == 200
+    for hours in ["24.1", "-1", "1.25"] {
+      expect ann.put("/pumps/well", well.replace("10.0", hours)).text_at("field") == "hours_per_day"
+    }
+
+    kill()
+    start([])
+    expect ann.get("/pumps").json_at("well") == well
+  })
+}
+
+// The next three tests find each route by themselves. If one of them can't make a request work,
+// send that route one here.
+fn set_up_customer(name: Str) -> Customer {
+  (owner, spare) = (sign_up(name), log_in(name))
+  Customer { people: [owner], leavers: [(spare, spare.new_request("POST", "/logout", ""))] }
+}
+
+// This fails if one customer can see or change another's data.
+test "each route keeps customers apart" with scenarios {
+  set_time_limit(5m)
+  access_test.run(with_server, set_up_customer)
+}
+
+// This sends thousands of generated requests, and fails if one breaks a rule in state.stet, causes
+// a panic or gets a 500.
+test "no sequence of requests breaks a rule" (seed: request_search.Seed) with scenarios {
+  request_search.run(with_server, seed, set_up_customer)
+}
+
+// This runs in two worlds, and Ann saves her pump in only one. Then Bo and a guest try every
+// route, and the test fails if they're sent anything different.
+test "nobody else can tell that Ann has a pump" with scenarios {
+  two_worlds.run(with_server, worlds => {
+    (ann, bo) = (set_up_customer("ann").people[0], set_up_customer("bo").people[0])
+    _ = worlds.secretly(
+      owner: ann,
+      outsiders: [bo, anonymous()],
+      () => ann.put("/pumps/hidden", well),
+    )
+  })
+}
+
+test "an old session needs the password to delete the account" with scenarios {
+  with_server(() => {
+    ann = sign_up("ann")
+    wait(day)
+    expect ann.delete("/me").status() == 403
+    expect ann.call("DELETE", "/me", `{"password":"ann password"}`).status() == 204
+  })
+}

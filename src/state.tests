@@ -1,0 +1,40 @@
+// These tests break each rule in `State.rules` on purpose. The routes never do, so nothing else
+// would notice if a rule were weakened or removed.
+
+const pump = Pump { liters_per_minute: 500, hours_per_day: 8 }
+
+// Returns whether the rules let `user_id` make this edit, starting from a State with Ann's farm.
+fn is_allowed(user_id: Str, make_edit: fn(edit State)) -> Bool {
+  var before = State {}
+  add_farm(edit before, "ann")
+  var after = copy before, tx = saved_state.fake_tx(user_id, Moment.epoch())
+  make_edit(edit after)
+  saved_state.run_rules(before, after, edit tx)
+  tx.broken_rule is none
+}
+
+fn add_pump(edit state: State, grower: Str, number: Int) {
+  state.pumps.put((grower, "{number}"), Private(grower, pump))
+}
+
+// Gives the grower one row in each of their tables.
+fn add_farm(edit state: State, grower: Str) { add_pump(edit state, grower, 0) }
+
+test "a grower can change only their own farm" {
+  expect is_allowed("bo", state => add_farm(edit state, "bo"))
+  expect not is_allowed("bo", state => state.pumps.remove(("ann", "0")))
+  expect not is_allowed("bo", state => add_pump(edit state, "ann", 1))
+  expect not is_allowed("bo", state => state.pumps.put(("bo", "0"), Private("ann", pump)))
+}
+
+test "a grower has at most 200 pumps" {
+  expect is_allowed("ann", state => for i in 1..200 { add_pump(edit state, "ann", i) })
+  expect not is_allowed("ann", state => for i in 1..201 { add_pump(edit state, "ann", i) })
+}
+
+test "a removed member's farm is deleted, and nobody else's is" {
+  var state = State {}, tx = saved_state.fake_tx("ann", Moment.epoch())
+  for grower in ["ann", "bo"] { add_farm(edit state, grower) }
+  state.remove_member(edit tx, "ann")
+  expect state.pumps.all().keys() == [("bo", "0")]
+}
