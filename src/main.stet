@@ -10,8 +10,10 @@ import server/members
 import server/private_rows
 import server/saved_state
 import ./access
+import ./roles
 import ./routes/people
 import ./routes/pumps
+import ./routes/tables
 import ./state { database }
 
 // A farm's rows can only be read for its grower. That takes this claim and those in access.stet.
@@ -19,6 +21,7 @@ claim never uses private_rows.read_as except [access.viewer_for, access.writer_f
 
 fn add_routes(edit router: http.Router<Text>) {
   people.add_routes(edit router)
+  tables.add_routes(edit router)
   pumps.add_routes(edit router)
   router.health("/healthz", () => true)
 }
@@ -35,14 +38,14 @@ fn main() {
 
   http_config = http.Config {
     max_body: 65_536,
+    staff_role: roles.admin_rank,
     logged_params: ["id"],  // The log shows each write's :id, so it mustn't be a secret.
   }
 
   // Check the settings first, since opening the data may upgrade it, and that can't be undone.
   http_config.validate(host)
   with saved_state.Store = database.open() {
-    // Up to four cores serve requests. They share what's provided above, and each has its own
-    // copy of anything that's created inside this call (`stet doc SERVICE.cores`).
+    members.add_admin_from_env("ADMIN_NAME", "ADMIN_PASSWORD", database, roles.admin_rank)
     cores.each(config.core_count(port), _ => {
       http.serve(
         host,

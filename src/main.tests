@@ -4,9 +4,11 @@ import server/access_test { Customer }
 import server/request_search
 import server/scenarios { Reply, TestClient, anonymous, as_user, day, kill, start, wait }
 import server/two_worlds
-import ./scenes { log_in, sign_up, well }
+import ./scenes { loam, log_in, sign_up, well }
 
-fn with_server(scenario: fn()) { scenarios.run(main, scenario) }
+fn with_server(scenario: fn()) {
+  scenarios.run(main, settings: ["ADMIN_NAME=admin", "ADMIN_PASSWORD=admin password"], scenario)
+}
 
 test "a pump is saved, replaced by its name, and survives a crash" with scenarios {
   with_server(() => {
@@ -23,11 +25,36 @@ test "a pump is saved, replaced by its name, and survives a crash" with scenario
   })
 }
 
+test "a member can change the tables only while they're an agronomist" with scenarios {
+  with_server(() => {
+    id = anonymous().post("/join", "name=ida&password=ida+password", :form).text_at("id")
+    (ida, admin) = (log_in("ida"), log_in("admin"))
+    expect ida.put("/soils/loam", loam).status() == 403
+    expect ida.put("/members/{id}/role", `{"role":"agronomist"}`).status() == 403
+
+    expect admin.put("/members/{id}/role", `{"role":"agronomist"}`).status() == 204
+    expect ida.put("/soils/loam", loam).status() == 200
+    expect ida.put("/soils/loam", loam.replace("30.0", "10.9")).status() == 400
+    expect sign_up("ann").get("/soils").json_at("loam") == loam
+
+    expect admin.put("/members/{id}/role", `{"role":"grower"}`).status() == 204
+    expect ida.put("/soils/loam", loam).status() == 403
+  })
+}
+
 // The next three tests find each route by themselves. If one of them can't make a request work,
 // send that route one here.
 fn set_up_customer(name: Str) -> Customer {
   (owner, spare) = (sign_up(name), log_in(name))
-  Customer { people: [owner], leavers: [(spare, spare.new_request("POST", "/logout", ""))] }
+  admin = log_in("admin")
+  _ = admin.put("/soils/loam", loam)
+  _ = owner.put("/pumps/{name}-spare", well)
+  Customer {
+    people: [owner],
+    leavers: [(spare, spare.new_request("POST", "/logout", ""))],
+    staff: [admin],
+    staff_only: ["PUT /members/:id/role", "PUT /soils/:name"],
+  }
 }
 
 // This fails if one customer can see or change another's data.

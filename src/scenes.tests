@@ -11,3 +11,4 @@ pub fn log_in(name: Str) -> TestClient {
 }
 
 pub const well: Str = `{"liters_per_minute":1000,"hours_per_day":10.0}`
+pub const loam: Str = `{"field_capacity_percent":30.0,"wilting_point_percent":10.0}`

@@ -3,16 +3,24 @@ import server/private_rows { Private }
 import server/saved_state { Tx }
 import server/store
 import ./farm { Pump }
+import ./roles
+import ./soils { Soil }
 
-// The key of each of a grower's rows begins with the grower's id.
-pub type State { pub pumps: store.Table<(Text, Text), Private<Pump>> = store.Table() }
+pub type State {
+  // The agronomists' tables, by name.
+  pub soils: store.Table<Text, Soil> = store.Table(),
+
+  // The farms. Each key begins with the grower's id.
+  pub pumps: store.Table<(Text, Text), Private<Pump>> = store.Table(),
+}
+
 pub State is store.Tables
 
 pub const database = saved_state.Database<State>.new()
 
 // Deletes a removed member's farm. The library calls it as that member.
 pub fn State.remove_member(edit self, edit tx: Tx, _member_id: Str) {
-  State { pumps: _ } = self  // A new table won't compile until it's listed here.
+  State { soils: _, pumps: _ } = self  // A new table won't compile until it's listed here.
   _ = @pumps.remove_range(:under(tx.user_id))
 }
 
@@ -25,7 +33,13 @@ pub State is saved_state.Stored {
   keeps_members = true
 
   fn rules(before: State, after: State, edit tx: Tx) {
-    State { pumps } = after  // A new table won't compile until it's listed here.
+    State { soils, pumps } = after  // A new table won't compile until it's listed here.
+
+    tables_unchanged = soils.all_changes(before.soils, (_, _, _) => false)
+    tx.guard_rule(
+      "only agronomists change the tables",
+      tables_unchanged or tx.role >= roles.agronomist_rank,
+    )
 
     only_own_farm = pumps.all_changes(before.pumps, (key, _, row) => is_own(tx, key.0, row))
     tx.guard_rule("a grower can change only their own farm", only_own_farm)

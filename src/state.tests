@@ -2,12 +2,13 @@
 // would notice if a rule were weakened or removed.
 
 const pump = Pump { liters_per_minute: 500, hours_per_day: 8 }
+const soil = Soil { field_capacity_percent: 30, wilting_point_percent: 10 }
 
 // Returns whether the rules let `user_id` make this edit, starting from a State with Ann's farm.
-fn is_allowed(user_id: Str, make_edit: fn(edit State)) -> Bool {
+fn is_allowed(user_id: Str, role: Int = 0, make_edit: fn(edit State)) -> Bool {
   var before = State {}
   add_farm(edit before, "ann")
-  var after = copy before, tx = saved_state.fake_tx(user_id, Moment.epoch())
+  var after = copy before, tx = saved_state.fake_tx(user_id, Moment.epoch(), role)
   make_edit(edit after)
   saved_state.run_rules(before, after, edit tx)
   tx.broken_rule is none
@@ -19,6 +20,11 @@ fn add_pump(edit state: State, grower: Str, number: Int) {
 
 // Gives the grower one row in each of their tables.
 fn add_farm(edit state: State, grower: Str) { add_pump(edit state, grower, 0) }
+
+test "only agronomists change the tables" {
+  role = each(0..3)
+  expect is_allowed("bo", role, state => state.soils.put("new", soil)) == (role > 0)
+}
 
 test "a grower can change only their own farm" {
   expect is_allowed("bo", state => add_farm(edit state, "bo"))

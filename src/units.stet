@@ -5,3 +5,14 @@ pub type Name = Text where 1 <= it.size <= 64
 
 // A pump's running time within one day.
 pub type Minutes = Int where 0 <= it <= 1_440
+
+// A depth of water. Its `units` are tenths of a millimeter.
+pub type Mm = Decimal(1)
+
+pub type Percent = Int where 0 <= it <= 100
+
+// Water's share of the soil's volume, in percent, as a sensor reports it.
+pub type Moisture = Decimal(1) where 0 <= it <= 100
+
+// How deep a crop's roots reach, in millimeters of soil.
+pub type RootDepth = Int where 10 <= it <= 5_000

@@ -1,12 +1,15 @@
-// Signing up, logging in and leaving.
+// Signing up, logging in, leaving, and appointing agronomists.
+import json { Json }
 import server/account
-import server/http { Anyone, NoLimit, Request, Response, SignedIn }
+import server/http { Anyone, NoLimit, Request, Response, SignedIn, Staff }
 import server/members
 import server/verbs { Verbs }
+import /src/roles { Role }
 import /src/state { database, State }
 
 pub fn add_routes(edit router: http.Router<Text>) {
   router.write("POST /logout", log_out)
+  router.write("PUT /members/:id/role", set_role)
 
   // These hash a password, so they get a longer time limit.
   router.with(members.slow, group => {
@@ -18,8 +21,7 @@ pub fn add_routes(edit router: http.Router<Text>) {
   members.on_removed(edit router, database, State.remove_member)
 }
 
-// server/members limits these two itself. Give any other route that lets anyone write a rate limit
-// (`stet doc http.Limit`).
+// server/members limits these two itself.
 fn join(_: Anyone<NoLimit>, request: Request) -> Response {
   members.sign_up_by_name(request, database)
 }
@@ -36,4 +38,13 @@ fn log_out(caller: SignedIn<Text>, request: Request) -> Response {
 fn leave(caller: SignedIn<Text>, request: Request) -> Response {
   password = account.password_if_sent(request)
   members.delete_account(request, caller, password, database, password_grace: 600s)
+}
+
+data NewRole is Json { role: Role }
+
+fn set_role(admin: Staff<Text>, request: Request, id: Str, new: NewRole) -> Response {
+  database.write(request, admin, (_, tx) => {
+    members.set_role(edit tx, id, new.role.rank, members.as_staff(admin), database)
+    http.empty(204)
+  })
 }

@@ -1,0 +1,26 @@
+// The agronomists' tables, which every member may read. A row can be replaced but not removed, so
+// a field never names one that's gone.
+import server/http { Request, Response, SignedIn }
+import server/verbs { Verbs }
+import /src/roles { Agronomist }
+import /src/soils { Soil }
+import /src/state { database }
+import /src/units { Name }
+
+pub fn add_routes(edit router: http.Router<Text>) {
+  router.read("GET /soils", list_soils)
+
+  // allow(mass-assignment): the agronomist sets every field of a Soil.
+  router.write("PUT /soils/:name", save_soil)
+}
+
+fn list_soils(_: SignedIn<Text>, request: Request) -> Map<Text, Soil> {
+  database.read(request, state => Map.of_pairs(state.soils.all().to_list()))
+}
+
+fn save_soil(by: Agronomist, request: Request, name: Name, soil: Soil) -> Response {
+  database.write(request, by.caller, (state, _) => {
+    state.soils.put(name, soil)
+    http.json_of(200, soil)
+  })
+}

@@ -1,0 +1,26 @@
+// How much water a soil holds. Only the water above the wilting point counts, since roots can't
+// draw the rest.
+import json { Json }
+import ./units { Mm, Moisture, RootDepth }
+
+pub data Soil is Json { field_capacity_percent: Moisture, wilting_point_percent: Moisture }
+  where field_capacity_percent >= wilting_point_percent + 1,
+    "must have a field capacity at least 1 point above its wilting point"
+
+// The water around the roots, and the most that the soil there can hold.
+pub data RootZone { water: Mm, capacity: Mm } where 0 <= water <= capacity and 0 < capacity <= 5_000
+
+pub type Capacity = Mm where 0 < it <= 5_000
+
+pub fn Soil.capacity(self, roots: RootDepth) -> Capacity {
+  water_in(roots, @field_capacity_percent - @wilting_point_percent)
+}
+
+// Soil that's wetter than its field capacity counts as full, since the excess drains. Soil that's
+// drier than its wilting point counts as empty.
+pub fn Soil.root_zone(self, roots: RootDepth, moisture: Moisture) -> RootZone {
+  held = min(max(moisture, @wilting_point_percent), @field_capacity_percent)
+  RootZone { water: water_in(roots, held - @wilting_point_percent), capacity: @capacity(roots) }
+}
+
+fn water_in(roots: RootDepth, moisture: Moisture) -> Mm { Mm.units(moisture.units * roots / 100) }

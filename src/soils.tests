@@ -1,0 +1,15 @@
+const loam = Soil { field_capacity_percent: 30, wilting_point_percent: 10 }
+
+expect loam.capacity(500) == 100
+expect loam.root_zone(500, 22.5) == RootZone { water: 62.5, capacity: 100 }
+expect loam.root_zone(333, 10.2).water == 0.6
+expect loam.root_zone(500, 45).water == 100
+expect loam.root_zone(500, 4).water == 0
+
+test "any soil is full at field capacity and empty at its wilting point" (
+  soil: Soil,
+  roots: RootDepth,
+) {
+  expect soil.root_zone(roots, soil.field_capacity_percent).water == soil.capacity(roots)
+  expect soil.root_zone(roots, soil.wilting_point_percent).water == 0
+}
