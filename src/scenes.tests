@@ -12,3 +12,11 @@ pub fn log_in(name: Str) -> TestClient {
 
 pub const well: Str = `{"liters_per_minute":1000,"hours_per_day":10.0}`
 pub const loam: Str = `{"field_capacity_percent":30.0,"wilting_point_percent":10.0}`
+
+pub const maize: Text = `{"base_c":10,"ceiling_c":30,"stages":[`
+  + `{"name":"seedling","from_degree_days":0,"water_use_factor":0.5,`
+  + `"root_depth_mm":250,"allowed_depletion_percent":50},`
+  + `{"name":"leafy","from_degree_days":30,"water_use_factor":1.2,`
+  + `"root_depth_mm":500,"allowed_depletion_percent":40},`
+  + `{"name":"ripe","from_degree_days":1500,"water_use_factor":0.3,`
+  + `"root_depth_mm":500,"allowed_depletion_percent":100}]}`

@@ -2,6 +2,7 @@
 import server/private_rows { Private }
 import server/saved_state { Tx }
 import server/store
+import ./crops { Crop }
 import ./farm { Pump }
 import ./roles
 import ./soils { Soil }
@@ -9,6 +10,7 @@ import ./soils { Soil }
 pub type State {
   // The agronomists' tables, by name.
   pub soils: store.Table<Text, Soil> = store.Table(),
+  pub crops: store.Table<Text, Crop> = store.Table(),
 
   // The farms. Each key begins with the grower's id.
   pub pumps: store.Table<(Text, Text), Private<Pump>> = store.Table(),
@@ -20,7 +22,8 @@ pub const database = saved_state.Database<State>.new()
 
 // Deletes a removed member's farm. The library calls it as that member.
 pub fn State.remove_member(edit self, edit tx: Tx, _member_id: Str) {
-  State { soils: _, pumps: _ } = self  // A new table won't compile until it's listed here.
+  // A new table won't compile until it's listed here.
+  State { soils: _, crops: _, pumps: _ } = self
   _ = @pumps.remove_range(:under(tx.user_id))
 }
 
@@ -33,9 +36,10 @@ pub State is saved_state.Stored {
   keeps_members = true
 
   fn rules(before: State, after: State, edit tx: Tx) {
-    State { soils, pumps } = after  // A new table won't compile until it's listed here.
+    State { soils, crops, pumps } = after  // A new table won't compile until it's listed here.
 
     tables_unchanged = soils.all_changes(before.soils, (_, _, _) => false)
+      and crops.all_changes(before.crops, (_, _, _) => false)
     tx.guard_rule(
       "only agronomists change the tables",
       tables_unchanged or tx.role >= roles.agronomist_rank,

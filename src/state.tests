@@ -1,5 +1,7 @@
 // These tests break each rule in `State.rules` on purpose. The routes never do, so nothing else
 // would notice if a rule were weakened or removed.
+import json
+import ./scenes
 
 const pump = Pump { liters_per_minute: 500, hours_per_day: 8 }
 const soil = Soil { field_capacity_percent: 30, wilting_point_percent: 10 }
@@ -24,6 +26,9 @@ fn add_farm(edit state: State, grower: Str) { add_pump(edit state, grower, 0) }
 test "only agronomists change the tables" {
   role = each(0..3)
   expect is_allowed("bo", role, state => state.soils.put("new", soil)) == (role > 0)
+
+  crop = json.decode<Crop>(scenes.maize)
+  expect is_allowed("bo", role, state => state.crops.put("new", crop)) == (role > 0)
 }
 
 test "a grower can change only their own farm" {

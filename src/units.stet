@@ -16,3 +16,6 @@ pub type Moisture = Decimal(1) where 0 <= it <= 100
 
 // How deep a crop's roots reach, in millimeters of soil.
 pub type RootDepth = Int where 10 <= it <= 5_000
+
+pub type Degrees = Decimal(1)
+pub type Celsius = Degrees where -90 <= it <= 60

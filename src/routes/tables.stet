@@ -2,6 +2,7 @@
 // a field never names one that's gone.
 import server/http { Request, Response, SignedIn }
 import server/verbs { Verbs }
+import /src/crops { Crop }
 import /src/roles { Agronomist }
 import /src/soils { Soil }
 import /src/state { database }
@@ -9,9 +10,13 @@ import /src/units { Name }
 
 pub fn add_routes(edit router: http.Router<Text>) {
   router.read("GET /soils", list_soils)
+  router.read("GET /crops", list_crops)
 
   // allow(mass-assignment): the agronomist sets every field of a Soil.
   router.write("PUT /soils/:name", save_soil)
+
+  // allow(mass-assignment): the agronomist sets every field of a Crop.
+  router.write("PUT /crops/:name", save_crop)
 }
 
 fn list_soils(_: SignedIn<Text>, request: Request) -> Map<Text, Soil> {
@@ -22,5 +27,16 @@ fn save_soil(by: Agronomist, request: Request, name: Name, soil: Soil) -> Respon
   database.write(request, by.caller, (state, _) => {
     state.soils.put(name, soil)
     http.json_of(200, soil)
+  })
+}
+
+fn list_crops(_: SignedIn<Text>, request: Request) -> Map<Text, Crop> {
+  database.read(request, state => Map.of_pairs(state.crops.all().to_list()))
+}
+
+fn save_crop(by: Agronomist, request: Request, name: Name, crop: Crop) -> Response {
+  database.write(request, by.caller, (state, _) => {
+    state.crops.put(name, crop)
+    http.json_of(200, crop)
   })
 }
