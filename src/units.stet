@@ -9,6 +9,9 @@ pub type Minutes = Int where 0 <= it <= 1_440
 // A depth of water. Its `units` are tenths of a millimeter.
 pub type Mm = Decimal(1)
 
+// The limit is what the largest pump could put on one square meter in a whole day.
+pub type Depth = Mm where 0 <= it <= 144_000_000
+
 pub type Percent = Int where 0 <= it <= 100
 
 // Water's share of the soil's volume, in percent, as a sensor reports it.

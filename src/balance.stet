@@ -1,0 +1,92 @@
+// The daily account of the water around a field's roots.
+import json { Json }
+import ./crops { Demand }
+import ./soils { Capacity, RootZone }
+import ./units { Depth, Mm, Percent }
+
+// The water that trusted sensors found, and the share of a disagreement that they correct.
+pub data Sensed { water: Depth, weight: Percent }
+
+// What happens to a field in one day.
+pub data Conditions {
+  capacity: Capacity,
+  demand: Demand,
+  rain: Depth = 0,
+  watering: Depth = 0,
+  sensed: Sensed? = none,
+} where if sensed is some(found) { found.water <= capacity } else { true }
+
+// One day of the account. Only `settle` makes one.
+pub type Entry {
+  pub readonly opening_mm: Depth,
+  pub readonly root_change_mm: Mm,
+  pub readonly sensor_correction_mm: Mm,
+  pub readonly rain_mm: Depth,
+  pub readonly watering_mm: Depth,
+  pub readonly crop_use_mm: Depth,
+  pub readonly drainage_mm: Mm,
+  pub readonly closing_mm: Depth,
+  pub readonly capacity_mm: Capacity,
+}
+  // Every day balances exactly.
+  claim @opening_mm + @root_change_mm + @sensor_correction_mm + @rain_mm + @watering_mm
+    == @crop_use_mm + @drainage_mm + @closing_mm
+
+  // The soil never holds more than it can, and no water is written off while it has room.
+  claim @closing_mm <= @capacity_mm
+  claim @drainage_mm == 0 or @drainage_mm > 0 and @closing_mm == @capacity_mm
+
+pub Entry is Json
+pub Entry is Equal
+
+pub fn Entry.closing(self) -> RootZone { RootZone { water: @closing_mm, capacity: @capacity_mm } }
+
+pub fn settle(opening: RootZone, day: Conditions) -> Entry {
+  // The entry shows what it was given, so a correction can't hide in another line.
+  claim result.opening_mm == opening.water and result.capacity_mm == day.capacity
+  claim result.rain_mm == day.rain and result.watering_mm == day.watering
+  claim result.crop_use_mm == day.demand
+    or result.crop_use_mm < day.demand and result.closing_mm == 0
+  claim if day.capacity == opening.capacity { result.root_change_mm == 0 }
+  claim if day.sensed is none { result.sensor_correction_mm == 0 }
+
+  // Soil that the roots have just reached is taken to be as moist as the rest.
+  start = Mm.units(opening.water.units * day.capacity.units / opening.capacity.units)
+  correction = sensor_correction(start, day)
+  supply = start + correction + day.rain + day.watering
+  crop_use = min(day.demand, supply)
+  closing = min(supply - crop_use, day.capacity)
+
+  Entry {
+    opening_mm: opening.water,
+    root_change_mm: start - opening.water,
+    sensor_correction_mm: correction,
+    rain_mm: day.rain,
+    watering_mm: day.watering,
+    crop_use_mm: crop_use,
+    drainage_mm: supply - crop_use - closing,
+    closing_mm: closing,
+    capacity_mm: day.capacity,
+  }
+}
+
+// A reading may come before or after the day's rain, watering and use. So it corrects the account
+// only by how far it's outside all that the soil could have held that day. Otherwise a morning's
+// reading would erase the afternoon's watering, or an evening's would count it twice.
+fn sensor_correction(start: Mm, day: Conditions) -> Mm {
+  sensed = day.sensed else return 0
+  explained = min(max(sensed.water, start - day.demand), start + day.rain + day.watering)
+  Mm.units((sensed.water - explained).units * sensed.weight / 100)
+}
+
+pub type Account { pub readonly at_planting: RootZone, pub readonly entries: List<Entry> = [] }
+  // Each day opens with what the day before closed with.
+  claim if @entries.size > 0 { @entries[0].opening_mm == @at_planting.water }
+  claim every i in 1..@entries.size { @entries[i].opening_mm == @entries[i - 1].closing_mm }
+
+pub fn Account.new(at_planting: RootZone) -> Account { Account { at_planting } }
+
+pub fn Account.add_day(edit self, day: Conditions) {
+  opening = @entries.last()?.closing() else @at_planting
+  @entries.push(settle(opening, day))
+}
