@@ -4,7 +4,7 @@ import server/access_test { Customer }
 import server/request_search
 import server/scenarios { Reply, TestClient, anonymous, as_user, day, kill, start, wait }
 import server/two_worlds
-import ./scenes { loam, log_in, maize, sign_up, well }
+import ./scenes { loam, log_in, maize, sign_up, standard_rules, well }
 
 fn with_server(scenario: fn()) {
   scenarios.run(main, settings: ["ADMIN_NAME=admin", "ADMIN_PASSWORD=admin password"], scenario)
@@ -37,6 +37,8 @@ test "a member can change the tables only while they're an agronomist" with scen
     expect ida.put("/soils/loam", loam.replace("30.0", "10.9")).status() == 400
     expect ida.put("/crops/maize", maize).status() == 200
     expect ida.get("/crops").text_at("maize.stages.1.name") == "leafy"
+    expect ida.put("/sensor-rules/standard", standard_rules).status() == 200
+    expect ida.get("/sensor-rules").int_at("standard.stuck_readings") == 3
     expect sign_up("ann").get("/soils").json_at("loam") == loam
 
     expect admin.put("/members/{id}/role", `{"role":"grower"}`).status() == 204
@@ -51,12 +53,18 @@ fn set_up_customer(name: Str) -> Customer {
   admin = log_in("admin")
   _ = admin.put("/soils/loam", loam)
   _ = admin.put("/crops/maize", maize)
+  _ = admin.put("/sensor-rules/standard", standard_rules)
   _ = owner.put("/pumps/{name}-spare", well)
   Customer {
     people: [owner],
     leavers: [(spare, spare.new_request("POST", "/logout", ""))],
     staff: [admin],
-    staff_only: ["PUT /members/:id/role", "PUT /soils/:name", "PUT /crops/:name"],
+    staff_only: [
+      "PUT /members/:id/role",
+      "PUT /soils/:name",
+      "PUT /crops/:name",
+      "PUT /sensor-rules/:name",
+    ],
   }
 }
 

@@ -20,3 +20,6 @@ pub const maize: Text = `{"base_c":10,"ceiling_c":30,"stages":[`
   + `"root_depth_mm":500,"allowed_depletion_percent":40},`
   + `{"name":"ripe","from_degree_days":1500,"water_use_factor":0.3,`
   + `"root_depth_mm":500,"allowed_depletion_percent":100}]}`
+
+pub const standard_rules: Text = `{"min_percent":2,"max_percent":60,"stuck_readings":3,`
+  + `"stuck_within_percent":0.1,"max_jump_percent":5,"correction_percent":50}`

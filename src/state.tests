@@ -29,6 +29,9 @@ test "only agronomists change the tables" {
 
   crop = json.decode<Crop>(scenes.maize)
   expect is_allowed("bo", role, state => state.crops.put("new", crop)) == (role > 0)
+
+  rules = json.decode<SensorRules>(scenes.standard_rules)
+  expect is_allowed("bo", role, state => state.sensor_rules.put("new", rules)) == (role > 0)
 }
 
 test "a grower can change only their own farm" {

@@ -14,8 +14,11 @@ pub type Depth = Mm where 0 <= it <= 144_000_000
 
 pub type Percent = Int where 0 <= it <= 100
 
+// Percentage points of soil moisture.
+pub type Points = Decimal(1)
+
 // Water's share of the soil's volume, in percent, as a sensor reports it.
-pub type Moisture = Decimal(1) where 0 <= it <= 100
+pub type Moisture = Points where 0 <= it <= 100
 
 // How deep a crop's roots reach, in millimeters of soil.
 pub type RootDepth = Int where 10 <= it <= 5_000

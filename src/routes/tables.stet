@@ -4,6 +4,7 @@ import server/http { Request, Response, SignedIn }
 import server/verbs { Verbs }
 import /src/crops { Crop }
 import /src/roles { Agronomist }
+import /src/sensors { SensorRules }
 import /src/soils { Soil }
 import /src/state { database }
 import /src/units { Name }
@@ -11,12 +12,16 @@ import /src/units { Name }
 pub fn add_routes(edit router: http.Router<Text>) {
   router.read("GET /soils", list_soils)
   router.read("GET /crops", list_crops)
+  router.read("GET /sensor-rules", list_sensor_rules)
 
   // allow(mass-assignment): the agronomist sets every field of a Soil.
   router.write("PUT /soils/:name", save_soil)
 
   // allow(mass-assignment): the agronomist sets every field of a Crop.
   router.write("PUT /crops/:name", save_crop)
+
+  // allow(mass-assignment): the agronomist sets every field of the rules.
+  router.write("PUT /sensor-rules/:name", save_sensor_rules)
 }
 
 fn list_soils(_: SignedIn<Text>, request: Request) -> Map<Text, Soil> {
@@ -38,5 +43,16 @@ fn save_crop(by: Agronomist, request: Request, name: Name, crop: Crop) -> Respon
   database.write(request, by.caller, (state, _) => {
     state.crops.put(name, crop)
     http.json_of(200, crop)
+  })
+}
+
+fn list_sensor_rules(_: SignedIn<Text>, request: Request) -> Map<Text, SensorRules> {
+  database.read(request, state => Map.of_pairs(state.sensor_rules.all().to_list()))
+}
+
+fn save_sensor_rules(by: Agronomist, request: Request, name: Name, rules: SensorRules) -> Response {
+  database.write(request, by.caller, (state, _) => {
+    state.sensor_rules.put(name, rules)
+    http.json_of(200, rules)
   })
 }

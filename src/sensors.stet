@@ -1,0 +1,103 @@
+// Decides which readings to trust. A reading is judged only against its sensor's earlier trusted
+// readings, so a distrusted one can't even change the verdict on another.
+import json { Json }
+import time
+import ./units { Moisture, Name, Percent, Points }
+
+pub type StuckCount = Int where 2 <= it <= 100
+
+pub data SensorRules is Json {
+  min_percent: Moisture,
+  max_percent: Moisture,
+  stuck_readings: StuckCount,      // A sensor is stuck from this many alike readings in a row.
+  stuck_within_percent: Moisture,  // Readings are alike if they differ by no more than this.
+  max_jump_percent: Moisture,      // The most that moisture moves in a day, unless water is added.
+  correction_percent: Percent,     // The share of a disagreement with the account that's corrected.
+} where min_percent < max_percent, "must have a min_percent below its max_percent"
+
+// A broken sensor may report any number, such as -999.
+pub data Reading { sensor: Name, time: time.TimeOfDay, moisture_percent: Points }
+
+pub type Doubt = out_of_range | stuck | jumped
+
+// One sensor's trusted past.
+data Track {
+  recent: List<Moisture>,  // Its latest values, oldest first.
+  day: Int,                // The day of the last one.
+  wetting: Points,         // The season's wetting when that day began.
+} where recent.size > 0
+
+// Screens one field's readings, in the order in which they were taken. "Wetting" is how far rain
+// and watering could have raised the soil's moisture.
+pub type Screen {
+  rules: SensorRules,
+  day: Int = 0,
+  wetting_before_today: Points = 0,
+  wetting_today: Points = 0,
+  tracks: Map<Text, Track> = Map(),
+  latest_today: Map<Text, Reading> = Map(),
+}
+
+pub fn Screen.new(rules: SensorRules) -> Screen { Screen { rules } }
+
+pub fn Screen.begin_day(edit self, wetting: Points) {
+  @day += 1
+  @wetting_before_today += @wetting_today
+  @wetting_today = wetting
+  @latest_today.clear()
+}
+
+// Takes in a reading, or returns the reason to distrust it.
+pub fn Screen.admit(edit self, reading: Reading) -> Doubt? {
+  // A distrusted reading leaves no trace, in what's sensed or in how later ones are judged.
+  claim if result is not none { identical(self, old self) }
+  claim if result is none { @latest_today.get(reading.sensor) == reading }
+  claim if result is none {
+    @rules.min_percent <= reading.moisture_percent <= @rules.max_percent
+  }
+
+  if @doubt(reading) is some(doubt) { return doubt }
+
+  var recent = List<Moisture>()
+  if @tracks.get(reading.sensor) is some(track) {
+    recent.extend(track.recent.last_items(@rules.stuck_readings - 2))
+  }
+
+  recent.push(reading.moisture_percent)
+  @tracks[reading.sensor] = Track { recent, day: @day, wetting: @wetting_before_today }
+  @latest_today[reading.sensor] = reading
+  none
+}
+
+fn Screen.doubt(self, reading: Reading) -> Doubt? {
+  moisture = reading.moisture_percent
+  if not (@rules.min_percent <= moisture <= @rules.max_percent) { return :out_of_range }
+
+  track = try @tracks.get(reading.sensor)
+  if @is_stuck(track, moisture) { return :stuck }
+  if @has_jumped(track, moisture) { :jumped } else { none }
+}
+
+fn Screen.is_stuck(self, track: Track, moisture: Points) -> Bool {
+  track.recent.size == @rules.stuck_readings - 1
+    and track.recent.all(earlier => (moisture - earlier).abs() <= @rules.stuck_within_percent)
+}
+
+// The allowance grows with each day, so a sensor whose soil really has changed is trusted again.
+fn Screen.has_jumped(self, track: Track, moisture: Points) -> Bool {
+  rise = moisture - track.recent[track.recent.size - 1]
+  allowance = @rules.max_jump_percent * max(@day - track.day, 1)
+  wetting = @wetting_before_today + @wetting_today - track.wetting
+  not (-allowance <= rise <= allowance + wetting)
+}
+
+// Each sensor's last trusted reading of the day, so that one which reports often counts no more
+// than the others.
+pub fn Screen.readings_used(self) -> List<Reading> { @latest_today.values() }
+
+// The mean of `readings_used`, if there are any.
+pub fn Screen.moisture(self) -> Moisture? {
+  used = @readings_used()
+  if used.is_empty() { return none }
+  used.sum(reading => reading.moisture_percent).div(used.size, :half_even)
+}

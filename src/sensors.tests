@@ -1,0 +1,58 @@
+import ./scenes
+
+fn new_screen() -> Screen { Screen(json.decode<SensorRules>(scenes.standard_rules)) }
+
+fn reading(moisture_percent: Points, sensor: Name = "a") -> Reading {
+  Reading { sensor, time: time.TimeOfDay.from_ms_since_midnight(0), moisture_percent }
+}
+
+// The verdicts on one reading a day, in dry weather.
+fn verdicts(values: [Points]) -> Text {
+  var screen = new_screen(), words = List<Text>()
+  for value in values {
+    screen.begin_day(0)
+    words.push(screen.admit(reading(value))?.name else "ok")
+  }
+
+  words.join(" ")
+}
+
+test "a reading outside the plausible range is distrusted" {
+  expect verdicts([-999, 1.9, 2]) == "out_of_range out_of_range ok"
+  expect verdicts([60.1, 60]) == "out_of_range ok"
+}
+
+test "a sensor is stuck from its third alike reading until it moves" {
+  expect verdicts([20, 20.1, 20, 20.1, 19.9, 19]) == "ok ok stuck stuck ok ok"
+  expect verdicts([20, 20, -999, 20]) == "ok ok out_of_range stuck"
+}
+
+test "a spike is distrusted, and the reading after it isn't" {
+  expect verdicts([20, 40, 19]) == "ok jumped ok"
+  expect verdicts([20, 25, 20, 14.9]) == "ok ok ok jumped"
+}
+
+test "a lasting change is trusted once enough days have passed" {
+  expect verdicts([20, 34, 34.5, 34]) == "ok jumped jumped ok"
+}
+
+test "added water excuses a rise of its own size, but no fall" {
+  value: Points = each(33, 33.1, 14.9)
+  var screen = new_screen()
+  screen.begin_day(50)  // This came before the last reading, so it excuses nothing.
+  screen.begin_day(3)
+  expect screen.admit(reading(20)) is none
+  screen.begin_day(5)
+  expect screen.admit(reading(value)) == if value == 33 { none } else { some(Doubt.jumped) }
+}
+
+test "a day's moisture is the mean of each sensor's last trusted reading" {
+  var screen = new_screen()
+  screen.begin_day(0)
+  for next in [reading(18), reading(20), reading(31, "b"), reading(55)] { _ = screen.admit(next) }
+  expect screen.moisture() == 25.5
+  expect screen.readings_used() == [reading(20), reading(31, "b")]
+
+  screen.begin_day(0)
+  expect screen.moisture() is none
+}
