@@ -1,9 +1,10 @@
 // Who may see what. A farm is its grower's alone, and handlers look inside its rows only through
 // a Viewer.
+import error
 import server/http
 import server/private_rows { Private, Reader }
 import server/saved_state { Tx }
-import ./farm { Pump }
+import ./farm { Field, Pump }
 import ./state { State }
 
 // Who is asking. The field is private, so that handlers can't test a role or read a row themselves.
@@ -31,10 +32,27 @@ pub fn Viewer.key(self, name: Str) -> (Text, Text) { (@grower(), name) }
 // Wraps a row to be saved, so that only the viewer can read it.
 pub fn Viewer.own<T>(self, take row: T) -> Private<T> { Private(@grower(), row) }
 
+// Returns none if the row is someone else's.
+pub fn Viewer.read<T: Copy>(self, stored: Private<T>) -> T? { stored.read(@reader) }
+
 fn Viewer.open<T: Copy>(self, stored: Private<T>) -> T {
-  stored.read(@reader) else panic("a row under a grower's key is that grower's")
+  @read(stored) else panic("a row under a grower's key is that grower's")
 }
 
 pub fn Viewer.pumps(self, state: State) -> Map<Text, Pump> {
   Map.of(state.pumps.all().under(@grower()).to_list(), ((key, stored)) => (key.1, @open(stored)))
+}
+
+pub fn Viewer.fields(self, state: State) -> Map<Text, Field> {
+  Map.of(state.fields.all().under(@grower()).to_list(), ((key, stored)) => (key.1, @open(stored)))
+}
+
+// Fails with 404 unless the viewer has such a pump.
+pub fn Viewer.pump(self, state: State, name: Str) -> Pump {
+  @open(error.found(state.pumps.get(@key(name))))
+}
+
+// Fails with 404 unless the viewer has such a field.
+pub fn Viewer.field(self, state: State, name: Str) -> Field {
+  @open(error.found(state.fields.get(@key(name))))
 }

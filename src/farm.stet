@@ -1,6 +1,7 @@
 // What a grower tells the service about their farm.
 import json { Json }
-import ./units { Minutes }
+import time
+import ./units { Minutes, Moisture, Name }
 
 pub type LitersPerMinute = Int where 1 <= it <= 100_000
 pub type HoursPerDay = Decimal(1) where 0 <= it <= 24
@@ -12,3 +13,19 @@ pub fn Pump.minutes_per_day(self) -> Minutes {
 }
 
 expect Pump { liters_per_minute: 1, hours_per_day: 2.5 }.minutes_per_day() == 150
+
+pub type SquareMeters = Int where 1 <= it <= 100_000_000
+
+// The percentage of pumped water that reaches the roots.
+pub type Efficiency = Int where 1 <= it <= 100
+
+pub data Field is Json {
+  area_m2: SquareMeters,
+  soil: Name,
+  crop: Name,
+  sensor_rules: Name,
+  pump: Name,
+  efficiency_percent: Efficiency,
+  planted_on: time.Date,
+  moisture_at_planting_percent: Moisture,
+}

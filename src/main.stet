@@ -11,6 +11,7 @@ import server/private_rows
 import server/saved_state
 import ./access
 import ./roles
+import ./routes/fields
 import ./routes/people
 import ./routes/pumps
 import ./routes/tables
@@ -23,6 +24,7 @@ fn add_routes(edit router: http.Router<Text>) {
   people.add_routes(edit router)
   tables.add_routes(edit router)
   pumps.add_routes(edit router)
+  fields.add_routes(edit router)
   router.health("/healthz", () => true)
 }
 

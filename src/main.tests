@@ -4,7 +4,7 @@ import server/access_test { Customer }
 import server/request_search
 import server/scenarios { Reply, TestClient, anonymous, as_user, day, kill, start, wait }
 import server/two_worlds
-import ./scenes { loam, log_in, maize, sign_up, standard_rules, well }
+import ./scenes { hectare, loam, log_in, maize, new_grower, sign_up, standard_rules, well }
 
 fn with_server(scenario: fn()) {
   scenarios.run(main, settings: ["ADMIN_NAME=admin", "ADMIN_PASSWORD=admin password"], scenario)
@@ -46,19 +46,46 @@ test "a member can change the tables only while they're an agronomist" with scen
   })
 }
 
+test "a field can name only rows that exist, and keeps its pump from being deleted" with scenarios {
+  with_server(() => {
+    ann = new_grower("ann")
+    expect ann.get("/fields").json_at("north") == hectare
+    for (part, name) in [("soil", "loam"), ("crop", "maize"), ("sensor_rules", "standard")] {
+      expect ann.put("/fields/south", hectare.replace(name, "other")).text_at("field") == part
+    }
+
+    expect sign_up("bo").put("/fields/south", hectare).text_at("field") == "pump"
+
+    expect ann.delete("/pumps/well").status() == 409
+    expect ann.delete("/fields/north").status() == 204
+    expect ann.delete("/fields/north").status() == 404
+    expect ann.delete("/pumps/well").status() == 204
+  })
+}
+
+test "if a pump is deleted while a field takes it up, only one succeeds" with scenarios {
+  with_server(() => {
+    ann = new_grower("ann")
+    _ = ann.put("/pumps/river", well)
+    statuses = simulate(only: [], () => tasks.map_index(2, i => {
+      if i == 0 { return ann.delete("/pumps/river").status() }
+      ann.put("/fields/north", hectare.replace("well", "river")).status()
+    }))
+
+    expect statuses == [204, 400] or statuses == [409, 200]
+  })
+}
+
 // The next three tests find each route by themselves. If one of them can't make a request work,
 // send that route one here.
 fn set_up_customer(name: Str) -> Customer {
-  (owner, spare) = (sign_up(name), log_in(name))
-  admin = log_in("admin")
-  _ = admin.put("/soils/loam", loam)
-  _ = admin.put("/crops/maize", maize)
-  _ = admin.put("/sensor-rules/standard", standard_rules)
+  (owner, spare) = (new_grower(name), log_in(name))
   _ = owner.put("/pumps/{name}-spare", well)
+  _ = owner.put("/fields/{name}-field", hectare)
   Customer {
     people: [owner],
     leavers: [(spare, spare.new_request("POST", "/logout", ""))],
-    staff: [admin],
+    staff: [log_in("admin")],
     staff_only: [
       "PUT /members/:id/role",
       "PUT /soils/:name",

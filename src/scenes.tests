@@ -23,3 +23,19 @@ pub const maize: Text = `{"base_c":10,"ceiling_c":30,"stages":[`
 
 pub const standard_rules: Text = `{"min_percent":2,"max_percent":60,"stuck_readings":3,`
   + `"stuck_within_percent":0.1,"max_jump_percent":5,"correction_percent":50}`
+
+// One hectare of maize. Its pump puts on 0.08 mm a minute.
+pub const hectare: Text = `{"area_m2":10000,"soil":"loam","crop":"maize","sensor_rules":"standard",`
+  + `"pump":"well","efficiency_percent":80,"planted_on":"2027-02-25",`
+  + `"moisture_at_planting_percent":26.0}`
+
+// Signs up a grower with a pump named "well" and a field named "north".
+pub fn new_grower(name: Str) -> TestClient {
+  (admin, grower) = (log_in("admin"), sign_up(name))
+  expect admin.put("/soils/loam", loam).status() == 200
+  expect admin.put("/crops/maize", maize).status() == 200
+  expect admin.put("/sensor-rules/standard", standard_rules).status() == 200
+  expect grower.put("/pumps/well", well).status() == 200
+  expect grower.put("/fields/north", hectare).status() == 200
+  grower
+}

@@ -2,11 +2,20 @@
 import server/private_rows { Private }
 import server/saved_state { Tx }
 import server/store
+import ./access
 import ./crops { Crop }
-import ./farm { Pump }
+import ./farm { Field, Pump }
 import ./roles
 import ./sensors { SensorRules }
 import ./soils { Soil }
+
+pub data FieldIndexes { pump: store.Index<(Text, Text)> }
+
+pub FieldIndexes is store.Indexes<(Text, Text), Private<Field>> {
+  fn add_keys(edit self, key: (Text, Text), stored: Private<Field>) {
+    @pump.add((key.0, stored.read_for_index(@pump).pump))
+  }
+}
 
 pub type State {
   // The agronomists' tables, by name.
@@ -16,6 +25,8 @@ pub type State {
 
   // The farms. Each key begins with the grower's id.
   pub pumps: store.Table<(Text, Text), Private<Pump>> = store.Table(),
+  pub fields: store.Table<(Text, Text), Private<Field>, store.InMemory, FieldIndexes> =
+    store.Table(),
 }
 
 pub State is store.Tables
@@ -25,8 +36,22 @@ pub const database = saved_state.Database<State>.new()
 // Deletes a removed member's farm. The library calls it as that member.
 pub fn State.remove_member(edit self, edit tx: Tx, _member_id: Str) {
   // A new table won't compile until it's listed here.
-  State { soils: _, crops: _, sensor_rules: _, pumps: _ } = self
+  State { soils: _, crops: _, sensor_rules: _, pumps: _, fields: _ } = self
   _ = @pumps.remove_range(:under(tx.user_id))
+  _ = @fields.remove_range(:under(tx.user_id))
+}
+
+// The first part of the field that names a row which doesn't exist.
+pub fn State.unknown_reference(self, grower: Str, field: Field) -> Text? {
+  if not @soils.has(field.soil) { return "soil" }
+  if not @crops.has(field.crop) { return "crop" }
+  if not @sensor_rules.has(field.sensor_rules) { return "sensor_rules" }
+  if not @pumps.has((grower, field.pump)) { return "pump" }
+  none
+}
+
+pub fn State.is_pump_in_use(self, pump: (Text, Text)) -> Bool {
+  @fields.count_by(it => it.pump, pump) > 0
 }
 
 // Whether a changed row is under the key of the member who changed it, and readable only by them.
@@ -39,7 +64,7 @@ pub State is saved_state.Stored {
 
   fn rules(before: State, after: State, edit tx: Tx) {
     // A new table won't compile until it's listed here.
-    State { soils, crops, sensor_rules, pumps } = after
+    State { soils, crops, sensor_rules, pumps, fields } = after
 
     tables_unchanged = soils.all_changes(before.soils, (_, _, _) => false)
       and crops.all_changes(before.crops, (_, _, _) => false)
@@ -50,12 +75,28 @@ pub State is saved_state.Stored {
     )
 
     only_own_farm = pumps.all_changes(before.pumps, (key, _, row) => is_own(tx, key.0, row))
+      and fields.all_changes(before.fields, (key, _, row) => is_own(tx, key.0, row))
     tx.guard_rule("a grower can change only their own farm", only_own_farm)
 
+    references_exist = fields.all_changes(before.fields, (key, _, row) => {
+      stored = row else return true
+      access.writer_for(tx).read(stored) is some(field)
+        and after.unknown_reference(key.0, field) is none
+    })
+
+    none_removed = soils.all_changes(before.soils, (_, _, row) => row is not none)
+      and crops.all_changes(before.crops, (_, _, row) => row is not none)
+      and sensor_rules.all_changes(before.sensor_rules, (_, _, row) => row is not none)
+      and pumps.all_changes(
+        before.pumps,
+        (key, _, row) => row is not none or not after.is_pump_in_use(key),
+      )
+    tx.guard_rule("whatever a field names exists", references_exist and none_removed)
+
     tx.guard_rule(
-      "a grower has at most 200 pumps",
-      pumps.count_under(tx.user_id) <= 200,
-      message: "You can have at most 200 pumps.",
+      "a grower has at most 200 pumps and 200 fields",
+      pumps.count_under(tx.user_id) <= 200 and fields.count_under(tx.user_id) <= 200,
+      message: "You can have at most 200 pumps and 200 fields.",
     )
   }
 }

@@ -2,6 +2,7 @@
 // would notice if a rule were weakened or removed.
 import json
 import ./scenes
+import ./units
 
 const pump = Pump { liters_per_minute: 500, hours_per_day: 8 }
 const soil = Soil { field_capacity_percent: 30, wilting_point_percent: 10 }
@@ -9,6 +10,9 @@ const soil = Soil { field_capacity_percent: 30, wilting_point_percent: 10 }
 // Returns whether the rules let `user_id` make this edit, starting from a State with Ann's farm.
 fn is_allowed(user_id: Str, role: Int = 0, make_edit: fn(edit State)) -> Bool {
   var before = State {}
+  before.soils.put("loam", soil)
+  before.crops.put("maize", json.decode<Crop>(scenes.maize))
+  before.sensor_rules.put("standard", json.decode<SensorRules>(scenes.standard_rules))
   add_farm(edit before, "ann")
   var after = copy before, tx = saved_state.fake_tx(user_id, Moment.epoch(), role)
   make_edit(edit after)
@@ -20,8 +24,17 @@ fn add_pump(edit state: State, grower: Str, number: Int) {
   state.pumps.put((grower, "{number}"), Private(grower, pump))
 }
 
+fn add_field(edit state: State, grower: Str, number: Int, pump_name: units.Name = "0") {
+  hectare = json.try_decode<Field>(scenes.hectare) else panic("that's a field")
+  field = Field { ..hectare, pump: pump_name }
+  state.fields.put((grower, "{number}"), Private(grower, field))
+}
+
 // Gives the grower one row in each of their tables.
-fn add_farm(edit state: State, grower: Str) { add_pump(edit state, grower, 0) }
+fn add_farm(edit state: State, grower: Str) {
+  add_pump(edit state, grower, 0)
+  add_field(edit state, grower, 0)
+}
 
 test "only agronomists change the tables" {
   role = each(0..3)
@@ -37,11 +50,22 @@ test "only agronomists change the tables" {
 test "a grower can change only their own farm" {
   expect is_allowed("bo", state => add_farm(edit state, "bo"))
   expect not is_allowed("bo", state => state.pumps.remove(("ann", "0")))
+  expect not is_allowed("bo", state => state.fields.remove(("ann", "0")))
   expect not is_allowed("bo", state => add_pump(edit state, "ann", 1))
   expect not is_allowed("bo", state => state.pumps.put(("bo", "0"), Private("ann", pump)))
 }
 
-test "a grower has at most 200 pumps" {
+test "whatever a field names exists" {
+  expect not is_allowed("ann", state => add_field(edit state, "ann", 1, pump_name: "other"))
+  expect not is_allowed("ann", state => state.pumps.remove(("ann", "0")))
+  expect not is_allowed("ida", 1, state => state.soils.remove("loam"))
+  expect not is_allowed("ida", 1, state => state.crops.remove("maize"))
+  expect not is_allowed("ida", 1, state => state.sensor_rules.remove("standard"))
+}
+
+test "a grower has at most 200 pumps and 200 fields" {
+  expect is_allowed("ann", state => for i in 1..200 { add_field(edit state, "ann", i) })
+  expect not is_allowed("ann", state => for i in 1..201 { add_field(edit state, "ann", i) })
   expect is_allowed("ann", state => for i in 1..200 { add_pump(edit state, "ann", i) })
   expect not is_allowed("ann", state => for i in 1..201 { add_pump(edit state, "ann", i) })
 }
@@ -51,4 +75,5 @@ test "a removed member's farm is deleted, and nobody else's is" {
   for grower in ["ann", "bo"] { add_farm(edit state, grower) }
   state.remove_member(edit tx, "ann")
   expect state.pumps.all().keys() == [("bo", "0")]
+  expect state.fields.all().keys() == [("bo", "0")]
 }

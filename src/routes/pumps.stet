@@ -1,4 +1,5 @@
 // A grower's pumps.
+import error
 import server/http { Request, Response, SignedIn }
 import server/verbs { Verbs }
 import /src/access
@@ -8,6 +9,7 @@ import /src/units { Name }
 
 pub fn add_routes(edit router: http.Router<Text>) {
   router.read("GET /pumps", list)
+  router.write("DELETE /pumps/:name", delete)
 
   // allow(mass-assignment): the grower sets every field of a Pump.
   router.write("PUT /pumps/:name", save)
@@ -22,5 +24,18 @@ fn save(caller: SignedIn<Text>, request: Request, name: Name, pump: Pump) -> Res
     viewer = access.writer_for(tx)
     state.pumps.put(viewer.key(name), viewer.own(pump))
     http.json_of(200, pump)
+  })
+}
+
+fn delete(caller: SignedIn<Text>, request: Request, name: Name) -> Response {
+  database.write(request, caller, (state, tx) => {
+    viewer = access.writer_for(tx)
+    _ = viewer.pump(state, name)
+    if state.is_pump_in_use(viewer.key(name)) {
+      fail error.conflict("a field still uses this pump", code: "in_use")
+    }
+
+    state.pumps.remove(viewer.key(name))
+    http.empty(204)
   })
 }

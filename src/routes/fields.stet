@@ -1,0 +1,41 @@
+// A grower's fields.
+import error
+import server/http { Request, Response, SignedIn }
+import server/verbs { Verbs }
+import /src/access
+import /src/farm { Field }
+import /src/state { database }
+import /src/units { Name }
+
+pub fn add_routes(edit router: http.Router<Text>) {
+  router.read("GET /fields", list)
+  router.write("DELETE /fields/:name", delete)
+
+  // allow(mass-assignment): the grower sets every part of a Field.
+  router.write("PUT /fields/:name", save)
+}
+
+fn list(caller: SignedIn<Text>, request: Request) -> Map<Text, Field> {
+  database.read(request, state => access.viewer_for(caller).fields(state))
+}
+
+fn save(caller: SignedIn<Text>, request: Request, name: Name, field: Field) -> Response {
+  database.write(request, caller, (state, tx) => {
+    viewer = access.writer_for(tx)
+    if state.unknown_reference(viewer.grower(), field) is some(reference) {
+      fail error.with_field(error.bad_request("there is none by that name"), reference)
+    }
+
+    state.fields.put(viewer.key(name), viewer.own(field))
+    http.json_of(200, field)
+  })
+}
+
+fn delete(caller: SignedIn<Text>, request: Request, name: Name) -> Response {
+  database.write(request, caller, (state, tx) => {
+    viewer = access.writer_for(tx)
+    _ = viewer.field(state, name)
+    state.fields.remove(viewer.key(name))
+    http.empty(204)
+  })
+}
