@@ -1,11 +1,13 @@
 // Who may see what. A farm is its grower's alone, and handlers look inside its rows only through
 // a Viewer.
 import error
+import time { Date }
 import server/http
 import server/private_rows { Private, Reader }
 import server/saved_state { Tx }
 import ./farm { Field, Pump }
 import ./state { State }
+import ./weather { Weather }
 
 // Who is asking. The field is private, so that handlers can't test a role or read a row themselves.
 pub check Viewer { reader: Reader }
@@ -55,4 +57,13 @@ pub fn Viewer.pump(self, state: State, name: Str) -> Pump {
 // Fails with 404 unless the viewer has such a field.
 pub fn Viewer.field(self, state: State, name: Str) -> Field {
   @open(error.found(state.fields.get(@key(name))))
+}
+
+pub fn Viewer.weather_on(self, state: State, date: Date) -> Weather? {
+  @open(try state.weather.get((@grower(), date)))
+}
+
+pub fn Viewer.weather(self, state: State, first: Date, last: Date) -> Map<Date, Weather> {
+  rows = state.weather.all().from((@grower(), first)).through((@grower(), last))
+  Map.of(rows.to_list(), ((key, stored)) => (key.1, @open(stored)))
 }

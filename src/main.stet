@@ -15,6 +15,7 @@ import ./routes/fields
 import ./routes/people
 import ./routes/pumps
 import ./routes/tables
+import ./routes/weather
 import ./state { database }
 
 // A farm's rows can only be read for its grower. That takes this claim and those in access.stet.
@@ -25,6 +26,7 @@ fn add_routes(edit router: http.Router<Text>) {
   tables.add_routes(edit router)
   pumps.add_routes(edit router)
   fields.add_routes(edit router)
+  weather.add_routes(edit router)
   router.health("/healthz", () => true)
 }
 

@@ -4,8 +4,13 @@ import server/access_test { Customer }
 import server/request_search
 import server/scenarios { Reply, TestClient, anonymous, as_user, day, kill, start, wait }
 import server/two_worlds
-import ./scenes { hectare, loam, log_in, maize, new_grower, sign_up, standard_rules, well }
+import ./scenes {
+  hectare, loam, log_in, maize, new_grower, sign_up, standard_rules, warm_days, well,
+}
 
+const all_year: Str = "from=2027-01-01&to=2027-12-31"
+
+// A scene begins on 2027-03-01, just after 09:00 UTC.
 fn with_server(scenario: fn()) {
   scenarios.run(main, settings: ["ADMIN_NAME=admin", "ADMIN_PASSWORD=admin password"], scenario)
 }
@@ -76,12 +81,44 @@ test "if a pump is deleted while a field takes it up, only one succeeds" with sc
   })
 }
 
+test "measured weather replaces a forecast, and not the other way round" with scenarios {
+  with_server(() => {
+    ann = sign_up("ann")
+    expect ann.post("/forecast", warm_days("2027-02-28", 2, rain_mm: 1)).status() == 204
+    expect ann.post("/weather", warm_days("2027-02-28", 1, rain_mm: 2)).status() == 204
+    expect ann.post("/forecast", warm_days("2027-02-28", 2, rain_mm: 3)).status() == 204
+
+    saved = ann.get("/weather?{all_year}")
+    expect saved.json_at("2027-02-28.rain_mm") == "2.0"
+    expect saved.json_at("2027-03-01.rain_mm") == "3.0"
+
+    expect ann.delete("/weather?from=2027-02-28&to=2027-02-28").status() == 204
+    left = ann.get("/weather?{all_year}")
+    expect not left.body.contains("2027-02-28") and left.body.contains("2027-03-01")
+  })
+}
+
+test "a report with a day that can't be right is refused whole" with scenarios {
+  with_server(() => {
+    ann = sign_up("ann")
+    expect ann.post("/weather", warm_days("2027-03-01", 2)).text_at("error") == "future_date"
+    expect ann.post("/weather", warm_days("2027-03-01", 1).replace(":15", ":26")).status() == 400
+    expect ann.get("/weather?{all_year}").body == `{}`
+
+    wait(1h)  // It's now March 2 in Kiribati.
+    expect ann.post("/weather", warm_days("2027-03-01", 2)).status() == 204
+  })
+}
+
 // The next three tests find each route by themselves. If one of them can't make a request work,
 // send that route one here.
 fn set_up_customer(name: Str) -> Customer {
   (owner, spare) = (new_grower(name), log_in(name))
   _ = owner.put("/pumps/{name}-spare", well)
   _ = owner.put("/fields/{name}-field", hectare)
+  _ = owner.post("/weather", warm_days("2027-02-25", 4))
+  _ = owner.post("/forecast", warm_days("2027-03-01", 3))
+  _ = owner.get("/weather?{all_year}")
   Customer {
     people: [owner],
     leavers: [(spare, spare.new_request("POST", "/logout", ""))],

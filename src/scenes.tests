@@ -1,4 +1,5 @@
 // What the tests that run the whole server share.
+import time
 import server/scenarios { TestClient, anonymous, as_user }
 
 pub fn sign_up(name: Str) -> TestClient {
@@ -38,4 +39,15 @@ pub fn new_grower(name: Str) -> TestClient {
   expect grower.put("/pumps/well", well).status() == 200
   expect grower.put("/fields/north", hectare).status() == 200
   grower
+}
+
+// A report in which each day adds 10 degree days, and has an ET0 of 5 mm.
+pub fn warm_days(first: Str, count: Int, rain_mm: Int = 0) -> Text {
+  start = time.Date.read(first) else panic("that's a date")
+  days = List.filled_by(count, i => {
+    date = start.plus_days(i) else panic("that's a date")
+    `{"date":"` + "{date}" + `","low_c":15,"high_c":25,"et0_mm":5,"rain_mm":` + "{rain_mm}}"
+  })
+
+  `{"days":[` + days.join(",") + "]}"
 }

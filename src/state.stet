@@ -1,4 +1,5 @@
 // The stored data, and the rules that every change to it follows.
+import time { Date }
 import server/private_rows { Private }
 import server/saved_state { Tx }
 import server/store
@@ -8,6 +9,7 @@ import ./farm { Field, Pump }
 import ./roles
 import ./sensors { SensorRules }
 import ./soils { Soil }
+import ./weather { Weather }
 
 pub data FieldIndexes { pump: store.Index<(Text, Text)> }
 
@@ -27,6 +29,7 @@ pub type State {
   pub pumps: store.Table<(Text, Text), Private<Pump>> = store.Table(),
   pub fields: store.Table<(Text, Text), Private<Field>, store.InMemory, FieldIndexes> =
     store.Table(),
+  pub weather: store.Table<(Text, Date), Private<Weather>> = store.Table(),
 }
 
 pub State is store.Tables
@@ -36,9 +39,10 @@ pub const database = saved_state.Database<State>.new()
 // Deletes a removed member's farm. The library calls it as that member.
 pub fn State.remove_member(edit self, edit tx: Tx, _member_id: Str) {
   // A new table won't compile until it's listed here.
-  State { soils: _, crops: _, sensor_rules: _, pumps: _, fields: _ } = self
+  State { soils: _, crops: _, sensor_rules: _, pumps: _, fields: _, weather: _ } = self
   _ = @pumps.remove_range(:under(tx.user_id))
   _ = @fields.remove_range(:under(tx.user_id))
+  _ = @weather.remove_range(:under(tx.user_id))
 }
 
 // The first part of the field that names a row which doesn't exist.
@@ -64,7 +68,7 @@ pub State is saved_state.Stored {
 
   fn rules(before: State, after: State, edit tx: Tx) {
     // A new table won't compile until it's listed here.
-    State { soils, crops, sensor_rules, pumps, fields } = after
+    State { soils, crops, sensor_rules, pumps, fields, weather } = after
 
     tables_unchanged = soils.all_changes(before.soils, (_, _, _) => false)
       and crops.all_changes(before.crops, (_, _, _) => false)
@@ -76,6 +80,7 @@ pub State is saved_state.Stored {
 
     only_own_farm = pumps.all_changes(before.pumps, (key, _, row) => is_own(tx, key.0, row))
       and fields.all_changes(before.fields, (key, _, row) => is_own(tx, key.0, row))
+      and weather.all_changes(before.weather, (key, _, row) => is_own(tx, key.0, row))
     tx.guard_rule("a grower can change only their own farm", only_own_farm)
 
     references_exist = fields.all_changes(before.fields, (key, _, row) => {
@@ -97,6 +102,11 @@ pub State is saved_state.Stored {
       "a grower has at most 200 pumps and 200 fields",
       pumps.count_under(tx.user_id) <= 200 and fields.count_under(tx.user_id) <= 200,
       message: "You can have at most 200 pumps and 200 fields.",
+    )
+    tx.guard_rule(
+      "a grower has at most 3,660 days of weather",
+      weather.count_under(tx.user_id) <= 3_660,
+      message: "You can keep at most 3,660 days of weather. Delete some old ones.",
     )
   }
 }

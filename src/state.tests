@@ -30,10 +30,16 @@ fn add_field(edit state: State, grower: Str, number: Int, pump_name: units.Name 
   state.fields.put((grower, "{number}"), Private(grower, field))
 }
 
+fn add_weather(edit state: State, grower: Str, day: Int) {
+  mild = Weather { source: :measured, low_c: 10, high_c: 20, et0_mm: 3, rain_mm: 0 }
+  state.weather.put((grower, Date.from_day_number(day)), Private(grower, mild))
+}
+
 // Gives the grower one row in each of their tables.
 fn add_farm(edit state: State, grower: Str) {
   add_pump(edit state, grower, 0)
   add_field(edit state, grower, 0)
+  add_weather(edit state, grower, 0)
 }
 
 test "only agronomists change the tables" {
@@ -52,6 +58,7 @@ test "a grower can change only their own farm" {
   expect not is_allowed("bo", state => state.pumps.remove(("ann", "0")))
   expect not is_allowed("bo", state => state.fields.remove(("ann", "0")))
   expect not is_allowed("bo", state => add_pump(edit state, "ann", 1))
+  expect not is_allowed("bo", state => add_weather(edit state, "ann", 1))
   expect not is_allowed("bo", state => state.pumps.put(("bo", "0"), Private("ann", pump)))
 }
 
@@ -70,10 +77,16 @@ test "a grower has at most 200 pumps and 200 fields" {
   expect not is_allowed("ann", state => for i in 1..201 { add_pump(edit state, "ann", i) })
 }
 
+test "a grower has at most 3,660 days of weather" {
+  expect is_allowed("ann", state => for i in 1..3_660 { add_weather(edit state, "ann", i) })
+  expect not is_allowed("ann", state => for i in 1..3_661 { add_weather(edit state, "ann", i) })
+}
+
 test "a removed member's farm is deleted, and nobody else's is" {
   var state = State {}, tx = saved_state.fake_tx("ann", Moment.epoch())
   for grower in ["ann", "bo"] { add_farm(edit state, grower) }
   state.remove_member(edit tx, "ann")
   expect state.pumps.all().keys() == [("bo", "0")]
   expect state.fields.all().keys() == [("bo", "0")]
+  expect state.weather.size() == 1 and state.weather.count_under("bo") == 1
 }

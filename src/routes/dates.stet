@@ -1,0 +1,20 @@
+// What the routes for dated records share.
+import error
+import time
+import server/http
+import /src/weather
+
+// A batch holds up to 10,000 records, which is more than the usual limit on a body allows.
+pub const batch_options = http.Options { max_body: 2_000_000 }
+
+pub const max_batch = 10_000
+
+// As in ?from=2027-06-01&to=2027-06-30, which includes both days.
+pub data Period is http.Query { from: time.Date, to: time.Date }
+
+// A mistyped date would otherwise lie in wait, and count as a measurement when its day came.
+pub fn refuse_future(date: time.Date, now: Moment) {
+  if not weather.may_have_begun(date, now) {
+    fail error.bad_request("a measurement is dated in the future", code: "future_date")
+  }
+}
