@@ -6,6 +6,7 @@ import server/http
 import server/private_rows { Private, Reader }
 import server/saved_state { Tx }
 import ./farm { Field, Pump }
+import ./records { DayRecords }
 import ./state { State }
 import ./weather { Weather }
 
@@ -66,4 +67,19 @@ pub fn Viewer.weather_on(self, state: State, date: Date) -> Weather? {
 pub fn Viewer.weather(self, state: State, first: Date, last: Date) -> Map<Date, Weather> {
   rows = state.weather.all().from((@grower(), first)).through((@grower(), last))
   Map.of(rows.to_list(), ((key, stored)) => (key.1, @open(stored)))
+}
+
+pub fn Viewer.records_on(self, state: State, field: Str, date: Date) -> DayRecords? {
+  @open(try state.records.get((@grower(), field, date)))
+}
+
+pub fn Viewer.records(
+  self,
+  state: State,
+  field: Str,
+  first: Date,
+  last: Date,
+) -> Map<Date, DayRecords> {
+  rows = state.records.all().from((@grower(), field, first)).through((@grower(), field, last))
+  Map.of(rows.to_list(), ((key, stored)) => (key.2, @open(stored)))
 }

@@ -14,6 +14,7 @@ import ./roles
 import ./routes/fields
 import ./routes/people
 import ./routes/pumps
+import ./routes/records
 import ./routes/tables
 import ./routes/weather
 import ./state { database }
@@ -27,6 +28,7 @@ fn add_routes(edit router: http.Router<Text>) {
   pumps.add_routes(edit router)
   fields.add_routes(edit router)
   weather.add_routes(edit router)
+  records.add_routes(edit router)
   router.health("/healthz", () => true)
 }
 

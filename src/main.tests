@@ -8,8 +8,6 @@ import ./scenes {
   hectare, loam, log_in, maize, new_grower, sign_up, standard_rules, warm_days, well,
 }
 
-const all_year: Str = "from=2027-01-01&to=2027-12-31"
-
 // A scene begins on 2027-03-01, just after 09:00 UTC.
 fn with_server(scenario: fn()) {
   scenarios.run(main, settings: ["ADMIN_NAME=admin", "ADMIN_PASSWORD=admin password"], scenario)
@@ -88,12 +86,12 @@ test "measured weather replaces a forecast, and not the other way round" with sc
     expect ann.post("/weather", warm_days("2027-02-28", 1, rain_mm: 2)).status() == 204
     expect ann.post("/forecast", warm_days("2027-02-28", 2, rain_mm: 3)).status() == 204
 
-    saved = ann.get("/weather?{all_year}")
+    saved = ann.get("/weather")
     expect saved.json_at("2027-02-28.rain_mm") == "2.0"
     expect saved.json_at("2027-03-01.rain_mm") == "3.0"
 
     expect ann.delete("/weather?from=2027-02-28&to=2027-02-28").status() == 204
-    left = ann.get("/weather?{all_year}")
+    left = ann.get("/weather")
     expect not left.body.contains("2027-02-28") and left.body.contains("2027-03-01")
   })
 }
@@ -103,10 +101,86 @@ test "a report with a day that can't be right is refused whole" with scenarios {
     ann = sign_up("ann")
     expect ann.post("/weather", warm_days("2027-03-01", 2)).text_at("error") == "future_date"
     expect ann.post("/weather", warm_days("2027-03-01", 1).replace(":15", ":26")).status() == 400
-    expect ann.get("/weather?{all_year}").body == `{}`
+    expect ann.get("/weather").body == `{}`
 
     wait(1h)  // It's now March 2 in Kiribati.
     expect ann.post("/weather", warm_days("2027-03-01", 2)).status() == 204
+  })
+}
+
+// These three are batches of one record, from 2027-03-01.
+fn reading(time: Str, moisture: Str, sensor: Str = "a") -> Text {
+  `{"readings":[{"date":"2027-03-01","time":"TIME","sensor":"SENSOR","moisture_percent":`
+      .replace("TIME", time)
+      .replace("SENSOR", sensor)
+    + "{moisture}}]}"
+}
+
+fn watering(time: Str, minutes: Int) -> Text {
+  `{"waterings":[{"date":"2027-03-01","time":"TIME","minutes":`.replace("TIME", time)
+    + "{minutes}}]}"
+}
+
+const rainfall: Str = `{"rainfall":[{"date":"2027-03-01","rain_mm":1.5}]}`
+
+test "records are kept in order of time, and one that's sent again replaces the first"
+    with scenarios {
+  with_server(() => {
+    ann = new_grower("ann")
+    for batch in [reading("08:00", "20"), reading("06:00", "-999"), reading("08:00", "21")] {
+      expect ann.post("/fields/north/readings", batch).status() == 204
+    }
+
+    for batch in [watering("07:00", 30), watering("05:00", 1_400), watering("07:00", 0)] {
+      expect ann.post("/fields/north/waterings", batch).status() == 204
+    }
+
+    expect ann.post("/fields/north/waterings", watering("09:00", 41)).status() == 400
+    expect ann.post("/fields/north/rainfall", rainfall).status() == 204
+    expect ann.post("/fields/north/rainfall", rainfall.replace("2027", "2072")).status() == 400
+    expect ann.post("/fields/south/rainfall", rainfall).status() == 404
+
+    saved = ann.get("/fields/north/records")
+    expect saved.int_at("2027-03-01.readings.size") == 2
+    expect saved.json_at("2027-03-01.readings.1.moisture_percent") == "21.0"
+    expect saved.int_at("2027-03-01.waterings.size") == 1
+    expect saved.json_at("2027-03-01.rain_mm") == "1.5"
+  })
+}
+
+test "records are deleted by period, or with their field" with scenarios {
+  path = each("/fields/north/records?from=2027-03-01&to=2027-03-01", "/fields/north")
+  with_server(() => {
+    ann = new_grower("ann")
+    _ = ann.put("/fields/northwest", hectare)
+    for field in ["north", "northwest"] { _ = ann.post("/fields/{field}/rainfall", rainfall) }
+
+    expect ann.delete(path).status() == 204
+    _ = ann.put("/fields/north", hectare)
+    expect ann.get("/fields/north/records").body == `{}`
+    expect ann.get("/fields/northwest/records").json_at("2027-03-01.rain_mm") == "1.5"
+  })
+}
+
+// This runs many times, each with a different crash, disk fault or order of the three requests.
+test "whatever fails, an acknowledged watering is kept and a retry doesn't count it twice"
+    with scenarios {
+  with_server(() => {
+    ann = new_grower("ann")
+    batches = List.filled_by(3, hour => watering("0{hour}:15", 10))
+    replies =
+      simulate(() => tasks.map_index(3, i => ann.post("/fields/north/waterings", batches[i])))
+
+    saved = ann.get("/fields/north/records")
+    for hour, reply in replies {
+      if reply.end is :status(204) { expect saved.body.contains("0{hour}:15") }
+    }
+
+    for batch in batches {
+      expect ann.post("/fields/north/waterings", batch).status() == 204
+    }
+
+    expect ann.get("/fields/north/records").int_at("2027-03-01.waterings.size") == 3
   })
 }
 
@@ -116,9 +190,16 @@ fn set_up_customer(name: Str) -> Customer {
   (owner, spare) = (new_grower(name), log_in(name))
   _ = owner.put("/pumps/{name}-spare", well)
   _ = owner.put("/fields/{name}-field", hectare)
-  _ = owner.post("/weather", warm_days("2027-02-25", 4))
-  _ = owner.post("/forecast", warm_days("2027-03-01", 3))
-  _ = owner.get("/weather?{all_year}")
+
+  // These are sent with two values, so that the tests' copy of a request has something to change.
+  for amount in [1, 2] {
+    _ = owner.post("/weather", warm_days("2027-02-25", 4, rain_mm: amount))
+    _ = owner.post("/forecast", warm_days("2027-03-01", 3, rain_mm: amount))
+    _ = owner.post("/fields/{name}-field/waterings", watering("07:00", amount))
+  }
+
+  _ = owner.post("/fields/{name}-field/readings", reading("06:00", "21", sensor: "{name}-probe"))
+  _ = owner.post("/fields/{name}-field/rainfall", rainfall)
   Customer {
     people: [owner],
     leavers: [(spare, spare.new_request("POST", "/logout", ""))],
@@ -147,6 +228,7 @@ test "no sequence of requests breaks a rule" (seed: request_search.Seed) with sc
 // This runs in two worlds, and Ann saves her pump in only one. Then Bo and a guest try every
 // route, and the test fails if they're sent anything different.
 test "nobody else can tell that Ann has a pump" with scenarios {
+  set_time_limit(5m)
   two_worlds.run(with_server, worlds => {
     (ann, bo) = (set_up_customer("ann").people[0], set_up_customer("bo").people[0])
     _ = worlds.secretly(

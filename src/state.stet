@@ -6,6 +6,7 @@ import server/store
 import ./access
 import ./crops { Crop }
 import ./farm { Field, Pump }
+import ./records { DayRecords }
 import ./roles
 import ./sensors { SensorRules }
 import ./soils { Soil }
@@ -16,6 +17,16 @@ pub data FieldIndexes { pump: store.Index<(Text, Text)> }
 pub FieldIndexes is store.Indexes<(Text, Text), Private<Field>> {
   fn add_keys(edit self, key: (Text, Text), stored: Private<Field>) {
     @pump.add((key.0, stored.read_for_index(@pump).pump))
+  }
+}
+
+// Counts each grower's readings and waterings.
+pub data RecordIndexes { count: store.Index<Text> }
+
+pub RecordIndexes is store.Indexes<(Text, Text, Date), Private<DayRecords>> {
+  fn add_keys(edit self, key: (Text, Text, Date), stored: Private<DayRecords>) {
+    day = stored.read_for_index(@count)
+    @count.add_amount(key.0, day.readings.size + day.waterings.size)
   }
 }
 
@@ -30,6 +41,8 @@ pub type State {
   pub fields: store.Table<(Text, Text), Private<Field>, store.InMemory, FieldIndexes> =
     store.Table(),
   pub weather: store.Table<(Text, Date), Private<Weather>> = store.Table(),
+  pub records: store.Table<(Text, Text, Date), Private<DayRecords>, store.InMemory, RecordIndexes> =
+    store.Table(),
 }
 
 pub State is store.Tables
@@ -39,10 +52,11 @@ pub const database = saved_state.Database<State>.new()
 // Deletes a removed member's farm. The library calls it as that member.
 pub fn State.remove_member(edit self, edit tx: Tx, _member_id: Str) {
   // A new table won't compile until it's listed here.
-  State { soils: _, crops: _, sensor_rules: _, pumps: _, fields: _, weather: _ } = self
+  State { soils: _, crops: _, sensor_rules: _, pumps: _, fields: _, weather: _, records: _ } = self
   _ = @pumps.remove_range(:under(tx.user_id))
   _ = @fields.remove_range(:under(tx.user_id))
   _ = @weather.remove_range(:under(tx.user_id))
+  _ = @records.remove_range(:under(tx.user_id))
 }
 
 // The first part of the field that names a row which doesn't exist.
@@ -68,7 +82,7 @@ pub State is saved_state.Stored {
 
   fn rules(before: State, after: State, edit tx: Tx) {
     // A new table won't compile until it's listed here.
-    State { soils, crops, sensor_rules, pumps, fields, weather } = after
+    State { soils, crops, sensor_rules, pumps, fields, weather, records } = after
 
     tables_unchanged = soils.all_changes(before.soils, (_, _, _) => false)
       and crops.all_changes(before.crops, (_, _, _) => false)
@@ -81,6 +95,7 @@ pub State is saved_state.Stored {
     only_own_farm = pumps.all_changes(before.pumps, (key, _, row) => is_own(tx, key.0, row))
       and fields.all_changes(before.fields, (key, _, row) => is_own(tx, key.0, row))
       and weather.all_changes(before.weather, (key, _, row) => is_own(tx, key.0, row))
+      and records.all_changes(before.records, (key, _, row) => is_own(tx, key.0, row))
     tx.guard_rule("a grower can change only their own farm", only_own_farm)
 
     references_exist = fields.all_changes(before.fields, (key, _, row) => {
@@ -98,6 +113,16 @@ pub State is saved_state.Stored {
       )
     tx.guard_rule("whatever a field names exists", references_exist and none_removed)
 
+    no_orphans = records.all_changes(
+      before.records,
+      (key, _, row) => row is none or fields.has((key.0, key.1)),
+    )
+      and fields.all_changes(
+        before.fields,
+        (key, _, row) => row is not none or records.count_under(key) == 0,
+      )
+    tx.guard_rule("records belong to a field", no_orphans)
+
     tx.guard_rule(
       "a grower has at most 200 pumps and 200 fields",
       pumps.count_under(tx.user_id) <= 200 and fields.count_under(tx.user_id) <= 200,
@@ -107,6 +132,12 @@ pub State is saved_state.Stored {
       "a grower has at most 3,660 days of weather",
       weather.count_under(tx.user_id) <= 3_660,
       message: "You can keep at most 3,660 days of weather. Delete some old ones.",
+    )
+    tx.guard_rule(
+      "a grower has at most 500,000 records, on 75,000 field days",
+      records.count_under(tx.user_id) <= 75_000
+        and records.sum_by(it => it.count, tx.user_id) <= 500_000,
+      message: "You can keep at most 500,000 records, on 75,000 field days. Delete some old ones.",
     )
   }
 }

@@ -1,7 +1,9 @@
 // These tests break each rule in `State.rules` on purpose. The routes never do, so nothing else
 // would notice if a rule were weakened or removed.
 import json
+import time { TimeOfDay }
 import ./scenes
+import ./sensors { Reading }
 import ./units
 
 const pump = Pump { liters_per_minute: 500, hours_per_day: 8 }
@@ -35,11 +37,21 @@ fn add_weather(edit state: State, grower: Str, day: Int) {
   state.weather.put((grower, Date.from_day_number(day)), Private(grower, mild))
 }
 
+fn add_records(edit state: State, grower: Str, day: Int, readings: Size = 0) {
+  time = TimeOfDay.from_ms_since_midnight(0)
+  records = DayRecords {
+    readings: List.filled(readings, Reading { sensor: "a", time, moisture_percent: 20 }),
+  }
+
+  state.records.put((grower, "0", Date.from_day_number(day)), Private(grower, records))
+}
+
 // Gives the grower one row in each of their tables.
 fn add_farm(edit state: State, grower: Str) {
   add_pump(edit state, grower, 0)
   add_field(edit state, grower, 0)
   add_weather(edit state, grower, 0)
+  add_records(edit state, grower, 0)
 }
 
 test "only agronomists change the tables" {
@@ -59,6 +71,7 @@ test "a grower can change only their own farm" {
   expect not is_allowed("bo", state => state.fields.remove(("ann", "0")))
   expect not is_allowed("bo", state => add_pump(edit state, "ann", 1))
   expect not is_allowed("bo", state => add_weather(edit state, "ann", 1))
+  expect not is_allowed("bo", state => add_records(edit state, "ann", 1))
   expect not is_allowed("bo", state => state.pumps.put(("bo", "0"), Private("ann", pump)))
 }
 
@@ -82,6 +95,18 @@ test "a grower has at most 3,660 days of weather" {
   expect not is_allowed("ann", state => for i in 1..3_661 { add_weather(edit state, "ann", i) })
 }
 
+test "a grower has at most 500,000 records, on 75,000 field days" {
+  expect is_allowed("ann", state => for i in 1..75_000 { add_records(edit state, "ann", i) })
+  expect not is_allowed("ann", state => for i in 1..75_001 { add_records(edit state, "ann", i) })
+  expect is_allowed("ann", state => add_records(edit state, "ann", 1, readings: 500_000))
+  expect not is_allowed("ann", state => add_records(edit state, "ann", 1, readings: 500_001))
+}
+
+test "records belong to a field" {
+  expect not is_allowed("bo", state => add_records(edit state, "bo", 0))
+  expect not is_allowed("ann", state => state.fields.remove(("ann", "0")))
+}
+
 test "a removed member's farm is deleted, and nobody else's is" {
   var state = State {}, tx = saved_state.fake_tx("ann", Moment.epoch())
   for grower in ["ann", "bo"] { add_farm(edit state, grower) }
@@ -89,4 +114,5 @@ test "a removed member's farm is deleted, and nobody else's is" {
   expect state.pumps.all().keys() == [("bo", "0")]
   expect state.fields.all().keys() == [("bo", "0")]
   expect state.weather.size() == 1 and state.weather.count_under("bo") == 1
+  expect state.records.size() == 1 and state.records.count_under("bo") == 1
 }

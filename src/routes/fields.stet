@@ -36,6 +36,7 @@ fn delete(caller: SignedIn<Text>, request: Request, name: Name) -> Response {
     viewer = access.writer_for(tx)
     _ = viewer.field(state, name)
     state.fields.remove(viewer.key(name))
+    _ = state.records.remove_range(:under(viewer.key(name)))
     http.empty(204)
   })
 }

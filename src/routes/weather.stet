@@ -8,7 +8,7 @@ import /src/crops { Et0 }
 import /src/state { database }
 import /src/units { Celsius }
 import /src/weather { Rain, Source, Weather }
-import ./dates { Period }
+import ./dates { OpenPeriod, Period }
 
 pub fn add_routes(edit router: http.Router<Text>) {
   router.read("GET /weather", list)
@@ -48,7 +48,7 @@ fn add(caller: SignedIn<Text>, request: Request, report: Report, source: Source)
   })
 }
 
-fn list(caller: SignedIn<Text>, request: Request, period: Period) -> Map<time.Date, Weather> {
+fn list(caller: SignedIn<Text>, request: Request, period: OpenPeriod) -> Map<time.Date, Weather> {
   database.read(request, state => access.viewer_for(caller).weather(state, period.from, period.to))
 }
 

@@ -1,0 +1,55 @@
+// What was recorded for one field on one day. A record that's sent again replaces the first, so a
+// retry counts nothing twice, and a mistake can be put right.
+import json { Json }
+import time
+import ./farm { LitersPerMinute }
+import ./sensors { Reading }
+import ./units { Minutes, Name }
+import ./weather { Rain }
+
+// It keeps the pump and its flow as they were, so that a new pump doesn't rewrite the past.
+pub data Watering {
+  time: time.TimeOfDay,
+  minutes: Minutes,
+  pump: Name,
+  liters_per_minute: LitersPerMinute,
+}
+
+pub type Waterings = List<Watering> where fit_in_a_day(it)
+
+fn fit_in_a_day(waterings: [Watering]) -> Bool {
+  waterings.size <= 1_440 and waterings.sum(watering => watering.minutes) <= 1_440
+}
+
+// The readings are in order of time, and then of sensor.
+pub data DayRecords is Json {
+  readings: List<Reading> = [],
+  rain_mm: Rain? = none,  // From the field's own gauge.
+  waterings: Waterings = [],
+}
+
+// A day's records are saved whole each time that one is added, so they have to stay small.
+pub const max_readings_per_day = 3_000
+
+pub data TooManyReadings {}
+pub data LongerThanADay {}
+
+pub fn DayRecords.add_readings(edit self, readings: [Reading]) {
+  var latest = Map<(time.TimeOfDay, Text), Reading>()
+  for reading in @readings + readings { latest[(reading.time, reading.sensor)] = reading }
+
+  if latest.size > max_readings_per_day { fail TooManyReadings {} }
+  @readings = latest.values().sorted_by(reading => (reading.time, reading.sensor[..]))
+}
+
+// A watering of no minutes withdraws the one that began at that time.
+pub fn DayRecords.add_waterings(edit self, waterings: [Watering]) {
+  var latest = Map<time.TimeOfDay, Watering>()
+  for watering in @waterings + waterings { latest[watering.time] = watering }
+
+  kept = latest.values().filter(it => it.minutes > 0).sorted_by(it => it.time)
+  if not fit_in_a_day(kept) { fail LongerThanADay {} }
+  @waterings = kept
+}
+
+pub fn DayRecords.liters(self) -> Int { @waterings.sum(it => it.minutes * it.liters_per_minute) }

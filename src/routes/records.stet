@@ -1,0 +1,142 @@
+// A field's readings, rainfall and past watering.
+import error
+import json { Json }
+import time { Date, TimeOfDay }
+import server/http { Request, Response, SignedIn }
+import server/saved_state { Tx }
+import server/verbs { Verbs }
+import /src/access
+import /src/records { DayRecords, Watering, max_readings_per_day }
+import /src/sensors { Reading }
+import /src/state { State, database }
+import /src/units { Minutes, Name, Points }
+import /src/weather { Rain }
+import ./dates { OpenPeriod, Period }
+
+pub fn add_routes(edit router: http.Router<Text>) {
+  router.read("GET /fields/:name/records", list)
+  router.write("DELETE /fields/:name/records", delete)
+  router.with(dates.batch_options, group => {
+    group.write("POST /fields/:name/readings", add_readings)
+    group.write("POST /fields/:name/rainfall", add_rainfall)
+    group.write("POST /fields/:name/waterings", add_waterings)
+  })
+}
+
+fn edit_day(
+  edit state: State,
+  tx: Tx,
+  field: Str,
+  date: Date,
+  change: fn(edit DayRecords) fails error.Error,
+) {
+  dates.refuse_future(date, tx.now)
+  viewer = access.writer_for(tx)
+  var day = viewer.records_on(state, field, date) else DayRecords {}
+  change(edit day)
+  state.records.put((viewer.grower(), field, date), viewer.own(day))
+}
+
+data NewReading { date: Date, time: TimeOfDay, sensor: Name, moisture_percent: Points }
+type NewReadings = List<NewReading> where it.size <= dates.max_batch
+data ReadingBatch is Json { readings: NewReadings }
+
+fn add_readings(
+  caller: SignedIn<Text>,
+  request: Request,
+  name: Name,
+  batch: ReadingBatch,
+) -> Response {
+  database.write(request, caller, (state, tx) => {
+    _ = access.writer_for(tx).field(state, name)
+    for date, sent in batch.readings.group_by(it => it.date) {
+      readings = sent.map(it => {
+        Reading { sensor: it.sensor, time: it.time, moisture_percent: it.moisture_percent }
+      })
+
+      edit_day(edit state, tx, name, date, day => {
+        day.add_readings(readings) catch _ {
+          fail error.conflict("a field can have at most {max_readings_per_day} readings a day")
+        }
+      })
+    }
+
+    http.empty(204)
+  })
+}
+
+data NewRainfall { date: Date, rain_mm: Rain }
+type NewRainfalls = List<NewRainfall> where it.size <= dates.max_batch
+data RainfallBatch is Json { rainfall: NewRainfalls }
+
+fn add_rainfall(
+  caller: SignedIn<Text>,
+  request: Request,
+  name: Name,
+  batch: RainfallBatch,
+) -> Response {
+  database.write(request, caller, (state, tx) => {
+    _ = access.writer_for(tx).field(state, name)
+    for date, rain in Map.of(batch.rainfall, it => (it.date, it.rain_mm)) {
+      edit_day(edit state, tx, name, date, day => day.rain_mm = rain)
+    }
+
+    http.empty(204)
+  })
+}
+
+data NewWatering { date: Date, time: TimeOfDay, minutes: Minutes }
+type NewWaterings = List<NewWatering> where it.size <= dates.max_batch
+data WateringBatch is Json { waterings: NewWaterings }
+
+fn add_waterings(
+  caller: SignedIn<Text>,
+  request: Request,
+  name: Name,
+  batch: WateringBatch,
+) -> Response {
+  database.write(request, caller, (state, tx) => {
+    viewer = access.writer_for(tx)
+    pump = viewer.field(state, name).pump
+    liters_per_minute = viewer.pump(state, pump).liters_per_minute
+    for date, sent in batch.waterings.group_by(it => it.date) {
+      waterings =
+        sent.map(it => Watering { time: it.time, minutes: it.minutes, pump, liters_per_minute })
+      edit_day(edit state, tx, name, date, day => {
+        day.add_waterings(waterings) catch _ {
+          fail error.bad_request("a day's waterings add up to more than 24 hours")
+        }
+      })
+    }
+
+    http.empty(204)
+  })
+}
+
+fn list(
+  caller: SignedIn<Text>,
+  request: Request,
+  name: Name,
+  period: OpenPeriod,
+) -> Map<Date, DayRecords> {
+  database.read(request, state => {
+    viewer = access.viewer_for(caller)
+    _ = viewer.field(state, name)
+    viewer.records(state, name, period.from, period.to)
+  })
+}
+
+fn delete(caller: SignedIn<Text>, request: Request, name: Name, period: Period) -> Response {
+  database.write(request, caller, (state, tx) => {
+    viewer = access.writer_for(tx)
+    _ = viewer.field(state, name)
+    grower = viewer.grower()
+    days = state.records.all()
+      .from((grower, name, period.from))
+      .through((grower, name, period.to))
+      .keys()
+    for key in days { state.records.remove(key) }
+
+    http.empty(204)
+  })
+}
