@@ -86,7 +86,11 @@ pub type Account { pub readonly at_planting: RootZone, pub readonly entries: Lis
 
 pub fn Account.new(at_planting: RootZone) -> Account { Account { at_planting } }
 
-pub fn Account.add_day(edit self, day: Conditions) {
+pub fn Account.add_day(edit self, day: Conditions) -> Entry {
+  claim @entries == old @entries + [result]
+
   opening = @entries.last()?.closing() else @at_planting
-  @entries.push(settle(opening, day))
+  entry = settle(opening, day)
+  @entries.push(entry)
+  entry
 }

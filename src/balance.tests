@@ -41,7 +41,7 @@ test "a reading before or after a watering neither erases nor doubles it" {
 
 test "any season's totals balance" (at_planting: RootZone, days: List<Conditions>) {
   var account = Account(at_planting)
-  for day in days { account.add_day(day) }
+  for day in days { _ = account.add_day(day) }
 
   gained = account.entries.sum(it => it.root_change_mm + it.sensor_correction_mm)
     + days.sum(day => day.rain + day.watering)

@@ -1,7 +1,7 @@
 // What a grower tells the service about their farm.
 import json { Json }
 import time
-import ./units { Minutes, Moisture, Name }
+import ./units { Depth, Minutes, Mm, Moisture, Name }
 
 pub type LitersPerMinute = Int where 1 <= it <= 100_000
 pub type HoursPerDay = Decimal(1) where 0 <= it <= 24
@@ -28,4 +28,9 @@ pub data Field is Json {
   efficiency_percent: Efficiency,
   planted_on: time.Date,
   moisture_at_planting_percent: Moisture,
+}
+
+// The depth of water that reaches the roots, rounded down. A liter on a square meter is 1 mm.
+pub fn Field.depth_of(self, liters: Int) -> Depth {
+  Mm.units(liters * @efficiency_percent / (@area_m2 * 10))
 }

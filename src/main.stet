@@ -15,6 +15,7 @@ import ./routes/fields
 import ./routes/people
 import ./routes/pumps
 import ./routes/records
+import ./routes/reports
 import ./routes/tables
 import ./routes/weather
 import ./state { database }
@@ -29,6 +30,7 @@ fn add_routes(edit router: http.Router<Text>) {
   fields.add_routes(edit router)
   weather.add_routes(edit router)
   records.add_routes(edit router)
+  reports.add_routes(edit router)
   router.health("/healthz", () => true)
 }
 

@@ -184,6 +184,26 @@ test "whatever fails, an acknowledged watering is kept and a retry doesn't count
   })
 }
 
+test "the account takes in late records, and a new pump doesn't rewrite it" with scenarios {
+  with_server(() => {
+    ann = new_grower("ann")
+    path = "/fields/north/account?date=2027-03-01"
+    _ = ann.post("/weather", warm_days("2027-02-26", 4))
+    refused = ann.get(path)
+    expect refused.status() == 409 and refused.text_at("date") == "2027-02-25"
+
+    _ = ann.post("/weather", warm_days("2027-02-25", 1))
+    _ = ann.post("/fields/north/waterings", watering("07:00", 100))
+    _ = ann.post("/fields/north/rainfall", rainfall)
+    _ = ann.post("/fields/north/readings", reading("06:00", "20"))
+    _ = ann.put("/pumps/well", well.replace("1000", "5"))
+    expect ann.get(path).json_at("days.4.account")
+      == `{"opening_mm":59.0,"root_change_mm":0.0,`
+        + `"sensor_correction_mm":-1.5,"rain_mm":1.5,"watering_mm":8.0,"crop_use_mm":6.0,`
+        + `"drainage_mm":0.0,"closing_mm":61.0,"capacity_mm":100.0}`
+  })
+}
+
 // The next three tests find each route by themselves. If one of them can't make a request work,
 // send that route one here.
 fn set_up_customer(name: Str) -> Customer {
@@ -200,6 +220,7 @@ fn set_up_customer(name: Str) -> Customer {
 
   _ = owner.post("/fields/{name}-field/readings", reading("06:00", "21", sensor: "{name}-probe"))
   _ = owner.post("/fields/{name}-field/rainfall", rainfall)
+  _ = owner.get("/fields/{name}-field/account?date=2027-03-01")
   Customer {
     people: [owner],
     leavers: [(spare, spare.new_request("POST", "/logout", ""))],

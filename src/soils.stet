@@ -1,7 +1,7 @@
 // How much water a soil holds. Only the water above the wilting point counts, since roots can't
 // draw the rest.
 import json { Json }
-import ./units { Mm, Moisture, RootDepth }
+import ./units { Mm, Moisture, Points, RootDepth }
 
 pub data Soil is Json { field_capacity_percent: Moisture, wilting_point_percent: Moisture }
   where field_capacity_percent >= wilting_point_percent + 1,
@@ -24,3 +24,6 @@ pub fn Soil.root_zone(self, roots: RootDepth, moisture: Moisture) -> RootZone {
 }
 
 fn water_in(roots: RootDepth, moisture: Moisture) -> Mm { Mm.units(moisture.units * roots / 100) }
+
+// How far this much water would raise the moisture around the roots, if none drained.
+pub fn wetting(roots: RootDepth, water: Mm) -> Points { Points.units(water.units * 100 / roots) }

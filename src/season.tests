@@ -1,0 +1,64 @@
+import ./samples { day, maize_field, reading, warm, warm_spell, watering }
+
+test "warmth moves the crop on a stage, with deeper roots and more use" {
+  days = maize_field().season(warm_spell(5), day(4))
+  expect days.map(it => it.stage.name).join(" ") == "seedling seedling seedling leafy leafy"
+  expect days.map(it => it.account.closing_mm) == [37.5, 35, 32.5, 59, 53]
+  expect days[3].degree_days == 30 and days[3].account.root_change_mm == 32.5
+}
+
+test "a cold day holds the crop back" {
+  var weather = warm_spell(5)
+  weather[day(1)] = Weather { ..warm, low_c: 2, high_c: 9 }
+  expect maize_field().season(weather, day(4)).find_where(it => it.stage.name == "leafy") == 4
+}
+
+test "the field's gauge overrides the farm's rain, and forecast rain isn't counted" {
+  var weather = warm_spell(4), planting = maize_field()
+  for number in 0..4 {
+    weather[day(number)] = Weather {
+      ..warm,
+      source: if number < 2 { :measured } else { :forecast },
+      rain_mm: 7,
+    }
+  }
+
+  planting.records[day(1)] = DayRecords { rain_mm: 0 }
+  planting.records[day(3)] = DayRecords { rain_mm: 1.5 }
+  expect planting.season(weather, day(3)).map(it => it.account.rain_mm) == [7, 0, 0, 1.5]
+}
+
+test "a watering counts by the pump's flow, the efficiency and the area" {
+  var planting = maize_field()
+  planting.records[day(0)] = DayRecords { waterings: [watering(101)] }
+  expect planting.season(warm_spell(1), day(0))[0].account.watering_mm == 8
+}
+
+test "a trusted reading corrects the account, and a distrusted one is only listed" {
+  var planting = maize_field()
+  planting.records[day(0)] = DayRecords { readings: [reading(6, 21), reading(7, 50)] }
+  first = planting.season(warm_spell(1), day(0))[0]
+
+  // 21% is 27.5 mm, which is 10 mm less than the day can explain. Half of that is corrected.
+  expect first.account.sensor_correction_mm == -5 and first.account.closing_mm == 32.5
+  expect first.readings_used == [reading(6, 21)]
+  expect first.readings_distrusted == [Distrusted { reading: reading(7, 50), reason: :jumped }]
+}
+
+test "a rise is trusted if that day's rain and watering explain it" {
+  rise = each(9, 10)  // 10 mm in 250 mm of soil explains 4 points, and the rules allow 5 more.
+  var planting = maize_field()
+  readings = [reading(4, 20), reading(9, units.Points(20 + rise))]
+  planting.records[day(0)] = DayRecords { readings, rain_mm: 2, waterings: [watering(100)] }
+  expect planting.season(warm_spell(1), day(0))[0].readings_distrusted.is_empty() == (rise == 9)
+}
+
+test "there's no account before planting, or past a gap in the weather" {
+  expect maize_field().season(warm_spell(2), day(-1)) fails NoAccount { reason: :not_planted, .. }
+  _ = maize_field().season(warm_spell(2), day(900_000)) catch NoAccount(gap) {
+    expect gap == NoAccount { reason: :missing_weather, date: day(2) }
+    return
+  }
+
+  panic("the gap wasn't noticed")
+}
