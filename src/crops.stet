@@ -55,5 +55,5 @@ pub fn Stage.demand(self, et0: Et0) -> Demand {
 
 // The crop needs water if a day would end with less than this around its roots.
 pub fn Stage.refill_point(self, capacity: Mm) -> Mm {
-  Mm.units(capacity.units * (100 - @allowed_depletion_percent) / 100)
+  Mm.units((capacity.units * (100 - @allowed_depletion_percent)).ceil_div(100))
 }

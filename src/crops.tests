@@ -23,6 +23,7 @@ test "demand is rounded to the nearest tenth" {
 
 test "the refill point is what's left after the allowed depletion" {
   expect maize().stage_at(30).refill_point(100) == 60
+  expect maize().stage_at(30).refill_point(0.1) == 0.1
   expect maize().stage_at(1_500).refill_point(100) == 0
 }
 
