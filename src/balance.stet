@@ -33,6 +33,7 @@ pub type Entry {
     == @crop_use_mm + @drainage_mm + @closing_mm
 
   // The soil never holds more than it can, and no water is written off while it has room.
+  claim 0 <= @opening_mm + @root_change_mm + @sensor_correction_mm <= @capacity_mm
   claim @closing_mm <= @capacity_mm
   claim @drainage_mm == 0 or @drainage_mm > 0 and @closing_mm == @capacity_mm
 
@@ -40,6 +41,25 @@ pub Entry is Json
 pub Entry is Equal
 
 pub fn Entry.closing(self) -> RootZone { RootZone { water: @closing_mm, capacity: @capacity_mm } }
+
+// The root zone before the day's rain, watering and use.
+pub fn Entry.corrected_opening(self) -> RootZone {
+  RootZone { water: @opening_mm + @root_change_mm + @sensor_correction_mm, capacity: @capacity_mm }
+}
+
+// The soil's remaining capacity. It doesn't count on the day's use, so this much fits at any hour.
+pub fn Entry.room(self) -> Depth {
+  max(@capacity_mm - @corrected_opening().water - @rain_mm - @watering_mm, 0)
+}
+
+// Water that's within the room isn't wasted: the day drains no more than it would have without it.
+pub proof fn room_never_drains(opening: RootZone, day: Conditions, watered: Conditions) {
+  require day.sensed is none and watered == Conditions { ..day, watering: watered.watering }
+
+  claim if 0 <= watered.watering - day.watering <= settle(opening, day).room() {
+    settle(opening, watered).drainage_mm == settle(opening, day).drainage_mm
+  }
+}
 
 pub fn settle(opening: RootZone, day: Conditions) -> Entry {
   // The entry shows what it was given, so a correction can't hide in another line.
