@@ -204,6 +204,41 @@ test "the account takes in late records, and a new pump doesn't rewrite it" with
   })
 }
 
+test "a grower is advised, follows the advice, and then isn't told again" with scenarios {
+  with_server(() => {
+    (ann, path) = (new_grower("ann"), "/advice?date=2027-03-01")
+    _ = ann.post("/weather", warm_days("2027-02-25", 4))
+    expect ann.get(path).json_at("unadvised")
+      == `[{"field":"north","reason":"missing_weather","date":"2027-03-01"}]`
+
+    _ = ann.post("/forecast", warm_days("2027-03-01", 3))
+    advice = ann.get(path)
+    expect advice.text_at("fields.0.urgency") == "today"
+    expect advice.json_at("runs")
+      == `[{"date":"2027-03-01","field":"north","pump":"well",`
+        + `"minutes":512,"water_mm":40.9,"room_mm":41.0,"is_cut_short":false}]`
+
+    _ = ann.post("/fields/north/readings", reading("06:00", "99"))
+    doubted = ann.get(path)
+    expect doubted.json_at("runs") == advice.json_at("runs")
+    expect doubted.text_at("fields.0.evidence.recent_days.4.readings_distrusted.0.reason")
+      == "out_of_range"
+
+    _ = ann.post("/fields/north/waterings", watering("07:00", 512))
+    expect ann.get(path).json_at("runs") == "[]"
+  })
+}
+
+test "watering a field before it's planted takes up its pump" with scenarios {
+  with_server(() => {
+    ann = new_grower("ann")
+    _ = ann.post("/weather", warm_days("2027-02-25", 5))
+    _ = ann.put("/fields/bare", hectare.replace("2027-02-25", "2027-03-09"))
+    _ = ann.post("/fields/bare/waterings", watering("01:00", 400))
+    expect ann.get("/advice?date=2027-03-01").int_at("runs.0.minutes") == 200
+  })
+}
+
 // The next three tests find each route by themselves. If one of them can't make a request work,
 // send that route one here.
 fn set_up_customer(name: Str) -> Customer {
@@ -221,6 +256,7 @@ fn set_up_customer(name: Str) -> Customer {
   _ = owner.post("/fields/{name}-field/readings", reading("06:00", "21", sensor: "{name}-probe"))
   _ = owner.post("/fields/{name}-field/rainfall", rainfall)
   _ = owner.get("/fields/{name}-field/account?date=2027-03-01")
+  _ = owner.get("/advice?date=2027-03-01")
   Customer {
     people: [owner],
     leavers: [(spare, spare.new_request("POST", "/logout", ""))],
@@ -257,6 +293,7 @@ test "nobody else can tell that Ann has a pump" with scenarios {
       outsiders: [bo, anonymous()],
       () => ann.put("/pumps/hidden", well),
     )
+    for outsider in [bo, anonymous()] { _ = outsider.delete("/pumps/hidden") }
   })
 }
 

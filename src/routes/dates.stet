@@ -15,8 +15,8 @@ pub data Period is http.Query { from: time.Date, to: time.Date }
 // The same for a read, which may leave out either end.
 pub data OpenPeriod is http.Query { from: time.Date = earliest, to: time.Date = latest }
 
-const earliest = time.Date { year: 0, month: 1, day: 1 }
-const latest = time.Date { year: 9999, month: 12, day: 31 }
+pub const earliest = time.Date { year: 0, month: 1, day: 1 }
+pub const latest = time.Date { year: 9999, month: 12, day: 31 }
 
 // A mistyped date would otherwise lie in wait, and count as a measurement when its day came.
 pub fn refuse_future(date: time.Date, now: Moment) {

@@ -4,12 +4,15 @@ import time { Date }
 import server/http { Request, Response, SignedIn }
 import server/verbs { Verbs }
 import /src/access { Viewer }
+import /src/advice { Farm }
 import /src/farm { Field }
 import /src/season { Day, NoAccount, Obstacle, Planting }
 import /src/state { State, database }
 import /src/units { Name }
+import ./dates
 
 pub fn add_routes(edit router: http.Router<Text>) {
+  router.read("GET /advice", show_advice)
   router.read("GET /fields/:name/account", show_account)
 }
 
@@ -22,8 +25,23 @@ fn load_planting(state: State, viewer: Viewer, name: Str, field: Field, last: Da
     soil: state.soils.get(field.soil) else panic("whatever a field names exists"),
     crop: state.crops.get(field.crop) else panic("whatever a field names exists"),
     rules: state.sensor_rules.get(field.sensor_rules) else panic("whatever a field names exists"),
-    records: viewer.records(state, name, field.planted_on, last),
+
+    // A watering on the last day takes up its pump even if nothing is planted yet.
+    records: viewer.records(state, name, min(field.planted_on, last), last),
   }
+}
+
+fn show_advice(caller: SignedIn<Text>, request: Request, as_of: AsOf) -> Response {
+  database.read(request, state => {
+    viewer = access.viewer_for(caller)
+    var plantings = Map<Text, Planting>()
+    for name, field in viewer.fields(state) {
+      plantings[name] = load_planting(state, viewer, name, field, as_of.date)
+    }
+
+    weather = viewer.weather(state, dates.earliest, dates.latest)
+    http.json_of(200, Farm { pumps: viewer.pumps(state), plantings, weather }.advise(as_of.date))
+  })
 }
 
 data AccountReply is Json { days: List<Day> }
