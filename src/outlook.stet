@@ -84,7 +84,8 @@ pub fn Outlook.water_wanted(self) -> Depth? {
   if not unwatered.is_too_dry() { return none }
 
   later = @prospects[@planned.size + 1..].first_items(rain_lookahead_days)
-  shortfall = unwatered.refill_point_mm - unwatered.account.closing_mm
+  unmet_demand = @prospects[@planned.size].conditions.demand - unwatered.account.crop_use_mm
+  shortfall = unmet_demand + unwatered.refill_point_mm - unwatered.account.closing_mm
   max(shortfall, unwatered.account.room() - later.sum(day => day.conditions.rain))
 }
 

@@ -24,6 +24,14 @@ test "rain tomorrow doesn't leave the crop short today" {
   expect outlook([0, 90]).water_wanted() == 7
 }
 
+test "an empty soil wants the day's use on top of its refill point" {
+  var planting = maize_field()
+  planting.field.moisture_at_planting_percent = 10
+  today = planting.season(warm_spell(1), day(0))[0]
+  expect Outlook(planting, today, [(day(1), Weather { ..warm, rain_mm: 90 })]).water_wanted()
+    == 27.5
+}
+
 test "a field that would end the day at its refill point wants nothing" {
   expect outlook([7]).water_wanted() is none
   expect outlook([6.9]).water_wanted() == 34.1
