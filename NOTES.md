@@ -2,6 +2,8 @@
 
 ## Open questions
 - **Are a stuck sensor's first readings distrusted too?** Here they aren't. A reading is judged only against the trusted readings before it. If later ones could condemn it, a distrusted reading would change the advice, which rule 2 forbids.
+- **Whose word sets the soil's remaining capacity?** Here it's the corrected account's. With a `correction_percent` under 100, that can show more room than a trusted sensor does.
+- **What if a day has no weather?** Here nothing is guessed. A field gets no advice until every day from its planting through today has measured weather or a forecast.
 - **May agronomists see growers' fields?** Here they may not.
 - **Do growers share pumps?** Here a pump belongs to one grower, whose fields share its hours.
 - **Who may join?** Here anyone who can reach the service may join as a grower.
@@ -13,3 +15,37 @@
 4. I'm never told to run a pump for longer than it's available on a day, counting all of its fields and what it has already run.
 5. A field that needs water isn't passed over while its pump has time, or for a field that's less urgent.
 6. Nobody else sees or changes my farm, and only agronomists change the soils, crops and sensor rules.
+
+## Other rules
+### The account
+- It counts the water that roots can draw, from 0 at the wilting point to the capacity at field capacity. A moisture outside those counts as empty or full.
+- Opening + root change + sensor correction + rain + watering − crop use − drainage = closing.
+- It's worked out afresh from the records and today's tables, so a late record, an edited field or an edited table changes past days too.
+- A day's warmth is the mean of its low and high, each held between the crop's base and ceiling, less the base. Its stage is set by the warmth before that day.
+- Crop use is ET0 times the stage's factor, to the nearest tenth, and never more than the soil has. What then doesn't fit drains.
+- Soil that roots newly reach is taken to be as moist as the rest.
+- A field's gauge overrides the farm's measured rain. Forecast rain never enters the account, though a forecast's temperatures and ET0 stand in for measured ones.
+- A watering counts wholly on its date, at the flow that the field's pump had when it was sent. Its depth is rounded down.
+
+### Sensors
+- A reading is `out_of_range` below `min_percent` or above `max_percent`.
+- It's `stuck` if its sensor's last `stuck_readings` − 1 trusted readings are all within `stuck_within_percent` of it.
+- It has `jumped` if it's further from the last trusted one than `max_jump_percent` for each day between them, counting at least one. A rise may also be as large as the rain and watering of those days explain. So after a long gap almost any value is believed.
+- A sensor's first reading after planting is judged only by its range.
+- A day's moisture is the mean of each sensor's last trusted reading. It corrects the account by `correction_percent` of how far it's outside what the day's use, rain and watering can explain.
+
+### Advice
+- A field is due on a day that would end with more than the stage's allowed depletion. A stage that allows 100% is never watered, which is how a crop's watering ends.
+- The field that's due soonest is most urgent. Then it's the one with the least water as a share of its refill point, and then the first by name. Each day's pump time is shared by that day's dryness.
+- A run fills the soil, less the next two days' forecast rain, but is at least enough for its own day if that fits. The room allows for that day's rain, and not for its use.
+- Runs are whole minutes, so a field with room for less than a minute gets none. No field is watered before it's due, even if its pump will be busy then.
+- A pump has the same hours every day. Today's recorded waterings come off them, unless they or their field have been deleted.
+- Readings, gauges and waterings after the date that's asked about are ignored, and later weather serves as the forecast.
+
+### Records
+- Dates and times are the farm's own. A measurement is refused if its date hasn't begun anywhere on Earth.
+- A batch is saved whole or not at all. A number with too many decimal places is refused, and not rounded.
+- A record replaces the one with the same date, time and sensor, as far as it has those. A watering of 0 minutes withdraws one. A forecast never replaces measured weather.
+- The tables' rows can't be deleted, and nor can a pump that a field uses. Deleting a field deletes its records.
+- A name has up to 64 bytes, a crop up to 50 stages, a batch up to 10,000 records, and a field up to 3,000 readings and 24 hours of watering a day.
+- A grower may keep 200 pumps, 200 fields, 3,660 days of weather, and 500,000 readings and waterings, with records on up to 75,000 days over all of their fields.

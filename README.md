@@ -1,2 +1,73 @@
 # Field Watering Advice
-An HTTP service that says which fields need water, how much and how soon. SPEC.md describes it.
+An HTTP service that tells growers which fields need water, how much and how soon. Agronomists store soils, crops and rules for distrusting sensors. Growers send weather, readings and past watering. The service works out a daily account of the water around each field's roots, and returns pumping times in order of urgency, with the evidence.
+
+## Running it
+    stet build
+    ADMIN_NAME=admin ADMIN_PASSWORD='a long secret' tmp/main
+
+It listens on `HOST` and `PORT` (127.0.0.1:8080), and keeps its data in the folder `DATA` (data/). The admin appoints agronomists, and may do all that they do.
+
+```sh
+sign_in() { curl -s 127.0.0.1:8080/$1 --json "$2" | sed 's/.*"token":"\([^"]*\)".*/\1/'; }
+send() { curl -s -X $1 127.0.0.1:8080$2 -H "Authorization: Bearer $token" --json "$3"; }
+
+token=$(sign_in login '{"name": "admin", "password": "a long secret"}')
+send PUT /soils/loam '{"field_capacity_percent": 30, "wilting_point_percent": 10}'
+send PUT /crops/maize '{"base_c": 10, "ceiling_c": 30, "stages": [
+  {"name": "seedling", "from_degree_days": 0, "water_use_factor": 0.5, "root_depth_mm": 250, "allowed_depletion_percent": 50},
+  {"name": "leafy", "from_degree_days": 300, "water_use_factor": 1.2, "root_depth_mm": 500, "allowed_depletion_percent": 40}]}'
+send PUT /sensor-rules/standard '{"min_percent": 2, "max_percent": 60, "stuck_readings": 3,
+  "stuck_within_percent": 0.1, "max_jump_percent": 5, "correction_percent": 50}'
+
+token=$(sign_in join '{"name": "ann", "password": "another long secret"}')
+send PUT /pumps/well '{"liters_per_minute": 1000, "hours_per_day": 10}'
+send PUT /fields/north '{"area_m2": 10000, "soil": "loam", "crop": "maize", "sensor_rules": "standard",
+  "pump": "well", "efficiency_percent": 80, "planted_on": "2026-06-01", "moisture_at_planting_percent": 21}'
+send POST /weather '{"days": [{"date": "2026-06-01", "low_c": 15, "high_c": 25, "et0_mm": 5, "rain_mm": 0}]}'
+send POST /forecast '{"days": [{"date": "2026-06-02", "low_c": 16, "high_c": 28, "et0_mm": 6, "rain_mm": 0}]}'
+send POST /fields/north/rainfall '{"rainfall": [{"date": "2026-06-01", "rain_mm": 0.4}]}'
+send POST /fields/north/waterings '{"waterings": [{"date": "2026-06-01", "time": "07:00", "minutes": 20}]}'
+send POST /fields/north/readings '{"readings": [
+  {"date": "2026-06-02", "time": "05:00", "sensor": "probe", "moisture_percent": 18},
+  {"date": "2026-06-02", "time": "06:00", "sensor": "probe", "moisture_percent": 44}]}'
+
+curl -s '127.0.0.1:8080/advice?date=2026-06-02' -H "Authorization: Bearer $token"
+```
+
+The advice has:
+- `runs`: what to pump, by date and then most urgent first. Here it's
+  `{"date":"2026-06-02","field":"north","pump":"well","minutes":312,"water_mm":24.9,"room_mm":25.0,"is_cut_short":false}`.
+  A run is cut short if its pump has no more time that day.
+- `fields`, most urgent first. Each has its `urgency` (`today`, `soon` or `not_due`), the day it's `due_on`, any days that it's still `too_dry_on`, and the `outlook` for its account if the advice is followed. Its `evidence` has the tables and the last seven days, with each reading that was used or distrusted. Here the 44 has `jumped`.
+- `unadvised`: the fields that aren't planted yet, or that lack a day of weather, with that date.
+- `planned_through`: the forecast's last day, up to two weeks in all. `not_due` says nothing beyond it.
+
+## Routes
+| Who | Route | For |
+|-|-|-|
+| Anyone | `POST /join`, `POST /login` | A member's `id` and `token` |
+| Anyone | `GET /healthz` | Readiness |
+| The admin | `PUT /members/:id/role` | `{"role": "agronomist"}` or `{"role": "grower"}` |
+| Agronomists | `PUT /soils/:name`, `/crops/:name`, `/sensor-rules/:name` | Adding or replacing a row of the tables |
+| Members | `GET /soils`, `/crops`, `/sensor-rules` | Reading the tables |
+| Members | `POST /logout`, `DELETE /me` | Leaving. The second deletes their farm |
+| Growers | `GET /pumps`, `PUT` or `DELETE /pumps/:name` | Their pumps |
+| Growers | `GET /fields`, `PUT` or `DELETE /fields/:name` | Their fields |
+| Growers | `POST /weather`, `POST /forecast`, `GET` or `DELETE /weather?from=&to=` | Their farm's weather |
+| Growers | `POST /fields/:name/readings`, `/rainfall`, `/waterings`, `GET` or `DELETE /fields/:name/records?from=&to=` | A field's records |
+| Growers | `GET /fields/:name/account?date=` | Each day since planting |
+| Growers | `GET /advice?date=` | The advice on that day |
+
+Moisture is in percent of the soil's volume, and `et0_mm` is the day's reference evapotranspiration. Amounts of water, moisture, temperatures and hours have one decimal place. NOTES.md says how the advice is worked out.
+
+## What's proved and what's tested
+| Rule | Proved | Only tested |
+|-|-|-|
+| The account balances | Every day's entry balances exactly, and an account's day opens with what the last one closed with. An entry shows the rain and watering that it was given, and has no sensor correction unless something was sensed. | Turning weather, tables and records into a day's amounts, and the size of a correction |
+| A distrusted reading has no effect | The screen that readings pass through is left exactly as it was by one that it distrusts. It never trusts one that's out of range. | Which readings are stuck or have jumped, and that the whole advice is the same without the distrusted ones |
+| Watering fits the soil | A run puts on no more than the room that it's given, even before rounding. Water within a day's room adds nothing to its drainage. | That each run is given its own field's room |
+| Watering fits the pump | A day's runs on a pump add up to no more than the free minutes that they're given. | Working out those minutes from the pump's hours and the recorded waterings |
+| Urgent fields come first | A field gets the water that it wants, as far as whole minutes fit its soil, unless it and those ahead of it have used up its pump. | Which fields want water, how much, and their order |
+| A farm is private | A farm's rows can only be opened in the name of the signed-in member. | That no route shows or changes another's farm |
+
+Who may change which rows, that whatever a field names exists, and the quotas are checked on every change. Tests also cover crashes, disk faults, requests that race, and farms at the quotas, whose reports take about a second.
