@@ -96,6 +96,20 @@ test "measured weather replaces a forecast, and not the other way round" with sc
   })
 }
 
+// The access test knows a leak by a name in it, and weather has none.
+test "a grower can't see or delete another's weather" with scenarios {
+  with_server(() => {
+    (ann, bo, cy) = (sign_up("ann"), sign_up("bo"), sign_up("cy"))
+    _ = bo.post("/weather", warm_days("2027-03-01", 1))
+    for other in [ann, cy] {
+      expect other.get("/weather").body == `{}`
+      expect other.delete("/weather?from=0000-01-01&to=9999-12-31").status() == 204
+    }
+
+    expect bo.get("/weather").text_at("2027-03-01.source") == "measured"
+  })
+}
+
 test "a report with a day that can't be right is refused whole" with scenarios {
   with_server(() => {
     ann = sign_up("ann")
