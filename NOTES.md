@@ -2,6 +2,7 @@
 
 ## Open questions
 - **Are a stuck sensor's first readings distrusted too?** Here they aren't. A reading is judged only against the trusted readings before it. If later ones could condemn it, a distrusted reading would change the advice, which rule 2 forbids.
+- **May distrusted readings fill a quota?** Here they may, since later rules could trust them. A good reading is then refused with 409 until some records are deleted.
 - **Whose word sets the soil's remaining capacity?** Here it's the corrected account's. With a `correction_percent` under 100, that can show more room than a trusted sensor does.
 - **What if a day has no weather?** Here nothing is guessed. A field gets no advice until every day from its planting through today has measured weather or a forecast.
 - **May agronomists see growers' fields?** Here they may not.
@@ -29,6 +30,7 @@
 
 ### Sensors
 - A reading is `out_of_range` below `min_percent` or above `max_percent`.
+- It's `replaced` if one that was sent later, for the same sensor and time, is trusted. That one is judged as if the first had never been sent.
 - It's `stuck` if its sensor's last `stuck_readings` − 1 trusted readings are all within `stuck_within_percent` of it.
 - It has `jumped` if it's further from the last trusted one than `max_jump_percent` for each day between them, counting at least one. A rise may also be as large as the rain and watering of those days explain. So after a long gap almost any value is believed.
 - A sensor's first reading after planting is judged only by its range.
@@ -45,7 +47,8 @@
 ### Records
 - Dates and times are the farm's own. A measurement is refused if its date hasn't begun anywhere on Earth.
 - A batch is saved whole or not at all. A number with too many decimal places is refused, and not rounded.
-- A record replaces the one with the same date, time and sensor, as far as it has those. A watering of 0 minutes withdraws one. A forecast never replaces measured weather.
+- Every different reading is kept, and counts toward the limits below. An exact copy is kept once.
+- Any other record replaces the one with the same date and time, as far as it has those. A watering of 0 minutes withdraws one. A forecast never replaces measured weather.
 - The tables' rows can't be deleted, and nor can a pump that a field uses. Deleting a field deletes its records.
 - A name has up to 64 bytes, a crop up to 50 stages, a batch up to 10,000 records, and a field up to 3,000 readings and 24 hours of watering a day.
 - A grower may keep 200 pumps, 200 fields, 3,660 days of weather, and 500,000 readings and waterings, with records on up to 75,000 days over all of their fields.

@@ -137,12 +137,11 @@ fn watering(time: Str, minutes: Int) -> Text {
 
 const rainfall: Str = `{"rainfall":[{"date":"2027-03-01","rain_mm":1.5}]}`
 
-test "records are kept in order of time, and one that's sent again replaces the first"
-    with scenarios {
+test "records are kept in order of time, and one that's sent again counts once" with scenarios {
   with_server(() => {
     ann = new_grower("ann")
-    for batch in [reading("08:00", "20"), reading("06:00", "-999"), reading("08:00", "21")] {
-      expect ann.post("/fields/north/readings", batch).status() == 204
+    for (time, moisture) in [("08:00", "20"), ("06:00", "-999"), ("08:00", "21"), ("08:00", "21")] {
+      expect ann.post("/fields/north/readings", reading(time, moisture)).status() == 204
     }
 
     for batch in [watering("07:00", 30), watering("05:00", 1_400), watering("07:00", 0)] {
@@ -155,8 +154,9 @@ test "records are kept in order of time, and one that's sent again replaces the 
     expect ann.post("/fields/south/rainfall", rainfall).status() == 404
 
     saved = ann.get("/fields/north/records")
-    expect saved.int_at("2027-03-01.readings.size") == 2
+    expect saved.int_at("2027-03-01.readings.size") == 3
     expect saved.json_at("2027-03-01.readings.1.moisture_percent") == "21.0"
+    expect saved.json_at("2027-03-01.readings.2.moisture_percent") == "20.0"
     expect saved.int_at("2027-03-01.waterings.size") == 1
     expect saved.json_at("2027-03-01.rain_mm") == "1.5"
   })
@@ -240,6 +240,20 @@ test "a grower is advised, follows the advice, and then isn't told again" with s
 
     _ = ann.post("/fields/north/waterings", watering("07:00", 512))
     expect ann.get(path).json_at("runs") == "[]"
+  })
+}
+
+test "a distrusted reading doesn't displace a trusted one for the same time" with scenarios {
+  with_server(() => {
+    (ann, path) = (new_grower("ann"), "/advice?date=2027-03-01")
+    _ = ann.put("/fields/north", hectare.replace("26.0", "25.0"))  // It opens with 54 mm of 100.
+    _ = ann.post("/weather", warm_days("2027-02-25", 5))
+    expect ann.get(path).int_at("runs.0.minutes") == 575
+
+    for moisture in ["29", "-999"] {
+      expect ann.post("/fields/north/readings", reading("06:00", moisture)).status() == 204
+      expect ann.get(path).json_at("runs") == "[]"
+    }
   })
 }
 

@@ -1,5 +1,5 @@
-// What was recorded for one field on one day. A record that's sent again replaces the first, so a
-// retry counts nothing twice, and a mistake can be put right.
+// What was recorded for one field on one day. A record that's sent again takes the place of the
+// first, so a retry counts nothing twice, and a mistake can be put right.
 import json { Json }
 import time
 import ./farm { LitersPerMinute }
@@ -21,7 +21,7 @@ fn fit_in_a_day(waterings: [Watering]) -> Bool {
   waterings.size <= 1_440 and waterings.sum(watering => watering.minutes) <= 1_440
 }
 
-// The readings are in order of time, and then of sensor.
+// The readings are in order of time, then of sensor, and then the last sent first.
 pub data DayRecords is Json {
   readings: List<Reading> = [],
   rain_mm: Rain? = none,  // From the field's own gauge.
@@ -34,12 +34,22 @@ pub const max_readings_per_day = 3_000
 pub data TooManyReadings {}
 pub data LongerThanADay {}
 
+// A reading never overwrites another, since it may be distrusted, now or under later rules. If a
+// sensor has several for one time, the screen takes the last one sent that it trusts.
 pub fn DayRecords.add_readings(edit self, readings: [Reading]) {
-  var latest = Map<(time.TimeOfDay, Text), Reading>()
-  for reading in @readings + readings { latest[(reading.time, reading.sensor)] = reading }
+  // No reading is lost, and none is made up.
+  claim if succeeds {
+    every reading: Reading {
+      @readings.has(reading) == ((old @readings).has(reading) or readings.has(reading))
+    }
+  }
 
-  if latest.size > max_readings_per_day { fail TooManyReadings {} }
-  @readings = latest.values().sorted_by(reading => (reading.time, reading.sensor[..]))
+  claim if fails { identical(self, old self) }
+  claim @rain_mm == old @rain_mm and @waterings == old @waterings
+
+  last_sent_first = Set.of(readings.reversed() + @readings).keys()
+  if last_sent_first.size > max_readings_per_day { fail TooManyReadings {} }
+  @readings = last_sent_first.sorted_by(reading => (reading.time, reading.sensor[..]))
 }
 
 // A watering of no minutes withdraws the one that began at that time.

@@ -62,3 +62,25 @@ test "there's no account before planting, or past a gap in the weather" {
 
   panic("the gap wasn't noticed")
 }
+
+// The verdicts on the first day, once each of these has been sent in turn for 06:00.
+fn verdicts_after_sending(values: [units.Points]) -> Text {
+  var planting = maize_field(), records = DayRecords {}
+  records.add_readings([reading(5, 20)])
+  for value in values { records.add_readings([reading(6, value)]) }
+
+  planting.records[day(0)] = records
+  first = planting.season(warm_spell(1), day(0))[0]
+  doubts = first.readings_distrusted.map(it => ", {it.reading.moisture_percent} {it.reason.name}")
+  "{first.readings_used[0].moisture_percent} used" + doubts.join("")
+}
+
+test "a reading replaces one for the same time only if it's trusted" {
+  expect verdicts_after_sending([24, -999]) == "24.0 used, -999.0 out_of_range"
+  expect verdicts_after_sending([-999, 24]) == "24.0 used, -999.0 out_of_range"
+  expect verdicts_after_sending([24, 28]) == "24.0 used, 28.0 jumped"
+
+  // 16 is judged against the 20 before it, and not against the mistake that it puts right.
+  expect verdicts_after_sending([24, 16]) == "16.0 used, 24.0 replaced"
+  expect verdicts_after_sending([24, 16, 24, 24]) == "24.0 used, 16.0 replaced"
+}

@@ -18,7 +18,7 @@ pub data SensorRules is Json {
 // A broken sensor may report any number, such as -999.
 pub data Reading { sensor: Name, time: time.TimeOfDay, moisture_percent: Points }
 
-pub type Doubt = out_of_range | stuck | jumped
+pub type Doubt = out_of_range | replaced | stuck | jumped
 
 // One sensor's trusted past.
 data Track {
@@ -27,8 +27,9 @@ data Track {
   wetting: Points,         // The season's wetting when that day began.
 } where recent.size > 0
 
-// Screens one field's readings, in the order in which they were taken. "Wetting" is how far rain
-// and watering could have raised the soil's moisture.
+// Screens one field's readings, in the order in which they were taken. Of a sensor's readings for
+// one time, the last one sent comes first. "Wetting" is how far rain and watering could have raised
+// the soil's moisture.
 pub type Screen {
   rules: SensorRules,
   day: Int = 0,
@@ -72,6 +73,7 @@ pub fn Screen.admit(edit self, reading: Reading) -> Doubt? {
 fn Screen.doubt(self, reading: Reading) -> Doubt? {
   moisture = reading.moisture_percent
   if not (@rules.min_percent <= moisture <= @rules.max_percent) { return :out_of_range }
+  if @latest_today.get(reading.sensor)?.time == reading.time { return :replaced }
 
   track = try @tracks.get(reading.sensor)
   if @is_stuck(track, moisture) { return :stuck }

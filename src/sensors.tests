@@ -1,17 +1,14 @@
+import ./samples { reading }
 import ./scenes
 
 fn new_screen() -> Screen { Screen(json.decode<SensorRules>(scenes.standard_rules)) }
-
-fn reading(moisture_percent: Points, sensor: Name = "a") -> Reading {
-  Reading { sensor, time: time.TimeOfDay.from_ms_since_midnight(0), moisture_percent }
-}
 
 // The verdicts on one reading a day, in dry weather.
 fn verdicts(values: [Points]) -> Text {
   var screen = new_screen(), words = List<Text>()
   for value in values {
     screen.begin_day(0)
-    words.push(screen.admit(reading(value))?.name else "ok")
+    words.push(screen.admit(reading(6, value))?.name else "ok")
   }
 
   words.join(" ")
@@ -41,17 +38,20 @@ test "added water excuses a rise of its own size, but no fall" {
   var screen = new_screen()
   screen.begin_day(50)  // This came before the last reading, so it excuses nothing.
   screen.begin_day(3)
-  expect screen.admit(reading(20)) is none
+  expect screen.admit(reading(6, 20)) is none
   screen.begin_day(5)
-  expect screen.admit(reading(value)) == if value == 33 { none } else { some(Doubt.jumped) }
+  expect screen.admit(reading(6, value)) == if value == 33 { none } else { some(Doubt.jumped) }
 }
 
 test "a day's moisture is the mean of each sensor's last trusted reading" {
   var screen = new_screen()
   screen.begin_day(0)
-  for next in [reading(18), reading(20), reading(31, "b"), reading(55)] { _ = screen.admit(next) }
+  for next in [reading(5, 18), reading(6, 20), reading(6, 31, "b"), reading(7, 55)] {
+    _ = screen.admit(next)
+  }
+
   expect screen.moisture() == 25.5
-  expect screen.readings_used() == [reading(20), reading(31, "b")]
+  expect screen.readings_used() == [reading(6, 20), reading(6, 31, "b")]
 
   screen.begin_day(0)
   expect screen.moisture() is none
