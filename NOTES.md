@@ -7,6 +7,7 @@
 - **What if a day has no weather?** Here nothing is guessed. A field gets no advice until every day from its planting through today has measured weather or a forecast.
 - **May agronomists see growers' fields?** Here they may not.
 - **Do growers share pumps?** Here a pump belongs to one grower, whose fields share its hours.
+- **Does deleting a day's records give its pump the time back?** Here it doesn't, any more than deleting the field does, since the pump may really have run. A watering that never happened is withdrawn by sending it with 0 minutes.
 - **Who may join?** Here anyone who can reach the service may join as a grower.
 
 ## Rules that must always hold
@@ -41,7 +42,7 @@
 - The field that's due soonest is most urgent. Then it's the one with the least water as a share of its refill point, and then the first by name. Each day's pump time is shared by that day's dryness.
 - A run fills the soil, less the next two days' forecast rain, but is at least enough for its own day if that fits. The room allows for that day's rain, and not for its use.
 - Runs are whole minutes, so a field with room for less than a minute gets none. No field is watered before it's due, even if its pump will be busy then.
-- A pump has the same hours every day. Today's recorded waterings come off them, unless they or their field have been deleted.
+- A pump has the same hours every day. Today's recorded waterings come off them, even once they or their field have been deleted. Sending one again, for a field of the same name, replaces or withdraws it.
 - Readings, gauges and waterings after the date that's asked about are ignored, and later weather serves as the forecast.
 
 ### Records
@@ -52,3 +53,4 @@
 - The tables' rows can't be deleted, and nor can a pump that a field uses. Deleting a field deletes its records.
 - A name has up to 64 bytes, a crop up to 50 stages, a batch up to 10,000 records, and a field up to 3,000 readings and 24 hours of watering a day.
 - A grower may keep 200 pumps, 200 fields, 3,660 days of weather, and 500,000 readings and waterings, with records on up to 75,000 days over all of their fields.
+- A grower's latest 10,000 deleted waterings are kept for their pumps' hours. A delete is refused if it would push out one whose day isn't over everywhere on Earth.

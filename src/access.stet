@@ -6,7 +6,7 @@ import server/http
 import server/private_rows { Private, Reader }
 import server/saved_state { Tx }
 import ./farm { Field, Pump }
-import ./records { DayRecords }
+import ./records { DayRecords, Watering }
 import ./state { State }
 import ./weather { Weather }
 
@@ -82,4 +82,30 @@ pub fn Viewer.records(
 ) -> Map<Date, DayRecords> {
   rows = state.records.all().from((@grower(), field, first)).through((@grower(), field, last))
   Map.of(rows.to_list(), ((key, stored)) => (key.2, @open(stored)))
+}
+
+// Up to `limit` of a field's waterings, the latest first, each with its date.
+pub fn Viewer.latest_waterings(
+  self,
+  state: State,
+  field: Str,
+  first: Date,
+  last: Date,
+  limit: Size,
+) -> List<(Date, Watering)> {
+  rows = state.records.all().from((@grower(), field, first)).through((@grower(), field, last))
+  var found = List<(Date, Watering)>()
+  for row in rows.reversed() {
+    waterings = @open(row.value()).waterings
+    for watering in waterings.reversed() {
+      if found.size == limit { return found }
+      found.push((row.key().2, watering))
+    }
+  }
+
+  found
+}
+
+pub fn Viewer.deleted_waterings(self, state: State, date: Date) -> List<Watering> {
+  state.deleted_waterings.all().under((@grower(), date)).values().map(stored => @open(stored))
 }

@@ -4,6 +4,7 @@ import time { Date }
 import ./farm { Field, Pump }
 import ./outlook { Outlook, PlannedDay }
 import ./pumping { Need, Run }
+import ./records { Watering }
 import ./season { Day, NoAccount, Obstacle, Planting }
 import ./sensors { SensorRules }
 import ./soils { Soil }
@@ -18,6 +19,7 @@ pub data Farm {
   pumps: Map<Text, Pump>,
   plantings: Map<Text, Planting>,
   weather: Map<Date, Weather>,
+  deleted_today: List<Watering> = [],  // Today's waterings whose field or records are gone.
 }
 
 pub data Advice is Json {
@@ -111,12 +113,14 @@ fn Farm.evidence(self, planting: Planting, days: [Day]) -> Evidence {
   }
 }
 
-// How long each pump has run on a day. That includes its time on fields that get no advice, or that
-// have since moved to another pump.
-fn Farm.minutes_run(self, date: Date) -> Map<Text, Int> {
+// How long each pump has run today. That includes its time on fields that get no advice, or that
+// have since been deleted or moved to another pump.
+fn Farm.minutes_run(self, today: Date) -> Map<Text, Int> {
   var minutes = Map<Text, Int>()
+  for watering in @deleted_today { minutes.get_or_insert(watering.pump, 0) += watering.minutes }
+
   for _, planting in @plantings {
-    records = planting.records.get(date) else continue
+    records = planting.records.get(today) else continue
     for watering in records.waterings {
       minutes.get_or_insert(watering.pump, 0) += watering.minutes
     }

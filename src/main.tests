@@ -267,6 +267,30 @@ test "watering a field before it's planted takes up its pump" with scenarios {
   })
 }
 
+test "a deleted watering takes up its pump until it's withdrawn, and counts once if it's resent"
+    with scenarios {
+  deleted = each("/fields/south", "/fields/south/records?from=2027-03-01&to=2027-03-01")
+  with_server(() => {
+    (ann, path) = (new_grower("ann"), "/advice?date=2027-03-01")
+    _ = ann.post("/weather", warm_days("2027-02-25", 5))
+    for (minutes, left) in [(500, 100), (500, 100), (0, 512)] {
+      _ = ann.put("/fields/south", hectare.replace("26.0", "30.0"))
+      expect ann.post("/fields/south/waterings", watering("01:00", minutes)).status() == 204
+      expect ann.get(path).int_at("runs.0.minutes") == left
+      expect ann.delete(deleted).status() == 204
+      expect ann.get(path).int_at("runs.0.minutes") == left
+    }
+  })
+}
+
+test "a member can leave on a day that they've watered" with scenarios {
+  with_server(() => {
+    ann = new_grower("ann")
+    expect ann.post("/fields/north/waterings", watering("01:00", 500)).status() == 204
+    expect ann.delete("/me").status() == 204
+  })
+}
+
 // The next three tests find each route by themselves. If one of them can't make a request work,
 // send that route one here.
 fn set_up_customer(name: Str) -> Customer {

@@ -8,7 +8,7 @@ import ./units { Minutes, Name }
 import ./weather { Rain }
 
 // It keeps the pump and its flow as they were, so that a new pump doesn't rewrite the past.
-pub data Watering {
+pub data Watering is Json {
   time: time.TimeOfDay,
   minutes: Minutes,
   pump: Name,

@@ -5,12 +5,13 @@ import server/saved_state { Tx }
 import server/store
 import ./access
 import ./crops { Crop }
+import ./deleted_waterings as deleted { WateringKey }
 import ./farm { Field, Pump }
-import ./records { DayRecords }
+import ./records { DayRecords, Watering }
 import ./roles
 import ./sensors { SensorRules }
 import ./soils { Soil }
-import ./weather { Weather }
+import ./weather { Weather, has_ended }
 
 pub data FieldIndexes { pump: store.Index<(Text, Text)> }
 
@@ -43,6 +44,7 @@ pub type State {
   pub weather: store.Table<(Text, Date), Private<Weather>> = store.Table(),
   pub records: store.Table<(Text, Text, Date), Private<DayRecords>, store.InMemory, RecordIndexes> =
     store.Table(),
+  pub deleted_waterings: store.Table<WateringKey, Private<Watering>> = store.Table(),
 }
 
 pub State is store.Tables
@@ -52,11 +54,22 @@ pub const database = saved_state.Database<State>.new()
 // Deletes a removed member's farm. The library calls it as that member.
 pub fn State.remove_member(edit self, edit tx: Tx, _member_id: Str) {
   // A new table won't compile until it's listed here.
-  State { soils: _, crops: _, sensor_rules: _, pumps: _, fields: _, weather: _, records: _ } = self
+  State {
+    soils: _,
+    crops: _,
+    sensor_rules: _,
+    pumps: _,
+    fields: _,
+    weather: _,
+    records: _,
+    deleted_waterings: _,
+  } = self
+
   _ = @pumps.remove_range(:under(tx.user_id))
   _ = @fields.remove_range(:under(tx.user_id))
   _ = @weather.remove_range(:under(tx.user_id))
   _ = @records.remove_range(:under(tx.user_id))
+  _ = @deleted_waterings.remove_range(:under(tx.user_id))
 }
 
 // The first part of the field that names a row which doesn't exist.
@@ -82,7 +95,7 @@ pub State is saved_state.Stored {
 
   fn rules(before: State, after: State, edit tx: Tx) {
     // A new table won't compile until it's listed here.
-    State { soils, crops, sensor_rules, pumps, fields, weather, records } = after
+    State { soils, crops, sensor_rules, pumps, fields, weather, records, deleted_waterings } = after
 
     tables_unchanged = soils.all_changes(before.soils, (_, _, _) => false)
       and crops.all_changes(before.crops, (_, _, _) => false)
@@ -96,6 +109,10 @@ pub State is saved_state.Stored {
       and fields.all_changes(before.fields, (key, _, row) => is_own(tx, key.0, row))
       and weather.all_changes(before.weather, (key, _, row) => is_own(tx, key.0, row))
       and records.all_changes(before.records, (key, _, row) => is_own(tx, key.0, row))
+      and deleted_waterings.all_changes(
+        before.deleted_waterings,
+        (key, _, row) => is_own(tx, key.0, row),
+      )
     tx.guard_rule("a grower can change only their own farm", only_own_farm)
 
     references_exist = fields.all_changes(before.fields, (key, _, row) => {
@@ -123,6 +140,18 @@ pub State is saved_state.Stored {
       )
     tx.guard_rule("records belong to a field", no_orphans)
 
+    // A member who leaves has no pumps left to run.
+    pump_time_kept = pumps.count_under(tx.user_id) == 0
+      or records.all_changes(before.records, (key, old_row, row) => {
+        if row is not none or has_ended(key.2, tx.now) { return true }
+        stored = old_row else return true
+        access.writer_for(tx).read(stored) is some(day) and day.waterings.all(watering => {
+          deleted_waterings.has(deleted.key(key.0, key.2, key.1, watering.time))
+        })
+      })
+
+    tx.guard_rule("deleting records gives a pump none of today's time back", pump_time_kept)
+
     tx.guard_rule(
       "a grower has at most 200 pumps and 200 fields",
       pumps.count_under(tx.user_id) <= 200 and fields.count_under(tx.user_id) <= 200,
@@ -138,6 +167,11 @@ pub State is saved_state.Stored {
       records.count_under(tx.user_id) <= 75_000
         and records.sum_by(it => it.count, tx.user_id) <= 500_000,
       message: "You can keep at most 500,000 records, on 75,000 field days. Delete some old ones.",
+    )
+    tx.guard_rule(
+      "a grower has at most 10,000 deleted waterings",
+      deleted_waterings.count_under(tx.user_id) <= deleted.max_kept,
+      message: "You can delete at most 10,000 waterings before their day is over.",
     )
   }
 }

@@ -2,6 +2,7 @@
 // would notice if a rule were weakened or removed.
 import json
 import time { TimeOfDay }
+import ./samples { watering }
 import ./scenes
 import ./sensors { Reading }
 import ./units
@@ -46,12 +47,18 @@ fn add_records(edit state: State, grower: Str, day: Int, readings: Size = 0) {
   state.records.put((grower, "0", Date.from_day_number(day)), Private(grower, records))
 }
 
+fn add_deleted_watering(edit state: State, grower: Str, day: Int) {
+  key = deleted.key(grower, Date.from_day_number(day), "gone", watering(1).time)
+  state.deleted_waterings.put(key, Private(grower, watering(1)))
+}
+
 // Gives the grower one row in each of their tables.
 fn add_farm(edit state: State, grower: Str) {
   add_pump(edit state, grower, 0)
   add_field(edit state, grower, 0)
   add_weather(edit state, grower, 0)
   add_records(edit state, grower, 0)
+  add_deleted_watering(edit state, grower, 0)
 }
 
 test "only agronomists change the tables" {
@@ -72,6 +79,7 @@ test "a grower can change only their own farm" {
   expect not is_allowed("bo", state => add_pump(edit state, "ann", 1))
   expect not is_allowed("bo", state => add_weather(edit state, "ann", 1))
   expect not is_allowed("bo", state => add_records(edit state, "ann", 1))
+  expect not is_allowed("bo", state => add_deleted_watering(edit state, "ann", 1))
   expect not is_allowed("bo", state => state.pumps.put(("bo", "0"), Private("ann", pump)))
 }
 
@@ -102,6 +110,43 @@ test "a grower has at most 500,000 records, on 75,000 field days" {
   expect not is_allowed("ann", state => add_records(edit state, "ann", 1, readings: 500_001))
 }
 
+test "a grower has at most 10,000 deleted waterings" {
+  expect is_allowed(
+    "ann",
+    state => for i in 1..10_000 { add_deleted_watering(edit state, "ann", i) },
+  )
+  expect not is_allowed(
+    "ann",
+    state => for i in 1..10_001 { add_deleted_watering(edit state, "ann", i) },
+  )
+}
+
+test "deleting records gives a pump none of today's time back" {
+  (sets_aside, hours) = (each(true, false), each(0, 35, 36))  // The day ends everywhere after 36.
+  date = Date.from_day_number(0)
+  var before = State {}, tx = saved_state.fake_tx("ann", Moment.epoch() + 1h * hours)
+  add_farm(edit before, "ann")
+  before.records.put(("ann", "0", date), Private("ann", DayRecords { waterings: [watering(9)] }))
+
+  var after = copy before
+  if sets_aside { deleted.set_aside(edit after, tx, "0", date, date) }
+  after.records.remove(("ann", "0", date))
+  saved_state.run_rules(before, after, edit tx)
+  expect (tx.broken_rule is none) == (sets_aside or hours == 36)
+}
+
+test "the oldest deleted watering makes way for a new one, but only if its day is over" {
+  hours = each(35, 36)
+  date = Date.from_day_number(0)
+  var state = State {}, tx = saved_state.fake_tx("ann", Moment.epoch() + 1h * hours)
+  for i in 1..=10_000 { add_deleted_watering(edit state, "ann", i) }
+  state.records.put(("ann", "0", date), Private("ann", DayRecords { waterings: [watering(9)] }))
+
+  deleted.set_aside(edit state, tx, "0", date, date)
+  expect state.deleted_waterings.count_under(("ann", date)) == if hours == 35 { 1 } else { 0 }
+  expect state.deleted_waterings.size() == if hours == 35 { 10_001 } else { 10_000 }
+}
+
 test "records belong to a field" {
   expect not is_allowed("bo", state => add_records(edit state, "bo", 0))
   expect not is_allowed("ann", state => state.fields.remove(("ann", "0")))
@@ -115,4 +160,5 @@ test "a removed member's farm is deleted, and nobody else's is" {
   expect state.fields.all().keys() == [("bo", "0")]
   expect state.weather.size() == 1 and state.weather.count_under("bo") == 1
   expect state.records.size() == 1 and state.records.count_under("bo") == 1
+  expect state.deleted_waterings.size() == 1 and state.deleted_waterings.count_under("bo") == 1
 }

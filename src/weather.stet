@@ -23,3 +23,6 @@ pub fn Weather.replaces(self, earlier: Weather?) -> Bool {
 // Whether the day may have begun somewhere. Dates are the farm's own, and its clocks may be most of
 // a day ahead of UTC.
 pub fn may_have_begun(date: time.Date, now: Moment) -> Bool { date <= time.date(now + 14h) }
+
+// Whether the day is over everywhere. No clock is more than 12 hours behind UTC.
+pub fn has_ended(date: time.Date, now: Moment) -> Bool { date < time.date(now - 12h) }

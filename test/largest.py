@@ -123,6 +123,21 @@ def most_days_in_one_field():
     timed(grower, "DELETE", "/fields/0/records?from=0000-01-01&to=9999-12-31", status=204)
 
 
+def most_waterings_in_one_field():
+    """The last day's waterings still fill the pump once their field is gone."""
+    grower = new_farm("watered", 1)
+    send(grower, 0, "waterings", [
+        {"date": days_ago(n // 1_440), "time": f"{n // 60 % 24:02}:{n % 60:02}", "minutes": 1}
+        for n in range(RECORDS)
+    ])
+    field = grower.call("GET", "/fields")["0"]
+    timed(grower, "DELETE", "/fields/0", status=204)
+
+    grower.call("PUT", "/fields/0", field)
+    runs = grower.call("GET", f"/advice?date={TODAY}")["runs"]
+    assert [run["date"] for run in runs] == [days_ago(-n) for n in range(1, 14)]
+
+
 with Server():
     add_tables()
     most_fields()
@@ -130,3 +145,4 @@ with Server():
     most_readings_in_one_field("distrusted", -999, "readings_distrusted")
     most_evidence()
     most_days_in_one_field()
+    most_waterings_in_one_field()

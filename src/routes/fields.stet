@@ -3,9 +3,11 @@ import error
 import server/http { Request, Response, SignedIn }
 import server/verbs { Verbs }
 import /src/access
+import /src/deleted_waterings
 import /src/farm { Field }
 import /src/state { database }
 import /src/units { Name }
+import ./dates
 
 pub fn add_routes(edit router: http.Router<Text>) {
   router.read("GET /fields", list)
@@ -35,6 +37,7 @@ fn delete(caller: SignedIn<Text>, request: Request, name: Name) -> Response {
   database.write(request, caller, (state, tx) => {
     viewer = access.writer_for(tx)
     _ = viewer.field(state, name)
+    deleted_waterings.set_aside(edit state, tx, name, dates.earliest, dates.latest)
     state.fields.remove(viewer.key(name))
     _ = state.records.remove_range(:under(viewer.key(name)))
     http.empty(204)

@@ -6,6 +6,7 @@ import server/http { Request, Response, SignedIn }
 import server/saved_state { Tx }
 import server/verbs { Verbs }
 import /src/access
+import /src/deleted_waterings
 import /src/records { DayRecords, Watering, max_readings_per_day }
 import /src/sensors { Reading }
 import /src/state { State, database }
@@ -107,6 +108,11 @@ fn add_waterings(
           fail error.bad_request("a day's waterings add up to more than 24 hours")
         }
       })
+
+      for watering in sent {
+        key = deleted_waterings.key(viewer.grower(), date, name, watering.time)
+        if state.deleted_waterings.has(key) { state.deleted_waterings.remove(key) }
+      }
     }
 
     http.empty(204)
@@ -130,6 +136,7 @@ fn delete(caller: SignedIn<Text>, request: Request, name: Name, period: Period) 
   database.write(request, caller, (state, tx) => {
     viewer = access.writer_for(tx)
     _ = viewer.field(state, name)
+    deleted_waterings.set_aside(edit state, tx, name, period.from, period.to)
     grower = viewer.grower()
     days = state.records.all()
       .from((grower, name, period.from))

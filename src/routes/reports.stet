@@ -39,8 +39,14 @@ fn show_advice(caller: SignedIn<Text>, request: Request, as_of: AsOf) -> Respons
       plantings[name] = load_planting(state, viewer, name, field, as_of.date)
     }
 
-    weather = viewer.weather(state, dates.earliest, dates.latest)
-    http.json_of(200, Farm { pumps: viewer.pumps(state), plantings, weather }.advise(as_of.date))
+    farm = Farm {
+      pumps: viewer.pumps(state),
+      plantings,
+      weather: viewer.weather(state, dates.earliest, dates.latest),
+      deleted_today: viewer.deleted_waterings(state, as_of.date),
+    }
+
+    http.json_of(200, farm.advise(as_of.date))
   })
 }
 
