@@ -1,84 +1,33 @@
-// Tests the rules in NOTES.md on generated farms, from the records all the way to the advice. The
-// expectations are worked out from the inputs and the advice, without the code's own helpers.
+// Tests the rules in NOTES.md on generated farms, from saving the records all the way to the
+// advice. The expectations are worked out from the inputs and the advice, without the code's own
+// helpers.
 import random
-import time
-import ./advice { Advice, Farm }
-import ./farm { Efficiency, Field, HoursPerDay, LitersPerMinute, Pump }
-import ./records { DayRecords, Watering }
-import ./samples { at, day, maize_field, reading, warm }
-import ./season { Day, Planting }
-import ./soils { Soil }
-import ./units { Mm, Moisture, Points }
-import ./weather { Weather }
+import time { Date }
+import ./advice { Advice, Farm, FieldAdvice }
+import ./farm { Field }
+import ./histories { History, Sketch }
+import ./season { Day }
+import ./sensors
+import ./units { Mm }
 
-const today = 5
-const areas_m2 = [1, 37, 900, 10_000, 250_000, 100_000_000]
-const pump_names: List<Text> = ["well", "river"]
-
-data FieldSketch { soil: Soil, efficiency: Efficiency, moisture: Moisture }
-
-// The seed draws the weather and the records.
-data Sketch { seed: u64, well: Pump, river: Pump, fields: [FieldSketch; 4] }
-
-fn Sketch.farm(self) -> Farm {
-  var rng = random.new(@seed)
-  var weather = Map<time.Date, Weather>()
-  var plantings = Map<Text, Planting>()
-  for number in 0..=today + 8 {
-    weather[day(number)] = Weather {
-      ..warm,
-      source: if number < today { :measured } else { :forecast },
-      et0_mm: Mm.units(rng.below(120)),
-      rain_mm: Mm.units(if rng.below(5) == 0 { rng.below(400) } else { 0 }),
-    }
-  }
-
-  for number, sketch in @fields { plantings["field {number}"] = sketch.planting(edit rng) }
-
-  Farm { pumps: Map.of_pairs([("well", @well), ("river", @river)]), plantings, weather }
+// Each test runs on the sketch that it's given, and on an ordinary farm.
+fn each_history(sketch: Sketch) -> History {
+  if each(true, false) { sketch.history() } else { histories.ordinary(sketch.seed).history() }
 }
 
-fn FieldSketch.planting(self, edit rng: random.Rng) -> Planting {
-  var planting = Planting { ..maize_field(), soil: @soil }
-  planting.field = Field {
-    ..planting.field,
-    area_m2: areas_m2[rng.below(areas_m2.size)],
-    pump: pump_names[rng.below(2)],
-    efficiency_percent: @efficiency,
-    planted_on: day(rng.below(today + 1)),
-    moisture_at_planting_percent: @moisture,
-  }
+fn advise(history: History) -> Advice { history.farm().advise(history.today) }
 
-  for number in 0..=today { planting.records[day(number)] = draw_records(edit rng) }
-
-  planting
-}
-
-// These few values often stick, jump or leave the range.
-const moistures: List<Points> = [-999, 9, 18, 20, 20, 20.1, 24, 41]
-
-fn draw_records(edit rng: random.Rng) -> DayRecords {
-  var records = DayRecords {}
-  for hour in 0..rng.below(6) {
-    moisture = moistures[rng.below(moistures.size)]
-    records.readings.push(reading(hour, moisture, "sensor {rng.below(2)}"))
-  }
-
-  if rng.below(5) == 0 { records.rain_mm = Mm.units(rng.below(200)) }
-  if rng.below(4) == 0 {
-    pump = pump_names[rng.below(2)]
-    records.waterings = [
-      Watering { time: at(5), minutes: rng.below(300), pump, liters_per_minute: 50 },
-    ]
-  }
-
-  records
+fn today_of(field: FieldAdvice) -> Day {
+  field.evidence.recent_days.last() else panic("the evidence ends with today")
 }
 
 test "every day balances, and opens with what the last one closed with" (sketch: Sketch) {
-  for field in sketch.farm().advise(day(today)).fields {
+  history = each_history(sketch)
+  farm = history.farm()
+  for field in advise(history).fields {
+    planting = farm.plantings.get(field.field) else panic("an advised field exists")
     for entries in [
-      field.evidence.recent_days.map(it => it.account),
+      planting.season(farm.weather, history.today).map(it => it.account),
       field.outlook.map(it => it.account),
     ] {
       var water: Mm = entries[0].opening_mm
@@ -100,26 +49,38 @@ fn without_distrusted(take advice: Advice) -> Advice {
   advice
 }
 
-test "the advice is the same with all or any of the distrusted readings left out" (
+test "the advice is the same if all or any of the distrusted readings are never sent" (
   sketch: Sketch,
   leaves_out_all: Bool,
 ) {
-  farm = sketch.farm()
-  var cleaned = copy farm, rng = random.new(sketch.seed)
-  for name, planting in farm.plantings {
-    for past in planting.season(farm.weather, day(today)) {
-      edit field = cleaned.plantings.get(name) else panic("it's a copy")
-      edit records = field.records.get(past.date) else panic("every day has records")
+  history = each_history(sketch)
+  var cleaned = copy history, rng = random.new(sketch.seed)
+  for edit field in cleaned.fields {
+    if field.field.planted_on > history.today { continue }
+    for past in field.planting().season(history.weather, history.today) {
       for distrusted in past.readings_distrusted {
         if leaves_out_all or rng.below(2) == 0 {
-          records.readings.retain(it => it != distrusted.reading)
+          field.readings.retain(it => it != (past.date, distrusted.reading))
         }
       }
     }
   }
 
-  expect without_distrusted(cleaned.advise(day(today)))
-    == without_distrusted(farm.advise(day(today)))
+  expect without_distrusted(advise(cleaned)) == without_distrusted(advise(history))
+}
+
+// The test above can't see a reading that was lost when another was saved.
+test "a reading that no rules would trust can be sent at any point" (sketch: Sketch) {
+  history = each_history(sketch)
+  var noisy = copy history, rng = random.new(sketch.seed)
+  for edit field in noisy.fields {
+    for (date, sent) in copy field.readings {
+      noise = sensors.Reading { ..sent, moisture_percent: -1 }
+      field.readings.insert(rng.between(0, field.readings.size), (date, noise))
+    }
+  }
+
+  expect without_distrusted(advise(noisy)) == without_distrusted(advise(history))
 }
 
 // The water that one minute puts on a field's roots, in hundredths of a liter.
@@ -129,59 +90,94 @@ fn per_minute(farm: Farm, field: Field) -> Int {
 }
 
 // The room in a field's soil before its run on the day that's `ahead` of today, in the same unit.
-fn room(field: advice.FieldAdvice, ahead: Int) -> Int {
-  entry = field.outlook[ahead].account
-  so_far = field.evidence.recent_days.last() else panic("the evidence ends with today")
-  held = entry.opening_mm
-    + entry.root_change_mm
-    + entry.rain_mm
-    + if ahead == 0 { so_far.account.watering_mm } else { 0 }
-  (entry.capacity_mm - held).units * field.evidence.field.area_m2 * 10
+// Today's comes from the account.
+fn room(field: FieldAdvice, ahead: Int) -> Int {
+  (entry, so_far) = (field.outlook[ahead].account, today_of(field).account)
+  room: Mm = if ahead == 0 {
+    so_far.capacity_mm
+      - so_far.opening_mm
+      - so_far.root_change_mm
+      - so_far.sensor_correction_mm
+      - so_far.watering_mm
+      - max(so_far.rain_mm, entry.rain_mm)
+  } else {
+    entry.capacity_mm
+      - field.outlook[ahead - 1].account.closing_mm
+      - entry.root_change_mm
+      - entry.rain_mm
+  }
+
+  room.units * field.evidence.field.area_m2 * 10
+}
+
+fn minutes_for(advice: Advice, field: Str, date: Date) -> Int {
+  advice.runs.sum(run => if run.field == field and run.date == date { run.minutes } else { 0 })
 }
 
 test "no field is given more than its soil has room for" (sketch: Sketch) {
-  farm = sketch.farm()
-  advice = farm.advise(day(today))
+  history = each_history(sketch)
+  (farm, advice) = (history.farm(), advise(history))
   for field in advice.fields {
     for ahead, planned in field.outlook {
-      minutes = advice.runs
-        .filter(run => run.field == field.field and run.date == planned.date)
-        .sum(run => run.minutes)
-      expect minutes * per_minute(farm, field.evidence.field) <= max(room(field, ahead), 0)
+      pumped =
+        minutes_for(advice, field.field, planned.date) * per_minute(farm, field.evidence.field)
+      expect pumped <= max(room(field, ahead), 0)
+
+      // The outlook counts that water, so the next day's room is right too.
+      recorded: Mm = if ahead == 0 { today_of(field).account.watering_mm } else { 0 }
+      expect (planned.account.watering_mm - recorded).units
+        == pumped / (field.evidence.field.area_m2 * 10)
     }
   }
 }
 
 // What's left of a pump's day after its recorded waterings and its advised runs.
-fn minutes_left(farm: Farm, advice: Advice, name: Str, date: time.Date) -> Int {
+fn minutes_left(farm: Farm, advice: Advice, name: Str, date: Date) -> Int {
   pump = farm.pumps.get(name) else panic("a field's pump exists")
-  recorded = farm.plantings.values()
-    .flat_map(planting => planting.records.get(date)?.waterings else [])
-    .sum(watering => if watering.pump == name { watering.minutes } else { 0 })
+  waterings = farm.deleted_today
+    + farm.plantings.values().flat_map(planting => planting.records.get(date)?.waterings else [])
+  recorded =
+    waterings.sum(it => if it.pump == name and date == advice.date { it.minutes } else { 0 })
   advised =
     advice.runs.sum(run => if run.pump == name and run.date == date { run.minutes } else { 0 })
   max((pump.hours_per_day * 60).to_int(:down) - recorded, 0) - advised
 }
 
 test "no pump is asked for more than its hours" (sketch: Sketch) {
-  farm = sketch.farm()
-  advice = farm.advise(day(today))
+  history = each_history(sketch)
+  (farm, advice) = (history.farm(), advise(history))
   for run in advice.runs { expect minutes_left(farm, advice, run.pump, run.date) >= 0 }
 }
 
 test "a field is left too dry only if its pump has no time or its soil has no room" (
   sketch: Sketch,
 ) {
-  farm = sketch.farm()
-  advice = farm.advise(day(today))
+  history = each_history(sketch)
+  (farm, advice) = (history.farm(), advise(history))
   for field in advice.fields {
     for date in field.too_dry_on {
-      minutes = advice.runs
-        .filter(run => run.field == field.field and run.date == date)
-        .sum(run => run.minutes)
-      one_more = (minutes + 1) * per_minute(farm, field.evidence.field)
+      one_more =
+        (minutes_for(advice, field.field, date) + 1) * per_minute(farm, field.evidence.field)
       expect minutes_left(farm, advice, field.evidence.field.pump, date) == 0
-        or one_more > room(field, time.days_between(day(today), date))
+        or one_more > room(field, time.days_between(history.today, date))
     }
   }
+}
+
+// Otherwise a change to the generator could leave the other tests with nothing to catch.
+test "the generated farms reach every verdict, stage and urgency" {
+  var seen = Set<Text>()
+  for seed in 0..40 {
+    advice = advise(histories.ordinary(u64(seed)).history())
+    if advice.runs.any(run => run.is_cut_short) { seen.add("cut short") }
+    if not advice.unadvised.is_empty() { seen.add("unadvised") }
+    for field in advice.fields {
+      seen.add(field.urgency.name)
+      seen.add(today_of(field).stage.name)
+      for distrusted in today_of(field).readings_distrusted { seen.add(distrusted.reason.name) }
+    }
+  }
+
+  expect sensors.Doubt.all.all(doubt => seen.has(doubt.name))
+  expect ["today", "soon", "not_due", "cut short", "unadvised", "stage 4"].all(it => seen.has(it))
 }
