@@ -10,11 +10,6 @@ import ./season { Day }
 import ./sensors
 import ./units { Mm }
 
-// Each test runs on the sketch that it's given, and on an ordinary farm.
-fn each_history(sketch: Sketch) -> History {
-  if each(true, false) { sketch.history() } else { histories.ordinary(sketch.seed).history() }
-}
-
 fn advise(history: History) -> Advice { history.farm().advise(history.today) }
 
 fn today_of(field: FieldAdvice) -> Day {
@@ -22,7 +17,7 @@ fn today_of(field: FieldAdvice) -> Day {
 }
 
 test "every day balances, and opens with what the last one closed with" (sketch: Sketch) {
-  history = each_history(sketch)
+  history = histories.either(sketch)
   farm = history.farm()
   for field in advise(history).fields {
     planting = farm.plantings.get(field.field) else panic("an advised field exists")
@@ -53,7 +48,7 @@ test "the advice is the same if all or any of the distrusted readings are never 
   sketch: Sketch,
   leaves_out_all: Bool,
 ) {
-  history = each_history(sketch)
+  history = histories.either(sketch)
   var cleaned = copy history, rng = random.new(sketch.seed)
   for edit field in cleaned.fields {
     if field.field.planted_on > history.today { continue }
@@ -71,7 +66,7 @@ test "the advice is the same if all or any of the distrusted readings are never 
 
 // The test above can't see a reading that was lost when another was saved.
 test "a reading that no rules would trust can be sent at any point" (sketch: Sketch) {
-  history = each_history(sketch)
+  history = histories.either(sketch)
   var noisy = copy history, rng = random.new(sketch.seed)
   for edit field in noisy.fields {
     for (date, sent) in copy field.readings {
@@ -115,7 +110,7 @@ fn minutes_for(advice: Advice, field: Str, date: Date) -> Int {
 }
 
 test "no field is given more than its soil has room for" (sketch: Sketch) {
-  history = each_history(sketch)
+  history = histories.either(sketch)
   (farm, advice) = (history.farm(), advise(history))
   for field in advice.fields {
     for ahead, planned in field.outlook {
@@ -144,7 +139,7 @@ fn minutes_left(farm: Farm, advice: Advice, name: Str, date: Date) -> Int {
 }
 
 test "no pump is asked for more than its hours" (sketch: Sketch) {
-  history = each_history(sketch)
+  history = histories.either(sketch)
   (farm, advice) = (history.farm(), advise(history))
   for run in advice.runs { expect minutes_left(farm, advice, run.pump, run.date) >= 0 }
 }
@@ -152,7 +147,7 @@ test "no pump is asked for more than its hours" (sketch: Sketch) {
 test "a field is left too dry only if its pump has no time or its soil has no room" (
   sketch: Sketch,
 ) {
-  history = each_history(sketch)
+  history = histories.either(sketch)
   (farm, advice) = (history.farm(), advise(history))
   for field in advice.fields {
     for date in field.too_dry_on {

@@ -76,6 +76,11 @@ pub fn ordinary(seed: u64) -> Sketch {
   }
 }
 
+// A test that calls this runs on the sketch that it was given, and again on an ordinary one.
+pub fn either(sketch: Sketch) -> History {
+  if each(true, false) { sketch.history() } else { ordinary(sketch.seed).history() }
+}
+
 fn draw_pump(edit rng: Rng) -> Pump {
   Pump {
     liters_per_minute: rng.between(100, 3_000),

@@ -1,0 +1,221 @@
+// A slow, plain version of NOTES.md's "The account" and "Sensors". It calls none of the program's
+// functions, and mustn't be made to share any, or one slip would change both. Water is in tenths of
+// a millimeter, moisture in tenths of a point, and warmth in hundredths of a degree day.
+import time { Date }
+import ./balance { Entry }
+import ./crops { Crop, Stage }
+import ./histories { FieldHistory, Sketch }
+import ./records { Watering }
+import ./season { Day, Distrusted }
+import ./sensors { Doubt, Reading }
+import ./weather { Weather }
+
+pub data PlainEntry {
+  opening: Int,
+  root_change: Int,
+  correction: Int,
+  rain: Int,
+  watering: Int,
+  crop_use: Int,
+  drainage: Int,
+  closing: Int,
+  capacity: Int,
+}
+
+pub data PlainDay {
+  date: Date,
+  warmth: Int,
+  stage: Stage,
+  entry: PlainEntry,
+  sensed: Int?,
+  used: Set<Reading>,
+  distrusted: Set<Distrusted>,
+}
+
+pub fn plain_entry(entry: Entry) -> PlainEntry {
+  PlainEntry {
+    opening: entry.opening_mm.units,
+    root_change: entry.root_change_mm.units,
+    correction: entry.sensor_correction_mm.units,
+    rain: entry.rain_mm.units,
+    watering: entry.watering_mm.units,
+    crop_use: entry.crop_use_mm.units,
+    drainage: entry.drainage_mm.units,
+    closing: entry.closing_mm.units,
+    capacity: entry.capacity_mm.units,
+  }
+}
+
+pub fn plain_day(day: Day) -> PlainDay {
+  PlainDay {
+    date: day.date,
+    warmth: day.degree_days.units,
+    stage: day.stage,
+    entry: plain_entry(day.account),
+    sensed: day.sensed_percent?.units,
+    used: Set.of(day.readings_used),
+    distrusted: Set.of(day.readings_distrusted),
+  }
+}
+
+pub fn warmth_of(crop: Crop, weather: Weather) -> Int {
+  (base, ceiling) = (crop.base_c.units, crop.ceiling_c.units)
+  (low, high) =
+    (weather.low_c.units.clamp(base, ceiling), weather.high_c.units.clamp(base, ceiling))
+  (low + high) * 10 / 2 - base * 10
+}
+
+pub fn stage_after(crop: Crop, warmth: Int) -> Stage {
+  crop.stages[crop.stages.count(stage => stage.from_degree_days.units <= warmth) - 1]
+}
+
+pub fn demand_of(stage: Stage, weather: Weather) -> Int {
+  weather.et0_mm.units.mul_div(stage.water_use_factor.units, 100, :half_up) else panic("it fits")
+}
+
+// The water that roots can draw at this moisture, which at 100% is the soil's capacity.
+pub fn water_at(history: FieldHistory, stage: Stage, moisture: Int = 1_000) -> Int {
+  (empty, full) =
+    (history.soil.wilting_point_percent.units, history.soil.field_capacity_percent.units)
+  (moisture.clamp(empty, full) - empty) * stage.root_depth_mm * 10 / 1_000
+}
+
+// Fills in the day's use, drainage and close.
+pub fn close(take entry: PlainEntry, demand: Int) -> PlainEntry {
+  supply = entry.opening + entry.root_change + entry.correction + entry.rain + entry.watering
+  entry.closing = (supply - demand).clamp(0, entry.capacity)
+  entry.drainage = max(supply - demand - entry.capacity, 0)
+  entry.crop_use = supply - entry.drainage - entry.closing
+  entry
+}
+
+// A day that follows one which closed with `water` of `was_capacity`, before anything happens.
+pub fn open(water: Int, was_capacity: Int, capacity: Int) -> PlainEntry {
+  PlainEntry {
+    opening: water,
+    root_change: water * capacity / was_capacity - water,
+    correction: 0,
+    rain: 0,
+    watering: 0,
+    crop_use: 0,
+    drainage: 0,
+    closing: 0,
+    capacity,
+  }
+}
+
+// The last one sent for each time of that day.
+pub fn waterings_on(history: FieldHistory, date: Date) -> List<Watering> {
+  sent = history.waterings.filter(it => it.0 == date).map(it => it.1)
+  var standing = List<Watering>()
+  for i, watering in sent {
+    if not sent[i + 1..].any(later => later.time == watering.time) { standing.push(watering) }
+  }
+
+  standing
+}
+
+// A trusted reading, and how many days after planting it was taken.
+data Trusted { age: Int, reading: Reading }
+
+// `wetting` has how far each day's water, through today's, could have raised the moisture.
+fn verdict(history: FieldHistory, trusted: [Trusted], wetting: [Int], reading: Reading) -> Doubt? {
+  (rules, age, value) = (history.rules, wetting.size - 1, reading.moisture_percent.units)
+  if value < rules.min_percent.units or value > rules.max_percent.units { return :out_of_range }
+
+  past = trusted.filter(it => it.reading.sensor == reading.sensor)
+  if past.any(it => it.age == age and it.reading.time == reading.time) { return :replaced }
+
+  alike = past.last_items(rules.stuck_readings - 1).count(it => {
+    (it.reading.moisture_percent.units - value).abs() <= rules.stuck_within_percent.units
+  })
+
+  if alike + 1 == rules.stuck_readings { return :stuck }
+
+  last = try past.last()
+  allowed = rules.max_jump_percent.units * if age == last.age { 1 } else { age - last.age }
+  was = last.reading.moisture_percent.units
+  if value < was - allowed or value > was + allowed + wetting[last.age..].sum() { return :jumped }
+  none
+}
+
+// Each day from planting through `last`, or none if there's no account that far.
+pub fn plain_season(
+  history: FieldHistory,
+  weather: Map<Date, Weather>,
+  last: Date,
+) -> List<PlainDay>? {
+  field = history.field
+  if field.planted_on > last { return none }
+
+  var days = List<PlainDay>(), trusted = List<Trusted>(), wetting = List<Int>(), warmth = 0
+  for age in 0..=time.days_between(field.planted_on, last) {
+    date = try field.planted_on.plus_days(age)
+    sky = try weather.get(date)
+    stage = stage_after(history.crop, warmth)
+    (capacity, demand) = (water_at(history, stage), demand_of(stage, sky))
+    var entry = match days.last() {
+      some(before) => open(before.entry.closing, before.entry.capacity, capacity)
+      none =>
+        open(water_at(history, stage, field.moisture_at_planting_percent.units), capacity, capacity)
+    }
+
+    if sky.source is :measured { entry.rain = sky.rain_mm.units }
+    if history.gauges.last_where(it => it.0 == date) is some((_, rain)) { entry.rain = rain.units }
+    liters = waterings_on(history, date).sum(it => it.minutes * it.liters_per_minute)
+    entry.watering = liters * 10 * field.efficiency_percent / 100 / field.area_m2
+    wetting.push((entry.rain + entry.watering) * 100 / stage.root_depth_mm)
+
+    var judged = Set<Reading>(), distrusted = Set<Distrusted>()
+    sent = history.readings.filter(it => it.0 == date).map(it => it.1)
+    for reading in sent.reversed().sorted_by(it => it.time) {
+      if judged.has(reading) { continue }
+      judged.add(reading)
+      match verdict(history, trusted, wetting, reading) {
+        some(reason) => distrusted.add(Distrusted { reading, reason })
+        none => trusted.push(Trusted { age, reading })
+      }
+    }
+
+    todays = trusted.filter(it => it.age == age).map(it => it.reading)
+    used = todays.filter(
+      it => not todays.any(later => later.sensor == it.sensor and later.time > it.time)
+    )
+    sensed = used.sum(it => it.moisture_percent.units).mul_div(1, used.size, :half_even)
+    if sensed is some(moisture) {
+      (found, start) = (water_at(history, stage, moisture), entry.opening + entry.root_change)
+      too_wet = max(found - (start + entry.rain + entry.watering), 0)
+      too_dry = max(start - demand - found, 0)
+      share = history.rules.correction_percent
+      entry.correction = too_wet * share / 100 - too_dry * share / 100
+    }
+
+    days.push(PlainDay {
+      date,
+      warmth,
+      stage,
+      entry: close(entry, demand),
+      sensed,
+      used: Set.of(used),
+      distrusted,
+    })
+
+    warmth += warmth_of(history.crop, sky)
+  }
+
+  days
+}
+
+test "every day's stage, verdicts and amounts are the plain version's" (sketch: Sketch) {
+  history = histories.either(sketch)
+  for field in history.fields {
+    expected = plain_season(field, history.weather, history.today)
+    days = field.planting().season(history.weather, history.today) catch _ {
+      expect expected is none
+      continue
+    }
+
+    expect expected?.size == days.size
+    for age, day in expected else [] { expect plain_day(days[age]) == day }
+  }
+}
