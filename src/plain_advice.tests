@@ -1,0 +1,197 @@
+// A slow, plain version of NOTES.md's "Advice", in the units of plain_account.tests. Like that one,
+// it calls none of the program's functions.
+import time { Date }
+import ./advice { Advice, Urgency }
+import ./histories { FieldHistory, History, Sketch }
+import ./plain_account { PlainDay, PlainEntry, close, plain_day, plain_entry, waterings_on }
+import ./pumping { Run }
+import ./units { Mm }
+
+// A field's day as it would go with no run.
+data Unwatered { name: Text, date: Date, entry: PlainEntry, demand: Int, refill_point: Int }
+
+fn Unwatered.is_due(self) -> Bool { @entry.closing < @refill_point }
+
+fn Unwatered.is_more_urgent(self, other: Unwatered) -> Bool {
+  if @date != other.date { return @date < other.date }
+
+  // A stage that's never watered comes last.
+  (mine, theirs) = if @refill_point == 0 or other.refill_point == 0 {
+    (other.refill_point, @refill_point)
+  } else {
+    (@entry.closing * other.refill_point, other.entry.closing * @refill_point)
+  }
+
+  mine < theirs or mine == theirs and @name < other.name
+}
+
+data PlainField {
+  history: FieldHistory,
+  season: List<PlainDay>,
+  unwatered: List<Unwatered> = [],
+  outlook: List<PlainEntry> = [],
+}
+
+// The day that sets the field's urgency.
+fn PlainField.deciding_day(self) -> Unwatered {
+  @unwatered.first_where(day => day.is_due()) else @unwatered[@unwatered.size - 1]
+}
+
+// `dates` are the days to plan, from today.
+fn PlainField.next_day(self, farm: History, dates: [Date]) -> Unwatered {
+  (today, ahead) = (@season[@season.size - 1], @outlook.size)
+  skies = dates.filter_map(date => farm.weather.get(date))
+  warmth = today.warmth + skies[..ahead].sum(sky => plain_account.warmth_of(@history.crop, sky))
+  stage = plain_account.stage_after(@history.crop, warmth)
+  capacity = plain_account.water_at(@history, stage)
+
+  var entry = match @outlook.last() {
+    some(before) => plain_account.open(before.closing, before.capacity, capacity)
+    none => plain_account.open(
+      today.entry.opening + today.entry.root_change + today.entry.correction,
+      capacity,
+      capacity,
+    )
+  }
+
+  if ahead == 0 {
+    (entry.rain, entry.watering) = (today.entry.rain, today.entry.watering)
+  }
+
+  if ahead > 0 or skies[0].source is :forecast {
+    entry.rain = max(entry.rain, skies[ahead].rain_mm.units)
+  }
+
+  demand = plain_account.demand_of(stage, skies[ahead])
+  refill_point = capacity - capacity * stage.allowed_depletion_percent / 100
+  Unwatered {
+    name: @history.name,
+    date: dates[ahead],
+    entry: close(entry, demand),
+    demand,
+    refill_point,
+  }
+}
+
+// Runs the pump a minute at a time, until there's enough water, no room or no time.
+fn plain_run(
+  farm: History,
+  history: FieldHistory,
+  day: Unwatered,
+  rain_to_come: Int,
+  earlier: [Run],
+) -> Run {
+  (field, entry) = (history.field, day.entry)
+  pump = farm.pumps.get(field.pump) else panic("a field's pump exists")
+  done = farm.deleted_today + farm.fields.flat_map(it => waterings_on(it, farm.today))
+  free = pump.hours_per_day.units * 60 / 10
+    - done.sum(it => if it.pump == field.pump and day.date == farm.today { it.minutes } else { 0 })
+    - earlier.sum(it => if it.pump == field.pump and it.date == day.date { it.minutes } else { 0 })
+
+  held = entry.opening + entry.root_change + entry.rain + entry.watering
+  room = max(entry.capacity - held, 0)
+  wanted = if day.is_due() {
+    max(room - rain_to_come, day.refill_point + day.demand - held)
+  } else {
+    0
+  }
+
+  // These two are in hundredths of a liter.
+  (per_minute, per_tenth_mm) =
+    (pump.liters_per_minute * field.efficiency_percent, field.area_m2 * 10)
+  var minutes = 0, is_cut_short = false
+  while minutes * per_minute < wanted * per_tenth_mm
+      and (minutes + 1) * per_minute <= room * per_tenth_mm {
+    is_cut_short = minutes >= free
+    if is_cut_short { break }
+    minutes += 1
+  }
+
+  Run {
+    date: day.date,
+    field: history.name,
+    pump: field.pump,
+    minutes,
+    water_mm: Mm.units(minutes * per_minute / per_tenth_mm),
+    room_mm: Mm.units(room),
+    is_cut_short,
+  }
+}
+
+// Plans each field's days, and returns the runs.
+fn plan(farm: History, dates: [Date], edit fields: List<PlainField>) -> List<Run> {
+  var runs = List<Run>()
+  for ahead in 0..dates.size {
+    for edit field in fields { field.unwatered.push(field.next_day(farm, dates)) }
+    fields.sort_with((a, b) => a.unwatered[ahead].is_more_urgent(b.unwatered[ahead]))
+
+    rain_to_come =
+      dates[ahead + 1..].first_items(2).sum(date => farm.weather.get(date)?.rain_mm.units else 0)
+    for edit field in fields {
+      day = field.unwatered[ahead]
+      run = plain_run(farm, field.history, day, rain_to_come, runs)
+      field.outlook.push(
+        close(
+          PlainEntry { ..day.entry, watering: day.entry.watering + run.water_mm.units },
+          day.demand,
+        )
+      )
+      if run.minutes > 0 { runs.push(run) }
+    }
+  }
+
+  runs
+}
+
+pub fn expect_plain_advice(farm: History, advice: Advice) {
+  var dates: List<Date> = [farm.today]
+  while dates.size < 14
+      and farm.today.plus_days(dates.size) is some(next)
+      and farm.weather.has(next) {
+    dates.push(next)
+  }
+
+  var fields = List<PlainField>(), unadvised = Set<Text>()
+  for history in farm.fields {
+    match plain_account.plain_season(history, farm.weather, farm.today) {
+      some(season) => fields.push(PlainField { history, season })
+      none => unadvised.add(history.name)
+    }
+  }
+
+  expect advice.runs == plan(farm, dates, edit fields)
+  expect advice.planned_through == dates[dates.size - 1]
+  expect Set.of(advice.unadvised.map(it => it.field)) == unadvised
+
+  fields.sort_with((a, b) => a.deciding_day().is_more_urgent(b.deciding_day()))
+  expect advice.fields.map(it => it.field) == fields.map(it => it.history.name)
+  for i, field in fields { field.expect_same_as(advice.fields[i]) }
+}
+
+fn PlainField.expect_same_as(self, advised: advice.FieldAdvice) {
+  due = @unwatered.find_where(day => day.is_due())
+  expect advised.due_on == due.map(ahead => @unwatered[ahead].date)
+  expect advised.urgency == match due {
+    none => Urgency.not_due
+    some(0) => :today
+    else => :soon
+  }
+
+  var too_dry_on = List<Date>()
+  for ahead, day in @unwatered {
+    if @outlook[ahead].closing < day.refill_point { too_dry_on.push(day.date) }
+  }
+
+  expect advised.too_dry_on == too_dry_on
+  expect advised.outlook.map(it => plain_entry(it.account)) == @outlook
+  expect advised.outlook.map(it => (it.date, it.refill_point_mm.units))
+    == @unwatered.map(it => (it.date, it.refill_point))
+  expect advised.evidence.recent_days.map(plain_day) == @season.last_items(7)
+  expect advised.evidence.last_trusted_reading_on
+    == @season.last_where(day => not day.used.is_empty())?.date
+}
+
+test "the runs, the outlooks and their order are the plain version's" (sketch: Sketch) {
+  history = histories.either(sketch)
+  expect_plain_advice(history, history.farm().advise(history.today))
+}
