@@ -81,7 +81,7 @@ pub fn either(sketch: Sketch) -> History {
   if each(true, false) { sketch.history() } else { ordinary(sketch.seed).history() }
 }
 
-fn draw_pump(edit rng: Rng) -> Pump {
+pub fn draw_pump(edit rng: Rng) -> Pump {
   Pump {
     liters_per_minute: rng.between(100, 3_000),
     hours_per_day: farm.HoursPerDay.units(rng.between(0, 240)),
@@ -133,7 +133,7 @@ pub fn Sketch.history(self) -> History {
   }
 }
 
-fn draw_weather(edit rng: Rng, is_measured: Bool) -> Weather {
+pub fn draw_weather(edit rng: Rng, is_measured: Bool) -> Weather {
   low = rng.between(-50, 300)
   Weather {
     source: if is_measured { :measured } else { :forecast },

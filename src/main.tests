@@ -1,9 +1,14 @@
 // These tests run the real server on a simulated network, disk and clock.
+import json
+import random
 import tasks
 import server/access_test { Customer }
 import server/request_search
 import server/scenarios { Reply, TestClient, anonymous, as_user, day, kill, start, wait }
 import server/two_worlds
+import ./advice { Advice }
+import ./plain_advice { expect_plain_advice }
+import ./requests { Grower }
 import ./scenes {
   hectare, loam, log_in, maize, new_grower, sign_up, standard_rules, warm_days, well,
 }
@@ -288,6 +293,21 @@ test "a member can leave on a day that they've watered" with scenarios {
     ann = new_grower("ann")
     expect ann.post("/fields/north/waterings", watering("01:00", 500)).status() == 204
     expect ann.delete("/me").status() == 204
+  })
+}
+
+test "after any requests, the advice that's served is the plain version's" (seed: u64)
+    with scenarios {
+  with_server(() => {
+    var rng = random.new(seed)
+    ann = sign_up("ann")
+    var grower = Grower(ann, log_in("admin"), edit rng)
+    for _ in 0..8 {
+      for _ in 0..5 { grower.act(edit rng) }
+
+      served = json.decode<Advice>(ann.get("/advice?date=2027-03-01").body)
+      expect_plain_advice(grower.history, served)
+    }
   })
 }
 

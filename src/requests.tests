@@ -1,0 +1,159 @@
+// Sends a grower's generated requests to the server, and notes what each should do to their
+// History.
+import json
+import random { Rng }
+import time { Date }
+import server/scenarios { TestClient, kill, start }
+import ./farm { Field, Pump }
+import ./histories { FieldHistory, History }
+import ./plain_account { waterings_on }
+import ./records { Watering }
+import ./samples { day }
+import ./units { Mm, Name }
+import ./weather { Rain }
+
+// A scene begins four days after the samples' planting.
+const today = 4
+
+data Deleted { field: Text, watering: Watering }
+
+pub type Grower { client: TestClient, pub readonly history: History, deleted: List<Deleted> = [] }
+
+// Sets up a farm's tables, pumps and fields, but sends none of its records.
+pub fn Grower.new(take client: TestClient, admin: TestClient, edit rng: Rng) -> Grower {
+  drawn = histories.ordinary(rng.next()).history()
+  var grower = Grower {
+    client,
+    history: History { today: day(today), pumps: Map(), weather: Map(), fields: [] },
+  }
+
+  for name, _ in drawn.pumps { grower.save_pump(name, edit rng) }
+  for number in 0..today + 4 { grower.send_weather(number, edit rng) }
+
+  for FieldHistory { field, soil, crop, rules, .. } in drawn.fields[..3] {
+    name: Name = "n" + "o".repeat(grower.history.fields.size)  // Each is the start of the next.
+    expect admin.put("/soils/{name}", json.encode(soil)).status() == 200
+    expect admin.put("/crops/{name}", json.encode(crop)).status() == 200
+    expect admin.put("/sensor-rules/{name}", json.encode(rules)).status() == 200
+
+    named = Field { ..field, soil: name, crop: name, sensor_rules: name, area_m2: 30_000 }
+    grower.history.fields.push(FieldHistory { name, field: named, soil, crop, rules })
+    grower.save_field(grower.history.fields.size - 1, edit rng)
+  }
+
+  grower
+}
+
+pub fn Grower.act(edit self, edit rng: Rng) {
+  at = rng.below(@history.fields.size)
+  number = min(rng.below(today + 4), today)  // Half are about today.
+  match rng.below(16) {
+    0..=4 => @send_readings(at, day(number), edit rng)
+    5..=8 => @send_watering(at, day(number), edit rng)
+    9 => @send_gauge(at, day(number), Mm.units(rng.below(100)))
+    10 => @send_weather(rng.below(today + 6), edit rng)
+    11 => @save_field(at, edit rng)
+    12 => @save_pump(@history.fields[at].field.pump, edit rng)
+    13 => @delete_records(at, day(number - rng.below(2)), day(number))
+    14 => @delete_field(at, edit rng)
+    else => {
+      kill()
+      start([])
+    }
+  }
+
+  @history.deleted_today = @deleted.map(it => it.watering)
+}
+
+fn Grower.save_pump(edit self, name: Str, edit rng: Rng) {
+  pump = histories.draw_pump(edit rng)
+  expect @client.put("/pumps/{name}", json.encode(pump)).status() == 200
+  @history.pumps[name] = pump
+}
+
+fn Grower.save_field(edit self, at: Int, edit rng: Rng) {
+  edit saved = @history.fields[at]
+  saved.field.pump = if rng.below(4) == 0 { "river" } else { "well" }
+  saved.field.planted_on = day(rng.below(today + 2))
+  expect @client.put("/fields/{saved.name}", json.encode(saved.field)).status() == 200
+}
+
+fn Grower.send_weather(edit self, number: Int, edit rng: Rng) {
+  (date, is_measured) = (day(number), number <= today and rng.below(3) > 0)
+  sky = histories.draw_weather(edit rng, is_measured)
+  sent = json.object()
+    .put("date", date)
+    .put("low_c", sky.low_c)
+    .put("high_c", sky.high_c)
+    .put("et0_mm", sky.et0_mm)
+    .put("rain_mm", sky.rain_mm)
+  @send(if is_measured { "/weather" } else { "/forecast" }, "days", [sent.finish()])
+  if is_measured or @history.weather.get(date)?.source != :measured { @history.weather[date] = sky }
+}
+
+fn Grower.send(self, path: Str, key: Str, batch: [Text]) {
+  expect @client.post(path, `{"` + key + `":[` + batch.join(",") + "]}").status() == 204
+}
+
+fn Grower.send_readings(edit self, at: Int, date: Date, edit rng: Rng) {
+  var batch = List<Text>()
+  for _ in 0..rng.between(1, 4) {
+    reading = histories.draw_reading(edit rng)
+    @history.fields[at].readings.push((date, reading))
+    batch.push(
+      json.object()
+        .put("date", date)
+        .put("time", reading.time)
+        .put("sensor", reading.sensor)
+        .put("moisture_percent", reading.moisture_percent)
+        .finish()
+    )
+  }
+
+  @send("/fields/{@history.fields[at].name}/readings", "readings", batch)
+}
+
+fn Grower.send_gauge(edit self, at: Int, date: Date, rain: Rain) {
+  @history.fields[at].gauges.push((date, rain))
+  sent = json.object().put("date", date).put("rain_mm", rain)
+  @send("/fields/{@history.fields[at].name}/rainfall", "rainfall", [sent.finish()])
+}
+
+fn Grower.send_watering(edit self, at: Int, date: Date, edit rng: Rng) {
+  (name, pump) = (@history.fields[at].name, @history.fields[at].field.pump)
+  Pump { liters_per_minute, .. } = @history.pumps.get(pump) else panic("a field's pump exists")
+  watering = Watering { ..histories.draw_watering(edit rng), pump, liters_per_minute }
+  @history.fields[at].waterings.push((date, watering))
+  if date == day(today) {
+    @deleted.retain(it => it.field != name or it.watering.time != watering.time)
+  }
+
+  sent = json.object().put("date", date).put("time", watering.time).put("minutes", watering.minutes)
+  @send("/fields/{name}/waterings", "waterings", [sent.finish()])
+}
+
+fn Grower.delete_records(edit self, at: Int, first: Date, last: Date) {
+  path = "/fields/{@history.fields[at].name}/records?from={first}&to={last}"
+  expect @client.delete(path).status() == 204
+  @forget(at, first, last)
+}
+
+// The field is then made again, with no records.
+fn Grower.delete_field(edit self, at: Int, edit rng: Rng) {
+  expect @client.delete("/fields/{@history.fields[at].name}").status() == 204
+  @forget(at, day(-1), day(today))
+  @save_field(at, edit rng)
+}
+
+fn Grower.forget(edit self, at: Int, first: Date, last: Date) {
+  edit field = @history.fields[at]
+  if last == day(today) {
+    for watering in waterings_on(field, last) {
+      @deleted.push(Deleted { field: field.name, watering })
+    }
+  }
+
+  field.readings.retain(it => not (first <= it.0 <= last))
+  field.gauges.retain(it => not (first <= it.0 <= last))
+  field.waterings.retain(it => not (first <= it.0 <= last))
+}
