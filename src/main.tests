@@ -354,18 +354,58 @@ test "no sequence of requests breaks a rule" (seed: request_search.Seed) with sc
   request_search.run(with_server, seed, set_up_customer)
 }
 
-// This runs in two worlds, and Ann saves her pump in only one. Then Bo and a guest try every
-// route, and the test fails if they're sent anything different.
-test "nobody else can tell that Ann has a pump" with scenarios {
+// Adds to each of a grower's tables, both under a new name and under one that others use too.
+fn add_secrets(grower: TestClient) -> Reply {
+  expect grower.put("/pumps/hidden", well).status() == 200
+  expect grower.put("/pumps/well", well.replace("10.0", "3.0")).status() == 200
+  for (name, pump) in [
+    ("hidden", "hidden"),
+    ("north", "well"),
+    ("gone", "well"),
+    ("west", "spare"),
+  ] {
+    expect grower.put("/fields/{name}", hectare.replace("well", pump)).status() == 200
+    for (kind, batch) in [
+      ("readings", reading("06:00", "29")),
+      ("rainfall", rainfall),
+      ("waterings", watering("01:00", 500)),
+    ] {
+      expect grower.post("/fields/{name}/{kind}", batch).status() == 204
+    }
+  }
+
+  expect grower.delete("/fields/gone").status() == 204
+  expect grower.post("/weather", warm_days("2027-02-20", 10, rain_mm: 9)).status() == 204
+  grower.post("/forecast", warm_days("2027-03-02", 9, rain_mm: 9))
+}
+
+// This runs in two worlds, and Ann adds to her farm in only one. Then the others try every route,
+// and the test fails if they're sent anything different. The admin's rows are stored before hers,
+// and Bo's after them.
+test "nobody else can tell what pumps, fields, records or weather Ann has" with scenarios {
   set_time_limit(5m)
   two_worlds.run(with_server, worlds => {
-    (ann, bo) = (set_up_customer("ann").people[0], set_up_customer("bo").people[0])
-    _ = worlds.secretly(
-      owner: ann,
-      outsiders: [bo, anonymous()],
-      () => ann.put("/pumps/hidden", well),
-    )
-    for outsider in [bo, anonymous()] { _ = outsider.delete("/pumps/hidden") }
+    (admin, ann, bo) = (log_in("admin"), new_grower("ann"), set_up_customer("bo").people[0])
+    for grower in [admin, ann, bo] {
+      for pump in ["well", "spare"] { _ = grower.put("/pumps/{pump}", well) }
+      _ = grower.put("/fields/north", hectare)
+      _ = grower.post("/forecast", warm_days("2027-02-25", 6))
+    }
+
+    outsiders = [admin, bo, anonymous()]
+    _ = worlds.secretly(owner: ann, outsiders, () => add_secrets(ann))
+    for outsider in outsiders {
+      _ = outsider.put("/fields/east", hectare.replace("well", "hidden"))
+      _ = outsider.post("/forecast", warm_days("2027-03-01", 1, rain_mm: 3))
+      for path in ["/pumps/hidden", "/pumps/spare", "/fields/hidden"] { _ = outsider.delete(path) }
+    }
+
+    worlds.also_get([
+      "/advice?date=2027-03-01",
+      "/fields/north/account?date=2027-03-01",
+      "/fields/north/account?date=2027-03-09",
+      "/fields/hidden/account?date=2027-03-01",
+    ])
   })
 }
 
