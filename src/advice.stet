@@ -1,18 +1,17 @@
 // A farm's advice: which fields need water, how much and how soon.
 import json { Json }
 import time { Date }
-import ./farm { Field, Pump }
-import ./outlook { Outlook, PlannedDay }
-import ./pumping { Need, Run }
+import ./evidence { Evidence }
+import ./farm { Pump }
+import ./outlook { PlannedDay, come_after }
+import ./plan { Plan, Plot, have_own_names }
+import ./pumping { Run }
 import ./records { Watering }
-import ./season { Day, NoAccount, Obstacle, Planting }
-import ./sensors { SensorRules }
-import ./soils { Soil }
+import ./season { NoAccount, Obstacle, Planting }
 import ./units { Minutes }
 import ./weather { Weather }
 
 const max_days_planned = 14
-const days_of_evidence = 7
 
 // Every field's pump is in `pumps`.
 pub data Farm {
@@ -43,54 +42,60 @@ pub data FieldAdvice {
   outlook: List<PlannedDay>,
 }
 
-pub data Evidence {
-  field: Field,
-  soil: Soil,
-  sensor_rules: SensorRules,
-  pump: Pump,
-  last_trusted_reading_on: Date?,
-  past_days_with_only_a_forecast: Int,
-  recent_days: List<Day>,
-}
-
-// A field while its days are being planned.
-type Plot {
-  name: Text,
-  evidence: Evidence,
-  outlook: Outlook,
-  first_need: PlannedDay? = none,  // The first day that would have ended too dry unwatered.
-}
-
 pub fn Farm.advise(self, today: Date) -> Advice {
   coming = @weather_after(today)
+  (plots, unadvised) = @plots(today, coming)
+  planned = @plan(today, plots, coming)
+  Advice {
+    date: today,
+    planned_through: coming.last()?.0 else today,
+    runs: planned.runs(),
+    fields: by_urgency(planned.plots),
+    unadvised,
+  }
+}
+
+// A plot for each field that has an account, and the reason why each other one has none.
+fn Farm.plots(self, today: Date, coming: [(Date, Weather)]) -> (List<Plot>, List<Unadvised>) {
+  proved require come_after(today, coming)
+  claim have_own_names(result.0)
+  claim every plot in result.0 { plot.outlook.today == today and plot.turns.is_empty() }
+
   var plots = List<Plot>(), unadvised = List<Unadvised>()
   for name, planting in @plantings {
+    invariant have_own_names(plots) and every plot in plots { not _rest.has(plot.name) }
+
     days = planting.season(@weather, today) catch NoAccount(why) {
       unadvised.push(Unadvised { field: name, reason: why.reason, date: why.date })
       continue
     }
 
-    outlook = Outlook(planting, days[days.size - 1], coming)
-    plots.push(Plot { name, evidence: @evidence(planting, days), outlook })
+    pump = @pumps.get(planting.field.pump) else panic("a field's pump exists")
+    plots.push(Plot(name, planting, Evidence(planting, pump, days), coming))
   }
 
-  var runs = plan_day(edit plots, today, @free_minutes(@minutes_run(today)))
-  for (date, _) in coming {
-    runs.append(plan_day(edit plots, date, @free_minutes(Map())))
+  (plots, unadvised)
+}
+
+fn Farm.plan(self, today: Date, take plots: List<Plot>, coming: [(Date, Weather)]) -> Plan {
+  proved require come_after(today, coming) and have_own_names(plots)
+  proved require every plot in plots { plot.outlook.today == today and plot.turns.is_empty() }
+
+  var planned = Plan(today, plots)
+  planned.add_day(today, @free_minutes(@minutes_run(today)))
+  for i, (date, _) in coming {
+    invariant planned.today == today and planned.rotas.size == i + 1
+
+    planned.add_day(date, @free_minutes(Map()))
   }
 
-  plots.sort_by(plot => plot.rank())
-  Advice {
-    date: today,
-    planned_through: coming.last()?.0 else today,
-    runs,
-    fields: plots.map(plot => plot.advice(today)),
-    unadvised,
-  }
+  planned
 }
 
 // The plan stops at the first gap in the forecast.
 fn Farm.weather_after(self, today: Date) -> List<(Date, Weather)> {
+  claim come_after(today, result)
+
   var coming = List<(Date, Weather)>()
   for ahead in 1..max_days_planned {
     date = today.plus_days(ahead) else break
@@ -98,19 +103,6 @@ fn Farm.weather_after(self, today: Date) -> List<(Date, Weather)> {
   }
 
   coming
-}
-
-fn Farm.evidence(self, planting: Planting, days: [Day]) -> Evidence {
-  past = days[..days.size - 1]
-  Evidence {
-    field: planting.field,
-    soil: planting.soil,
-    sensor_rules: planting.rules,
-    pump: @pumps.get(planting.field.pump) else panic("a field's pump exists"),
-    last_trusted_reading_on: days.last_where(day => day.sensed_percent is not none)?.date,
-    past_days_with_only_a_forecast: past.count(day => day.weather.source is :forecast),
-    recent_days: days.last_items(days_of_evidence),
-  }
 }
 
 // How long each pump has run today. That includes its time on fields that get no advice, or that
@@ -139,48 +131,19 @@ fn Farm.free_minutes(self, already_run: Map<Text, Int>) -> Map<Text, Minutes> {
   free
 }
 
-// Plans every plot's next day, and returns its runs.
-fn plan_day(edit plots: List<Plot>, date: Date, free: Map<Text, Minutes>) -> List<Run> {
-  plots.sort_by(plot => (plot.outlook.next_day().reserve(), plot.name[..]))
-  runs = pumping.share_out(date, plots.filter_map(plot => plot.need()), free)
-
-  water = Map.of(runs, run => (run.field, run.water_mm))
-  for edit plot in plots {
-    if water.has(plot.name) and plot.first_need is none {
-      plot.first_need = plot.outlook.next_day()
-    }
-
-    plot.outlook.plan_day(water.get(plot.name) else 0)
-  }
-
-  runs.filter(run => run.minutes > 0)
+fn by_urgency(plots: [Plot]) -> List<FieldAdvice> {
+  order = List.filled_by(plots.size, i => i).sorted_by(i => plots[i].rank())
+  order.map(i => field_advice(plots[i]))
 }
 
-fn Plot.need(self) -> Need? {
-  Need {
-    name: @name,
-    field: @evidence.field,
-    liters_per_minute: @evidence.pump.liters_per_minute,
-    wanted: try @outlook.water_wanted(),
-    room: @outlook.next_day().account.room(),
-  }
-}
-
-// The soonest due comes first, and then the driest. Those that aren't due come last, since they end
-// the plan with a whole reserve or more.
-fn Plot.rank(self) -> (Date, Int, Text) {
-  day = @first_need else @outlook.planned[@outlook.planned.size - 1]
-  (day.date, day.reserve(), @name)
-}
-
-fn Plot.advice(self, today: Date) -> FieldAdvice {
-  due_on = @first_need?.date
+fn field_advice(plot: Plot) -> FieldAdvice {
+  (due, planned) = (plot.days_until_due(), plot.outlook.planned)
   FieldAdvice {
-    field: @name,
-    urgency: if due_on is none { :not_due } else if due_on == today { :today } else { :soon },
-    due_on,
-    too_dry_on: @outlook.planned.filter(day => day.is_too_dry()).map(day => day.date),
-    evidence: @evidence,
-    outlook: @outlook.planned,
+    field: plot.name,
+    urgency: if due is none { :not_due } else if due == 0 { :today } else { :soon },
+    due_on: due.map(ahead => planned[ahead].date),
+    too_dry_on: planned.filter(day => day.is_too_dry()).map(day => day.date),
+    evidence: plot.evidence,
+    outlook: planned,
   }
 }

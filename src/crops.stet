@@ -1,5 +1,7 @@
 // A crop's stages, which follow one another as warmth accumulates.
 import json { Json }
+import ./dryness { Level }
+import ./soils { Capacity }
 import ./units { Celsius, Degrees, Mm, Name, Percent, RootDepth }
 
 // Warmth, in Celsius degree days. It has two places so that a day's mean temperature is exact.
@@ -54,6 +56,8 @@ pub fn Stage.demand(self, et0: Et0) -> Demand {
 }
 
 // The crop needs water if a day would end with less than this around its roots.
-pub fn Stage.refill_point(self, capacity: Mm) -> Mm {
+pub fn Stage.refill_point(self, capacity: Capacity) -> Level {
+  claim result <= capacity
+
   Mm.units((capacity.units * (100 - @allowed_depletion_percent)).ceil_div(100))
 }

@@ -2,8 +2,8 @@
 import time { Date }
 import ./balance { Conditions, Entry }
 import ./crops { Stage }
+import ./dryness { Dryness, Level }
 import ./season { Day, Planting }
-import ./soils { RootZone }
 import ./units { Depth, Mm }
 import ./weather { Weather }
 
@@ -12,28 +12,83 @@ const rain_lookahead_days = 2
 
 data Prospect { date: Date, stage: Stage, conditions: Conditions }
 
-fn Prospect.refill_point(self) -> Mm { @stage.refill_point(@conditions.capacity) }
+fn Prospect.refill_point(self) -> Level { @stage.refill_point(@conditions.capacity) }
 
 // A day as it's expected to go if the advice is followed.
-pub data PlannedDay { date: Date, stage: Text, refill_point_mm: Mm, account: Entry }
+pub data PlannedDay { date: Date, stage: Text, refill_point_mm: Level, account: Entry }
 
 pub fn PlannedDay.is_too_dry(self) -> Bool { @account.closing_mm < @refill_point_mm }
 
-// The day's closing water as a share of its refill point, so the lower the more urgent. The scale
-// is fine enough that different shares never tie.
-pub fn PlannedDay.reserve(self) -> Int {
-  if @refill_point_mm == 0 { return Int.max_value() }
-  @account.closing_mm.units * 10_000_000_000 / @refill_point_mm.units
+pub fn PlannedDay.dryness(self) -> Dryness {
+  Dryness { water: @account.closing_mm, refill_point: @refill_point_mm }
+}
+
+// The watering that was recorded for the day that's `ahead` of today, whose entry is `so_far`.
+// These spec functions count in tenths of a millimeter.
+pub spec fn recorded(so_far: Entry, ahead: Int) -> Int {
+  if ahead == 0 { so_far.watering_mm.units } else { 0 }
+}
+
+// All the water that the soil gets that day, apart from its run.
+spec fn PlannedDay.supply(self, recorded: Int) -> Int {
+  @account.opening_mm.units + @account.root_change_mm.units + @account.rain_mm.units + recorded
+}
+
+pub spec fn PlannedDay.room_for_run(self, recorded: Int) -> Int {
+  max(@account.capacity_mm.units - @supply(recorded), 0)
+}
+
+// How the day would end with no run.
+pub spec fn PlannedDay.without_run(self, recorded: Int) -> Dryness {
+  left = @supply(recorded) - @account.crop_use_mm.units
+  Dryness {
+    water: Mm.units(min(max(left, 0), @account.capacity_mm.units)),
+    refill_point: @refill_point_mm,
+  }
+}
+
+// Whether these days go on from today's entry in the account, each from the one before.
+pub spec fn carries_on(today: Date, so_far: Entry, days: [PlannedDay]) -> Bool {
+  every ahead, day in days {
+    day.date.day_number() == today.day_number() + ahead
+      and day.account.sensor_correction_mm == 0
+      and if ahead == 0 {
+        day.account.opening_mm
+            == so_far.opening_mm + so_far.root_change_mm + so_far.sensor_correction_mm
+          and day.account.root_change_mm == 0
+          and day.account.capacity_mm == so_far.capacity_mm
+          and day.account.rain_mm >= so_far.rain_mm
+      } else {
+        day.account.opening_mm == days[ahead - 1].account.closing_mm
+      }
+  }
+}
+
+pub spec fn come_after(today: Date, coming: [(Date, Weather)]) -> Bool {
+  every i, day in coming { day.0.day_number() == today.day_number() + i + 1 }
 }
 
 pub type Outlook {
+  pub readonly today: Date,
+  pub readonly so_far: Entry,  // Today's entry in the account.
   prospects: List<Prospect>,
-  zone: RootZone,  // As the next day to plan begins.
   pub readonly planned: List<PlannedDay> = [],
 }
+  claim carries_on(@today, @so_far, @planned)
+  claim every ahead, day in @prospects {
+    day.date.day_number() == @today.day_number() + ahead
+      and day.conditions.sensed is none
+      and day.conditions.watering.units == recorded(@so_far, ahead)
+      and (ahead > 0
+        or day.conditions.capacity == @so_far.capacity_mm
+          and day.conditions.rain >= @so_far.rain_mm)
+  }
 
 // `coming` is the weather of the days after today, in order.
 pub fn Outlook.new(planting: Planting, today: Day, coming: [(Date, Weather)]) -> Outlook {
+  proved require come_after(today.date, coming)
+  claim result.today == today.date and result.so_far == today.account and result.planned.is_empty()
+
   Planting { soil, crop, .. } = planting
   so_far = today.account
 
@@ -62,18 +117,19 @@ pub fn Outlook.new(planting: Planting, today: Day, coming: [(Date, Weather)]) ->
     degree_days += crop.warmth(weather.low_c, weather.high_c)
   }
 
-  Outlook { prospects, zone: so_far.corrected_opening() }
+  Outlook { today: today.date, so_far, prospects }
 }
 
 // How the next day would go with this much more watering.
 pub fn Outlook.next_day(self, watering: Depth = 0) -> PlannedDay {
   next = @prospects[@planned.size]
+  opening = @planned.last()?.account.closing() else @so_far.corrected_opening()
   conditions = Conditions { ..next.conditions, watering: next.conditions.watering + watering }
   PlannedDay {
     date: next.date,
     stage: next.stage.name,
     refill_point_mm: next.refill_point(),
-    account: balance.settle(@zone, conditions),
+    account: balance.settle(opening, conditions),
   }
 }
 
@@ -89,8 +145,22 @@ pub fn Outlook.water_wanted(self) -> Depth? {
   max(shortfall, unwatered.account.room() - later.sum(day => day.conditions.rain))
 }
 
-pub fn Outlook.plan_day(edit self, watering: Depth) {
+pub fn Outlook.plan_day(edit self, watering: Depth) -> PlannedDay {
+  spec earlier = recorded(old @so_far, old @planned.size)
+  claim @planned == old @planned + [result]
+  claim @today == old @today and @so_far == old @so_far
+
+  // The day shows the watering, and what it would have been without it.
+  claim result.account.watering_mm.units == earlier + watering.units
+  claim result.room_for_run(earlier) == (old self).next_day().account.room().units
+  claim result.without_run(earlier) == (old self).next_day().dryness()
+
+  // The water that's wanted is enough.
+  claim if (old self).water_wanted() returns wanted {
+    watering < (wanted else 0) or not result.is_too_dry()
+  }
+
   day = @next_day(watering)
-  @zone = day.account.closing()
   @planned.push(day)
+  day
 }

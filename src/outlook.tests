@@ -51,7 +51,7 @@ test "a forecast that comes true gives the account that was planned" {
   (planting, weather) = (maize_field(), warm_spell(6))
   days = planting.season(weather, day(5))
   var ahead = Outlook(planting, days[0], days[1..].map(it => (it.date, it.weather)))
-  for _ in days { ahead.plan_day(0) }
+  for _ in days { _ = ahead.plan_day(0) }
 
   expect ahead.planned.map(it => it.account) == days.map(it => it.account)
 }

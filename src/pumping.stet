@@ -1,6 +1,7 @@
 // Shares one day of the pumps' time among the fields that need water.
 import json { Json }
 import time { Date }
+import ./dryness { Dryness, is_drier }
 import ./farm { Field, LitersPerMinute }
 import ./units { Depth, Minutes }
 
@@ -9,7 +10,13 @@ pub data Need {
   field: Field,
   liters_per_minute: LitersPerMinute,
   wanted: Depth,
-  room: Depth,  // The soil's remaining capacity.
+  room: Depth,       // The soil's remaining capacity.
+  dryness: Dryness,  // As the day would end with no run.
+}
+
+// The drier field is the more urgent, or else the first by name.
+pub spec fn is_more_urgent(a: Need, b: Need) -> Bool {
+  is_drier(a.dryness, b.dryness) or not is_drier(b.dryness, a.dryness) and a.name < b.name
 }
 
 // A field's turn at its pump. It has no minutes if nothing could be done for the field.
@@ -25,19 +32,19 @@ pub data Run is Json {
 
 // Whether pumping for this long puts on no more than `depth`, with nothing rounded. A tenth of a
 // millimeter on a square meter is a tenth of a liter, and both sides are in hundredths of a liter.
-spec fn fits(need: Need, minutes: Int, depth: Depth) -> Bool {
+pub spec fn fits(need: Need, minutes: Int, depth: Depth) -> Bool {
   minutes * need.liters_per_minute * need.field.efficiency_percent
     <= depth.units * need.field.area_m2 * 10
 }
 
 // The same, for at least `depth`.
-spec fn covers(need: Need, minutes: Int, depth: Depth) -> Bool {
+pub spec fn covers(need: Need, minutes: Int, depth: Depth) -> Bool {
   minutes * need.liters_per_minute * need.field.efficiency_percent
     >= depth.units * need.field.area_m2 * 10
 }
 
 // The whole minutes that put on what's wanted, or as many as the soil has room for.
-fn Need.minutes(self) -> Int {
+pub fn Need.minutes(self) -> Int {
   claim result >= 0 and fits(self, result, @room)
   claim covers(self, result, @wanted) or not fits(self, result + 1, @room)
   claim not covers(self, result - 1, @wanted)
@@ -47,8 +54,113 @@ fn Need.minutes(self) -> Int {
   min((@wanted.units * per_tenth_mm).ceil_div(per_minute), @room.units * per_tenth_mm / per_minute)
 }
 
-spec fn minutes_on(runs: [Run], pump: Text) -> Int {
+pub spec fn minutes_on(runs: [Run], pump: Text) -> Int {
   runs.sum(run => if run.pump == pump { run.minutes } else { 0 })
+}
+
+pub spec fn minutes_for(runs: [Run], field: Text) -> Int {
+  runs.sum(run => if run.field == field { run.minutes } else { 0 })
+}
+
+// The depth that these minutes put on, rounded down to a tenth of a millimeter.
+pub spec fn depth(need: Need, minutes: Int) -> Int {
+  minutes * need.liters_per_minute * need.field.efficiency_percent / (need.field.area_m2 * 10)
+}
+
+pub spec fn serves(run: Run, need: Need) -> Bool {
+  run.field == need.name
+    and run.pump == need.field.pump
+    and run.room_mm == need.room
+    and run.water_mm.units == depth(need, run.minutes)
+}
+
+pub spec fn have_own_names(needs: [Need]) -> Bool {
+  every j in 0..needs.size {
+    every i in 0..j { needs[i].name != needs[j].name }
+  }
+}
+
+// One day's pumping. `free` has the minutes that each pump had to give.
+pub type Rota {
+  pub readonly date: Date,
+  pub readonly needs: List<Need>,
+  pub readonly free: Map<Text, Minutes>,
+  pub readonly runs: List<Run>,
+}
+  claim every run in @runs {
+    run.date == @date and run.minutes > 0 and any need in @needs { serves(run, need) }
+  }
+  claim every run in @runs { minutes_for(@runs, run.field) == run.minutes }
+
+  // No field gets more than its soil has room for, and no pump runs for longer than it's free.
+  claim every need in @needs { 0 <= minutes_for(@runs, need.name) <= need.minutes() }
+  claim every pump: Text { minutes_on(@runs, pump) <= (@free.get(pump) else 0) }
+
+  // A field goes short only if its pump is used up, and then no less urgent one gets a minute.
+  claim every need in @needs {
+    minutes_for(@runs, need.name) == need.minutes()
+      or minutes_on(@runs, need.field.pump) == (@free.get(need.field.pump) else 0)
+  }
+
+  claim every need in @needs {
+    every other in @needs {
+      if minutes_for(@runs, need.name) < need.minutes()
+          and other.field.pump == need.field.pump
+          and is_more_urgent(need, other) {
+        minutes_for(@runs, other.name) == 0
+      }
+    }
+  }
+
+  // The runs come most urgent first.
+  claim every j in 0..@runs.size {
+    every i in 0..j {
+      every a in @needs {
+        every b in @needs {
+          if a.name == @runs[i].field and b.name == @runs[j].field { is_more_urgent(a, b) }
+        }
+      }
+    }
+  }
+
+pub fn Rota.new(date: Date, take needs: List<Need>, take free: Map<Text, Minutes>) -> Rota {
+  proved require have_own_names(needs)
+  claim result.date == date and result.needs == needs and identical(result.free, free)
+
+  queue = by_urgency(needs)
+  turns = share_out(date, queue, free)
+  runs = turns.filter(run => run.minutes > 0)
+  prove every name: Text { minutes_for(runs, name) == minutes_for(turns, name) }
+  prove every pump: Text { minutes_on(runs, pump) == minutes_on(turns, pump) }
+  prove every i in 0..queue.size { minutes_for(runs, queue[i].name) == turns[i].minutes } by {
+    counts_once(turns, i)
+  }
+
+  prove every need in needs { queue.has(need) }
+  prove every need in queue { needs.has(need) }
+  Rota { date, needs, free, runs }
+}
+
+proof fn counts_once(runs: [Run], at: Int) {
+  require 0 <= at < runs.size
+  require every i in 0..runs.size { i == at or runs[i].field != runs[at].field }
+  claim minutes_for(runs, runs[at].field) == runs[at].minutes
+}
+
+fn by_urgency(needs: [Need]) -> List<Need> {
+  proved require have_own_names(needs)
+  claim is_permutation(result, needs) and have_own_names(result)
+  claim every j in 0..result.size {
+    every i in 0..j { is_more_urgent(result[i], result[j]) }
+  }
+
+  prove every a: Dryness {
+    every b: Dryness { (a.reserve() < b.reserve()) == is_drier(a, b) }
+  } by {
+    dryness.reserve_is_exact(a, b)
+  }
+
+  needs.sorted_by(need => (need.dryness.reserve(), need.name[..]))
 }
 
 // Returns a run for each need. The needs come most urgent first, and `free` has the minutes that
@@ -56,7 +168,7 @@ spec fn minutes_on(runs: [Run], pump: Text) -> Int {
 pub fn share_out(date: Date, needs: [Need], free: Map<Text, Minutes>) -> List<Run> {
   claim result.size == needs.size
   claim every i, run in result {
-    run.field == needs[i].name and run.pump == needs[i].field.pump
+    run.date == date and serves(run, needs[i]) and run.minutes <= needs[i].minutes()
   }
 
   // No field gets more than its soil has room for, and no pump runs for longer than it's free.
@@ -69,6 +181,18 @@ pub fn share_out(date: Date, needs: [Need], free: Map<Text, Minutes>) -> List<Ru
       or minutes_on(result[..i + 1], run.pump) == (free.get(run.pump) else 0)
   }
 
+  claim every j in 0..result.size {
+    every i in 0..j {
+      if result[i].minutes < needs[i].minutes() and result[i].pump == result[j].pump {
+        result[j].minutes == 0
+      }
+    }
+  }
+
+  claim every i, run in result {
+    run.minutes == needs[i].minutes() or minutes_on(result, run.pump) == (free.get(run.pump) else 0)
+  }
+
   var runs = List<Run>(), left = copy free
   for need in needs {
     invariant every name: Text {
@@ -79,6 +203,8 @@ pub fn share_out(date: Date, needs: [Need], free: Map<Text, Minutes>) -> List<Ru
       run.minutes == needs[i].minutes()
         or minutes_on(runs[..i + 1], run.pump) == (free.get(run.pump) else 0)
     }
+
+    invariant every i, run in runs { run.minutes == needs[i].minutes() or left.get(run.pump) == 0 }
 
     pump = need.field.pump
     available = left.get(pump) else panic("a field's pump exists")

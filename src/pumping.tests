@@ -4,7 +4,14 @@ import ./units { Name }
 // Its pump puts on 0.08 mm a minute.
 fn need(wanted: Depth, room: Depth, pump: Name = "well") -> Need {
   field = Field { ..maize_field().field, pump }
-  Need { name: "north", field, liters_per_minute: 1_000, wanted, room }
+  Need {
+    name: "north",
+    field,
+    liters_per_minute: 1_000,
+    wanted,
+    room,
+    dryness: Dryness { water: 50, refill_point: 60 },
+  }
 }
 
 test "minutes round up to what's wanted, but down to the soil's room" {

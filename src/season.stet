@@ -41,6 +41,8 @@ pub type Obstacle = not_planted | missing_weather
 
 // Returns each day from planting through `last`. Later records are ignored.
 pub fn Planting.season(self, weather: Map<Date, Weather>, last: Date) -> List<Day> {
+  claim if succeeds { result.last()?.date == last }
+
   first = @field.planted_on
   if last < first { fail NoAccount { reason: :not_planted, date: first } }
 

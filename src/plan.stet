@@ -1,0 +1,203 @@
+// Plans a farm's pumping a day at a time, and carries each field's outlook forward by its share.
+import time { Date }
+import ./evidence { Evidence }
+import ./outlook { Outlook, PlannedDay, come_after, recorded }
+import ./pumping { Need, Rota, Run, depth, fits, minutes_for }
+import ./season { Planting }
+import ./units { Minutes }
+import ./weather { Weather }
+
+// What a field asked for on one day, and the pump time that it got.
+pub data Turn { need: Need, minutes: Minutes }
+
+// Whether the need and its minutes are those of this day in the field's outlook.
+pub spec fn Turn.is_shown_by(self, day: PlannedDay, recorded: Int) -> Bool {
+  @need.room.units == day.room_for_run(recorded)
+    and @need.dryness == day.without_run(recorded)
+    and day.account.watering_mm.units == recorded + depth(@need, @minutes)
+    and (not day.is_too_dry()
+      or @minutes < @need.minutes()
+      or not fits(@need, @minutes + 1, @need.room))
+}
+
+// A field while its days are being planned.
+pub type Plot {
+  pub readonly name: Text,
+  pub readonly evidence: Evidence,
+  pub readonly outlook: Outlook,
+  pub readonly turns: List<Turn> = [],
+}
+  claim @outlook.today == @evidence.today().date and @outlook.so_far == @evidence.today().account
+  claim @turns.size == @outlook.planned.size
+  claim every ahead, turn in @turns {
+    turn.need.name == @name
+      and turn.need.field == @evidence.field
+      and turn.need.liters_per_minute == @evidence.pump.liters_per_minute
+      and turn.is_shown_by(@outlook.planned[ahead], recorded(@outlook.so_far, ahead))
+  }
+
+pub fn Plot.new(
+  name: Str,
+  planting: Planting,
+  take evidence: Evidence,
+  coming: [(Date, Weather)],
+) -> Plot {
+  proved require come_after(evidence.today().date, coming)
+  claim result.name == name and result.evidence == evidence and result.turns.is_empty()
+
+  outlook = Outlook(planting, evidence.today(), coming)
+  Plot { name, evidence, outlook }
+}
+
+fn Plot.need(self) -> Need {
+  unwatered = @outlook.next_day()
+  Need {
+    name: @name,
+    field: @evidence.field,
+    liters_per_minute: @evidence.pump.liters_per_minute,
+    wanted: @outlook.water_wanted() else 0,
+    room: unwatered.account.room(),
+    dryness: unwatered.dryness(),
+  }
+}
+
+fn Plot.take_turn(edit self, minutes: Minutes) {
+  claim @turns == old @turns + [Turn { need: (old self).need(), minutes }]
+  claim @name == old @name and @evidence == old @evidence
+
+  need = @need()
+  turn = Turn { need, minutes }
+  water = need.field.depth_of(minutes * need.liters_per_minute)
+  prove water.units == depth(need, minutes)
+  prove if minutes >= need.minutes() and fits(need, minutes + 1, need.room) { water >= need.wanted }
+  day = @outlook.plan_day(water)
+  prove need.room.units == day.room_for_run(recorded(@outlook.so_far, @turns.size))
+  prove need.dryness == day.without_run(recorded(@outlook.so_far, @turns.size))
+  prove water < need.wanted or not day.is_too_dry()
+  prove turn.is_shown_by(day, recorded(@outlook.so_far, @turns.size))
+  @turns.push(turn)
+}
+
+// The first day that would have ended too dry with no run, counted from today.
+pub fn Plot.days_until_due(self) -> Int? {
+  @turns.find_where(turn => turn.need.dryness.is_too_dry())
+}
+
+// The soonest due comes first, and then the driest. Those that aren't due come last, since they end
+// the plan with a whole reserve or more.
+pub fn Plot.rank(self) -> (Int, Int, Text) {
+  ahead = @days_until_due() else @turns.size - 1
+  (ahead, @turns[ahead].need.dryness.reserve(), @name)
+}
+
+pub spec fn have_own_names(plots: [Plot]) -> Bool {
+  every j in 0..plots.size {
+    every i in 0..j { plots[i].name != plots[j].name }
+  }
+}
+
+// Has a rota for each day from `today` that has been planned, whose needs are in the plots' order.
+pub type Plan {
+  pub readonly today: Date,
+  pub readonly plots: List<Plot>,
+  pub readonly rotas: List<Rota> = [],
+}
+  claim have_own_names(@plots)
+  claim every plot in @plots {
+    plot.outlook.today == @today and plot.turns.size == @rotas.size
+  }
+  claim every ahead, rota in @rotas {
+    rota.date.day_number() == @today.day_number() + ahead and rota.needs.size == @plots.size
+  }
+  claim every i, plot in @plots {
+    every ahead, rota in @rotas {
+      plot.turns.get(ahead) is some(turn)
+        and turn.need == rota.needs.get(i)
+        and turn.minutes == minutes_for(rota.runs, plot.name)
+    }
+  }
+
+pub fn Plan.new(today: Date, take plots: List<Plot>) -> Plan {
+  proved require have_own_names(plots)
+  proved require every plot in plots { plot.outlook.today == today and plot.turns.is_empty() }
+  claim result.today == today and result.plots == plots and result.rotas.is_empty()
+
+  Plan { today, plots }
+}
+
+pub fn Plan.add_day(edit self, date: Date, take free: Map<Text, Minutes>) {
+  proved require date.day_number() == @today.day_number() + @rotas.size
+  claim @today == old @today and @plots.size == old @plots.size
+  claim every i, plot in @plots {
+    plot.name == (old @plots)[i].name and plot.evidence == (old @plots)[i].evidence
+  }
+
+  claim @rotas.size == old @rotas.size + 1 and identical(@rotas[@rotas.size - 1].free, free)
+  claim every ahead, rota in old @rotas { identical(@rotas[ahead], rota) }
+
+  rota = share_day(edit @plots, date, free)
+  @rotas.push(rota)
+}
+
+fn share_day(edit plots: List<Plot>, date: Date, take free: Map<Text, Minutes>) -> Rota {
+  proved require have_own_names(plots)
+  claim result.date == date and identical(result.free, free)
+  claim plots.size == old plots.size and result.needs.size == plots.size
+  claim every i, plot in plots { plot.took_part((old plots)[i], result.needs[i], result) }
+
+  rota = Rota(date, plots.map(plot => plot.need()), free)
+  for i in 0..plots.size {
+    invariant plots.size == old plots.size
+    invariant every done in 0..i {
+      plots[done].took_part((old plots)[done], rota.needs[done], rota)
+    }
+
+    invariant every later in i..plots.size { identical(plots[later], (old plots)[later]) }
+
+    name = rota.needs[i].name
+    plots[i].take_turn(rota.runs.sum(run => if run.field == name { run.minutes } else { 0 }))
+  }
+
+  rota
+}
+
+spec fn Plot.took_part(self, before: Plot, need: Need, rota: Rota) -> Bool {
+  @name == before.name
+    and @evidence == before.evidence
+    and @turns.size == before.turns.size + 1
+    and before.turns.is_prefix_of(@turns)
+    and @turns[before.turns.size].need == need
+    and @turns[before.turns.size].minutes == minutes_for(rota.runs, @name)
+}
+
+pub spec fn runs_on(runs: [Run], date: Date) -> [Run] { runs.filter(run => run.date == date) }
+
+pub fn Plan.runs(self) -> List<Run> {
+  claim every rota in @rotas { runs_on(result, rota.date) == rota.runs }
+  claim every run in result {
+    any rota in @rotas { rota.runs.has(run) }
+  }
+
+  claim every j in 0..result.size {
+    every i in 0..j { result[i].date.day_number() <= result[j].date.day_number() }
+  }
+
+  var runs = List<Run>()
+  for ahead, rota in @rotas {
+    invariant every done in 0..ahead { runs_on(runs, @rotas[done].date) == @rotas[done].runs }
+    invariant every run in runs { run.date.day_number() < @today.day_number() + ahead }
+    invariant every run in runs {
+      any other in @rotas { other.runs.has(run) }
+    }
+
+    invariant every j in 0..runs.size {
+      every i in 0..j { runs[i].date.day_number() <= runs[j].date.day_number() }
+    }
+
+    prove runs_on(runs, rota.date) == [] and runs_on(rota.runs, rota.date) == rota.runs
+    prove every done in 0..ahead { runs_on(rota.runs, @rotas[done].date) == [] }
+    runs.extend(rota.runs)
+  }
+
+  runs
+}
