@@ -4,8 +4,9 @@ import time { Date }
 import ./evidence { Evidence }
 import ./farm { Pump }
 import ./outlook { PlannedDay, come_after }
-import ./plan { Plan, Plot, have_own_names }
-import ./pumping { Run }
+import ./plan { Plan, Plot, have_own_names, runs_on }
+import ./promises { already_run, available, minutes_of, minutes_on_field, rests_on }
+import ./pumping { Run, minutes_on }
 import ./records { Watering }
 import ./season { NoAccount, Obstacle, Planting }
 import ./units { Minutes }
@@ -43,13 +44,38 @@ pub data FieldAdvice {
 }
 
 pub fn Farm.advise(self, today: Date) -> Advice {
+  claim result.date == today
+
+  // Each field that has an account is advised, once, from that account.
+  claim every name, planting in @plantings {
+    if planting.season(@weather, today) returns _ {
+      any field in result.fields { field.field == name }
+    }
+  }
+
+  claim every j in 0..result.fields.size {
+    every i in 0..j { result.fields[i].field != result.fields[j].field }
+  }
+
+  claim every field in result.fields {
+    @plantings.get(field.field) is some(planting)
+      and rests_on(self, planting, field.evidence, today)
+  }
+
+  claim promises.fits_the_pumps(self, result)
+
   coming = @weather_after(today)
   (plots, unadvised) = @plots(today, coming)
   planned = @plan(today, plots, coming)
+  runs = planned.runs()
+  prove every date: Date {
+    runs_on(runs, date) == [] or any rota in planned.rotas { rota.date == date }
+  }
+
   Advice {
     date: today,
     planned_through: coming.last()?.0 else today,
-    runs: planned.runs(),
+    runs,
     fields: by_urgency(planned.plots),
     unadvised,
   }
@@ -60,6 +86,16 @@ fn Farm.plots(self, today: Date, coming: [(Date, Weather)]) -> (List<Plot>, List
   proved require come_after(today, coming)
   claim have_own_names(result.0)
   claim every plot in result.0 { plot.outlook.today == today and plot.turns.is_empty() }
+
+  claim every plot in result.0 {
+    @plantings.get(plot.name) is some(planting) and rests_on(self, planting, plot.evidence, today)
+  }
+
+  claim every name, planting in @plantings {
+    if planting.season(@weather, today) returns _ {
+      any plot in result.0 { plot.name == name }
+    }
+  }
 
   var plots = List<Plot>(), unadvised = List<Unadvised>()
   for name, planting in @plantings {
@@ -80,6 +116,18 @@ fn Farm.plots(self, today: Date, coming: [(Date, Weather)]) -> (List<Plot>, List
 fn Farm.plan(self, today: Date, take plots: List<Plot>, coming: [(Date, Weather)]) -> Plan {
   proved require come_after(today, coming) and have_own_names(plots)
   proved require every plot in plots { plot.outlook.today == today and plot.turns.is_empty() }
+  claim result.today == today
+    and result.plots.size == plots.size
+    and result.rotas.size == coming.size + 1
+  claim every i, plot in result.plots {
+    plot.name == plots[i].name and plot.evidence == plots[i].evidence
+  }
+
+  claim every rota in result.rotas {
+    every pump: Text {
+      (rota.free.get(pump) else 0) == available(self, pump, today, rota.date)
+    }
+  }
 
   var planned = Plan(today, plots)
   planned.add_day(today, @free_minutes(@minutes_run(today)))
@@ -108,35 +156,79 @@ fn Farm.weather_after(self, today: Date) -> List<(Date, Weather)> {
 // How long each pump has run today. That includes its time on fields that get no advice, or that
 // have since been deleted or moved to another pump.
 fn Farm.minutes_run(self, today: Date) -> Map<Text, Int> {
-  var minutes = Map<Text, Int>()
-  for watering in @deleted_today { minutes.get_or_insert(watering.pump, 0) += watering.minutes }
+  claim every pump: Text { (result.get(pump) else 0) == already_run(self, pump, today) }
 
+  var minutes = Map<Text, Int>()
+  add_up(edit minutes, @deleted_today)
   for _, planting in @plantings {
-    records = planting.records.get(today) else continue
-    for watering in records.waterings {
-      minutes.get_or_insert(watering.pump, 0) += watering.minutes
+    invariant every pump: Text {
+      (minutes.get(pump) else 0)
+          + _rest.entry_list().sum(entry => minutes_on_field(entry.value, pump, today))
+        == already_run(self, pump, today)
     }
+
+    if planting.records.get(today) is some(records) { add_up(edit minutes, records.waterings) }
   }
 
   minutes
 }
 
+fn add_up(edit minutes: Map<Text, Int>, waterings: [Watering]) {
+  claim every pump: Text {
+    (minutes.get(pump) else 0) == ((old minutes).get(pump) else 0) + minutes_of(waterings, pump)
+  }
+
+  for watering in waterings { minutes.get_or_insert(watering.pump, 0) += watering.minutes }
+}
+
 // A grower may have run a pump past its hours, which leaves it none.
-fn Farm.free_minutes(self, already_run: Map<Text, Int>) -> Map<Text, Minutes> {
+fn Farm.free_minutes(self, used: Map<Text, Int>) -> Map<Text, Minutes> {
+  claim every name: Text {
+    (result.get(name) else 0)
+      == if @pumps.get(name) is some(pump) {
+        max(pump.hours_per_day.units * 6 - (used.get(name) else 0), 0)
+      } else {
+        0
+      }
+  }
+
   var free = Map<Text, Minutes>()
   for name, pump in @pumps {
-    free[name] = max(pump.minutes_per_day() - (already_run.get(name) else 0), 0)
+    free[name] = max(pump.minutes_per_day() - (used.get(name) else 0), 0)
   }
 
   free
 }
 
 fn by_urgency(plots: [Plot]) -> List<FieldAdvice> {
+  claim result.size == plots.size
+  claim every field in result {
+    any plot in plots { shows(field, plot) }
+  }
+
+  claim every plot in plots {
+    any field in result { shows(field, plot) }
+  }
+
+  claim if have_own_names(plots) {
+    every j in 0..result.size {
+      every i in 0..j { result[i].field != result[j].field }
+    }
+  }
+
   order = List.filled_by(plots.size, i => i).sorted_by(i => plots[i].rank())
   order.map(i => field_advice(plots[i]))
 }
 
+spec fn shows(field: FieldAdvice, plot: Plot) -> Bool {
+  field.field == plot.name
+    and field.evidence == plot.evidence
+    and field.outlook == plot.outlook.planned
+}
+
 fn field_advice(plot: Plot) -> FieldAdvice {
+  claim shows(result, plot)
+
   (due, planned) = (plot.days_until_due(), plot.outlook.planned)
   FieldAdvice {
     field: plot.name,
