@@ -1,12 +1,13 @@
 // A farm's advice: which fields need water, how much and how soon.
+part promises, proofs/advice
+
 import json { Json }
 import time { Date }
 import ./evidence { Evidence }
 import ./farm { Pump }
-import ./outlook { PlannedDay, come_after }
+import ./outlook { PlannedDay, carries_on, come_after, recorded }
 import ./plan { Plan, Plot, have_own_names, runs_on }
-import ./promises { already_run, available, minutes_of, minutes_on_field, rests_on }
-import ./pumping { Run, minutes_on }
+import ./pumping { Run, minutes_for, minutes_on }
 import ./records { Watering }
 import ./season { NoAccount, Obstacle, Planting }
 import ./units { Minutes }
@@ -62,7 +63,12 @@ pub fn Farm.advise(self, today: Date) -> Advice {
       and rests_on(self, planting, field.evidence, today)
   }
 
-  claim promises.fits_the_pumps(self, result)
+  claim every field in result.fields { fits_the_soil(result, field) }
+  claim every run in result.runs {
+    any field in result.fields { is_run_of(result, field, run) }
+  }
+
+  claim fits_the_pumps(self, result)
 
   coming = @weather_after(today)
   (plots, unadvised) = @plots(today, coming)
@@ -72,13 +78,18 @@ pub fn Farm.advise(self, today: Date) -> Advice {
     runs_on(runs, date) == [] or any rota in planned.rotas { rota.date == date }
   }
 
-  Advice {
+  advice = Advice {
     date: today,
     planned_through: coming.last()?.0 else today,
     runs,
     fields: by_urgency(planned.plots),
     unadvised,
   }
+
+  prove reports(advice, planned)
+  proof soil_has_room(advice, planned)
+  proof runs_are_the_fields(advice, planned)
+  advice
 }
 
 // A plot for each field that has an account, and the reason why each other one has none.

@@ -1,15 +1,9 @@
 // Rules 3, 4 and 5 in NOTES.md, stated of the advice that's served. `Farm.advise` claims each one.
 // Water is in tenths of a millimeter.
-import time { Date }
-import ./advice { Advice, Farm }
-import ./evidence { Evidence }
-import ./plan { runs_on }
-import ./pumping { minutes_on }
-import ./records { Watering }
-import ./season { Planting }
+part of advice
 
 // Whether the evidence has the field's own settings and pump, and today's entry in its account.
-pub spec fn rests_on(farm: Farm, planting: Planting, evidence: Evidence, today: Date) -> Bool {
+spec fn rests_on(farm: Farm, planting: Planting, evidence: Evidence, today: Date) -> Bool {
   evidence.field == planting.field
     and evidence.pump == farm.pumps.get(planting.field.pump)
     and if planting.season(farm.weather, today) returns days {
@@ -19,21 +13,64 @@ pub spec fn rests_on(farm: Farm, planting: Planting, evidence: Evidence, today: 
     }
 }
 
-pub spec fn minutes_of(waterings: [Watering], pump: Text) -> Int {
+// The water that this long a run puts on the field's roots, in hundredths of a liter.
+spec fn FieldAdvice.pumped(self, minutes: Int) -> Int {
+  minutes * @evidence.pump.liters_per_minute * @evidence.field.efficiency_percent
+}
+
+// A tenth of a millimeter over the field, in the same unit.
+spec fn FieldAdvice.tenth_mm(self) -> Int { @evidence.field.area_m2 * 10 }
+
+spec fn FieldAdvice.recorded(self, ahead: Int) -> Int { recorded(@evidence.today().account, ahead) }
+
+// Whether the soil has room for this long a run on a day of its outlook, with nothing rounded.
+spec fn FieldAdvice.has_room(self, ahead: Int, day: PlannedDay, minutes: Int) -> Bool {
+  @pumped(minutes) <= day.room_for_run(@recorded(ahead)) * @tenth_mm()
+}
+
+spec fn Advice.minutes(self, field: FieldAdvice, date: Date) -> Int {
+  minutes_for(runs_on(@runs, date), field.field)
+}
+
+// Rule 3. The outlook goes on from the account, and each of its days has room for its runs and
+// counts their water.
+spec fn fits_the_soil(advice: Advice, field: FieldAdvice) -> Bool {
+  carries_on(advice.date, field.evidence.today().account, field.outlook)
+    and every ahead, day in field.outlook {
+      field.has_room(ahead, day, advice.minutes(field, day.date))
+        and day.account.watering_mm.units
+          == field.recorded(ahead)
+            + field.pumped(advice.minutes(field, day.date)) / field.tenth_mm()
+    }
+}
+
+// Whether this is the field's only run on a day of its outlook, and shows the right amounts.
+spec fn is_run_of(advice: Advice, field: FieldAdvice, run: Run) -> Bool {
+  run.field == field.field
+    and run.pump == field.evidence.field.pump
+    and run.minutes == advice.minutes(field, run.date)
+    and run.minutes > 0
+    and run.water_mm.units == field.pumped(run.minutes) / field.tenth_mm()
+    and any ahead, day in field.outlook {
+      day.date == run.date and run.room_mm.units == day.room_for_run(field.recorded(ahead))
+    }
+}
+
+spec fn minutes_of(waterings: [Watering], pump: Text) -> Int {
   waterings.sum(watering => if watering.pump == pump { watering.minutes } else { 0 })
 }
 
-pub spec fn minutes_on_field(planting: Planting, pump: Text, date: Date) -> Int {
+spec fn minutes_on_field(planting: Planting, pump: Text, date: Date) -> Int {
   if planting.records.get(date) is some(records) { minutes_of(records.waterings, pump) } else { 0 }
 }
 
-pub spec fn already_run(farm: Farm, pump: Text, today: Date) -> Int {
+spec fn already_run(farm: Farm, pump: Text, today: Date) -> Int {
   minutes_of(farm.deleted_today, pump)
     + farm.plantings.entry_list().sum(entry => minutes_on_field(entry.value, pump, today))
 }
 
 // The minutes that a pump has on a day, which for one that doesn't exist is none.
-pub spec fn available(farm: Farm, pump: Text, today: Date, date: Date) -> Int {
+spec fn available(farm: Farm, pump: Text, today: Date, date: Date) -> Int {
   found = farm.pumps.get(pump) else return 0
   max(
     found.hours_per_day.units * 60 / 10
@@ -43,7 +80,7 @@ pub spec fn available(farm: Farm, pump: Text, today: Date, date: Date) -> Int {
 }
 
 // Rule 4.
-pub spec fn fits_the_pumps(farm: Farm, advice: Advice) -> Bool {
+spec fn fits_the_pumps(farm: Farm, advice: Advice) -> Bool {
   every pump: Text {
     every date: Date {
       minutes_on(runs_on(advice.runs, date), pump) <= available(farm, pump, advice.date, date)
