@@ -3,6 +3,7 @@ part promises, proofs/advice
 
 import json { Json }
 import time { Date }
+import ./dryness { is_drier }
 import ./evidence { Evidence }
 import ./farm { Pump }
 import ./outlook { PlannedDay, carries_on, come_after, recorded }
@@ -70,6 +71,27 @@ pub fn Farm.advise(self, today: Date) -> Advice {
 
   claim fits_the_pumps(self, result)
 
+  claim every field in result.fields { field.outlook.last()?.date == result.planned_through }
+  claim every field in result.fields {
+    every ahead, day in field.outlook { is_not_passed_over(self, result, field, ahead, day) }
+  }
+
+  // The runs are in order of date and then of urgency, and the fields in order of urgency.
+  claim every j in 0..result.runs.size {
+    every i in 0..j {
+      result.runs[i].date.day_number() <= result.runs[j].date.day_number()
+    }
+  }
+
+  claim every date: Date {
+    are_in_order(runs_on(result.runs, date), result.fields, date.day_number() - today.day_number())
+  }
+
+  claim every field in result.fields { field.says_when_it_is_due() }
+  claim every j in 0..result.fields.size {
+    every i in 0..j { ranks_before(result.fields[i], result.fields[j]) }
+  }
+
   coming = @weather_after(today)
   (plots, unadvised) = @plots(today, coming)
   planned = @plan(today, plots, coming)
@@ -89,6 +111,9 @@ pub fn Farm.advise(self, today: Date) -> Advice {
   prove reports(advice, planned)
   proof soil_has_room(advice, planned)
   proof runs_are_the_fields(advice, planned)
+  proof none_is_passed_over(self, advice, planned)
+  proof runs_are_in_order(advice, planned)
+  prove planned.rotas[coming.size].date == advice.planned_through
   advice
 }
 
@@ -212,6 +237,7 @@ fn Farm.free_minutes(self, used: Map<Text, Int>) -> Map<Text, Minutes> {
 }
 
 fn by_urgency(plots: [Plot]) -> List<FieldAdvice> {
+  proved require have_own_names(plots) and every plot in plots { plot.turns.size > 0 }
   claim result.size == plots.size
   claim every field in result {
     any plot in plots { shows(field, plot) }
@@ -221,14 +247,25 @@ fn by_urgency(plots: [Plot]) -> List<FieldAdvice> {
     any field in result { shows(field, plot) }
   }
 
-  claim if have_own_names(plots) {
-    every j in 0..result.size {
-      every i in 0..j { result[i].field != result[j].field }
+  claim every field in result { field.says_when_it_is_due() }
+  claim every j in 0..result.size {
+    every i in 0..j {
+      result[i].field != result[j].field and ranks_before(result[i], result[j])
     }
   }
 
   order = List.filled_by(plots.size, i => i).sorted_by(i => plots[i].rank())
-  order.map(i => field_advice(plots[i]))
+  fields = order.map(i => field_advice(plots[i]))
+  prove every j in 0..fields.size {
+    every i in 0..j {
+      fields[i].field != fields[j].field and ranks_before(fields[i], fields[j])
+    }
+  } by {
+    prove order[i] != order[j]
+    rank_is_urgency(plots[order[i]], plots[order[j]], fields[i], fields[j])
+  }
+
+  fields
 }
 
 spec fn shows(field: FieldAdvice, plot: Plot) -> Bool {
@@ -238,10 +275,10 @@ spec fn shows(field: FieldAdvice, plot: Plot) -> Bool {
 }
 
 fn field_advice(plot: Plot) -> FieldAdvice {
-  claim shows(result, plot)
+  claim shows(result, plot) and result.says_when_it_is_due()
 
   (due, planned) = (plot.days_until_due(), plot.outlook.planned)
-  FieldAdvice {
+  field = FieldAdvice {
     field: plot.name,
     urgency: if due is none { :not_due } else if due == 0 { :today } else { :soon },
     due_on: due.map(ahead => planned[ahead].date),
@@ -249,4 +286,7 @@ fn field_advice(plot: Plot) -> FieldAdvice {
     evidence: plot.evidence,
     outlook: planned,
   }
+
+  proof shows_dryness(field, plot)
+  field
 }

@@ -87,3 +87,81 @@ spec fn fits_the_pumps(farm: Farm, advice: Advice) -> Bool {
     }
   }
 }
+
+// Whether field `a` is the more urgent on the day that's `ahead` of today. It is if it would end
+// that day the drier with no run, or else if it's first by name.
+spec fn is_ahead_of(a: FieldAdvice, b: FieldAdvice, ahead: Int) -> Bool {
+  a_day = a.outlook.get(ahead) else return false
+  b_day = b.outlook.get(ahead) else return false
+  a_dryness = a_day.without_run(a.recorded(ahead))
+  b_dryness = b_day.without_run(b.recorded(ahead))
+  is_drier(a_dryness, b_dryness) or not is_drier(b_dryness, a_dryness) and a.field < b.field
+}
+
+// Rule 5. If a field is left too dry with room for another minute, its pump has none to give, and
+// has given none to a less urgent field.
+spec fn is_not_passed_over(
+  farm: Farm,
+  advice: Advice,
+  field: FieldAdvice,
+  ahead: Int,
+  day: PlannedDay,
+) -> Bool {
+  pump = field.evidence.field.pump
+  if day.is_too_dry() and field.has_room(ahead, day, advice.minutes(field, day.date) + 1) {
+    minutes_on(runs_on(advice.runs, day.date), pump) == available(farm, pump, advice.date, day.date)
+      and every other in advice.fields {
+        if other.evidence.field.pump == pump and is_ahead_of(field, other, ahead) {
+          advice.minutes(other, day.date) == 0
+        }
+      }
+  } else {
+    true
+  }
+}
+
+// Whether these runs, of the day that's `ahead` of today, come most urgent first.
+spec fn are_in_order(runs: [Run], fields: [FieldAdvice], ahead: Int) -> Bool {
+  every j in 0..runs.size {
+    every i in 0..j {
+      every a in fields {
+        every b in fields {
+          if a.field == runs[i].field and b.field == runs[j].field { is_ahead_of(a, b, ahead) }
+        }
+      }
+    }
+  }
+}
+
+spec fn FieldAdvice.is_due(self, ahead: Int) -> Bool {
+  @outlook.get(ahead) is some(day) and day.without_run(@recorded(ahead)).is_too_dry()
+}
+
+// The day that ranks a field is the first that it's due, or else the plan's last.
+spec fn FieldAdvice.is_ranked_by(self, ahead: Int) -> Bool {
+  0 <= ahead < @outlook.size
+    and (@is_due(ahead) or ahead == @outlook.size - 1)
+    and every earlier in 0..ahead { not @is_due(earlier) }
+}
+
+spec fn FieldAdvice.says_when_it_is_due(self) -> Bool {
+  every ahead, day in @outlook {
+    if @is_ranked_by(ahead) {
+      if @is_due(ahead) {
+        @due_on == day.date and @urgency == if ahead == 0 { Urgency.today } else { :soon }
+      } else {
+        @due_on is none and @urgency is :not_due
+      }
+    }
+  }
+}
+
+spec fn ranks_before(a: FieldAdvice, b: FieldAdvice) -> Bool {
+  every a_ahead in 0..a.outlook.size {
+    every b_ahead in 0..b.outlook.size {
+      if a.is_ranked_by(a_ahead) and b.is_ranked_by(b_ahead) {
+        a_ahead < b_ahead or a_ahead == b_ahead and is_ahead_of(a, b, a_ahead)
+      }
+    }
+  }
+}

@@ -70,3 +70,122 @@ proof fn runs_are_the_fields(advice: Advice, planned: Plan) {
     }
   }
 }
+
+proof fn shows_dryness(field: FieldAdvice, plot: Plot) {
+  require shows(field, plot)
+  claim every ahead, turn in plot.turns {
+    turn.need.name == field.field
+      and turn.need.dryness == field.outlook[ahead].without_run(field.recorded(ahead))
+      and field.is_due(ahead) == turn.need.dryness.is_too_dry()
+  }
+}
+
+proof fn none_is_passed_over(farm: Farm, advice: Advice, planned: Plan) {
+  require reports(advice, planned)
+  require every rota in planned.rotas {
+    every pump: Text {
+      (rota.free.get(pump) else 0) == available(farm, pump, advice.date, rota.date)
+    }
+  }
+
+  claim every field in advice.fields {
+    every ahead, day in field.outlook { is_not_passed_over(farm, advice, field, ahead, day) }
+  }
+
+  prove every field in advice.fields {
+    every ahead, day in field.outlook { is_not_passed_over(farm, advice, field, ahead, day) }
+  } by {
+    if planned.plots.find_where(plot => shows(field, plot)) is some(at) {
+      shows_turn(advice, planned, field, at, ahead)
+      spec turn = planned.plots[at].turns[ahead]
+      if day.is_too_dry() and field.has_room(ahead, day, turn.minutes + 1) {
+        prove turn.minutes < turn.need.minutes()
+        prove every other in advice.fields {
+          if other.evidence.field.pump == turn.need.field.pump
+              and is_ahead_of(field, other, ahead) {
+            advice.minutes(other, day.date) == 0
+          }
+        } by {
+          if planned.plots.find_where(plot => shows(other, plot)) is some(other_at) {
+            shows_turn(advice, planned, other, other_at, ahead)
+            prove pumping.is_more_urgent(turn.need, planned.rotas[ahead].needs[other_at])
+          }
+        }
+      }
+    }
+  }
+}
+
+proof fn day_is_in_order(advice: Advice, planned: Plan, ahead: Int) {
+  require reports(advice, planned) and 0 <= ahead < planned.rotas.size
+
+  spec runs = planned.rotas[ahead].runs
+  claim are_in_order(runs, advice.fields, ahead)
+
+  prove every j in 0..runs.size {
+    every i in 0..j {
+      every a in advice.fields {
+        every b in advice.fields {
+          if a.field == runs[i].field and b.field == runs[j].field { is_ahead_of(a, b, ahead) }
+        }
+      }
+    }
+  } by {
+    if planned.plots.find_where(plot => shows(a, plot)) is some(a_at)
+        and planned.plots.find_where(plot => shows(b, plot)) is some(b_at) {
+      shows_turn(advice, planned, a, a_at, ahead)
+      shows_turn(advice, planned, b, b_at, ahead)
+      prove pumping.is_more_urgent(
+        planned.rotas[ahead].needs[a_at],
+        planned.rotas[ahead].needs[b_at],
+      )
+    }
+  }
+}
+
+proof fn runs_are_in_order(advice: Advice, planned: Plan) {
+  require reports(advice, planned)
+  claim every date: Date {
+    are_in_order(
+      runs_on(advice.runs, date),
+      advice.fields,
+      date.day_number() - advice.date.day_number(),
+    )
+  }
+
+  prove every date: Date {
+    are_in_order(
+      runs_on(advice.runs, date),
+      advice.fields,
+      date.day_number() - advice.date.day_number(),
+    )
+  } by {
+    if planned.rotas.find_where(rota => rota.date == date) is some(ahead) {
+      day_is_in_order(advice, planned, ahead)
+    } else {
+      prove runs_on(advice.runs, date) == []
+    }
+  }
+}
+
+proof fn rank_is_urgency(a: Plot, b: Plot, a_field: FieldAdvice, b_field: FieldAdvice) {
+  require shows(a_field, a) and shows(b_field, b) and a.name != b.name
+  require a.turns.size > 0 and b.turns.size > 0 and not (b.rank() < a.rank())
+  claim ranks_before(a_field, b_field)
+
+  shows_dryness(a_field, a)
+  shows_dryness(b_field, b)
+  spec a_ahead = a.rank().0
+  spec b_ahead = b.rank().0
+  prove every ahead in 0..a.turns.size {
+    if a_field.is_ranked_by(ahead) { ahead == a_ahead }
+  }
+
+  prove every ahead in 0..b.turns.size {
+    if b_field.is_ranked_by(ahead) { ahead == b_ahead }
+  }
+
+  dryness.reserve_is_exact(a.turns[a_ahead].need.dryness, b.turns[b_ahead].need.dryness)
+  dryness.reserve_is_exact(b.turns[b_ahead].need.dryness, a.turns[a_ahead].need.dryness)
+  prove a_ahead < b_ahead or a_ahead == b_ahead and is_ahead_of(a_field, b_field, a_ahead)
+}
