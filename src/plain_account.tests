@@ -6,8 +6,8 @@ import ./balance { Entry }
 import ./crops { Crop, Stage }
 import ./histories { FieldHistory, Sketch }
 import ./records { Watering }
-import ./season { Day, Distrusted }
-import ./sensors { Doubt, Reading }
+import ./season { Day }
+import ./sensors { Distrusted, Doubt, Reading }
 import ./weather { Weather }
 
 pub data PlainEntry {

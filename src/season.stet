@@ -6,7 +6,7 @@ import ./balance { Account, Conditions, Entry, Sensed }
 import ./crops { Crop, DegreeDays, Stage }
 import ./farm { Field }
 import ./records { DayRecords }
-import ./sensors { Doubt, Reading, Screen, SensorRules }
+import ./sensors { Distrusted, Reading, Screen, SensorRules }
 import ./soils { Soil }
 import ./units { Depth, Moisture }
 import ./weather { Weather }
@@ -19,8 +19,6 @@ pub data Planting {
   rules: SensorRules,
   records: Map<Date, DayRecords>,
 }
-
-pub data Distrusted { reading: Reading, reason: Doubt }
 
 // One day's entry in the account, and all that it was worked out from.
 pub data Day is Json {
@@ -43,16 +41,37 @@ pub type Obstacle = not_planted | missing_weather
 pub fn Planting.season(self, weather: Map<Date, Weather>, last: Date) -> List<Day> {
   claim if succeeds { result.last()?.date == last }
 
+  // No day is left out, and each opens with what the one before closed with.
+  claim if succeeds {
+    every age, day in result {
+      day.date.day_number() == @field.planted_on.day_number() + age
+        and (age == 0 or day.account.opening_mm == result[age - 1].account.closing_mm)
+    }
+  }
+
+  // There's an account unless the field isn't planted yet, or a day has no weather.
+  claim fails
+    == (last < @field.planted_on
+      or any number in @field.planted_on.day_number()..=last.day_number() {
+        not weather.has(Date.from_day_number(number))
+      })
+
   first = @field.planted_on
   if last < first { fail NoAccount { reason: :not_planted, date: first } }
 
   first_roots = @crop.stage_at(0).root_depth_mm
   var account = Account(@soil.root_zone(first_roots, @field.moisture_at_planting_percent))
   var screen = Screen(@rules), degree_days: DegreeDays = 0, days = List<Day>()
-  for number in first.day_number()..=last.day_number() {
+  for number in first.day_number()..last.day_number() + 1 {
+    invariant days.size == number - first.day_number() and account.entries.size == days.size
+    invariant every age, day in days {
+      day.account == account.entries[age] and day.date.day_number() == first.day_number() + age
+    }
+
     date = Date.from_day_number(number)
     today = weather.get(date) else fail NoAccount { reason: :missing_weather, date }
-    days.push(@settle_day(edit account, edit screen, date, today, degree_days))
+    records = @records.get(date) else DayRecords {}
+    days.push(@settle_day(edit account, edit screen, date, today, records, degree_days))
     degree_days += @crop.warmth(today.low_c, today.high_c)
   }
 
@@ -65,21 +84,18 @@ fn Planting.settle_day(
   edit screen: Screen,
   date: Date,
   weather: Weather,
+  records: DayRecords,
   degree_days: DegreeDays,
 ) -> Day {
-  records = @records.get(date) else DayRecords {}
+  claim result.date == date and account.entries == old account.entries + [result.account]
+
   stage = @crop.stage_at(degree_days)
   roots = stage.root_depth_mm
   rain = measured_rain(records, weather)
   watering = @field.depth_of(records.liters())
 
   screen.begin_day(soils.wetting(roots, rain + watering))
-  var readings_distrusted = List<Distrusted>()
-  for reading in records.readings {
-    if screen.admit(reading) is some(reason) {
-      readings_distrusted.push(Distrusted { reading, reason })
-    }
-  }
+  readings_distrusted = screen.admit_all(records.readings)
 
   sensed_percent = screen.moisture()
   sensed = sensed_percent.map(moisture => {
@@ -109,4 +125,47 @@ fn Planting.settle_day(
 // The field's own gauge comes first. Rain that was only forecast may never have fallen.
 fn measured_rain(records: DayRecords, weather: Weather) -> Depth {
   records.rain_mm else if weather.source is :measured { weather.rain_mm } else { 0 }
+}
+
+// Rule 2, for any one day. If a reading is listed as distrusted, then without it the day has the
+// same entry and evidence, and hands on the same account and screen. Nothing else reaches later
+// days.
+pub fn distrusted_reading_changes_nothing(
+  planting: Planting,
+  account: Account,
+  screen: Screen,
+  date: Date,
+  weather: Weather,
+  records: DayRecords,
+  degree_days: DegreeDays,
+  at: Size,
+) -> ProofOnly<Bool> {
+  claim result
+
+  // A saved day has no reading twice.
+  reading = records.readings.get(at) else return proof_only(true)
+  others = records.readings[..at] + records.readings[at + 1..]
+  if others.has(reading) { return proof_only(true) }
+
+  var account_with = copy account, screen_with = copy screen
+  with_it =
+    planting.settle_day(edit account_with, edit screen_with, date, weather, records, degree_days)
+  if not with_it.readings_distrusted.any(it => it.reading == reading) { return proof_only(true) }
+
+  var account_without = copy account, screen_without = copy screen
+  fewer = DayRecords { ..records, readings: others }
+  without_it = planting.settle_day(
+    edit account_without,
+    edit screen_without,
+    date,
+    weather,
+    fewer,
+    degree_days,
+  )
+
+  proof_only(
+    identical(account_with, account_without)
+      and identical(screen_with, screen_without)
+      and with_it == Day { ..without_it, readings_distrusted: with_it.readings_distrusted }
+  )
 }

@@ -20,6 +20,8 @@ pub data Reading { sensor: Name, time: time.TimeOfDay, moisture_percent: Points 
 
 pub type Doubt = out_of_range | replaced | stuck | jumped
 
+pub data Distrusted { reading: Reading, reason: Doubt }
+
 // One sensor's trusted past.
 data Track {
   recent: List<Moisture>,  // Its latest values, oldest first.
@@ -46,6 +48,75 @@ pub fn Screen.begin_day(edit self, wetting: Points) {
   @wetting_before_today += @wetting_today
   @wetting_today = wetting
   @latest_today.clear()
+}
+
+// Takes in a day's readings, and returns those that it distrusts.
+pub fn Screen.admit_all(edit self, readings: [Reading]) -> List<Distrusted> {
+  claim identical(some(self), screened(old self, readings))
+
+  // The screen would be just the same without any one of those.
+  claim every distrusted in result {
+    any at in 0..readings.size {
+      readings[at] == distrusted.reading
+        and identical(some(self), screened(old self, readings[..at] + readings[at + 1..]))
+    }
+  }
+
+  var distrusted = List<Distrusted>()
+  for done, reading in readings {
+    invariant identical(some(self), screened(old self, readings[..done]))
+    invariant every found in distrusted {
+      any at in 0..done {
+        readings[at] == found.reading and leaves_no_trace(old self, readings, at)
+      }
+    }
+
+    spec before = self
+    verdict = @admit(reading)
+    prove identical(some(self), admitted(before, reading))
+    prove identical(some(self), screened(old self, readings[..done + 1]))
+    if verdict is some(reason) {
+      prove leaves_no_trace(old self, readings, done)
+      distrusted.push(Distrusted { reading, reason })
+    }
+  }
+
+  prove every at in 0..readings.size {
+    if leaves_no_trace(old self, readings, at) {
+      identical(some(self), screened(old self, readings[..at] + readings[at + 1..]))
+    }
+  } by {
+    goes_on_alike(old self, readings[..at + 1], readings[..at], readings[at + 1..])
+    prove readings[..at + 1] + readings[at + 1..] == readings
+  }
+
+  distrusted
+}
+
+// To a proof, this is none if the call doesn't return.
+fn admitted(screen: Screen, reading: Reading) -> Screen? {
+  var next = copy screen
+  _ = next.admit(reading)
+  next
+}
+
+// The screen after it has been given each of these in turn.
+pub spec fn screened(screen: Screen, readings: [Reading]) -> Screen? {
+  last = readings.last() else return screen
+  before = screened(screen, readings[..readings.size - 1]) else return none
+  admitted(before, last)
+}
+
+spec fn leaves_no_trace(screen: Screen, readings: [Reading], at: Int) -> Bool {
+  0 <= at < readings.size
+    and identical(screened(screen, readings[..at + 1]), screened(screen, readings[..at]))
+}
+
+proof fn goes_on_alike(screen: Screen, a: [Reading], b: [Reading], rest: [Reading]) {
+  require identical(screened(screen, a), screened(screen, b))
+  claim identical(screened(screen, a + rest), screened(screen, b + rest))
+
+  if rest.size > 0 { goes_on_alike(screen, a, b, rest[..rest.size - 1]) }
 }
 
 // Takes in a reading, or returns the reason to distrust it.
