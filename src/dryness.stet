@@ -8,10 +8,12 @@ pub data Dryness { water: Level, refill_point: Level }
 
 pub fn Dryness.is_too_dry(self) -> Bool { @water < @refill_point }
 
+const scale = 10_000_000_000
+
 // The water as a share of the refill point, so the lower the more urgent.
 pub fn Dryness.reserve(self) -> Int {
   if @refill_point == 0 { return Int.max_value() }
-  @water.units * 10_000_000_000 / @refill_point.units
+  @water.units * scale / @refill_point.units
 }
 
 // Compares the shares exactly. A crop with no refill point is never the drier.
@@ -24,4 +26,32 @@ pub spec fn is_drier(a: Dryness, b: Dryness) -> Bool {
 // The scale of a reserve is fine enough that different shares never tie.
 pub proof fn reserve_is_exact(a: Dryness, b: Dryness) {
   claim (a.reserve() < b.reserve()) == is_drier(a, b)
+
+  if a.refill_point > 0 and b.refill_point > 0 {
+    // Over a common denominator, shares that differ do so by at least the scale, and rounding takes
+    // off less than that denominator.
+    spec common = a.refill_point.units * b.refill_point.units
+    spec a_share = a.water.units * b.refill_point.units
+    spec b_share = b.water.units * a.refill_point.units
+    prove 0 < common <= scale
+    rounds_down(a.water.units, a.refill_point.units, b.refill_point.units, a.reserve())
+    rounds_down(b.water.units, b.refill_point.units, a.refill_point.units, b.reserve())
+    prove a.reserve() * common <= a_share * scale < a.reserve() * common + common
+    prove b.reserve() * common <= b_share * scale < b.reserve() * common + common
+    keeps_order(a.reserve(), b.reserve(), common)
+  }
+}
+
+proof fn rounds_down(water: Int, divisor: Int, factor: Int, reserve: Int) {
+  require water >= 0 and divisor > 0 and factor > 0 and reserve == water * scale / divisor
+  claim reserve * (divisor * factor)
+    <= water * factor * scale
+    < reserve * (divisor * factor) + divisor * factor
+
+  prove reserve * divisor <= water * scale < reserve * divisor + divisor
+}
+
+proof fn keeps_order(a: Int, b: Int, factor: Int) {
+  require factor > 0
+  claim if a < b { a * factor + factor <= b * factor } else { a * factor >= b * factor }
 }
