@@ -288,6 +288,23 @@ test "a deleted watering takes up its pump until it's withdrawn, and counts once
   })
 }
 
+test "if a field is deleted while it's being watered, an acknowledged watering takes up its pump"
+    with scenarios {
+  with_server(() => {
+    ann = new_grower("ann")
+    _ = ann.post("/weather", warm_days("2027-02-25", 5))
+    _ = ann.put("/fields/south", hectare)
+    statuses = simulate(only: [], () => tasks.map_index(3, i => {
+      if i == 0 { return ann.delete("/fields/south").status() }
+      ann.post("/fields/south/waterings", watering("0{i}:00", 200)).status()
+    }))
+
+    expect statuses[0] == 204 and statuses.all(status => status == 204 or status == 404)
+    left = 600 - 200 * statuses[1..].count(status => status == 204)
+    expect ann.get("/advice?date=2027-03-01").int_at("runs.0.minutes") == min(left, 512)
+  })
+}
+
 test "a member can leave on a day that they've watered" with scenarios {
   with_server(() => {
     ann = new_grower("ann")
