@@ -64,6 +64,7 @@ pub fn Farm.advise(self, today: Date) -> Advice {
       and rests_on(self, planting, field.evidence, today)
   }
 
+  // Every run is one of those fields', and fits its soil and its pump.
   claim every field in result.fields { fits_the_soil(result, field) }
   claim every run in result.runs {
     any field in result.fields { is_run_of(result, field, run) }
@@ -71,6 +72,7 @@ pub fn Farm.advise(self, today: Date) -> Advice {
 
   claim fits_the_pumps(self, result)
 
+  // No field is passed over, on any day of the plan.
   claim every field in result.fields { field.outlook.last()?.date == result.planned_through }
   claim every field in result.fields {
     every ahead, day in field.outlook { is_not_passed_over(self, result, field, ahead, day) }
@@ -122,7 +124,6 @@ fn Farm.plots(self, today: Date, coming: [(Date, Weather)]) -> (List<Plot>, List
   proved require come_after(today, coming)
   claim have_own_names(result.0)
   claim every plot in result.0 { plot.outlook.today == today and plot.turns.is_empty() }
-
   claim every plot in result.0 {
     @plantings.get(plot.name) is some(planting) and rests_on(self, planting, plot.evidence, today)
   }
@@ -278,7 +279,7 @@ fn field_advice(plot: Plot) -> FieldAdvice {
   claim shows(result, plot) and result.says_when_it_is_due()
 
   (due, planned) = (plot.days_until_due(), plot.outlook.planned)
-  field = FieldAdvice {
+  FieldAdvice {
     field: plot.name,
     urgency: if due is none { :not_due } else if due == 0 { :today } else { :soon },
     due_on: due.map(ahead => planned[ahead].date),
@@ -286,7 +287,4 @@ fn field_advice(plot: Plot) -> FieldAdvice {
     evidence: plot.evidence,
     outlook: planned,
   }
-
-  proof shows_dryness(field, plot)
-  field
 }

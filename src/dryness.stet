@@ -30,15 +30,8 @@ pub proof fn reserve_is_exact(a: Dryness, b: Dryness) {
   if a.refill_point > 0 and b.refill_point > 0 {
     // Over a common denominator, shares that differ do so by at least the scale, and rounding takes
     // off less than that denominator.
-    spec common = a.refill_point.units * b.refill_point.units
-    spec a_share = a.water.units * b.refill_point.units
-    spec b_share = b.water.units * a.refill_point.units
-    prove 0 < common <= scale
     rounds_down(a.water.units, a.refill_point.units, b.refill_point.units, a.reserve())
     rounds_down(b.water.units, b.refill_point.units, a.refill_point.units, b.reserve())
-    prove a.reserve() * common <= a_share * scale < a.reserve() * common + common
-    prove b.reserve() * common <= b_share * scale < b.reserve() * common + common
-    keeps_order(a.reserve(), b.reserve(), common)
   }
 }
 
@@ -47,11 +40,4 @@ proof fn rounds_down(water: Int, divisor: Int, factor: Int, reserve: Int) {
   claim reserve * (divisor * factor)
     <= water * factor * scale
     < reserve * (divisor * factor) + divisor * factor
-
-  prove reserve * divisor <= water * scale < reserve * divisor + divisor
-}
-
-proof fn keeps_order(a: Int, b: Int, factor: Int) {
-  require factor > 0
-  claim if a < b { a * factor + factor <= b * factor } else { a * factor >= b * factor }
 }

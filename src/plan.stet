@@ -10,7 +10,8 @@ import ./weather { Weather }
 // What a field asked for on one day, and the pump time that it got.
 pub data Turn { need: Need, minutes: Minutes }
 
-// Whether the need and its minutes are those of this day in the field's outlook.
+// Whether this day of the field's outlook had that need and counts those minutes, and ends too dry
+// only if they fell short or filled the soil.
 pub spec fn Turn.is_shown_by(self, day: PlannedDay, recorded: Int) -> Bool {
   @need.room.units == day.room_for_run(recorded)
     and @need.dryness == day.without_run(recorded)
@@ -66,16 +67,11 @@ fn Plot.take_turn(edit self, minutes: Minutes) {
   claim @name == old @name and @evidence == old @evidence
 
   need = @need()
-  turn = Turn { need, minutes }
   water = need.field.depth_of(minutes * need.liters_per_minute)
-  prove water.units == depth(need, minutes)
   prove if minutes >= need.minutes() and fits(need, minutes + 1, need.room) { water >= need.wanted }
   day = @outlook.plan_day(water)
   prove need.room.units == day.room_for_run(recorded(@outlook.so_far, @turns.size))
-  prove need.dryness == day.without_run(recorded(@outlook.so_far, @turns.size))
-  prove water < need.wanted or not day.is_too_dry()
-  prove turn.is_shown_by(day, recorded(@outlook.so_far, @turns.size))
-  @turns.push(turn)
+  @turns.push(Turn { need, minutes })
 }
 
 // The first day that would have ended too dry with no run, counted from today.
@@ -147,7 +143,6 @@ fn share_day(edit plots: List<Plot>, date: Date, take free: Map<Text, Minutes>) 
 
   rota = Rota(date, plots.map(plot => plot.need()), free)
   for i in 0..plots.size {
-    invariant plots.size == old plots.size
     invariant every done in 0..i {
       plots[done].took_part((old plots)[done], rota.needs[done], rota)
     }
@@ -186,13 +181,6 @@ pub fn Plan.runs(self) -> List<Run> {
   for ahead, rota in @rotas {
     invariant every done in 0..ahead { runs_on(runs, @rotas[done].date) == @rotas[done].runs }
     invariant every run in runs { run.date.day_number() < @today.day_number() + ahead }
-    invariant every run in runs {
-      any other in @rotas { other.runs.has(run) }
-    }
-
-    invariant every j in 0..runs.size {
-      every i in 0..j { runs[i].date.day_number() <= runs[j].date.day_number() }
-    }
 
     prove runs_on(runs, rota.date) == [] and runs_on(rota.runs, rota.date) == rota.runs
     prove every done in 0..ahead { runs_on(rota.runs, @rotas[done].date) == [] }

@@ -130,21 +130,11 @@ pub fn Rota.new(date: Date, take needs: List<Need>, take free: Map<Text, Minutes
   queue = by_urgency(needs)
   turns = share_out(date, queue, free)
   runs = turns.filter(run => run.minutes > 0)
-  prove every name: Text { minutes_for(runs, name) == minutes_for(turns, name) }
   prove every pump: Text { minutes_on(runs, pump) == minutes_on(turns, pump) }
-  prove every i in 0..queue.size { minutes_for(runs, queue[i].name) == turns[i].minutes } by {
-    counts_once(turns, i)
-  }
+  prove every i in 0..queue.size { minutes_for(runs, queue[i].name) == turns[i].minutes }
 
-  prove every need in needs { queue.has(need) }
   prove every need in queue { needs.has(need) }
   Rota { date, needs, free, runs }
-}
-
-proof fn counts_once(runs: [Run], at: Int) {
-  require 0 <= at < runs.size
-  require every i in 0..runs.size { i == at or runs[i].field != runs[at].field }
-  claim minutes_for(runs, runs[at].field) == runs[at].minutes
 }
 
 fn by_urgency(needs: [Need]) -> List<Need> {

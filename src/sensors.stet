@@ -71,14 +71,7 @@ pub fn Screen.admit_all(edit self, readings: [Reading]) -> List<Distrusted> {
       }
     }
 
-    spec before = self
-    verdict = @admit(reading)
-    prove identical(some(self), admitted(before, reading))
-    prove identical(some(self), screened(old self, readings[..done + 1]))
-    if verdict is some(reason) {
-      prove leaves_no_trace(old self, readings, done)
-      distrusted.push(Distrusted { reading, reason })
-    }
+    if @admit(reading) is some(reason) { distrusted.push(Distrusted { reading, reason }) }
   }
 
   prove every at in 0..readings.size {
@@ -87,7 +80,6 @@ pub fn Screen.admit_all(edit self, readings: [Reading]) -> List<Distrusted> {
     }
   } by {
     goes_on_alike(old self, readings[..at + 1], readings[..at], readings[at + 1..])
-    prove readings[..at + 1] + readings[at + 1..] == readings
   }
 
   distrusted

@@ -64,7 +64,6 @@ proof fn runs_are_the_fields(advice: Advice, planned: Plan) {
       if planned.rotas[ahead].needs.find_where(need => pumping.serves(run, need)) is some(at) {
         if advice.fields.first_where(field => shows(field, planned.plots[at])) is some(field) {
           shows_turn(advice, planned, field, at, ahead)
-          prove is_run_of(advice, field, run)
         }
       }
     }
@@ -162,8 +161,6 @@ proof fn runs_are_in_order(advice: Advice, planned: Plan) {
   } by {
     if planned.rotas.find_where(rota => rota.date == date) is some(ahead) {
       day_is_in_order(advice, planned, ahead)
-    } else {
-      prove runs_on(advice.runs, date) == []
     }
   }
 }
@@ -177,9 +174,6 @@ proof fn rank_is_urgency(a: Plot, b: Plot, a_field: FieldAdvice, b_field: FieldA
   shows_dryness(b_field, b)
   spec a_ahead = a.rank().0
   spec b_ahead = b.rank().0
-  prove every ahead in 0..a.turns.size {
-    if a_field.is_ranked_by(ahead) { ahead == a_ahead }
-  }
 
   prove every ahead in 0..b.turns.size {
     if b_field.is_ranked_by(ahead) { ahead == b_ahead }
@@ -187,5 +181,4 @@ proof fn rank_is_urgency(a: Plot, b: Plot, a_field: FieldAdvice, b_field: FieldA
 
   dryness.reserve_is_exact(a.turns[a_ahead].need.dryness, b.turns[b_ahead].need.dryness)
   dryness.reserve_is_exact(b.turns[b_ahead].need.dryness, a.turns[a_ahead].need.dryness)
-  prove a_ahead < b_ahead or a_ahead == b_ahead and is_ahead_of(a_field, b_field, a_ahead)
 }
