@@ -44,6 +44,13 @@ pub fn DayRecords.add_readings(edit self, readings: [Reading]) {
     }
   }
 
+  // None is kept twice.
+  claim if succeeds {
+    every j in 0..@readings.size {
+      every i in 0..j { @readings[i] != @readings[j] }
+    }
+  }
+
   claim if fails { identical(self, old self) }
   claim @rain_mm == old @rain_mm and @waterings == old @waterings
 
