@@ -61,13 +61,19 @@ The advice has:
 Moisture is in percent of the soil's volume, and `et0_mm` is the day's reference evapotranspiration. Amounts of water, moisture, temperatures and hours have one decimal place. NOTES.md says how the advice is worked out.
 
 ## What's proved and what's tested
+The rules are numbered as in NOTES.md. The proofs of rules 3 to 5 are about the whole advice, as `Farm.advise` returns it for any farm, and src/promises.stet states them.
+
 | Rule | Proved | Only tested |
 |-|-|-|
-| The account balances | Every day's entry balances exactly, and an account's day opens with what the last one closed with. An entry shows the rain and watering that it was given, and has no sensor correction unless something was sensed. | Turning weather, tables and records into a day's amounts, and the size of a correction |
-| A distrusted reading has no effect | The screen that readings pass through is left exactly as it was by one that it distrusts. It never trusts one that's out of range. | Which readings are stuck or have jumped, and that the whole advice is the same without the distrusted ones |
-| Watering fits the soil | A run puts on no more than the room that it's given, even before rounding. Water within a day's room adds nothing to its drainage. | That each run is given its own field's room |
-| Watering fits the pump | A day's runs on a pump add up to no more than the free minutes that they're given. | Working out those minutes from the pump's hours and the recorded waterings |
-| Urgent fields come first | A field gets the water that it wants, as far as whole minutes fit its soil, unless it and those ahead of it have used up its pump. | Which fields want water, how much, and their order |
-| A farm is private | A farm's rows can only be opened in the name of the signed-in member. | That no route shows or changes another's farm |
+| 1. The account balances | Every entry balances exactly. The account has each day since planting, and each opens with what the last one closed with, as does each later day of an outlook. An entry shows the rain and watering that it was given, and has no sensor correction unless something was sensed. | A day's stage and amounts, the water at planting, and the size of a correction |
+| 2. A distrusted reading has no effect | Adding readings to a day's records loses none, and keeps none twice. Without a reading that it lists as distrusted, a day has the same entry and the same readings used, and hands on the same account and sensor history to the next. One that's out of range is never trusted. | Which readings are replaced, stuck or have jumped, and the order in which they're saved. That the whole advice is the same if they're never sent |
+| 3. Watering fits the soil | Each run fits the room in its field's outlook for that day, even before rounding, and its `water_mm` and `room_mm` are right. The outlook begins from today's entry in that field's account, with its correction, rain and watering, and counts every run's water. Water within a day's room adds nothing to its drainage. | An outlook's forecast rain and crop use, and its capacity after today |
+| 4. Watering fits the pump | Each run is on its field's pump. A pump's runs on a day add up to no more than its hours, less today's waterings on any field and the deleted ones that were loaded. | Finding the deleted waterings, and replacing or withdrawing them |
+| 5. Urgent fields come first | Every field that has an account is advised. If one is left too dry with room for another minute, its pump has no time left that day, and gave none to a less urgent field. Runs are in order of date and then of that day's dryness. Fields are in order of when they're due and then of dryness, and say when that is. Ties go by name. | The refill point, the test for being below it, and `too_dry_on`. How much more than the day's need a run puts on, and `is_cut_short`. That no field is watered before it's due |
+| 6. A farm is private | A farm's rows can only be opened in the name of the signed-in member. | That no reply to anyone else, even the admin, depends on a farm's pumps, fields, records or weather. How long a reply takes isn't compared |
 
-Who may change which rows, that whatever a field names exists, and the quotas are checked on every change. Tests also cover crashes, disk faults, requests that race, and farms at the quotas, whose reports take about a second.
+**The proofs of rules 1 to 5 stop at the store.** Saving a request's records under the right field and date, loading a farm, and writing the reply are only tested. Nor does any proof say that a request can't panic.
+
+**These are checked on every change,** and aren't proved: that only agronomists change the tables, that a grower changes only their own farm, that whatever a field names exists, that a deleted watering is set aside if its day isn't over, and the quotas.
+
+**The tests** compare every amount, verdict, run and order with a plain model of NOTES.md, on generated farms of up to 130 days with their own crops, soils, sensor rules and weather. They also compare the server's advice with that model after generated requests, which include edits, deletes and crashes. Others cover disk faults, requests that race, and farms at the quotas, whose reports take up to a few seconds.

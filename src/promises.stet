@@ -1,4 +1,4 @@
-// Rules 3, 4 and 5 in NOTES.md, stated of the advice that's served. `Farm.advise` claims each one.
+// Rules 3, 4 and 5 in NOTES.md, stated of the whole advice. `Farm.advise` claims each one.
 // Water is in tenths of a millimeter.
 part of advice
 
