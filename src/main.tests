@@ -288,6 +288,29 @@ test "a deleted watering takes up its pump until it's withdrawn, and counts once
   })
 }
 
+test "a watering that's sent again stays on the pump that ran, until it's withdrawn"
+    with scenarios {
+  with_server(() => {
+    (ann, path) = (new_grower("ann"), "/advice?date=2027-03-01")
+    _ = ann.post("/weather", warm_days("2027-02-25", 5))
+    _ = ann.put("/pumps/river", well.replace("1000", "5"))
+    _ = ann.put("/fields/south", hectare)
+    _ = ann.post("/fields/south/waterings", watering("01:00", 500))
+    _ = ann.put("/fields/south", hectare.replace("well", "river"))
+    advice = ann.get(path)
+
+    expect ann.post("/fields/south/waterings", watering("01:00", 500)).status() == 204
+    expect ann.get(path).int_at("runs.0.minutes") == 100
+    expect ann.get(path).body == advice.body
+
+    for minutes in [0, 500] {
+      _ = ann.post("/fields/south/waterings", watering("01:00", minutes))
+    }
+
+    expect ann.get("/fields/south/records").text_at("2027-03-01.waterings.0.pump") == "river"
+  })
+}
+
 test "if a field is deleted while it's being watered, an acknowledged watering takes up its pump"
     with scenarios {
   with_server(() => {
