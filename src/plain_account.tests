@@ -104,12 +104,16 @@ pub fn open(water: Int, was_capacity: Int, capacity: Int) -> PlainEntry {
   }
 }
 
-// The last one sent for each time of that day.
+// For each time of that day, the minutes that were sent last, with the pump and flow of the first
+// one since any withdrawal.
 pub fn waterings_on(history: FieldHistory, date: Date) -> List<Watering> {
   sent = history.waterings.filter(it => it.0 == date).map(it => it.1)
   var standing = List<Watering>()
   for i, watering in sent {
-    if not sent[i + 1..].any(later => later.time == watering.time) { standing.push(watering) }
+    from_here = sent[i..].filter(it => it.time == watering.time)
+    if from_here.all(it => it.minutes > 0) and not standing.any(it => it.time == watering.time) {
+      standing.push(Watering { ..watering, minutes: from_here[from_here.size - 1].minutes })
+    }
   }
 
   standing

@@ -59,8 +59,31 @@ pub fn DayRecords.add_readings(edit self, readings: [Reading]) {
   @readings = last_sent_first.sorted_by(reading => (reading.time, reading.sensor[..]))
 }
 
+spec fn is_withdrawn(watering: Watering, sent: [Watering]) -> Bool {
+  watering.minutes == 0 or any later in sent { later.time == watering.time and later.minutes == 0 }
+}
+
+spec fn ran_alike(a: Watering, b: Watering) -> Bool {
+  a.time == b.time and a.pump == b.pump and a.liters_per_minute == b.liters_per_minute
+}
+
+spec fn have_own_times(waterings: [Watering]) -> Bool {
+  every j in 0..waterings.size {
+    every i in 0..j { waterings[i].time != waterings[j].time }
+  }
+}
+
 // A watering of no minutes withdraws the one that began at that time.
 pub fn DayRecords.add_waterings(edit self, waterings: [Watering]) {
+  claim if succeeds { have_own_times(@waterings) }
+
+  // Until it's withdrawn, a watering stays on the pump that ran, at the flow that it had.
+  claim if succeeds and have_own_times(old @waterings) {
+    every earlier in old @waterings {
+      is_withdrawn(earlier, waterings) or any kept in @waterings { ran_alike(kept, earlier) }
+    }
+  }
+
   var latest = Map<time.TimeOfDay, Watering>()
   for watering in @waterings + waterings { latest[watering.time] = watering }
 
