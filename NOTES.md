@@ -27,7 +27,7 @@
 - Crop use is ET0 times the stage's factor, to the nearest tenth, and never more than the soil has. What then doesn't fit drains.
 - Soil that roots newly reach is taken to be as moist as the rest.
 - A field's gauge overrides the farm's measured rain. Forecast rain never enters the account, though a forecast's temperatures and ET0 stand in for measured ones.
-- A watering counts wholly on its date, at the flow that the field's pump had when it was sent. Its depth is rounded down.
+- A watering counts wholly on its date, at the flow that the field's pump had when it was first sent. Its depth is rounded down.
 
 ### Sensors
 - A reading is `out_of_range` below `min_percent` or above `max_percent`.
@@ -49,7 +49,8 @@
 - Dates and times are the farm's own. A measurement is refused if its date hasn't begun anywhere on Earth.
 - A batch is saved whole or not at all. A number with too many decimal places is refused, and not rounded.
 - Every different reading is kept, and counts toward the limits below. An exact copy is kept once.
-- Any other record replaces the one with the same date and time, as far as it has those. A watering of 0 minutes withdraws one. A forecast never replaces measured weather.
+- Any other record replaces the one with the same date and time, as far as it has those. A forecast never replaces measured weather.
+- A watering that's sent again changes only its minutes, and 0 minutes withdraws it. To correct its pump or flow, withdraw or delete it first.
 - The tables' rows can't be deleted, and nor can a pump that a field uses. Deleting a field deletes its records, apart from the time that its pump ran.
 - A name has up to 64 bytes, a crop up to 50 stages, a batch up to 10,000 records, and a field up to 3,000 readings and 24 hours of watering a day.
 - A grower may keep 200 pumps, 200 fields, 3,660 days of weather, and 500,000 readings and waterings, with records on up to 75,000 days over all of their fields.

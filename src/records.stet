@@ -73,7 +73,7 @@ spec fn have_own_times(waterings: [Watering]) -> Bool {
   }
 }
 
-// A watering of no minutes withdraws the one that began at that time.
+// One that's sent again changes only the minutes, and if it has none, it's withdrawn.
 pub fn DayRecords.add_waterings(edit self, waterings: [Watering]) {
   claim if succeeds { have_own_times(@waterings) }
 
@@ -85,7 +85,32 @@ pub fn DayRecords.add_waterings(edit self, waterings: [Watering]) {
   }
 
   var latest = Map<time.TimeOfDay, Watering>()
-  for watering in @waterings + waterings { latest[watering.time] = watering }
+  for done, watering in @waterings {
+    invariant every began, kept in latest { kept.time == began }
+    invariant if have_own_times(@waterings) {
+      every earlier in @waterings[..done] { latest.get(earlier.time) == earlier }
+    }
+
+    latest[watering.time] = watering
+  }
+
+  for done, sent in waterings {
+    invariant every began, kept in latest { kept.time == began }
+    invariant if have_own_times(@waterings) {
+      every earlier in @waterings {
+        is_withdrawn(earlier, waterings[..done])
+          or latest.get(earlier.time) is some(kept)
+            and ran_alike(kept, earlier)
+            and kept.minutes > 0
+      }
+    }
+
+    if sent.minutes == 0 {
+      _ = latest.swap_remove(sent.time)
+    } else {
+      latest.get_or_insert(sent.time, sent).minutes = sent.minutes
+    }
+  }
 
   kept = latest.values().filter(it => it.minutes > 0).sorted_by(it => it.time)
   if not fit_in_a_day(kept) { fail LongerThanADay {} }
