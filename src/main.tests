@@ -311,6 +311,25 @@ test "a watering that's sent again stays on the pump that ran, until it's withdr
   })
 }
 
+test "a watering that runs past midnight takes up its pump on the next day" with scenarios {
+  (planted_on, is_deleted) = (each("2027-02-25", "2027-03-09"), each(false, true))
+  with_server(() => {
+    ann = new_grower("ann")
+    _ = ann.post("/weather", warm_days("2027-02-25", 5))
+    _ = ann.put("/fields/north", hectare.replace("26.0", "26.4"))  // It's first due on March 1.
+    _ = ann.put("/fields/south", hectare.replace("2027-02-25", planted_on))
+    overnight = watering("23:00", 560).replace("03-01", "02-28")
+    expect ann.post("/fields/south/waterings", overnight).status() == 204
+    if is_deleted { expect ann.delete("/fields/south").status() == 204 }
+
+    for asked_on in ["2027-03-01", "2027-02-28"] {
+      advice = ann.get("/advice?date={asked_on}")
+      expect advice.text_at("runs.0.date") == "2027-03-01"
+      expect advice.int_at("runs.0.minutes") == 100
+    }
+  })
+}
+
 test "if a field is deleted while it's being watered, an acknowledged watering takes up its pump"
     with scenarios {
   with_server(() => {
