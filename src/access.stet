@@ -106,6 +106,16 @@ pub fn Viewer.latest_waterings(
   found
 }
 
-pub fn Viewer.deleted_waterings(self, state: State, date: Date) -> List<Watering> {
-  state.deleted_waterings.all().under((@grower(), date)).values().map(stored => @open(stored))
+pub fn Viewer.deleted_waterings(
+  self,
+  state: State,
+  first: Date,
+  last: Date,
+) -> Map<Date, List<Watering>> {
+  var found = Map<Date, List<Watering>>()
+  for row in state.deleted_waterings.all().from((@grower(), first)).through((@grower(), last)) {
+    found.get_or_insert(row.key().1, []).push(@open(row.value()))
+  }
+
+  found
 }

@@ -21,7 +21,7 @@ pub data Farm {
   pumps: Map<Text, Pump>,
   plantings: Map<Text, Planting>,
   weather: Map<Date, Weather>,
-  deleted_today: List<Watering> = [],  // Today's waterings whose field or records are gone.
+  deleted_waterings: Map<Date, List<Watering>> = Map(),  // Their field or records are gone.
 }
 
 pub data Advice is Json {
@@ -193,15 +193,17 @@ fn Farm.weather_after(self, today: Date) -> List<(Date, Weather)> {
 // How long each pump has run today. That includes its time on fields that get no advice, or that
 // have since been deleted or moved to another pump.
 fn Farm.minutes_run(self, today: Date) -> Map<Text, Int> {
-  claim every pump: Text { (result.get(pump) else 0) == already_run(self, pump, today) }
+  claim every pump: Text {
+    (result.get(pump) else 0) == already_run(self, pump, today, 0)
+  }
 
   var minutes = Map<Text, Int>()
-  add_up(edit minutes, @deleted_today)
+  add_up(edit minutes, @deleted_waterings.get(today) else [])
   for _, planting in @plantings {
     invariant every pump: Text {
       (minutes.get(pump) else 0)
-          + _rest.entry_list().sum(entry => minutes_on_field(entry.value, pump, today))
-        == already_run(self, pump, today)
+          + _rest.entry_list().sum(entry => minutes_on_field(entry.value, pump, today, 0))
+        == already_run(self, pump, today, 0)
     }
 
     if planting.records.get(today) is some(records) { add_up(edit minutes, records.waterings) }
@@ -212,7 +214,7 @@ fn Farm.minutes_run(self, today: Date) -> Map<Text, Int> {
 
 fn add_up(edit minutes: Map<Text, Int>, waterings: [Watering]) {
   claim every pump: Text {
-    (minutes.get(pump) else 0) == ((old minutes).get(pump) else 0) + minutes_of(waterings, pump)
+    (minutes.get(pump) else 0) == ((old minutes).get(pump) else 0) + minutes_of(waterings, pump, 0)
   }
 
   for watering in waterings { minutes.get_or_insert(watering.pump, 0) += watering.minutes }

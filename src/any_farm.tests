@@ -129,10 +129,17 @@ test "no field is given more than its soil has room for" (sketch: Sketch) {
 // What's left of a pump's day after its recorded waterings and its advised runs.
 fn minutes_left(farm: Farm, advice: Advice, name: Str, date: Date) -> Int {
   pump = farm.pumps.get(name) else panic("a field's pump exists")
-  waterings = farm.deleted_today
-    + farm.plantings.values().flat_map(planting => planting.records.get(date)?.waterings else [])
-  recorded =
-    waterings.sum(it => if it.pump == name and date == advice.date { it.minutes } else { 0 })
+  var recorded = 0
+  for days_before in [0, 1] {
+    began = date.plus_days(-days_before) else panic("that's a date")
+    if began > advice.date { continue }
+    standing = farm.plantings.values().flat_map(it => it.records.get(began)?.waterings else [])
+    for watering in standing + (farm.deleted_waterings.get(began) else []) {
+      before_date = max(days_before * 86_400_000 - watering.time.ms_since_midnight(), 0) / 60_000
+      if watering.pump == name { recorded += max(watering.minutes - before_date, 0) }
+    }
+  }
+
   advised =
     advice.runs.sum(run => if run.pump == name and run.date == date { run.minutes } else { 0 })
   max((pump.hours_per_day * 60).to_int(:down) - recorded, 0) - advised

@@ -1,6 +1,6 @@
 // All that a grower has sent, in the order that it was sent, and generated farms of that kind.
 import random { Rng }
-import time { Date }
+import time { Date, TimeOfDay }
 import ./advice { Farm }
 import ./crops { Crop, Stage }
 import ./farm { Efficiency, Field, Pump }
@@ -28,7 +28,7 @@ pub data History {
   pumps: Map<Text, Pump>,
   weather: Map<Date, Weather>,
   fields: List<FieldHistory>,
-  deleted_today: List<Watering> = [],
+  deleted_waterings: Map<Date, List<Watering>> = Map(),
 }
 
 // Saves the records one at a time, with the functions that the routes use.
@@ -51,7 +51,7 @@ pub fn History.farm(self) -> Farm {
   var plantings = Map<Text, Planting>()
   for field in @fields { plantings[field.name] = field.planting() }
 
-  Farm { pumps: @pumps, plantings, weather: @weather, deleted_today: @deleted_today }
+  Farm { pumps: @pumps, plantings, weather: @weather, deleted_waterings: @deleted_waterings }
 }
 
 pub data FieldSketch { soil: Soil, rules: SensorRules, efficiency: Efficiency, moisture: Moisture }
@@ -124,12 +124,17 @@ pub fn Sketch.history(self) -> History {
   // A twin is just as urgent, and comes first by name.
   if rng.below(3) == 0 { fields.push(FieldHistory { ..fields[0], name: "a twin" }) }
 
+  var deleted_waterings = Map<Date, List<Watering>>()
+  for number in age - 2..=age + 1 {
+    if rng.below(4) == 0 { deleted_waterings[day(number)] = [draw_watering(edit rng)] }
+  }
+
   History {
     today: day(age),
     pumps: Map.of_pairs([("well", @well), ("river", @river)]),
     weather,
     fields,
-    deleted_today: if rng.below(4) == 0 { [draw_watering(edit rng)] } else { [] },
+    deleted_waterings,
   }
 }
 
@@ -208,9 +213,12 @@ pub fn draw_reading(edit rng: Rng) -> Reading {
   reading(rng.below(3), moistures[rng.below(moistures.size)], "sensor {rng.below(3)}")
 }
 
+// The second often runs past midnight, and ends partway through a minute.
+const watering_times = [at(1), TimeOfDay { hour: 22, minute: 30, second: 15, ms: 0 }]
+
 pub fn draw_watering(edit rng: Rng) -> Watering {
   Watering {
-    time: at(rng.below(2)),
+    time: watering_times[rng.below(watering_times.size)],
     minutes: max(rng.between(-60, 300), 0),
     pump: pump_names[rng.below(2)],
     liters_per_minute: rng.between(1, 500),

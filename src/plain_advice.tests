@@ -73,6 +73,25 @@ fn PlainField.next_day(self, farm: History, dates: [Date]) -> Unwatered {
   }
 }
 
+// Counts the minutes of each watering that began on that date, and those that ran on into it.
+fn minutes_recorded(farm: History, pump: Str, date: Date) -> Int {
+  var minutes = 0
+  for days_before in [0, 1] {
+    began = date.plus_days(-days_before) else panic("that's a date")
+    if began > farm.today { continue }
+    standing = farm.fields.flat_map(it => waterings_on(it, began))
+    for watering in standing + (farm.deleted_waterings.get(began) else []) {
+      if watering.pump != pump { continue }
+      for minute in 1..=watering.minutes {
+        ends = Duration.from_ms(watering.time.ms_since_midnight()) + 1m * minute
+        if ends > 24h * days_before { minutes += 1 }
+      }
+    }
+  }
+
+  minutes
+}
+
 // Runs the pump a minute at a time, until there's enough water, no room or no time.
 fn plain_run(
   farm: History,
@@ -83,9 +102,8 @@ fn plain_run(
 ) -> Run {
   (field, entry) = (history.field, day.entry)
   pump = farm.pumps.get(field.pump) else panic("a field's pump exists")
-  done = farm.deleted_today + farm.fields.flat_map(it => waterings_on(it, farm.today))
   free = pump.hours_per_day.units * 60 / 10
-    - done.sum(it => if it.pump == field.pump and day.date == farm.today { it.minutes } else { 0 })
+    - minutes_recorded(farm, field.pump, day.date)
     - earlier.sum(it => if it.pump == field.pump and it.date == day.date { it.minutes } else { 0 })
 
   held = entry.opening + entry.root_change + entry.rain + entry.watering

@@ -56,27 +56,44 @@ spec fn is_run_of(advice: Advice, field: FieldAdvice, run: Run) -> Bool {
     }
 }
 
-spec fn minutes_of(waterings: [Watering], pump: Text) -> Int {
-  waterings.sum(watering => if watering.pump == pump { watering.minutes } else { 0 })
+// A watering takes all of its minutes from the day that it began. It takes any that end after
+// midnight from the next day too.
+spec fn minutes_taken(watering: Watering, days_later: Int) -> Int {
+  if days_later == 0 { return watering.minutes }
+  ends_ms = watering.time.ms_since_midnight() + watering.minutes * 60_000
+  max(ends_ms - days_later * 86_400_000, 0).ceil_div(60_000)
 }
 
-spec fn minutes_on_field(planting: Planting, pump: Text, date: Date) -> Int {
-  if planting.records.get(date) is some(records) { minutes_of(records.waterings, pump) } else { 0 }
+spec fn minutes_of(waterings: [Watering], pump: Text, days_later: Int) -> Int {
+  waterings.sum(it => if it.pump == pump { minutes_taken(it, days_later) } else { 0 })
 }
 
-spec fn already_run(farm: Farm, pump: Text, today: Date) -> Int {
-  minutes_of(farm.deleted_today, pump)
-    + farm.plantings.entry_list().sum(entry => minutes_on_field(entry.value, pump, today))
+spec fn minutes_on_field(planting: Planting, pump: Text, began: Date, days_later: Int) -> Int {
+  records = planting.records.get(began) else return 0
+  minutes_of(records.waterings, pump, days_later)
+}
+
+// What all the waterings of one date take from a pump, that many days later.
+spec fn minutes_from(farm: Farm, pump: Text, began: Date, days_later: Int) -> Int {
+  minutes_of(farm.deleted_waterings.get(began) else [], pump, days_later)
+    + farm.plantings.entry_list().sum(it => minutes_on_field(it.value, pump, began, days_later))
+}
+
+// No watering is longer than a day, so none from before yesterday reaches today.
+spec fn already_run(farm: Farm, pump: Text, today: Date, ahead: Int) -> Int {
+  minutes_from(farm, pump, today, ahead)
+    + if today.plus_days(-1) is some(yesterday) {
+      minutes_from(farm, pump, yesterday, ahead + 1)
+    } else {
+      0
+    }
 }
 
 // The minutes that a pump has on a day, which for one that doesn't exist is none.
 spec fn available(farm: Farm, pump: Text, today: Date, date: Date) -> Int {
   found = farm.pumps.get(pump) else return 0
-  max(
-    found.hours_per_day.units * 60 / 10
-      - if date == today { already_run(farm, pump, today) } else { 0 },
-    0,
-  )
+  ahead = date.day_number() - today.day_number()
+  max(found.hours_per_day.units * 60 / 10 - already_run(farm, pump, today, ahead), 0)
 }
 
 // Rule 4.

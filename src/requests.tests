@@ -15,7 +15,7 @@ import ./weather { Rain }
 // A scene begins four days after the samples' planting.
 const today = 4
 
-data Deleted { field: Text, watering: Watering }
+data Deleted { field: Text, date: Date, watering: Watering }
 
 pub type Grower { client: TestClient, pub readonly history: History, deleted: List<Deleted> = [] }
 
@@ -62,7 +62,10 @@ pub fn Grower.act(edit self, edit rng: Rng) {
     }
   }
 
-  @history.deleted_today = @deleted.map(it => it.watering)
+  @history.deleted_waterings.clear()
+  for it in @deleted {
+    @history.deleted_waterings.get_or_insert(it.date, []).push(it.watering)
+  }
 }
 
 fn Grower.save_pump(edit self, name: Str, edit rng: Rng) {
@@ -124,9 +127,7 @@ fn Grower.send_watering(edit self, at: Int, date: Date, edit rng: Rng) {
   Pump { liters_per_minute, .. } = @history.pumps.get(pump) else panic("a field's pump exists")
   watering = Watering { ..histories.draw_watering(edit rng), pump, liters_per_minute }
   @history.fields[at].waterings.push((date, watering))
-  if date == day(today) {
-    @deleted.retain(it => it.field != name or it.watering.time != watering.time)
-  }
+  @deleted.retain(it => it.field != name or it.date != date or it.watering.time != watering.time)
 
   sent = json.object().put("date", date).put("time", watering.time).put("minutes", watering.minutes)
   @send("/fields/{name}/waterings", "waterings", [sent.finish()])
@@ -147,9 +148,10 @@ fn Grower.delete_field(edit self, at: Int, edit rng: Rng) {
 
 fn Grower.forget(edit self, at: Int, first: Date, last: Date) {
   edit field = @history.fields[at]
-  if last == day(today) {
-    for watering in waterings_on(field, last) {
-      @deleted.push(Deleted { field: field.name, watering })
+  for number in first.day_number()..=last.day_number() {
+    date = Date.from_day_number(number)
+    for watering in waterings_on(field, date) {
+      @deleted.push(Deleted { field: field.name, date, watering })
     }
   }
 

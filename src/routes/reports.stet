@@ -43,7 +43,7 @@ fn show_advice(caller: SignedIn<Text>, request: Request, as_of: AsOf) -> Respons
       pumps: viewer.pumps(state),
       plantings,
       weather: viewer.weather(state, dates.earliest, dates.latest),
-      deleted_today: viewer.deleted_waterings(state, as_of.date),
+      deleted_waterings: viewer.deleted_waterings(state, as_of.date, as_of.date),
     }
 
     http.json_of(200, farm.advise(as_of.date))
