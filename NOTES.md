@@ -27,7 +27,7 @@
 - Crop use is ET0 times the stage's factor, to the nearest tenth, and never more than the soil has. What then doesn't fit drains.
 - Soil that roots newly reach is taken to be as moist as the rest.
 - A field's gauge overrides the farm's measured rain. Forecast rain never enters the account, though a forecast's temperatures and ET0 stand in for measured ones.
-- A watering counts wholly on its date, at the flow that the field's pump had when it was first sent. Its depth is rounded down.
+- A watering's water counts wholly on its date, at the flow that the field's pump had when it was first sent. Its depth is rounded down.
 
 ### Sensors
 - A reading is `out_of_range` below `min_percent` or above `max_percent`.
@@ -43,6 +43,7 @@
 - A run fills the soil, less the next two days' forecast rain, but is at least enough for its own day if that fits. The room allows for that day's rain, and not for its use.
 - Runs are whole minutes, so a field with room for less than a minute gets none. No field is watered before it's due, even if its pump will be busy then.
 - A pump has the same hours every day. Today's recorded waterings come off them, even once they or their field have been deleted. Sending one again, for a field of the same name, replaces or withdraws it.
+- A watering that runs past midnight comes whole off its own day's hours, and its minutes after midnight come off the next day's too.
 - Readings, gauges and waterings after the date that's asked about are ignored, and later weather serves as the forecast.
 
 ### Records
@@ -54,4 +55,4 @@
 - The tables' rows can't be deleted, and nor can a pump that a field uses. Deleting a field deletes its records, apart from the time that its pump ran.
 - A name has up to 64 bytes, a crop up to 50 stages, a batch up to 10,000 records, and a field up to 3,000 readings and 24 hours of watering a day.
 - A grower may keep 200 pumps, 200 fields, 3,660 days of weather, and 500,000 readings and waterings, with records on up to 75,000 days over all of their fields.
-- A grower's latest 10,000 deleted waterings are kept for their pumps' hours. A delete is refused if it would push out one whose day isn't over everywhere on Earth.
+- A grower's latest 10,000 deleted waterings are kept for their pumps' hours. A delete is refused if it would push out one whose next day isn't over everywhere on Earth.

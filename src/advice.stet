@@ -167,11 +167,11 @@ fn Farm.plan(self, today: Date, take plots: List<Plot>, coming: [(Date, Weather)
   }
 
   var planned = Plan(today, plots)
-  planned.add_day(today, @free_minutes(@minutes_run(today)))
+  planned.add_day(today, @free_minutes(@minutes_run(today, 0)))
   for i, (date, _) in coming {
     invariant planned.today == today and planned.rotas.size == i + 1
 
-    planned.add_day(date, @free_minutes(Map()))
+    planned.add_day(date, @free_minutes(@minutes_run(today, i + 1)))
   }
 
   planned
@@ -190,34 +190,48 @@ fn Farm.weather_after(self, today: Date) -> List<(Date, Weather)> {
   coming
 }
 
-// How long each pump has run today. That includes its time on fields that get no advice, or that
-// have since been deleted or moved to another pump.
-fn Farm.minutes_run(self, today: Date) -> Map<Text, Int> {
+// What the waterings so far take from each pump, on the day that's `ahead` of today. That includes
+// its time on fields that get no advice, or that have since been deleted or moved to another pump.
+fn Farm.minutes_run(self, today: Date, ahead: Size) -> Map<Text, Int> {
   claim every pump: Text {
-    (result.get(pump) else 0) == already_run(self, pump, today, 0)
+    (result.get(pump) else 0) == already_run(self, pump, today, ahead)
   }
 
   var minutes = Map<Text, Int>()
-  add_up(edit minutes, @deleted_waterings.get(today) else [])
-  for _, planting in @plantings {
-    invariant every pump: Text {
-      (minutes.get(pump) else 0)
-          + _rest.entry_list().sum(entry => minutes_on_field(entry.value, pump, today, 0))
-        == already_run(self, pump, today, 0)
-    }
-
-    if planting.records.get(today) is some(records) { add_up(edit minutes, records.waterings) }
-  }
-
+  @add_up_date(edit minutes, today, ahead)
+  if today.plus_days(-1) is some(yesterday) { @add_up_date(edit minutes, yesterday, ahead + 1) }
   minutes
 }
 
-fn add_up(edit minutes: Map<Text, Int>, waterings: [Watering]) {
+fn Farm.add_up_date(self, edit minutes: Map<Text, Int>, began: Date, days_later: Size) {
   claim every pump: Text {
-    (minutes.get(pump) else 0) == ((old minutes).get(pump) else 0) + minutes_of(waterings, pump, 0)
+    (minutes.get(pump) else 0)
+      == ((old minutes).get(pump) else 0) + minutes_from(self, pump, began, days_later)
   }
 
-  for watering in waterings { minutes.get_or_insert(watering.pump, 0) += watering.minutes }
+  add_up(edit minutes, @deleted_waterings.get(began) else [], days_later)
+  for _, planting in @plantings {
+    invariant every pump: Text {
+      (minutes.get(pump) else 0)
+          + _rest.entry_list().sum(it => minutes_on_field(it.value, pump, began, days_later))
+        == ((old minutes).get(pump) else 0) + minutes_from(self, pump, began, days_later)
+    }
+
+    if planting.records.get(began) is some(records) {
+      add_up(edit minutes, records.waterings, days_later)
+    }
+  }
+}
+
+fn add_up(edit minutes: Map<Text, Int>, waterings: [Watering], days_later: Size) {
+  claim every pump: Text {
+    (minutes.get(pump) else 0)
+      == ((old minutes).get(pump) else 0) + minutes_of(waterings, pump, days_later)
+  }
+
+  for watering in waterings {
+    minutes.get_or_insert(watering.pump, 0) += watering.pump_time(days_later)
+  }
 }
 
 // A grower may have run a pump past its hours, which leaves it none.

@@ -1,12 +1,12 @@
 // Deleting a watering's record doesn't undo the time that its pump ran. So the watering is set
-// aside, and still comes off that day's hours until it's sent again or withdrawn.
+// aside, and still comes off the pump's hours until it's sent again or withdrawn.
 import time { Date, TimeOfDay }
 import server/saved_state { Tx }
 import ./access
 import ./state { State }
 import ./weather
 
-// How many a grower can have. Beyond that, the oldest are forgotten if their day is over.
+// How many a grower can have. Beyond that, the oldest are forgotten, if they may be.
 pub const max_kept = 10_000
 
 // The grower, the date, the field, and the milliseconds from midnight to when it began.
@@ -15,6 +15,9 @@ pub type WateringKey = (Text, Date, Text, Int)
 pub fn key(grower: Str, date: Date, field: Str, time: TimeOfDay) -> WateringKey {
   (grower, date, field, time.ms_since_midnight())
 }
+
+// A watering may run past midnight, so it matters until the day after its date is over.
+pub fn may_forget(date: Date, now: Moment) -> Bool { weather.has_ended(date, now - 24h) }
 
 // Call this before deleting a field's records from `first` through `last`.
 pub fn set_aside(edit state: State, tx: Tx, field: Str, first: Date, last: Date) {
@@ -26,6 +29,6 @@ pub fn set_aside(edit state: State, tx: Tx, field: Str, first: Date, last: Date)
 
   excess = max(state.deleted_waterings.count_under(grower) - max_kept, 0)
   for oldest in state.deleted_waterings.all().under(grower).limit(excess).keys() {
-    if weather.has_ended(oldest.1, tx.now) { state.deleted_waterings.remove(oldest) }
+    if may_forget(oldest.1, tx.now) { state.deleted_waterings.remove(oldest) }
   }
 }

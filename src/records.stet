@@ -15,6 +15,17 @@ pub data Watering is Json {
   liters_per_minute: LitersPerMinute,
 }
 
+// What it takes from its pump's hours, that many days after it began. Minutes past midnight come
+// off both days, since a pump that's still running then has no more time to give on the first.
+pub fn Watering.pump_time(self, days_later: Size) -> Minutes {
+  before_midnight = (24h.ms() - @time.ms_since_midnight()) / 1m.ms()
+  match days_later {
+    0 => @minutes
+    1 => max(@minutes - before_midnight, 0)
+    else => 0
+  }
+}
+
 pub type Waterings = List<Watering> where fit_in_a_day(it)
 
 fn fit_in_a_day(waterings: [Watering]) -> Bool {

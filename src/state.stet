@@ -11,7 +11,7 @@ import ./records { DayRecords, Watering }
 import ./roles
 import ./sensors { SensorRules }
 import ./soils { Soil }
-import ./weather { Weather, has_ended }
+import ./weather { Weather }
 
 pub data FieldIndexes { pump: store.Index<(Text, Text)> }
 
@@ -143,7 +143,7 @@ pub State is saved_state.Stored {
     // A member who leaves has no pumps left to run.
     pump_time_kept = pumps.count_under(tx.user_id) == 0
       or records.all_changes(before.records, (key, old_row, row) => {
-        if row is not none or has_ended(key.2, tx.now) { return true }
+        if row is not none or deleted.may_forget(key.2, tx.now) { return true }
         stored = old_row else return true
         access.writer_for(tx).read(stored) is some(day) and day.waterings.all(watering => {
           deleted_waterings.has(deleted.key(key.0, key.2, key.1, watering.time))
@@ -171,7 +171,7 @@ pub State is saved_state.Stored {
     tx.guard_rule(
       "a grower has at most 10,000 deleted waterings",
       deleted_waterings.count_under(tx.user_id) <= deleted.max_kept,
-      message: "You can delete at most 10,000 waterings before their day is over.",
+      message: "You can delete at most 10,000 waterings from the last few days.",
     )
   }
 }

@@ -122,7 +122,8 @@ test "a grower has at most 10,000 deleted waterings" {
 }
 
 test "deleting records gives a pump none of today's time back" {
-  (sets_aside, hours) = (each(true, false), each(0, 35, 36))  // The day ends everywhere after 36.
+  // The next day, which a watering may run on into, ends everywhere after 60 hours.
+  (sets_aside, hours) = (each(true, false), each(0, 35, 36, 59, 60))
   date = Date.from_day_number(0)
   var before = State {}, tx = saved_state.fake_tx("ann", Moment.epoch() + 1h * hours)
   add_farm(edit before, "ann")
@@ -132,19 +133,19 @@ test "deleting records gives a pump none of today's time back" {
   if sets_aside { deleted.set_aside(edit after, tx, "0", date, date) }
   after.records.remove(("ann", "0", date))
   saved_state.run_rules(before, after, edit tx)
-  expect (tx.broken_rule is none) == (sets_aside or hours == 36)
+  expect (tx.broken_rule is none) == (sets_aside or hours == 60)
 }
 
-test "the oldest deleted watering makes way for a new one, but only if its day is over" {
-  hours = each(35, 36)
+test "the oldest deleted watering makes way for a new one, but only if the next day is over" {
+  hours = each(35, 36, 59, 60)
   date = Date.from_day_number(0)
   var state = State {}, tx = saved_state.fake_tx("ann", Moment.epoch() + 1h * hours)
   for i in 1..=10_000 { add_deleted_watering(edit state, "ann", i) }
   state.records.put(("ann", "0", date), Private("ann", DayRecords { waterings: [watering(9)] }))
 
   deleted.set_aside(edit state, tx, "0", date, date)
-  expect state.deleted_waterings.count_under(("ann", date)) == if hours == 35 { 1 } else { 0 }
-  expect state.deleted_waterings.size() == if hours == 35 { 10_001 } else { 10_000 }
+  expect state.deleted_waterings.count_under(("ann", date)) == if hours < 60 { 1 } else { 0 }
+  expect state.deleted_waterings.size() == if hours < 60 { 10_001 } else { 10_000 }
 }
 
 test "records belong to a field" {

@@ -19,6 +19,8 @@ pub fn add_routes(edit router: http.Router<Text>) {
 // The caller says what day it is, since the service doesn't know a farm's time zone.
 data AsOf is http.Query { date: Date }
 
+fn day_before(date: Date) -> Date { date.plus_days(-1) else dates.earliest }
+
 fn load_planting(state: State, viewer: Viewer, name: Str, field: Field, last: Date) -> Planting {
   Planting {
     field,
@@ -26,8 +28,8 @@ fn load_planting(state: State, viewer: Viewer, name: Str, field: Field, last: Da
     crop: state.crops.get(field.crop) else panic("whatever a field names exists"),
     rules: state.sensor_rules.get(field.sensor_rules) else panic("whatever a field names exists"),
 
-    // A watering on the last day takes up its pump even if nothing is planted yet.
-    records: viewer.records(state, name, min(field.planted_on, last), last),
+    // A watering that reaches the last day takes up its pump even if nothing is planted yet.
+    records: viewer.records(state, name, min(field.planted_on, day_before(last)), last),
   }
 }
 
@@ -43,7 +45,7 @@ fn show_advice(caller: SignedIn<Text>, request: Request, as_of: AsOf) -> Respons
       pumps: viewer.pumps(state),
       plantings,
       weather: viewer.weather(state, dates.earliest, dates.latest),
-      deleted_waterings: viewer.deleted_waterings(state, as_of.date, as_of.date),
+      deleted_waterings: viewer.deleted_waterings(state, day_before(as_of.date), as_of.date),
     }
 
     http.json_of(200, farm.advise(as_of.date))
