@@ -98,6 +98,9 @@ def most_readings_in_one_field(name, moisture, listed_as):
     assert sum(len(day[listed_as]) for day in account["days"]) == RECORDS
     assert len(timed(grower, "GET", f"/advice?date={TODAY}")["runs"]) == 14
     assert sum(len(day["readings"]) for day in timed(grower, "GET", "/fields/0/records").values()) == RECORDS
+
+    send(grower, 0, "waterings", [{"date": str(TODAY), "time": "00:00", "minutes": 1_440}])
+    assert len(grower.call("GET", f"/advice?date={TODAY}")["runs"]) == 13
     timed(grower, "DELETE", "/fields/0", status=204)
 
 
