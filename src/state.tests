@@ -110,6 +110,19 @@ test "a grower has at most 500,000 records, on 75,000 field days" {
   expect not is_allowed("ann", state => add_records(edit state, "ann", 1, readings: 500_001))
 }
 
+test "readings and waterings never use up each other's quota" {
+  (readings, waterings) = (each(1, 500_000, 500_001), each(1, 500_000, 500_001))
+  is_saved = is_allowed("ann", state => {
+    add_records(edit state, "ann", 0, readings)
+    for i, chunk in List.filled(waterings, watering(1)).chunks(1_000).list() {
+      day = DayRecords { waterings: chunk }
+      state.records.put(("ann", "0", Date.from_day_number(i + 1)), Private("ann", day))
+    }
+  })
+
+  expect is_saved == (readings <= 500_000 and waterings <= 500_000)
+}
+
 test "a grower has at most 10,000 deleted waterings" {
   expect is_allowed(
     "ann",
