@@ -22,12 +22,13 @@ pub FieldIndexes is store.Indexes<(Text, Text), Private<Field>> {
 }
 
 // Counts each grower's readings and waterings.
-pub data RecordIndexes { count: store.Index<Text> }
+pub data RecordIndexes { readings: store.Index<Text>, waterings: store.Index<Text> }
 
 pub RecordIndexes is store.Indexes<(Text, Text, Date), Private<DayRecords>> {
   fn add_keys(edit self, key: (Text, Text, Date), stored: Private<DayRecords>) {
-    day = stored.read_for_index(@count)
-    @count.add_amount(key.0, day.readings.size + day.waterings.size)
+    day = stored.read_for_index(@readings)
+    if day.readings.size > 0 { @readings.add_amount(key.0, day.readings.size) }
+    if day.waterings.size > 0 { @waterings.add_amount(key.0, day.waterings.size) }
   }
 }
 
@@ -163,10 +164,15 @@ pub State is saved_state.Stored {
       message: "You can keep at most 3,660 days of weather. Delete some old ones.",
     )
     tx.guard_rule(
-      "a grower has at most 500,000 records, on 75,000 field days",
-      records.count_under(tx.user_id) <= 75_000
-        and records.sum_by(it => it.count, tx.user_id) <= 500_000,
-      message: "You can keep at most 500,000 records, on 75,000 field days. Delete some old ones.",
+      "a grower has records on at most 75,000 field days",
+      records.count_under(tx.user_id) <= 75_000,
+      message: "You can keep records on at most 75,000 field days. Delete some old ones.",
+    )
+    tx.guard_rule(
+      "a grower has at most 500,000 readings and 500,000 waterings",
+      records.sum_by(it => it.readings, tx.user_id) <= 500_000
+        and records.sum_by(it => it.waterings, tx.user_id) <= 500_000,
+      message: "You can keep at most 500,000 readings and 500,000 waterings. Delete some old ones.",
     )
     tx.guard_rule(
       "a grower has at most 10,000 deleted waterings",

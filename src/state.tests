@@ -103,7 +103,7 @@ test "a grower has at most 3,660 days of weather" {
   expect not is_allowed("ann", state => for i in 1..3_661 { add_weather(edit state, "ann", i) })
 }
 
-test "a grower has at most 500,000 records, on 75,000 field days" {
+test "a grower has at most 500,000 readings, and records on 75,000 field days" {
   expect is_allowed("ann", state => for i in 1..75_000 { add_records(edit state, "ann", i) })
   expect not is_allowed("ann", state => for i in 1..75_001 { add_records(edit state, "ann", i) })
   expect is_allowed("ann", state => add_records(edit state, "ann", 1, readings: 500_000))
