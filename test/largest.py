@@ -126,19 +126,37 @@ def most_days_in_one_field():
     timed(grower, "DELETE", "/fields/0/records?from=0000-01-01&to=9999-12-31", status=204)
 
 
-def most_waterings_in_one_field():
-    """The last day's waterings still fill the pump once their field is gone."""
-    grower = new_farm("watered", 1)
+def water_every_minute(grower):
     send(grower, 0, "waterings", [
         {"date": days_ago(n // 1_440), "time": f"{n // 60 % 24:02}:{n % 60:02}", "minutes": 1}
         for n in range(RECORDS)
     ])
+
+
+def most_waterings_in_one_field():
+    """The last day's waterings still fill the pump once their field is gone."""
+    grower = new_farm("watered", 1)
+    water_every_minute(grower)
     field = grower.call("GET", "/fields")["0"]
     timed(grower, "DELETE", "/fields/0", status=204)
 
     grower.call("PUT", "/fields/0", field)
     runs = grower.call("GET", f"/advice?date={TODAY}")["runs"]
     assert [run["date"] for run in runs] == [days_ago(-n) for n in range(1, 14)]
+
+
+def both_quotas_in_one_field():
+    grower, pump = new_farm("full", 1), longest_name(0)
+    grower.call("PUT", f"/pumps/{pump}", {"liters_per_minute": 100_000, "hours_per_day": 24})
+    grower.call("PUT", "/fields/0", {**grower.call("GET", "/fields")["0"], "pump": pump})
+    water_every_minute(grower)
+    send(grower, 0, "readings", [reading(n // 1_440, 0, n, -999) for n in range(RECORDS)])
+
+    days = timed(grower, "GET", "/fields/0/records").values()
+    assert sum(len(day["readings"]) + len(day["waterings"]) for day in days) == 2 * RECORDS
+    assert len(timed(grower, "GET", f"/fields/0/account?date={TODAY}")["days"]) == SEASON_DAYS
+    assert len(timed(grower, "GET", f"/advice?date={TODAY}")["runs"]) == 13
+    timed(grower, "DELETE", "/fields/0", status=204)
 
 
 with Server():
@@ -149,3 +167,4 @@ with Server():
     most_evidence()
     most_days_in_one_field()
     most_waterings_in_one_field()
+    both_quotas_in_one_field()

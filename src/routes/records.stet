@@ -15,7 +15,11 @@ import /src/weather { Rain }
 import ./dates { OpenPeriod, Period }
 
 pub fn add_routes(edit router: http.Router<Text>) {
-  router.read("GET /fields/:name/records", list)
+  // Listing a field that's at both of its grower's quotas takes more than the usual memory.
+  router.with(http.Options { memory: 512 << 20 }, group => {
+    group.read("GET /fields/:name/records", list)
+  })
+
   router.write("DELETE /fields/:name/records", delete)
   router.with(dates.batch_options, group => {
     group.write("POST /fields/:name/readings", add_readings)
