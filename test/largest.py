@@ -1,6 +1,7 @@
 #!/usr/bin/env python3
 """Fills farms to their quotas, in the largest batches, and then uses every report and delete."""
 import datetime
+import json
 import time
 
 from support.service import Client, Server
@@ -10,6 +11,7 @@ WEATHER_DAYS = 3_660
 FIELD_DAYS = 75_000
 RECORDS = 500_000
 BATCH = 10_000
+BATCH_BYTES = 2_000_000
 READINGS_PER_DAY = 3_000
 
 TODAY = datetime.date(2026, 6, 1)
@@ -20,8 +22,8 @@ def days_ago(days):
     return str(TODAY - datetime.timedelta(days=days))
 
 
-def longest_name(number):
-    return str(number).rjust(64, "x")
+def longest_name(number, filler="x"):
+    return str(number).rjust(64, filler)
 
 
 def timed(grower, method, path, body=None, status=200):
@@ -63,13 +65,14 @@ def new_farm(name, fields):
 
 
 def send(grower, field, kind, records):
-    for start in range(0, len(records), BATCH):
-        grower.call("POST", f"/fields/{field}/{kind}", {kind: records[start:start + BATCH]}, 204)
+    size = min(BATCH, BATCH_BYTES // len(json.dumps({kind: records[:1]})))
+    for start in range(0, len(records), size):
+        grower.call("POST", f"/fields/{field}/{kind}", {kind: records[start:start + size]}, 204)
 
 
-def reading(days, second, sensor, moisture=12):
+def reading(days, second, sensor, moisture=12, filler="x"):
     clock = f"{second // 3600:02}:{second // 60 % 60:02}:{second % 60:02}"
-    return {"date": days_ago(days), "time": clock, "sensor": longest_name(sensor), "moisture_percent": moisture}
+    return {"date": days_ago(days), "time": clock, "sensor": longest_name(sensor, filler), "moisture_percent": moisture}
 
 
 def most_fields():
@@ -117,6 +120,25 @@ def most_evidence():
     assert sum(len(day["readings_used"]) for day in days) == RECORDS
 
 
+def costliest_filler():
+    """Returns a control character if a sensor's name may have one."""
+    batch = {"readings": [reading(0, 0, 0, filler="\x01")]}
+    status, _ = new_farm("probe", 1).request("POST", "/fields/0/readings", batch)
+    return "\x01" if status == 204 else "x"
+
+
+def most_distrusted_evidence(filler):
+    """However much room they take in the evidence, distrusted readings leave the runs as they were."""
+    fields = 25
+    grower = new_farm("doubted", fields)
+    runs = grower.call("GET", f"/advice?date={TODAY}")["runs"]
+    readings = [reading(n % 7, 0, n, -10**17, filler) for n in range(RECORDS // fields)]
+    for field in range(fields):
+        send(grower, field, "readings", readings)
+
+    assert timed(grower, "GET", f"/advice?date={TODAY}")["runs"] == runs
+
+
 def most_days_in_one_field():
     grower = new_farm("long", 1)
     dates = [days_ago(n) for n in range(FIELD_DAYS)]
@@ -161,10 +183,12 @@ def both_quotas_in_one_field():
 
 with Server():
     add_tables()
+    filler = costliest_filler()
     most_fields()
     most_readings_in_one_field("trusted", 12, "readings_used")
     most_readings_in_one_field("distrusted", -999, "readings_distrusted")
     most_evidence()
+    most_distrusted_evidence(filler)
     most_days_in_one_field()
     most_waterings_in_one_field()
     both_quotas_in_one_field()

@@ -25,12 +25,17 @@ class Client:
         token = self.call("POST", path, login)["token"]
         self.headers["Authorization"] = f"Bearer {token}"
 
-    def call(self, method, path, body=None, status=200):
-        """Returns the response's JSON, once it has checked the status."""
+    def request(self, method, path, body=None):
+        """Returns the response's status and bytes."""
         connection = http.client.HTTPConnection("127.0.0.1", int(os.environ["PORT"]), timeout=60)
         connection.request(method, path, None if body is None else json.dumps(body), self.headers)
         response = connection.getresponse()
         text = response.read()
         connection.close()
-        assert response.status == status, (method, path, response.status, text[:300])
+        return response.status, text
+
+    def call(self, method, path, body=None, status=200):
+        """Returns the response's JSON, once it has checked the status."""
+        answered, text = self.request(method, path, body)
+        assert answered == status, (method, path, answered, text[:300])
         return json.loads(text) if text else None
