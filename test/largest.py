@@ -3,6 +3,7 @@
 import datetime
 import json
 import time
+from urllib.parse import quote
 
 from support.service import Client, Server
 
@@ -23,7 +24,7 @@ def days_ago(days):
 
 
 def longest_name(number, filler="x"):
-    return str(number).rjust(64, filler)
+    return filler * ((64 - len(str(number))) // len(filler.encode())) + str(number)
 
 
 def timed(grower, method, path, body=None, status=200):
@@ -121,10 +122,14 @@ def most_evidence():
 
 
 def costliest_filler():
-    """Returns a control character if a sensor's name may have one."""
-    batch = {"readings": [reading(0, 0, 0, filler="\x01")]}
-    status, _ = new_farm("probe", 1).request("POST", "/fields/0/readings", batch)
-    return "\x01" if status == 204 else "x"
+    """Of the characters that a sensor's name may have, the one that makes the longest reply."""
+    grower, sizes = new_farm("probe", 1), {}
+    for days, filler in enumerate([chr(code) for code in range(256)] + ["\u2028", "\U0001f4a7"]):
+        batch = {"readings": [reading(days, 0, 0, filler=filler)]}
+        if grower.request("POST", "/fields/0/readings", batch)[0] == 204:
+            path = f"/fields/0/records?from={days_ago(days)}&to={days_ago(days)}"
+            sizes[filler] = len(grower.request("GET", path)[1])
+    return max(sizes, key=sizes.get)
 
 
 def most_distrusted_evidence(filler):
@@ -167,12 +172,12 @@ def most_waterings_in_one_field():
     assert [run["date"] for run in runs] == [days_ago(-n) for n in range(1, 14)]
 
 
-def both_quotas_in_one_field():
-    grower, pump = new_farm("full", 1), longest_name(0)
-    grower.call("PUT", f"/pumps/{pump}", {"liters_per_minute": 100_000, "hours_per_day": 24})
+def both_quotas_in_one_field(filler):
+    grower, pump = new_farm("full", 1), longest_name(0, '"')
+    grower.call("PUT", f"/pumps/{quote(pump)}", {"liters_per_minute": 100_000, "hours_per_day": 24})
     grower.call("PUT", "/fields/0", {**grower.call("GET", "/fields")["0"], "pump": pump})
     water_every_minute(grower)
-    send(grower, 0, "readings", [reading(n // 1_440, 0, n, -999) for n in range(RECORDS)])
+    send(grower, 0, "readings", [reading(n // 1_440, 0, n, -10**17, filler) for n in range(RECORDS)])
 
     days = timed(grower, "GET", "/fields/0/records").values()
     assert sum(len(day["readings"]) + len(day["waterings"]) for day in days) == 2 * RECORDS
@@ -191,4 +196,4 @@ with Server():
     most_distrusted_evidence(filler)
     most_days_in_one_field()
     most_waterings_in_one_field()
-    both_quotas_in_one_field()
+    both_quotas_in_one_field(filler)
