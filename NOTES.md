@@ -53,6 +53,7 @@
 - Any other record replaces the one with the same date and time, as far as it has those. A forecast never replaces measured weather.
 - A watering that's sent again changes only its minutes, and 0 minutes withdraws it. To correct its pump or flow, withdraw or delete it first.
 - The tables' rows can't be deleted, and nor can a pump that a field uses. Deleting a field deletes its records, apart from the time that its pump ran.
+- A sensor's name can't have a control character below U+0020.
 - A name has up to 64 bytes, a crop up to 50 stages, a batch up to 10,000 records, and a field up to 3,000 readings and 24 hours of watering a day.
 - A grower may keep 200 pumps, 200 fields, 3,660 days of weather, 500,000 readings and 500,000 waterings, with records on up to 75,000 days over all of their fields.
 - A grower's latest 10,000 deleted waterings are kept for their pumps' hours. A delete is refused if it would push out one whose next day isn't over everywhere on Earth.

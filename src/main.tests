@@ -167,6 +167,15 @@ test "records are kept in order of time, and one that's sent again counts once" 
   })
 }
 
+test "a sensor's name may have any character but a control" with scenarios {
+  with_server(() => {
+    ann = new_grower("ann")
+    for (sensor, status) in [(`sonde é/2 \"deep\"`, 204), (`a\u0000`, 400), (`a\u001f`, 400)] {
+      expect ann.post("/fields/north/readings", reading("06:00", "20", sensor)).status() == status
+    }
+  })
+}
+
 test "records are deleted by period, or with their field" with scenarios {
   path = each("/fields/north/records?from=2027-03-01&to=2027-03-01", "/fields/north")
   with_server(() => {

@@ -42,7 +42,11 @@ fn edit_day(
   state.records.put((viewer.grower(), field, date), viewer.own(day))
 }
 
-data NewReading { date: Date, time: TimeOfDay, sensor: Name, moisture_percent: Points }
+// JSON takes six bytes for a control character, which could make a farm's reports too large to
+// send. The names that come in a path can't have one either.
+type SensorName = Name where it.bytes.all(byte => byte >= ' '), "must not have control characters"
+
+data NewReading { date: Date, time: TimeOfDay, sensor: SensorName, moisture_percent: Points }
 type NewReadings = List<NewReading> where it.size <= dates.max_batch
 data ReadingBatch is Json { readings: NewReadings }
 
@@ -123,16 +127,12 @@ fn add_waterings(
   })
 }
 
-fn list(
-  caller: SignedIn<Text>,
-  request: Request,
-  name: Name,
-  period: OpenPeriod,
-) -> Map<Date, DayRecords> {
+// The reply may be large, so it's written inside the read, where other requests get their turns.
+fn list(caller: SignedIn<Text>, request: Request, name: Name, period: OpenPeriod) -> Response {
   database.read(request, state => {
     viewer = access.viewer_for(caller)
     _ = viewer.field(state, name)
-    viewer.records(state, name, period.from, period.to)
+    http.json_of(200, viewer.records(state, name, period.from, period.to))
   })
 }
 
