@@ -42,6 +42,12 @@ pub Entry is Equal
 
 pub fn Entry.closing(self) -> RootZone { RootZone { water: @closing_mm, capacity: @capacity_mm } }
 
+// Water carries over from one day to the next, and changes with the roots only if the capacity
+// does.
+pub spec fn Entry.follows(self, before: Entry) -> Bool {
+  @opening_mm == before.closing_mm and (@root_change_mm == 0 or @capacity_mm != before.capacity_mm)
+}
+
 // The root zone before the day's rain, watering and use.
 pub fn Entry.corrected_opening(self) -> RootZone {
   RootZone { water: @opening_mm + @root_change_mm + @sensor_correction_mm, capacity: @capacity_mm }
@@ -102,7 +108,7 @@ fn sensor_correction(start: Mm, day: Conditions) -> Mm {
 pub type Account { pub readonly at_planting: RootZone, pub readonly entries: List<Entry> = [] }
   // Each day opens with what the day before closed with.
   claim if @entries.size > 0 { @entries[0].opening_mm == @at_planting.water }
-  claim every i in 1..@entries.size { @entries[i].opening_mm == @entries[i - 1].closing_mm }
+  claim every i in 1..@entries.size { @entries[i].follows(@entries[i - 1]) }
 
 pub fn Account.new(at_planting: RootZone) -> Account { Account { at_planting } }
 

@@ -59,7 +59,7 @@ pub spec fn carries_on(today: Date, so_far: Entry, days: [PlannedDay]) -> Bool {
           and day.account.capacity_mm == so_far.capacity_mm
           and day.account.rain_mm >= so_far.rain_mm
       } else {
-        day.account.opening_mm == days[ahead - 1].account.closing_mm
+        day.account.follows(days[ahead - 1].account)
       }
   }
 }

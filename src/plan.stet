@@ -11,11 +11,12 @@ import ./weather { Weather }
 pub data Turn { need: Need, minutes: Minutes }
 
 // Whether this day of the field's outlook had that need and counts those minutes, and ends too dry
-// only if they fell short or filled the soil.
+// only if they fell short or filled the soil. A field that isn't due wants nothing.
 pub spec fn Turn.is_shown_by(self, day: PlannedDay, recorded: Int) -> Bool {
   @need.room.units == day.room_for_run(recorded)
     and @need.dryness == day.without_run(recorded)
     and day.account.watering_mm.units == recorded + depth(@need, @minutes)
+    and (@need.dryness.is_too_dry() or @need.wanted == 0)
     and (not day.is_too_dry()
       or @minutes < @need.minutes()
       or not fits(@need, @minutes + 1, @need.room))

@@ -44,7 +44,7 @@ spec fn fits_the_soil(advice: Advice, field: FieldAdvice) -> Bool {
     }
 }
 
-// Whether this is the field's only run on a day of its outlook, and shows the right amounts.
+// Whether this is the field's only run on a day that it's due, and shows the right amounts.
 spec fn is_run_of(advice: Advice, field: FieldAdvice, run: Run) -> Bool {
   run.field == field.field
     and run.pump == field.evidence.field.pump
@@ -52,7 +52,9 @@ spec fn is_run_of(advice: Advice, field: FieldAdvice, run: Run) -> Bool {
     and run.minutes > 0
     and run.water_mm.units == field.pumped(run.minutes) / field.tenth_mm()
     and any ahead, day in field.outlook {
-      day.date == run.date and run.room_mm.units == day.room_for_run(field.recorded(ahead))
+      day.date == run.date
+        and field.is_due(ahead)
+        and run.room_mm.units == day.room_for_run(field.recorded(ahead))
     }
 }
 

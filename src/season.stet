@@ -45,7 +45,7 @@ pub fn Planting.season(self, weather: Map<Date, Weather>, last: Date) -> List<Da
   claim if succeeds {
     every age, day in result {
       day.date.day_number() == @field.planted_on.day_number() + age
-        and (age == 0 or day.account.opening_mm == result[age - 1].account.closing_mm)
+        and (age == 0 or day.account.follows(result[age - 1].account))
     }
   }
 

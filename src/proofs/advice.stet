@@ -31,6 +31,7 @@ proof fn shows_turn(advice: Advice, planned: Plan, field: FieldAdvice, at: Int, 
   claim turn.need.liters_per_minute == field.evidence.pump.liters_per_minute
   claim turn.is_shown_by(day, field.recorded(ahead))
   claim field.has_room(ahead, day, turn.minutes)
+  claim turn.minutes == 0 or field.is_due(ahead)
 }
 
 proof fn soil_has_room(advice: Advice, planned: Plan) {
