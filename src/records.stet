@@ -97,7 +97,6 @@ pub fn DayRecords.add_waterings(edit self, waterings: [Watering]) {
 
   var latest = Map<time.TimeOfDay, Watering>()
   for done, watering in @waterings {
-    invariant every began, kept in latest { kept.time == began }
     invariant if have_own_times(@waterings) {
       every earlier in @waterings[..done] { latest.get(earlier.time) == earlier }
     }

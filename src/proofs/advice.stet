@@ -180,6 +180,5 @@ proof fn rank_is_urgency(a: Plot, b: Plot, a_field: FieldAdvice, b_field: FieldA
     if b_field.is_ranked_by(ahead) { ahead == b_ahead }
   }
 
-  dryness.reserve_is_exact(a.turns[a_ahead].need.dryness, b.turns[b_ahead].need.dryness)
   dryness.reserve_is_exact(b.turns[b_ahead].need.dryness, a.turns[a_ahead].need.dryness)
 }
