@@ -2,12 +2,17 @@
 
 ## Open questions
 - **Are a stuck sensor's first readings distrusted too?** Here they aren't. A reading is judged only against the trusted readings before it. If later ones could condemn it, a distrusted reading would change the advice, which rule 2 forbids.
-- **May distrusted readings fill a quota?** Here they may, since later rules could trust them. A good reading is then refused with 409 until some records are deleted.
-- **Whose word sets the soil's remaining capacity?** Here it's the corrected account's. With a `correction_percent` under 100, that can show more room than a trusted sensor does.
+- **May distrusted readings count against their own sensor?** Here they may not, by rule 2. So a sensor that jumps and then sticks is believed in the end. With a `max_jump_percent` of 5, one that goes from 15 to 45 and never moves again corrects the account on the sixth day, and a dry field can miss its run. The alternative is to count every reading toward `stuck`, and to weaken rule 2 to "its value is never used".
+- **Should a sensor have to earn trust?** Here its first reading is believed if it's in range, so a wrong one gets the right ones distrusted for days. Nor is there a limit on many small jumps in one day. The alternatives are to judge a first reading against the account, and to limit the whole day's change.
+- **May distrusted readings fill a quota?** Here they may, since later rules could trust them, and that's an exception to rule 2. A good reading gets 409 once there are 3,000 for its field's day or 500,000 on its farm, and so does any record for a new day once there are 75,000 field days. The alternative is to drop distrusted readings to make room.
+- **Should old readings be deletable by themselves?** Here a day's records are deleted together. So a farm that fills its quota within a season, as 60 sensors do in 87 days at one reading each 15 minutes, has to send those days' waterings and rainfall again.
+- **Whose word sets the soil's remaining capacity?** Here it's the corrected account's. With a `correction_percent` of 50, a field can be given 45 mm while a trusted sensor says that it's full. The alternative is to limit a run by both.
+- **Should the evidence have the whole crop and the forecast?** Here it has the last seven days' stages and weather, and the outlook has only the rain and crop use that come of the forecast.
 - **What if a day has no weather?** Here nothing is guessed. A field gets no advice until every day from its planting through today has measured weather or a forecast.
 - **May agronomists see growers' fields?** Here they may not.
 - **Do growers share pumps?** Here a pump belongs to one grower, whose fields share its hours.
-- **Does deleting a day's records give its pump the time back?** Here it doesn't, any more than deleting the field does, since the pump may really have run. A watering that never happened is withdrawn by sending it with 0 minutes.
+- **Does deleting a day's records give its pump the time back?** Here it doesn't, any more than deleting the field does, since the pump may really have run. A watering that never happened is withdrawn by sending it with 0 minutes. One that's deleted and then sent again is taken as a correction, and moves to the field's present pump.
+- **Does a pump's day end at midnight?** Here it does, so what it ran after midnight comes off today's hours. The alternative is to let a farm that waters at night choose the hour.
 - **Who may join?** Here anyone who can reach the service may join as a grower.
 
 ## Rules that must always hold

@@ -38,7 +38,7 @@ The advice has:
 - `runs`: what to pump, by date and then most urgent first. Here it's
   `{"date":"2026-06-02","field":"north","pump":"well","minutes":312,"water_mm":24.9,"room_mm":25.0,"is_cut_short":false}`.
   A run is cut short if its pump has no more time that day.
-- `fields`, most urgent first. Each has its `urgency` (`today`, `soon` or `not_due`), the day it's `due_on`, any days that it's still `too_dry_on`, and the `outlook` for its account if the advice is followed. Its `evidence` has the tables and the last seven days, with each reading that was used or distrusted. Here the 44 has `jumped`.
+- `fields`, most urgent first. Each has its `urgency` (`today`, `soon` or `not_due`), the day it's `due_on`, any days that it's still `too_dry_on`, and the `outlook` for its account if the advice is followed. Its `evidence` has its soil, sensor rules and pump, and the last seven days, with their stages and each reading that was used or distrusted. Here the 44 has `jumped`.
 - `unadvised`: the fields that aren't planted yet, or that lack a day of weather, with that date.
 - `planned_through`: the forecast's last day, up to two weeks in all. `not_due` says nothing beyond it.
 
@@ -68,12 +68,12 @@ The rules are numbered as in NOTES.md. The proofs of rules 3 to 5 are about the 
 | 1. The account balances | Every entry balances exactly. The account has each day since planting, and each opens with what the last one closed with, as does each later day of an outlook. None of those later days has a root change unless its capacity changed. An entry shows the rain and watering that it was given, and has no sensor correction unless something was sensed. | A day's stage and amounts, the water at planting, and the size of a root change or a correction |
 | 2. A distrusted reading has no effect | Adding readings to a day's records loses none, and keeps none twice. Without a reading that it lists as distrusted, a day has the same entry and the same readings used, and hands on the same account and sensor history to the next. One that's out of range is never trusted. | Which readings are replaced, stuck or have jumped, and the order in which they're saved. That the whole advice is the same if they're never sent |
 | 3. Watering fits the soil | Each run fits the room in its field's outlook for that day, even before rounding, and its `water_mm` and `room_mm` are right. The outlook begins from today's entry in that field's account, with its correction, rain and watering, and counts every run's water. Water within a day's room adds nothing to its drainage. | An outlook's forecast rain and crop use, and its capacity after today |
-| 4. Watering fits the pump | Each run is on its field's pump. A pump's runs on a day add up to no more than its hours, less today's waterings on any field and the deleted ones that were loaded. | Finding the deleted waterings, and replacing or withdrawing them |
+| 4. Watering fits the pump | Each run is on its field's pump. A pump's runs on a day add up to no more than its hours, less what the waterings through today take from that day. That counts those on any field, the deleted ones that were loaded, and minutes that ran on past midnight. Adding waterings to a day leaves each earlier one on its pump and at its flow, unless it's withdrawn. | That a watering is saved with the minutes last sent. Finding the deleted waterings, and replacing or withdrawing them |
 | 5. Urgent fields come first | Every field that has an account is advised, and has a run only on a day that it's due. If one is left too dry with room for another minute, its pump has no time left that day, and gave none to a less urgent field. Runs are in order of date and then of that day's dryness. Fields are in order of when they're due and then of dryness, and say when that is. Ties go by name. | The refill point, the test for being below it, and `too_dry_on`. How much more than the day's need a run puts on, and `is_cut_short`. How far the plan reaches, and the list of `unadvised` fields |
 | 6. A farm is private | A farm's rows can only be opened in the name of the signed-in member. | That no reply to anyone else, even the admin, depends on a farm's pumps, fields, records or weather. How long a reply takes isn't compared |
 
-**The proofs of rules 1 to 5 stop at the store.** Saving a request's records under the right field and date, loading a farm, and writing the reply are only tested. Nor does any proof say that a request can't panic.
+**The proofs of rules 1 to 5 stop at the store.** Saving a request's records under the right field and date, loading a farm, and writing the reply are only tested. Nor does any proof say that a request can't panic or run out of memory, or that a record is accepted. Distrusted readings can fill a quota, as NOTES.md says.
 
-**These are checked on every change,** and aren't proved: that only agronomists change the tables, that a grower changes only their own farm, that whatever a field names exists, that a deleted watering is set aside if its day isn't over, and the quotas.
+**These are checked on every change,** and aren't proved: that only agronomists change the tables, that a grower changes only their own farm, that whatever a field names exists, that a deleted watering is set aside unless the day after it is over, and the quotas.
 
 **The tests** compare every amount, verdict, run and order with a plain model of NOTES.md, on generated farms of up to 130 days with their own crops, soils, sensor rules and weather. They also compare the server's advice with that model after generated requests, which include edits, deletes and crashes. Others cover disk faults, requests that race, and farms at the quotas, whose reports take up to a few seconds.
