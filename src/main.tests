@@ -12,6 +12,7 @@ import ./requests { Grower }
 import ./scenes {
   hectare, loam, log_in, maize, new_grower, sign_up, standard_rules, warm_days, well,
 }
+import ./season { Day }
 
 // A scene begins on 2027-03-01, just after 09:00 UTC.
 fn with_server(scenario: fn()) {
@@ -268,6 +269,61 @@ test "a distrusted reading doesn't displace a trusted one for the same time" wit
       expect ann.post("/fields/north/readings", reading("06:00", moisture)).status() == 204
       expect ann.get(path).json_at("runs") == "[]"
     }
+  })
+}
+
+// Ann's field is planted on 2026-06-01 with 90 mm of a possible 100, and has a week of dry weather.
+// It uses 5 mm a day, and 5 mm is one point of moisture.
+fn june_grower() -> TestClient {
+  ann = new_grower("ann")
+  grass = `{"base_c":10,"ceiling_c":30,"stages":[{"name":"grown","from_degree_days":0,`
+    + `"water_use_factor":1,"root_depth_mm":500,"allowed_depletion_percent":40}]}`
+  field =
+    hectare.replace("maize", "grass").replace("2027-02-25", "2026-06-01").replace("26.0", "28")
+  expect log_in("admin").put("/crops/grass", grass).status() == 200
+  expect ann.put("/fields/north", field).status() == 200
+  expect ann.post("/weather", warm_days("2026-06-01", 7)).status() == 204
+  ann
+}
+
+fn send_in_june(grower: TestClient, june: Int, kind: Str, batch: Str) {
+  dated = batch.replace("2027-03-01", "2026-06-0{june}")
+  expect grower.post("/fields/north/{kind}", dated).status() == 204
+}
+
+fn read_in_june(grower: TestClient, june: Int, moisture: Str, sensor: Str = "probe") {
+  send_in_june(grower, june, "readings", reading("06:00", moisture, sensor))
+}
+
+data AccountReply is json.Json { days: List<Day> }
+
+fn june_account(grower: TestClient) -> List<Day> {
+  json.decode<AccountReply>(grower.get("/fields/north/account?date=2026-06-07").body).days
+}
+
+// The verdicts on the week's readings, in order of date.
+fn june_verdicts(grower: TestClient) -> Text {
+  june_account(grower)
+    .flat_map(past => {
+      past.readings_used.map(_ => "ok") + past.readings_distrusted.map(it => it.reason.name)
+    })
+    .join(" ")
+}
+
+fn june_runs(grower: TestClient) -> Text {
+  advice = json.decode<Advice>(grower.get("/advice?date=2026-06-07").body)
+  advice.runs.map(run => "{run.minutes} minutes, {run.water_mm} mm").join("; ")
+}
+
+test "a probe that fails high doesn't cancel a dry field's run" with scenarios {
+  with_server(() => {
+    ann = june_grower()
+    read_in_june(ann, 1, "28")
+    for june in 2..=7 { read_in_june(ann, june, "45") }
+
+    expect june_runs(ann) == "500 minutes, 40.0 mm"
+    expect june_verdicts(ann) == "ok" + " jumped".repeat(6)
+    expect june_account(ann).all(past => past.account.sensor_correction_mm == 0)
   })
 }
 
