@@ -137,9 +137,12 @@ fn verdict(history: FieldHistory, trusted: [Trusted], wetting: [Int], reading: R
   if alike + 1 == rules.stuck_readings { return :stuck }
 
   last = try past.last()
-  allowed = rules.max_jump_percent.units * if age == last.age { 1 } else { age - last.age }
-  was = last.reading.moisture_percent.units
-  if value < was - allowed or value > was + allowed + wetting[last.age..].sum() { return :jumped }
+  (was, jump) = (last.reading.moisture_percent.units, rules.max_jump_percent.units)
+  if value < was - jump * if age == last.age { 1 } else { age - last.age } { return :jumped }
+
+  full = history.soil.field_capacity_percent.units
+  explained = if was >= full { 0 } else { min(wetting[last.age..].sum(), full - was) }
+  if value > was + jump + explained { return :jumped }
   none
 }
 

@@ -29,6 +29,8 @@ data Track {
   wetting: Points,         // The season's wetting when that day began.
 } where recent.size > 0
 
+spec fn Track.last_value(self) -> Points { @recent[@recent.size - 1] }
+
 // Screens one field's readings, in the order in which they were taken. Of a sensor's readings for
 // one time, the last one sent comes first. "Wetting" is how far rain and watering could have raised
 // the soil's moisture.
@@ -43,7 +45,23 @@ pub type Screen {
 
 pub fn Screen.new(rules: SensorRules) -> Screen { Screen { rules } }
 
+// The wetting from the day of a sensor's last trusted reading through today.
+spec fn Screen.wetting_since(self, track: Track) -> Points {
+  @wetting_before_today + @wetting_today - track.wetting
+}
+
+// Whether a value is no further above the last trusted one than one jump and the water since then.
+spec fn Screen.explains_rise(self, track: Track, moisture: Points) -> Bool {
+  moisture - @rules.max_jump_percent <= track.last_value() + @wetting_since(track)
+}
+
 pub fn Screen.begin_day(edit self, wetting: Points) {
+  // Soil doesn't get wetter by waiting: a new day explains no more than its own water does.
+  claim identical(@tracks, old @tracks) and @rules == old @rules
+  claim every _, track in @tracks {
+    @wetting_since(track) == (old self).wetting_since(track) + wetting
+  }
+
   @day += 1
   @wetting_before_today += @wetting_today
   @wetting_today = wetting
@@ -119,6 +137,24 @@ pub fn Screen.admit(edit self, reading: Reading) -> Doubt? {
   claim if result is none {
     @rules.min_percent <= reading.moisture_percent <= @rules.max_percent
   }
+
+  // A rise that isn't explained is never trusted.
+  claim if result is none and (old @tracks).get(reading.sensor) is some(track) {
+    (old self).explains_rise(track, reading.moisture_percent)
+  }
+
+  // A sensor's next rise is measured from its own last trusted reading, and from that day's water.
+  claim if result is none {
+    @tracks.get(reading.sensor) is some(track)
+      and track.last_value() == reading.moisture_percent
+      and @wetting_since(track) == @wetting_today
+  }
+
+  claim every other: Text {
+    other == reading.sensor or @tracks.get(other) == (old @tracks).get(other)
+  }
+
+  claim identical(self, Screen { ..old self, tracks: @tracks, latest_today: @latest_today })
 
   if @doubt(reading) is some(doubt) { return doubt }
 
