@@ -2,7 +2,6 @@
 
 ## Open questions
 - **Are a stuck sensor's first readings distrusted too?** Here they aren't. A reading is judged only against the trusted readings before it. If later ones could condemn it, a distrusted reading would change the advice, which rule 2 forbids.
-- **May distrusted readings count against their own sensor?** Here they may not, by rule 2. So a sensor that jumps and then sticks is believed in the end. With a `max_jump_percent` of 5, one that goes from 15 to 45 and never moves again corrects the account on the sixth day, and a dry field can miss its run. The alternative is to count every reading toward `stuck`, and to weaken rule 2 to "its value is never used".
 - **Should a sensor have to earn trust?** Here its first reading is believed if it's in range, so a wrong one gets the right ones distrusted for days. Nor is there a limit on many small jumps in one day. The alternatives are to judge a first reading against the account, and to limit the whole day's change.
 - **May distrusted readings fill a quota?** Here they may, since later rules could trust them, and that's an exception to rule 2. A good reading gets 409 once there are 3,000 for its field's day or 500,000 on its farm, and so does any record for a new day once there are 75,000 field days. The alternative is to drop distrusted readings to make room.
 - **Should old readings be deletable by themselves?** Here a day's records are deleted together. So a farm that fills its quota within a season, as 60 sensors do in 87 days at one reading each 15 minutes, has to send those days' waterings and rainfall again.
@@ -22,6 +21,7 @@
 4. I'm never told to run a pump for longer than it's available on a day, counting all of its fields and what it has already run.
 5. A field that needs water isn't passed over while its pump has time, or for a field that's less urgent.
 6. Nobody else sees or changes my farm, and only agronomists change the soils, crops and sensor rules.
+7. A rise of more than `max_jump_percent` is never trusted unless rain or watering explains the rest, however long the sensor keeps reporting it.
 
 ## Other rules
 ### The account
@@ -38,7 +38,10 @@
 - A reading is `out_of_range` below `min_percent` or above `max_percent`.
 - It's `replaced` if one that was sent later, for the same sensor and time, is trusted. That one is judged as if the first had never been sent.
 - It's `stuck` if its sensor's last `stuck_readings` − 1 trusted readings are all within `stuck_within_percent` of it.
-- It has `jumped` if it's further from the last trusted one than `max_jump_percent` for each day between them, counting at least one. A rise may also be as large as the rain and watering of those days explain. So after a long gap almost any value is believed.
+- It has `jumped` if it's below the last trusted one by more than `max_jump_percent` for each day between them, counting at least one.
+- It has also `jumped` if it's above that one by more than `max_jump_percent`, counted once, plus what rain and watering explain.
+- Those explain as much as they'd raise the moisture around the roots, from the last trusted reading's day through this one's, both included. But they explain no more than the distance from that reading up to field capacity, and nothing from there or above.
+- A reading is judged only against the trusted ones before it. So a distrusted one never counts against its sensor, and a stuck sensor's first readings stay trusted.
 - A sensor's first reading after planting is judged only by its range.
 - A day's moisture is the mean of each sensor's last trusted reading. It corrects the account by `correction_percent` of how far it's outside what the day's use, rain and watering can explain.
 

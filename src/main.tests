@@ -327,6 +327,28 @@ test "a probe that fails high doesn't cancel a dry field's run" with scenarios {
   })
 }
 
+test "after three days a sensor may fall three jumps, or rise one and what rain can explain"
+    with scenarios {
+  (first, rain_mm, furthest, too_far) = each(
+    ("20", "0", "5", "4.9"),
+    ("20", "0", "25", "25.1"),
+    ("20", "20", "29", "29.1"),
+    ("20", "100", "35", "35.1"),  // Field capacity is 30.
+    ("33", "100", "38", "38.1"),
+  )
+  (next, verdict) = each((furthest, "ok"), (too_far, "jumped"))
+  with_server(() => {
+    ann = june_grower()
+    read_in_june(ann, 1, first)
+    if rain_mm != "0" {
+      send_in_june(ann, 3, "rainfall", rainfall.replace("1.5", rain_mm))
+    }
+
+    read_in_june(ann, 4, next)
+    expect june_verdicts(ann) == "ok {verdict}"
+  })
+}
+
 test "watering a field before it's planted takes up its pump" with scenarios {
   with_server(() => {
     ann = new_grower("ann")

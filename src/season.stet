@@ -61,7 +61,8 @@ pub fn Planting.season(self, weather: Map<Date, Weather>, last: Date) -> List<Da
 
   first_roots = @crop.stage_at(0).root_depth_mm
   var account = Account(@soil.root_zone(first_roots, @field.moisture_at_planting_percent))
-  var screen = Screen(@rules), degree_days: DegreeDays = 0, days = List<Day>()
+  var screen = Screen(@rules, @soil.field_capacity_percent)
+  var degree_days: DegreeDays = 0, days = List<Day>()
   for number in first.day_number()..last.day_number() + 1 {
     invariant days.size == number - first.day_number() and account.entries.size == days.size
     invariant every age, day in days {

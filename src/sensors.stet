@@ -11,7 +11,7 @@ pub data SensorRules is Json {
   max_percent: Moisture,
   stuck_readings: StuckCount,      // A sensor is stuck from this many alike readings in a row.
   stuck_within_percent: Moisture,  // Readings are alike if they differ by no more than this.
-  max_jump_percent: Moisture,      // The most that moisture moves in a day, unless water is added.
+  max_jump_percent: Moisture,      // The most that moisture falls a day, or rises with no water.
   correction_percent: Percent,     // The share of a disagreement with the account that's corrected.
 } where min_percent < max_percent, "must have a min_percent below its max_percent"
 
@@ -36,6 +36,7 @@ spec fn Track.last_value(self) -> Points { @recent[@recent.size - 1] }
 // the soil's moisture.
 pub type Screen {
   rules: SensorRules,
+  field_capacity: Moisture,
   day: Int = 0,
   wetting_before_today: Points = 0,
   wetting_today: Points = 0,
@@ -43,16 +44,20 @@ pub type Screen {
   latest_today: Map<Text, Reading> = Map(),
 }
 
-pub fn Screen.new(rules: SensorRules) -> Screen { Screen { rules } }
+pub fn Screen.new(rules: SensorRules, field_capacity: Moisture) -> Screen {
+  Screen { rules, field_capacity }
+}
 
 // The wetting from the day of a sensor's last trusted reading through today.
 spec fn Screen.wetting_since(self, track: Track) -> Points {
   @wetting_before_today + @wetting_today - track.wetting
 }
 
-// Whether a value is no further above the last trusted one than one jump and the water since then.
+// Whether water could have raised the last trusted value to within one jump of this one. No amount
+// of it raises the soil past field capacity.
 spec fn Screen.explains_rise(self, track: Track, moisture: Points) -> Bool {
   moisture - @rules.max_jump_percent <= track.last_value() + @wetting_since(track)
+    and moisture - @rules.max_jump_percent <= max(track.last_value(), @field_capacity)
 }
 
 pub fn Screen.begin_day(edit self, wetting: Points) {
@@ -143,6 +148,14 @@ pub fn Screen.admit(edit self, reading: Reading) -> Doubt? {
     (old self).explains_rise(track, reading.moisture_percent)
   }
 
+  // Only such a rise has jumped, or a fall of more than one jump a day.
+  claim if result == :jumped {
+    (old @tracks).get(reading.sensor) is some(track)
+      and (not (old self).explains_rise(track, reading.moisture_percent)
+        or track.last_value() - reading.moisture_percent
+          > @rules.max_jump_percent * max(@day - track.day, 1))
+  }
+
   // A sensor's next rise is measured from its own last trusted reading, and from that day's water.
   claim if result is none {
     @tracks.get(reading.sensor) is some(track)
@@ -184,12 +197,14 @@ fn Screen.is_stuck(self, track: Track, moisture: Points) -> Bool {
     and track.recent.all(earlier => (moisture - earlier).abs() <= @rules.stuck_within_percent)
 }
 
-// The allowance grows with each day, so a sensor whose soil really has changed is trusted again.
+// Soil dries by itself, so the allowed fall grows with each day. It gets wetter only if water is
+// added, and what's added beyond field capacity drains.
 fn Screen.has_jumped(self, track: Track, moisture: Points) -> Bool {
-  rise = moisture - track.recent[track.recent.size - 1]
-  allowance = @rules.max_jump_percent * max(@day - track.day, 1)
+  last = track.recent[track.recent.size - 1]
   wetting = @wetting_before_today + @wetting_today - track.wetting
-  not (-allowance <= rise <= allowance + wetting)
+  max_fall = @rules.max_jump_percent * max(@day - track.day, 1)
+  max_rise = @rules.max_jump_percent + min(wetting, max(@field_capacity - last, 0))
+  not (-max_fall <= moisture - last <= max_rise)
 }
 
 // Each sensor's last trusted reading of the day, so that one which reports often counts no more

@@ -1,7 +1,9 @@
 import ./samples { reading }
 import ./scenes
 
-fn new_screen() -> Screen { Screen(json.decode<SensorRules>(scenes.standard_rules)) }
+fn new_screen() -> Screen {
+  Screen(json.decode<SensorRules>(scenes.standard_rules), field_capacity: 30)
+}
 
 // The verdicts on one reading a day, in dry weather.
 fn verdicts(values: [Points]) -> Text {
@@ -29,8 +31,10 @@ test "a spike is distrusted, and the reading after it isn't" {
   expect verdicts([20, 25, 20, 14.9]) == "ok ok ok jumped"
 }
 
-test "a lasting change is trusted once enough days have passed" {
-  expect verdicts([20, 34, 34.5, 34]) == "ok jumped jumped ok"
+test "a lasting fall is trusted once enough days have passed, and a lasting rise never is" {
+  expect verdicts([34, 20, 20.5, 20]) == "ok jumped jumped ok"
+  expect verdicts([20, 34, 34.5, 34]) == "ok jumped jumped jumped"
+  expect verdicts([20] + List.filled(400, Points(26))) == "ok" + " jumped".repeat(400)
 }
 
 test "added water excuses a rise of its own size, but no fall" {
