@@ -1,33 +1,24 @@
 # Notes
 
 ## Open questions
-- **Are a stuck sensor's first readings distrusted too?** Here they aren't. A reading is judged only against the trusted readings before it. If later ones could condemn it, a distrusted reading would change the advice, which rule 2 forbids.
-- **Should a sensor have to earn trust?** Here its first reading is believed if it's in range, so a wrong one gets the right ones distrusted for days. Nor is there a limit on many small jumps in one day. The alternatives are to judge a first reading against the account, and to limit the whole day's change.
-- **May distrusted readings fill a quota?** Here they may, since later rules could trust them, and that's an exception to rule 2. A good reading gets 409 once there are 3,000 for its field's day or 500,000 on its farm, and so does any record for a new day once there are 75,000 field days. The alternative is to drop distrusted readings to make room.
-- **Should old readings be deletable by themselves?** Here a day's records are deleted together. So a farm that fills its quota within a season, as 60 sensors do in 87 days at one reading each 15 minutes, has to send those days' waterings and rainfall again.
-- **Whose word sets the soil's remaining capacity?** Here it's the corrected account's. With a `correction_percent` of 50, a field can be given 45 mm while a trusted sensor says that it's full. The alternative is to limit a run by both.
-- **Should the evidence have the whole crop and the forecast?** Here it has the last seven days' stages and weather, and the outlook has only the rain and crop use that come of the forecast.
-- **What if a day has no weather?** Here nothing is guessed. A field gets no advice until every day from its planting through today has measured weather or a forecast.
-- **May agronomists see growers' fields?** Here they may not.
-- **Do growers share pumps?** Here a pump belongs to one grower, whose fields share its hours.
-- **Does deleting a day's records give its pump the time back?** Here it doesn't, any more than deleting the field does, since the pump may really have run. A watering that never happened is withdrawn by sending it with 0 minutes. One that's deleted and then sent again is taken as a correction, and moves to the field's present pump.
-- **Does a pump's day end at midnight?** Here it does, so what it ran after midnight comes off today's hours. The alternative is to let a farm that waters at night choose the hour.
-- **Who may join?** Here anyone who can reach the service may join as a grower.
+None.
 
 ## Rules that must always hold
 1. Every day of my field's water account balances exactly, in tenths of a millimeter, with the sensors' correction on a line of its own. Each day opens with what the day before closed with.
-2. A distrusted reading never affects my advice: I'm told just what I'd be told if it had never been sent.
+2. A distrusted reading never affects my advice: I'm told just what I'd be told if it had never been sent. This is about the readings that were accepted, since distrusted ones count toward the limits.
 3. I'm never told to put on more water than the soil has room for.
 4. I'm never told to run a pump for longer than it's available on a day, counting all of its fields and what it has already run.
 5. A field that needs water isn't passed over while its pump has time, or for a field that's less urgent.
 6. Nobody else sees or changes my farm, and only agronomists change the soils, crops and sensor rules.
 7. A rise of more than `max_jump_percent` is never trusted unless rain or watering explains the rest, however long the sensor keeps reporting it.
+8. After I delete readings, my records, account and advice are just what they'd be if I had never sent those readings.
 
 ## Other rules
 ### The account
 - It counts the water that roots can draw, from 0 at the wilting point to the capacity at field capacity. A moisture outside those counts as empty or full.
 - Opening + root change + sensor correction + rain + watering − crop use − drainage = closing.
 - It's worked out afresh from the records and today's tables, so a late record, an edited field or an edited table changes past days too.
+- Missing weather is never guessed. A field has no account or advice until every day from its planting through today has measured weather or a forecast.
 - A day's warmth is the mean of its low and high, each held between the crop's base and ceiling, less the base. Its stage is set by the warmth before that day.
 - Crop use is ET0 times the stage's factor, to the nearest tenth, and never more than the soil has. What then doesn't fit drains.
 - Soil that roots newly reach is taken to be as moist as the rest.
@@ -50,18 +41,19 @@
 - The field that's due soonest is most urgent. Then it's the one with the least water as a share of its refill point, and then the first by name. Each day's pump time is shared by that day's dryness.
 - A run fills the soil, less the next two days' forecast rain, but is at least enough for its own day if that fits. The room allows for that day's rain, and not for its use.
 - Runs are whole minutes, so a field with room for less than a minute gets none. No field is watered before it's due, even if its pump will be busy then.
-- A pump has the same hours every day. Today's recorded waterings come off them, even once they or their field have been deleted. Sending one again, for a field of the same name, replaces or withdraws it.
+- A pump is one grower's, and has the same hours every day, from midnight to midnight. Today's recorded waterings come off them, even once they or their field have been deleted. Sending one again, for a field of the same name, replaces or withdraws it.
 - A watering that runs past midnight comes whole off its own day's hours, and its minutes after midnight come off the next day's too.
 - Readings, gauges and waterings after the date that's asked about are ignored, and later weather serves as the forecast.
 
 ### Records
 - Dates and times are the farm's own. A measurement is refused if its date hasn't begun anywhere on Earth.
 - A batch is saved whole or not at all. It gets 413, and has to be split, if the days that it touches hold over 64 MiB. A number with too many decimal places is refused, and not rounded.
-- Every different reading is kept, and counts toward the limits below. An exact copy is kept once.
+- Every different reading is kept until it's deleted, and counts toward the limits below, trusted or not. An exact copy is kept once.
 - Any other record replaces the one with the same date and time, as far as it has those. A forecast never replaces measured weather.
 - A watering that's sent again changes only its minutes, and 0 minutes withdraws it. To correct its pump or flow, withdraw or delete it first.
+- A day with no records isn't listed. One that was emptied by withdrawing a watering still counts among the field days, until a delete of records or readings covers its date.
 - The tables' rows can't be deleted, and nor can a pump that a field uses. Deleting a field deletes its records, apart from the time that its pump ran.
-- A sensor's name can't have a control character below U+0020.
+- A sensor's name can't have a control character below U+0020. Readings that were once saved under such a name can still be deleted by it.
 - A name has up to 64 bytes, a crop up to 50 stages, a batch up to 10,000 records, and a field up to 3,000 readings and 24 hours of watering a day.
 - A grower may keep 200 pumps, 200 fields, 3,660 days of weather, 500,000 readings and 500,000 waterings, with records on up to 75,000 days over all of their fields.
 - A grower's latest 10,000 deleted waterings are kept for their pumps' hours. A delete is refused if it would push out one whose next day isn't over everywhere on Earth.
