@@ -55,6 +55,7 @@ The advice has:
 | Growers | `GET /fields`, `PUT` or `DELETE /fields/:name` | Their fields |
 | Growers | `POST /weather`, `POST /forecast`, `GET` or `DELETE /weather?from=&to=` | Their farm's weather |
 | Growers | `POST /fields/:name/readings`, `/rainfall`, `/waterings`, `GET` or `DELETE /fields/:name/records?from=&to=` | A field's records |
+| Growers | `DELETE /fields/:name/readings?from=&to=`, with an optional `&sensor=` | Deleting those days' readings, or just that sensor's, trusted or not. Rainfall and waterings stay |
 | Growers | `GET /fields/:name/account?date=` | Each day since planting |
 | Growers | `GET /advice?date=` | The advice on that day |
 

@@ -349,6 +349,113 @@ test "after three days a sensor may fall three jumps, or rise one and what rain 
   })
 }
 
+// The probe's wrong first reading gets its right one distrusted.
+fn grower_with_wrong_reading() -> TestClient {
+  ann = june_grower()
+  read_in_june(ann, 1, "3")
+  read_in_june(ann, 1, "28", sensor: "spare")
+  send_in_june(ann, 1, "rainfall", rainfall.replace("1.5", "2"))
+  send_in_june(ann, 1, "waterings", watering("07:00", 25))
+  read_in_june(ann, 2, "27")
+  ann
+}
+
+fn delete_in_june(grower: TestClient, first: Int, last: Int, more: Str = "") -> Int {
+  grower.delete("/fields/north/readings?from=2026-06-0{first}&to=2026-06-0{last}{more}").status()
+}
+
+test "deleting a sensor's wrong reading gets its next one trusted" with scenarios {
+  with_server(() => {
+    ann = grower_with_wrong_reading()
+    expect june_verdicts(ann) == "ok ok jumped" and june_runs(ann) == "600 minutes, 48.0 mm"
+    expect delete_in_june(ann, 1, 1, "&sensor=probe") == 204
+    if each(false, true) {
+      kill()
+      start([])
+    }
+
+    saved = ann.get("/fields/north/records")
+    expect saved.int_at("2026-06-01.readings.size") == 1
+    expect saved.text_at("2026-06-01.readings.0.sensor") == "spare"
+    expect saved.json_at("2026-06-01.rain_mm") == "2.0"
+    expect saved.int_at("2026-06-01.waterings.0.minutes") == 25
+    expect june_verdicts(ann) == "ok ok" and june_runs(ann) == "450 minutes, 36.0 mm"
+  })
+}
+
+test "deleting every sensor's readings leaves just the rainfall and waterings" with scenarios {
+  with_server(() => {
+    ann = grower_with_wrong_reading()
+    waterings = ann.get("/fields/north/records").json_at("2026-06-01.waterings")
+    expect delete_in_june(ann, 1, 2) == 204
+    expect ann.get("/fields/north/records").body
+      == `{"2026-06-01":{"readings":[],"rain_mm":2.0,"waterings":` + waterings + "}}"
+  })
+}
+
+test "a delete of readings that's refused or matches none changes nothing" with scenarios {
+  with_server(() => {
+    ann = grower_with_wrong_reading()
+    saved = ann.get("/fields/north/records").body
+    for period in ["from=2026-06-01", "to=2026-06-02", "from=2026-06-01&to=2026-06-31"] {
+      expect ann.delete("/fields/north/readings?{period}").status() == 400
+    }
+
+    longest = "x".repeat(64)
+    expect delete_in_june(ann, 1, 2, "&sensor=") == 400
+    expect delete_in_june(ann, 1, 2, "&sensor") == 400
+    expect delete_in_june(ann, 1, 2, "&sensor=%FF") == 400
+    expect delete_in_june(ann, 1, 2, "&sensor={longest}x") == 400
+    expect delete_in_june(ann, 1, 2, "&sensor={longest}") == 204
+    expect delete_in_june(ann, 1, 2, "&sensor=nobody") == 204
+    expect delete_in_june(ann, 1, 2, "&sensor=probe%01") == 204
+    expect delete_in_june(ann, 1, 2, "&sensor=probe%20") == 204
+    expect delete_in_june(ann, 2, 1) == 204
+    expect delete_in_june(sign_up("bo"), 1, 2) == 404
+    expect delete_in_june(new_grower("cy"), 1, 2) == 204
+    expect delete_in_june(anonymous(), 1, 2) == 401
+    expect ann.get("/fields/north/records").body == saved
+  })
+}
+
+test "deleting a broken sensor's readings makes room for a good one" with scenarios {
+  with_server(() => {
+    ann = june_grower()
+    broken = `{"date":"2026-06-03","time":"06:00","sensor":"broken","moisture_percent":`
+    flood = List.filled_by(3_000, i => "{broken}{-1 - i}}")
+    expect ann.post("/fields/north/readings", `{"readings":[` + flood.join(",") + "]}").status()
+      == 204
+
+    good = reading("06:00", "26", "probe").replace("2027-03-01", "2026-06-03")
+    expect ann.post("/fields/north/readings", good).status() == 409
+    expect delete_in_june(ann, 3, 3, "&sensor=broken") == 204
+    expect ann.post("/fields/north/readings", good).status() == 204
+    expect june_verdicts(ann) == "ok"
+  })
+}
+
+test "whatever fails, a delete of readings is whole, and spares records sent at the same time"
+    with scenarios {
+  with_server(() => {
+    ann = new_grower("ann")
+    for date in ["02-28", "03-01"] {
+      _ = ann.post("/fields/north/readings", reading("06:00", "3", "broken").replace("03-01", date))
+    }
+
+    replies = simulate(() => tasks.map_index(3, i => match i {
+      0 => ann.delete("/fields/north/readings?from=2027-02-28&to=2027-03-01&sensor=broken")
+      1 => ann.post("/fields/north/waterings", watering("07:15", 10))
+      else => ann.post("/fields/north/readings", reading("06:00", "20", "spare"))
+    }))
+
+    saved = ann.get("/fields/north/records").body
+    expect saved.count("broken") is 0 | 2
+    if replies[0].end is :status(204) { expect not saved.contains("broken") }
+    if replies[1].end is :status(204) { expect saved.contains("07:15") }
+    if replies[2].end is :status(204) { expect saved.contains("spare") }
+  })
+}
+
 test "watering a field before it's planted takes up its pump" with scenarios {
   with_server(() => {
     ann = new_grower("ann")
@@ -471,7 +578,13 @@ fn set_up_customer(name: Str) -> Customer {
     _ = owner.post("/fields/{name}-field/waterings", watering("07:00", amount))
   }
 
-  _ = owner.post("/fields/{name}-field/readings", reading("06:00", "21", sensor: "{name}-probe"))
+  for sensor in ["{name}-probe", "{name}-broken"] {
+    _ = owner.post("/fields/{name}-field/readings", reading("06:00", "21", sensor))
+  }
+
+  _ = owner.delete(
+    "/fields/{name}-field/readings?from=2027-03-01&to=2027-03-01&sensor={name}-broken"
+  )
   _ = owner.post("/fields/{name}-field/rainfall", rainfall)
   _ = owner.get("/fields/{name}-field/account?date=2027-03-01")
   _ = owner.get("/advice?date=2027-03-01")

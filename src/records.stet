@@ -39,6 +39,8 @@ pub data DayRecords is Json {
   waterings: Waterings = [],
 }
 
+pub fn DayRecords.is_empty(self) -> Bool { self == DayRecords {} }
+
 // A day's records are saved whole each time that one is added, so they have to stay small.
 pub const max_readings_per_day = 3_000
 
@@ -68,6 +70,21 @@ pub fn DayRecords.add_readings(edit self, readings: [Reading]) {
   last_sent_first = Set.of(readings.reversed() + @readings).keys()
   if last_sent_first.size > max_readings_per_day { fail TooManyReadings {} }
   @readings = last_sent_first.sorted_by(reading => (reading.time, reading.sensor[..]))
+}
+
+// Removes one sensor's readings, or all of them if none is named.
+pub fn DayRecords.remove_readings(edit self, sensor: Name?) {
+  claim every reading: Reading {
+    @readings.has(reading)
+      == ((old @readings).has(reading) and sensor is some(named) and reading.sensor != named)
+  }
+
+  claim @rain_mm == old @rain_mm and @waterings == old @waterings
+
+  match sensor {
+    some(named) => @readings.retain(reading => reading.sensor != named)
+    none => @readings.clear()
+  }
 }
 
 spec fn is_withdrawn(watering: Watering, sent: [Watering]) -> Bool {

@@ -21,6 +21,7 @@ pub fn add_routes(edit router: http.Router<Text>) {
   })
 
   router.write("DELETE /fields/:name/records", delete)
+  router.write("DELETE /fields/:name/readings", delete_readings)
   router.with(dates.batch_options, group => {
     group.write("POST /fields/:name/readings", add_readings)
     group.write("POST /fields/:name/rainfall", add_rainfall)
@@ -141,13 +142,48 @@ fn delete(caller: SignedIn<Text>, request: Request, name: Name, period: Period) 
     viewer = access.writer_for(tx)
     _ = viewer.field(state, name)
     deleted_waterings.set_aside(edit state, tx, name, period.from, period.to)
-    grower = viewer.grower()
-    days = state.records.all()
-      .from((grower, name, period.from))
-      .through((grower, name, period.to))
-      .keys()
+    days = record_keys(state, viewer.grower(), name, period.from, period.to)
     for key in days { state.records.remove(key) }
 
     http.empty(204)
   })
+}
+
+// An empty `sensor=` is refused, so that it isn't taken to mean every sensor. It needn't be a
+// SensorName, since older readings may have been saved under any Name.
+data ReadingsToDelete { from: Date, to: Date, sensor: Name? }
+ReadingsToDelete is http.Query { null_is_none = false }
+
+fn delete_readings(
+  caller: SignedIn<Text>,
+  request: Request,
+  name: Name,
+  chosen: ReadingsToDelete,
+) -> Response {
+  database.write(request, caller, (state, tx) => {
+    viewer = access.writer_for(tx)
+    _ = viewer.field(state, name)
+    for key in record_keys(state, viewer.grower(), name, chosen.from, chosen.to) {
+      var day = viewer.records_on(state, name, key.2) else panic("a listed key has a row")
+      count_before = day.readings.size
+      day.remove_readings(chosen.sensor)
+      if day.is_empty() {
+        state.records.remove(key)
+      } else if day.readings.size < count_before {
+        state.records.put(key, viewer.own(day))
+      }
+    }
+
+    http.empty(204)
+  })
+}
+
+fn record_keys(
+  state: State,
+  grower: Str,
+  field: Str,
+  first: Date,
+  last: Date,
+) -> List<(Text, Text, Date)> {
+  state.records.all().from((grower, field, first)).through((grower, field, last)).keys()
 }
