@@ -393,6 +393,27 @@ test "deleting every sensor's readings leaves just the rainfall and waterings" w
   })
 }
 
+test "deleted readings leave no trace, whatever else their day has had" with scenarios {
+  with_server(() => {
+    ann = june_grower()
+    send_in_june(ann, 2, "rainfall", rainfall.replace("1.5", "0"))
+    for minutes in [30, 0] {
+      send_in_june(ann, 3, "waterings", watering("07:00", minutes))
+    }
+
+    read_in_june(ann, 4, "15", sensor: "spare")
+    send_in_june(ann, 7, "waterings", watering("07:00", 100))
+    paths = [
+      "/fields/north/records", "/fields/north/account?date=2026-06-07", "/advice?date=2026-06-07",
+    ]
+    never_sent = paths.map(path => ann.get(path).body)
+
+    for june in 1..=7 { read_in_june(ann, june, "{20 - june}") }
+    expect delete_in_june(ann, 1, 7, "&sensor=probe") == 204
+    expect paths.map(path => ann.get(path).body) == never_sent
+  })
+}
+
 test "a delete of readings that's refused or matches none changes nothing" with scenarios {
   with_server(() => {
     ann = grower_with_wrong_reading()
@@ -549,8 +570,9 @@ test "a member can leave on a day that they've watered" with scenarios {
   })
 }
 
-test "after any requests, the advice that's served is the plain version's" (seed: u64)
-    with scenarios {
+test "after any requests, the advice and records that are served are the plain version's" (
+  seed: u64,
+) with scenarios {
   with_server(() => {
     var rng = random.new(seed)
     ann = sign_up("ann")
@@ -560,6 +582,7 @@ test "after any requests, the advice that's served is the plain version's" (seed
 
       served = json.decode<Advice>(ann.get("/advice?date=2027-03-01").body)
       expect_plain_advice(grower.history, served)
+      grower.expect_records_of_history()
     }
   })
 }

@@ -7,7 +7,7 @@ import server/scenarios { TestClient, kill, start }
 import ./farm { Field, Pump }
 import ./histories { FieldHistory, History }
 import ./plain_account { waterings_on }
-import ./records { Watering }
+import ./records { DayRecords, Watering }
 import ./samples { day }
 import ./units { Mm, Name }
 import ./weather { Rain }
@@ -47,7 +47,7 @@ pub fn Grower.new(take client: TestClient, admin: TestClient, edit rng: Rng) -> 
 pub fn Grower.act(edit self, edit rng: Rng) {
   at = rng.below(@history.fields.size)
   number = min(rng.below(today + 4), today)  // Half are about today.
-  match rng.below(16) {
+  match rng.below(18) {
     0..=4 => @send_readings(at, day(number), edit rng)
     5..=8 => @send_watering(at, day(number), edit rng)
     9 => @send_gauge(at, day(number), Mm.units(rng.below(100)))
@@ -56,6 +56,7 @@ pub fn Grower.act(edit self, edit rng: Rng) {
     12 => @save_pump(@history.fields[at].field.pump, edit rng)
     13 => @delete_records(at, day(number - rng.below(2)), day(number))
     14 => @delete_field(at, edit rng)
+    15 | 16 => @delete_readings(at, day(number - rng.between(-1, 3)), day(number), edit rng)
     else => {
       kill()
       start([])
@@ -65,6 +66,16 @@ pub fn Grower.act(edit self, edit rng: Rng) {
   @history.deleted_waterings.clear()
   for it in @deleted {
     @history.deleted_waterings.get_or_insert(it.date, []).push(it.watering)
+  }
+}
+
+// Each field should list just what its history would save, and no day that has nothing.
+pub fn Grower.expect_records_of_history(self) {
+  for field in @history.fields {
+    var expected = field.planting().records
+    expected.retain((_, it) => it.readings.size + it.waterings.size > 0 or it.rain_mm is not none)
+    listed = @client.get("/fields/{field.name}/records")
+    expect json.decode<Map<Date, DayRecords>>(listed.body) == expected
   }
 }
 
@@ -137,6 +148,19 @@ fn Grower.delete_records(edit self, at: Int, first: Date, last: Date) {
   path = "/fields/{@history.fields[at].name}/records?from={first}&to={last}"
   expect @client.delete(path).status() == 204
   @forget(at, first, last)
+}
+
+// They're dropped from the history, as if they had never been sent.
+fn Grower.delete_readings(edit self, at: Int, first: Date, last: Date, edit rng: Rng) {
+  edit field = @history.fields[at]
+  (sensor, deletes_all) = (histories.draw_reading(edit rng).sensor, rng.below(3) == 0)
+  var path = "/fields/{field.name}/readings?from={first}&to={last}"
+  if not deletes_all { path += "&sensor={sensor.percent_encode()}" }
+
+  expect @client.delete(path).status() == 204
+  field.readings.retain(((date, reading)) => {
+    not (first <= date <= last and (deletes_all or reading.sensor == sensor))
+  })
 }
 
 // The field is then made again, with no records.

@@ -133,7 +133,9 @@ fn list(caller: SignedIn<Text>, request: Request, name: Name, period: OpenPeriod
   database.read(request, state => {
     viewer = access.viewer_for(caller)
     _ = viewer.field(state, name)
-    http.json_of(200, viewer.records(state, name, period.from, period.to))
+    var days = viewer.records(state, name, period.from, period.to)
+    days.retain((_, day) => not day.is_empty())  // A withdrawn watering can leave an empty row.
+    http.json_of(200, days)
   })
 }
 
