@@ -47,7 +47,7 @@ None.
 
 ### Records
 - Dates and times are the farm's own. A measurement is refused if its date hasn't begun anywhere on Earth.
-- A batch is saved whole or not at all. It gets 413, and has to be split, if the days that it touches hold over 64 MiB. A number with too many decimal places is refused, and not rounded.
+- A batch or a delete is saved whole or not at all. A number with too many decimal places is refused, and not rounded.
 - Every different reading is kept until it's deleted, and counts toward the limits below, trusted or not. An exact copy is kept once.
 - Any other record replaces the one with the same date and time, as far as it has those. A forecast never replaces measured weather.
 - A watering that's sent again changes only its minutes, and 0 minutes withdraws it. To correct its pump or flow, withdraw or delete it first.

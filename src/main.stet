@@ -38,6 +38,10 @@ fn sign_in(request: http.SignInRequest) -> auth.SignIn<Text> {
   members.identify_caller(request, database.members())
 }
 
+// Deleting one sensor's readings may rewrite all of a field that's at its grower's quotas, which is
+// about 85 MiB.
+const store_options = saved_state.Options { max_change_bytes: 128 << 20 }
+
 // HOSTS lists the names that the server answers to, and DATA is the folder for its data.
 fn main() {
   system.private_file_modes()  // so that this machine's other users can't read what it saves
@@ -48,11 +52,15 @@ fn main() {
     max_body: 65_536,
     staff_role: roles.admin_rank,
     logged_params: ["id"],  // The log shows each write's :id, so it mustn't be a secret.
+
+    // While the store rewrites its log, any write may have to copy the largest change, and that
+    // can take all of the usual 250 ms.
+    cpu: 1s,
   }
 
   // Check the settings first, since opening the data may upgrade it, and that can't be undone.
   http_config.validate(host)
-  with saved_state.Store = database.open() {
+  with saved_state.Store = database.open(store_options) {
     members.add_admin_from_env("ADMIN_NAME", "ADMIN_PASSWORD", database, roles.admin_rank)
     cores.each(config.core_count(port), _ => {
       http.serve(
