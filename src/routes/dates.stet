@@ -9,6 +9,9 @@ pub const batch_options = http.Options { max_body: 2_000_000 }
 
 pub const max_batch = 10_000
 
+// A delete may cover all of a grower's 75,000 field days, which takes about a second.
+pub const delete_options = http.Options { cpu: 10s }
+
 // As in ?from=2027-06-01&to=2027-06-30, which includes both days.
 pub data Period is http.Query { from: time.Date, to: time.Date }
 

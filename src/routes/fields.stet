@@ -11,7 +11,7 @@ import ./dates
 
 pub fn add_routes(edit router: http.Router<Text>) {
   router.read("GET /fields", list)
-  router.write("DELETE /fields/:name", delete)
+  router.with(dates.delete_options, group => group.write("DELETE /fields/:name", delete))
 
   // allow(mass-assignment): the grower sets every part of a Field.
   router.write("PUT /fields/:name", save)

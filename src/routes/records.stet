@@ -20,12 +20,11 @@ pub fn add_routes(edit router: http.Router<Text>) {
     group.read("GET /fields/:name/records", list)
   })
 
-  // Rewriting all of that field's days takes more than the usual time.
-  router.with(http.Options { cpu: 10s }, group => {
+  router.with(dates.delete_options, group => {
+    group.write("DELETE /fields/:name/records", delete)
     group.write("DELETE /fields/:name/readings", delete_readings)
   })
 
-  router.write("DELETE /fields/:name/records", delete)
   router.with(dates.batch_options, group => {
     group.write("POST /fields/:name/readings", add_readings)
     group.write("POST /fields/:name/rainfall", add_rainfall)
