@@ -84,7 +84,7 @@ The rules are numbered as in NOTES.md. The proofs of rules 3 to 5 are about the 
 | 4. Watering fits the pump | Each run is on its field's pump. A pump's runs on a day add up to no more than its hours, less what the waterings through today take from that day. That counts those on any field, the deleted ones that were loaded, and minutes that ran on past midnight. Adding waterings to a day leaves each earlier one on its pump and at its flow, unless it's withdrawn. | That a watering is saved with the minutes last sent. Finding the deleted waterings, and replacing or withdrawing them |
 | 5. Urgent fields come first | Every field that has an account is advised, and has a run only on a day that it's due. If one is left too dry with room for another minute, its pump has no time left that day, and gave none to a less urgent field. Runs are in order of date and then of that day's dryness. Fields are in order of when they're due and then of dryness, and say when that is. Ties go by name. | The refill point, the test for being below it, and `too_dry_on`. How much more than the day's need a run puts on, and `is_cut_short`. How far the plan reaches, and the list of `unadvised` fields |
 | 6. A farm is private | A farm's rows can only be opened in the name of the signed-in member. | That no reply to anyone else, even the admin, depends on a farm's pumps, fields, records or weather. How long a reply takes isn't compared |
-| 7. An unexplained rise isn't trusted | A trusted reading is above its sensor's last trusted one by no more than `max_jump_percent` plus the moisture that water has added since that one's day began, counted only up to field capacity. A passing day allows no more than its own water. A reading has `jumped` only if it rose further than that, or fell by more than `max_jump_percent` a day. | Turning a day's rain and watering into points of moisture, and judging a field by its own soil and rules |
+| 7. An unexplained rise isn't trusted | A trusted reading is above its sensor's last trusted one by no more than `max_jump_percent` plus the moisture that water could have added since that one's day began, counted only up to field capacity. A passing day allows no more than its own water. A reading has `jumped` only if it rose further than that, or fell by more than `max_jump_percent` a day. | Turning a day's rain and watering into points of moisture, and judging a field by its own soil and rules |
 | 8. Deleted readings leave no trace | Deleting from a day's records removes just that sensor's readings, or all if none is named, and leaves its rainfall and waterings. | Choosing the days, dropping the empty ones, the order of the readings that stay, and freeing the quotas. That the records, account and advice are the same as if they were never sent |
 
 **The proofs of rules 1 to 5, 7 and 8 stop at the store.** Saving a request's records under the right field and date, loading a farm, and writing the reply are only tested. Nor does any proof say that a request can't panic or run out of memory, or that a record is accepted. Rule 2 is about the readings that were accepted, since distrusted ones count toward the limits until they're deleted.
