@@ -6,12 +6,14 @@ None.
 ## Rules that must always hold
 1. Every day of my field's water account balances exactly, in tenths of a millimeter, with the sensors' correction on a line of its own. Each day opens with what the day before closed with.
 2. A distrusted reading never affects my advice: I'm told just what I'd be told if it had never been sent. This is about the readings that were accepted, since distrusted ones count toward the limits.
-3. I'm never told to put on more water than the soil has room for.
-4. I'm never told to run a pump for longer than it's available on a day, counting all of its fields and what it has already run.
+3. I'm never told to put on more water than the soil has room for, early or not.
+4. I'm never told to run a pump for longer than its hours for that date, counting all of its fields, early runs and what it has already run.
 5. A field that needs water isn't passed over while its pump has time, or for a field that's less urgent.
 6. Nobody else sees or changes my farm, and only agronomists change the soils, crops and sensor rules.
 7. A rise of more than `max_jump_percent` is never trusted unless rain or watering explains the rest, however long the sensor keeps reporting it.
 8. After I delete readings, my records, account and advice are just what they'd be if I had never sent those readings.
+9. Watering early never leaves any field further below its refill point, on any planned day, than it would be with `water_early` off.
+10. An early run never takes time that a due field could use that day.
 
 ## Other rules
 ### The account
@@ -38,12 +40,18 @@ None.
 
 ### Advice
 - A field is due on a day that would end with more than the stage's allowed depletion. A stage that allows 100% is never watered, which is how a crop's watering ends.
-- The field that's due soonest is most urgent. Then it's the one with the least water as a share of its refill point, and then the first by name. Each day's pump time is shared by that day's dryness.
+- The field that's due soonest is most urgent. Then it's the one with the least water as a share of its refill point, and then the first by name. A field's `urgency`, `due_on` and place in the list are what they'd be with no early runs. Each day's pump time is shared by that day's dryness.
 - A run fills the soil, less the next two days' forecast rain, but is at least enough for its own day if that fits. The room allows for that day's rain, and not for its use.
-- Runs are whole minutes, so a field with room for less than a minute gets none. No field is watered before it's due, even if its pump will be busy then.
-- A pump is one grower's, and has the same hours every day, from midnight to midnight. Today's recorded waterings come off them, even once they or their field have been deleted. Sending one again, for a field of the same name, replaces or withdraws it.
+- Runs are whole minutes, so a field with room for less than a minute gets none.
+- A pump is one grower's. Its hours run from midnight to midnight, and are those last sent for that date, or else its `hours_per_day`. Today's recorded waterings come off them, even once they or their field have been deleted. Sending one again, for a field of the same name, replaces or withdraws it.
 - A watering that runs past midnight comes whole off its own day's hours, and its minutes after midnight come off the next day's too.
 - Readings, gauges and waterings after the date that's asked about are ignored, and later weather serves as the forecast.
+
+### Early runs
+- Only a pump with `water_early` waters a field that isn't due. The plan is made a day at a time, and that day's due fields get their runs first.
+- While the pump has time left, each of its other fields is considered once, in order of that day's dryness and then of name. One whose stage allows 100% depletion is skipped.
+- An early run fills the soil, less the next two days' forecast rain, in whole minutes. It's cut short to the time that's left.
+- It's given only if it helps: some field ends some planned day less far below its refill point, and none ends any day further below. That compares the rest of the plan with and without it, both with the early runs already given and no further ones.
 
 ### Records
 - Dates and times are the farm's own. A measurement is refused if its date hasn't begun anywhere on Earth.
@@ -53,7 +61,8 @@ None.
 - A watering that's sent again changes only its minutes, and 0 minutes withdraws it. To correct its pump or flow, withdraw or delete it first.
 - A day with no records isn't listed. One that was emptied by withdrawing a watering still counts among the field days, until a delete of records or readings covers its date.
 - The tables' rows can't be deleted, and nor can a pump that a field uses. Deleting a field deletes its records, apart from the time that its pump ran.
+- Replacing a pump keeps its dated hours, and deleting it deletes them. They may be for any date, past or future.
 - A sensor's name can't have a control character below U+0020. Readings that were once saved under such a name can still be deleted by it.
 - A name has up to 64 bytes, a crop up to 50 stages, a batch up to 10,000 records, and a field up to 3,000 readings and 24 hours of watering a day.
-- A grower may keep 200 pumps, 200 fields, 3,660 days of weather, 500,000 readings and 500,000 waterings, with records on up to 75,000 days over all of their fields.
+- A grower may keep 200 pumps, 200 fields, 10,000 days of dated hours over all of their pumps, 3,660 days of weather, 500,000 readings and 500,000 waterings, with records on up to 75,000 days over all of their fields.
 - A grower's latest 10,000 deleted waterings are kept for their pumps' hours. A delete is refused if it would push out one whose next day isn't over everywhere on Earth.
