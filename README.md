@@ -64,6 +64,7 @@ The corrected account sets the soil's room. A `correction_percent` of 100 gives 
 | Members | `GET /soils`, `/crops`, `/sensor-rules` | Reading the tables |
 | Members | `POST /logout`, `DELETE /me` | Leaving. The second deletes their farm |
 | Growers | `GET /pumps`, `PUT` or `DELETE /pumps/:name` | Their pumps |
+| Growers | `POST /pumps/:name/hours`, `GET` or `DELETE /pumps/:name/hours?from=&to=` | A pump's hours on particular dates, sent as `{"days": [{"date": "2026-06-03", "hours": 0}]}`. Deleting them restores its `hours_per_day` |
 | Growers | `GET /fields`, `PUT` or `DELETE /fields/:name` | Their fields |
 | Growers | `POST /weather`, `POST /forecast`, `GET` or `DELETE /weather?from=&to=` | Their farm's weather |
 | Growers | `POST /fields/:name/readings`, `/rainfall`, `/waterings`, `GET` or `DELETE /fields/:name/records?from=&to=` | A field's records |

@@ -5,7 +5,7 @@ import time { Date }
 import server/http
 import server/private_rows { Private, Reader }
 import server/saved_state { Tx }
-import ./farm { Field, Pump }
+import ./farm { Field, HoursPerDay, Pump }
 import ./records { DayRecords, Watering }
 import ./state { State }
 import ./weather { Weather }
@@ -53,6 +53,17 @@ pub fn Viewer.fields(self, state: State) -> Map<Text, Field> {
 // Fails with 404 unless the viewer has such a pump.
 pub fn Viewer.pump(self, state: State, name: Str) -> Pump {
   @open(error.found(state.pumps.get(@key(name))))
+}
+
+pub fn Viewer.pump_hours(
+  self,
+  state: State,
+  pump: Str,
+  first: Date,
+  last: Date,
+) -> Map<Date, HoursPerDay> {
+  rows = state.pump_hours.all().from((@grower(), pump, first)).through((@grower(), pump, last))
+  Map.of(rows.to_list(), ((key, stored)) => (key.2, @open(stored)))
 }
 
 // Fails with 404 unless the viewer has such a field.

@@ -9,6 +9,7 @@ import server/two_worlds
 import ./advice { Advice }
 import ./plain_advice { expect_plain_advice }
 import ./requests { Grower }
+import ./samples
 import ./scenes {
   hectare, loam, log_in, maize, new_grower, sign_up, standard_rules, warm_days, well,
 }
@@ -562,6 +563,92 @@ test "if a field is deleted while it's being watered, an acknowledged watering t
   })
 }
 
+// A batch of a pump's hours, each with its day of June 2026.
+fn june_hours(days: [(Int, Str)]) -> Text {
+  sent = days.map(((june, hours)) => `{"date":"2026-06-0` + "{june}" + `","hours":` + "{hours}}")
+  `{"days":[` + sent.join(",") + "]}"
+}
+
+fn grower_with_stopped_pump() -> TestClient {
+  ann = new_grower("ann")
+  expect ann.post("/pumps/well/hours", june_hours([(3, "0"), (4, "0"), (5, "0")])).status() == 204
+  ann
+}
+
+test "a pump has the last hours sent for a date, until they or the pump are deleted"
+    with scenarios {
+  with_server(() => {
+    (ann, path) = (grower_with_stopped_pump(), "/pumps/well/hours")
+    _ = ann.put("/pumps/well2", well)
+    _ = ann.post("/pumps/well2/hours", june_hours([(4, "1.5")]))
+    expect ann.post(path, june_hours([(4, "3"), (4, "6")])).status() == 204
+    listed = `{"2026-06-03":0.0,"2026-06-04":6.0,"2026-06-05":0.0}`
+    expect ann.get(path).body == listed
+    expect ann.get("{path}?from=2026-06-04").body == `{"2026-06-04":6.0,"2026-06-05":0.0}`
+    expect ann.get("{path}?to=2026-06-04").body == `{"2026-06-03":0.0,"2026-06-04":6.0}`
+
+    expect ann.put("/pumps/well", well.replace("1000", "5")).status() == 200
+    expect ann.get(path).body == listed
+    kill()
+    start([])
+    expect ann.get(path).body == listed
+
+    expect ann.delete("{path}?from=2026-06-04&to=2026-06-05").status() == 204
+    expect ann.get(path).body == `{"2026-06-03":0.0}`
+
+    expect ann.delete("/fields/north").status() == 204
+    expect ann.delete("/pumps/well").status() == 204
+    expect ann.put("/pumps/well", well).status() == 200
+    expect ann.get(path).body == `{}`
+    expect ann.get("/pumps/well2/hours").body == `{"2026-06-04":1.5}`
+  })
+}
+
+test "a refused request, or another grower's, leaves a pump's hours as they were" with scenarios {
+  with_server(() => {
+    (ann, path) = (grower_with_stopped_pump(), "/pumps/well/hours")
+    for hours in ["24.1", "-1", "1.25", "null"] {
+      expect ann.post(path, june_hours([(3, "8"), (4, hours)])).status() == 400
+    }
+
+    for period in ["from=2026-06-03", "to=2026-06-05", "from=2026-06-03&to=2026-06-31"] {
+      expect ann.delete("{path}?{period}").status() == 400
+    }
+
+    others = List.filled_by(9_998, i => {
+      json.object().put("date", samples.day(i)).put("hours", 1).finish()
+    })
+
+    expect ann.post(path, `{"days":[` + others.join(",") + "]}").status() == 409
+    expect ann.delete("/pumps/well").status() == 409
+    for (other, status) in [(sign_up("bo"), 404), (anonymous(), 401)] {
+      expect other.get(path).status() == status
+      expect other.post(path, june_hours([(3, "8")])).status() == status
+      expect other.delete("{path}?from=2026-06-03&to=2026-06-05").status() == status
+    }
+
+    cy = new_grower("cy")  // Her pump has the same name.
+    expect cy.get(path).body == `{}`
+    expect cy.delete("{path}?from=2026-06-03&to=2026-06-05").status() == 204
+    expect ann.get(path).body == `{"2026-06-03":0.0,"2026-06-04":0.0,"2026-06-05":0.0}`
+  })
+}
+
+test "hours that are sent while their pump is deleted don't outlast it" with scenarios {
+  with_server(() => {
+    ann = sign_up("ann")
+    _ = ann.put("/pumps/well", well)
+    statuses = simulate(only: [], () => tasks.map_index(3, i => {
+      if i == 0 { return ann.delete("/pumps/well").status() }
+      ann.post("/pumps/well/hours", june_hours([(i, "0")])).status()
+    }))
+
+    expect statuses[0] == 204 and statuses.all(status => status == 204 or status == 404)
+    _ = ann.put("/pumps/well", well)
+    expect ann.get("/pumps/well/hours").body == `{}`
+  })
+}
+
 test "a member can leave on a day that they've watered" with scenarios {
   with_server(() => {
     ann = new_grower("ann")
@@ -599,6 +686,7 @@ fn set_up_customer(name: Str) -> Customer {
     _ = owner.post("/weather", warm_days("2027-02-25", 4, rain_mm: amount))
     _ = owner.post("/forecast", warm_days("2027-03-01", 3, rain_mm: amount))
     _ = owner.post("/fields/{name}-field/waterings", watering("07:00", amount))
+    _ = owner.post("/pumps/{name}-spare/hours", june_hours([(1, "{amount}")]))
   }
 
   for sensor in ["{name}-probe", "{name}-broken"] {
@@ -608,6 +696,8 @@ fn set_up_customer(name: Str) -> Customer {
   _ = owner.delete(
     "/fields/{name}-field/readings?from=2027-03-01&to=2027-03-01&sensor={name}-broken"
   )
+  _ = owner.post("/pumps/{name}-spare/hours", june_hours([(2, "0"), (3, "0")]))
+  _ = owner.delete("/pumps/{name}-spare/hours?from=2026-06-02&to=2026-06-02")
   _ = owner.post("/fields/{name}-field/rainfall", rainfall)
   _ = owner.get("/fields/{name}-field/account?date=2027-03-01")
   _ = owner.get("/advice?date=2027-03-01")
@@ -640,6 +730,11 @@ test "no sequence of requests breaks a rule" (seed: request_search.Seed) with sc
 fn add_secrets(grower: TestClient) -> Reply {
   expect grower.put("/pumps/hidden", well).status() == 200
   expect grower.put("/pumps/well", well.replace("10.0", "3.0")).status() == 200
+  for pump in ["hidden", "well"] {
+    stopped = `{"days":[{"date":"2027-03-01","hours":0}]}`
+    expect grower.post("/pumps/{pump}/hours", stopped).status() == 204
+  }
+
   for (name, pump) in [
     ("hidden", "hidden"),
     ("north", "well"),
@@ -687,6 +782,8 @@ test "nobody else can tell what pumps, fields, records or weather Ann has" with 
       "/fields/north/account?date=2027-03-01",
       "/fields/north/account?date=2027-03-09",
       "/fields/hidden/account?date=2027-03-01",
+      "/pumps/well/hours",
+      "/pumps/hidden/hours",
     ])
   })
 }

@@ -6,7 +6,7 @@ import server/store
 import ./access
 import ./crops { Crop }
 import ./deleted_waterings as deleted { WateringKey }
-import ./farm { Field, Pump }
+import ./farm { Field, HoursPerDay, Pump }
 import ./records { DayRecords, Watering }
 import ./roles
 import ./sensors { SensorRules }
@@ -40,6 +40,7 @@ pub type State {
 
   // The farms. Each key begins with the grower's id.
   pub pumps: store.Table<(Text, Text), Private<Pump>> = store.Table(),
+  pub pump_hours: store.Table<(Text, Text, Date), Private<HoursPerDay>> = store.Table(),
   pub fields: store.Table<(Text, Text), Private<Field>, store.InMemory, FieldIndexes> =
     store.Table(),
   pub weather: store.Table<(Text, Date), Private<Weather>> = store.Table(),
@@ -60,6 +61,7 @@ pub fn State.remove_member(edit self, edit tx: Tx, _member_id: Str) {
     crops: _,
     sensor_rules: _,
     pumps: _,
+    pump_hours: _,
     fields: _,
     weather: _,
     records: _,
@@ -67,6 +69,7 @@ pub fn State.remove_member(edit self, edit tx: Tx, _member_id: Str) {
   } = self
 
   _ = @pumps.remove_range(:under(tx.user_id))
+  _ = @pump_hours.remove_range(:under(tx.user_id))
   _ = @fields.remove_range(:under(tx.user_id))
   _ = @weather.remove_range(:under(tx.user_id))
   _ = @records.remove_range(:under(tx.user_id))
@@ -96,7 +99,17 @@ pub State is saved_state.Stored {
 
   fn rules(before: State, after: State, edit tx: Tx) {
     // A new table won't compile until it's listed here.
-    State { soils, crops, sensor_rules, pumps, fields, weather, records, deleted_waterings } = after
+    State {
+      soils,
+      crops,
+      sensor_rules,
+      pumps,
+      pump_hours,
+      fields,
+      weather,
+      records,
+      deleted_waterings,
+    } = after
 
     tables_unchanged = soils.all_changes(before.soils, (_, _, _) => false)
       and crops.all_changes(before.crops, (_, _, _) => false)
@@ -107,6 +120,7 @@ pub State is saved_state.Stored {
     )
 
     only_own_farm = pumps.all_changes(before.pumps, (key, _, row) => is_own(tx, key.0, row))
+      and pump_hours.all_changes(before.pump_hours, (key, _, row) => is_own(tx, key.0, row))
       and fields.all_changes(before.fields, (key, _, row) => is_own(tx, key.0, row))
       and weather.all_changes(before.weather, (key, _, row) => is_own(tx, key.0, row))
       and records.all_changes(before.records, (key, _, row) => is_own(tx, key.0, row))
@@ -141,6 +155,16 @@ pub State is saved_state.Stored {
       )
     tx.guard_rule("records belong to a field", no_orphans)
 
+    hours_have_pumps = pump_hours.all_changes(
+      before.pump_hours,
+      (key, _, row) => row is none or pumps.has((key.0, key.1)),
+    )
+      and pumps.all_changes(
+        before.pumps,
+        (key, _, row) => row is not none or pump_hours.count_under(key) == 0,
+      )
+    tx.guard_rule("dated hours belong to a pump", hours_have_pumps)
+
     // A member who leaves has no pumps left to run.
     pump_time_kept = pumps.count_under(tx.user_id) == 0
       or records.all_changes(before.records, (key, old_row, row) => {
@@ -157,6 +181,11 @@ pub State is saved_state.Stored {
       "a grower has at most 200 pumps and 200 fields",
       pumps.count_under(tx.user_id) <= 200 and fields.count_under(tx.user_id) <= 200,
       message: "You can have at most 200 pumps and 200 fields.",
+    )
+    tx.guard_rule(
+      "a grower has at most 10,000 days of dated hours",
+      pump_hours.count_under(tx.user_id) <= 10_000,
+      message: "You can keep at most 10,000 days of dated pump hours. Delete some old ones.",
     )
     tx.guard_rule(
       "a grower has at most 3,660 days of weather",

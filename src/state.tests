@@ -27,6 +27,11 @@ fn add_pump(edit state: State, grower: Str, number: Int) {
   state.pumps.put((grower, "{number}"), Private(grower, pump))
 }
 
+fn add_hours(edit state: State, grower: Str, day: Int, pump_name: Str = "0") {
+  hours: HoursPerDay = 2.5
+  state.pump_hours.put((grower, pump_name, Date.from_day_number(day)), Private(grower, hours))
+}
+
 fn add_field(edit state: State, grower: Str, number: Int, pump_name: units.Name = "0") {
   hectare = json.try_decode<Field>(scenes.hectare) else panic("that's a field")
   field = Field { ..hectare, pump: pump_name }
@@ -55,6 +60,7 @@ fn add_deleted_watering(edit state: State, grower: Str, day: Int) {
 // Gives the grower one row in each of their tables.
 fn add_farm(edit state: State, grower: Str) {
   add_pump(edit state, grower, 0)
+  add_hours(edit state, grower, 0)
   add_field(edit state, grower, 0)
   add_weather(edit state, grower, 0)
   add_records(edit state, grower, 0)
@@ -77,6 +83,7 @@ test "a grower can change only their own farm" {
   expect not is_allowed("bo", state => state.pumps.remove(("ann", "0")))
   expect not is_allowed("bo", state => state.fields.remove(("ann", "0")))
   expect not is_allowed("bo", state => add_pump(edit state, "ann", 1))
+  expect not is_allowed("bo", state => add_hours(edit state, "ann", 1))
   expect not is_allowed("bo", state => add_weather(edit state, "ann", 1))
   expect not is_allowed("bo", state => add_records(edit state, "ann", 1))
   expect not is_allowed("bo", state => add_deleted_watering(edit state, "ann", 1))
@@ -85,7 +92,11 @@ test "a grower can change only their own farm" {
 
 test "whatever a field names exists" {
   expect not is_allowed("ann", state => add_field(edit state, "ann", 1, pump_name: "other"))
-  expect not is_allowed("ann", state => state.pumps.remove(("ann", "0")))
+  expect not is_allowed("ann", state => {
+    state.pumps.remove(("ann", "0"))
+    _ = state.pump_hours.remove_range(:under("ann"))
+  })
+
   expect not is_allowed("ida", 1, state => state.soils.remove("loam"))
   expect not is_allowed("ida", 1, state => state.crops.remove("maize"))
   expect not is_allowed("ida", 1, state => state.sensor_rules.remove("standard"))
@@ -96,6 +107,16 @@ test "a grower has at most 200 pumps and 200 fields" {
   expect not is_allowed("ann", state => for i in 1..201 { add_field(edit state, "ann", i) })
   expect is_allowed("ann", state => for i in 1..200 { add_pump(edit state, "ann", i) })
   expect not is_allowed("ann", state => for i in 1..201 { add_pump(edit state, "ann", i) })
+}
+
+test "a grower has at most 10,000 days of dated hours, over all of their pumps" {
+  more = each(9_999, 10_000)
+  is_saved = is_allowed("ann", state => {
+    add_pump(edit state, "ann", 1)
+    for i in 0..more { add_hours(edit state, "ann", i, pump_name: "1") }
+  })
+
+  expect is_saved == (more < 10_000)
 }
 
 test "a grower has at most 3,660 days of weather" {
@@ -166,12 +187,27 @@ test "records belong to a field" {
   expect not is_allowed("ann", state => state.fields.remove(("ann", "0")))
 }
 
+test "dated hours belong to a pump" {
+  expect not is_allowed("ann", state => add_hours(edit state, "ann", 0, pump_name: "other"))
+
+  removes_hours = each(true, false)
+  is_saved = is_allowed("ann", state => {
+    state.fields.remove(("ann", "0"))
+    _ = state.records.remove_range(:under("ann"))
+    state.pumps.remove(("ann", "0"))
+    if removes_hours { _ = state.pump_hours.remove_range(:under("ann")) }
+  })
+
+  expect is_saved == removes_hours
+}
+
 test "a removed member's farm is deleted, and nobody else's is" {
   var state = State {}, tx = saved_state.fake_tx("ann", Moment.epoch())
   for grower in ["ann", "bo"] { add_farm(edit state, grower) }
   state.remove_member(edit tx, "ann")
   expect state.pumps.all().keys() == [("bo", "0")]
   expect state.fields.all().keys() == [("bo", "0")]
+  expect state.pump_hours.size() == 1 and state.pump_hours.count_under("bo") == 1
   expect state.weather.size() == 1 and state.weather.count_under("bo") == 1
   expect state.records.size() == 1 and state.records.count_under("bo") == 1
   expect state.deleted_waterings.size() == 1 and state.deleted_waterings.count_under("bo") == 1
