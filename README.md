@@ -42,6 +42,7 @@ The advice has:
   A run is cut short if its pump has no more time that day.
 - `fields`, most urgent first. Each has its `urgency` (`today`, `soon` or `not_due`), the day it's `due_on`, any days that it's still `too_dry_on`, and the `outlook` for its account if the advice is followed. Its `evidence` has its soil, sensor rules and pump, and the last seven days, with their stages and each reading that was used or distrusted. Here the 44 has `jumped`.
 - `unadvised`: the fields that aren't planted yet, or that lack a day of weather, with that date.
+- `pump_days`: each pump on each planned day, by date and then name, with its `available_minutes` after recorded waterings, and its `planned_minutes`.
 - `planned_through`: the forecast's last day, up to two weeks in all. `not_due` says nothing beyond it.
 
 ## How far to trust a sensor

@@ -5,10 +5,10 @@ import json { Json }
 import time { Date }
 import ./dryness { is_drier }
 import ./evidence { Evidence }
-import ./farm { Pump }
+import ./farm { HoursPerDay, Pump, minutes_in }
 import ./outlook { PlannedDay, carries_on, come_after, recorded }
 import ./plan { Plan, Plot, have_own_names, runs_on }
-import ./pumping { Run, minutes_for, minutes_on }
+import ./pumping { Rota, Run, minutes_for, minutes_on }
 import ./records { Watering }
 import ./season { NoAccount, Obstacle, Planting }
 import ./units { Minutes }
@@ -19,6 +19,7 @@ const max_days_planned = 14
 // Every field's pump is in `pumps`.
 pub data Farm {
   pumps: Map<Text, Pump>,
+  pump_hours: Map<Text, Map<Date, HoursPerDay>> = Map(),  // These replace `hours_per_day`.
   plantings: Map<Text, Planting>,
   weather: Map<Date, Weather>,
   deleted_waterings: Map<Date, List<Watering>> = Map(),  // Their field or records are gone.
@@ -30,7 +31,10 @@ pub data Advice is Json {
   runs: List<Run>,            // By date, and then most urgent first.
   fields: List<FieldAdvice>,  // Most urgent first.
   unadvised: List<Unadvised>,
+  pump_days: List<PumpDay>,  // By date, and then by name.
 }
+
+pub data PumpDay { date: Date, pump: Text, available_minutes: Minutes, planned_minutes: Int }
 
 pub data Unadvised { field: Text, reason: Obstacle, date: Date }
 
@@ -108,6 +112,7 @@ pub fn Farm.advise(self, today: Date) -> Advice {
     runs,
     fields: by_urgency(planned.plots),
     unadvised,
+    pump_days: planned.rotas.flat_map(pump_days),
   }
 
   prove reports(advice, planned)
@@ -167,11 +172,11 @@ fn Farm.plan(self, today: Date, take plots: List<Plot>, coming: [(Date, Weather)
   }
 
   var planned = Plan(today, plots)
-  planned.add_day(today, @free_minutes(@minutes_run(today, 0)))
+  planned.add_day(today, @free_minutes(today, @minutes_run(today, 0)))
   for i, (date, _) in coming {
     invariant planned.today == today and planned.rotas.size == i + 1
 
-    planned.add_day(date, @free_minutes(@minutes_run(today, i + 1)))
+    planned.add_day(date, @free_minutes(date, @minutes_run(today, i + 1)))
   }
 
   planned
@@ -235,11 +240,11 @@ fn add_up(edit minutes: Map<Text, Int>, waterings: [Watering], days_later: Size)
 }
 
 // A grower may have run a pump past its hours, which leaves it none.
-fn Farm.free_minutes(self, used: Map<Text, Int>) -> Map<Text, Minutes> {
+fn Farm.free_minutes(self, date: Date, used: Map<Text, Int>) -> Map<Text, Minutes> {
   claim every name: Text {
     (result.get(name) else 0)
       == if @pumps.get(name) is some(pump) {
-        max(pump.hours_per_day.units * 6 - (used.get(name) else 0), 0)
+        max(minutes_allowed(self, name, pump, date) - (used.get(name) else 0), 0)
       } else {
         0
       }
@@ -247,10 +252,20 @@ fn Farm.free_minutes(self, used: Map<Text, Int>) -> Map<Text, Minutes> {
 
   var free = Map<Text, Minutes>()
   for name, pump in @pumps {
-    free[name] = max(pump.minutes_per_day() - (used.get(name) else 0), 0)
+    hours = @pump_hours.get(name)?.get(date) else pump.hours_per_day
+    free[name] = max(minutes_in(hours) - (used.get(name) else 0), 0)
   }
 
   free
+}
+
+fn pump_days(rota: Rota) -> List<PumpDay> {
+  days = rota.free.map((pump, available_minutes) => {
+    planned_minutes = rota.runs.sum(run => if run.pump == pump { run.minutes } else { 0 })
+    PumpDay { date: rota.date, pump, available_minutes, planned_minutes }
+  })
+
+  days.sorted_by(day => day.pump[..])
 }
 
 fn by_urgency(plots: [Plot]) -> List<FieldAdvice> {

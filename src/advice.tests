@@ -64,6 +64,17 @@ test "once a run is recorded, it isn't advised again and its minutes are gone" {
   expect farm.runs() == ""
 }
 
+test "dated hours take the place of a pump's usual ones, and recorded waterings come off them" {
+  var farm = farm_with([("a", 0), ("b", 0)], days_of_weather: 7)
+  farm.pump_hours["well"] = Map.of_pairs([(day(4), 12), (day(5), 0)])
+  farm.planting("a").records[day(4)] = DayRecords { waterings: [watering(512)] }
+  expect farm.runs() == "4 b 208, 6 b 455"
+
+  days = farm.advise(day(4)).pump_days
+  expect days.map(it => "{it.pump} {it.planned_minutes}/{it.available_minutes}").join(", ")
+    == "river 0/600, well 208/208, river 0/600, well 0/0, river 0/600, well 455/600"
+}
+
 test "a field with no account is named, and the others are still advised" {
   var farm = farm_with([("early", 0), ("fine", 0)])
   farm.planting("early").field.planted_on = day(-2)

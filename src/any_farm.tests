@@ -142,7 +142,8 @@ fn minutes_left(farm: Farm, advice: Advice, name: Str, date: Date) -> Int {
 
   advised =
     advice.runs.sum(run => if run.pump == name and run.date == date { run.minutes } else { 0 })
-  max((pump.hours_per_day * 60).to_int(:down) - recorded, 0) - advised
+  hours = farm.pump_hours.get(name)?.get(date) else pump.hours_per_day
+  max((hours * 60).to_int(:down) - recorded, 0) - advised
 }
 
 test "no pump is asked for more than its hours" (sketch: Sketch) {

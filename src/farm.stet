@@ -8,11 +8,11 @@ pub type HoursPerDay = Decimal(1) where 0 <= it <= 24
 
 pub data Pump is Json { liters_per_minute: LitersPerMinute, hours_per_day: HoursPerDay }
 
-pub fn Pump.minutes_per_day(self) -> Minutes {
-  @hours_per_day.units * 6  // A tenth of an hour is six minutes.
+pub fn minutes_in(hours: HoursPerDay) -> Minutes {
+  hours.units * 6  // A tenth of an hour is six minutes.
 }
 
-expect Pump { liters_per_minute: 1, hours_per_day: 2.5 }.minutes_per_day() == 150
+expect minutes_in(2.5) == 150
 
 pub type SquareMeters = Int where 1 <= it <= 100_000_000
 

@@ -3,7 +3,7 @@ import random { Rng }
 import time { Date, TimeOfDay }
 import ./advice { Farm }
 import ./crops { Crop, Stage }
-import ./farm { Efficiency, Field, Pump }
+import ./farm { Efficiency, Field, HoursPerDay, Pump }
 import ./records { DayRecords, Watering }
 import ./samples { at, day, maize_field, reading }
 import ./season { Planting }
@@ -26,6 +26,7 @@ pub data FieldHistory {
 pub data History {
   today: Date,
   pumps: Map<Text, Pump>,
+  pump_hours: Map<(Text, Date), HoursPerDay> = Map(),
   weather: Map<Date, Weather>,
   fields: List<FieldHistory>,
   deleted_waterings: Map<Date, List<Watering>> = Map(),
@@ -51,7 +52,16 @@ pub fn History.farm(self) -> Farm {
   var plantings = Map<Text, Planting>()
   for field in @fields { plantings[field.name] = field.planting() }
 
-  Farm { pumps: @pumps, plantings, weather: @weather, deleted_waterings: @deleted_waterings }
+  var pump_hours = Map<Text, Map<Date, HoursPerDay>>()
+  for (pump, date), hours in @pump_hours { pump_hours.get_or_insert(pump, Map())[date] = hours }
+
+  Farm {
+    pumps: @pumps,
+    pump_hours,
+    plantings,
+    weather: @weather,
+    deleted_waterings: @deleted_waterings,
+  }
 }
 
 pub data FieldSketch { soil: Soil, rules: SensorRules, efficiency: Efficiency, moisture: Moisture }
@@ -84,8 +94,13 @@ pub fn either(sketch: Sketch) -> History {
 pub fn draw_pump(edit rng: Rng) -> Pump {
   Pump {
     liters_per_minute: rng.between(100, 3_000),
-    hours_per_day: farm.HoursPerDay.units(rng.between(0, 240)),
+    hours_per_day: HoursPerDay.units(rng.between(0, 240)),
   }
+}
+
+// Half of these stop the pump.
+pub fn draw_hours(edit rng: Rng) -> HoursPerDay {
+  HoursPerDay.units(max(rng.between(-240, 240), 0))
 }
 
 fn draw_field(edit rng: Rng) -> FieldSketch {
@@ -129,9 +144,17 @@ pub fn Sketch.history(self) -> History {
     if rng.below(4) == 0 { deleted_waterings[day(number)] = [draw_watering(edit rng)] }
   }
 
+  var pump_hours = Map<(Text, Date), HoursPerDay>()
+  for pump in pump_names {
+    for _ in 0..max(rng.between(-8, 16), 0) {
+      pump_hours[(pump, day(age + rng.between(-1, 14)))] = draw_hours(edit rng)
+    }
+  }
+
   History {
     today: day(age),
     pumps: Map.of_pairs([("well", @well), ("river", @river)]),
+    pump_hours,
     weather,
     fields,
     deleted_waterings,

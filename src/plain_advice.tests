@@ -1,7 +1,7 @@
 // A slow, plain version of NOTES.md's "Advice", in the units of plain_account.tests. Like that one,
 // it calls none of the program's functions.
 import time { Date }
-import ./advice { Advice, Urgency }
+import ./advice { Advice, PumpDay, Urgency }
 import ./histories { FieldHistory, History, Sketch }
 import ./plain_account { PlainDay, PlainEntry, close, plain_day, plain_entry, waterings_on }
 import ./pumping { Run }
@@ -92,6 +92,16 @@ fn minutes_recorded(farm: History, pump: Str, date: Date) -> Int {
   minutes
 }
 
+fn minutes_available(farm: History, pump: Str, date: Date) -> Int {
+  usual = farm.pumps.get(pump) else panic("a field's pump exists")
+  hours = farm.pump_hours.get((pump, date)) else usual.hours_per_day
+  max(hours.units * 60 / 10 - minutes_recorded(farm, pump, date), 0)
+}
+
+fn minutes_planned(runs: [Run], pump: Str, date: Date) -> Int {
+  runs.sum(it => if it.pump == pump and it.date == date { it.minutes } else { 0 })
+}
+
 // Runs the pump a minute at a time, until there's enough water, no room or no time.
 fn plain_run(
   farm: History,
@@ -102,9 +112,8 @@ fn plain_run(
 ) -> Run {
   (field, entry) = (history.field, day.entry)
   pump = farm.pumps.get(field.pump) else panic("a field's pump exists")
-  free = pump.hours_per_day.units * 60 / 10
-    - minutes_recorded(farm, field.pump, day.date)
-    - earlier.sum(it => if it.pump == field.pump and it.date == day.date { it.minutes } else { 0 })
+  free =
+    minutes_available(farm, field.pump, day.date) - minutes_planned(earlier, field.pump, day.date)
 
   held = entry.opening + entry.root_change + entry.rain + entry.watering
   room = max(entry.capacity - held, 0)
@@ -180,6 +189,12 @@ pub fn expect_plain_advice(farm: History, advice: Advice) {
   expect advice.runs == plan(farm, dates, edit fields)
   expect advice.planned_through == dates[dates.size - 1]
   expect Set.of(advice.unadvised.map(it => it.field)) == unadvised
+  expect advice.pump_days == dates.flat_map(date => farm.pumps.keys().sorted().map(pump => PumpDay {
+    date,
+    pump,
+    available_minutes: minutes_available(farm, pump, date),
+    planned_minutes: minutes_planned(advice.runs, pump, date),
+  }))
 
   fields.sort_with((a, b) => a.deciding_day().is_more_urgent(b.deciding_day()))
   expect advice.fields.map(it => it.field) == fields.map(it => it.history.name)

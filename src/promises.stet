@@ -91,11 +91,20 @@ spec fn already_run(farm: Farm, pump: Text, today: Date, ahead: Int) -> Int {
     }
 }
 
+// A pump's hours for a date, in minutes.
+spec fn minutes_allowed(farm: Farm, name: Text, pump: Pump, date: Date) -> Int {
+  if farm.pump_hours.get(name) is some(dated) and dated.get(date) is some(hours) {
+    hours.units * 60 / 10
+  } else {
+    pump.hours_per_day.units * 60 / 10
+  }
+}
+
 // The minutes that a pump has on a day, which for one that doesn't exist is none.
 spec fn available(farm: Farm, pump: Text, today: Date, date: Date) -> Int {
   found = farm.pumps.get(pump) else return 0
   ahead = date.day_number() - today.day_number()
-  max(found.hours_per_day.units * 60 / 10 - already_run(farm, pump, today, ahead), 0)
+  max(minutes_allowed(farm, pump, found, date) - already_run(farm, pump, today, ahead), 0)
 }
 
 // Rule 4.

@@ -47,7 +47,7 @@ pub fn Grower.new(take client: TestClient, admin: TestClient, edit rng: Rng) -> 
 pub fn Grower.act(edit self, edit rng: Rng) {
   at = rng.below(@history.fields.size)
   number = min(rng.below(today + 4), today)  // Half are about today.
-  match rng.below(18) {
+  match rng.below(21) {
     0..=4 => @send_readings(at, day(number), edit rng)
     5..=8 => @send_watering(at, day(number), edit rng)
     9 => @send_gauge(at, day(number), Mm.units(rng.below(100)))
@@ -57,6 +57,8 @@ pub fn Grower.act(edit self, edit rng: Rng) {
     13 => @delete_records(at, day(number - rng.below(2)), day(number))
     14 => @delete_field(at, edit rng)
     15 | 16 => @delete_readings(at, day(number - rng.between(-1, 3)), day(number), edit rng)
+    17 | 18 => @send_hours(@history.fields[at].field.pump, edit rng)
+    19 => @delete_hours(@history.fields[at].field.pump, day(number), day(today + rng.below(3)))
     else => {
       kill()
       start([])
@@ -83,6 +85,22 @@ fn Grower.save_pump(edit self, name: Str, edit rng: Rng) {
   pump = histories.draw_pump(edit rng)
   expect @client.put("/pumps/{name}", json.encode(pump)).status() == 200
   @history.pumps[name] = pump
+}
+
+fn Grower.send_hours(edit self, pump: Str, edit rng: Rng) {
+  var batch = List<Text>()
+  for _ in 0..rng.between(1, 4) {
+    (date, hours) = (day(today + rng.between(-1, 3)), histories.draw_hours(edit rng))
+    @history.pump_hours[(pump, date)] = hours
+    batch.push(json.object().put("date", date).put("hours", hours).finish())
+  }
+
+  @send("/pumps/{pump}/hours", "days", batch)
+}
+
+fn Grower.delete_hours(edit self, pump: Str, first: Date, last: Date) {
+  expect @client.delete("/pumps/{pump}/hours?from={first}&to={last}").status() == 204
+  @history.pump_hours.retain((key, _) => not (key.0 == pump and first <= key.1 <= last))
 }
 
 fn Grower.save_field(edit self, at: Int, edit rng: Rng) {

@@ -41,8 +41,12 @@ fn show_advice(caller: SignedIn<Text>, request: Request, as_of: AsOf) -> Respons
       plantings[name] = load_planting(state, viewer, name, field, as_of.date)
     }
 
+    pumps = viewer.pumps(state)
+    pump_hours =
+      Map.of(pumps.keys(), name => (name, viewer.pump_hours(state, name, as_of.date, dates.latest)))
     farm = Farm {
-      pumps: viewer.pumps(state),
+      pumps,
+      pump_hours,
       plantings,
       weather: viewer.weather(state, dates.earliest, dates.latest),
       deleted_waterings: viewer.deleted_waterings(state, day_before(as_of.date), as_of.date),
