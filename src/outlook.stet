@@ -4,15 +4,21 @@ import ./balance { Conditions, Entry }
 import ./crops { Stage }
 import ./dryness { Dryness, Level }
 import ./season { Day, Planting }
+import ./soils { RootZone }
 import ./units { Depth, Mm }
 import ./weather { Weather }
 
 // A watering leaves room for the rain that's forecast in this many days after it.
 const rain_lookahead_days = 2
 
-data Prospect { date: Date, stage: Stage, conditions: Conditions }
+pub data Prospect { date: Date, stage: Stage, conditions: Conditions }
 
-fn Prospect.refill_point(self) -> Level { @stage.refill_point(@conditions.capacity) }
+pub fn Prospect.refill_point(self) -> Level { @stage.refill_point(@conditions.capacity) }
+
+// The day's entry, if it opens like this and gets this much more watering.
+pub fn Prospect.settle(self, opening: RootZone, watering: Depth = 0) -> Entry {
+  balance.settle(opening, Conditions { ..@conditions, watering: @conditions.watering + watering })
+}
 
 // A day as it's expected to go if the advice is followed.
 pub data PlannedDay { date: Date, stage: Text, refill_point_mm: Level, account: Entry }
@@ -71,7 +77,7 @@ pub spec fn come_after(today: Date, coming: [(Date, Weather)]) -> Bool {
 pub type Outlook {
   pub readonly today: Date,
   pub readonly so_far: Entry,  // Today's entry in the account.
-  prospects: List<Prospect>,
+  pub readonly prospects: List<Prospect>,
   pub readonly planned: List<PlannedDay> = [],
 }
   claim carries_on(@today, @so_far, @planned)
@@ -124,25 +130,30 @@ pub fn Outlook.new(planting: Planting, today: Day, coming: [(Date, Weather)]) ->
 pub fn Outlook.next_day(self, watering: Depth = 0) -> PlannedDay {
   next = @prospects[@planned.size]
   opening = @planned.last()?.account.closing() else @so_far.corrected_opening()
-  conditions = Conditions { ..next.conditions, watering: next.conditions.watering + watering }
   PlannedDay {
     date: next.date,
     stage: next.stage.name,
     refill_point_mm: next.refill_point(),
-    account: balance.settle(opening, conditions),
+    account: next.settle(opening, watering),
   }
 }
 
-// The water to put on in the next day, if that would end too dry. It's enough to fill the soil,
-// less the rain that's coming, but at least enough to see the crop through the day.
+// The water to put on in the next day, if that would end too dry.
 pub fn Outlook.water_wanted(self) -> Depth? {
   unwatered = @next_day()
   if not unwatered.is_too_dry() { return none }
+  @water_to_fill(@planned.size, unwatered.account)
+}
 
-  later = @prospects[@planned.size + 1..].first_items(rain_lookahead_days)
-  unmet_demand = @prospects[@planned.size].conditions.demand - unwatered.account.crop_use_mm
-  shortfall = unmet_demand + unwatered.refill_point_mm - unwatered.account.closing_mm
-  max(shortfall, unwatered.account.room() - later.sum(day => day.conditions.rain))
+// What a run should put on in the day that's `ahead` of today, given that day's entry with no run.
+// It's enough to fill the soil, less the rain that's coming, but at least enough to see the crop
+// through the day.
+pub fn Outlook.water_to_fill(self, ahead: Size, unwatered: Entry) -> Depth {
+  day = @prospects[ahead]
+  later = @prospects[ahead + 1..].first_items(rain_lookahead_days)
+  unmet_demand = day.conditions.demand - unwatered.crop_use_mm
+  shortfall = unmet_demand + day.refill_point() - unwatered.closing_mm
+  max(max(shortfall, unwatered.room() - later.sum(it => it.conditions.rain)), 0)
 }
 
 pub fn Outlook.plan_day(edit self, watering: Depth) -> PlannedDay {

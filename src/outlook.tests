@@ -37,6 +37,11 @@ test "a field that would end the day at its refill point wants nothing" {
   expect outlook([6.9]).water_wanted() == 34.1
 }
 
+test "a field that isn't due can be filled too, unless the coming rain would fill it" {
+  outlooks = [outlook([10]), outlook([10, 4]), outlook([10, 90])]
+  expect outlooks.map(it => it.water_to_fill(0, it.next_day().account)) == [31, 27, 0]
+}
+
 test "today's gauge isn't added to today's forecast" {
   expect outlook([4], DayRecords { rain_mm: 3 }).water_wanted() == 37
   expect outlook([4], DayRecords { rain_mm: 6 }).water_wanted() == 35

@@ -49,9 +49,18 @@ pub fn Need.minutes(self) -> Int {
   claim covers(self, result, @wanted) or not fits(self, result + 1, @room)
   claim not covers(self, result - 1, @wanted)
 
-  per_minute = @liters_per_minute * @field.efficiency_percent
-  per_tenth_mm = @field.area_m2 * 10
-  min((@wanted.units * per_tenth_mm).ceil_div(per_minute), @room.units * per_tenth_mm / per_minute)
+  whole_minutes(@field, @liters_per_minute, @wanted, @room)
+}
+
+pub fn whole_minutes(
+  field: Field,
+  liters_per_minute: LitersPerMinute,
+  wanted: Depth,
+  room: Depth,
+) -> Int {
+  per_minute = liters_per_minute * field.efficiency_percent
+  per_tenth_mm = field.area_m2 * 10
+  min((wanted.units * per_tenth_mm).ceil_div(per_minute), room.units * per_tenth_mm / per_minute)
 }
 
 pub spec fn minutes_on(runs: [Run], pump: Text) -> Int {
