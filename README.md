@@ -38,12 +38,21 @@ curl -s '127.0.0.1:8080/advice?date=2026-06-02' -H "Authorization: Bearer $token
 
 The advice has:
 - `runs`: what to pump, by date and then most urgent first. Here it's
-  `{"date":"2026-06-02","field":"north","pump":"well","minutes":312,"water_mm":24.9,"room_mm":25.0,"is_cut_short":false}`.
-  A run is cut short if its pump has no more time that day.
+  `{"date":"2026-06-02","field":"north","pump":"well","minutes":312,"water_mm":24.9,"room_mm":25.0,"is_cut_short":false,"is_early":false}`.
+  A run is cut short if its pump has no more time that day, and is early if its field wasn't due that day. A day's early runs come last.
 - `fields`, most urgent first. Each has its `urgency` (`today`, `soon` or `not_due`), the day it's `due_on`, any days that it's still `too_dry_on`, and the `outlook` for its account if the advice is followed. Its `evidence` has its soil, sensor rules and pump, and the last seven days, with their stages and each reading that was used or distrusted. Here the 44 has `jumped`.
 - `unadvised`: the fields that aren't planted yet, or that lack a day of weather, with that date.
 - `pump_days`: each pump on each planned day, by date and then name, with its `available_minutes` after recorded waterings, and its `planned_minutes`.
 - `planned_through`: the forecast's last day, up to two weeks in all. `not_due` says nothing beyond it.
+
+## Watering early
+Fields that fall due together can be too much for their pump, and a pump may be stopped on the day that it's needed. Send its hours for those dates, and save it with `"water_early": true`, which is false if it's left out.
+
+Each day, the fields that are due get their runs first. Then the pump's other fields are considered, driest first. One gets an early run only if that leaves some field less far below its refill point on some day, and none further below on any. The field that's helped may be another one.
+
+**This won't always find the best plan.** It tries one run at a time, so it misses runs that only help together, and a shorter one that would help where a full one doesn't. **It sees no further than `planned_through`,** so a stop after the forecast's last day changes nothing.
+
+A field's `urgency`, `due_on` and place in the list are what they'd be with no early runs, so one that's only `soon` may have a run today. Its `outlook` and `too_dry_on` count all of its runs.
 
 ## How far to trust a sensor
 A rise is trusted only as far as `max_jump_percent`, plus what rain and watering could add up to field capacity. But no rule can always tell a failed probe from a real change, and these may all be believed:

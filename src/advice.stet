@@ -4,6 +4,7 @@ part promises, proofs/advice
 import json { Json }
 import time { Date }
 import ./dryness { is_drier }
+import ./early
 import ./evidence { Evidence }
 import ./farm { HoursPerDay, Pump, minutes_in }
 import ./outlook { PlannedDay, carries_on, come_after, recorded }
@@ -42,7 +43,7 @@ pub type Urgency = today | soon | not_due
 
 pub data FieldAdvice {
   field: Text,
-  urgency: Urgency,
+  urgency: Urgency,  // This and `due_on` are what they'd be with no early runs.
   due_on: Date?,
   too_dry_on: List<Date>,  // The days that end below the refill point even with these runs.
   evidence: Evidence,
@@ -100,7 +101,8 @@ pub fn Farm.advise(self, today: Date) -> Advice {
 
   coming = @weather_after(today)
   (plots, unadvised) = @plots(today, coming)
-  planned = @plan(today, plots, coming)
+  usual = @plan(today, plots, coming)
+  planned = early.add_runs(usual)
   runs = planned.runs()
   prove every date: Date {
     runs_on(runs, date) == [] or any rota in planned.rotas { rota.date == date }
@@ -110,7 +112,7 @@ pub fn Farm.advise(self, today: Date) -> Advice {
     date: today,
     planned_through: coming.last()?.0 else today,
     runs,
-    fields: by_urgency(planned.plots),
+    fields: by_urgency(planned.plots, usual.plots),
     unadvised,
     pump_days: planned.rotas.flat_map(pump_days),
   }
@@ -130,7 +132,8 @@ fn Farm.plots(self, today: Date, coming: [(Date, Weather)]) -> (List<Plot>, List
   claim have_own_names(result.0)
   claim every plot in result.0 { plot.outlook.today == today and plot.turns.is_empty() }
   claim every plot in result.0 {
-    @plantings.get(plot.name) is some(planting) and rests_on(self, planting, plot.evidence, today)
+    @plantings.get(plot.name) is some(planting)
+      and rests_on(self, planting, plot.evidence.value, today)
   }
 
   claim every name, planting in @plantings {
@@ -268,7 +271,8 @@ fn pump_days(rota: Rota) -> List<PumpDay> {
   days.sorted_by(day => day.pump[..])
 }
 
-fn by_urgency(plots: [Plot]) -> List<FieldAdvice> {
+// `usual` has the same fields, planned with no early runs.
+fn by_urgency(plots: [Plot], usual: [Plot]) -> List<FieldAdvice> {
   proved require have_own_names(plots) and every plot in plots { plot.turns.size > 0 }
   claim result.size == plots.size
   claim every field in result {
@@ -286,8 +290,8 @@ fn by_urgency(plots: [Plot]) -> List<FieldAdvice> {
     }
   }
 
-  order = List.filled_by(plots.size, i => i).sorted_by(i => plots[i].rank())
-  fields = order.map(i => field_advice(plots[i]))
+  order = List.filled_by(plots.size, i => i).sorted_by(i => usual[i].rank())
+  fields = order.map(i => field_advice(plots[i], usual[i]))
   prove every j in 0..fields.size {
     every i in 0..j {
       fields[i].field != fields[j].field and ranks_before(fields[i], fields[j])
@@ -302,20 +306,20 @@ fn by_urgency(plots: [Plot]) -> List<FieldAdvice> {
 
 spec fn shows(field: FieldAdvice, plot: Plot) -> Bool {
   field.field == plot.name
-    and field.evidence == plot.evidence
+    and field.evidence == plot.evidence.value
     and field.outlook == plot.outlook.planned
 }
 
-fn field_advice(plot: Plot) -> FieldAdvice {
+fn field_advice(plot: Plot, usual: Plot) -> FieldAdvice {
   claim shows(result, plot) and result.says_when_it_is_due()
 
-  (due, planned) = (plot.days_until_due(), plot.outlook.planned)
+  (due, planned) = (usual.days_until_due(), plot.outlook.planned)
   FieldAdvice {
     field: plot.name,
     urgency: if due is none { :not_due } else if due == 0 { :today } else { :soon },
     due_on: due.map(ahead => planned[ahead].date),
     too_dry_on: planned.filter(day => day.is_too_dry()).map(day => day.date),
-    evidence: plot.evidence,
+    evidence: plot.evidence.value,
     outlook: planned,
   }
 }

@@ -173,6 +173,7 @@ test "the generated farms reach every verdict, stage and urgency" {
   for seed in 0..40 {
     advice = advise(histories.ordinary(u64(seed)).history())
     if advice.runs.any(run => run.is_cut_short) { seen.add("cut short") }
+    if advice.runs.any(run => run.is_early) { seen.add("early") }
     if not advice.unadvised.is_empty() { seen.add("unadvised") }
     for field in advice.fields {
       seen.add(field.urgency.name)
@@ -182,5 +183,7 @@ test "the generated farms reach every verdict, stage and urgency" {
   }
 
   expect sensors.Doubt.all.all(doubt => seen.has(doubt.name))
-  expect ["today", "soon", "not_due", "cut short", "unadvised", "stage 4"].all(it => seen.has(it))
+  expect ["today", "soon", "not_due", "cut short", "early", "unadvised", "stage 4"].all(
+    it => seen.has(it)
+  )
 }

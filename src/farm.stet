@@ -6,7 +6,11 @@ import ./units { Depth, Minutes, Mm, Moisture, Name }
 pub type LitersPerMinute = Int where 1 <= it <= 100_000
 pub type HoursPerDay = Decimal(1) where 0 <= it <= 24
 
-pub data Pump is Json { liters_per_minute: LitersPerMinute, hours_per_day: HoursPerDay }
+pub data Pump is Json {
+  liters_per_minute: LitersPerMinute,
+  hours_per_day: HoursPerDay,
+  water_early: Bool = false,
+}
 
 pub fn minutes_in(hours: HoursPerDay) -> Minutes {
   hours.units * 6  // A tenth of an hour is six minutes.

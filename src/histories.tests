@@ -95,6 +95,7 @@ pub fn draw_pump(edit rng: Rng) -> Pump {
   Pump {
     liters_per_minute: rng.between(100, 3_000),
     hours_per_day: HoursPerDay.units(rng.between(0, 240)),
+    water_early: rng.below(3) > 0,
   }
 }
 

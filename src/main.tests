@@ -11,7 +11,7 @@ import ./plain_advice { expect_plain_advice }
 import ./requests { Grower }
 import ./samples
 import ./scenes {
-  hectare, loam, log_in, maize, new_grower, sign_up, standard_rules, warm_days, well,
+  grass, hectare, loam, log_in, maize, new_grower, sign_up, standard_rules, warm_days, well,
 }
 import ./season { Day }
 
@@ -32,6 +32,18 @@ test "a pump is saved, replaced by its name, and survives a crash" with scenario
     kill()
     start([])
     expect ann.get("/pumps").json_at("well") == well
+  })
+}
+
+test "a pump waters early only if it was last saved saying so" with scenarios {
+  with_server(() => {
+    ann = sign_up("ann")
+    _ = ann.put("/pumps/well", well.replace("false", "true"))
+    expect ann.get("/pumps").json_at("well.water_early") == "true"
+    expect ann.put("/pumps/well", well.replace("false", "1")).text_at("field") == "water_early"
+
+    _ = ann.put("/pumps/well", `{"liters_per_minute":1000,"hours_per_day":10}`)
+    expect ann.get("/pumps").json_at("well.water_early") == "false"
   })
 }
 
@@ -246,7 +258,7 @@ test "a grower is advised, follows the advice, and then isn't told again" with s
     expect advice.text_at("fields.0.urgency") == "today"
     expect advice.json_at("runs")
       == `[{"date":"2027-03-01","field":"north","pump":"well",`
-        + `"minutes":512,"water_mm":40.9,"room_mm":41.0,"is_cut_short":false}]`
+        + `"minutes":512,"water_mm":40.9,"room_mm":41.0,"is_cut_short":false,"is_early":false}]`
 
     _ = ann.post("/fields/north/readings", reading("06:00", "99"))
     doubted = ann.get(path)
@@ -277,8 +289,6 @@ test "a distrusted reading doesn't displace a trusted one for the same time" wit
 // It uses 5 mm a day, and 5 mm is one point of moisture.
 fn june_grower() -> TestClient {
   ann = new_grower("ann")
-  grass = `{"base_c":10,"ceiling_c":30,"stages":[{"name":"grown","from_degree_days":0,`
-    + `"water_use_factor":1,"root_depth_mm":500,"allowed_depletion_percent":40}]}`
   field =
     hectare.replace("maize", "grass").replace("2027-02-25", "2026-06-01").replace("26.0", "28")
   expect log_in("admin").put("/crops/grass", grass).status() == 200
@@ -631,6 +641,25 @@ test "a refused request, or another grower's, leaves a pump's hours as they were
     expect cy.get(path).body == `{}`
     expect cy.delete("{path}?from=2026-06-03&to=2026-06-05").status() == 204
     expect ann.get(path).body == `{"2026-06-03":0.0,"2026-06-04":0.0,"2026-06-05":0.0}`
+  })
+}
+
+test "a grower whose pump will stop is told to water early, and then isn't told again"
+    with scenarios {
+  with_server(() => {
+    (ann, path) = (june_grower(), "/advice?date=2026-06-01")
+    _ = ann.put("/fields/north", ann.get("/fields").json_at("north").replace("28.0", "25"))
+    _ = ann.put("/pumps/well", well.replace("false", "true"))
+    _ = ann.post("/pumps/well/hours", june_hours([(3, "0"), (4, "0"), (5, "0")]))
+    advice = ann.get(path)
+    expect advice.json_at("runs")
+      == `[{"date":"2026-06-01","field":"north","pump":"well",`
+        + `"minutes":312,"water_mm":24.9,"room_mm":25.0,"is_cut_short":false,"is_early":true}]`
+    expect advice.json_at("pump_days.0")
+      == `{"date":"2026-06-01","pump":"well","available_minutes":600,"planned_minutes":312}`
+
+    send_in_june(ann, 1, "waterings", watering("07:00", 312))
+    expect ann.get(path).json_at("runs") == "[]"
   })
 }
 

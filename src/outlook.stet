@@ -126,6 +126,8 @@ pub fn Outlook.new(planting: Planting, today: Day, coming: [(Date, Weather)]) ->
   Outlook { today: today.date, so_far, prospects }
 }
 
+pub fn Outlook.restarted(self) -> Outlook { Outlook { ..self, planned: [] } }
+
 // How the next day would go with this much more watering.
 pub fn Outlook.next_day(self, watering: Depth = 0) -> PlannedDay {
   next = @prospects[@planned.size]
@@ -138,10 +140,10 @@ pub fn Outlook.next_day(self, watering: Depth = 0) -> PlannedDay {
   }
 }
 
-// The water to put on in the next day, if that would end too dry.
-pub fn Outlook.water_wanted(self) -> Depth? {
+// The water to put on in the next day, if that would end too dry or is to have an early run.
+pub fn Outlook.water_wanted(self, runs_early: Bool = false) -> Depth? {
   unwatered = @next_day()
-  if not unwatered.is_too_dry() { return none }
+  if not unwatered.is_too_dry() and not runs_early { return none }
   @water_to_fill(@planned.size, unwatered.account)
 }
 

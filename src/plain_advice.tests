@@ -1,5 +1,5 @@
-// A slow, plain version of NOTES.md's "Advice", in the units of plain_account.tests. Like that one,
-// it calls none of the program's functions.
+// A slow, plain version of NOTES.md's "Advice" and "Early runs", in the units of
+// plain_account.tests. Like that one, it calls none of the program's functions.
 import time { Date }
 import ./advice { Advice, PumpDay, Urgency }
 import ./histories { FieldHistory, History, Sketch }
@@ -8,7 +8,14 @@ import ./pumping { Run }
 import ./units { Mm }
 
 // A field's day as it would go with no run.
-data Unwatered { name: Text, date: Date, entry: PlainEntry, demand: Int, refill_point: Int }
+data Unwatered {
+  name: Text,
+  date: Date,
+  entry: PlainEntry,
+  demand: Int,
+  refill_point: Int,
+  allowed_depletion: Int,
+}
 
 fn Unwatered.is_due(self) -> Bool { @entry.closing < @refill_point }
 
@@ -26,8 +33,8 @@ fn Unwatered.is_more_urgent(self, other: Unwatered) -> Bool {
 }
 
 data PlainField {
-  history: FieldHistory,
-  season: List<PlainDay>,
+  history: read FieldHistory,
+  season: Frozen<List<PlainDay>>,
   unwatered: List<Unwatered> = [],
   outlook: List<PlainEntry> = [],
 }
@@ -70,6 +77,7 @@ fn PlainField.next_day(self, farm: History, dates: [Date]) -> Unwatered {
     entry: close(entry, demand),
     demand,
     refill_point,
+    allowed_depletion: stage.allowed_depletion_percent,
   }
 }
 
@@ -120,7 +128,7 @@ fn plain_run(
   wanted = if day.is_due() {
     max(room - rain_to_come, day.refill_point + day.demand - held)
   } else {
-    0
+    room - rain_to_come
   }
 
   // These two are in hundredths of a liter.
@@ -142,32 +150,76 @@ fn plain_run(
     water_mm: Mm.units(minutes * per_minute / per_tenth_mm),
     room_mm: Mm.units(room),
     is_cut_short,
+    is_early: not day.is_due(),
   }
 }
 
-// Plans each field's days, and returns the runs.
-fn plan(farm: History, dates: [Date], edit fields: List<PlainField>) -> List<Run> {
-  var runs = List<Run>()
-  for ahead in 0..dates.size {
-    for edit field in fields { field.unwatered.push(field.next_day(farm, dates)) }
-    fields.sort_with((a, b) => a.unwatered[ahead].is_more_urgent(b.unwatered[ahead]))
+data PlainPlan {
+  farm: read History,
+  dates: [Date],
+  fields: List<PlainField>,
+  runs: List<Run> = [],
+  days_planned: Int = 0,
+}
 
-    rain_to_come =
-      dates[ahead + 1..].first_items(2).sum(date => farm.weather.get(date)?.rain_mm.units else 0)
-    for edit field in fields {
-      day = field.unwatered[ahead]
-      run = plain_run(farm, field.history, day, rain_to_come, runs)
-      field.outlook.push(
-        close(
-          PlainEntry { ..day.entry, watering: day.entry.watering + run.water_mm.units },
-          day.demand,
-        )
-      )
-      if run.minutes > 0 { runs.push(run) }
-    }
+// Gives the field at `at` its run on the latest day, and returns its minutes.
+fn PlainPlan.water(edit self, at: Int) -> Int {
+  ahead = @days_planned - 1
+  rain_to_come =
+    @dates[ahead + 1..].first_items(2).sum(date => @farm.weather.get(date)?.rain_mm.units else 0)
+  edit field = @fields[at]
+  day = field.unwatered[ahead]
+  run = plain_run(@farm, field.history, day, rain_to_come, @runs)
+  watered = PlainEntry { ..day.entry, watering: day.entry.watering + run.water_mm.units }
+  field.outlook[ahead] = close(watered, day.demand)
+  if run.minutes > 0 { @runs.push(run) }
+  run.minutes
+}
+
+// Adds a day on which only the fields that are due are watered. It leaves them in that day's order.
+fn PlainPlan.add_day(edit self) {
+  ahead = @days_planned
+  @days_planned += 1
+  for edit field in @fields {
+    field.unwatered.push(field.next_day(@farm, @dates))
+    field.outlook.push(field.unwatered[ahead].entry)
   }
 
-  runs
+  @fields.sort_with((a, b) => a.unwatered[ahead].is_more_urgent(b.unwatered[ahead]))
+  for at in 0..@fields.size {
+    if @fields[at].unwatered[ahead].is_due() { _ = @water(at) }
+  }
+}
+
+fn PlainPlan.finished_without_early_runs(take self) -> PlainPlan {
+  while @days_planned < @dates.size { @add_day() }
+
+  self
+}
+
+// Every field's shortfall on every day, in order of name and then of date.
+fn PlainPlan.shortfalls(self) -> List<Int> {
+  @fields.sorted_by(it => it.history.name[..]).flat_map(field => {
+    List.filled_by(
+      @dates.size,
+      i => max(field.unwatered[i].refill_point - field.outlook[i].closing, 0),
+    )
+  })
+}
+
+fn PlainPlan.add_early_runs(edit self) {
+  for at in 0..@fields.size {
+    day = @fields[at].unwatered[@days_planned - 1]
+    pump = @farm.pumps.get(@fields[at].history.field.pump) else panic("a field's pump exists")
+    if day.is_due() or not pump.water_early or day.allowed_depletion == 100 { continue }
+
+    var tried = copy self
+    if tried.water(at) == 0 { continue }
+    with_run = tried.finished_without_early_runs().shortfalls()
+    without_run = @finished_without_early_runs().shortfalls()
+    changes = List.filled_by(with_run.size, i => with_run[i] - without_run[i])
+    if changes.any(it => it < 0) and not changes.any(it => it > 0) { _ = @water(at) }
+  }
 }
 
 pub fn expect_plain_advice(farm: History, advice: Advice) {
@@ -181,12 +233,19 @@ pub fn expect_plain_advice(farm: History, advice: Advice) {
   var fields = List<PlainField>(), unadvised = Set<Text>()
   for history in farm.fields {
     match plain_account.plain_season(history, farm.weather, farm.today) {
-      some(season) => fields.push(PlainField { history, season })
+      some(season) => fields.push(PlainField { history, season: Frozen.of(season) })
       none => unadvised.add(history.name)
     }
   }
 
-  expect advice.runs == plan(farm, dates, edit fields)
+  var plan = PlainPlan { farm, dates, fields }
+  usual = plan.finished_without_early_runs()
+  for _ in dates {
+    plan.add_day()
+    plan.add_early_runs()
+  }
+
+  expect advice.runs == plan.runs
   expect advice.planned_through == dates[dates.size - 1]
   expect Set.of(advice.unadvised.map(it => it.field)) == unadvised
   expect advice.pump_days == dates.flat_map(date => farm.pumps.keys().sorted().map(pump => PumpDay {
@@ -196,12 +255,18 @@ pub fn expect_plain_advice(farm: History, advice: Advice) {
     planned_minutes: minutes_planned(advice.runs, pump, date),
   }))
 
-  fields.sort_with((a, b) => a.deciding_day().is_more_urgent(b.deciding_day()))
-  expect advice.fields.map(it => it.field) == fields.map(it => it.history.name)
-  for i, field in fields { field.expect_same_as(advice.fields[i]) }
+  var ranked = copy usual.fields
+  ranked.sort_with((a, b) => a.deciding_day().is_more_urgent(b.deciding_day()))
+  expect advice.fields.map(it => it.field) == ranked.map(it => it.history.name)
+  for i, advised in advice.fields {
+    ranked[i].expect_as_urgent_as(advised)
+    field = plan.fields.first_where(it => it.history.name == advised.field)
+      else panic("both plans have it")
+    field.expect_same_as(advised)
+  }
 }
 
-fn PlainField.expect_same_as(self, advised: advice.FieldAdvice) {
+fn PlainField.expect_as_urgent_as(self, advised: advice.FieldAdvice) {
   due = @unwatered.find_where(day => day.is_due())
   expect advised.due_on == due.map(ahead => @unwatered[ahead].date)
   expect advised.urgency == match due {
@@ -209,7 +274,9 @@ fn PlainField.expect_same_as(self, advised: advice.FieldAdvice) {
     some(0) => :today
     else => :soon
   }
+}
 
+fn PlainField.expect_same_as(self, advised: advice.FieldAdvice) {
   var too_dry_on = List<Date>()
   for ahead, day in @unwatered {
     if @outlook[ahead].closing < day.refill_point { too_dry_on.push(day.date) }

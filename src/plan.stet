@@ -25,7 +25,7 @@ pub spec fn Turn.is_shown_by(self, day: PlannedDay, recorded: Int) -> Bool {
 // A field while its days are being planned.
 pub type Plot {
   pub readonly name: Text,
-  pub readonly evidence: Evidence,
+  pub readonly evidence: Frozen<Evidence>,  // It can be large, and a farm has two plans.
   pub readonly outlook: Outlook,
   pub readonly turns: List<Turn> = [],
 }
@@ -45,29 +45,38 @@ pub fn Plot.new(
   coming: [(Date, Weather)],
 ) -> Plot {
   proved require come_after(evidence.today().date, coming)
-  claim result.name == name and result.evidence == evidence and result.turns.is_empty()
+  claim result.name == name and result.evidence.value == evidence and result.turns.is_empty()
 
   outlook = Outlook(planting, evidence.today(), coming)
-  Plot { name, evidence, outlook }
+  Plot { name, evidence: Frozen.of(evidence), outlook }
 }
 
-fn Plot.need(self) -> Need {
+fn Plot.restarted(self) -> Plot {
+  Plot { name: @name, evidence: @evidence, outlook: @outlook.restarted() }
+}
+
+// A stage that allows 100% depletion has no refill point, and is never watered.
+pub fn Plot.may_run_early(self, ahead: Size) -> Bool {
+  @evidence.pump.water_early and @outlook.prospects[ahead].refill_point() > 0
+}
+
+fn Plot.need(self, runs_early: Bool) -> Need {
   unwatered = @outlook.next_day()
   Need {
     name: @name,
     field: @evidence.field,
     liters_per_minute: @evidence.pump.liters_per_minute,
-    wanted: @outlook.water_wanted() else 0,
+    wanted: @outlook.water_wanted(runs_early and @may_run_early(@turns.size)) else 0,
     room: unwatered.account.room(),
     dryness: unwatered.dryness(),
   }
 }
 
-fn Plot.take_turn(edit self, minutes: Minutes) {
-  claim @turns == old @turns + [Turn { need: (old self).need(), minutes }]
+fn Plot.take_turn(edit self, runs_early: Bool, minutes: Minutes) {
+  claim @turns == old @turns + [Turn { need: (old self).need(runs_early), minutes }]
   claim @name == old @name and @evidence == old @evidence
 
-  need = @need()
+  need = @need(runs_early)
   water = need.field.depth_of(minutes * need.liters_per_minute)
   prove if minutes >= need.minutes() and fits(need, minutes + 1, need.room) { water >= need.wanted }
   day = @outlook.plan_day(water)
@@ -122,7 +131,21 @@ pub fn Plan.new(today: Date, take plots: List<Plot>) -> Plan {
   Plan { today, plots }
 }
 
-pub fn Plan.add_day(edit self, date: Date, take free: Map<Text, Minutes>) {
+// The same days, planned again with an early run for each of these dates and fields. A field that
+// isn't due is less urgent than any that is, so it gets only the time that they leave.
+pub fn Plan.with_early_runs(self, early: Set<(Date, Text)>) -> Plan {
+  var again = Plan(@today, @plots.map(plot => plot.restarted()))
+  for rota in @rotas { again.add_day(rota.date, rota.free, early) }
+
+  again
+}
+
+pub fn Plan.add_day(
+  edit self,
+  date: Date,
+  take free: Map<Text, Minutes>,
+  early: Set<(Date, Text)> = Set(),
+) {
   proved require date.day_number() == @today.day_number() + @rotas.size
   claim @today == old @today and @plots.size == old @plots.size
   claim every i, plot in @plots {
@@ -132,17 +155,22 @@ pub fn Plan.add_day(edit self, date: Date, take free: Map<Text, Minutes>) {
   claim @rotas.size == old @rotas.size + 1 and identical(@rotas[@rotas.size - 1].free, free)
   claim every ahead, rota in old @rotas { identical(@rotas[ahead], rota) }
 
-  rota = share_day(edit @plots, date, free)
+  rota = share_day(edit @plots, date, free, early)
   @rotas.push(rota)
 }
 
-fn share_day(edit plots: List<Plot>, date: Date, take free: Map<Text, Minutes>) -> Rota {
+fn share_day(
+  edit plots: List<Plot>,
+  date: Date,
+  take free: Map<Text, Minutes>,
+  early: Set<(Date, Text)>,
+) -> Rota {
   proved require have_own_names(plots)
   claim result.date == date and identical(result.free, free)
   claim plots.size == old plots.size and result.needs.size == plots.size
   claim every i, plot in plots { plot.took_part((old plots)[i], result.needs[i], result) }
 
-  rota = Rota(date, plots.map(plot => plot.need()), free)
+  rota = Rota(date, plots.map(plot => plot.need(early.has((date, plot.name)))), free)
   for i in 0..plots.size {
     invariant every done in 0..i {
       plots[done].took_part((old plots)[done], rota.needs[done], rota)
@@ -151,7 +179,8 @@ fn share_day(edit plots: List<Plot>, date: Date, take free: Map<Text, Minutes>) 
     invariant every later in i..plots.size { identical(plots[later], (old plots)[later]) }
 
     name = rota.needs[i].name
-    plots[i].take_turn(rota.runs.sum(run => if run.field == name { run.minutes } else { 0 }))
+    minutes = rota.runs.sum(run => if run.field == name { run.minutes } else { 0 })
+    plots[i].take_turn(early.has((date, name)), minutes)
   }
 
   rota

@@ -28,6 +28,7 @@ pub data Run is Json {
   water_mm: Depth,
   room_mm: Depth,
   is_cut_short: Bool,  // The pump ran out of time.
+  is_early: Bool,      // The field wasn't due that day.
 }
 
 // Whether pumping for this long puts on no more than `depth`, with nothing rounded. A tenth of a
@@ -217,6 +218,7 @@ pub fn share_out(date: Date, needs: [Need], free: Map<Text, Minutes>) -> List<Ru
       water_mm: need.field.depth_of(minutes * need.liters_per_minute),
       room_mm: need.room,
       is_cut_short: minutes < need.minutes(),
+      is_early: not need.dryness.is_too_dry(),
     })
   }
 

@@ -11,7 +11,7 @@ pub fn log_in(name: Str) -> TestClient {
     .with_login(anonymous().post("/login", "name={name}&password={name}+password", :form))
 }
 
-pub const well: Str = `{"liters_per_minute":1000,"hours_per_day":10.0}`
+pub const well: Str = `{"liters_per_minute":1000,"hours_per_day":10.0,"water_early":false}`
 pub const loam: Str = `{"field_capacity_percent":30.0,"wilting_point_percent":10.0}`
 
 pub const maize: Text = `{"base_c":10,"ceiling_c":30,"stages":[`
@@ -21,6 +21,10 @@ pub const maize: Text = `{"base_c":10,"ceiling_c":30,"stages":[`
   + `"root_depth_mm":500,"allowed_depletion_percent":40},`
   + `{"name":"ripe","from_degree_days":1500,"water_use_factor":0.3,`
   + `"root_depth_mm":500,"allowed_depletion_percent":100}]}`
+
+pub const grass: Text =
+  `{"base_c":10,"ceiling_c":30,"stages":[{"name":"grown","from_degree_days":0,`
+    + `"water_use_factor":1,"root_depth_mm":500,"allowed_depletion_percent":40}]}`
 
 pub const standard_rules: Text = `{"min_percent":2,"max_percent":60,"stuck_readings":3,`
   + `"stuck_within_percent":0.1,"max_jump_percent":5,"correction_percent":50}`

@@ -1,0 +1,129 @@
+import json
+import ./advice { Advice, Farm }
+import ./crops { Crop }
+import ./farm { HoursPerDay, Pump }
+import ./records { DayRecords, Watering }
+import ./samples { at, maize_field, warm, watering }
+import ./scenes
+import ./season { Planting }
+import ./weather { Weather }
+
+fn june(number: Int) -> Date { Date.of(2026, 6, number) else panic("that's a date") }
+
+// Each field starts June 1 with 75 mm of 100, uses 5 mm a day for a week, and is due below 60 mm.
+// The well puts on 0.08 mm a minute, and has 10 hours on each day that isn't given its own.
+fn farm_with(names: [Str], hours: [(Int, HoursPerDay)] = []) -> Farm {
+  var planting = Planting { ..maize_field(), crop: json.decode<Crop>(scenes.grass) }
+  planting.field.planted_on = june(1)
+  planting.field.moisture_at_planting_percent = 25
+  well = Pump { liters_per_minute: 1_000, hours_per_day: 10, water_early: true }
+  Farm {
+    pumps: Map.of_pairs([("well", well)]),
+    pump_hours: Map.of_pairs([("well", Map.of(hours, it => (june(it.0), it.1)))]),
+    plantings: Map.of(names, name => (Text(name), planting)),
+    weather: Map.of_pairs(
+      List.filled_by(7, i => (june(i + 1), Weather { ..warm, source: :forecast }))
+    ),
+  }
+}
+
+const stopped: List<(Int, HoursPerDay)> = [(3, 0), (4, 0), (5, 0)]
+
+fn Farm.planting(self, name: Str) -> edit Planting {
+  @plantings.get(name) else panic("no such field")
+}
+
+fn Farm.with_water_early_off(take self) -> Farm {
+  for _, edit pump in @pumps { pump.water_early = false }
+
+  self
+}
+
+// The runs advised on June 1, each as its day, its field and its minutes.
+fn Farm.runs(self) -> Text {
+  runs = @advise(june(1)).runs.map(run => {
+    "{run.date.day} {run.field} {run.minutes}"
+      + (if run.is_early { " early" } else { "" })
+      + (if run.is_cut_short { " short" } else { "" })
+  })
+
+  runs.join(", ")
+}
+
+fn Farm.dry_days(self) -> Text {
+  fields = @advise(june(1)).fields
+  fields.flat_map(it => it.too_dry_on.map(date => "{date.day} {it.field}")).join(", ")
+}
+
+test "a field isn't watered early if that wouldn't help" {
+  farm = farm_with(["a"])
+  expect farm.runs() == "4 a 500" and farm.with_water_early_off().runs() == "4 a 500"
+  expect farm.advise(june(1)).runs[0].water_mm == 40
+}
+
+test "a field is watered before its pump stops, and is as urgent as it was" {
+  farm = farm_with(["a"], stopped)
+  expect farm.runs() == "1 a 312 early" and farm.dry_days() == ""
+
+  advice = farm.advise(june(1))
+  expect advice.runs[0].water_mm == 24.9
+  expect advice.fields[0].urgency == :soon and advice.fields[0].due_on == june(4)
+  expect advice.pump_days.map(it => it.available_minutes) == [600, 600, 0, 0, 0, 600, 600]
+  expect advice.pump_days.map(it => it.planned_minutes) == [312, 0, 0, 0, 0, 0, 0]
+
+  usual = farm.with_water_early_off()
+  expect usual.runs() == "6 a 600 short" and usual.dry_days() == "4 a, 5 a"
+}
+
+test "an early run leaves room for the rain that's coming" {
+  var farm = farm_with(["a"], stopped)
+  farm.weather[june(3)] = Weather { ..warm, source: :forecast, rain_mm: 4 }
+  expect farm.runs() == "1 a 263 early" and farm.advise(june(1)).runs[0].water_mm == 21
+
+  farm.weather[june(3)] = Weather { ..warm, source: :forecast, rain_mm: 25 }
+  expect farm.runs() == "" and farm.advise(june(1)).fields[0].urgency == :not_due
+}
+
+test "one field is watered early to leave time for another" {
+  farm = farm_with(["c", "a", "b"])
+  expect farm.runs() == "1 a 312 early, 4 b 500, 4 c 100 short, 5 c 462" and farm.dry_days() == ""
+  expect farm.with_water_early_off().dry_days() == "4 c"
+
+  fields = farm.advise(june(1)).fields
+  expect fields.map(it => it.field).join(" ") == "a b c" and fields.all(it => it.due_on == june(4))
+}
+
+test "an early run gets the time that recorded waterings and due fields leave" {
+  var farm = farm_with(["a", "b"], stopped + [(1, 12)])
+  farm.planting("b").field.moisture_at_planting_percent = 22
+  farm.planting("b").records[june(1)] = DayRecords {
+    waterings: [Watering { ..watering(25), time: at(1) }],
+  }
+
+  expect farm.runs() == "1 b 475, 1 a 220 early short, 7 a 467" and farm.dry_days() == ""
+
+  advice = farm.advise(june(1))
+  expect advice.runs[1].water_mm == 17.6
+  expect advice.pump_days[0].available_minutes == 695 and advice.pump_days[0].planned_minutes == 695
+}
+
+test "there's no early run if it would make a field miss its pump's last working day" {
+  only_june_5: List<(Int, HoursPerDay)> = [(2, 0), (3, 0), (4, 0), (6, 0), (7, 0)]
+  longer = farm_with(["a"], only_june_5 + [(1, 2.5)])
+  expect longer.runs() == "5 a 562" and longer.dry_days() == "4 a"
+
+  shorter = farm_with(["a"], only_june_5 + [(1, 2)])
+  expect shorter.runs() == "1 a 120 early short, 5 a 442" and shorter.dry_days() == ""
+}
+
+test "a stage that may dry out completely gets no early run, even if the next stage is short" {
+  var farm = farm_with(["a"], [(2, 0), (3, 0), (4, 0), (5, 0)])
+  grown = farm.planting("a").crop.stages[0]
+  for (depletion, runs) in [(99, "1 a 312 early"), (100, "6 a 600 short")] {
+    farm.planting("a").crop.stages = [
+      crops.Stage { ..grown, allowed_depletion_percent: depletion },
+      crops.Stage { ..grown, from_degree_days: 10 },
+    ]
+    expect farm.runs() == runs
+  }
+}
