@@ -7,6 +7,7 @@ from support.service import Client
 
 FIELDS = 200
 WEATHER_DAYS = 3_660
+DATED_HOURS = 10_000
 FIELD_DAYS = 75_000
 RECORDS = 500_000
 BATCH = 10_000
