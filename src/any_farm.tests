@@ -17,7 +17,7 @@ fn today_of(field: FieldAdvice) -> Day {
 }
 
 test "every day balances, and opens with what the last one closed with" (sketch: Sketch) {
-  history = histories.either(sketch)
+  history = histories.each_kind(sketch)
   farm = history.farm()
   for field in advise(history).fields {
     planting = farm.plantings.get(field.field) else panic("an advised field exists")
@@ -48,7 +48,7 @@ test "the advice is the same if all or any of the distrusted readings are never 
   sketch: Sketch,
   leaves_out_all: Bool,
 ) {
-  history = histories.either(sketch)
+  history = histories.each_kind(sketch)
   var cleaned = copy history, rng = random.new(sketch.seed)
   for edit field in cleaned.fields {
     if field.field.planted_on > history.today { continue }
@@ -66,7 +66,7 @@ test "the advice is the same if all or any of the distrusted readings are never 
 
 // The test above can't see a reading that was lost when another was saved.
 test "a reading that no rules would trust can be sent at any point" (sketch: Sketch) {
-  history = histories.either(sketch)
+  history = histories.each_kind(sketch)
   var noisy = copy history, rng = random.new(sketch.seed)
   for edit field in noisy.fields {
     for (date, sent) in copy field.readings {
@@ -110,7 +110,7 @@ fn minutes_for(advice: Advice, field: Str, date: Date) -> Int {
 }
 
 test "no field is given more than its soil has room for" (sketch: Sketch) {
-  history = histories.either(sketch)
+  history = histories.each_kind(sketch)
   (farm, advice) = (history.farm(), advise(history))
   for field in advice.fields {
     for ahead, planned in field.outlook {
@@ -147,7 +147,7 @@ fn minutes_left(farm: Farm, advice: Advice, name: Str, date: Date) -> Int {
 }
 
 test "no pump is asked for more than its hours" (sketch: Sketch) {
-  history = histories.either(sketch)
+  history = histories.each_kind(sketch)
   (farm, advice) = (history.farm(), advise(history))
   for run in advice.runs { expect minutes_left(farm, advice, run.pump, run.date) >= 0 }
 }
@@ -155,7 +155,7 @@ test "no pump is asked for more than its hours" (sketch: Sketch) {
 test "a field is left too dry only if its pump has no time or its soil has no room" (
   sketch: Sketch,
 ) {
-  history = histories.either(sketch)
+  history = histories.each_kind(sketch)
   (farm, advice) = (history.farm(), advise(history))
   for field in advice.fields {
     for date in field.too_dry_on {
@@ -165,6 +165,55 @@ test "a field is left too dry only if its pump has no time or its soil has no ro
         or one_more > room(field, time.days_between(history.today, date))
     }
   }
+}
+
+fn with_water_early_off(take history: History) -> History {
+  for _, edit pump in history.pumps { pump.water_early = false }
+
+  history
+}
+
+test "watering early leaves no field further below its refill point, and none more or less urgent" (
+  sketch: Sketch,
+) {
+  history = histories.each_kind(sketch)
+  (advice, usual) = (advise(history), advise(with_water_early_off(history)))
+  expect not usual.runs.any(run => run.is_early)
+  expect advice.fields.map(it => (it.field, it.urgency, it.due_on))
+    == usual.fields.map(it => (it.field, it.urgency, it.due_on))
+
+  for i, field in advice.fields {
+    for ahead, day in field.outlook {
+      usual_closing = usual.fields[i].outlook[ahead].account.closing_mm
+      expect day.account.closing_mm >= min(usual_closing, day.refill_point_mm)
+    }
+  }
+}
+
+test "a pump runs early only on a day when it leaves no due field waiting" (sketch: Sketch) {
+  history = histories.each_kind(sketch)
+  (farm, advice) = (history.farm(), advise(history))
+  for at, run in advice.runs {
+    if not run.is_early { continue }
+    expect advice.runs[at..].all(later => later.is_early or later.date > run.date)
+    expect not advice.runs[..at].any(
+      it => it.pump == run.pump and it.date == run.date and it.is_cut_short
+    )
+
+    for field in advice.fields {
+      if field.evidence.field.pump != run.pump or not field.too_dry_on.has(run.date) { continue }
+      one_more =
+        (minutes_for(advice, field.field, run.date) + 1) * per_minute(farm, field.evidence.field)
+      expect one_more > room(field, time.days_between(history.today, run.date))
+    }
+  }
+}
+
+test "the crowded farms often have several early runs in a day, and some that are cut short" {
+  early =
+    List.filled_by(100, seed => advise(histories.crowded(u64(seed))).runs.filter(it => it.is_early))
+  expect early.count(runs => runs.group_by(it => it.date).size < runs.size) >= 10
+  expect early.count(runs => runs.any(it => it.is_cut_short)) >= 10
 }
 
 // Otherwise a change to the generator could leave the other tests with nothing to catch.

@@ -86,9 +86,14 @@ pub fn ordinary(seed: u64) -> Sketch {
   }
 }
 
-// A test that calls this runs on the sketch that it was given, and again on an ordinary one.
-pub fn either(sketch: Sketch) -> History {
-  if each(true, false) { sketch.history() } else { ordinary(sketch.seed).history() }
+// A test that calls this runs on the sketch that it was given, on an ordinary one and on a crowded
+// farm.
+pub fn each_kind(sketch: Sketch) -> History {
+  match each(0..3) {
+    0 => sketch.history()
+    1 => ordinary(sketch.seed).history()
+    else => crowded(sketch.seed)
+  }
 }
 
 pub fn draw_pump(edit rng: Rng) -> Pump {
@@ -160,6 +165,36 @@ pub fn Sketch.history(self) -> History {
     fields,
     deleted_waterings,
   }
+}
+
+// A new farm whose fields are much alike and nearly all share a pump, so they often fall due
+// together.
+pub fn crowded(seed: u64) -> History {
+  var rng = random.new(seed)
+  var history = History { today: day(0), pumps: Map(), weather: Map(), fields: [] }
+  hours_per_day = HoursPerDay.units(rng.between(30, 100))
+  history.pumps["well"] = Pump { liters_per_minute: 1_000, hours_per_day, water_early: true }
+  history.pumps["river"] = draw_pump(edit rng)
+
+  for number in 0..rng.between(8, 16) {
+    history.weather[day(number)] = draw_weather(edit rng, is_measured: false)
+    if rng.below(2) == 0 {
+      history.pump_hours[("well", day(number))] = draw_hours(edit rng)
+    }
+  }
+
+  Planting { field, soil, crop, rules, .. } = maize_field()
+  for number in reverse 0..rng.between(3, 7) {
+    var drawn = FieldHistory { name: "field {number}", field, soil, crop, rules }
+    drawn.field.area_m2 = 5_000 * rng.between(1, 2)
+    drawn.field.moisture_at_planting_percent = Points.units(rng.between(11, 14) * 20)
+    if rng.below(6) == 0 { drawn.field.pump = "river" }
+    if rng.below(4) == 0 { drawn.crop = draw_crop(edit rng, 9) }
+    if rng.below(6) == 0 { drawn.waterings.push((day(0), draw_watering(edit rng))) }
+    history.fields.push(drawn)
+  }
+
+  history
 }
 
 pub fn draw_weather(edit rng: Rng, is_measured: Bool) -> Weather {

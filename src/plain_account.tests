@@ -214,7 +214,7 @@ pub fn plain_season(
 }
 
 test "every day's stage, verdicts and amounts are the plain version's" (sketch: Sketch) {
-  history = histories.either(sketch)
+  history = histories.each_kind(sketch)
   for field in history.fields {
     expected = plain_season(field, history.weather, history.today)
     days = field.planting().season(history.weather, history.today) catch _ {

@@ -292,6 +292,6 @@ fn PlainField.expect_same_as(self, advised: advice.FieldAdvice) {
 }
 
 test "the runs, the outlooks and their order are the plain version's" (sketch: Sketch) {
-  history = histories.either(sketch)
+  history = histories.each_kind(sketch)
   expect_plain_advice(history, history.farm().advise(history.today))
 }
