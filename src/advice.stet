@@ -76,6 +76,7 @@ pub fn Farm.advise(self, today: Date) -> Advice {
   }
 
   claim fits_the_pumps(self, result)
+  claim every day in result.pump_days { is_pump_day_of(self, result, day) }
 
   // No field is passed over, on any day of the plan.
   claim every field in result.fields { field.outlook.last()?.date == result.planned_through }
@@ -83,7 +84,14 @@ pub fn Farm.advise(self, today: Date) -> Advice {
     every ahead, day in field.outlook { is_not_passed_over(self, result, field, ahead, day) }
   }
 
-  // The runs are in order of date and then of urgency, and the fields in order of urgency.
+  // An early run takes no time from a field that's due.
+  claim every run in result.runs {
+    every field in result.fields {
+      every ahead, day in field.outlook { leaves_enough(result, run, field, ahead, day) }
+    }
+  }
+
+  // The runs are in order of date and then of urgency.
   claim every j in 0..result.runs.size {
     every i in 0..j {
       result.runs[i].date.day_number() <= result.runs[j].date.day_number()
@@ -94,14 +102,12 @@ pub fn Farm.advise(self, today: Date) -> Advice {
     are_in_order(runs_on(result.runs, date), result.fields, date.day_number() - today.day_number())
   }
 
-  claim every field in result.fields { field.says_when_it_is_due() }
-  claim every j in 0..result.fields.size {
-    every i in 0..j { ranks_before(result.fields[i], result.fields[j]) }
+  // The plan with no early runs sets each field's urgency and place, and leaves none less dry.
+  claim if @usual_plan(today) returns (when_due, _) {
+    are_ranked_by(result.fields, when_due.plots) and are_no_drier(result.fields, when_due.plots)
   }
 
-  coming = @weather_after(today)
-  (plots, unadvised) = @plots(today, coming)
-  usual = @plan(today, plots, coming)
+  (usual, unadvised) = @usual_plan(today)
   planned = early.add_runs(usual)
   runs = planned.runs()
   prove every date: Date {
@@ -110,7 +116,7 @@ pub fn Farm.advise(self, today: Date) -> Advice {
 
   advice = Advice {
     date: today,
-    planned_through: coming.last()?.0 else today,
+    planned_through: planned.rotas[planned.rotas.size - 1].date,
     runs,
     fields: by_urgency(planned.plots, usual.plots),
     unadvised,
@@ -122,15 +128,43 @@ pub fn Farm.advise(self, today: Date) -> Advice {
   proof runs_are_the_fields(advice, planned)
   proof none_is_passed_over(self, advice, planned)
   proof runs_are_in_order(advice, planned)
-  prove planned.rotas[coming.size].date == advice.planned_through
+  proof due_fields_come_first(advice, planned)
   advice
+}
+
+// The plan in which fields are watered only when they're due.
+fn Farm.usual_plan(self, today: Date) -> (Plan, List<Unadvised>) {
+  claim result.0.today == today and result.0.rotas.size > 0
+  claim every plot in result.0.plots {
+    plot.has_no_early_runs()
+      and plot.outlook.prospects.size == result.0.rotas.size
+      and @plantings.get(plot.name) is some(planting)
+      and rests_on(self, planting, plot.evidence.value, today)
+  }
+
+  claim every name, planting in @plantings {
+    if planting.season(@weather, today) returns _ {
+      any plot in result.0.plots { plot.name == name }
+    }
+  }
+
+  claim has_pump_time_of(self, result.0)
+
+  coming = @weather_after(today)
+  (plots, unadvised) = @plots(today, coming)
+  (@plan(today, plots, coming), unadvised)
 }
 
 // A plot for each field that has an account, and the reason why each other one has none.
 fn Farm.plots(self, today: Date, coming: [(Date, Weather)]) -> (List<Plot>, List<Unadvised>) {
   proved require come_after(today, coming)
   claim have_own_names(result.0)
-  claim every plot in result.0 { plot.outlook.today == today and plot.turns.is_empty() }
+  claim every plot in result.0 {
+    plot.outlook.today == today
+      and plot.turns.is_empty()
+      and plot.outlook.prospects.size == coming.size + 1
+  }
+
   claim every plot in result.0 {
     @plantings.get(plot.name) is some(planting)
       and rests_on(self, planting, plot.evidence.value, today)
@@ -164,15 +198,9 @@ fn Farm.plan(self, today: Date, take plots: List<Plot>, coming: [(Date, Weather)
   claim result.today == today
     and result.plots.size == plots.size
     and result.rotas.size == coming.size + 1
-  claim every i, plot in result.plots {
-    plot.name == plots[i].name and plot.evidence == plots[i].evidence
-  }
+  claim every i, plot in result.plots { plot.is_same_field(plots[i]) and plot.has_no_early_runs() }
 
-  claim every rota in result.rotas {
-    every pump: Text {
-      (rota.free.get(pump) else 0) == available(self, pump, today, rota.date)
-    }
-  }
+  claim has_pump_time_of(self, result)
 
   var planned = Plan(today, plots)
   planned.add_day(today, @free_minutes(today, @minutes_run(today, 0)))
@@ -263,6 +291,8 @@ fn Farm.free_minutes(self, date: Date, used: Map<Text, Int>) -> Map<Text, Minute
 }
 
 fn pump_days(rota: Rota) -> List<PumpDay> {
+  claim every day in result { shows_pump(day, rota) }
+
   days = rota.free.map((pump, available_minutes) => {
     planned_minutes = rota.runs.sum(run => if run.pump == pump { run.minutes } else { 0 })
     PumpDay { date: rota.date, pump, available_minutes, planned_minutes }
@@ -273,7 +303,11 @@ fn pump_days(rota: Rota) -> List<PumpDay> {
 
 // `usual` has the same fields, planned with no early runs.
 fn by_urgency(plots: [Plot], usual: [Plot]) -> List<FieldAdvice> {
-  proved require have_own_names(plots) and every plot in plots { plot.turns.size > 0 }
+  proved require have_own_names(usual) and plots.size == usual.size
+  proved require every i, plot in plots {
+    plot.is_same_field(usual[i]) and plot.turns.size > 0 and plot.turns.size == usual[i].turns.size
+  }
+
   claim result.size == plots.size
   claim every field in result {
     any plot in plots { shows(field, plot) }
@@ -283,22 +317,27 @@ fn by_urgency(plots: [Plot], usual: [Plot]) -> List<FieldAdvice> {
     any field in result { shows(field, plot) }
   }
 
-  claim every field in result { field.says_when_it_is_due() }
   claim every j in 0..result.size {
-    every i in 0..j {
-      result[i].field != result[j].field and ranks_before(result[i], result[j])
-    }
+    every i in 0..j { result[i].field != result[j].field }
   }
+
+  claim are_ranked_by(result, usual)
 
   order = List.filled_by(plots.size, i => i).sorted_by(i => usual[i].rank())
   fields = order.map(i => field_advice(plots[i], usual[i]))
   prove every j in 0..fields.size {
     every i in 0..j {
-      fields[i].field != fields[j].field and ranks_before(fields[i], fields[j])
+      fields[i].field != fields[j].field
+        and ranks_before(
+          fields[i].with_outlook_of(usual[order[i]]),
+          fields[j].with_outlook_of(usual[order[j]]),
+        )
     }
   } by {
     prove order[i] != order[j]
-    rank_is_urgency(plots[order[i]], plots[order[j]], fields[i], fields[j])
+    spec a = usual[order[i]]
+    spec b = usual[order[j]]
+    rank_is_urgency(a, b, fields[i].with_outlook_of(a), fields[j].with_outlook_of(b))
   }
 
   fields
@@ -311,13 +350,14 @@ spec fn shows(field: FieldAdvice, plot: Plot) -> Bool {
 }
 
 fn field_advice(plot: Plot, usual: Plot) -> FieldAdvice {
-  claim shows(result, plot) and result.says_when_it_is_due()
+  proved require plot.is_same_field(usual) and plot.turns.size == usual.turns.size
+  claim shows(result, plot) and result.with_outlook_of(usual).says_when_it_is_due()
 
   (due, planned) = (usual.days_until_due(), plot.outlook.planned)
   FieldAdvice {
     field: plot.name,
     urgency: if due is none { :not_due } else if due == 0 { :today } else { :soon },
-    due_on: due.map(ahead => planned[ahead].date),
+    due_on: due.map(ahead => usual.outlook.planned[ahead].date),
     too_dry_on: planned.filter(day => day.is_too_dry()).map(day => day.date),
     evidence: plot.evidence.value,
     outlook: planned,

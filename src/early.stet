@@ -2,6 +2,7 @@
 // thousands of trials, so they follow only each field's water, and leave the runs to a Plan.
 import time { Date }
 import ./dryness { Dryness }
+import ./outlook { PlannedDay }
 import ./plan { Plan, Plot }
 import ./pumping
 import ./soils { RootZone }
@@ -9,14 +10,38 @@ import ./units { Minutes, Mm }
 
 // `usual` is the plan with no early runs.
 pub fn add_runs(usual: Plan) -> Plan {
-  var chosen = Set<(Date, Text)>()
+  claim result.has_same_days_and_fields(usual)
+  claim every i, plot in result.plots {
+    is_no_drier(plot.outlook.planned, usual.plots[i].outlook.planned)
+  }
+
+  claim if every plot in usual.plots { not plot.evidence.pump.water_early } {
+    identical(result, usual)
+  }
+
   waiting = usual.plots.filter(plot => plot.evidence.pump.water_early).sorted_by(it => it.name[..])
+  if waiting.is_empty() { return usual }
+
+  var chosen = Set<(Date, Text)>()
   for pump, plots in waiting.group_by(plot => plot.evidence.field.pump) {
     free = usual.rotas.map(rota => rota.free.get(pump) else panic("a field's pump exists"))
     chosen.extend(Sharers { plots, free }.early_runs())
   }
 
-  usual.with_early_runs(chosen)
+  // Nothing proves that the trials went as the plan does, so the plan itself is checked.
+  planned = usual.with_early_runs(chosen)
+  for i, plot in planned.plots {
+    if not is_no_drier(plot.outlook.planned, usual.plots[i].outlook.planned) {
+      panic("an early run leaves no field further below its refill point")
+    }
+  }
+
+  planned
+}
+
+pub fn is_no_drier(days: [PlannedDay], usual: [PlannedDay]) -> Bool {
+  days.size == usual.size
+    and every ahead, day in days { day.shortfall() <= usual[ahead].shortfall() }
 }
 
 // The fields that share a pump, in order of name, and the minutes that it has on each day. No other

@@ -127,3 +127,10 @@ test "a stage that may dry out completely gets no early run, even if the next st
     expect farm.runs() == runs
   }
 }
+
+test "the last check refuses an outlook that's further below its refill point on any day" {
+  watered = farm_with(["a"], stopped).advise(june(1)).fields[0].outlook
+  usual = farm_with(["a"], stopped).with_water_early_off().advise(june(1)).fields[0].outlook
+  expect is_no_drier(watered, usual) and is_no_drier(usual, usual)
+  expect not is_no_drier(usual, watered) and not is_no_drier(watered[..3], usual)
+}

@@ -25,6 +25,8 @@ pub data PlannedDay { date: Date, stage: Text, refill_point_mm: Level, account: 
 
 pub fn PlannedDay.is_too_dry(self) -> Bool { @account.closing_mm < @refill_point_mm }
 
+pub fn PlannedDay.shortfall(self) -> Mm { max(@refill_point_mm - @account.closing_mm, 0) }
+
 pub fn PlannedDay.dryness(self) -> Dryness {
   Dryness { water: @account.closing_mm, refill_point: @refill_point_mm }
 }
@@ -74,6 +76,10 @@ pub spec fn come_after(today: Date, coming: [(Date, Weather)]) -> Bool {
   every i, day in coming { day.0.day_number() == today.day_number() + i + 1 }
 }
 
+pub spec fn rain_on(prospects: [Prospect], ahead: Int) -> Int {
+  prospects.get(ahead)?.conditions.rain.units else 0
+}
+
 pub type Outlook {
   pub readonly today: Date,
   pub readonly so_far: Entry,  // Today's entry in the account.
@@ -81,6 +87,7 @@ pub type Outlook {
   pub readonly planned: List<PlannedDay> = [],
 }
   claim carries_on(@today, @so_far, @planned)
+  claim every ahead, day in @planned { day.account.rain_mm.units == rain_on(@prospects, ahead) }
   claim every ahead, day in @prospects {
     day.date.day_number() == @today.day_number() + ahead
       and day.conditions.sensed is none
@@ -94,6 +101,7 @@ pub type Outlook {
 pub fn Outlook.new(planting: Planting, today: Day, coming: [(Date, Weather)]) -> Outlook {
   proved require come_after(today.date, coming)
   claim result.today == today.date and result.so_far == today.account and result.planned.is_empty()
+  claim result.prospects.size == coming.size + 1
 
   Planting { soil, crop, .. } = planting
   so_far = today.account
@@ -151,6 +159,9 @@ pub fn Outlook.water_wanted(self, runs_early: Bool = false) -> Depth? {
 // It's enough to fill the soil, less the rain that's coming, but at least enough to see the crop
 // through the day.
 pub fn Outlook.water_to_fill(self, ahead: Size, unwatered: Entry) -> Depth {
+  claim result.units
+    >= unwatered.room().units - rain_on(@prospects, ahead + 1) - rain_on(@prospects, ahead + 2)
+
   day = @prospects[ahead]
   later = @prospects[ahead + 1..].first_items(rain_lookahead_days)
   unmet_demand = day.conditions.demand - unwatered.crop_use_mm
@@ -161,7 +172,7 @@ pub fn Outlook.water_to_fill(self, ahead: Size, unwatered: Entry) -> Depth {
 pub fn Outlook.plan_day(edit self, watering: Depth) -> PlannedDay {
   spec earlier = recorded(old @so_far, old @planned.size)
   claim @planned == old @planned + [result]
-  claim @today == old @today and @so_far == old @so_far
+  claim @today == old @today and @so_far == old @so_far and @prospects == old @prospects
 
   // The day shows the watering, and what it would have been without it.
   claim result.account.watering_mm.units == earlier + watering.units

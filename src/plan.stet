@@ -1,7 +1,7 @@
 // Plans a farm's pumping a day at a time, and carries each field's outlook forward by its share.
 import time { Date }
 import ./evidence { Evidence }
-import ./outlook { Outlook, PlannedDay, come_after, recorded }
+import ./outlook { Outlook, PlannedDay, come_after, rain_on, recorded }
 import ./pumping { Need, Rota, Run, depth, fits, minutes_for }
 import ./season { Planting }
 import ./units { Minutes }
@@ -11,16 +11,17 @@ import ./weather { Weather }
 pub data Turn { need: Need, minutes: Minutes }
 
 // Whether this day of the field's outlook had that need and counts those minutes, and ends too dry
-// only if they fell short or filled the soil. A field that isn't due wants nothing.
+// only if they fell short or filled the soil.
 pub spec fn Turn.is_shown_by(self, day: PlannedDay, recorded: Int) -> Bool {
   @need.room.units == day.room_for_run(recorded)
     and @need.dryness == day.without_run(recorded)
     and day.account.watering_mm.units == recorded + depth(@need, @minutes)
-    and (@need.dryness.is_too_dry() or @need.wanted == 0)
     and (not day.is_too_dry()
       or @minutes < @need.minutes()
       or not fits(@need, @minutes + 1, @need.room))
 }
+
+spec fn Turn.is_early(self) -> Bool { not @need.dryness.is_too_dry() and @need.wanted > 0 }
 
 // A field while its days are being planned.
 pub type Plot {
@@ -38,6 +39,28 @@ pub type Plot {
       and turn.is_shown_by(@outlook.planned[ahead], recorded(@outlook.so_far, ahead))
   }
 
+  // A field that's due wants filling, and any other wants nothing unless it may be watered early.
+  claim every ahead, turn in @turns {
+    if turn.need.dryness.is_too_dry() {
+      turn.need.wanted.units
+        >= turn.need.room.units
+          - rain_on(@outlook.prospects, ahead + 1)
+          - rain_on(@outlook.prospects, ahead + 2)
+    } else {
+      turn.need.wanted == 0 or @evidence.pump.water_early and turn.need.dryness.refill_point > 0
+    }
+  }
+
+pub spec fn Plot.has_no_early_runs(self) -> Bool {
+  every turn in @turns { not turn.is_early() }
+}
+
+pub spec fn Plot.is_same_field(self, other: Plot) -> Bool {
+  @name == other.name
+    and @evidence == other.evidence
+    and @outlook.prospects == other.outlook.prospects
+}
+
 pub fn Plot.new(
   name: Str,
   planting: Planting,
@@ -46,6 +69,7 @@ pub fn Plot.new(
 ) -> Plot {
   proved require come_after(evidence.today().date, coming)
   claim result.name == name and result.evidence.value == evidence and result.turns.is_empty()
+  claim result.outlook.prospects.size == coming.size + 1
 
   outlook = Outlook(planting, evidence.today(), coming)
   Plot { name, evidence: Frozen.of(evidence), outlook }
@@ -74,7 +98,8 @@ fn Plot.need(self, runs_early: Bool) -> Need {
 
 fn Plot.take_turn(edit self, runs_early: Bool, minutes: Minutes) {
   claim @turns == old @turns + [Turn { need: (old self).need(runs_early), minutes }]
-  claim @name == old @name and @evidence == old @evidence
+  claim @is_same_field(old self)
+  claim runs_early or not @turns[@turns.size - 1].is_early()
 
   need = @need(runs_early)
   water = need.field.depth_of(minutes * need.liters_per_minute)
@@ -131,11 +156,29 @@ pub fn Plan.new(today: Date, take plots: List<Plot>) -> Plan {
   Plan { today, plots }
 }
 
+pub spec fn Plan.has_same_days_and_fields(self, other: Plan) -> Bool {
+  @today == other.today
+    and @rotas.size == other.rotas.size
+    and @plots.size == other.plots.size
+    and (every ahead, rota in @rotas { identical(rota.free, other.rotas[ahead].free) })
+    and every i, plot in @plots { plot.is_same_field(other.plots[i]) }
+}
+
 // The same days, planned again with an early run for each of these dates and fields. A field that
 // isn't due is less urgent than any that is, so it gets only the time that they leave.
 pub fn Plan.with_early_runs(self, early: Set<(Date, Text)>) -> Plan {
+  claim result.has_same_days_and_fields(self)
+
   var again = Plan(@today, @plots.map(plot => plot.restarted()))
-  for rota in @rotas { again.add_day(rota.date, rota.free, early) }
+  for ahead, rota in @rotas {
+    invariant again.today == @today
+      and again.rotas.size == ahead
+      and again.plots.size == @plots.size
+    invariant every i, plot in again.plots { plot.is_same_field(@plots[i]) }
+    invariant every done in 0..ahead { identical(again.rotas[done].free, @rotas[done].free) }
+
+    again.add_day(rota.date, rota.free, early)
+  }
 
   again
 }
@@ -149,7 +192,8 @@ pub fn Plan.add_day(
   proved require date.day_number() == @today.day_number() + @rotas.size
   claim @today == old @today and @plots.size == old @plots.size
   claim every i, plot in @plots {
-    plot.name == (old @plots)[i].name and plot.evidence == (old @plots)[i].evidence
+    plot.is_same_field((old @plots)[i])
+      and if early.is_empty() and (old @plots)[i].has_no_early_runs() { plot.has_no_early_runs() }
   }
 
   claim @rotas.size == old @rotas.size + 1 and identical(@rotas[@rotas.size - 1].free, free)
@@ -169,11 +213,15 @@ fn share_day(
   claim result.date == date and identical(result.free, free)
   claim plots.size == old plots.size and result.needs.size == plots.size
   claim every i, plot in plots { plot.took_part((old plots)[i], result.needs[i], result) }
+  claim if early.is_empty() {
+    every plot in plots { not plot.turns[plot.turns.size - 1].is_early() }
+  }
 
   rota = Rota(date, plots.map(plot => plot.need(early.has((date, plot.name)))), free)
   for i in 0..plots.size {
     invariant every done in 0..i {
       plots[done].took_part((old plots)[done], rota.needs[done], rota)
+        and (not early.is_empty() or not plots[done].turns[plots[done].turns.size - 1].is_early())
     }
 
     invariant every later in i..plots.size { identical(plots[later], (old plots)[later]) }
@@ -187,8 +235,7 @@ fn share_day(
 }
 
 spec fn Plot.took_part(self, before: Plot, need: Need, rota: Rota) -> Bool {
-  @name == before.name
-    and @evidence == before.evidence
+  @is_same_field(before)
     and @turns.size == before.turns.size + 1
     and before.turns.is_prefix_of(@turns)
     and @turns[before.turns.size].need == need

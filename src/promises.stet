@@ -1,4 +1,4 @@
-// Rules 3, 4 and 5 in NOTES.md, stated of the whole advice. `Farm.advise` claims each one.
+// Rules 3, 4, 5, 9 and 10 in NOTES.md, stated of the whole advice. `Farm.advise` claims each one.
 // Water is in tenths of a millimeter.
 part of advice
 
@@ -44,7 +44,8 @@ spec fn fits_the_soil(advice: Advice, field: FieldAdvice) -> Bool {
     }
 }
 
-// Whether this is the field's only run on a day that it's due, and shows the right amounts.
+// Whether this is the field's only run that day, and shows the right amounts. It's early just if
+// the field isn't due, which its pump and its stage have to allow.
 spec fn is_run_of(advice: Advice, field: FieldAdvice, run: Run) -> Bool {
   run.field == field.field
     and run.pump == field.evidence.field.pump
@@ -53,7 +54,8 @@ spec fn is_run_of(advice: Advice, field: FieldAdvice, run: Run) -> Bool {
     and run.water_mm.units == field.pumped(run.minutes) / field.tenth_mm()
     and any ahead, day in field.outlook {
       day.date == run.date
-        and field.is_due(ahead)
+        and run.is_early == not field.is_due(ahead)
+        and (not run.is_early or field.evidence.pump.water_early and day.refill_point_mm > 0)
         and run.room_mm.units == day.room_for_run(field.recorded(ahead))
     }
 }
@@ -116,6 +118,11 @@ spec fn fits_the_pumps(farm: Farm, advice: Advice) -> Bool {
   }
 }
 
+spec fn is_pump_day_of(farm: Farm, advice: Advice, day: PumpDay) -> Bool {
+  day.available_minutes == available(farm, day.pump, advice.date, day.date)
+    and day.planned_minutes == minutes_on(runs_on(advice.runs, day.date), day.pump)
+}
+
 // Whether field `a` is the more urgent on the day that's `ahead` of today. It is if it would end
 // that day the drier with no run, or else if it's first by name.
 spec fn is_ahead_of(a: FieldAdvice, b: FieldAdvice, ahead: Int) -> Bool {
@@ -143,6 +150,43 @@ spec fn is_not_passed_over(
           advice.minutes(other, day.date) == 0
         }
       }
+  } else {
+    true
+  }
+}
+
+spec fn FieldAdvice.rain_on(self, ahead: Int) -> Int {
+  @outlook.get(ahead)?.account.rain_mm.units else 0
+}
+
+// The field has no room for another minute, or else it isn't left too dry, and is filled
+// apart from the next two days' rain.
+spec fn has_all_it_can_use(
+  advice: Advice,
+  field: FieldAdvice,
+  ahead: Int,
+  day: PlannedDay,
+) -> Bool {
+  minutes = advice.minutes(field, day.date)
+  to_fill =
+    day.room_for_run(field.recorded(ahead)) - field.rain_on(ahead + 1) - field.rain_on(ahead + 2)
+  not field.has_room(ahead, day, minutes + 1)
+    or not day.is_too_dry() and field.pumped(minutes) >= to_fill * field.tenth_mm()
+}
+
+// Rule 10.
+spec fn leaves_enough(
+  advice: Advice,
+  run: Run,
+  field: FieldAdvice,
+  ahead: Int,
+  day: PlannedDay,
+) -> Bool {
+  if run.is_early
+      and run.pump == field.evidence.field.pump
+      and run.date == day.date
+      and field.is_due(ahead) {
+    has_all_it_can_use(advice, field, ahead, day)
   } else {
     true
   }
@@ -190,6 +234,49 @@ spec fn ranks_before(a: FieldAdvice, b: FieldAdvice) -> Bool {
       if a.is_ranked_by(a_ahead) and b.is_ranked_by(b_ahead) {
         a_ahead < b_ahead or a_ahead == b_ahead and is_ahead_of(a, b, a_ahead)
       }
+    }
+  }
+}
+
+spec fn FieldAdvice.with_outlook_of(self, plot: Plot) -> FieldAdvice {
+  FieldAdvice { ..self, outlook: plot.outlook.planned }
+}
+
+// Whether each field says when it's due, and is in order of urgency, by its outlook in `usual`.
+spec fn are_ranked_by(fields: [FieldAdvice], usual: [Plot]) -> Bool {
+  (every field in fields {
+    any plot in usual {
+      plot.name == field.field and field.with_outlook_of(plot).says_when_it_is_due()
+    }
+  })
+    and every j in 0..fields.size {
+      every i in 0..j {
+        every a in usual {
+          every b in usual {
+            if a.name == fields[i].field and b.name == fields[j].field {
+              ranks_before(fields[i].with_outlook_of(a), fields[j].with_outlook_of(b))
+            }
+          }
+        }
+      }
+    }
+}
+
+spec fn shortfall(day: PlannedDay) -> Int {
+  max(day.refill_point_mm.units - day.account.closing_mm.units, 0)
+}
+
+// Rule 9. If none of the fields' pumps waters early, their outlooks are just those in `usual`.
+spec fn are_no_drier(fields: [FieldAdvice], usual: [Plot]) -> Bool {
+  every field in fields {
+    any plot in usual {
+      plot.name == field.field
+        and (every ahead, day in field.outlook {
+          plot.outlook.planned.get(ahead) is some(usual_day)
+            and shortfall(day) <= shortfall(usual_day)
+        })
+        and (field.outlook == plot.outlook.planned
+          or any other in usual { other.evidence.pump.water_early })
     }
   }
 }

@@ -81,6 +81,7 @@ pub spec fn serves(run: Run, need: Need) -> Bool {
   run.field == need.name
     and run.pump == need.field.pump
     and run.room_mm == need.room
+    and run.is_early == not need.dryness.is_too_dry()
     and run.water_mm.units == depth(need, run.minutes)
 }
 

@@ -15,6 +15,20 @@ spec fn reports(advice: Advice, planned: Plan) -> Bool {
     }
 }
 
+spec fn has_pump_time_of(farm: Farm, planned: Plan) -> Bool {
+  every rota in planned.rotas {
+    every pump: Text {
+      (rota.free.get(pump) else 0) == available(farm, pump, planned.today, rota.date)
+    }
+  }
+}
+
+spec fn shows_pump(day: PumpDay, rota: Rota) -> Bool {
+  day.date == rota.date
+    and day.available_minutes == (rota.free.get(day.pump) else 0)
+    and day.planned_minutes == minutes_on(rota.runs, day.pump)
+}
+
 // The advice shows the turn that the plot at `at` took on the day that's `ahead` of today.
 proof fn shows_turn(advice: Advice, planned: Plan, field: FieldAdvice, at: Int, ahead: Int) {
   require reports(advice, planned)
@@ -31,7 +45,10 @@ proof fn shows_turn(advice: Advice, planned: Plan, field: FieldAdvice, at: Int, 
   claim turn.need.liters_per_minute == field.evidence.pump.liters_per_minute
   claim turn.is_shown_by(day, field.recorded(ahead))
   claim field.has_room(ahead, day, turn.minutes)
-  claim turn.minutes == 0 or field.is_due(ahead)
+  claim field.is_due(ahead) == turn.need.dryness.is_too_dry()
+  claim turn.minutes == 0
+    or field.is_due(ahead)
+    or field.evidence.pump.water_early and day.refill_point_mm > 0
 }
 
 proof fn soil_has_room(advice: Advice, planned: Plan) {
@@ -81,13 +98,7 @@ proof fn shows_dryness(field: FieldAdvice, plot: Plot) {
 }
 
 proof fn none_is_passed_over(farm: Farm, advice: Advice, planned: Plan) {
-  require reports(advice, planned)
-  require every rota in planned.rotas {
-    every pump: Text {
-      (rota.free.get(pump) else 0) == available(farm, pump, advice.date, rota.date)
-    }
-  }
-
+  require reports(advice, planned) and has_pump_time_of(farm, planned)
   claim every field in advice.fields {
     every ahead, day in field.outlook { is_not_passed_over(farm, advice, field, ahead, day) }
   }
@@ -114,6 +125,66 @@ proof fn none_is_passed_over(farm: Farm, advice: Advice, planned: Plan) {
       }
     }
   }
+}
+
+// A field that's due is more urgent than one that isn't, so it has had all of its minutes.
+proof fn is_served_first(rota: Rota, run: Run, due: pumping.Need) {
+  require rota.runs.has(run) and run.is_early
+  require rota.needs.has(due) and due.field.pump == run.pump and due.dryness.is_too_dry()
+  claim minutes_for(rota.runs, due.name) == due.minutes()
+
+  if rota.needs.first_where(need => pumping.serves(run, need)) is some(not_due) {
+    prove is_drier(due.dryness, not_due.dryness)
+    prove pumping.is_more_urgent(due, not_due)
+  }
+}
+
+proof fn due_fields_come_first(advice: Advice, planned: Plan) {
+  require reports(advice, planned)
+  require every plot in planned.plots { plot.outlook.prospects.size == planned.rotas.size }
+  claim every run in advice.runs {
+    every field in advice.fields {
+      every ahead, day in field.outlook { leaves_enough(advice, run, field, ahead, day) }
+    }
+  }
+
+  prove every run in advice.runs {
+    every field in advice.fields {
+      every ahead, day in field.outlook { leaves_enough(advice, run, field, ahead, day) }
+    }
+  } by {
+    if planned.plots.find_where(plot => shows(field, plot)) is some(at) {
+      shows_turn(advice, planned, field, at, ahead)
+      spec plot = planned.plots[at]
+      spec turn = plot.turns[ahead]
+      if run.is_early
+          and run.pump == turn.need.field.pump
+          and run.date == day.date
+          and field.is_due(ahead) {
+        prove planned.rotas[ahead].runs.has(run)
+        is_served_first(planned.rotas[ahead], run, turn.need)
+        prove field.rain_on(ahead + 1) == outlook.rain_on(plot.outlook.prospects, ahead + 1)
+        prove field.rain_on(ahead + 2) == outlook.rain_on(plot.outlook.prospects, ahead + 2)
+        is_filled(advice, field, ahead, day, turn)
+      }
+    }
+  }
+}
+
+proof fn is_filled(
+  advice: Advice,
+  field: FieldAdvice,
+  ahead: Int,
+  day: PlannedDay,
+  turn: plan.Turn,
+) {
+  require turn.need.field == field.evidence.field
+    and turn.need.liters_per_minute == field.evidence.pump.liters_per_minute
+  require turn.is_shown_by(day, field.recorded(ahead))
+  require turn.minutes == advice.minutes(field, day.date) and turn.minutes == turn.need.minutes()
+  require turn.need.wanted.units
+    >= turn.need.room.units - field.rain_on(ahead + 1) - field.rain_on(ahead + 2)
+  claim has_all_it_can_use(advice, field, ahead, day)
 }
 
 proof fn day_is_in_order(advice: Advice, planned: Plan, ahead: Int) {
