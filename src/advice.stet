@@ -123,7 +123,7 @@ pub fn Farm.advise(self, today: Date) -> Advice {
     pump_days: planned.rotas.flat_map(pump_days),
   }
 
-  prove reports(advice, planned)
+  prove reports(advice, planned)  // Each lemma below starts from this.
   proof soil_has_room(advice, planned)
   proof runs_are_the_fields(advice, planned)
   proof none_is_passed_over(self, advice, planned)

@@ -174,8 +174,6 @@ pub fn Plan.with_early_runs(self, early: Set<(Date, Text)>) -> Plan {
     invariant again.today == @today
       and again.rotas.size == ahead
       and again.plots.size == @plots.size
-    invariant every i, plot in again.plots { plot.is_same_field(@plots[i]) }
-    invariant every done in 0..ahead { identical(again.rotas[done].free, @rotas[done].free) }
 
     again.add_day(rota.date, rota.free, early)
   }

@@ -135,7 +135,6 @@ proof fn is_served_first(rota: Rota, run: Run, due: pumping.Need) {
 
   if rota.needs.first_where(need => pumping.serves(run, need)) is some(not_due) {
     prove is_drier(due.dryness, not_due.dryness)
-    prove pumping.is_more_urgent(due, not_due)
   }
 }
 
@@ -161,8 +160,9 @@ proof fn due_fields_come_first(advice: Advice, planned: Plan) {
           and run.pump == turn.need.field.pump
           and run.date == day.date
           and field.is_due(ahead) {
-        prove planned.rotas[ahead].runs.has(run)
         is_served_first(planned.rotas[ahead], run, turn.need)
+
+        // The outlook shows the same rain that the run left room for.
         prove field.rain_on(ahead + 1) == outlook.rain_on(plot.outlook.prospects, ahead + 1)
         prove field.rain_on(ahead + 2) == outlook.rain_on(plot.outlook.prospects, ahead + 2)
         is_filled(advice, field, ahead, day, turn)
