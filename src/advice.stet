@@ -102,7 +102,7 @@ pub fn Farm.advise(self, today: Date) -> Advice {
     are_in_order(runs_on(result.runs, date), result.fields, date.day_number() - today.day_number())
   }
 
-  // The plan with no early runs sets each field's urgency and place, and leaves none less dry.
+  // Each field has the urgency and place that it has with no early runs, and no larger shortfall.
   claim if @usual_plan(today) returns (when_due, _) {
     are_ranked_by(result.fields, when_due.plots) and are_no_drier(result.fields, when_due.plots)
   }
