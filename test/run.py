@@ -9,6 +9,6 @@ with Server():
     ann.call("PUT", "/pumps/well", WELL)
 
 with Server() as server:
-    assert ann.call("GET", "/pumps") == {"well": WELL}
+    assert ann.call("GET", "/pumps") == {"well": {**WELL, "water_early": False}}
     server.process.terminate()
     assert server.process.wait(timeout=20) == 0
