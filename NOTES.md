@@ -1,7 +1,8 @@
 # Notes
 
 ## Open questions
-None.
+- **Is a shorter run right when the longer one doesn't fit?** The grower would rather round a run up to their timer's next step, but that can break rule 3 or 4. Those rules win, so such a run is rounded down. That's common, since a run with no rain coming already fills the soil.
+- **Should a due field get a run of less than a step, if that's all that fits?** It gets none, since the timer can't be set to it (rule 11). So for rules 5 and 10, less than a step counts as no time or no room. A small field on a pump with a long step may never be watered, and only its `too_dry_on` shows that.
 
 ## Rules that must always hold
 1. Every day of my field's water account balances exactly, in tenths of a millimeter, with the sensors' correction on a line of its own. Each day opens with what the day before closed with.
@@ -14,6 +15,7 @@ None.
 8. After I delete readings, my records, account and advice are just what they'd be if I had never sent those readings.
 9. Watering early never leaves any field further below its refill point, on any planned day, than it would be with `water_early` off.
 10. An early run never takes time that a due field could use that day.
+11. Every run is a whole number of its pump's steps.
 
 ## Other rules
 ### The account
@@ -42,7 +44,9 @@ None.
 - A field is due on a day that would end with more than the stage's allowed depletion. A stage that allows 100% is never watered, which is how a crop's watering ends.
 - The field that's due soonest is most urgent. Then it's the one with the least water as a share of its refill point, and then the first by name. A field's `urgency`, `due_on` and place in the list are what they'd be with no early runs. Each day's pump time is shared by that day's dryness.
 - A run fills the soil, less the next two days' forecast rain, but is at least enough for its own day if that fits. The room allows for that day's rain, and not for its use.
-- Runs are whole minutes, so a field with room for less than a minute gets none.
+- A run, early or not, is rounded up to a whole number of its pump's `step_minutes`. If the soil has no room for that, or the pump has no time, it's as many whole steps as fit, which may be none.
+- A run is cut short only if the pump's time took a step off it, and not if the soil's room did.
+- Amounts, outlooks, later days and whether an early run helps all count the rounded minutes. Recorded waterings and `available_minutes` are never rounded.
 - A pump is one grower's. Its hours run from midnight to midnight, and are those last sent for that date, or else its `hours_per_day`. Today's recorded waterings come off them, even once they or their field have been deleted. Sending one again, for a field of the same name, replaces or withdraws it.
 - A watering that runs past midnight comes whole off its own day's hours, and its minutes after midnight come off the next day's too.
 - Readings, gauges and waterings after the date that's asked about are ignored, and later weather serves as the forecast.
@@ -50,7 +54,7 @@ None.
 ### Early runs
 - Only a pump with `water_early` waters a field that isn't due. The plan is made a day at a time, and that day's due fields get their runs first.
 - While the pump has time left, each of its other fields is considered once, in order of that day's dryness and then of name. One whose stage allows 100% depletion is skipped.
-- An early run fills the soil, less the next two days' forecast rain, in whole minutes. It's cut short to the time that's left.
+- An early run fills the soil, less the next two days' forecast rain. It's cut short to the whole steps that are left.
 - It's given only if it helps: some field ends some planned day less far below its refill point, and none ends any day further below. That compares the rest of the plan with and without it, both with the early runs already given and no further ones.
 
 ### Records
