@@ -6,10 +6,14 @@ import ./units { Depth, Minutes, Mm, Moisture, Name }
 pub type LitersPerMinute = Int where 1 <= it <= 100_000
 pub type HoursPerDay = Decimal(1) where 0 <= it <= 24
 
+// A pump's timer can be set only to multiples of this.
+pub type StepMinutes = Int where 1 <= it <= 120
+
 pub data Pump is Json {
   liters_per_minute: LitersPerMinute,
   hours_per_day: HoursPerDay,
   water_early: Bool = false,
+  step_minutes: StepMinutes = 1,
 }
 
 pub fn minutes_in(hours: HoursPerDay) -> Minutes {

@@ -20,6 +20,8 @@ fn with_server(scenario: fn()) {
   scenarios.run(main, settings: ["ADMIN_NAME=admin", "ADMIN_PASSWORD=admin password"], scenario)
 }
 
+fn well_with_step(minutes: Str) -> Text { well.replace("}", `,"step_minutes":` + minutes + "}") }
+
 test "a pump is saved, replaced by its name, and survives a crash" with scenarios {
   with_server(() => {
     ann = sign_up("ann")
@@ -31,7 +33,7 @@ test "a pump is saved, replaced by its name, and survives a crash" with scenario
 
     kill()
     start([])
-    expect ann.get("/pumps").json_at("well") == well
+    expect ann.get("/pumps").json_at("well") == well_with_step("1")
   })
 }
 
@@ -44,6 +46,27 @@ test "a pump waters early only if it was last saved saying so" with scenarios {
 
     _ = ann.put("/pumps/well", `{"liters_per_minute":1000,"hours_per_day":10}`)
     expect ann.get("/pumps").json_at("well.water_early") == "false"
+  })
+}
+
+test "a pump's step is 1 to 120 whole minutes, and is 1 if it's left out" with scenarios {
+  with_server(() => {
+    ann = sign_up("ann")
+    expect ann.put("/pumps/well", well_with_step("15")).int_at("step_minutes") == 15
+    for step in ["0", "121", "7.5", "-15", "null", "true", `"15"`] {
+      refusal = ann.put("/pumps/well", well_with_step(step).replace("1000", "5"))
+      expect refusal.status() == 400 and refusal.text_at("field") == "step_minutes"
+    }
+
+    expect ann.get("/pumps").json_at("well") == well_with_step("15")
+    kill()
+    start([])
+    expect ann.get("/pumps").json_at("well") == well_with_step("15")
+
+    expect ann.put("/pumps/well", well_with_step("120")).status() == 200
+    expect ann.get("/pumps").int_at("well.step_minutes") == 120
+    expect ann.put("/pumps/well", well).status() == 200
+    expect ann.get("/pumps").int_at("well.step_minutes") == 1
   })
 }
 

@@ -9,6 +9,6 @@ with Server():
     ann.call("PUT", "/pumps/well", WELL)
 
 with Server() as server:
-    assert ann.call("GET", "/pumps") == {"well": {**WELL, "water_early": False}}
+    assert ann.call("GET", "/pumps") == {"well": {**WELL, "water_early": False, "step_minutes": 1}}
     server.process.terminate()
     assert server.process.wait(timeout=20) == 0
