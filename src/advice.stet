@@ -69,7 +69,7 @@ pub fn Farm.advise(self, today: Date) -> Advice {
       and rests_on(self, planting, field.evidence, today)
   }
 
-  // Every run is one of those fields', and fits its soil and its pump.
+  // Every run is one of those fields', is whole steps, and fits its soil and its pump.
   claim every field in result.fields { fits_the_soil(result, field) }
   claim every run in result.runs {
     any field in result.fields { is_run_of(result, field, run) }
@@ -128,7 +128,7 @@ pub fn Farm.advise(self, today: Date) -> Advice {
   proof runs_are_the_fields(advice, planned)
   proof none_is_passed_over(self, advice, planned)
   proof runs_are_in_order(advice, planned)
-  proof due_fields_come_first(advice, planned)
+  proof due_fields_come_first(self, advice, planned)
   advice
 }
 

@@ -152,16 +152,27 @@ test "no pump is asked for more than its hours" (sketch: Sketch) {
   for run in advice.runs { expect minutes_left(farm, advice, run.pump, run.date) >= 0 }
 }
 
-test "a field is left too dry only if its pump has no time or its soil has no room" (
+fn step_of(farm: Farm, pump: Str) -> Int {
+  farm.pumps.get(pump)?.step_minutes else panic("a field's pump exists")
+}
+
+test "every run can be set on its pump's timer" (sketch: Sketch) {
+  history = histories.each_kind(sketch)
+  farm = history.farm()
+  for run in advise(history).runs { expect run.minutes % step_of(farm, run.pump) == 0 }
+}
+
+test "a field is left too dry only if its pump has no time or its soil has no room for a step" (
   sketch: Sketch,
 ) {
   history = histories.each_kind(sketch)
   (farm, advice) = (history.farm(), advise(history))
   for field in advice.fields {
+    step = step_of(farm, field.evidence.field.pump)
     for date in field.too_dry_on {
       one_more =
-        (minutes_for(advice, field.field, date) + 1) * per_minute(farm, field.evidence.field)
-      expect minutes_left(farm, advice, field.evidence.field.pump, date) == 0
+        (minutes_for(advice, field.field, date) + step) * per_minute(farm, field.evidence.field)
+      expect minutes_left(farm, advice, field.evidence.field.pump, date) < step
         or one_more > room(field, time.days_between(history.today, date))
     }
   }
@@ -202,8 +213,8 @@ test "a pump runs early only on a day when it leaves no due field waiting" (sket
 
     for field in advice.fields {
       if field.evidence.field.pump != run.pump or not field.too_dry_on.has(run.date) { continue }
-      one_more =
-        (minutes_for(advice, field.field, run.date) + 1) * per_minute(farm, field.evidence.field)
+      one_more = (minutes_for(advice, field.field, run.date) + step_of(farm, run.pump))
+        * per_minute(farm, field.evidence.field)
       expect one_more > room(field, time.days_between(history.today, run.date))
     }
   }

@@ -24,7 +24,11 @@ pub fn add_runs(usual: Plan) -> Plan {
 
   var chosen = Set<(Date, Text)>()
   for pump, plots in waiting.group_by(plot => plot.evidence.field.pump) {
-    free = usual.rotas.map(rota => rota.free.get(pump) else panic("a field's pump exists"))
+    free = usual.rotas.map(rota => {
+      minutes = rota.free.get(pump) else panic("a field's pump exists")
+      pumping.in_whole_steps(minutes, plots[0].evidence.pump.step_minutes)
+    })
+
     chosen.extend(Sharers { plots, free }.early_runs())
   }
 
@@ -44,8 +48,9 @@ pub fn is_no_drier(days: [PlannedDay], usual: [PlannedDay]) -> Bool {
     and every ahead, day in days { day.shortfall() <= usual[ahead].shortfall() }
 }
 
-// The fields that share a pump, in order of name, and the minutes that it has on each day. No other
-// field is affected by their runs.
+// The fields that share a pump, in order of name, and the minutes that it has on each day. Those
+// and the bids are whole steps, so what a run leaves is too. No other field is affected by their
+// runs.
 data Sharers { plots: [Plot], free: [Minutes] }
 
 // The minutes that the plot at `at` could use on the day that's `ahead` of today.
@@ -127,9 +132,10 @@ fn Sharers.bid(self, at: Size, ahead: Size, opening: RootZone) -> Bid {
     ahead,
     opening,
     dryness: Dryness { water: unwatered.closing_mm, refill_point: prospect.refill_point() },
-    minutes: pumping.whole_minutes(
+    minutes: pumping.minutes_to_set(
       evidence.field,
       evidence.pump.liters_per_minute,
+      evidence.pump.step_minutes,
       wanted,
       unwatered.room(),
     ),

@@ -3,7 +3,7 @@ import random { Rng }
 import time { Date, TimeOfDay }
 import ./advice { Farm }
 import ./crops { Crop, Stage }
-import ./farm { Efficiency, Field, HoursPerDay, Pump }
+import ./farm { Efficiency, Field, HoursPerDay, Pump, StepMinutes }
 import ./records { DayRecords, Watering }
 import ./samples { at, day, maize_field, reading }
 import ./season { Planting }
@@ -101,6 +101,16 @@ pub fn draw_pump(edit rng: Rng) -> Pump {
     liters_per_minute: rng.between(100, 3_000),
     hours_per_day: HoursPerDay.units(rng.between(0, 240)),
     water_early: rng.below(3) > 0,
+    step_minutes: draw_step(edit rng),
+  }
+}
+
+// A third of these are 1. Most of the others don't divide a pump's hours.
+fn draw_step(edit rng: Rng) -> StepMinutes {
+  match rng.below(3) {
+    0 => 1
+    1 => rng.between(2, 20)
+    else => rng.between(2, 120)
   }
 }
 
@@ -173,7 +183,14 @@ pub fn crowded(seed: u64) -> History {
   var rng = random.new(seed)
   var history = History { today: day(0), pumps: Map(), weather: Map(), fields: [] }
   hours_per_day = HoursPerDay.units(rng.between(30, 100))
-  history.pumps["well"] = Pump { liters_per_minute: 1_000, hours_per_day, water_early: true }
+  step_minutes = draw_step(edit rng)
+  history.pumps["well"] = Pump {
+    liters_per_minute: 1_000,
+    hours_per_day,
+    water_early: true,
+    step_minutes,
+  }
+
   history.pumps["river"] = draw_pump(edit rng)
 
   for number in 0..rng.between(8, 16) {

@@ -110,7 +110,7 @@ fn minutes_planned(runs: [Run], pump: Str, date: Date) -> Int {
   runs.sum(it => if it.pump == pump and it.date == date { it.minutes } else { 0 })
 }
 
-// Runs the pump a minute at a time, until there's enough water, no room or no time.
+// Runs the pump a step at a time, until there's enough water, no room or no time.
 fn plain_run(
   farm: History,
   history: FieldHistory,
@@ -136,10 +136,10 @@ fn plain_run(
     (pump.liters_per_minute * field.efficiency_percent, field.area_m2 * 10)
   var minutes = 0, is_cut_short = false
   while minutes * per_minute < wanted * per_tenth_mm
-      and (minutes + 1) * per_minute <= room * per_tenth_mm {
-    is_cut_short = minutes >= free
+      and (minutes + pump.step_minutes) * per_minute <= room * per_tenth_mm {
+    is_cut_short = minutes + pump.step_minutes > free
     if is_cut_short { break }
-    minutes += 1
+    minutes += pump.step_minutes
   }
 
   Run {

@@ -18,7 +18,7 @@ pub spec fn Turn.is_shown_by(self, day: PlannedDay, recorded: Int) -> Bool {
     and day.account.watering_mm.units == recorded + depth(@need, @minutes)
     and (not day.is_too_dry()
       or @minutes < @need.minutes()
-      or not fits(@need, @minutes + 1, @need.room))
+      or not fits(@need, @minutes + @need.step_minutes, @need.room))
 }
 
 spec fn Turn.is_early(self) -> Bool { not @need.dryness.is_too_dry() and @need.wanted > 0 }
@@ -36,6 +36,7 @@ pub type Plot {
     turn.need.name == @name
       and turn.need.field == @evidence.field
       and turn.need.liters_per_minute == @evidence.pump.liters_per_minute
+      and turn.need.step_minutes == @evidence.pump.step_minutes
       and turn.is_shown_by(@outlook.planned[ahead], recorded(@outlook.so_far, ahead))
   }
 
@@ -90,6 +91,7 @@ fn Plot.need(self, runs_early: Bool) -> Need {
     name: @name,
     field: @evidence.field,
     liters_per_minute: @evidence.pump.liters_per_minute,
+    step_minutes: @evidence.pump.step_minutes,
     wanted: @outlook.water_wanted(runs_early and @may_run_early(@turns.size)) else 0,
     room: unwatered.account.room(),
     dryness: unwatered.dryness(),
@@ -103,7 +105,10 @@ fn Plot.take_turn(edit self, runs_early: Bool, minutes: Minutes) {
 
   need = @need(runs_early)
   water = need.field.depth_of(minutes * need.liters_per_minute)
-  prove if minutes >= need.minutes() and fits(need, minutes + 1, need.room) { water >= need.wanted }
+  prove if minutes >= need.minutes() and fits(need, minutes + need.step_minutes, need.room) {
+    water >= need.wanted
+  }
+
   day = @outlook.plan_day(water)
   prove need.room.units == day.room_for_run(recorded(@outlook.so_far, @turns.size))
   @turns.push(Turn { need, minutes })

@@ -1,4 +1,4 @@
-// Rules 3, 4, 5, 9 and 10 in NOTES.md, stated of the whole advice. `Farm.advise` claims each one.
+// Rules 3 to 5 and 9 to 11 in NOTES.md, stated of the whole advice. `Farm.advise` claims each one.
 // Water is in tenths of a millimeter.
 part of advice
 
@@ -20,6 +20,8 @@ spec fn FieldAdvice.pumped(self, minutes: Int) -> Int {
 
 // A tenth of a millimeter over the field, in the same unit.
 spec fn FieldAdvice.tenth_mm(self) -> Int { @evidence.field.area_m2 * 10 }
+
+spec fn FieldAdvice.step(self) -> Int { @evidence.pump.step_minutes }
 
 spec fn FieldAdvice.recorded(self, ahead: Int) -> Int { recorded(@evidence.today().account, ahead) }
 
@@ -44,13 +46,14 @@ spec fn fits_the_soil(advice: Advice, field: FieldAdvice) -> Bool {
     }
 }
 
-// Whether this is the field's only run that day, and shows the right amounts. It's early just if
-// the field isn't due, which its pump and its stage have to allow.
+// Whether this is the field's only run that day, is whole steps (rule 11), and shows the right
+// amounts. It's early just if the field isn't due, which its pump and its stage have to allow.
 spec fn is_run_of(advice: Advice, field: FieldAdvice, run: Run) -> Bool {
   run.field == field.field
     and run.pump == field.evidence.field.pump
     and run.minutes == advice.minutes(field, run.date)
     and run.minutes > 0
+    and run.minutes % field.step() == 0
     and run.water_mm.units == field.pumped(run.minutes) / field.tenth_mm()
     and any ahead, day in field.outlook {
       day.date == run.date
@@ -133,8 +136,8 @@ spec fn is_ahead_of(a: FieldAdvice, b: FieldAdvice, ahead: Int) -> Bool {
   is_drier(a_dryness, b_dryness) or not is_drier(b_dryness, a_dryness) and a.field < b.field
 }
 
-// Rule 5. If a field is left too dry with room for another minute, its pump has none to give, and
-// has given none to a less urgent field.
+// Rule 5. If a field is left too dry with room for another step, its pump has none to give, and
+// has given no time to a less urgent field.
 spec fn is_not_passed_over(
   farm: Farm,
   advice: Advice,
@@ -143,8 +146,10 @@ spec fn is_not_passed_over(
   day: PlannedDay,
 ) -> Bool {
   pump = field.evidence.field.pump
-  if day.is_too_dry() and field.has_room(ahead, day, advice.minutes(field, day.date) + 1) {
-    minutes_on(runs_on(advice.runs, day.date), pump) == available(farm, pump, advice.date, day.date)
+  if day.is_too_dry()
+      and field.has_room(ahead, day, advice.minutes(field, day.date) + field.step()) {
+    minutes_on(runs_on(advice.runs, day.date), pump) + field.step()
+        > available(farm, pump, advice.date, day.date)
       and every other in advice.fields {
         if other.evidence.field.pump == pump and is_ahead_of(field, other, ahead) {
           advice.minutes(other, day.date) == 0
@@ -159,7 +164,7 @@ spec fn FieldAdvice.rain_on(self, ahead: Int) -> Int {
   @outlook.get(ahead)?.account.rain_mm.units else 0
 }
 
-// The field has no room for another minute, or else it isn't left too dry, and is filled
+// The field has no room for another step, or else it isn't left too dry, and is filled
 // apart from the next two days' rain.
 spec fn has_all_it_can_use(
   advice: Advice,
@@ -170,7 +175,7 @@ spec fn has_all_it_can_use(
   minutes = advice.minutes(field, day.date)
   to_fill =
     day.room_for_run(field.recorded(ahead)) - field.rain_on(ahead + 1) - field.rain_on(ahead + 2)
-  not field.has_room(ahead, day, minutes + 1)
+  not field.has_room(ahead, day, minutes + field.step())
     or not day.is_too_dry() and field.pumped(minutes) >= to_fill * field.tenth_mm()
 }
 

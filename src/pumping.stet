@@ -2,13 +2,14 @@
 import json { Json }
 import time { Date }
 import ./dryness { Dryness, is_drier }
-import ./farm { Field, LitersPerMinute }
+import ./farm { Field, LitersPerMinute, StepMinutes }
 import ./units { Depth, Minutes }
 
 pub data Need {
   name: Text,
   field: Field,
   liters_per_minute: LitersPerMinute,
+  step_minutes: StepMinutes,
   wanted: Depth,
   room: Depth,       // The soil's remaining capacity.
   dryness: Dryness,  // As the day would end with no run.
@@ -44,24 +45,35 @@ pub spec fn covers(need: Need, minutes: Int, depth: Depth) -> Bool {
     >= depth.units * need.field.area_m2 * 10
 }
 
-// The whole minutes that put on what's wanted, or as many as the soil has room for.
+// The minutes in the fewest steps that put on what's wanted, or in as many as the soil has room
+// for.
 pub fn Need.minutes(self) -> Int {
-  claim result >= 0 and fits(self, result, @room)
-  claim covers(self, result, @wanted) or not fits(self, result + 1, @room)
-  claim not covers(self, result - 1, @wanted)
+  claim result >= 0 and result % @step_minutes == 0 and fits(self, result, @room)
+  claim covers(self, result, @wanted) or not fits(self, result + @step_minutes, @room)
+  claim not covers(self, result - @step_minutes, @wanted)
 
-  whole_minutes(@field, @liters_per_minute, @wanted, @room)
+  minutes_to_set(@field, @liters_per_minute, @step_minutes, @wanted, @room)
 }
 
-pub fn whole_minutes(
+pub fn minutes_to_set(
   field: Field,
   liters_per_minute: LitersPerMinute,
+  step_minutes: StepMinutes,
   wanted: Depth,
   room: Depth,
 ) -> Int {
-  per_minute = liters_per_minute * field.efficiency_percent
+  per_step = step_minutes * liters_per_minute * field.efficiency_percent
   per_tenth_mm = field.area_m2 * 10
-  min((wanted.units * per_tenth_mm).ceil_div(per_minute), room.units * per_tenth_mm / per_minute)
+  steps =
+    min((wanted.units * per_tenth_mm).ceil_div(per_step), room.units * per_tenth_mm / per_step)
+  steps * step_minutes
+}
+
+// The part of a pump's time that its timer can be set to.
+pub fn in_whole_steps(minutes: Minutes, step_minutes: StepMinutes) -> Minutes {
+  claim result % step_minutes == 0 and result <= minutes < result + step_minutes
+
+  minutes / step_minutes * step_minutes
 }
 
 pub spec fn minutes_on(runs: [Run], pump: Text) -> Int {
@@ -82,7 +94,17 @@ pub spec fn serves(run: Run, need: Need) -> Bool {
     and run.pump == need.field.pump
     and run.room_mm == need.room
     and run.is_early == not need.dryness.is_too_dry()
+    and run.minutes % need.step_minutes == 0
     and run.water_mm.units == depth(need, run.minutes)
+}
+
+// Whether these runs leave the need's pump with less than a step.
+pub spec fn use_up_pump(runs: [Run], need: Need, free: Map<Text, Minutes>) -> Bool {
+  minutes_on(runs, need.field.pump) + need.step_minutes > (free.get(need.field.pump) else 0)
+}
+
+pub spec fn share_a_timer(a: Need, b: Need) -> Bool {
+  a.field.pump == b.field.pump and a.step_minutes == b.step_minutes
 }
 
 pub spec fn have_own_names(needs: [Need]) -> Bool {
@@ -109,14 +131,13 @@ pub type Rota {
 
   // A field goes short only if its pump is used up, and then no less urgent one gets a minute.
   claim every need in @needs {
-    minutes_for(@runs, need.name) == need.minutes()
-      or minutes_on(@runs, need.field.pump) == (@free.get(need.field.pump) else 0)
+    minutes_for(@runs, need.name) == need.minutes() or use_up_pump(@runs, need, @free)
   }
 
   claim every need in @needs {
     every other in @needs {
       if minutes_for(@runs, need.name) < need.minutes()
-          and other.field.pump == need.field.pump
+          and share_a_timer(need, other)
           and is_more_urgent(need, other) {
         minutes_for(@runs, other.name) == 0
       }
@@ -178,20 +199,19 @@ pub fn share_out(date: Date, needs: [Need], free: Map<Text, Minutes>) -> List<Ru
 
   // A field goes short only if it and more urgent ones have used up its pump.
   claim every i, run in result {
-    run.minutes == needs[i].minutes()
-      or minutes_on(result[..i + 1], run.pump) == (free.get(run.pump) else 0)
+    run.minutes == needs[i].minutes() or use_up_pump(result[..i + 1], needs[i], free)
   }
 
   claim every j in 0..result.size {
     every i in 0..j {
-      if result[i].minutes < needs[i].minutes() and result[i].pump == result[j].pump {
+      if result[i].minutes < needs[i].minutes() and share_a_timer(needs[i], needs[j]) {
         result[j].minutes == 0
       }
     }
   }
 
   claim every i, run in result {
-    run.minutes == needs[i].minutes() or minutes_on(result, run.pump) == (free.get(run.pump) else 0)
+    run.minutes == needs[i].minutes() or use_up_pump(result, needs[i], free)
   }
 
   var runs = List<Run>(), left = copy free
@@ -201,15 +221,16 @@ pub fn share_out(date: Date, needs: [Need], free: Map<Text, Minutes>) -> List<Ru
     }
 
     invariant every i, run in runs {
-      run.minutes == needs[i].minutes()
-        or minutes_on(runs[..i + 1], run.pump) == (free.get(run.pump) else 0)
+      run.minutes == needs[i].minutes() or use_up_pump(runs[..i + 1], needs[i], free)
     }
 
-    invariant every i, run in runs { run.minutes == needs[i].minutes() or left.get(run.pump) == 0 }
+    invariant every i, run in runs {
+      run.minutes == needs[i].minutes() or (left.get(run.pump) else 0) < needs[i].step_minutes
+    }
 
     pump = need.field.pump
     available = left.get(pump) else panic("a field's pump exists")
-    minutes = min(need.minutes(), available)
+    minutes = min(need.minutes(), in_whole_steps(available, need.step_minutes))
     left[pump] = available - minutes
     runs.push(Run {
       date,

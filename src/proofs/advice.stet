@@ -23,6 +23,12 @@ spec fn has_pump_time_of(farm: Farm, planned: Plan) -> Bool {
   }
 }
 
+spec fn has_pumps_of(farm: Farm, planned: Plan) -> Bool {
+  every plot in planned.plots {
+    plot.evidence.pump == farm.pumps.get(plot.evidence.field.pump)
+  }
+}
+
 spec fn shows_pump(day: PumpDay, rota: Rota) -> Bool {
   day.date == rota.date
     and day.available_minutes == (rota.free.get(day.pump) else 0)
@@ -43,6 +49,7 @@ proof fn shows_turn(advice: Advice, planned: Plan, field: FieldAdvice, at: Int, 
   claim turn.need == rota.needs[at] and turn.minutes == advice.minutes(field, day.date)
   claim turn.need.name == field.field and turn.need.field == field.evidence.field
   claim turn.need.liters_per_minute == field.evidence.pump.liters_per_minute
+  claim turn.need.step_minutes == field.step()
   claim turn.is_shown_by(day, field.recorded(ahead))
   claim field.has_room(ahead, day, turn.minutes)
   claim field.is_due(ahead) == turn.need.dryness.is_too_dry()
@@ -98,7 +105,9 @@ proof fn shows_dryness(field: FieldAdvice, plot: Plot) {
 }
 
 proof fn none_is_passed_over(farm: Farm, advice: Advice, planned: Plan) {
-  require reports(advice, planned) and has_pump_time_of(farm, planned)
+  require reports(advice, planned)
+    and has_pump_time_of(farm, planned)
+    and has_pumps_of(farm, planned)
   claim every field in advice.fields {
     every ahead, day in field.outlook { is_not_passed_over(farm, advice, field, ahead, day) }
   }
@@ -109,7 +118,7 @@ proof fn none_is_passed_over(farm: Farm, advice: Advice, planned: Plan) {
     if planned.plots.find_where(plot => shows(field, plot)) is some(at) {
       shows_turn(advice, planned, field, at, ahead)
       spec turn = planned.plots[at].turns[ahead]
-      if day.is_too_dry() and field.has_room(ahead, day, turn.minutes + 1) {
+      if day.is_too_dry() and field.has_room(ahead, day, turn.minutes + field.step()) {
         prove turn.minutes < turn.need.minutes()
         prove every other in advice.fields {
           if other.evidence.field.pump == turn.need.field.pump
@@ -131,6 +140,10 @@ proof fn none_is_passed_over(farm: Farm, advice: Advice, planned: Plan) {
 proof fn is_served_first(rota: Rota, run: Run, due: pumping.Need) {
   require rota.runs.has(run) and run.is_early
   require rota.needs.has(due) and due.field.pump == run.pump and due.dryness.is_too_dry()
+  require every need in rota.needs {
+    if need.field.pump == due.field.pump { need.step_minutes == due.step_minutes }
+  }
+
   claim minutes_for(rota.runs, due.name) == due.minutes()
 
   if rota.needs.first_where(need => pumping.serves(run, need)) is some(not_due) {
@@ -138,8 +151,8 @@ proof fn is_served_first(rota: Rota, run: Run, due: pumping.Need) {
   }
 }
 
-proof fn due_fields_come_first(advice: Advice, planned: Plan) {
-  require reports(advice, planned)
+proof fn due_fields_come_first(farm: Farm, advice: Advice, planned: Plan) {
+  require reports(advice, planned) and has_pumps_of(farm, planned)
   require every plot in planned.plots { plot.outlook.prospects.size == planned.rotas.size }
   claim every run in advice.runs {
     every field in advice.fields {
@@ -180,6 +193,7 @@ proof fn is_filled(
 ) {
   require turn.need.field == field.evidence.field
     and turn.need.liters_per_minute == field.evidence.pump.liters_per_minute
+    and turn.need.step_minutes == field.step()
   require turn.is_shown_by(day, field.recorded(ahead))
   require turn.minutes == advice.minutes(field, day.date) and turn.minutes == turn.need.minutes()
   require turn.need.wanted.units
