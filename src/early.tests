@@ -1,7 +1,7 @@
 import json
 import ./advice { Advice, Farm }
 import ./crops { Crop }
-import ./farm { HoursPerDay, Pump }
+import ./farm { HoursPerDay, Pump, StepMinutes }
 import ./records { DayRecords, Watering }
 import ./samples { at, maize_field, warm, watering }
 import ./scenes
@@ -114,6 +114,29 @@ test "there's no early run if it would make a field miss its pump's last working
 
   shorter = farm_with(["a"], only_june_5 + [(1, 2)])
   expect shorter.runs() == "1 a 120 early short, 5 a 442" and shorter.dry_days() == ""
+}
+
+fn Farm.with_step(take self, step_minutes: StepMinutes) -> Farm {
+  for _, edit pump in @pumps { pump.step_minutes = step_minutes }
+
+  self
+}
+
+test "an early run is rounded down to the soil's room, and to the pump's time" {
+  expect farm_with(["a"], stopped).with_step(15).runs() == "1 a 300 early"
+
+  farm = farm_with(["a"], stopped + [(1, 0.9), (2, 0)])
+  expect farm.with_step(15).runs() == "1 a 45 early short, 6 a 570"
+  expect farm.with_step(60).runs() == "6 a 600"  // The soil has no room for 660 either.
+}
+
+test "whether an early run helps is judged by its whole steps" {
+  only_june_5: List<(Int, HoursPerDay)> = [(2, 0), (3, 0), (4, 0), (6, 0), (7, 0)]
+
+  // All 150 minutes would make the field miss June 5, but 120 don't.
+  farm = farm_with(["a"], only_june_5 + [(1, 2.5)])
+  expect farm.runs() == "5 a 562"
+  expect farm.with_step(60).runs() == "1 a 120 early short, 5 a 420"
 }
 
 test "a stage that may dry out completely gets no early run, even if the next stage is short" {

@@ -686,6 +686,149 @@ test "a grower whose pump will stop is told to water early, and then isn't told 
   })
 }
 
+// Ann's well has a step of 15, and each of her fields is planted on June 1 with this moisture,
+// where 22% is the refill point of 60 mm. The week's only rain is `rain_mm` on the day `rainy`.
+fn grower_with_timer(
+  fields: [Str],
+  moisture: Str = "22",
+  rainy: Int = 2,
+  rain_mm: Int = 5,
+) -> TestClient {
+  ann = june_grower()
+  field = ann.get("/fields").json_at("north").replace("28.0", moisture)
+  expect ann.delete("/fields/north").status() == 204
+  expect ann.delete("/weather?from=2026-06-01&to=2026-06-07").status() == 204
+  for name in fields { expect ann.put("/fields/{name}", field).status() == 200 }
+
+  expect ann.put("/pumps/well", well_with_step("15")).status() == 200
+  expect ann.post("/forecast", warm_days("2026-06-01", 7)).status() == 204
+  expect ann.post("/forecast", warm_days("2026-06-0{rainy}", 1, rain_mm)).status() == 204
+  ann
+}
+
+fn first_of_june(grower: TestClient) -> Advice {
+  json.decode<Advice>(grower.get("/advice?date=2026-06-01").body)
+}
+
+// Each run's day, field, minutes and water.
+fn Advice.listed(self) -> Text {
+  runs = @runs.map(run => {
+    "{run.date.day} {run.field} {run.minutes} {run.water_mm}"
+      + (if run.is_early { " early" } else { "" })
+      + (if run.is_cut_short { " short" } else { "" })
+  })
+
+  runs.join(", ")
+}
+
+// The first pump's planned and available minutes on June 1.
+fn Advice.pump_time(self) -> (Int, Int) {
+  (@pump_days[0].planned_minutes, @pump_days[0].available_minutes)
+}
+
+test "a run is rounded up to its pump's step, and the outlook counts that" with scenarios {
+  with_server(() => {
+    ann = grower_with_timer(["a"])
+    for (pump, runs, closings) in [
+      (well_with_step("15"), "1 a 450 36.0", "91.0 66.0"),
+      (well_with_step("60"), "1 a 480 38.4", "93.4 68.4"),
+      (Text(well), "1 a 438 35.0", "90.0 65.0"),
+    ] {
+      _ = ann.put("/pumps/well", pump)
+      advice = first_of_june(ann)
+      outlook = advice.fields[0].outlook
+      expect advice.listed() == runs
+      expect "{outlook[0].account.closing_mm} {outlook[6].account.closing_mm}" == closings
+    }
+  })
+}
+
+test "a run that's already whole steps stays as it is" with scenarios {
+  with_server(() => {
+    ann = grower_with_timer(["a"], "25", rain_mm: 0)
+    for step in ["20", "1"] {
+      _ = ann.put("/pumps/well", well_with_step(step))
+      expect first_of_june(ann).listed() == "4 a 500 40.0"
+    }
+  })
+}
+
+test "each pump has its own step" with scenarios {
+  with_server(() => {
+    ann = grower_with_timer(["a", "b"])
+    _ = ann.put("/pumps/pond", well)
+    _ = ann.put("/fields/b", ann.get("/fields").json_at("b").replace("well", "pond"))
+    advice = first_of_june(ann)
+    expect advice.listed() == "1 a 450 36.0, 1 b 438 35.0"
+    expect advice.fields.map(it => it.evidence.pump.step_minutes) == [15, 1]
+  })
+}
+
+test "a pump's planned minutes count the rounded runs" with scenarios {
+  with_server(() => {
+    ann = grower_with_timer(["a", "b"])
+    _ = ann.post("/pumps/well/hours", june_hours([(1, "16")]))
+    advice = first_of_june(ann)
+    expect advice.listed() == "1 a 450 36.0, 1 b 450 36.0" and advice.pump_time() == (900, 960)
+  })
+}
+
+test "an early run is rounded up too" with scenarios {
+  with_server(() => {
+    ann = grower_with_timer(["a"], "25", rainy: 3, rain_mm: 4)
+    _ = ann.put("/pumps/well", well_with_step("15").replace("false", "true"))
+    _ = ann.post("/pumps/well/hours", june_hours([(3, "0"), (4, "0"), (5, "0")]))
+    advice = first_of_june(ann)
+    expect advice.listed() == "1 a 270 21.6 early" and advice.fields[0].too_dry_on.is_empty()
+  })
+}
+
+test "a recorded watering is never rounded" with scenarios {
+  with_server(() => {
+    ann = grower_with_timer(["a"])
+    _ = ann.post("/fields/a/waterings", watering("01:00", 25).replace("2027-03-01", "2026-06-01"))
+    expect ann.get("/fields/a/records").int_at("2026-06-01.waterings.0.minutes") == 25
+    expect ann.get("/fields/a/account?date=2026-06-01").json_at("days.0.account.watering_mm")
+      == "2.0"
+
+    advice = first_of_june(ann)
+    expect advice.listed() == "1 a 420 33.6" and advice.pump_time() == (420, 575)
+  })
+}
+
+test "a run is rounded down if the soil has no room for the longer one" with scenarios {
+  with_server(() => {
+    ann = grower_with_timer(["a"], rain_mm: 0)  // It has room for 500 minutes.
+    expect first_of_june(ann).listed() == "1 a 495 39.6"
+  })
+}
+
+test "a run is cut short to whole steps, and less than a step goes unused" with scenarios {
+  with_server(() => {
+    ann = grower_with_timer(["a", "b"])
+
+    // That has time for 438, but not 450.
+    _ = ann.post("/pumps/well/hours", june_hours([(1, "7.4")]))
+    advice = first_of_june(ann)
+    expect advice.listed() == "1 a 435 34.8 short, 2 b 495 39.6"
+      and advice.pump_time() == (435, 444)
+    expect advice.fields.map(it => it.too_dry_on.size) == [0, 1]
+  })
+}
+
+test "a field with room for less than a step gets no run, and says that it's too dry"
+    with scenarios {
+  with_server(() => {
+    ann = grower_with_timer(["a", "b"])
+
+    // A step is 120 mm.
+    _ = ann.put("/fields/a", ann.get("/fields").json_at("a").replace("10000", "100"))
+    advice = first_of_june(ann)
+    expect advice.listed() == "1 b 450 36.0"
+    expect advice.fields[0].urgency == :today and advice.fields[0].too_dry_on.size == 7
+  })
+}
+
 test "hours that are sent while their pump is deleted don't outlast it" with scenarios {
   with_server(() => {
     ann = sign_up("ann")
