@@ -89,6 +89,8 @@ proof fn runs_are_the_fields(advice: Advice, planned: Plan) {
       if planned.rotas[ahead].needs.find_where(need => pumping.serves(run, need)) is some(at) {
         if advice.fields.first_where(field => shows(field, planned.plots[at])) is some(field) {
           shows_turn(advice, planned, field, at, ahead)
+          prove run.minutes % field.step() == 0
+          prove is_run_of(advice, field, run)
         }
       }
     }
@@ -136,6 +138,20 @@ proof fn none_is_passed_over(farm: Farm, advice: Advice, planned: Plan) {
   }
 }
 
+proof fn pump_has_one_step(farm: Farm, planned: Plan, ahead: Int, due: pumping.Need) {
+  require has_pumps_of(farm, planned) and 0 <= ahead < planned.rotas.size
+  require planned.rotas[ahead].needs.has(due)
+  claim every need in planned.rotas[ahead].needs {
+    if need.field.pump == due.field.pump { need.step_minutes == due.step_minutes }
+  }
+
+  prove every at, need in planned.rotas[ahead].needs {
+    need.step_minutes == farm.pumps.get(need.field.pump)?.step_minutes
+  } by {
+    prove need == planned.plots[at].turns[ahead].need
+  }
+}
+
 // A field that's due is more urgent than one that isn't, so it has had all of its minutes.
 proof fn is_served_first(rota: Rota, run: Run, due: pumping.Need) {
   require rota.runs.has(run) and run.is_early
@@ -173,6 +189,7 @@ proof fn due_fields_come_first(farm: Farm, advice: Advice, planned: Plan) {
           and run.pump == turn.need.field.pump
           and run.date == day.date
           and field.is_due(ahead) {
+        pump_has_one_step(farm, planned, ahead, turn.need)
         is_served_first(planned.rotas[ahead], run, turn.need)
 
         // The outlook shows the same rain that the run left room for.
