@@ -7,11 +7,13 @@ from support.farms import (
 )
 from support.service import Server
 
+PUMP = {"liters_per_minute": 100_000, "hours_per_day": 24, "water_early": True}
+
 
 def crowded_farm(name, days_with_readings):
     """Each field starts today with 700 to 900 mm of 1,000, and is due below 600."""
     grower = new_farm(name, FIELDS)
-    grower.call("PUT", "/pumps/0", {"liters_per_minute": 100_000, "hours_per_day": 24, "water_early": True})
+    grower.call("PUT", "/pumps/0", PUMP)
     readings = [reading(n % days_with_readings, n, n % 7, -999) for n in range(RECORDS // FIELDS)]
     for field, saved in grower.call("GET", "/fields").items():
         grower.call("PUT", f"/fields/{field}", {**saved, "pump": "0", "area_m2": 10_000})
@@ -43,8 +45,10 @@ def most_dated_hours(grower):
     grower.call("POST", "/pumps/1/hours", {"days": days[:1]}, 409)
     assert len(timed(grower, "GET", "/pumps/0/hours")) == DATED_HOURS
 
-    runs = advice_for(grower, et0_mm=8)["runs"]
-    assert len(runs) >= FIELDS and all(run["is_early"] for run in runs)
+    for step in [1, 7]:  # The second doesn't divide the pump's day.
+        grower.call("PUT", "/pumps/0", {**PUMP, "step_minutes": step})
+        runs = advice_for(grower, et0_mm=8)["runs"]
+        assert len(runs) >= FIELDS and all(run["is_early"] and run["minutes"] % step == 0 for run in runs)
 
     timed(grower, "DELETE", f"/pumps/0/hours?{ALL_DATES}", status=204)
     timed(grower, "POST", "/pumps/1/hours", {"days": days}, 204)
