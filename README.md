@@ -39,11 +39,22 @@ curl -s '127.0.0.1:8080/advice?date=2026-06-02' -H "Authorization: Bearer $token
 The advice has:
 - `runs`: what to pump, by date and then most urgent first. Here it's
   `{"date":"2026-06-02","field":"north","pump":"well","minutes":312,"water_mm":24.9,"room_mm":25.0,"is_cut_short":false,"is_early":false}`.
-  A run is cut short if its pump has no more time that day, and is early if its field wasn't due that day. A day's early runs come last.
+  A run is cut short if its pump has no time for another step that day, and is early if its field wasn't due that day. A day's early runs come last.
 - `fields`, most urgent first. Each has its `urgency` (`today`, `soon` or `not_due`), the day it's `due_on`, any days that it's still `too_dry_on`, and the `outlook` for its account if the advice is followed. Its `evidence` has its soil, sensor rules and pump, and the last seven days, with their stages and each reading that was used or distrusted. Here the 44 has `jumped`.
 - `unadvised`: the fields that aren't planted yet, or that lack a day of weather, with that date.
 - `pump_days`: each pump on each planned day, by date and then name, with its `available_minutes` after recorded waterings, and its `planned_minutes`.
 - `planned_through`: the forecast's last day, up to two weeks in all. `not_due` says nothing beyond it.
+
+## Setting a timer's step
+If a pump's timer is set in steps, save the pump with `step_minutes`, a whole number from 1 to 120. It's 1 if it's left out, even when you replace a pump that had one.
+
+```sh
+send PUT /pumps/well '{"liters_per_minute": 1000, "hours_per_day": 10, "step_minutes": 15}'
+```
+
+Each of its runs, early or not, is then rounded up to whole steps, so 438 minutes becomes 450. The amounts, outlooks and `pump_days` count the minutes that you're told to set. Record a watering with the minutes that really ran, which are never rounded.
+
+**A run is rounded down if the longer one wouldn't fit** the soil's room or the pump's hours. So the 312 minutes above, which fill the soil, become 300. If not even one step fits, the field gets no run that day, and its `too_dry_on` shows it. That can be every day for a small field on a strong pump.
 
 ## Watering early
 Fields that fall due together can be too much for their pump, and a pump may be stopped on the day that it's needed. Send its hours for those dates, and save it with `"water_early": true`, which is false if it's left out.
@@ -85,7 +96,7 @@ The corrected account sets the soil's room. A `correction_percent` of 100 gives 
 Moisture is in percent of the soil's volume, and `et0_mm` is the day's reference evapotranspiration. Amounts of water, moisture, temperatures and hours have one decimal place. NOTES.md says how the advice is worked out.
 
 ## What's proved and what's tested
-The rules are numbered as in NOTES.md. The proofs of rules 3 to 5, 9 and 10 are about the whole advice, as `Farm.advise` returns it for any farm, and src/promises.stet states them.
+The rules are numbered as in NOTES.md. The proofs of rules 3 to 5 and 9 to 11 are about the whole advice, as `Farm.advise` returns it for any farm, and src/promises.stet states them.
 
 | Rule | Proved | Only tested |
 |-|-|-|
@@ -93,15 +104,16 @@ The rules are numbered as in NOTES.md. The proofs of rules 3 to 5, 9 and 10 are 
 | 2. A distrusted reading has no effect | Adding readings to a day's records loses none, and keeps none twice. Without a reading that it lists as distrusted, a day has the same entry and the same readings used, and hands on the same account and sensor history to the next. One that's out of range is never trusted. | Which readings are replaced, stuck or have fallen too far, and the order in which they're saved. That the whole advice is the same if they're never sent |
 | 3. Watering fits the soil | Each run fits the room in its field's outlook for that day, even before rounding, and its `water_mm` and `room_mm` are right. The outlook begins from today's entry in that field's account, with its correction, rain and watering, and counts every run's water. Water within a day's room adds nothing to its drainage. | An outlook's forecast rain and crop use, and its capacity after today |
 | 4. Watering fits the pump | Each run is on its field's pump. A pump's runs on a day add up to no more than its hours for that date, less what the waterings through today take from that day. That counts those on any field, the deleted ones that were loaded, and minutes that ran on past midnight. Each of the `pump_days` has the right minutes. Adding waterings to a day leaves each earlier one on its pump and at its flow, unless it's withdrawn. | That a watering is saved with the minutes last sent. Finding the deleted waterings, and replacing or withdrawing them. That `pump_days` has each pump and day once, in order |
-| 5. Urgent fields come first | Every field that has an account is advised, and a run is marked early just if its field isn't due that day. Such a run is only on a pump that waters early, and for a stage that has a refill point. If a field is left too dry with room for another minute, its pump has no time left that day, and gave none to a less urgent field. Runs are in order of date and then of that day's dryness. Fields are in order of when they're due and then of dryness, and say when that is, all by the plan with no early runs. Ties go by name. | The refill point, the test for being below it, and `too_dry_on`. How much more than the day's need a run puts on, and `is_cut_short`. Which early runs are given, and their size. How far the plan reaches, and the list of `unadvised` fields |
+| 5. Urgent fields come first | Every field that has an account is advised, and a run is marked early just if its field isn't due that day. Such a run is only on a pump that waters early, and for a stage that has a refill point. If a field is left too dry with room for another step, its pump has less than a step left that day, and gave no time to a less urgent field. Runs are in order of date and then of that day's dryness. Fields are in order of when they're due and then of dryness, and say when that is, all by the plan with no early runs. Ties go by name. | The refill point, the test for being below it, and `too_dry_on`. How much more than the day's need a run puts on, and `is_cut_short`. Which early runs are given, and their size. How far the plan reaches, and the list of `unadvised` fields |
 | 6. A farm is private | A farm's rows can only be opened in the name of the signed-in member. | That no reply to anyone else, even the admin, depends on a farm's pumps, fields, records or weather. How long a reply takes isn't compared |
 | 7. An unexplained rise isn't trusted | A trusted reading is above its sensor's last trusted one by no more than `max_jump_percent` plus the moisture that water could have added since that one's day began, counted only up to field capacity. A passing day allows no more than its own water. A reading has `jumped` only if it rose further than that, or fell by more than `max_jump_percent` a day. | Turning a day's rain and watering into points of moisture, and judging a field by its own soil and rules |
 | 8. Deleted readings leave no trace | Deleting from a day's records removes just that sensor's readings, or all if none is named, and leaves its rainfall and waterings. | Choosing the days, dropping the empty ones, the order of the readings that stay, and freeing the quotas. That the records, account and advice are the same as if they were never sent |
 | 9. Watering early does no harm | This is **checked on every call:** advice is returned only if no field ends a day further below its refill point than in the plan with no early runs. Otherwise the request fails. If no pump waters early, the outlooks are proved to be that plan's. | That the check never fails. That the plan with no early runs is the one given with `water_early` off |
-| 10. Early runs take only spare time | On a day when a pump runs early, each of its due fields either has no room for another minute, or isn't left too dry and is filled, apart from the next two days' rain in its outlook. | The refill point, and an outlook's forecast rain |
+| 10. Early runs take only spare time | On a day when a pump runs early, each of its due fields either has no room for another step, or isn't left too dry and is filled, apart from the next two days' rain in its outlook. | The refill point, and an outlook's forecast rain |
+| 11. Runs are whole steps | Every run is one or more whole steps of its field's pump. | That a run is rounded up when that fits, and by less than a step |
 
-**The proofs of rules 1 to 5 and 7 to 10 stop at the store.** Saving a request's records under the right field and date, loading a farm, and writing the reply are only tested. Nor does any proof say that a request can't panic or run out of memory, or that a record is accepted. Rule 2 is about the readings that were accepted, since distrusted ones count toward the limits until they're deleted.
+**The proofs of rules 1 to 5 and 7 to 11 stop at the store.** Saving a request's records under the right field and date, loading a farm, and writing the reply are only tested. Nor does any proof say that a request can't panic or run out of memory, or that a record is accepted. Rule 2 is about the readings that were accepted, since distrusted ones count toward the limits until they're deleted.
 
 **These are checked on every change,** and aren't proved: that only agronomists change the tables, that a grower changes only their own farm, that whatever a field names exists, that dated hours belong to a pump, that a deleted watering is set aside unless the day after it is over, and the quotas.
 
-**The tests** compare every amount, verdict, run and order with a plain model of NOTES.md, on generated farms of up to 130 days with their own crops, soils, sensor rules, weather and pump hours. They also compare the server's advice with that model after generated requests, which include edits, deletes and crashes. Others cover disk faults, requests that race, and farms at the quotas, whose reports take up to a few seconds, even with all 200 fields on one pump that waters early.
+**The tests** compare every amount, verdict, run and order with a plain model of NOTES.md, on generated farms of up to 130 days with their own crops, soils, sensor rules, weather, pump hours and steps. They also compare the server's advice with that model after generated requests, which include edits, deletes and crashes. Others cover disk faults, requests that race, and farms at the quotas, whose reports take up to a few seconds, even with all 200 fields on one pump that waters early.
