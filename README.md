@@ -96,24 +96,52 @@ The corrected account sets the soil's room. A `correction_percent` of 100 gives 
 Moisture is in percent of the soil's volume, and `et0_mm` is the day's reference evapotranspiration. Amounts of water, moisture, temperatures and hours have one decimal place. NOTES.md says how the advice is worked out.
 
 ## What's proved and what's tested
-The rules are numbered as in NOTES.md. The proofs of rules 3 to 5 and 9 to 11 are about the whole advice, as `Farm.advise` returns it for any farm, and src/promises.stet states them.
+The rules are numbered as in NOTES.md. src/promises.stet states rules 3 to 5 and 9 to 11, which are about the whole advice for any farm.
 
-| Rule | Proved | Only tested |
-|-|-|-|
-| 1. The account balances | Every entry balances exactly. The account has each day since planting, and each opens with what the last one closed with, as does each later day of an outlook. None of those later days has a root change unless its capacity changed. An entry shows the rain and watering that it was given, and has no sensor correction unless something was sensed. | A day's stage and amounts, the water at planting, and the size of a root change or a correction |
-| 2. A distrusted reading has no effect | Adding readings to a day's records loses none, and keeps none twice. Without a reading that it lists as distrusted, a day has the same entry and the same readings used, and hands on the same account and sensor history to the next. One that's out of range is never trusted. | Which readings are replaced, stuck or have fallen too far, and the order in which they're saved. That the whole advice is the same if they're never sent |
-| 3. Watering fits the soil | Each run fits the room in its field's outlook for that day, even before rounding, and its `water_mm` and `room_mm` are right. The outlook begins from today's entry in that field's account, with its correction, rain and watering, and counts every run's water. Water within a day's room adds nothing to its drainage. | An outlook's forecast rain and crop use, and its capacity after today |
-| 4. Watering fits the pump | Each run is on its field's pump. A pump's runs on a day add up to no more than its hours for that date, less what the waterings through today take from that day. That counts those on any field, the deleted ones that were loaded, and minutes that ran on past midnight. Each of the `pump_days` has the right minutes. Adding waterings to a day leaves each earlier one on its pump and at its flow, unless it's withdrawn. | That a watering is saved with the minutes last sent. Finding the deleted waterings, and replacing or withdrawing them. That `pump_days` has each pump and day once, in order |
-| 5. Urgent fields come first | Every field that has an account is advised, and a run is marked early just if its field isn't due that day. Such a run is only on a pump that waters early, and for a stage that has a refill point. If a field is left too dry with room for another step, its pump has less than a step left that day, and gave no time to a less urgent field. Runs are in order of date and then of that day's dryness. Fields are in order of when they're due and then of dryness, and say when that is, all by the plan with no early runs. Ties go by name. | The refill point, the test for being below it, and `too_dry_on`. How much more than the day's need a run puts on, and `is_cut_short`. Which early runs are given, and their size. How far the plan reaches, and the list of `unadvised` fields |
-| 6. A farm is private | A farm's rows can only be opened in the name of the signed-in member. | That no reply to anyone else, even the admin, depends on a farm's pumps, fields, records or weather. How long a reply takes isn't compared |
-| 7. An unexplained rise isn't trusted | A trusted reading is above its sensor's last trusted one by no more than `max_jump_percent` plus the moisture that water could have added since that one's day began, counted only up to field capacity. A passing day allows no more than its own water. A reading has `jumped` only if it rose further than that, or fell by more than `max_jump_percent` a day. | Turning a day's rain and watering into points of moisture, and judging a field by its own soil and rules |
-| 8. Deleted readings leave no trace | Deleting from a day's records removes just that sensor's readings, or all if none is named, and leaves its rainfall and waterings. | Choosing the days, dropping the empty ones, the order of the readings that stay, and freeing the quotas. That the records, account and advice are the same as if they were never sent |
-| 9. Watering early does no harm | This is **checked on every call:** advice is returned only if no field ends a day further below its refill point than in the plan with no early runs. Otherwise the request fails. If no pump waters early, the outlooks are proved to be that plan's. | That the check never fails. That the plan with no early runs is the one given with `water_early` off |
-| 10. Early runs take only spare time | On a day when a pump runs early, each of its due fields either has no room for another step, or isn't left too dry and is filled, apart from the next two days' rain in its outlook. | The refill point, and an outlook's forecast rain |
-| 11. Runs are whole steps | Every run is one or more whole steps of its field's pump. | That a run is rounded up when that fits, and by less than a step |
+**The proofs are about the account, and not the real soil.** A run fits the room that the account shows, which is too large if the account is too dry. A correct reading taken before a watering, or during an overnight one, can make it so. REVIEWS.md has both cases.
 
-**The proofs of rules 1 to 5 and 7 to 11 stop at the store.** Saving a request's records under the right field and date, loading a farm, and writing the reply are only tested. Nor does any proof say that a request can't panic or run out of memory, or that a record is accepted. Rule 2 is about the readings that were accepted, since distrusted ones count toward the limits until they're deleted.
+**The proofs stop at the store,** apart from rule 6's. Saving a request's records under the right field and date, loading a farm, and writing the reply are only tested. Nor does any proof say that a request can't panic or run out of memory, or that a record is accepted.
+
+**The proofs about sensors cover one reading or one day at a time** (rules 2 and 7). It's only tested that every reading is judged before it's used, and that each sensor's history is carried through the season.
+
+1. **The account balances.**
+   - Proved: Every day balances exactly. The account has each day since planting, and each opens with what the day before closed with, as do an outlook's days after today. After the first day, there's a root change only if the capacity changed. A correction can't hide in the rain or the watering, and there's none unless something was sensed.
+   - Only tested: Working out a day's stage, rain, watering, crop use and sensed moisture from the records. The water at planting, and the size of a root change or a correction.
+2. **A distrusted reading has no effect.**
+   - Proved: Leaving out a reading that a day lists as distrusted changes neither that day's account and readings used, nor what it hands on to the next day. A reading that's out of range is distrusted. Adding readings to a day loses none, and keeps none twice.
+   - Only tested: That the whole advice is the same if it's never sent. Which readings are replaced, stuck or have fallen too far, and the order in which they're saved.
+   - The rule covers only readings that were accepted, since distrusted ones count toward the limits until they're deleted.
+3. **Watering fits the soil.**
+   - Proved: Each run fits the room in its field's outlook for that day, and its `water_mm` and `room_mm` are right. The outlook starts from today's account, with its correction, rain and watering, and counts every run's water. Water that fits the room adds nothing to that day's drainage.
+   - Only tested: An outlook's forecast rain and crop use, and its capacity after today.
+4. **Watering fits the pump.**
+   - Proved: Each run is on its field's pump. A pump's runs on a day fit its hours for that date, less the waterings recorded through today. That counts waterings on any field, the deleted ones that were found, and minutes past midnight. Each of the `pump_days` has the right minutes. A watering keeps its pump and flow when more are added to its day, unless it's withdrawn.
+   - Only tested: That a watering is saved with the minutes last sent. Finding the deleted waterings, and replacing or withdrawing them. That `pump_days` has each pump and day once, in order.
+5. **Urgent fields come first.**
+   - Proved: Every field that has an account is advised. If a field is left too dry with room for another step, its pump has less than a step left that day, and gave no time to a less urgent field.
+   - Proved: Runs are in order of date, dryness and name. Fields say when they'd be due with no early runs, and are in that order, and then by dryness and name.
+   - Proved: A run is marked early exactly when its field isn't due that day. It's then on a pump that waters early, and for a stage that has a refill point.
+   - Only tested: The refill point, the test for being below it, and `too_dry_on`. How much more than the day's need a run puts on, and `is_cut_short`. Which early runs are given, and their size. How far the plan reaches, and the list of `unadvised` fields.
+6. **A farm is private.**
+   - Proved: What's saved in a farm's pumps, fields, records and weather can be opened only in the name of the signed-in member, or by the store for its indexes. That doesn't cover the names and dates that they're filed under.
+   - Only tested: That no reply to anyone else, even the admin, depends on any of those. How long a reply takes isn't compared.
+7. **An unexplained rise isn't trusted.**
+   - Proved: A reading is distrusted if it's above its sensor's last trusted one by more than `max_jump_percent` plus what water explains. That counts the water from the last one's day on, and only up to field capacity, so waiting explains nothing. No smaller rise has `jumped`.
+   - Only tested: How far a reading may fall over several days. Turning a day's rain and watering into points of moisture, and judging a field by its own soil and rules.
+8. **Deleted readings leave no trace.**
+   - Proved: Deleting from a day removes just that sensor's readings, or all if none is named, and leaves its rainfall and waterings.
+   - Only tested: That the records, account and advice are the same as if they were never sent. Choosing the days, dropping the empty ones, the order of the readings that stay, and freeing the quotas.
+9. **Watering early does no harm.**
+   - Checked on every call: The request fails if any field would end a day further below its refill point than with no early runs.
+   - Proved: If no pump waters early, the outlooks are those of the plan with no early runs.
+   - Only tested: That the check never fails. That the plan with no early runs is the one given with `water_early` off.
+10. **Early runs take only spare time.**
+    - Proved: On a day when a pump runs early, each of its due fields has had all that it can use. Either it has no room for another step, or it isn't left too dry and is full apart from the next two days' rain.
+    - Only tested: The refill point, and an outlook's forecast rain.
+11. **Runs are whole steps.**
+    - Proved: Every run is one or more whole steps of its field's pump.
+    - Only tested: That a run is rounded up when that fits, and by less than a step.
 
 **These are checked on every change,** and aren't proved: that only agronomists change the tables, that a grower changes only their own farm, that whatever a field names exists, that dated hours belong to a pump, that a deleted watering is set aside unless the day after it is over, and the quotas.
 
-**The tests** compare every amount, verdict, run and order with a plain model of NOTES.md, on generated farms of up to 130 days with their own crops, soils, sensor rules, weather, pump hours and steps. They also compare the server's advice with that model after generated requests, which include edits, deletes and crashes. Others cover disk faults, requests that race, and farms at the quotas, whose reports take up to a few seconds, even with all 200 fields on one pump that waters early.
+**The tests** compare every amount, verdict, run and order with a plain model of NOTES.md, on generated farms of up to 130 days with their own crops, soils, sensor rules, weather, pump hours and steps. They also compare the server's advice with that model after generated requests, which include edits, deletes and crashes. Others cover disk faults, requests that race, and farms at the quotas, whose reports take up to a few seconds, even with all 200 fields on one pump that waters early. The script that fills every quota, slow/largest.py, is run by hand.
