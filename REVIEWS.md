@@ -32,3 +32,26 @@ These look deliberate, but could hurt a grower.
 - A stranger, another grower and the admin on someone's farm, a demoted agronomist, and a deleted member's name taken again.
 - Sixteen callers sending repeated records at once, a kill during writes, and a second server on the same data. A data file cut in half loses what was cut, and the store logs that it was torn.
 - 200 fields on one pump that waters early, with 3,660 days of weather, 500,000 readings and 500,000 waterings. Advice took about 1 s, or 2 s with six callers at once.
+
+## 2027-01-08, of 5bf7035
+No new bug. The code is the same as in the review above, so its two bugs stand, and this one looked elsewhere. The cases have that review's setting, but the standard `correction_percent` of 50 unless they say otherwise.
+
+### For the owner to decide
+These follow NOTES.md or the server library, but could hurt a user. The worst come first.
+- **When roots deepen, a run can be far more than the soil has lost.** The new soil is taken to be as moist as the top, even if the field was planted full. Take a crop whose roots go from 250 mm (allowed depletion 50%) to 1,000 mm (40%) at 40 degree days, a well with 24 hours, and a field planted at 30%. It loses 20 mm in four days, and is told to take **80 mm** on June 5. It errs the other way too: README.md's maize, planted at 12% and given just enough rain to keep its top 250 mm full, is credited with 50 mm on the day its roots deepen, where the planting moisture gives 5. Should new soil have the moisture that it had at planting?
+- **One blip a day gets a stuck probe believed every day.** On a field planted at 28%, a probe read 28 every hour for 20 dry days, but 27.8 at 03:00. Most of its readings were `stuck`, yet a 28 was used each day. June 20 closed at 80 mm, with no run until June 25. Without the blips, it closed at 0 mm and was due that day.
+- **The admin's password can't be changed, and the admin can't be demoted.** After a restart with a new `ADMIN_PASSWORD`, the old one still logged in and the new one got 401. A second admin, added by a new `ADMIN_NAME`, got 403 `outranked` for demoting the first, who could still change the soils. No route changes or resets any member's password, so a grower who forgets theirs loses their farm.
+- **Deleting old records, as the quotas' messages say to, can change today's advice.** A probe that failed from 26 to 55 on June 2 had `jumped` every day. Once June 1 to 5's readings were deleted, its 55 was trusted, and June 7's run moved to June 12. Deleting a day that had a 40 mm watering moved a run from June 9 to June 3. With a probe in each of 200 fields reporting every 15 minutes, the readings' quota lasts 26 days, so such deletes would be routine. Should the messages warn against deleting from a growing season?
+- **A wet probe counts for more than a full soil.** Readings are averaged before they're held to field capacity. On a field at 18%, probes reading 18 and 30 leave its run on June 1. With 18 and 42 they average 30, and the run moves to June 3, though 42 counts as no fuller than 30.
+- **A corrected reading can be refused as `stuck`, and the mistake is then used.** Send 22 at 05:00 and 06:00 on June 1, a mistyped 26 at 07:00, and then the right 22 for 07:00. The 26 was used, and June 1's run moved to June 3.
+- **An evening reading has that day's use taken off it again.** At a `correction_percent` of 100, on a field planted at 18%, a reading of 22 (60 mm) at 23:59 closed June 1 at 55 mm. June 2's run was 44.9 mm, for soil with room for 40. No watering is needed for this, unlike the bugs above.
+- **A watering that's sent again with a corrected time counts twice.** 250 minutes at 07:00 and 250 at 07:05, on one field and pump, were both accepted. They put 40 mm in the account and took 500 minutes off the well. Should overlapping waterings be refused?
+- **A field that its pump can't keep up with takes all of the pump's time.** A field of 100,000 m² at 10% got the well's 600 minutes on all 14 days, and closed each at 0 mm. One of 500 m² on that well, which needed 25 minutes on June 1, got none and dried to 0 mm too. Both did list those days in `too_dry_on`.
+
+### What else was tried, with nothing found
+- Data saved by the builds of 5b9b3f7, cace660 and 7838f07, each stopped by a kill and cleanly. The records were kept, old sessions worked, and pumps got a step of 1. Those builds refuse to start on newer data, and leave it whole.
+- 150 random farms with steps, stops, early runs and changing roots, whose advice was followed for 14 days while the forecast came true. Each day's plan was the rest of the first day's, and the final accounts equaled the first outlooks. Recording a run never brought more for that field that day than a minute or two, from rounding.
+- A data file that can't grow: the write got 507, and just the acknowledged ones were there after a restart. A data folder reached through a link.
+- A field with ten probes reporting every five minutes for 170 days. Batches that touched every day took under 0.3 s, and nine callers reading it held up another grower's writes by under 0.2 s.
+- Unknown, repeated and null JSON fields, odd forms of times and numbers, periods that end before they start, and names with `+`, `&`, `%`, spaces or accents in paths and in `sensor=`.
+- Joining as `admin` before the admin was added, which gives no role. Guessing passwords, which slows to one try in 30 s.
