@@ -829,6 +829,70 @@ test "a field with room for less than a step gets no run, and says that it's too
   })
 }
 
+// The field of `june_grower`, planted with this moisture. Its week is only forecast, its pump has
+// all day, and its readings have this weight.
+fn all_day_grower(moisture: Str, correction_percent: Int = 100) -> TestClient {
+  ann = june_grower()
+  rules = standard_rules.replace(":50", ":{correction_percent}")
+  field = ann.get("/fields").json_at("north").replace("28.0", moisture)
+  expect log_in("admin").put("/sensor-rules/standard", rules).status() == 200
+  expect ann.put("/fields/north", field).status() == 200
+  expect ann.put("/pumps/well", well.replace("10.0", "24")).status() == 200
+  expect ann.delete("/weather?from=2026-06-01&to=2026-06-07").status() == 204
+  expect ann.post("/forecast", warm_days("2026-06-01", 7)).status() == 204
+  ann
+}
+
+fn read_at(grower: TestClient, june: Int, time: Str, moisture: Str, sensor: Str = "probe") {
+  send_in_june(grower, june, "readings", reading(time, moisture, sensor))
+}
+
+fn correction_and_closing(grower: TestClient, june: Int) -> Text {
+  entry = june_account(grower)[june - 1].account
+  "{entry.sensor_correction_mm} {entry.closing_mm}"
+}
+
+test "recording a watering doesn't cancel the reading before it" with scenarios {
+  (weight, first_run, amounts, next_run) = each(
+    (100, "1 north 500 40.0", "20.0 75.0", "5 north 500 40.0"),
+    (50, "1 north 625 50.0", "10.0 65.0", "3 north 500 40.0"),
+  )
+  with_server(() => {
+    ann = all_day_grower("18", weight)
+    read_at(ann, 1, "05:00", "22")
+    expect june_account(ann)[0].account.sensor_correction_mm.units == 2 * weight
+    expect first_of_june(ann).listed() == first_run
+
+    send_in_june(ann, 1, "waterings", watering("07:00", 250))
+    expect correction_and_closing(ann, 1) == amounts
+    expect first_of_june(ann).listed() == next_run
+  })
+}
+
+test "a correction allows for the water that its readings had seen" with scenarios {
+  (began, has_spare, amounts) = each(("04:00", false, "15.2 70.2"), ("07:00", true, "20.0 75.0"))
+  with_server(() => {
+    ann = all_day_grower("18")
+    read_at(ann, 1, "05:00", "22")
+    if has_spare { read_at(ann, 1, "12:00", "26", sensor: "spare") }
+    send_in_june(ann, 1, "waterings", watering(began, 250))
+    expect correction_and_closing(ann, 1) == amounts
+  })
+}
+
+test "a watering explains a rise only by the whole minutes that had run" with scenarios {
+  (time, furthest, too_far) =
+    each(("06:00", "23", "23.1"), ("09:05", "25", "25.1"), ("09:04:59", "24.9", "25"))
+  (next, verdicts) = each((furthest, "ok"), (too_far, "ok jumped"))
+  with_server(() => {
+    ann = all_day_grower("18")
+    read_at(ann, 1, "01:00", "18")
+    send_in_june(ann, 1, "waterings", watering("07:00", 500))
+    read_at(ann, 1, time, next)
+    expect june_verdicts(ann) == verdicts
+  })
+}
+
 test "hours that are sent while their pump is deleted don't outlast it" with scenarios {
   with_server(() => {
     ann = sign_up("ann")
