@@ -6,8 +6,9 @@ import time { Date }
 import ./advice { Advice, Farm, FieldAdvice }
 import ./farm { Field }
 import ./histories { History, Sketch }
+import ./records { Watering }
 import ./season { Day }
-import ./sensors
+import ./sensors { Distrusted, Reading }
 import ./units { Mm }
 
 fn advise(history: History) -> Advice { history.farm().advise(history.today) }
@@ -70,12 +71,37 @@ test "a reading that no rules would trust can be sent at any point" (sketch: Ske
   var noisy = copy history, rng = random.new(sketch.seed)
   for edit field in noisy.fields {
     for (date, sent) in copy field.readings {
-      noise = sensors.Reading { ..sent, moisture_percent: -1 }
+      noise = Reading { ..sent, moisture_percent: -1 }
       field.readings.insert(rng.between(0, field.readings.size), (date, noise))
     }
   }
 
   expect without_distrusted(advise(noisy)) == without_distrusted(advise(history))
+}
+
+fn verdicts_and_correction(past: Day) -> (List<Reading>, List<Distrusted>, Mm) {
+  (past.readings_used, past.readings_distrusted, past.account.sensor_correction_mm)
+}
+
+test "a watering that began after a day's last reading changes no verdict or correction that day" (
+  sketch: Sketch,
+) {
+  history = histories.each_kind(sketch)
+  var rng = random.new(sketch.seed)
+  for field in history.fields {
+    if field.field.planted_on > history.today { continue }
+    days = field.planting().season(history.weather, history.today)
+    past = days[rng.below(days.size)]
+    times = field.readings.filter(it => it.0 == past.date).map(it => it.1.time)
+    last = times.max() else continue
+
+    var watered = copy field
+    began = last.plus(Duration.from_ms(rng.between(1, 3_000_000)))
+    watering = Watering { ..histories.draw_watering(edit rng), time: began }
+    watered.waterings.push((past.date, watering))
+    after = watered.planting().season(history.weather, past.date)
+    expect after.last().map(verdicts_and_correction) == verdicts_and_correction(past)
+  }
 }
 
 // The water that one minute puts on a field's roots, in hundredths of a liter.

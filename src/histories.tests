@@ -285,8 +285,12 @@ fn draw_crop(edit rng: Rng, age: Int) -> Crop {
 // These few values often stick, jump or leave the range, and the few times often clash.
 const moistures: List<Points> = [-999, 9, 18, 20, 20, 20.1, 20.2, 23, 24, 41]
 
+// These fall before, during and after the waterings below.
+const reading_hours = [0, 1, 2, 23]
+
 pub fn draw_reading(edit rng: Rng) -> Reading {
-  reading(rng.below(3), moistures[rng.below(moistures.size)], "sensor {rng.below(3)}")
+  hour = reading_hours[rng.below(reading_hours.size)]
+  reading(hour, moistures[rng.below(moistures.size)], "sensor {rng.below(3)}")
 }
 
 // The second often runs past midnight, and ends partway through a minute.
