@@ -16,6 +16,7 @@
 9. Watering early never leaves any field further below its refill point, on any planned day, than it would be with `water_early` off.
 10. An early run never takes time that a due field could use that day.
 11. Every run is a whole number of its pump's steps.
+12. Recording a watering that began after a day's last reading changes neither that day's correction nor which of its readings are trusted.
 
 ## Other rules
 ### The account
@@ -35,10 +36,12 @@
 - It's `stuck` if its sensor's last `stuck_readings` − 1 trusted readings are all within `stuck_within_percent` of it.
 - It has `jumped` if it's below the last trusted one by more than `max_jump_percent` for each day between them, counting at least one.
 - It has also `jumped` if it's above that one by more than `max_jump_percent`, counted once, plus what rain and watering explain.
-- Those explain as much as they'd raise the moisture around the roots, from the last trusted reading's day through this one's, both included. But they explain no more than the distance from that reading up to field capacity, and nothing from there or above.
+- A reading has seen only the whole minutes of a watering that had run by its time.
+- Rain counts from the last trusted reading's day through this one's, both included. Watering counts by the minutes that ran from the start of that day up to this reading's time, even if it began the day before planting.
+- Each day's rain and minutes explain as much as they'd raise the moisture around that day's roots, rounded down. But in all they explain no more than the distance from that reading up to field capacity, and nothing from there or above.
 - A reading is judged only against the trusted ones before it. So a distrusted one never counts against its sensor, and a stuck sensor's first readings stay trusted.
 - A sensor's first reading after planting is judged only by its range.
-- A day's moisture is the mean of each sensor's last trusted reading. It corrects the account by `correction_percent` of how far it's outside what the day's use, rain and watering can explain.
+- A day's moisture is the mean of each sensor's last trusted reading. It corrects the account by `correction_percent` of how far it's outside what can be explained by the day's use, its rain, and the part of its own waterings that the reading had seen. With several sensors, that's the mean of the depths that their readings had seen, rounded down.
 
 ### Advice
 - A field is due on a day that would end with more than the stage's allowed depletion. A stage that allows 100% is never watered, which is how a crop's watering ends.

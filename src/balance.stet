@@ -4,8 +4,12 @@ import ./crops { Demand }
 import ./soils { Capacity, RootZone }
 import ./units { Depth, Mm, Percent }
 
-// The water that trusted sensors found, and the share of a disagreement that they correct.
-pub data Sensed { water: Depth, weight: Percent }
+// What trusted sensors found.
+pub data Sensed {
+  water: Depth,
+  watering_seen: Depth,  // The part of the day's watering that had run by then.
+  weight: Percent,       // The share of a disagreement that's corrected.
+}
 
 // What happens to a field in one day.
 pub data Conditions {
@@ -96,12 +100,12 @@ pub fn settle(opening: RootZone, day: Conditions) -> Entry {
   }
 }
 
-// A reading may come before or after the day's rain, watering and use. So it corrects the account
-// only by how far it's outside all that the soil could have held that day. Otherwise a morning's
-// reading would erase the afternoon's watering, or an evening's would count it twice.
+// A reading may come before or after the day's rain and use, and the watering that had run may not
+// have soaked in. So it corrects the account only by how far it's outside all that the soil could
+// have held by then.
 fn sensor_correction(start: Mm, day: Conditions) -> Mm {
   sensed = day.sensed else return 0
-  explained = min(max(sensed.water, start - day.demand), start + day.rain + day.watering)
+  explained = min(max(sensed.water, start - day.demand), start + day.rain + sensed.watering_seen)
   Mm.units((sensed.water - explained).units * sensed.weight / 100)
 }
 

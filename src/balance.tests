@@ -24,7 +24,12 @@ test "deeper roots reach soil that's as moist as the rest" {
 }
 
 fn correction(water: Depth, weight: Percent = 100, watering: Depth = 0) -> Mm {
-  day = Conditions { ..dry_day, watering, sensed: Sensed { water, weight } }
+  day = Conditions {
+    ..dry_day,
+    watering,
+    sensed: Sensed { water, watering_seen: watering, weight },
+  }
+
   settle(half_full, day).sensor_correction_mm
 }
 

@@ -119,10 +119,26 @@ pub fn waterings_on(history: FieldHistory, date: Date) -> List<Watering> {
   standing
 }
 
+const day_ms = 86_400_000
+
+// What these waterings put on in the minutes that ended after `from` and no later than `to`. Those
+// are counted from the start of the waterings' date.
+fn put_on(history: FieldHistory, waterings: [Watering], from: Int, to: Int) -> Int {
+  var liters = 0
+  for watering in waterings {
+    for minute in 1..=watering.minutes {
+      ended = watering.time.ms_since_midnight() + minute * 60_000
+      if from < ended <= to { liters += watering.liters_per_minute }
+    }
+  }
+
+  liters * 10 * history.field.efficiency_percent / 100 / history.field.area_m2
+}
+
 // A trusted reading, and how many days after planting it was taken.
 data Trusted { age: Int, reading: Reading }
 
-// `wetting` has how far each day's water, through today's, could have raised the moisture.
+// `wetting` has how far each day's water could have raised the moisture, up to the reading's time.
 fn verdict(history: FieldHistory, trusted: [Trusted], wetting: [Int], reading: Reading) -> Doubt? {
   (rules, age, value) = (history.rules, wetting.size - 1, reading.moisture_percent.units)
   if value < rules.min_percent.units or value > rules.max_percent.units { return :out_of_range }
@@ -169,20 +185,25 @@ pub fn plain_season(
 
     if sky.source is :measured { entry.rain = sky.rain_mm.units }
     if history.gauges.last_where(it => it.0 == date) is some((_, rain)) { entry.rain = rain.units }
-    liters = waterings_on(history, date).sum(it => it.minutes * it.liters_per_minute)
-    entry.watering = liters * 10 * field.efficiency_percent / 100 / field.area_m2
-    wetting.push((entry.rain + entry.watering) * 100 / stage.root_depth_mm)
+    (own, earlier) = (waterings_on(history, date), waterings_on(history, try date.plus_days(-1)))
+    entry.watering = put_on(history, own, 0, 2 * day_ms)
 
     var judged = Set<Reading>(), distrusted = Set<Distrusted>()
     sent = history.readings.filter(it => it.0 == date).map(it => it.1)
     for reading in sent.reversed().sorted_by(it => it.time) {
       if judged.has(reading) { continue }
       judged.add(reading)
-      match verdict(history, trusted, wetting, reading) {
+      ms = reading.time.ms_since_midnight()
+      run = put_on(history, own, 0, ms) + put_on(history, earlier, day_ms, day_ms + ms)
+      so_far = (entry.rain + run) * 100 / stage.root_depth_mm
+      match verdict(history, trusted, wetting + [so_far], reading) {
         some(reason) => distrusted.add(Distrusted { reading, reason })
         none => trusted.push(Trusted { age, reading })
       }
     }
+
+    all_run = put_on(history, own, 0, day_ms) + put_on(history, earlier, day_ms, 2 * day_ms)
+    wetting.push((entry.rain + all_run) * 100 / stage.root_depth_mm)
 
     todays = trusted.filter(it => it.age == age).map(it => it.reading)
     used = todays.filter(
@@ -191,7 +212,8 @@ pub fn plain_season(
     sensed = used.sum(it => it.moisture_percent.units).mul_div(1, used.size, :half_even)
     if sensed is some(moisture) {
       (found, start) = (water_at(history, stage, moisture), entry.opening + entry.root_change)
-      too_wet = max(found - (start + entry.rain + entry.watering), 0)
+      seen = used.sum(it => put_on(history, own, 0, it.time.ms_since_midnight())) / used.size
+      too_wet = max(found - (start + entry.rain + seen), 0)
       too_dry = max(start - demand - found, 0)
       share = history.rules.correction_percent
       entry.correction = too_wet * share / 100 - too_dry * share / 100

@@ -5,10 +5,11 @@ import time { Date }
 import ./balance { Account, Conditions, Entry, Sensed }
 import ./crops { Crop, DegreeDays, Stage }
 import ./farm { Field }
-import ./records { DayRecords }
-import ./sensors { Distrusted, Reading, Screen, SensorRules }
+import ./progress { Progress }
+import ./records { DayRecords, Watering }
+import ./sensors { Distrusted, Reading, Sample, Screen, SensorRules }
 import ./soils { Soil }
-import ./units { Depth, Moisture }
+import ./units { Depth, Mm, Moisture, RootDepth }
 import ./weather { Weather }
 
 // A field, with the rows that it names and its records.
@@ -93,21 +94,22 @@ fn Planting.settle_day(
   stage = @crop.stage_at(degree_days)
   roots = stage.root_depth_mm
   rain = measured_rain(records, weather)
-  watering = @field.depth_of(records.liters())
+  progress = Progress(@field, @waterings_before(date), records.waterings)
 
-  screen.begin_day(soils.wetting(roots, rain + watering))
-  readings_distrusted = screen.admit_all(records.readings)
-
-  sensed_percent = screen.moisture()
-  sensed = sensed_percent.map(moisture => {
-    Sensed { water: @soil.root_zone(roots, moisture).water, weight: @rules.correction_percent }
+  samples = records.readings.map(reading => {
+    Sample { reading, wetting: soils.wetting(roots, rain + progress.since_midnight(reading.time)) }
   })
 
+  readings_distrusted = screen.admit_all(samples)
+  (readings_used, sensed_percent) = (screen.readings_used(), screen.moisture())
+  screen.end_day(soils.wetting(roots, rain + progress.whole_day()))
+
+  sensed = sensed_percent.map(moisture => @sensed(roots, moisture, readings_used, progress))
   entry = account.add_day(Conditions {
     capacity: @soil.capacity(roots),
     demand: stage.demand(weather.et0_mm),
     rain,
-    watering,
+    watering: @field.depth_of(records.liters()),
     sensed,
   })
 
@@ -118,8 +120,31 @@ fn Planting.settle_day(
     weather,
     account: entry,
     sensed_percent,
-    readings_used: screen.readings_used(),
+    readings_used,
     readings_distrusted,
+  }
+}
+
+// Those that began the day before, even if that's before planting.
+fn Planting.waterings_before(self, date: Date) -> [Watering] {
+  yesterday = date.plus_days(-1) else return []
+  records = @records.get(yesterday) else return []
+  records.waterings
+}
+
+// `moisture` is the mean of the readings in `used`.
+fn Planting.sensed(
+  self,
+  roots: RootDepth,
+  moisture: Moisture,
+  used: [Reading],
+  progress: Progress,
+) -> Sensed {
+  seen: Mm = used.sum(reading => progress.seen(reading.time))
+  Sensed {
+    water: @soil.root_zone(roots, moisture).water,
+    watering_seen: seen.div(used.size, :down),
+    weight: @rules.correction_percent,
   }
 }
 

@@ -22,6 +22,9 @@ pub type Doubt = out_of_range | replaced | stuck | jumped
 
 pub data Distrusted { reading: Reading, reason: Doubt }
 
+// A reading, and the wetting from the start of its day up to its time.
+pub data Sample { reading: read Reading, wetting: Points }
+
 // One sensor's trusted past.
 data Track {
   recent: List<Moisture>,  // Its latest values, oldest first.
@@ -39,7 +42,6 @@ pub type Screen {
   field_capacity: Moisture,
   day: Int = 0,
   wetting_before_today: Points = 0,
-  wetting_today: Points = 0,
   tracks: Map<Text, Track> = Map(),
   latest_today: Map<Text, Reading> = Map(),
 }
@@ -48,86 +50,87 @@ pub fn Screen.new(rules: SensorRules, field_capacity: Moisture) -> Screen {
   Screen { rules, field_capacity }
 }
 
-// The wetting from the day of a sensor's last trusted reading through today.
-spec fn Screen.wetting_since(self, track: Track) -> Points {
-  @wetting_before_today + @wetting_today - track.wetting
-}
+// The wetting from the start of the day of a sensor's last trusted reading until today began.
+spec fn Screen.wetting_since(self, track: Track) -> Points { @wetting_before_today - track.wetting }
 
 // Whether water could have raised the last trusted value to within one jump of this one. No amount
 // of it raises the soil past field capacity.
-spec fn Screen.explains_rise(self, track: Track, moisture: Points) -> Bool {
-  moisture - @rules.max_jump_percent <= track.last_value() + @wetting_since(track)
+spec fn Screen.explains_rise(self, track: Track, sample: Sample) -> Bool {
+  moisture = sample.reading.moisture_percent
+  moisture - @rules.max_jump_percent <= track.last_value() + @wetting_since(track) + sample.wetting
     and moisture - @rules.max_jump_percent <= max(track.last_value(), @field_capacity)
 }
 
-pub fn Screen.begin_day(edit self, wetting: Points) {
-  // Soil doesn't get wetter by waiting: a new day explains no more than its own water does.
+// `wetting` is the whole day's.
+pub fn Screen.end_day(edit self, wetting: Points) {
+  // Soil doesn't get wetter by waiting: a day explains no more than its own water does.
   claim identical(@tracks, old @tracks) and @rules == old @rules
   claim every _, track in @tracks {
     @wetting_since(track) == (old self).wetting_since(track) + wetting
   }
 
   @day += 1
-  @wetting_before_today += @wetting_today
-  @wetting_today = wetting
+  @wetting_before_today += wetting
   @latest_today.clear()
 }
 
 // Takes in a day's readings, and returns those that it distrusts.
-pub fn Screen.admit_all(edit self, readings: [Reading]) -> List<Distrusted> {
-  claim identical(some(self), screened(old self, readings))
+pub fn Screen.admit_all(edit self, samples: [Sample]) -> List<Distrusted> {
+  claim identical(some(self), screened(old self, samples))
 
   // The screen would be just the same without any one of those.
   claim every distrusted in result {
-    any at in 0..readings.size {
-      readings[at] == distrusted.reading
-        and identical(some(self), screened(old self, readings[..at] + readings[at + 1..]))
+    any at in 0..samples.size {
+      samples[at].reading == distrusted.reading
+        and identical(some(self), screened(old self, samples[..at] + samples[at + 1..]))
     }
   }
 
   var distrusted = List<Distrusted>()
-  for done, reading in readings {
-    invariant identical(some(self), screened(old self, readings[..done]))
+  for done, sample in samples {
+    invariant identical(some(self), screened(old self, samples[..done]))
     invariant every found in distrusted {
       any at in 0..done {
-        readings[at] == found.reading and leaves_no_trace(old self, readings, at)
+        samples[at].reading == found.reading and leaves_no_trace(old self, samples, at)
       }
     }
 
-    if @admit(reading) is some(reason) { distrusted.push(Distrusted { reading, reason }) }
+    if @admit(sample) is some(reason) {
+      distrusted.push(Distrusted { reading: sample.reading, reason })
+    }
   }
 
-  prove every at in 0..readings.size {
-    if leaves_no_trace(old self, readings, at) {
-      identical(some(self), screened(old self, readings[..at] + readings[at + 1..]))
+  prove every at in 0..samples.size {
+    if leaves_no_trace(old self, samples, at) {
+      identical(some(self), screened(old self, samples[..at] + samples[at + 1..]))
     }
   } by {
-    goes_on_alike(old self, readings[..at + 1], readings[..at], readings[at + 1..])
+    goes_on_alike(old self, samples[..at + 1], samples[..at], samples[at + 1..])
   }
 
   distrusted
 }
 
 // To a proof, this is none if the call doesn't return.
-fn admitted(screen: Screen, reading: Reading) -> Screen? {
+fn admitted(screen: Screen, sample: Sample) -> Screen? {
   var next = copy screen
-  _ = next.admit(reading)
+  _ = next.admit(sample)
   next
 }
 
 // The screen after it has been given each of these in turn.
-pub spec fn screened(screen: Screen, readings: [Reading]) -> Screen? {
-  last = readings.last() else return screen
-  before = screened(screen, readings[..readings.size - 1]) else return none
+pub spec fn screened(screen: Screen, samples: [Sample]) -> Screen? {
+  last = samples.last() else return screen
+  before = screened(screen, samples[..samples.size - 1]) else return none
   admitted(before, last)
 }
 
-spec fn leaves_no_trace(screen: Screen, readings: [Reading], at: Int) -> Bool {
-  0 <= at < readings.size
-    and identical(screened(screen, readings[..at + 1]), screened(screen, readings[..at]))
+spec fn leaves_no_trace(screen: Screen, samples: [Sample], at: Int) -> Bool {
+  0 <= at < samples.size
+    and identical(screened(screen, samples[..at + 1]), screened(screen, samples[..at]))
 }
 
-proof fn goes_on_alike(screen: Screen, a: [Reading], b: [Reading], rest: [Reading]) {
+proof fn goes_on_alike(screen: Screen, a: [Sample], b: [Sample], rest: [Sample]) {
   require identical(screened(screen, a), screened(screen, b))
   claim identical(screened(screen, a + rest), screened(screen, b + rest))
 
@@ -135,7 +138,9 @@ proof fn goes_on_alike(screen: Screen, a: [Reading], b: [Reading], rest: [Readin
 }
 
 // Takes in a reading, or returns the reason to distrust it.
-pub fn Screen.admit(edit self, reading: Reading) -> Doubt? {
+pub fn Screen.admit(edit self, sample: Sample) -> Doubt? {
+  spec reading = sample.reading
+
   // A distrusted reading leaves no trace, in what's sensed or in how later ones are judged.
   claim if result is not none { identical(self, old self) }
   claim if result is none { @latest_today.get(reading.sensor) == reading }
@@ -145,13 +150,13 @@ pub fn Screen.admit(edit self, reading: Reading) -> Doubt? {
 
   // A rise that isn't explained is never trusted.
   claim if result is none and (old @tracks).get(reading.sensor) is some(track) {
-    (old self).explains_rise(track, reading.moisture_percent)
+    (old self).explains_rise(track, sample)
   }
 
   // Only such a rise has jumped, or a fall of more than one jump a day.
   claim if result == :jumped {
     (old @tracks).get(reading.sensor) is some(track)
-      and (not (old self).explains_rise(track, reading.moisture_percent)
+      and (not (old self).explains_rise(track, sample)
         or track.last_value() - reading.moisture_percent
           > @rules.max_jump_percent * max(@day - track.day, 1))
   }
@@ -160,7 +165,7 @@ pub fn Screen.admit(edit self, reading: Reading) -> Doubt? {
   claim if result is none {
     @tracks.get(reading.sensor) is some(track)
       and track.last_value() == reading.moisture_percent
-      and @wetting_since(track) == @wetting_today
+      and @wetting_since(track) == 0
   }
 
   claim every other: Text {
@@ -169,27 +174,29 @@ pub fn Screen.admit(edit self, reading: Reading) -> Doubt? {
 
   claim identical(self, Screen { ..old self, tracks: @tracks, latest_today: @latest_today })
 
-  if @doubt(reading) is some(doubt) { return doubt }
+  if @doubt(sample) is some(doubt) { return doubt }
 
+  Reading { sensor, moisture_percent, .. } = sample.reading
   var recent = List<Moisture>()
-  if @tracks.get(reading.sensor) is some(track) {
+  if @tracks.get(sensor) is some(track) {
     recent.extend(track.recent.last_items(@rules.stuck_readings - 2))
   }
 
-  recent.push(reading.moisture_percent)
-  @tracks[reading.sensor] = Track { recent, day: @day, wetting: @wetting_before_today }
-  @latest_today[reading.sensor] = reading
+  recent.push(moisture_percent)
+  @tracks[sensor] = Track { recent, day: @day, wetting: @wetting_before_today }
+  @latest_today[sensor] = sample.reading
   none
 }
 
-fn Screen.doubt(self, reading: Reading) -> Doubt? {
+fn Screen.doubt(self, sample: Sample) -> Doubt? {
+  reading = sample.reading
   moisture = reading.moisture_percent
   if not (@rules.min_percent <= moisture <= @rules.max_percent) { return :out_of_range }
   if @latest_today.get(reading.sensor)?.time == reading.time { return :replaced }
 
   track = try @tracks.get(reading.sensor)
   if @is_stuck(track, moisture) { return :stuck }
-  if @has_jumped(track, moisture) { :jumped } else { none }
+  if @has_jumped(track, sample) { :jumped } else { none }
 }
 
 fn Screen.is_stuck(self, track: Track, moisture: Points) -> Bool {
@@ -199,12 +206,12 @@ fn Screen.is_stuck(self, track: Track, moisture: Points) -> Bool {
 
 // Soil dries by itself, so the allowed fall grows with each day. It gets wetter only if water is
 // added, and what's added beyond field capacity drains.
-fn Screen.has_jumped(self, track: Track, moisture: Points) -> Bool {
+fn Screen.has_jumped(self, track: Track, sample: Sample) -> Bool {
   last = track.recent[track.recent.size - 1]
-  wetting = @wetting_before_today + @wetting_today - track.wetting
+  wetting = @wetting_before_today + sample.wetting - track.wetting
   max_fall = @rules.max_jump_percent * max(@day - track.day, 1)
   max_rise = @rules.max_jump_percent + min(wetting, max(@field_capacity - last, 0))
-  not (-max_fall <= moisture - last <= max_rise)
+  not (-max_fall <= sample.reading.moisture_percent - last <= max_rise)
 }
 
 // Each sensor's last trusted reading of the day, so that one which reports often counts no more

@@ -5,12 +5,16 @@ fn new_screen() -> Screen {
   Screen(json.decode<SensorRules>(scenes.standard_rules), field_capacity: 30)
 }
 
+fn Screen.admit_dry(edit self, next: Reading) -> Doubt? {
+  @admit(Sample { reading: next, wetting: 0 })
+}
+
 // The verdicts on one reading a day, in dry weather.
 fn verdicts(values: [Points]) -> Text {
   var screen = new_screen(), words = List<Text>()
   for value in values {
-    screen.begin_day(0)
-    words.push(screen.admit(reading(6, value))?.name else "ok")
+    words.push(screen.admit_dry(reading(6, value))?.name else "ok")
+    screen.end_day(0)
   }
 
   words.join(" ")
@@ -40,23 +44,23 @@ test "a lasting fall is trusted once enough days have passed, and a lasting rise
 test "added water excuses a rise of its own size, but no fall" {
   value: Points = each(33, 33.1, 14.9)
   var screen = new_screen()
-  screen.begin_day(50)  // This came before the last reading, so it excuses nothing.
-  screen.begin_day(3)
-  expect screen.admit(reading(6, 20)) is none
-  screen.begin_day(5)
-  expect screen.admit(reading(6, value)) == if value == 33 { none } else { some(Doubt.jumped) }
+  screen.end_day(50)  // This came before the last reading's day, so it excuses nothing.
+  expect screen.admit_dry(reading(6, 20)) is none
+  screen.end_day(3)
+  next = reading(6, value)
+  expect screen.admit(Sample { reading: next, wetting: 5 })
+    == if value == 33 { none } else { some(Doubt.jumped) }
 }
 
 test "a day's moisture is the mean of each sensor's last trusted reading" {
   var screen = new_screen()
-  screen.begin_day(0)
   for next in [reading(5, 18), reading(6, 20), reading(6, 31, "b"), reading(7, 55)] {
-    _ = screen.admit(next)
+    _ = screen.admit_dry(next)
   }
 
   expect screen.moisture() == 25.5
   expect screen.readings_used() == [reading(6, 20), reading(6, 31, "b")]
 
-  screen.begin_day(0)
+  screen.end_day(0)
   expect screen.moisture() is none
 }

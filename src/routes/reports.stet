@@ -28,8 +28,9 @@ fn load_planting(state: State, viewer: Viewer, name: Str, field: Field, last: Da
     crop: state.crops.get(field.crop) else panic("whatever a field names exists"),
     rules: state.sensor_rules.get(field.sensor_rules) else panic("whatever a field names exists"),
 
-    // A watering that reaches the last day takes up its pump even if nothing is planted yet.
-    records: viewer.records(state, name, min(field.planted_on, day_before(last)), last),
+    // A watering may run on into the day of planting. One that reaches the last day takes up its
+    // pump even if nothing is planted yet.
+    records: viewer.records(state, name, day_before(min(field.planted_on, last)), last),
   }
 }
 
