@@ -14,6 +14,7 @@ import ./scenes {
   grass, hectare, loam, log_in, maize, new_grower, sign_up, standard_rules, warm_days, well,
 }
 import ./season { Day }
+import ./units { Points }
 
 // A scene begins on 2027-03-01, just after 09:00 UTC.
 fn with_server(scenario: fn()) {
@@ -890,6 +891,57 @@ test "a watering explains a rise only by the whole minutes that had run" with sc
     send_in_june(ann, 1, "waterings", watering("07:00", 500))
     read_at(ann, 1, time, next)
     expect june_verdicts(ann) == verdicts
+  })
+}
+
+fn grower_who_waters_overnight() -> TestClient {
+  ann = all_day_grower("22")
+  send_in_june(ann, 1, "waterings", watering("23:30", 500))
+  ann
+}
+
+test "correct readings don't erase an overnight watering" with scenarios {
+  with_server(() => {
+    ann = grower_who_waters_overnight()
+    for (june, time, moisture) in [
+      (1, "12:00", "21.5"),
+      (2, "00:00", "21.5"),
+      (2, "12:00", "28.5"),
+      (3, "00:00", "28"),
+      (3, "12:00", "27.5"),
+    ] {
+      read_at(ann, june, time, moisture)
+    }
+
+    expect june_verdicts(ann) == "ok ok ok"  // Each day lists its last, and any that's distrusted.
+    expect [1, 2, 3].map(june => correction_and_closing(ann, june)).join(", ")
+      == "0.0 95.0, 0.0 90.0, 0.0 85.0"
+    expect ann.get("/advice?date=2026-06-03").json_at("runs") == "[]"
+  })
+}
+
+test "a reading during an overnight watering counts with what was still to come, up to full"
+    with scenarios {
+  (moisture, amounts) = each(("23", "0.0 90.0"), ("20", "-12.0 78.0"), ("28", "5.0 95.0"))
+  with_server(() => {
+    ann = grower_who_waters_overnight()
+    read_at(ann, 2, "02:00", moisture)
+    expect correction_and_closing(ann, 2) == amounts
+    expect june_account(ann)[1].sensed_percent == Points.read(moisture)
+  })
+}
+
+test "a watering that runs into the day of planting counts alike, whichever date is asked about"
+    with scenarios {
+  asked_on = each("2026-06-01", "2026-06-07")
+  with_server(() => {
+    ann = all_day_grower("26")
+    overnight = watering("23:30", 500).replace("2027-03-01", "2026-05-31")
+    expect ann.post("/fields/north/waterings", overnight).status() == 204
+    read_at(ann, 1, "02:00", "20")  // That's 50 mm, with 28 to come.
+    expect ann.get("/fields/north/account?date={asked_on}")
+        .json_at("days.0.account.sensor_correction_mm")
+      == "0.0"
   })
 }
 
