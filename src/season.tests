@@ -1,3 +1,5 @@
+import random
+import time { TimeOfDay }
 import ./samples { day, maize_field, reading, warm, warm_spell, watering }
 
 test "warmth moves the crop on a stage, with deeper roots and more use" {
@@ -83,4 +85,54 @@ test "a reading replaces one for the same time only if it's trusted" {
   // 16 is judged against the 20 before it, and not against the mistake that it puts right.
   expect verdicts_after_sending([24, 16]) == "16.0 used, 24.0 replaced"
   expect verdicts_after_sending([24, 16, 24, 24]) == "24.0 used, 16.0 replaced"
+}
+
+// The crop uses nothing, and each minute of watering is a tenth of a point. So the true moisture is
+// known at any moment, and the rules can allow no jump at all.
+test "a probe that's right is always trusted, and corrects nothing, whenever the pump runs" (
+  seed: u64,
+) {
+  var rng = random.new(seed), planting = maize_field()
+  planting.soil = Soil { field_capacity_percent: 100, wilting_point_percent: 0 }
+  planting.field.moisture_at_planting_percent = 0
+  planting.crop.stages = [
+    Stage { ..planting.crop.stages[0], water_use_factor: 0, root_depth_mm: 100 },
+  ]
+  planting.rules = SensorRules {
+    min_percent: 0,
+    max_percent: 100,
+    stuck_readings: 100,
+    stuck_within_percent: 0,
+    max_jump_percent: 0,
+    correction_percent: 100,
+  }
+
+  var minutes_ended = List<Duration>()
+  for number in 0..4 {
+    var records = DayRecords {}
+    for _ in 0..rng.below(3) {
+      began = TimeOfDay.from_ms_since_midnight(rng.below(86_400_000))
+      minutes = rng.between(1, 500)
+      records.add_waterings([
+        Watering { time: began, minutes, pump: "well", liters_per_minute: 1_250 },
+      ])
+    }
+
+    for sent in records.waterings {
+      began = 24h * number + Duration.from_ms(sent.time.ms_since_midnight())
+      for minute in 1..=sent.minutes { minutes_ended.push(began + 1m * minute) }
+    }
+
+    for _ in 0..rng.below(3) {
+      hour = rng.below(24)
+      run = minutes_ended.count(ended => ended <= 24h * number + 1h * hour)
+      records.add_readings([reading(hour, units.Points.units(min(run, 1_000)))])
+    }
+
+    planting.records[day(number)] = records
+  }
+
+  for past in planting.season(warm_spell(4), day(3)) {
+    expect past.readings_distrusted.is_empty() and past.account.sensor_correction_mm == 0
+  }
 }
