@@ -42,6 +42,7 @@
 - A reading is judged only against the trusted ones before it. So a distrusted one never counts against its sensor, and a stuck sensor's first readings stay trusted.
 - A sensor's first reading after planting is judged only by its range.
 - A day's moisture is the mean of each sensor's last trusted reading. It corrects the account by `correction_percent` of how far it's outside what can be explained by the day's use, its rain, and the part of its own waterings that the reading had seen. With several sensors, that's the mean of the depths that their readings had seen, rounded down.
+- Before that correction, what the previous day's waterings had still to put on is added to the water that was sensed, up to full. It's averaged in the same way, and isn't in `sensed_percent`. It counts on the day of planting too, though the account has no watering from before then.
 
 ### Advice
 - A field is due on a day that would end with more than the stage's allowed depletion. A stage that allows 100% is never watered, which is how a crop's watering ends.

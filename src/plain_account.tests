@@ -211,7 +211,10 @@ pub fn plain_season(
     )
     sensed = used.sum(it => it.moisture_percent.units).mul_div(1, used.size, :half_even)
     if sensed is some(moisture) {
-      (found, start) = (water_at(history, stage, moisture), entry.opening + entry.root_change)
+      to_come =
+        used.sum(it => put_on(history, earlier, day_ms + it.time.ms_since_midnight(), 2 * day_ms))
+      found = min(water_at(history, stage, moisture) + to_come / used.size, capacity)
+      start = entry.opening + entry.root_change
       seen = used.sum(it => put_on(history, own, 0, it.time.ms_since_midnight())) / used.size
       too_wet = max(found - (start + entry.rain + seen), 0)
       too_dry = max(start - demand - found, 0)

@@ -19,6 +19,11 @@ pub fn Progress.seen(self, at: TimeOfDay) -> Depth {
   @field.depth_of(liters_by(@today, at.ms_since_midnight()))
 }
 
+// What yesterday's waterings had still to put on.
+pub fn Progress.to_come(self, at: TimeOfDay) -> Depth {
+  @field.depth_of(@yesterdays_liters(at.ms_since_midnight(), day_ms))
+}
+
 // All that had run since midnight, which includes the end of yesterday's waterings.
 pub fn Progress.since_midnight(self, at: TimeOfDay) -> Mm { @run_in(at.ms_since_midnight()) }
 
@@ -26,8 +31,12 @@ pub fn Progress.whole_day(self) -> Mm { @run_in(day_ms) }
 
 // The water that ran in today's first `ms`.
 fn Progress.run_in(self, ms: Int) -> Mm {
-  overnight = liters_by(@yesterday, day_ms + ms) - liters_by(@yesterday, day_ms)
-  @field.depth_of(overnight) + @field.depth_of(liters_by(@today, ms))
+  @field.depth_of(@yesterdays_liters(0, ms)) + @field.depth_of(liters_by(@today, ms))
+}
+
+// What yesterday's waterings pumped between two of today's times.
+fn Progress.yesterdays_liters(self, from_ms: Int, to_ms: Int) -> Int {
+  liters_by(@yesterday, day_ms + to_ms) - liters_by(@yesterday, day_ms + from_ms)
 }
 
 // What one date's waterings had pumped, this long after that date began.

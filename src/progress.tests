@@ -12,6 +12,7 @@ test "only whole minutes count, and those after midnight count on the next day" 
   next = Progress(field, late, [watering(50)])
   expect next.since_midnight(at(0)) == 0 and next.since_midnight(at(1)) == 3.2
   expect next.seen(at(1)) == 0 and next.seen(at(6)) == 4 and next.whole_day() == 7.2
+  expect next.to_come(at(0)) == 3.2 and next.to_come(at(1)) == 0 and first.to_come(at(0)) == 0
 }
 
 test "two dates' largest waterings can run in one day" {

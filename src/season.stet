@@ -132,7 +132,8 @@ fn Planting.waterings_before(self, date: Date) -> [Watering] {
   records.waterings
 }
 
-// `moisture` is the mean of the readings in `used`.
+// `moisture` is the mean of the readings in `used`. The account already has all of yesterday's
+// waterings, so what they had still to put on is added to what was found.
 fn Planting.sensed(
   self,
   roots: RootDepth,
@@ -141,8 +142,10 @@ fn Planting.sensed(
   progress: Progress,
 ) -> Sensed {
   seen: Mm = used.sum(reading => progress.seen(reading.time))
+  to_come: Mm = used.sum(reading => progress.to_come(reading.time))
+  found = @soil.root_zone(roots, moisture)
   Sensed {
-    water: @soil.root_zone(roots, moisture).water,
+    water: min(found.water + to_come.div(used.size, :down), found.capacity),
     watering_seen: seen.div(used.size, :down),
     weight: @rules.correction_percent,
   }

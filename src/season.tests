@@ -136,3 +136,16 @@ test "a probe that's right is always trusted, and corrects nothing, whenever the
     expect past.readings_distrusted.is_empty() and past.account.sensor_correction_mm == 0
   }
 }
+
+test "several sensors can see the largest waterings" {
+  var planting = maize_field()
+  planting.field = farm.Field { ..planting.field, area_m2: 1, efficiency_percent: 100 }
+  largest = Watering { ..watering(1_440), liters_per_minute: 100_000 }
+  for (number, hour) in [(0, 23), (1, 0)] {
+    readings = ["a", "b", "c"].map(sensor => reading(12, 30, sensor))
+    waterings = [Watering { ..largest, time: samples.at(hour) }]
+    planting.records[day(number)] = DayRecords { readings, waterings }
+  }
+
+  expect planting.season(warm_spell(2), day(1)).map(it => it.account.closing_mm) == [50, 50]
+}
