@@ -7,6 +7,8 @@ import server/request_search
 import server/scenarios { Reply, TestClient, anonymous, as_user, day, kill, start, wait }
 import server/two_worlds
 import ./advice { Advice }
+import ./balance { Entry }
+import ./crops { Crop, DegreeDays, Stage }
 import ./plain_advice { expect_plain_advice }
 import ./requests { Grower }
 import ./samples
@@ -942,6 +944,51 @@ test "a watering that runs into the day of planting counts alike, whichever date
     expect ann.get("/fields/north/account?date={asked_on}")
         .json_at("days.0.account.sensor_correction_mm")
       == "0.0"
+  })
+}
+
+// Each stage is its degree days, its roots and its allowed depletion. A day adds 10 degree days.
+fn grower_with_stages(moisture: Str, stages: [(Int, Int, Int)]) -> TestClient {
+  ann = all_day_grower(moisture)
+  var crop = json.decode<Crop>(grass)
+  crop.stages = stages.map(((warmth, root_depth_mm, allowed_depletion_percent)) => Stage {
+    ..crop.stages[0],
+    from_degree_days: DegreeDays(warmth),
+    root_depth_mm,
+    allowed_depletion_percent,
+  })
+
+  expect log_in("admin").put("/crops/grass", json.encode(crop)).status() == 200
+  ann
+}
+
+// The week's entries in the account, and then in June 1's outlook.
+fn account_and_outlook(grower: TestClient) -> List<List<Entry>> {
+  outlook = first_of_june(grower).fields[0].outlook
+  [june_account(grower).map(it => it.account), outlook.map(it => it.account)]
+}
+
+test "a field that was planted full isn't flooded when its roots deepen" with scenarios {
+  with_server(() => {
+    ann = grower_with_stages("30", [(0, 250, 50), (40, 1_000, 40)])
+    for week in account_and_outlook(ann) {
+      expect week[4].root_change_mm == 150 and week[4].closing_mm == 175
+    }
+
+    for june in [1, 5] {
+      expect ann.get("/advice?date=2026-06-0{june}").json_at("runs") == "[]"
+    }
+  })
+}
+
+test "deeper roots find what drained, once, and what doesn't fit waits" with scenarios {
+  (gauge, amounts) = each(("120", "70.0 50.0 35.0"), ("50", "0.0 5.0 10.0"))
+  with_server(() => {
+    ann = grower_with_stages("12", [(0, 250, 50), (20, 500, 40), (40, 1_000, 40)])
+    send_in_june(ann, 1, "rainfall", rainfall.replace("1.5", gauge))
+    for week in account_and_outlook(ann) {
+      expect "{week[0].drainage_mm} {week[2].root_change_mm} {week[4].root_change_mm}" == amounts
+    }
   })
 }
 
