@@ -37,6 +37,42 @@ test "every day balances, and opens with what the last one closed with" (sketch:
   }
 }
 
+// This goes through the account until today, and on through the outlook.
+test "soil that roots reach has its planting moisture, and beyond that just what has drained" (
+  sketch: Sketch,
+) {
+  history = histories.each_kind(sketch)
+  farm = history.farm()
+  for field in advise(history).fields {
+    planting = farm.plantings.get(field.field) else panic("an advised field exists")
+    season = planting.season(farm.weather, history.today)
+    entries = season[..season.size - 1].map(it => it.account) + field.outlook.map(it => it.account)
+    roots = season.map(it => it.stage.root_depth_mm) + field.outlook[1..].map(planned => {
+      planting.crop.stages.first_where(it => it.name == planned.stage)?.root_depth_mm
+        else panic("a planned stage is the crop's")
+    })
+
+    (empty, full) = (planting.soil.wilting_point_percent, planting.soil.field_capacity_percent)
+    planted = min(max(planting.field.moisture_at_planting_percent, empty), full) - empty
+
+    // These are in tenths of a millimeter. Rounding leaves what was found between the last two.
+    var drained = 0, least_found = 0, most_found = 0
+    for age in 1..entries.size {
+      drained += entries[age - 1].drainage_mm.units
+      if roots[age] <= roots[age - 1] { continue }
+
+      entry = if age == season.size - 1 { season[age].account } else { entries[age] }
+      (gained, held) = (entry.root_change_mm.units, planted.units * (roots[age] - roots[age - 1]))
+      least_found += max(gained - held.ceil_div(100), 0)
+      most_found += gained - held / 100
+      expect gained >= held / 100 and least_found <= drained
+
+      room = (entry.capacity_mm - entries[age - 1].capacity_mm).units
+      expect gained == room or gained < room and most_found >= drained
+    }
+  }
+}
+
 fn without_distrusted(take advice: Advice) -> Advice {
   for edit field in advice.fields {
     for edit past in field.evidence.recent_days { past.readings_distrusted.clear() }
