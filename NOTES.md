@@ -17,6 +17,7 @@
 10. An early run never takes time that a due field could use that day.
 11. Every run is a whole number of its pump's steps.
 12. Recording a watering that began after a day's last reading changes neither that day's correction nor which of its readings are trusted.
+13. Soil that roots newly reach is never drier than at planting, and is wetter only by water that has drained.
 
 ## Other rules
 ### The account
@@ -26,7 +27,9 @@
 - Missing weather is never guessed. A field has no account or advice until every day from its planting through today has measured weather or a forecast.
 - A day's warmth is the mean of its low and high, each held between the crop's base and ceiling, less the base. Its stage is set by the warmth before that day.
 - Crop use is ET0 times the stage's factor, to the nearest tenth, and never more than the soil has. What then doesn't fit drains.
-- Soil that roots newly reach is taken to be as moist as the rest.
+- Soil that roots newly reach has the field's planting moisture, plus the drainage of earlier days, up to field capacity. Drained water counts only once, and what doesn't fit waits for the next deepening. An outlook does the same, with its own drainage from today on.
+- The planting moisture's part is how much more the deeper root zone held at planting than the shallower one, with each rounded down.
+- Roots that get shallower leave soil that's as moist as the rest. Its water isn't drainage, and if they deepen again, that soil counts as newly reached.
 - A field's gauge overrides the farm's measured rain. Forecast rain never enters the account, though a forecast's temperatures and ET0 stand in for measured ones.
 - A watering's water counts wholly on its date, at the flow that the field's pump had when it was first sent. Its depth is rounded down.
 

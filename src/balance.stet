@@ -11,10 +11,17 @@ pub data Sensed {
   weight: Percent,       // The share of a disagreement that's corrected.
 }
 
+// Water that has drained below the roots, and that they haven't reached yet.
+pub type Drained = Mm where it >= 0
+
+// What one day hands on to the next.
+pub data SoilWater { roots: RootZone, below: Drained = 0 }
+
 // What happens to a field in one day.
 pub data Conditions {
   capacity: Capacity,
   demand: Demand,
+  reached: Depth = 0,  // What the soil that the roots newly reach held at planting.
   rain: Depth = 0,
   watering: Depth = 0,
   sensed: Sensed? = none,
@@ -31,6 +38,7 @@ pub type Entry {
   pub readonly drainage_mm: Mm,
   pub readonly closing_mm: Depth,
   pub readonly capacity_mm: Capacity,
+  pub readonly below: Drained = 0,  // After the root change, and before the day's own drainage.
 }
   // Every day balances exactly.
   claim @opening_mm + @root_change_mm + @sensor_correction_mm + @rain_mm + @watering_mm
@@ -41,10 +49,13 @@ pub type Entry {
   claim @closing_mm <= @capacity_mm
   claim @drainage_mm == 0 or @drainage_mm > 0 and @closing_mm == @capacity_mm
 
-pub Entry is Json
+pub Entry is Json { skip below }
 pub Entry is Equal
 
-pub fn Entry.closing(self) -> RootZone { RootZone { water: @closing_mm, capacity: @capacity_mm } }
+pub fn Entry.closing(self) -> SoilWater {
+  roots = RootZone { water: @closing_mm, capacity: @capacity_mm }
+  SoilWater { roots, below: @below + @drainage_mm }
+}
 
 // Water carries over from one day to the next, and changes with the roots only if the capacity
 // does.
@@ -52,18 +63,19 @@ pub spec fn Entry.follows(self, before: Entry) -> Bool {
   @opening_mm == before.closing_mm and (@root_change_mm == 0 or @capacity_mm != before.capacity_mm)
 }
 
-// The root zone before the day's rain, watering and use.
-pub fn Entry.corrected_opening(self) -> RootZone {
-  RootZone { water: @opening_mm + @root_change_mm + @sensor_correction_mm, capacity: @capacity_mm }
+// The soil before the day's rain, watering and use.
+pub fn Entry.corrected_opening(self) -> SoilWater {
+  water = @opening_mm + @root_change_mm + @sensor_correction_mm
+  SoilWater { roots: RootZone { water, capacity: @capacity_mm }, below: @below }
 }
 
 // The soil's remaining capacity. It doesn't count on the day's use, so this much fits at any hour.
 pub fn Entry.room(self) -> Depth {
-  max(@capacity_mm - @corrected_opening().water - @rain_mm - @watering_mm, 0)
+  max(@capacity_mm - @corrected_opening().roots.water - @rain_mm - @watering_mm, 0)
 }
 
 // Water that's within the room isn't wasted: the day drains no more than it would have without it.
-pub proof fn room_never_drains(opening: RootZone, day: Conditions, watered: Conditions) {
+pub proof fn room_never_drains(opening: SoilWater, day: Conditions, watered: Conditions) {
   require day.sensed is none and watered == Conditions { ..day, watering: watered.watering }
 
   claim if 0 <= watered.watering - day.watering <= settle(opening, day).room() {
@@ -71,25 +83,25 @@ pub proof fn room_never_drains(opening: RootZone, day: Conditions, watered: Cond
   }
 }
 
-pub fn settle(opening: RootZone, day: Conditions) -> Entry {
+pub fn settle(opening: SoilWater, day: Conditions) -> Entry {
   // The entry shows what it was given, so a correction can't hide in another line.
-  claim result.opening_mm == opening.water and result.capacity_mm == day.capacity
+  claim result.opening_mm == opening.roots.water and result.capacity_mm == day.capacity
   claim result.rain_mm == day.rain and result.watering_mm == day.watering
   claim result.crop_use_mm == day.demand
     or result.crop_use_mm < day.demand and result.closing_mm == 0
-  claim if day.capacity == opening.capacity { result.root_change_mm == 0 }
+  claim if day.capacity == opening.roots.capacity { result.root_change_mm == 0 }
   claim if day.sensed is none { result.sensor_correction_mm == 0 }
 
-  // Soil that the roots have just reached is taken to be as moist as the rest.
-  start = Mm.units(opening.water.units * day.capacity.units / opening.capacity.units)
+  change = root_change(opening, day)
+  start = opening.roots.water + change
   correction = sensor_correction(start, day)
   supply = start + correction + day.rain + day.watering
   crop_use = min(day.demand, supply)
   closing = min(supply - crop_use, day.capacity)
 
   Entry {
-    opening_mm: opening.water,
-    root_change_mm: start - opening.water,
+    opening_mm: opening.roots.water,
+    root_change_mm: change,
     sensor_correction_mm: correction,
     rain_mm: day.rain,
     watering_mm: day.watering,
@@ -97,7 +109,19 @@ pub fn settle(opening: RootZone, day: Conditions) -> Entry {
     drainage_mm: supply - crop_use - closing,
     closing_mm: closing,
     capacity_mm: day.capacity,
+    below: opening.below - max(change - day.reached, 0),
   }
+}
+
+// Soil that the roots newly reach has what it held at planting, and as much drained water as fits.
+// Soil that they leave is taken to be as moist as the rest.
+fn root_change(opening: SoilWater, day: Conditions) -> Mm {
+  RootZone { water, capacity } = opening.roots
+  if day.capacity >= capacity {
+    return min(day.reached + opening.below, day.capacity - capacity)
+  }
+
+  Mm.units(water.units * day.capacity.units / capacity.units) - water
 }
 
 // A reading may come before or after the day's rain and use, and the watering that had run may not
@@ -119,7 +143,7 @@ pub fn Account.new(at_planting: RootZone) -> Account { Account { at_planting } }
 pub fn Account.add_day(edit self, day: Conditions) -> Entry {
   claim @entries == old @entries + [result]
 
-  opening = @entries.last()?.closing() else @at_planting
+  opening = @entries.last()?.closing() else SoilWater { roots: @at_planting }
   entry = settle(opening, day)
   @entries.push(entry)
   entry

@@ -1,4 +1,4 @@
-const half_full = RootZone { water: 50, capacity: 100 }
+const half_full = SoilWater { roots: RootZone { water: 50, capacity: 100 } }
 const dry_day = Conditions { capacity: 100, demand: 5 }
 
 test "rain and watering add water, and what doesn't fit drains" {
@@ -14,13 +14,20 @@ test "the most rain and the most watering can drain together" {
 }
 
 test "a crop can't use water that isn't there" {
-  entry = settle(RootZone { water: 1.2, capacity: 100 }, dry_day)
+  entry = settle(SoilWater { roots: RootZone { water: 1.2, capacity: 100 } }, dry_day)
   expect entry.crop_use_mm == 1.2 and entry.closing_mm == 0
 }
 
-test "deeper roots reach soil that's as moist as the rest" {
-  expect settle(half_full, Conditions { ..dry_day, capacity: 140 }).root_change_mm == 20
-  expect settle(half_full, Conditions { ..dry_day, capacity: 60 }).root_change_mm == -20
+test "deeper roots reach what was there at planting, and as much earlier drainage as fits" {
+  (below, gained, left) = each((Mm(0), Mm(10), Mm(0)), (25, 35, 0), (45, 40, 15))
+  deeper = Conditions { ..dry_day, capacity: 140, reached: 10, rain: 200 }
+  entry = settle(SoilWater { ..half_full, below }, deeper)
+  expect entry.root_change_mm == gained and entry.closing().below == left + entry.drainage_mm
+}
+
+test "shallower roots leave soil that's as moist as the rest, and that isn't drainage" {
+  entry = settle(SoilWater { ..half_full, below: 7 }, Conditions { ..dry_day, capacity: 60 })
+  expect entry.root_change_mm == -20 and entry.closing().below == 7
 }
 
 fn correction(water: Depth, weight: Percent = 100, watering: Depth = 0) -> Mm {

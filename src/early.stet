@@ -1,11 +1,11 @@
 // Chooses the early runs, by trying the rest of the plan with and without each one. A farm may need
 // thousands of trials, so they follow only each field's water, and leave the runs to a Plan.
 import time { Date }
+import ./balance { SoilWater }
 import ./dryness { Dryness }
 import ./outlook { PlannedDay }
 import ./plan { Plan, Plot }
 import ./pumping
-import ./soils { RootZone }
 import ./units { Minutes, Mm }
 
 // `usual` is the plan with no early runs.
@@ -54,10 +54,10 @@ pub fn is_no_drier(days: [PlannedDay], usual: [PlannedDay]) -> Bool {
 data Sharers { plots: [Plot], free: [Minutes] }
 
 // The minutes that the plot at `at` could use on the day that's `ahead` of today.
-data Bid { at: Size, ahead: Size, opening: RootZone, dryness: Dryness, minutes: Int }
+data Bid { at: Size, ahead: Size, opening: SoilWater, dryness: Dryness, minutes: Int }
 
 // A day on which the due fields have had their runs. The others' bids come driest first.
-data TrialDay { closings: List<RootZone>, minutes_left: Int, not_due: List<Bid> = [] }
+data TrialDay { closings: List<SoilWater>, minutes_left: Int, not_due: List<Bid> = [] }
 
 // The date and the field of each run that helps.
 fn Sharers.early_runs(self) -> List<(Date, Text)> {
@@ -94,13 +94,13 @@ fn helps(with_run: [Mm], without_run: [Mm]) -> Bool {
 }
 
 // Each field's shortfall on each day after this one, if there are no more early runs.
-fn Sharers.shortfalls_after(self, ahead: Size, take closings: List<RootZone>) -> List<Mm> {
+fn Sharers.shortfalls_after(self, ahead: Size, take closings: List<SoilWater>) -> List<Mm> {
   var shortfalls = List<Mm>()
   for later in ahead + 1..@free.size {
     closings = @water_due_fields(later, closings).closings
     for at, plot in @plots {
       refill_point = plot.outlook.prospects[later].refill_point()
-      shortfalls.push(max(refill_point - closings[at].water, 0))
+      shortfalls.push(max(refill_point - closings[at].roots.water, 0))
     }
   }
 
@@ -108,7 +108,7 @@ fn Sharers.shortfalls_after(self, ahead: Size, take closings: List<RootZone>) ->
 }
 
 // This has to share the pump's time as a Rota does.
-fn Sharers.water_due_fields(self, ahead: Size, openings: [RootZone]) -> TrialDay {
+fn Sharers.water_due_fields(self, ahead: Size, openings: [SoilWater]) -> TrialDay {
   bids = List.filled_by(@plots.size, at => @bid(at, ahead, openings[at]))
   var day = TrialDay { closings: copy openings, minutes_left: @free[ahead] }
   for bid in bids.sorted_by(bid => bid.dryness.reserve()) {
@@ -122,7 +122,7 @@ fn Sharers.water_due_fields(self, ahead: Size, openings: [RootZone]) -> TrialDay
   day
 }
 
-fn Sharers.bid(self, at: Size, ahead: Size, opening: RootZone) -> Bid {
+fn Sharers.bid(self, at: Size, ahead: Size, opening: SoilWater) -> Bid {
   Plot { evidence, outlook, .. } = @plots[at]
   prospect = outlook.prospects[ahead]
   unwatered = prospect.settle(opening)
@@ -143,7 +143,7 @@ fn Sharers.bid(self, at: Size, ahead: Size, opening: RootZone) -> Bid {
 }
 
 // How the bidder ends its day if it gets these minutes.
-fn Sharers.closing(self, bid: Bid, minutes: Int) -> RootZone {
+fn Sharers.closing(self, bid: Bid, minutes: Int) -> SoilWater {
   Plot { evidence, outlook, .. } = @plots[bid.at]
   water = evidence.field.depth_of(minutes * evidence.pump.liters_per_minute)
   outlook.prospects[bid.ahead].settle(bid.opening, water).closing()

@@ -300,7 +300,7 @@ test "a grower is advised, follows the advice, and then isn't told again" with s
 test "a distrusted reading doesn't displace a trusted one for the same time" with scenarios {
   with_server(() => {
     (ann, path) = (new_grower("ann"), "/advice?date=2027-03-01")
-    _ = ann.put("/fields/north", hectare.replace("26.0", "25.0"))  // It opens with 54 mm of 100.
+    _ = ann.put("/fields/north", hectare.replace("24.5", "23.5"))  // It opens with 54 mm of 100.
     _ = ann.post("/weather", warm_days("2027-02-25", 5))
     expect ann.get(path).int_at("runs.0.minutes") == 575
 
@@ -316,7 +316,7 @@ test "a distrusted reading doesn't displace a trusted one for the same time" wit
 fn june_grower() -> TestClient {
   ann = new_grower("ann")
   field =
-    hectare.replace("maize", "grass").replace("2027-02-25", "2026-06-01").replace("26.0", "28")
+    hectare.replace("maize", "grass").replace("2027-02-25", "2026-06-01").replace("24.5", "28")
   expect log_in("admin").put("/crops/grass", grass).status() == 200
   expect ann.put("/fields/north", field).status() == 200
   expect ann.post("/weather", warm_days("2026-06-01", 7)).status() == 204
@@ -531,7 +531,7 @@ test "a deleted watering takes up its pump until it's withdrawn, and counts once
     (ann, path) = (new_grower("ann"), "/advice?date=2027-03-01")
     _ = ann.post("/weather", warm_days("2027-02-25", 5))
     for (minutes, left) in [(500, 100), (500, 100), (0, 512)] {
-      _ = ann.put("/fields/south", hectare.replace("26.0", "30.0"))
+      _ = ann.put("/fields/south", hectare.replace("24.5", "30.0"))
       expect ann.post("/fields/south/waterings", watering("01:00", minutes)).status() == 204
       expect ann.get(path).int_at("runs.0.minutes") == left
       expect ann.delete(deleted).status() == 204
@@ -568,7 +568,7 @@ test "a watering that runs past midnight takes up its pump on the next day" with
   with_server(() => {
     ann = new_grower("ann")
     _ = ann.post("/weather", warm_days("2027-02-25", 5))
-    _ = ann.put("/fields/north", hectare.replace("26.0", "26.4"))  // It's first due on March 1.
+    _ = ann.put("/fields/north", hectare.replace("24.5", "24.9"))  // It's first due on March 1.
     _ = ann.put("/fields/south", hectare.replace("2027-02-25", planted_on))
     overnight = watering("23:00", 560).replace("03-01", "02-28")
     expect ann.post("/fields/south/waterings", overnight).status() == 204

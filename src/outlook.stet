@@ -1,10 +1,9 @@
 // Carries one field's account forward through the forecast, a day at a time, starting with today.
 import time { Date }
-import ./balance { Conditions, Entry }
+import ./balance { Conditions, Entry, SoilWater }
 import ./crops { Stage }
 import ./dryness { Dryness, Level }
 import ./season { Day, Planting }
-import ./soils { RootZone }
 import ./units { Depth, Mm }
 import ./weather { Weather }
 
@@ -16,7 +15,7 @@ pub data Prospect { date: Date, stage: Stage, conditions: Conditions }
 pub fn Prospect.refill_point(self) -> Level { @stage.refill_point(@conditions.capacity) }
 
 // The day's entry, if it opens like this and gets this much more watering.
-pub fn Prospect.settle(self, opening: RootZone, watering: Depth = 0) -> Entry {
+pub fn Prospect.settle(self, opening: SoilWater, watering: Depth = 0) -> Entry {
   balance.settle(opening, Conditions { ..@conditions, watering: @conditions.watering + watering })
 }
 
@@ -121,9 +120,11 @@ pub fn Outlook.new(planting: Planting, today: Day, coming: [(Date, Weather)]) ->
   var degree_days = today.degree_days + crop.warmth(today.weather.low_c, today.weather.high_c)
   for (date, weather) in coming {
     stage = crop.stage_at(degree_days)
+    roots_before = prospects[prospects.size - 1].stage.root_depth_mm
     conditions = Conditions {
       capacity: soil.capacity(stage.root_depth_mm),
       demand: stage.demand(weather.et0_mm),
+      reached: planting.water_reached(roots_before, stage.root_depth_mm),
       rain: weather.rain_mm,
     }
 

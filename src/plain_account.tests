@@ -89,11 +89,11 @@ pub fn close(take entry: PlainEntry, demand: Int) -> PlainEntry {
   entry
 }
 
-// A day that follows one which closed with `water` of `was_capacity`, before anything happens.
-pub fn open(water: Int, was_capacity: Int, capacity: Int) -> PlainEntry {
+// A day before anything happens.
+pub fn open(water: Int, capacity: Int) -> PlainEntry {
   PlainEntry {
     opening: water,
-    root_change: water * capacity / was_capacity - water,
+    root_change: 0,
     correction: 0,
     rain: 0,
     watering: 0,
@@ -102,6 +102,30 @@ pub fn open(water: Int, was_capacity: Int, capacity: Int) -> PlainEntry {
     closing: 0,
     capacity,
   }
+}
+
+// The day after `entries`, which are each day's from planting, once its roots have changed.
+// `stages` has those days' stages, and then its own.
+pub fn open_next(history: FieldHistory, entries: [PlainEntry], stages: [Stage]) -> PlainEntry {
+  planted =
+    stages.map(it => water_at(history, it, history.field.moisture_at_planting_percent.units))
+  (age, capacity) = (entries.size, water_at(history, stages[entries.size]))
+  before = entries.last() else return open(planted[0], capacity)
+
+  var entry = open(before.closing, capacity)
+  if stages[age].root_depth_mm > stages[age - 1].root_depth_mm {
+    var drained = entries.sum(it => it.drainage)
+    for past in 1..age {
+      if stages[past].root_depth_mm <= stages[past - 1].root_depth_mm { continue }
+      drained -= max(entries[past].root_change - (planted[past] - planted[past - 1]), 0)
+    }
+
+    entry.root_change = min(planted[age] - planted[age - 1] + drained, capacity - before.capacity)
+  } else {
+    entry.root_change = before.closing * capacity / before.capacity - before.closing
+  }
+
+  entry
 }
 
 // For each time of that day, the minutes that were sent last, with the pump and flow of the first
@@ -177,11 +201,7 @@ pub fn plain_season(
     sky = try weather.get(date)
     stage = stage_after(history.crop, warmth)
     (capacity, demand) = (water_at(history, stage), demand_of(stage, sky))
-    var entry = match days.last() {
-      some(before) => open(before.entry.closing, before.entry.capacity, capacity)
-      none =>
-        open(water_at(history, stage, field.moisture_at_planting_percent.units), capacity, capacity)
-    }
+    var entry = open_next(history, days.map(it => it.entry), days.map(it => it.stage) + [stage])
 
     if sky.source is :measured { entry.rain = sky.rain_mm.units }
     if history.gauges.last_where(it => it.0 == date) is some((_, rain)) { entry.rain = rain.units }

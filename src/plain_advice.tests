@@ -2,6 +2,7 @@
 // plain_account.tests. Like that one, it calls none of the program's functions.
 import time { Date }
 import ./advice { Advice, PumpDay, Urgency }
+import ./crops { Stage }
 import ./histories { FieldHistory, History, Sketch }
 import ./plain_account { PlainDay, PlainEntry, close, plain_day, plain_entry, waterings_on }
 import ./pumping { Run }
@@ -14,7 +15,7 @@ data Unwatered {
   entry: PlainEntry,
   demand: Int,
   refill_point: Int,
-  allowed_depletion: Int,
+  stage: Stage,
 }
 
 fn Unwatered.is_due(self) -> Bool { @entry.closing < @refill_point }
@@ -52,13 +53,17 @@ fn PlainField.next_day(self, farm: History, dates: [Date]) -> Unwatered {
   stage = plain_account.stage_after(@history.crop, warmth)
   capacity = plain_account.water_at(@history, stage)
 
-  var entry = match @outlook.last() {
-    some(before) => plain_account.open(before.closing, before.capacity, capacity)
-    none => plain_account.open(
+  var entry = if ahead == 0 {
+    plain_account.open(
       today.entry.opening + today.entry.root_change + today.entry.correction,
       capacity,
-      capacity,
     )
+  } else {
+    // Today has the account's root change, and the outlook's drainage.
+    var entries = @season[..@season.size - 1].map(it => it.entry) + @outlook
+    entries[@season.size - 1].root_change = today.entry.root_change
+    stages = @season.map(it => it.stage) + @unwatered[1..].map(it => it.stage) + [stage]
+    plain_account.open_next(@history, entries, stages)
   }
 
   if ahead == 0 {
@@ -77,7 +82,7 @@ fn PlainField.next_day(self, farm: History, dates: [Date]) -> Unwatered {
     entry: close(entry, demand),
     demand,
     refill_point,
-    allowed_depletion: stage.allowed_depletion_percent,
+    stage,
   }
 }
 
@@ -211,7 +216,9 @@ fn PlainPlan.add_early_runs(edit self) {
   for at in 0..@fields.size {
     day = @fields[at].unwatered[@days_planned - 1]
     pump = @farm.pumps.get(@fields[at].history.field.pump) else panic("a field's pump exists")
-    if day.is_due() or not pump.water_early or day.allowed_depletion == 100 { continue }
+    if day.is_due() or not pump.water_early or day.stage.allowed_depletion_percent == 100 {
+      continue
+    }
 
     var tried = copy self
     if tried.water(at) == 0 { continue }

@@ -18,8 +18,8 @@ pub fn day(number: Int) -> Date {
 
 pub fn at(hour: Int) -> TimeOfDay { TimeOfDay.of(hour, 0, 0) else panic("that's an hour") }
 
-// It's planted with 40 mm of a possible 50. In `warm` weather it uses 2.5 mm a day for three days.
-// Its roots then double in depth, and it uses 6 mm a day.
+// It's planted with 36.2 mm of a possible 50. In `warm` weather it uses 2.5 mm a day for three
+// days. Its roots then double in depth, and it uses 6 mm a day.
 pub fn maize_field() -> Planting {
   Planting {
     field: json.decode<Field>(scenes.hectare),

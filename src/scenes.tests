@@ -32,7 +32,7 @@ pub const standard_rules: Text = `{"min_percent":2,"max_percent":60,"stuck_readi
 // One hectare of maize. Its pump puts on 0.08 mm a minute.
 pub const hectare: Text = `{"area_m2":10000,"soil":"loam","crop":"maize","sensor_rules":"standard",`
   + `"pump":"well","efficiency_percent":80,"planted_on":"2027-02-25",`
-  + `"moisture_at_planting_percent":26.0}`
+  + `"moisture_at_planting_percent":24.5}`
 
 // Signs up a grower with a pump named "well" and a field named "north".
 pub fn new_grower(name: Str) -> TestClient {

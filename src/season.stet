@@ -73,7 +73,9 @@ pub fn Planting.season(self, weather: Map<Date, Weather>, last: Date) -> List<Da
     date = Date.from_day_number(number)
     today = weather.get(date) else fail NoAccount { reason: :missing_weather, date }
     records = @records.get(date) else DayRecords {}
-    days.push(@settle_day(edit account, edit screen, date, today, records, degree_days))
+    roots_before = days.last()?.stage.root_depth_mm else first_roots
+    day = @settle_day(edit account, edit screen, date, today, records, degree_days, roots_before)
+    days.push(day)
     degree_days += @crop.warmth(today.low_c, today.high_c)
   }
 
@@ -88,6 +90,7 @@ fn Planting.settle_day(
   weather: Weather,
   records: DayRecords,
   degree_days: DegreeDays,
+  roots_before: RootDepth,
 ) -> Day {
   claim result.date == date and account.entries == old account.entries + [result.account]
 
@@ -108,6 +111,7 @@ fn Planting.settle_day(
   entry = account.add_day(Conditions {
     capacity: @soil.capacity(roots),
     demand: stage.demand(weather.et0_mm),
+    reached: @water_reached(roots_before, roots),
     rain,
     watering: @field.depth_of(records.liters()),
     sensed,
@@ -123,6 +127,11 @@ fn Planting.settle_day(
     readings_used,
     readings_distrusted,
   }
+}
+
+// What the soil that roots newly reach held at planting.
+pub fn Planting.water_reached(self, before: RootDepth, roots: RootDepth) -> Depth {
+  @soil.water_reached(before, roots, @field.moisture_at_planting_percent)
 }
 
 // Those that began the day before, even if that's before planting.
@@ -167,6 +176,7 @@ pub fn distrusted_reading_changes_nothing(
   weather: Weather,
   records: DayRecords,
   degree_days: DegreeDays,
+  roots_before: RootDepth,
   at: Size,
 ) -> ProofOnly<Bool> {
   claim result
@@ -177,8 +187,15 @@ pub fn distrusted_reading_changes_nothing(
   if others.has(reading) { return proof_only(true) }
 
   var account_with = copy account, screen_with = copy screen
-  with_it =
-    planting.settle_day(edit account_with, edit screen_with, date, weather, records, degree_days)
+  with_it = planting.settle_day(
+    edit account_with,
+    edit screen_with,
+    date,
+    weather,
+    records,
+    degree_days,
+    roots_before,
+  )
   if not with_it.readings_distrusted.any(it => it.reading == reading) { return proof_only(true) }
 
   var account_without = copy account, screen_without = copy screen
@@ -190,6 +207,7 @@ pub fn distrusted_reading_changes_nothing(
     weather,
     fewer,
     degree_days,
+    roots_before,
   )
 
   proof_only(

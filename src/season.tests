@@ -5,8 +5,8 @@ import ./samples { day, maize_field, reading, warm, warm_spell, watering }
 test "warmth moves the crop on a stage, with deeper roots and more use" {
   days = maize_field().season(warm_spell(5), day(4))
   expect days.map(it => it.stage.name).join(" ") == "seedling seedling seedling leafy leafy"
-  expect days.map(it => it.account.closing_mm) == [37.5, 35, 32.5, 59, 53]
-  expect days[3].degree_days == 30 and days[3].account.root_change_mm == 32.5
+  expect days.map(it => it.account.closing_mm) == [33.7, 31.2, 28.7, 59, 53]
+  expect days[3].degree_days == 30 and days[3].account.root_change_mm == 36.3
 }
 
 test "a cold day holds the crop back" {
@@ -38,6 +38,7 @@ test "a watering counts by the pump's flow, the efficiency and the area" {
 
 test "a trusted reading corrects the account, and a distrusted one is only listed" {
   var planting = maize_field()
+  planting.field.moisture_at_planting_percent = 26
   planting.records[day(0)] = DayRecords { readings: [reading(6, 21), reading(7, 50)] }
   first = planting.season(warm_spell(1), day(0))[0]
 

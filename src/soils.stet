@@ -1,7 +1,7 @@
 // How much water a soil holds. Only the water above the wilting point counts, since roots can't
 // draw the rest.
 import json { Json }
-import ./units { Mm, Moisture, Points, RootDepth }
+import ./units { Depth, Mm, Moisture, Points, RootDepth }
 
 pub data Soil is Json { field_capacity_percent: Moisture, wilting_point_percent: Moisture }
   where field_capacity_percent >= wilting_point_percent + 1,
@@ -21,6 +21,12 @@ pub fn Soil.capacity(self, roots: RootDepth) -> Capacity {
 pub fn Soil.root_zone(self, roots: RootDepth, moisture: Moisture) -> RootZone {
   held = min(max(moisture, @wilting_point_percent), @field_capacity_percent)
   RootZone { water: water_in(roots, held - @wilting_point_percent), capacity: @capacity(roots) }
+}
+
+// The water in the soil that roots reach between these two depths. It's the difference of two root
+// zones, so that rounding doesn't leave a full soil short of full.
+pub fn Soil.water_reached(self, before: RootDepth, roots: RootDepth, moisture: Moisture) -> Depth {
+  max(@root_zone(roots, moisture).water - @root_zone(before, moisture).water, 0)
 }
 
 fn water_in(roots: RootDepth, moisture: Moisture) -> Mm { Mm.units(moisture.units * roots / 100) }

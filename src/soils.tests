@@ -5,6 +5,8 @@ expect loam.root_zone(500, 22.5) == RootZone { water: 62.5, capacity: 100 }
 expect loam.root_zone(333, 10.2).water == 0.6
 expect loam.root_zone(500, 45).water == 100
 expect loam.root_zone(500, 4).water == 0
+expect loam.water_reached(250, 1_000, 12) == 15 and loam.water_reached(250, 1_000, 45) == 150
+expect loam.water_reached(1_000, 250, 12) == 0
 
 test "any soil is full at field capacity and empty at its wilting point" (
   soil: Soil,
