@@ -476,6 +476,51 @@ test "a delete of readings that's refused or matches none changes nothing" with 
   })
 }
 
+const june_first: Str = "from=2026-06-01&to=2026-06-01"
+
+// Each DELETE route has something to delete, and no field uses the pump "pond".
+fn grower_with_much_to_lose() -> TestClient {
+  ann = june_grower()
+  for sensor in ["probe", "spare"] { read_in_june(ann, 1, "28", sensor) }
+
+  send_in_june(ann, 1, "waterings", watering("07:00", 25))
+  expect ann.put("/pumps/pond", well).status() == 200
+  expect ann.post("/pumps/pond/hours", june_hours([(1, "2")])).status() == 204
+  ann
+}
+
+fn whole_farm(grower: TestClient) -> List<Text> {
+  paths = ["/fields", "/fields/north/records", "/weather", "/pumps", "/pumps/pond/hours"]
+  paths.map(path => grower.get(path).body)
+}
+
+test "a delete with a parameter that it doesn't take is refused, and deletes nothing"
+    with scenarios {
+  with_server(() => {
+    ann = grower_with_much_to_lose()
+    saved = whole_farm(ann)
+    for (path, more, named) in [
+      ("/fields/north/readings", "&sensors=spare", "sensors"),
+      ("/fields/north/records", "&sensor=spare", "sensor"),
+      ("/weather", "&source=measured", "source"),
+      ("/pumps/pond/hours", "&hours=0", "hours"),
+      ("/fields/north", "", "from"),
+      ("/pumps/pond", "", "from"),
+      ("/me", "", "from"),
+    ] {
+      refusal = ann.delete("{path}?{june_first}{more}")
+      expect refusal.status() == 400 and refusal.text_at("field") == named
+      expect refusal.text_at("message").contains(named) and whole_farm(ann) == saved
+    }
+
+    expect ann.delete("/fields/north/readings?{june_first}&sensor=spare").status() == 204
+    left = ann.get("/fields/north/records")
+    expect left.int_at("2026-06-01.readings.size") == 1
+    expect left.text_at("2026-06-01.readings.0.sensor") == "probe"
+    expect left.int_at("2026-06-01.waterings.0.minutes") == 25
+  })
+}
+
 test "deleting a broken sensor's readings makes room for a good one" with scenarios {
   with_server(() => {
     ann = june_grower()
