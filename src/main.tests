@@ -521,6 +521,43 @@ test "a delete with a parameter that it doesn't take is refused, and deletes not
   })
 }
 
+// What README.md says that a DELETE route takes. One that's added later takes nothing until it's
+// here.
+fn query_of(route: Str) -> Text {
+  match route {
+    "/fields/:name/readings" => "{june_first}&sensor=spare"
+    "/fields/:name/records" | "/pumps/:name/hours" | "/weather" => june_first
+    else => ""
+  }
+}
+
+// Other routes' parameters, near misses, and names that are hard to read.
+const stray_parameters: List<Text> = [
+  "from=2026-06-01", "to=2026-06-01", "sensor=spare", "date=2026-06-01", "name=north", "password=x",
+  "Sensor=spare", "sensor+=spare", "sensor%5B%5D=spare", "sensor%00=spare", "sensor%3Dspare",
+  "?sensor=spare", "amp;sensor=spare", "spare", "=spare", "=", "x=", "%FF=1", "%=1",
+]
+
+test "no DELETE route changes anything if it's sent any parameter but its own" with scenarios {
+  with_server(() => {
+    ann = grower_with_much_to_lose()
+    saved = scenarios.stored_rows()
+    for (method, route) in scenarios.served_routes() {
+      if method != "DELETE" { continue }
+      path = route.replace(":name", if route.starts_with("/pumps") { "pond" } else { "north" })
+      own = query_of(route)
+      for stray in stray_parameters {
+        if own.split('&').has(stray) { continue }
+        for query in ["{own}&{stray}", "{stray}&{own}"] {
+          expect ann.delete("{path}?{query}").status() == 400
+        }
+      }
+    }
+
+    expect scenarios.stored_rows() == saved
+  })
+}
+
 test "deleting a broken sensor's readings makes room for a good one" with scenarios {
   with_server(() => {
     ann = june_grower()
