@@ -18,6 +18,7 @@
 11. Every run is a whole number of its pump's steps.
 12. Recording a watering that began after a day's last reading changes neither that day's correction nor which of its readings are trusted.
 13. Soil that roots newly reach is never drier than at planting, and is wetter only by water that has drained.
+14. A delete with a parameter that it doesn't take deletes nothing.
 
 ## Other rules
 ### The account
@@ -66,6 +67,7 @@
 
 ### Records
 - Dates and times are the farm's own. A measurement is refused if its date hasn't begun anywhere on Earth.
+- A delete with a query parameter that its route doesn't take gets 400, whose `field` is the first such parameter. A caller who isn't signed in gets 401 first. Other methods ignore such parameters.
 - A batch or a delete is saved whole or not at all. A number with too many decimal places is refused, and not rounded.
 - Every different reading is kept until it's deleted, and counts toward the limits below, trusted or not. An exact copy is kept once.
 - Any other record replaces the one with the same date and time, as far as it has those. A forecast never replaces measured weather.

@@ -11,6 +11,7 @@ import server/private_rows
 import server/saved_state
 import ./access
 import ./roles
+import ./routes/deletes
 import ./routes/fields
 import ./routes/people
 import ./routes/pumps
@@ -71,6 +72,7 @@ fn main() {
         http.coded_errors,
         add_routes,
         store: database.upkeep(),
+        order: deletes.StrictDeletes {},
       )
     })
   }

@@ -521,6 +521,25 @@ test "a delete with a parameter that it doesn't take is refused, and deletes not
   })
 }
 
+test "a stray parameter is named even if a needed one is missing, and only a delete minds it"
+    with scenarios {
+  with_server(() => {
+    ann = grower_with_much_to_lose()
+    expect ann.delete("/weather?form=2026-06-01&to=2026-06-01").text_at("field") == "form"
+    expect anonymous().delete("/fields/north?x=1").status() == 401
+    expect ann.delete("/nowhere?x=1").status() == 404 and ann.delete("/soils?x=1").status() == 405
+
+    expect ann.get("/weather?x=1").status() == 200
+    expect ann.put("/pumps/pond?x=1", well).status() == 200
+    expect ann.post("/fields/north/rainfall?x=1", rainfall).status() == 204
+
+    // An escaped name is the same name, and an empty query has no parameter.
+    expect ann.delete("/fields/north/readings?{june_first}&%73ensor=spare&").status() == 204
+    expect june_verdicts(ann) == "ok"
+    expect ann.delete("/pumps/pond?").status() == 204
+  })
+}
+
 // What README.md says that a DELETE route takes. One that's added later takes nothing until it's
 // here.
 fn query_of(route: Str) -> Text {
