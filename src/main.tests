@@ -997,6 +997,26 @@ test "a watering explains a rise only by the whole minutes that had run" with sc
   })
 }
 
+test "a probe counts as no more than full and no less than empty, and is listed as sent"
+    with scenarios {
+  (probe, spare, amounts) = each(
+    ("18.0", "30.0", "24.0 15.0 562"),
+    ("18.0", "42.0", "24.0 15.0 562"),
+    ("4.0", "22.0", "16.0 -2.5 781"),
+  )
+  with_server(() => {
+    ann = all_day_grower("18", correction_percent: 50)
+    read_at(ann, 1, "05:00", probe)
+    read_at(ann, 1, "05:00", spare, sensor: "spare")
+    (first, run) = (june_account(ann)[0], first_of_june(ann).runs[0])
+    expect first.readings_used.map(it => "{it.moisture_percent}").join(" ") == "{probe} {spare}"
+
+    sensed = first.sensed_percent else panic("two readings were used")
+    expect "{sensed} {first.account.sensor_correction_mm} {run.minutes}" == amounts
+    expect run.date == first.date
+  })
+}
+
 fn grower_who_waters_overnight() -> TestClient {
   ann = all_day_grower("22")
   send_in_june(ann, 1, "waterings", watering("23:30", 500))
