@@ -8,7 +8,7 @@ import ./farm { Field }
 import ./histories { History, Sketch }
 import ./records { Watering }
 import ./season { Day }
-import ./sensors { Distrusted, Reading }
+import ./sensors { Distrusted, Reading, SensorRules }
 import ./units { Mm }
 
 fn advise(history: History) -> Advice { history.farm().advise(history.today) }
@@ -113,6 +113,37 @@ test "a reading that no rules would trust can be sent at any point" (sketch: Ske
   }
 
   expect without_distrusted(advise(noisy)) == without_distrusted(advise(history))
+}
+
+// The rules here trust any moisture, so moving a reading changes no verdict.
+test "it makes no difference how far a reading is beyond full or empty" (sketch: Sketch) {
+  history = histories.each_kind(sketch)
+  for drawn in history.fields {
+    if drawn.field.planted_on > history.today { continue }
+    var sent = copy drawn
+    sent.rules = SensorRules {
+      ..drawn.rules,
+      min_percent: 0,
+      max_percent: 100,
+      max_jump_percent: 100,
+    }
+
+    // Each is from a sensor of its own, so none is stuck or replaced.
+    for i, edit it in sent.readings { it.1.sensor = "{i}" }
+
+    var further = copy sent
+    for edit it in further.readings {
+      moisture = it.1.moisture_percent
+      if moisture >= sent.soil.field_capacity_percent { it.1.moisture_percent = 100 }
+      if 0 <= moisture <= sent.soil.wilting_point_percent { it.1.moisture_percent = 0 }
+    }
+
+    seasons = [sent, further].map(it => it.planting().season(history.weather, history.today))
+    for age, past in seasons[0] {
+      other = seasons[1][age]
+      expect (past.sensed_percent, past.account) == (other.sensed_percent, other.account)
+    }
+  }
 }
 
 fn verdicts_and_correction(past: Day) -> (List<Reading>, List<Distrusted>, Mm) {
