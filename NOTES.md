@@ -45,7 +45,8 @@
 - Each day's rain and minutes explain as much as they'd raise the moisture around that day's roots, rounded down. But in all they explain no more than the distance from that reading up to field capacity, and nothing from there or above.
 - A reading is judged only against the trusted ones before it. So a distrusted one never counts against its sensor, and a stuck sensor's first readings stay trusted.
 - A sensor's first reading after planting is judged only by its range.
-- A day's moisture is the mean of each sensor's last trusted reading. It corrects the account by `correction_percent` of how far it's outside what can be explained by the day's use, its rain, and the part of its own waterings that the reading had seen. With several sensors, that's the mean of the depths that their readings had seen, rounded down.
+- A day's moisture, its `sensed_percent`, is the mean of each sensor's last trusted reading, with each first held between the wilting point and field capacity. Readings are judged and listed as sent.
+- That moisture corrects the account by `correction_percent` of how far it's outside what can be explained by the day's use, its rain, and the part of its own waterings that the reading had seen. With several sensors, that's the mean of the depths that their readings had seen, rounded down.
 - Before that correction, what the previous day's waterings had still to put on is added to the water that was sensed, up to full. It's averaged in the same way, and isn't in `sensed_percent`. It counts on the day of planting too, though the account has no watering from before then.
 
 ### Advice

@@ -229,7 +229,10 @@ pub fn plain_season(
     used = todays.filter(
       it => not todays.any(later => later.sensor == it.sensor and later.time > it.time)
     )
-    sensed = used.sum(it => it.moisture_percent.units).mul_div(1, used.size, :half_even)
+    (empty, full) =
+      (history.soil.wilting_point_percent.units, history.soil.field_capacity_percent.units)
+    sensed =
+      used.sum(it => it.moisture_percent.units.clamp(empty, full)).mul_div(1, used.size, :half_even)
     if sensed is some(moisture) {
       to_come =
         used.sum(it => put_on(history, earlier, day_ms + it.time.ms_since_midnight(), 2 * day_ms))

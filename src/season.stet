@@ -104,9 +104,10 @@ fn Planting.settle_day(
   })
 
   readings_distrusted = screen.admit_all(samples)
-  (readings_used, sensed_percent) = (screen.readings_used(), screen.moisture())
+  readings_used = screen.readings_used()
   screen.end_day(soils.wetting(roots, rain + progress.whole_day()))
 
+  sensed_percent = @soil.mean_moisture(readings_used.map(reading => reading.moisture_percent))
   sensed = sensed_percent.map(moisture => @sensed(roots, moisture, readings_used, progress))
   entry = account.add_day(Conditions {
     capacity: @soil.capacity(roots),

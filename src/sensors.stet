@@ -217,10 +217,3 @@ fn Screen.has_jumped(self, track: Track, sample: Sample) -> Bool {
 // Each sensor's last trusted reading of the day, so that one which reports often counts no more
 // than the others.
 pub fn Screen.readings_used(self) -> List<Reading> { @latest_today.values() }
-
-// The mean of `readings_used`, if there are any.
-pub fn Screen.moisture(self) -> Moisture? {
-  used = @readings_used()
-  if used.is_empty() { return none }
-  used.sum(reading => reading.moisture_percent).div(used.size, :half_even)
-}

@@ -52,15 +52,14 @@ test "added water excuses a rise of its own size, but no fall" {
     == if value == 33 { none } else { some(Doubt.jumped) }
 }
 
-test "a day's moisture is the mean of each sensor's last trusted reading" {
+test "a day uses each sensor's last trusted reading" {
   var screen = new_screen()
   for next in [reading(5, 18), reading(6, 20), reading(6, 31, "b"), reading(7, 55)] {
     _ = screen.admit_dry(next)
   }
 
-  expect screen.moisture() == 25.5
   expect screen.readings_used() == [reading(6, 20), reading(6, 31, "b")]
 
   screen.end_day(0)
-  expect screen.moisture() is none
+  expect screen.readings_used().is_empty()
 }

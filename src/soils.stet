@@ -18,9 +18,20 @@ pub fn Soil.capacity(self, roots: RootDepth) -> Capacity {
 
 // Soil that's wetter than its field capacity counts as full, since the excess drains. Soil that's
 // drier than its wilting point counts as empty.
+fn Soil.held(self, moisture: Points) -> Moisture {
+  min(max(moisture, @wilting_point_percent), @field_capacity_percent)
+}
+
+// Each counts as no more than full and no less than empty, so that one can't hide another.
+pub fn Soil.mean_moisture(self, moistures: [Points]) -> Moisture? {
+  if moistures.is_empty() { return none }
+  total: Points = moistures.sum(moisture => @held(moisture))
+  total.div(moistures.size, :half_even)
+}
+
 pub fn Soil.root_zone(self, roots: RootDepth, moisture: Moisture) -> RootZone {
-  held = min(max(moisture, @wilting_point_percent), @field_capacity_percent)
-  RootZone { water: water_in(roots, held - @wilting_point_percent), capacity: @capacity(roots) }
+  water = water_in(roots, @held(moisture) - @wilting_point_percent)
+  RootZone { water, capacity: @capacity(roots) }
 }
 
 // The water in the soil that roots reach between these two depths. It's the difference of two root

@@ -7,6 +7,8 @@ expect loam.root_zone(500, 45).water == 100
 expect loam.root_zone(500, 4).water == 0
 expect loam.water_reached(250, 1_000, 12) == 15 and loam.water_reached(250, 1_000, 45) == 150
 expect loam.water_reached(1_000, 250, 12) == 0
+expect loam.mean_moisture([20, 29]) == 24.5 and loam.mean_moisture([]) is none
+expect loam.mean_moisture([20, 31]) == 25 and loam.mean_moisture([4, 22, 60]) == 20.7
 
 test "any soil is full at field capacity and empty at its wilting point" (
   soil: Soil,
