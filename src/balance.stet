@@ -63,6 +63,23 @@ pub spec fn Entry.follows(self, before: Entry) -> Bool {
   @opening_mm == before.closing_mm and (@root_change_mm == 0 or @capacity_mm != before.capacity_mm)
 }
 
+// Rule 13. Soil that the roots newly reach has what it held at planting, which is `reached`. Any
+// more comes out of the water below, and none is left there while that soil has room.
+pub spec fn Entry.takes_up(self, opening: SoilWater, reached: Depth) -> Bool {
+  room = @capacity_mm.units - opening.roots.capacity.units
+  taken = opening.below.units - @below.units
+  if room <= 0 { return taken == 0 }
+  taken >= 0
+    and @root_change_mm.units == min(reached.units, room) + taken
+    and (@root_change_mm.units == room or @root_change_mm.units < room and @below == 0)
+}
+
+// The correction depends on no watering but what the sensors had seen.
+pub spec fn Entry.is_corrected_by(self, sensed: Sensed?, demand: Demand) -> Bool {
+  @sensor_correction_mm
+    == sensor_correction(@opening_mm + @root_change_mm, sensed, demand, @rain_mm)
+}
+
 // The soil before the day's rain, watering and use.
 pub fn Entry.corrected_opening(self) -> SoilWater {
   water = @opening_mm + @root_change_mm + @sensor_correction_mm
@@ -91,10 +108,12 @@ pub fn settle(opening: SoilWater, day: Conditions) -> Entry {
     or result.crop_use_mm < day.demand and result.closing_mm == 0
   claim if day.capacity == opening.roots.capacity { result.root_change_mm == 0 }
   claim if day.sensed is none { result.sensor_correction_mm == 0 }
+  claim result.is_corrected_by(day.sensed, day.demand)
+  claim result.takes_up(opening, day.reached)
 
   change = root_change(opening, day)
   start = opening.roots.water + change
-  correction = sensor_correction(start, day)
+  correction = sensor_correction(start, day.sensed, day.demand, day.rain)
   supply = start + correction + day.rain + day.watering
   crop_use = min(day.demand, supply)
   closing = min(supply - crop_use, day.capacity)
@@ -127,9 +146,9 @@ fn root_change(opening: SoilWater, day: Conditions) -> Mm {
 // A reading may come before or after the day's rain and use, and the watering that had run may not
 // have soaked in. So it corrects the account only by how far it's outside all that the soil could
 // have held by then.
-fn sensor_correction(start: Mm, day: Conditions) -> Mm {
-  sensed = day.sensed else return 0
-  explained = min(max(sensed.water, start - day.demand), start + day.rain + sensed.watering_seen)
+fn sensor_correction(start: Mm, found: Sensed?, demand: Demand, rain: Depth) -> Mm {
+  sensed = found else return 0
+  explained = min(max(sensed.water, start - demand), start + rain + sensed.watering_seen)
   Mm.units((sensed.water - explained).units * sensed.weight / 100)
 }
 
@@ -140,11 +159,15 @@ pub type Account { pub readonly at_planting: RootZone, pub readonly entries: Lis
 
 pub fn Account.new(at_planting: RootZone) -> Account { Account { at_planting } }
 
+// What the next day opens with.
+pub fn Account.latest(self) -> SoilWater {
+  @entries.last()?.closing() else SoilWater { roots: @at_planting }
+}
+
 pub fn Account.add_day(edit self, day: Conditions) -> Entry {
   claim @entries == old @entries + [result]
 
-  opening = @entries.last()?.closing() else SoilWater { roots: @at_planting }
-  entry = settle(opening, day)
+  entry = settle(@latest(), day)
   @entries.push(entry)
   entry
 }

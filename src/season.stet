@@ -9,6 +9,7 @@ import ./progress { Progress }
 import ./records { DayRecords, Watering }
 import ./sensors { Distrusted, Reading, Sample, Screen, SensorRules }
 import ./soils { Soil }
+import ./timeline
 import ./units { Depth, Mm, Moisture, RootDepth }
 import ./weather { Weather }
 
@@ -38,6 +39,11 @@ pub data Day is Json {
 pub data NoAccount is Json { reason: Obstacle, date: Date }
 pub type Obstacle = not_planted | missing_weather
 
+spec fn Planting.deepens_rightly(self, before: Day, day: Day) -> Bool {
+  reached = @water_reached(before.stage.root_depth_mm, day.stage.root_depth_mm)
+  day.account.takes_up(before.account.closing(), reached)
+}
+
 // Returns each day from planting through `last`. Later records are ignored.
 pub fn Planting.season(self, weather: Map<Date, Weather>, last: Date) -> List<Day> {
   claim if succeeds { result.last()?.date == last }
@@ -48,6 +54,12 @@ pub fn Planting.season(self, weather: Map<Date, Weather>, last: Date) -> List<Da
       day.date.day_number() == @field.planted_on.day_number() + age
         and (age == 0 or day.account.follows(result[age - 1].account))
     }
+  }
+
+  // Rule 13. No water is below the roots until some has drained.
+  claim if succeeds { result[0].account.below == 0 }
+  claim if succeeds {
+    every age in 1..result.size { @deepens_rightly(result[age - 1], result[age]) }
   }
 
   // There's an account unless the field isn't planted yet, or a day has no weather.
@@ -69,6 +81,10 @@ pub fn Planting.season(self, weather: Map<Date, Weather>, last: Date) -> List<Da
     invariant every age, day in days {
       day.account == account.entries[age] and day.date.day_number() == first.day_number() + age
     }
+
+    invariant every past in first.day_number()..number { weather.has(Date.from_day_number(past)) }
+    invariant days.size == 0 or days[0].account.below == 0
+    invariant every age in 1..days.size { @deepens_rightly(days[age - 1], days[age]) }
 
     date = Date.from_day_number(number)
     today = weather.get(date) else fail NoAccount { reason: :missing_weather, date }
@@ -92,6 +108,20 @@ fn Planting.settle_day(
   degree_days: DegreeDays,
   roots_before: RootDepth,
 ) -> Day {
+  proved require screen.is_between_days()
+  claim screen.is_between_days()
+  claim result.account.takes_up(
+    (old account).latest(),
+    @water_reached(roots_before, result.stage.root_depth_mm),
+  )
+  claim result.account.is_corrected_by(
+    @sensed(
+      result.stage.root_depth_mm,
+      result.readings_used,
+      Progress(@field, @waterings_before(date), records.waterings),
+    ),
+    result.stage.demand(weather.et0_mm),
+  )
   claim result.date == date and account.entries == old account.entries + [result.account]
 
   stage = @crop.stage_at(degree_days)
@@ -99,23 +129,17 @@ fn Planting.settle_day(
   rain = measured_rain(records, weather)
   progress = Progress(@field, @waterings_before(date), records.waterings)
 
-  samples = records.readings.map(reading => {
-    Sample { reading, wetting: soils.wetting(roots, rain + progress.since_midnight(reading.time)) }
-  })
-
-  readings_distrusted = screen.admit_all(samples)
+  readings_distrusted = screen.admit_all(samples(records.readings, roots, rain, progress))
   readings_used = screen.readings_used()
   screen.end_day(soils.wetting(roots, rain + progress.whole_day()))
 
-  sensed_percent = @soil.mean_moisture(readings_used.map(reading => reading.moisture_percent))
-  sensed = sensed_percent.map(moisture => @sensed(roots, moisture, readings_used, progress))
   entry = account.add_day(Conditions {
     capacity: @soil.capacity(roots),
     demand: stage.demand(weather.et0_mm),
     reached: @water_reached(roots_before, roots),
     rain,
     watering: @field.depth_of(records.liters()),
-    sensed,
+    sensed: @sensed(roots, readings_used, progress),
   })
 
   Day {
@@ -124,7 +148,7 @@ fn Planting.settle_day(
     stage,
     weather,
     account: entry,
-    sensed_percent,
+    sensed_percent: @moisture(readings_used),
     readings_used,
     readings_distrusted,
   }
@@ -142,23 +166,32 @@ fn Planting.waterings_before(self, date: Date) -> [Watering] {
   records.waterings
 }
 
-// `moisture` is the mean of the readings in `used`. The account already has all of yesterday's
-// waterings, so what they had still to put on is added to what was found.
-fn Planting.sensed(
-  self,
-  roots: RootDepth,
-  moisture: Moisture,
-  used: [Reading],
-  progress: Progress,
-) -> Sensed {
-  seen: Mm = used.sum(reading => progress.seen(reading.time))
-  to_come: Mm = used.sum(reading => progress.to_come(reading.time))
-  found = @soil.root_zone(roots, moisture)
+// All of the day's rain may have come before a reading.
+fn samples(readings: [Reading], roots: RootDepth, rain: Depth, progress: Progress) -> List<Sample> {
+  readings.map(reading => {
+    Sample { reading, wetting: soils.wetting(roots, rain + progress.since_midnight(reading.time)) }
+  })
+}
+
+fn Planting.moisture(self, used: [Reading]) -> Moisture? {
+  @soil.mean_moisture(used.map(reading => reading.moisture_percent))
+}
+
+// The account already has all of yesterday's waterings, so what they had still to put on is added
+// to what was found.
+fn Planting.sensed(self, roots: RootDepth, used: [Reading], progress: Progress) -> Sensed? {
+  found = @soil.root_zone(roots, try @moisture(used))
+  to_come = mean(used.map(reading => progress.to_come(reading.time)))
   Sensed {
-    water: min(found.water + to_come.div(used.size, :down), found.capacity),
-    watering_seen: seen.div(used.size, :down),
+    water: min(found.water + to_come, found.capacity),
+    watering_seen: mean(used.map(reading => progress.seen(reading.time))),
     weight: @rules.correction_percent,
   }
+}
+
+fn mean(depths: [Depth]) -> Depth {
+  total: Mm = depths.sum()
+  total.div(depths.size, :down)
 }
 
 // The field's own gauge comes first. Rain that was only forecast may never have fallen.
@@ -180,6 +213,7 @@ pub fn distrusted_reading_changes_nothing(
   roots_before: RootDepth,
   at: Size,
 ) -> ProofOnly<Bool> {
+  proved require screen.is_between_days()
   claim result
 
   // A saved day has no reading twice.
@@ -211,9 +245,91 @@ pub fn distrusted_reading_changes_nothing(
     roots_before,
   )
 
+  spec roots = with_it.stage.root_depth_mm
+  spec rain = measured_rain(records, weather)
+  spec progress = Progress(planting.field, planting.waterings_before(date), records.waterings)
+  spec all = samples(records.readings, roots, rain, progress)
+  prove samples(fewer.readings, roots, rain, progress) == all[..at] + all[at + 1..]
+  prove every i, sample in all { sample.reading != reading or i == at }
+
   proof_only(
     identical(account_with, account_without)
       and identical(screen_with, screen_without)
       and with_it == Day { ..without_it, readings_distrusted: with_it.readings_distrusted }
   )
+}
+
+// Rule 12, for any one day. Without a watering that began after each of its readings, the day has
+// the same verdicts and the same correction.
+pub fn later_watering_changes_nothing(
+  planting: Planting,
+  account: Account,
+  screen: Screen,
+  date: Date,
+  weather: Weather,
+  records: DayRecords,
+  degree_days: DegreeDays,
+  roots_before: RootDepth,
+  at: Size,
+) -> Bool {
+  proved require screen.is_between_days()
+  claim result
+
+  later = records.waterings.get(at) else return true
+  began = later.time.ms_since_midnight()
+  if records.readings.any(it => it.time.ms_since_midnight() > began) { return true }
+
+  var account_with = copy account, screen_with = copy screen
+  with_it = planting.settle_day(
+    edit account_with,
+    edit screen_with,
+    date,
+    weather,
+    records,
+    degree_days,
+    roots_before,
+  )
+
+  var account_without = copy account, screen_without = copy screen
+  fewer = DayRecords { ..records, waterings: records.waterings[..at] + records.waterings[at + 1..] }
+  without_it = planting.settle_day(
+    edit account_without,
+    edit screen_without,
+    date,
+    weather,
+    fewer,
+    degree_days,
+    roots_before,
+  )
+
+  prove every ms in 0..=began {
+    timeline.pumped_by(records.waterings, ms) == timeline.pumped_by(fewer.waterings, ms)
+  }
+
+  spec roots = with_it.stage.root_depth_mm
+  spec rain = measured_rain(records, weather)
+  spec all = Progress(planting.field, planting.waterings_before(date), records.waterings)
+  spec others = Progress(planting.field, planting.waterings_before(date), fewer.waterings)
+  prove every reading in records.readings { all.seen(reading.time) == others.seen(reading.time) }
+  prove every reading in records.readings {
+    all.since_midnight(reading.time) == others.since_midnight(reading.time)
+  }
+
+  prove samples(records.readings, roots, rain, all)
+    == samples(records.readings, roots, rain, others)
+  prove with_it.readings_distrusted == without_it.readings_distrusted
+  prove with_it.readings_used == without_it.readings_used
+  prove every reading in with_it.readings_used { records.readings.has(reading) }
+  spec used = with_it.readings_used
+  prove every reading in used { all.seen(reading.time) == others.seen(reading.time) }
+  prove used.map(it => all.seen(it.time)) == used.map(it => others.seen(it.time))
+  prove used.map(it => all.to_come(it.time)) == used.map(it => others.to_come(it.time))
+  prove planting.sensed(roots, used, all) == planting.sensed(roots, used, others)
+  prove with_it.stage == without_it.stage
+  prove with_it.account.root_change_mm == without_it.account.root_change_mm
+  prove with_it.account.rain_mm == without_it.account.rain_mm
+
+  with_it.readings_used == without_it.readings_used
+    and with_it.readings_distrusted == without_it.readings_distrusted
+    and with_it.account.sensor_correction_mm == without_it.account.sensor_correction_mm
 }

@@ -61,8 +61,12 @@ spec fn Screen.explains_rise(self, track: Track, sample: Sample) -> Bool {
     and moisture - @rules.max_jump_percent <= max(track.last_value(), @field_capacity)
 }
 
+pub spec fn Screen.is_between_days(self) -> Bool { @latest_today.is_empty() }
+
 // `wetting` is the whole day's.
 pub fn Screen.end_day(edit self, wetting: Points) {
+  claim @is_between_days()
+
   // Soil doesn't get wetter by waiting: a day explains no more than its own water does.
   claim identical(@tracks, old @tracks) and @rules == old @rules
   claim every _, track in @tracks {
@@ -78,6 +82,11 @@ pub fn Screen.end_day(edit self, wetting: Points) {
 pub fn Screen.admit_all(edit self, samples: [Sample]) -> List<Distrusted> {
   claim identical(some(self), screened(old self, samples))
 
+  // A day uses only readings that it was given.
+  claim if (old self).is_between_days() {
+    every used in @readings_used() { samples.any(it => it.reading == used) }
+  }
+
   // The screen would be just the same without any one of those.
   claim every distrusted in result {
     any at in 0..samples.size {
@@ -89,6 +98,10 @@ pub fn Screen.admit_all(edit self, samples: [Sample]) -> List<Distrusted> {
   var distrusted = List<Distrusted>()
   for done, sample in samples {
     invariant identical(some(self), screened(old self, samples[..done]))
+    invariant if (old self).is_between_days() {
+      every _, used in @latest_today { samples.any(it => it.reading == used) }
+    }
+
     invariant every found in distrusted {
       any at in 0..done {
         samples[at].reading == found.reading and leaves_no_trace(old self, samples, at)

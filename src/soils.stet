@@ -24,6 +24,9 @@ fn Soil.held(self, moisture: Points) -> Moisture {
 
 // Each counts as no more than full and no less than empty, so that one can't hide another.
 pub fn Soil.mean_moisture(self, moistures: [Points]) -> Moisture? {
+  claim (result is none) == moistures.is_empty()
+  claim if result is some(mean) { @wilting_point_percent <= mean <= @field_capacity_percent }
+
   if moistures.is_empty() { return none }
   total: Points = moistures.sum(moisture => @held(moisture))
   total.div(moistures.size, :half_even)
@@ -37,6 +40,11 @@ pub fn Soil.root_zone(self, roots: RootDepth, moisture: Moisture) -> RootZone {
 // The water in the soil that roots reach between these two depths. It's the difference of two root
 // zones, so that rounding doesn't leave a full soil short of full.
 pub fn Soil.water_reached(self, before: RootDepth, roots: RootDepth, moisture: Moisture) -> Depth {
+  // It's that soil's own water, rounded up or down.
+  spec held = min(max(moisture.units, @wilting_point_percent.units), @field_capacity_percent.units)
+  spec hundredths = (held - @wilting_point_percent.units) * max(roots - before, 0)
+  claim hundredths - 100 < result.units * 100 < hundredths + 100
+
   max(@root_zone(roots, moisture).water - @root_zone(before, moisture).water, 0)
 }
 

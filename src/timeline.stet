@@ -16,13 +16,38 @@ fn Span.liters_by(self, ms: Size) -> Int {
   ((ms - @began) / 60_000).clamp(0, @minutes) * @liters_per_minute
 }
 
+// What a watering has pumped in the whole minutes that have run by `ms`.
+spec fn pumped(began: Int, minutes: Int, liters_per_minute: Int, ms: Int) -> Int {
+  if ms <= began { 0 } else { min((ms - began) / 60_000, minutes) * liters_per_minute }
+}
+
+pub spec fn pumped_by(waterings: [Watering], ms: Int) -> Int {
+  waterings.sum(it => pumped(it.time.ms_since_midnight(), it.minutes, it.liters_per_minute, ms))
+}
+
+spec fn spans_by(spans: [Span], ms: Int) -> Int {
+  spans.sum(it => pumped(it.began, it.minutes, it.liters_per_minute, ms))
+}
+
 // When a span and all those before it had ended, and what they pumped. They may overlap.
 data Total { ended: Int, liters: Int }
 
 // The spans are in the order that they began, and each has a total.
 pub type Timeline { spans: List<Span>, totals: List<Total> }
+  claim @totals.size == @spans.size
+  claim every j in 0..@spans.size {
+    every i in 0..j + 1 {
+      @spans[i].began <= @spans[j].began and @spans[i].ended() <= @totals[j].ended
+    }
+  }
+
+  claim every at, total in @totals { total.liters == @spans[..at + 1].sum(span => span.liters()) }
+
+pub spec fn Timeline.pumped_by(self, ms: Int) -> Int { spans_by(@spans, ms) }
 
 pub fn Timeline.new(waterings: [Watering]) -> Timeline {
+  claim every ms: Int { result.pumped_by(ms) == pumped_by(waterings, ms) }
+
   var spans = waterings.map(it => Span {
     began: it.time.ms_since_midnight(),
     minutes: it.minutes,
@@ -41,6 +66,8 @@ pub fn Timeline.new(waterings: [Watering]) -> Timeline {
 
 // Only whole minutes count.
 pub fn Timeline.liters_by(self, ms: Size) -> Int {
+  claim result == @pumped_by(ms)
+
   over = @totals.partition_point(total => total.ended <= ms)
   begun = @spans.partition_point(span => span.began <= ms)
   (@totals[..over].last()?.liters else 0) + @spans[over..begun].sum(span => span.liters_by(ms))
