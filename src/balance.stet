@@ -53,6 +53,8 @@ pub Entry is Json { skip below }
 pub Entry is Equal
 
 pub fn Entry.closing(self) -> SoilWater {
+  claim result.below == @below + @drainage_mm  // Only drainage adds to it, and only once.
+
   roots = RootZone { water: @closing_mm, capacity: @capacity_mm }
   SoilWater { roots, below: @below + @drainage_mm }
 }

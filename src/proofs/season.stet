@@ -1,0 +1,138 @@
+// The rules that compare one day of a season with and without a record.
+part of season
+
+// Rule 2, for any one day. If a reading is listed as distrusted, then without it the day has the
+// same entry and evidence, and hands on the same account and screen. Nothing else reaches later
+// days.
+pub fn distrusted_reading_changes_nothing(
+  planting: Planting,
+  account: Account,
+  screen: Screen,
+  date: Date,
+  weather: Weather,
+  records: DayRecords,
+  degree_days: DegreeDays,
+  roots_before: RootDepth,
+  at: Size,
+) -> ProofOnly<Bool> {
+  proved require screen.is_between_days()
+  claim result
+
+  // A saved day has no reading twice.
+  reading = records.readings.get(at) else return proof_only(true)
+  others = records.readings[..at] + records.readings[at + 1..]
+  if others.has(reading) { return proof_only(true) }
+
+  var account_with = copy account, screen_with = copy screen
+  with_it = planting.settle_day(
+    edit account_with,
+    edit screen_with,
+    date,
+    weather,
+    records,
+    degree_days,
+    roots_before,
+  )
+  if not with_it.readings_distrusted.any(it => it.reading == reading) { return proof_only(true) }
+
+  var account_without = copy account, screen_without = copy screen
+  fewer = DayRecords { ..records, readings: others }
+  without_it = planting.settle_day(
+    edit account_without,
+    edit screen_without,
+    date,
+    weather,
+    fewer,
+    degree_days,
+    roots_before,
+  )
+
+  spec roots = with_it.stage.root_depth_mm
+  spec rain = measured_rain(records, weather)
+  spec progress = Progress(planting.field, planting.waterings_before(date), records.waterings)
+  spec all = samples(records.readings, roots, rain, progress)
+  prove samples(fewer.readings, roots, rain, progress) == all[..at] + all[at + 1..]
+  prove every i, sample in all { sample.reading != reading or i == at }
+
+  proof_only(
+    identical(account_with, account_without)
+      and identical(screen_with, screen_without)
+      and with_it == Day { ..without_it, readings_distrusted: with_it.readings_distrusted }
+  )
+}
+
+// Rule 12, for any one day. Without a watering that began after each of its readings, the day has
+// the same verdicts and the same correction.
+pub fn later_watering_changes_nothing(
+  planting: Planting,
+  account: Account,
+  screen: Screen,
+  date: Date,
+  weather: Weather,
+  records: DayRecords,
+  degree_days: DegreeDays,
+  roots_before: RootDepth,
+  at: Size,
+) -> Bool {
+  proved require screen.is_between_days()
+  claim result
+
+  later = records.waterings.get(at) else return true
+  began = later.time.ms_since_midnight()
+  if records.readings.any(it => it.time.ms_since_midnight() > began) { return true }
+
+  var account_with = copy account, screen_with = copy screen
+  with_it = planting.settle_day(
+    edit account_with,
+    edit screen_with,
+    date,
+    weather,
+    records,
+    degree_days,
+    roots_before,
+  )
+
+  var account_without = copy account, screen_without = copy screen
+  fewer = DayRecords { ..records, waterings: records.waterings[..at] + records.waterings[at + 1..] }
+  without_it = planting.settle_day(
+    edit account_without,
+    edit screen_without,
+    date,
+    weather,
+    fewer,
+    degree_days,
+    roots_before,
+  )
+
+  // The watering has pumped nothing by any reading's time, so the screen is given the same samples.
+  prove every ms in 0..=began {
+    timeline.pumped_by(records.waterings, ms) == timeline.pumped_by(fewer.waterings, ms)
+  }
+
+  spec roots = with_it.stage.root_depth_mm
+  spec rain = measured_rain(records, weather)
+  spec all = Progress(planting.field, planting.waterings_before(date), records.waterings)
+  spec others = Progress(planting.field, planting.waterings_before(date), fewer.waterings)
+  prove every reading in records.readings { all.seen(reading.time) == others.seen(reading.time) }
+  prove every reading in records.readings {
+    all.since_midnight(reading.time) == others.since_midnight(reading.time)
+  }
+
+  prove samples(records.readings, roots, rain, all)
+    == samples(records.readings, roots, rain, others)
+  prove with_it.readings_distrusted == without_it.readings_distrusted
+  prove with_it.readings_used == without_it.readings_used
+
+  // The readings used are among those, so they sense the same too.
+  spec used = with_it.readings_used
+  prove every reading in used { records.readings.has(reading) }
+  prove every reading in used { all.seen(reading.time) == others.seen(reading.time) }
+  prove used.map(it => all.seen(it.time)) == used.map(it => others.seen(it.time))
+  prove used.map(it => all.to_come(it.time)) == used.map(it => others.to_come(it.time))
+  prove planting.sensed(roots, used, all) == planting.sensed(roots, used, others)
+  prove with_it.account.root_change_mm == without_it.account.root_change_mm
+
+  with_it.readings_used == without_it.readings_used
+    and with_it.readings_distrusted == without_it.readings_distrusted
+    and with_it.account.sensor_correction_mm == without_it.account.sensor_correction_mm
+}
