@@ -1,8 +1,7 @@
 # Notes
 
 ## Open questions
-- **Is a shorter run right when the longer one doesn't fit?** The grower would rather round a run up to their timer's next step, but that can break rule 3 or 4. Those rules win, so such a run is rounded down. That's common, since a run with no rain coming already fills the soil.
-- **Should a due field get a run of less than a step, if that's all that fits?** It gets none, since the timer can't be set to it (rule 11). So for rules 5 and 10, less than a step counts as no time or no room. A small field on a pump with a long step may never be watered, and only its `too_dry_on` shows that.
+- **Should readings allow for a watering that began the day before planting?** The account has no watering from before planting, but the minutes that run past midnight do wet the field. So they explain a jump, and what they had still to put on is added to what's sensed, as on any other day.
 
 ## Rules that must always hold
 1. Every day of my field's water account balances exactly, in tenths of a millimeter, with the sensors' correction on a line of its own. Each day opens with what the day before closed with.
@@ -41,13 +40,13 @@
 - It has `jumped` if it's below the last trusted one by more than `max_jump_percent` for each day between them, counting at least one.
 - It has also `jumped` if it's above that one by more than `max_jump_percent`, counted once, plus what rain and watering explain.
 - A reading has seen only the whole minutes of a watering that had run by its time.
-- Rain counts from the last trusted reading's day through this one's, both included. Watering counts by the minutes that ran from the start of that day up to this reading's time, even if it began the day before planting.
+- Rain counts from the last trusted reading's day through this one's, both included. Watering counts by the minutes that ran from the start of that day up to this reading's time.
 - Each day's rain and minutes explain as much as they'd raise the moisture around that day's roots, rounded down. But in all they explain no more than the distance from that reading up to field capacity, and nothing from there or above.
 - A reading is judged only against the trusted ones before it. So a distrusted one never counts against its sensor, and a stuck sensor's first readings stay trusted.
 - A sensor's first reading after planting is judged only by its range.
 - A day's moisture, its `sensed_percent`, is the mean of each sensor's last trusted reading, with each first held between the wilting point and field capacity. Readings are judged and listed as sent.
 - That moisture corrects the account by `correction_percent` of how far it's outside what can be explained by the day's use, its rain, and the part of its own waterings that the reading had seen. With several sensors, that's the mean of the depths that their readings had seen, rounded down.
-- Before that correction, what the previous day's waterings had still to put on is added to the water that was sensed, up to full. It's averaged in the same way, and isn't in `sensed_percent`. It counts on the day of planting too, though the account has no watering from before then.
+- Before that correction, what the previous day's waterings had still to put on is added to the water that was sensed, up to full. It's averaged in the same way, and isn't in `sensed_percent`.
 
 ### Advice
 - A field is due on a day that would end with more than the stage's allowed depletion. A stage that allows 100% is never watered, which is how a crop's watering ends.

@@ -66,14 +66,25 @@ Each day, the fields that are due get their runs first. Then the pump's other fi
 A field's `urgency`, `due_on` and place in the list are what they'd be with no early runs, so one that's only `soon` may have a run today. Its `outlook` and `too_dry_on` count all of its runs.
 
 ## How far to trust a sensor
-A rise is trusted only as far as `max_jump_percent`, plus what rain and watering could add up to field capacity. But no rule can always tell a failed probe from a real change, and these may all be believed:
+A rise is trusted only as far as `max_jump_percent`, plus what rain and the watering that had run by then could add up to field capacity. But no rule can always tell a failed probe from a real change, and these may all be believed:
 - a wrong first reading
 - a drift in small steps
 - a probe that sticks at a value which a fall or added water could explain
+- a stuck probe that flickers by more than `stuck_within_percent`
 
 A wrong reading that's believed can get the right ones after it distrusted. Delete it, and they're judged afresh.
 
 The corrected account sets the soil's room. A `correction_percent` of 100 gives the sensors the most weight. With less, a field may be watered while a sensor reads full.
+
+A reading counts as no wetter than field capacity and no drier than the wilting point, so `sensed_percent` may differ from the mean of the readings as they're listed. It has seen only the whole minutes of watering that had run by its time. So a later watering doesn't cancel its correction, and one that's still running from the night before isn't erased by it.
+
+**A probe stands for the whole root zone,** however deep the roots are.
+
+## Limits
+- **The water that deeper roots reach is an estimate.** That soil is taken to have the field's planting moisture, plus what the account has drained since and roots haven't yet reached, up to field capacity.
+- **A watering's time is its start.** Resending it with another time counts it twice, so withdraw the first by sending it with 0 minutes.
+- **Deleting a growing season's records can change today's advice,** since the account and the verdicts are worked out afresh from planting.
+- **Passwords can't be changed.**
 
 ## Routes
 | Who | Route | For |
@@ -93,20 +104,22 @@ The corrected account sets the soil's room. A `correction_percent` of 100 gives 
 | Growers | `GET /fields/:name/account?date=` | Each day since planting |
 | Growers | `GET /advice?date=` | The advice on that day |
 
+A `DELETE` with a query parameter that isn't shown here gets 400, which names it, and deletes nothing.
+
 Moisture is in percent of the soil's volume, and `et0_mm` is the day's reference evapotranspiration. Amounts of water, moisture, temperatures and hours have one decimal place. NOTES.md says how the advice is worked out.
 
 ## What's proved and what's tested
 The rules are numbered as in NOTES.md. src/promises.stet states rules 3 to 5 and 9 to 11, which are about the whole advice for any farm.
 
-**The proofs are about the account, and not the real soil.** A run fits the room that the account shows, which is too large if the account is too dry. A correct reading taken before a watering, or during an overnight one, can make it so. REVIEWS.md has both cases.
+**The proofs are about the account, and not the real soil.** A run fits the room that the account shows, which is too large if the account is too dry. A wrong reading that's believed, or water that nobody recorded, can make it so.
 
 **The proofs stop at the store,** apart from rule 6's. Saving a request's records under the right field and date, loading a farm, and writing the reply are only tested. Nor does any proof say that a request can't panic or run out of memory, or that a record is accepted.
 
-**The proofs about sensors cover one reading or one day at a time** (rules 2 and 7). It's only tested that every reading is judged before it's used, and that each sensor's history is carried through the season.
+**The proofs about sensors cover one reading or one day at a time** (rules 2, 7 and 12). It's only tested that every reading is judged before it's used, and that each sensor's history is carried through the season.
 
 1. **The account balances.**
-   - Proved: Every day balances exactly. The account has each day since planting, and each opens with what the day before closed with, as do an outlook's days after today. After the first day, there's a root change only if the capacity changed. A correction can't hide in the rain or the watering, and there's none unless something was sensed.
-   - Only tested: Working out a day's stage, rain, watering, crop use and sensed moisture from the records. The water at planting, and the size of a root change or a correction.
+   - Proved: Every day balances exactly. The account has each day since planting, and each opens with what the day before closed with, as do an outlook's days after today. After the first day, there's a root change only if the capacity changed. A correction can't hide in the rain or the watering, and there's none unless something was sensed. The mean that's taken of readings is between the wilting point and field capacity.
+   - Only tested: Working out a day's stage, rain, watering, crop use and sensed moisture from the records. The water at planting, and what roots lose when they get shallower. The size of a correction, with what its readings had seen and what an overnight watering had still to put on.
 2. **A distrusted reading has no effect.**
    - Proved: Leaving out a reading that a day lists as distrusted changes neither that day's account and readings used, nor what it hands on to the next day. A reading that's out of range is distrusted. Adding readings to a day loses none, and keeps none twice.
    - Only tested: That the whole advice is the same if it's never sent. Which readings are replaced, stuck or have fallen too far, and the order in which they're saved.
@@ -126,8 +139,8 @@ The rules are numbered as in NOTES.md. src/promises.stet states rules 3 to 5 and
    - Proved: What's saved in a farm's pumps, fields, records and weather can be opened only in the name of the signed-in member, or by the store for its indexes. That doesn't cover the names and dates that they're filed under.
    - Only tested: That no reply to anyone else, even the admin, depends on any of those. How long a reply takes isn't compared.
 7. **An unexplained rise isn't trusted.**
-   - Proved: A reading is distrusted if it's above its sensor's last trusted one by more than `max_jump_percent` plus what water explains. That counts the water from the last one's day on, and only up to field capacity, so waiting explains nothing. No smaller rise has `jumped`.
-   - Only tested: How far a reading may fall over several days. Turning a day's rain and watering into points of moisture, and judging a field by its own soil and rules.
+   - Proved: A reading is distrusted if it's above its sensor's last trusted one by more than `max_jump_percent` plus what water explains. That counts the water from the last one's day up to what's given for this reading, and only up to field capacity, so waiting explains nothing. No smaller rise has `jumped`.
+   - Only tested: How far a reading may fall over several days. Which minutes of watering fall on which side of midnight. Turning the rain and the minutes that had run into points of moisture, and judging a field by its own soil and rules.
 8. **Deleted readings leave no trace.**
    - Proved: Deleting from a day removes just that sensor's readings, or all if none is named, and leaves its rainfall and waterings.
    - Only tested: That the records, account and advice are the same as if they were never sent. Choosing the days, dropping the empty ones, the order of the readings that stay, and freeing the quotas.
@@ -141,7 +154,15 @@ The rules are numbered as in NOTES.md. src/promises.stet states rules 3 to 5 and
 11. **Runs are whole steps.**
     - Proved: Every run is one or more whole steps of its field's pump.
     - Only tested: That a run is rounded up when that fits, and by less than a step.
+12. **A reading doesn't see a later watering.**
+    - Proved: Leaving out a watering that began after each of a day's readings changes neither that day's correction nor the readings that it uses and distrusts. The liters that a date's waterings had pumped by a given time are those of their whole minutes.
+    - Only tested: That it changes no earlier day, and so nothing that the day starts from.
+13. **Deeper roots find planted and drained water.**
+    - Proved: On each day of the account, soil that roots newly reach has its water at planting, to within a tenth of a millimeter. Any more comes out of earlier days' drainage, once, and none is left waiting while that soil has room.
+    - Only tested: The same for outlooks, and for the trials of early runs.
+14. **A misspelled delete deletes nothing.**
+    - Only tested: Every `DELETE` route that the server has is sent parameters that it doesn't take.
 
 **These are checked on every change,** and aren't proved: that only agronomists change the tables, that a grower changes only their own farm, that whatever a field names exists, that dated hours belong to a pump, that a deleted watering is set aside unless the day after it is over, and the quotas.
 
-**The tests** compare every amount, verdict, run and order with a plain model of NOTES.md, on generated farms of up to 130 days with their own crops, soils, sensor rules, weather, pump hours and steps. They also compare the server's advice with that model after generated requests, which include edits, deletes and crashes. Others cover disk faults, requests that race, and farms at the quotas, whose reports take up to a few seconds, even with all 200 fields on one pump that waters early. The script that fills every quota, slow/largest.py, is run by hand.
+**The tests** compare every amount, verdict, run and order with a plain model of NOTES.md, on generated farms of up to 130 days with their own crops, soils, sensor rules, weather, pump hours and steps. They also compare the server's advice with that model after generated requests, which include edits, deletes and crashes. One checks that a probe which reads the true moisture is always trusted and corrects nothing, whenever the pump runs. Others cover disk faults, requests that race, and farms at the quotas, whose reports take up to a few seconds, even with all 200 fields on one pump that waters early. The script that fills every quota, slow/largest.py, is run by hand.
