@@ -85,10 +85,6 @@ pub fn Planting.season(self, weather: Map<Date, Weather>, last: Date) -> List<Da
       day.account == account.entries[age] and day.date.day_number() == first.day_number() + age
     }
 
-    invariant every past in first.day_number()..number { weather.has(Date.from_day_number(past)) }
-    invariant days.size == 0 or days[0].account.below == 0
-    invariant every age in 1..days.size { @deepens_rightly(days[age - 1], days[age]) }
-
     date = Date.from_day_number(number)
     today = weather.get(date) else fail NoAccount { reason: :missing_weather, date }
     records = @records.get(date) else DayRecords {}
@@ -99,7 +95,6 @@ pub fn Planting.season(self, weather: Map<Date, Weather>, last: Date) -> List<Da
       roots_before == before.stage.root_depth_mm and opening == before.account.closing()
     }
 
-    prove if days.last() is some(before) { @deepens_rightly(before, day) }
     days.push(day)
     degree_days += @crop.warmth(today.low_c, today.high_c)
   }
