@@ -39,7 +39,7 @@ curl -s '127.0.0.1:8080/advice?date=2026-06-02' -H "Authorization: Bearer $token
 The advice has:
 - `runs`: what to pump, by date and then most urgent first. Here it's
   `{"date":"2026-06-02","field":"north","pump":"well","minutes":312,"water_mm":24.9,"room_mm":25.0,"is_cut_short":false,"is_early":false}`.
-  A run is cut short if its pump has no time for another step that day, and is early if its field wasn't due that day. A day's early runs come last.
+  A field is due on a day that would end with more than its stage's allowed depletion. A run is cut short if its pump's time, and not the soil's room, took a step off it. It's early if its field wasn't due that day. A day's early runs come last.
 - `fields`, most urgent first. Each has its `urgency` (`today`, `soon` or `not_due`), the day it's `due_on`, any days that it's still `too_dry_on`, and the `outlook` for its account if the advice is followed. Its `evidence` has its soil, sensor rules and pump, and the last seven days, with their stages and each reading that was used or distrusted. Here the 44 has `jumped`.
 - `unadvised`: the fields that aren't planted yet, or that lack a day of weather, with that date.
 - `pump_days`: each pump on each planned day, by date and then name, with its `available_minutes` after recorded waterings, and its `planned_minutes`.
@@ -54,7 +54,7 @@ send PUT /pumps/well '{"liters_per_minute": 1000, "hours_per_day": 10, "step_min
 
 Each of its runs, early or not, is then rounded up to whole steps, so 438 minutes becomes 450. The amounts, outlooks and `pump_days` count the minutes that you're told to set. Record a watering with the minutes that really ran, which are never rounded.
 
-**A run is rounded down if the longer one wouldn't fit** the soil's room or the pump's hours. So the 312 minutes above, which fill the soil, become 300. If not even one step fits, the field gets no run that day, and its `too_dry_on` shows it. That can be every day for a small field on a strong pump.
+**A run is rounded down if the longer one wouldn't fit** the soil's room or the pump's hours. So the 312 minutes above, which fill the soil, become 300. It's as many whole steps as fit. If not even one does, the field gets no run that day, and its `too_dry_on` shows it. That can be every day for a small field on a strong pump.
 
 ## Watering early
 Fields that fall due together can be too much for their pump, and a pump may be stopped on the day that it's needed. Send its hours for those dates, and save it with `"water_early": true`, which is false if it's left out.
@@ -104,7 +104,7 @@ A reading counts as no wetter than field capacity and no drier than the wilting 
 | Growers | `GET /fields/:name/account?date=` | Each day since planting |
 | Growers | `GET /advice?date=` | The advice on that day |
 
-A `DELETE` with a query parameter that isn't shown here gets 400, which names it, and deletes nothing.
+A `DELETE` with a query parameter that isn't shown here is refused, and deletes nothing. Other methods ignore such parameters.
 
 Moisture is in percent of the soil's volume, and `et0_mm` is the day's reference evapotranspiration. Amounts of water, moisture, temperatures and hours have one decimal place. NOTES.md says how the advice is worked out.
 

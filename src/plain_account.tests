@@ -1,6 +1,7 @@
-// A slow, plain version of NOTES.md's "The account" and "Sensors". It calls none of the program's
-// functions, and mustn't be made to share any, or one slip would change both. Water is in tenths of
-// a millimeter, moisture in tenths of a point, and warmth in hundredths of a degree day.
+// A slow, plain version of what README.md and NOTES.md say about the account and the sensors. It
+// calls none of the program's functions, and mustn't be made to share any, or one slip would change
+// both. Water is in tenths of a millimeter, moisture in tenths of a point, and warmth in hundredths
+// of a degree day.
 import time { Date }
 import ./balance { Entry }
 import ./crops { Crop, Stage }

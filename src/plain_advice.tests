@@ -1,5 +1,5 @@
-// A slow, plain version of NOTES.md's "Advice" and "Early runs", in the units of
-// plain_account.tests. Like that one, it calls none of the program's functions.
+// A slow, plain version of what README.md and NOTES.md say about the advice and early runs, in the
+// units of plain_account.tests. Like that one, it calls none of the program's functions.
 import time { Date }
 import ./advice { Advice, PumpDay, Urgency }
 import ./crops { Stage }
