@@ -1,24 +1,19 @@
-import json
 import ./advice { Advice, Farm }
-import ./crops { Crop }
+import ./crops { Stage }
 import ./farm { HoursPerDay, Pump, StepMinutes }
 import ./records { DayRecords, Watering }
-import ./samples { at, maize_field, warm, watering }
-import ./scenes
+import ./samples { at, grass, june, listed, maize_field, planting_of, warm, watering, well }
 import ./season { Planting }
 import ./weather { Weather }
-
-fn june(number: Int) -> Date { Date.of(2026, 6, number) else panic("that's a date") }
 
 // Each field starts June 1 with 75 mm of 100, uses 5 mm a day for a week, and is due below 60 mm.
 // The well puts on 0.08 mm a minute, and has 10 hours on each day that isn't given its own.
 fn farm_with(names: [Str], hours: [(Int, HoursPerDay)] = []) -> Farm {
-  var planting = Planting { ..maize_field(), crop: json.decode<Crop>(scenes.grass) }
+  var planting = Planting { ..maize_field(), crop: grass }
   planting.field.planted_on = june(1)
   planting.field.moisture_at_planting_percent = 25
-  well = Pump { liters_per_minute: 1_000, hours_per_day: 10, water_early: true }
   Farm {
-    pumps: Map.of_pairs([("well", well)]),
+    pumps: Map.of_pairs([("well", Pump { ..well, water_early: true })]),
     pump_hours: Map.of_pairs([("well", Map.of(hours, it => (june(it.0), it.1)))]),
     plantings: Map.of(names, name => (Text(name), planting)),
     weather: Map.of_pairs(
@@ -29,26 +24,13 @@ fn farm_with(names: [Str], hours: [(Int, HoursPerDay)] = []) -> Farm {
 
 const stopped: List<(Int, HoursPerDay)> = [(3, 0), (4, 0), (5, 0)]
 
-fn Farm.planting(self, name: Str) -> edit Planting {
-  @plantings.get(name) else panic("no such field")
-}
-
 fn Farm.with_water_early_off(take self) -> Farm {
   for _, edit pump in @pumps { pump.water_early = false }
 
   self
 }
 
-// The runs advised on June 1, each as its day, its field and its minutes.
-fn Farm.runs(self) -> Text {
-  runs = @advise(june(1)).runs.map(run => {
-    "{run.date.day} {run.field} {run.minutes}"
-      + (if run.is_early { " early" } else { "" })
-      + (if run.is_cut_short { " short" } else { "" })
-  })
-
-  runs.join(", ")
-}
+fn Farm.runs(self) -> Text { listed(@advise(june(1)).runs) }
 
 fn Farm.dry_days(self) -> Text {
   fields = @advise(june(1)).fields
@@ -57,13 +39,13 @@ fn Farm.dry_days(self) -> Text {
 
 test "a field isn't watered early if that wouldn't help" {
   farm = farm_with(["a"])
-  expect farm.runs() == "4 a 500" and farm.with_water_early_off().runs() == "4 a 500"
+  expect farm.runs() == "4 a 500 40.0" and farm.with_water_early_off().runs() == "4 a 500 40.0"
   expect farm.advise(june(1)).runs[0].water_mm == 40
 }
 
 test "a field is watered before its pump stops, and is as urgent as it was" {
   farm = farm_with(["a"], stopped)
-  expect farm.runs() == "1 a 312 early" and farm.dry_days() == ""
+  expect farm.runs() == "1 a 312 24.9 early" and farm.dry_days() == ""
 
   advice = farm.advise(june(1))
   expect advice.runs[0].water_mm == 24.9
@@ -72,13 +54,13 @@ test "a field is watered before its pump stops, and is as urgent as it was" {
   expect advice.pump_days.map(it => it.planned_minutes) == [312, 0, 0, 0, 0, 0, 0]
 
   usual = farm.with_water_early_off()
-  expect usual.runs() == "6 a 600 short" and usual.dry_days() == "4 a, 5 a"
+  expect usual.runs() == "6 a 600 48.0 short" and usual.dry_days() == "4 a, 5 a"
 }
 
 test "an early run leaves room for the rain that's coming" {
   var farm = farm_with(["a"], stopped)
   farm.weather[june(3)] = Weather { ..warm, source: :forecast, rain_mm: 4 }
-  expect farm.runs() == "1 a 263 early" and farm.advise(june(1)).runs[0].water_mm == 21
+  expect farm.runs() == "1 a 263 21.0 early" and farm.advise(june(1)).runs[0].water_mm == 21
 
   farm.weather[june(3)] = Weather { ..warm, source: :forecast, rain_mm: 25 }
   expect farm.runs() == "" and farm.advise(june(1)).fields[0].urgency == :not_due
@@ -86,7 +68,8 @@ test "an early run leaves room for the rain that's coming" {
 
 test "one field is watered early to leave time for another" {
   farm = farm_with(["c", "a", "b"])
-  expect farm.runs() == "1 a 312 early, 4 b 500, 4 c 100 short, 5 c 462" and farm.dry_days() == ""
+  expect farm.runs() == "1 a 312 24.9 early, 4 b 500 40.0, 4 c 100 8.0 short, 5 c 462 36.9"
+    and farm.dry_days() == ""
   expect farm.with_water_early_off().dry_days() == "4 c"
 
   fields = farm.advise(june(1)).fields
@@ -95,12 +78,13 @@ test "one field is watered early to leave time for another" {
 
 test "an early run gets the time that recorded waterings and due fields leave" {
   var farm = farm_with(["a", "b"], stopped + [(1, 12)])
-  farm.planting("b").field.moisture_at_planting_percent = 22
-  farm.planting("b").records[june(1)] = DayRecords {
+  planting_of(edit farm, "b").field.moisture_at_planting_percent = 22
+  planting_of(edit farm, "b").records[june(1)] = DayRecords {
     waterings: [Watering { ..watering(25), time: at(1) }],
   }
 
-  expect farm.runs() == "1 b 475, 1 a 220 early short, 7 a 467" and farm.dry_days() == ""
+  expect farm.runs() == "1 b 475 38.0, 1 a 220 17.6 early short, 7 a 467 37.3"
+    and farm.dry_days() == ""
 
   advice = farm.advise(june(1))
   expect advice.runs[1].water_mm == 17.6
@@ -110,10 +94,10 @@ test "an early run gets the time that recorded waterings and due fields leave" {
 test "there's no early run if it would make a field miss its pump's last working day" {
   only_june_5: List<(Int, HoursPerDay)> = [(2, 0), (3, 0), (4, 0), (6, 0), (7, 0)]
   longer = farm_with(["a"], only_june_5 + [(1, 2.5)])
-  expect longer.runs() == "5 a 562" and longer.dry_days() == "4 a"
+  expect longer.runs() == "5 a 562 44.9" and longer.dry_days() == "4 a"
 
   shorter = farm_with(["a"], only_june_5 + [(1, 2)])
-  expect shorter.runs() == "1 a 120 early short, 5 a 442" and shorter.dry_days() == ""
+  expect shorter.runs() == "1 a 120 9.6 early short, 5 a 442 35.3" and shorter.dry_days() == ""
 }
 
 fn Farm.with_step(take self, step_minutes: StepMinutes) -> Farm {
@@ -123,11 +107,11 @@ fn Farm.with_step(take self, step_minutes: StepMinutes) -> Farm {
 }
 
 test "an early run is rounded down to the soil's room, and to the pump's time" {
-  expect farm_with(["a"], stopped).with_step(15).runs() == "1 a 300 early"
+  expect farm_with(["a"], stopped).with_step(15).runs() == "1 a 300 24.0 early"
 
   farm = farm_with(["a"], stopped + [(1, 0.9), (2, 0)])
-  expect farm.with_step(15).runs() == "1 a 45 early short, 6 a 570"
-  expect farm.with_step(60).runs() == "6 a 600"  // The soil has no room for 660 either.
+  expect farm.with_step(15).runs() == "1 a 45 3.6 early short, 6 a 570 45.6"
+  expect farm.with_step(60).runs() == "6 a 600 48.0"  // The soil has no room for 660 either.
 }
 
 test "whether an early run helps is judged by its whole steps" {
@@ -135,17 +119,17 @@ test "whether an early run helps is judged by its whole steps" {
 
   // All 150 minutes would make the field miss June 5, but 120 don't.
   farm = farm_with(["a"], only_june_5 + [(1, 2.5)])
-  expect farm.runs() == "5 a 562"
-  expect farm.with_step(60).runs() == "1 a 120 early short, 5 a 420"
+  expect farm.runs() == "5 a 562 44.9"
+  expect farm.with_step(60).runs() == "1 a 120 9.6 early short, 5 a 420 33.6"
 }
 
 test "a stage that may dry out completely gets no early run, even if the next stage is short" {
   var farm = farm_with(["a"], [(2, 0), (3, 0), (4, 0), (5, 0)])
-  grown = farm.planting("a").crop.stages[0]
-  for (depletion, runs) in [(99, "1 a 312 early"), (100, "6 a 600 short")] {
-    farm.planting("a").crop.stages = [
-      crops.Stage { ..grown, allowed_depletion_percent: depletion },
-      crops.Stage { ..grown, from_degree_days: 10 },
+  grown = planting_of(farm, "a").crop.stages[0]
+  for (depletion, runs) in [(99, "1 a 312 24.9 early"), (100, "6 a 600 48.0 short")] {
+    planting_of(edit farm, "a").crop.stages = [
+      Stage { ..grown, allowed_depletion_percent: depletion },
+      Stage { ..grown, from_degree_days: 10 },
     ]
     expect farm.runs() == runs
   }

@@ -11,7 +11,7 @@ import ./balance { Entry }
 import ./crops { Crop, DegreeDays, Stage }
 import ./plain_advice { expect_plain_advice }
 import ./requests { Grower }
-import ./samples
+import ./samples { listed }
 import ./scenes {
   grass, hectare, loam, log_in, maize, new_grower, sign_up, standard_rules, warm_days, well,
 }
@@ -348,8 +348,7 @@ fn june_verdicts(grower: TestClient) -> Text {
 }
 
 fn june_runs(grower: TestClient) -> Text {
-  advice = json.decode<Advice>(grower.get("/advice?date=2026-06-07").body)
-  advice.runs.map(run => "{run.minutes} minutes, {run.water_mm} mm").join("; ")
+  listed(json.decode<Advice>(grower.get("/advice?date=2026-06-07").body).runs)
 }
 
 test "a probe that fails high doesn't cancel a dry field's run" with scenarios {
@@ -358,7 +357,7 @@ test "a probe that fails high doesn't cancel a dry field's run" with scenarios {
     read_in_june(ann, 1, "28")
     for june in 2..=7 { read_in_june(ann, june, "45") }
 
-    expect june_runs(ann) == "500 minutes, 40.0 mm"
+    expect june_runs(ann) == "7 north 500 40.0"
     expect june_verdicts(ann) == "ok" + " jumped".repeat(6)
     expect june_account(ann).all(past => past.account.sensor_correction_mm == 0)
   })
@@ -404,7 +403,7 @@ fn delete_in_june(grower: TestClient, first: Int, last: Int, more: Str = "") -> 
 test "deleting a sensor's wrong reading gets its next one trusted" with scenarios {
   with_server(() => {
     ann = grower_with_wrong_reading()
-    expect june_verdicts(ann) == "ok ok jumped" and june_runs(ann) == "600 minutes, 48.0 mm"
+    expect june_verdicts(ann) == "ok ok jumped" and june_runs(ann) == "7 north 600 48.0 short"
     expect delete_in_june(ann, 1, 1, "&sensor=probe") == 204
     if each(false, true) {
       kill()
@@ -416,7 +415,7 @@ test "deleting a sensor's wrong reading gets its next one trusted" with scenario
     expect saved.text_at("2026-06-01.readings.0.sensor") == "spare"
     expect saved.json_at("2026-06-01.rain_mm") == "2.0"
     expect saved.int_at("2026-06-01.waterings.0.minutes") == 25
-    expect june_verdicts(ann) == "ok ok" and june_runs(ann) == "450 minutes, 36.0 mm"
+    expect june_verdicts(ann) == "ok ok" and june_runs(ann) == "7 north 450 36.0"
   })
 }
 
@@ -719,16 +718,16 @@ test "a pump has the last hours sent for a date, until they or the pump are dele
     _ = ann.put("/pumps/well2", well)
     _ = ann.post("/pumps/well2/hours", june_hours([(4, "1.5")]))
     expect ann.post(path, june_hours([(4, "3"), (4, "6")])).status() == 204
-    listed = `{"2026-06-03":0.0,"2026-06-04":6.0,"2026-06-05":0.0}`
-    expect ann.get(path).body == listed
+    hours = `{"2026-06-03":0.0,"2026-06-04":6.0,"2026-06-05":0.0}`
+    expect ann.get(path).body == hours
     expect ann.get("{path}?from=2026-06-04").body == `{"2026-06-04":6.0,"2026-06-05":0.0}`
     expect ann.get("{path}?to=2026-06-04").body == `{"2026-06-03":0.0,"2026-06-04":6.0}`
 
     expect ann.put("/pumps/well", well.replace("1000", "5")).status() == 200
-    expect ann.get(path).body == listed
+    expect ann.get(path).body == hours
     kill()
     start([])
-    expect ann.get(path).body == listed
+    expect ann.get(path).body == hours
 
     expect ann.delete("{path}?from=2026-06-04&to=2026-06-05").status() == 204
     expect ann.get(path).body == `{"2026-06-03":0.0}`
@@ -814,17 +813,6 @@ fn first_of_june(grower: TestClient) -> Advice {
   json.decode<Advice>(grower.get("/advice?date=2026-06-01").body)
 }
 
-// Each run's day, field, minutes and water.
-fn Advice.listed(self) -> Text {
-  runs = @runs.map(run => {
-    "{run.date.day} {run.field} {run.minutes} {run.water_mm}"
-      + (if run.is_early { " early" } else { "" })
-      + (if run.is_cut_short { " short" } else { "" })
-  })
-
-  runs.join(", ")
-}
-
 // The first pump's planned and available minutes on June 1.
 fn Advice.pump_time(self) -> (Int, Int) {
   (@pump_days[0].planned_minutes, @pump_days[0].available_minutes)
@@ -841,7 +829,7 @@ test "a run is rounded up to its pump's step, and the outlook counts that" with 
       _ = ann.put("/pumps/well", pump)
       advice = first_of_june(ann)
       outlook = advice.fields[0].outlook
-      expect advice.listed() == runs
+      expect listed(advice.runs) == runs
       expect "{outlook[0].account.closing_mm} {outlook[6].account.closing_mm}" == closings
     }
   })
@@ -852,7 +840,7 @@ test "a run that's already whole steps stays as it is" with scenarios {
     ann = grower_with_timer(["a"], "25", rain_mm: 0)
     for step in ["20", "1"] {
       _ = ann.put("/pumps/well", well_with_step(step))
-      expect first_of_june(ann).listed() == "4 a 500 40.0"
+      expect listed(first_of_june(ann).runs) == "4 a 500 40.0"
     }
   })
 }
@@ -863,7 +851,7 @@ test "each pump has its own step" with scenarios {
     _ = ann.put("/pumps/pond", well)
     _ = ann.put("/fields/b", ann.get("/fields").json_at("b").replace("well", "pond"))
     advice = first_of_june(ann)
-    expect advice.listed() == "1 a 450 36.0, 1 b 438 35.0"
+    expect listed(advice.runs) == "1 a 450 36.0, 1 b 438 35.0"
     expect advice.fields.map(it => it.evidence.pump.step_minutes) == [15, 1]
   })
 }
@@ -873,7 +861,7 @@ test "a pump's planned minutes count the rounded runs" with scenarios {
     ann = grower_with_timer(["a", "b"])
     _ = ann.post("/pumps/well/hours", june_hours([(1, "16")]))
     advice = first_of_june(ann)
-    expect advice.listed() == "1 a 450 36.0, 1 b 450 36.0" and advice.pump_time() == (900, 960)
+    expect listed(advice.runs) == "1 a 450 36.0, 1 b 450 36.0" and advice.pump_time() == (900, 960)
   })
 }
 
@@ -883,7 +871,7 @@ test "an early run is rounded up too" with scenarios {
     _ = ann.put("/pumps/well", well_with_step("15").replace("false", "true"))
     _ = ann.post("/pumps/well/hours", june_hours([(3, "0"), (4, "0"), (5, "0")]))
     advice = first_of_june(ann)
-    expect advice.listed() == "1 a 270 21.6 early" and advice.fields[0].too_dry_on.is_empty()
+    expect listed(advice.runs) == "1 a 270 21.6 early" and advice.fields[0].too_dry_on.is_empty()
   })
 }
 
@@ -896,14 +884,14 @@ test "a recorded watering is never rounded" with scenarios {
       == "2.0"
 
     advice = first_of_june(ann)
-    expect advice.listed() == "1 a 420 33.6" and advice.pump_time() == (420, 575)
+    expect listed(advice.runs) == "1 a 420 33.6" and advice.pump_time() == (420, 575)
   })
 }
 
 test "a run is rounded down if the soil has no room for the longer one" with scenarios {
   with_server(() => {
     ann = grower_with_timer(["a"], rain_mm: 0)  // It has room for 500 minutes.
-    expect first_of_june(ann).listed() == "1 a 495 39.6"
+    expect listed(first_of_june(ann).runs) == "1 a 495 39.6"
   })
 }
 
@@ -914,7 +902,7 @@ test "a run is cut short to whole steps, and less than a step goes unused" with 
     // That has time for 438, but not 450.
     _ = ann.post("/pumps/well/hours", june_hours([(1, "7.4")]))
     advice = first_of_june(ann)
-    expect advice.listed() == "1 a 435 34.8 short, 2 b 495 39.6"
+    expect listed(advice.runs) == "1 a 435 34.8 short, 2 b 495 39.6"
       and advice.pump_time() == (435, 444)
     expect advice.fields.map(it => it.too_dry_on.size) == [0, 1]
   })
@@ -928,7 +916,7 @@ test "a field with room for less than a step gets no run, and says that it's too
     // A step is 120 mm.
     _ = ann.put("/fields/a", ann.get("/fields").json_at("a").replace("10000", "100"))
     advice = first_of_june(ann)
-    expect advice.listed() == "1 b 450 36.0"
+    expect listed(advice.runs) == "1 b 450 36.0"
     expect advice.fields[0].urgency == :today and advice.fields[0].too_dry_on.size == 7
   })
 }
@@ -965,11 +953,11 @@ test "recording a watering doesn't cancel the reading before it" with scenarios 
     ann = all_day_grower("18", weight)
     read_at(ann, 1, "05:00", "22")
     expect june_account(ann)[0].account.sensor_correction_mm.units == 2 * weight
-    expect first_of_june(ann).listed() == first_run
+    expect listed(first_of_june(ann).runs) == first_run
 
     send_in_june(ann, 1, "waterings", watering("07:00", 250))
     expect correction_and_closing(ann, 1) == amounts
-    expect first_of_june(ann).listed() == next_run
+    expect listed(first_of_june(ann).runs) == next_run
   })
 }
 

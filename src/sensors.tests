@@ -1,9 +1,6 @@
-import ./samples { reading }
-import ./scenes
+import ./samples { reading, standard_rules }
 
-fn new_screen() -> Screen {
-  Screen(json.decode<SensorRules>(scenes.standard_rules), field_capacity: 30)
-}
+fn new_screen() -> Screen { Screen(standard_rules, field_capacity: 30) }
 
 fn Screen.admit_dry(edit self, next: Reading) -> Doubt? {
   @admit(Sample { reading: next, wetting: 0 })

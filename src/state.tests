@@ -1,21 +1,18 @@
 // These tests break each rule in `State.rules` on purpose. The routes never do, so nothing else
 // would notice if a rule were weakened or removed.
-import json
 import time { TimeOfDay }
-import ./samples { watering }
-import ./scenes
+import ./samples { hectare, loam, maize, standard_rules, watering }
 import ./sensors { Reading }
 import ./units
 
 const pump = Pump { liters_per_minute: 500, hours_per_day: 8 }
-const soil = Soil { field_capacity_percent: 30, wilting_point_percent: 10 }
 
 // Returns whether the rules let `user_id` make this edit, starting from a State with Ann's farm.
 fn is_allowed(user_id: Str, role: Int = 0, make_edit: fn(edit State)) -> Bool {
   var before = State {}
-  before.soils.put("loam", soil)
-  before.crops.put("maize", json.decode<Crop>(scenes.maize))
-  before.sensor_rules.put("standard", json.decode<SensorRules>(scenes.standard_rules))
+  before.soils.put("loam", loam)
+  before.crops.put("maize", maize)
+  before.sensor_rules.put("standard", standard_rules)
   add_farm(edit before, "ann")
   var after = copy before, tx = saved_state.fake_tx(user_id, Moment.epoch(), role)
   make_edit(edit after)
@@ -33,7 +30,6 @@ fn add_hours(edit state: State, grower: Str, day: Int, pump_name: Str = "0") {
 }
 
 fn add_field(edit state: State, grower: Str, number: Int, pump_name: units.Name = "0") {
-  hectare = json.try_decode<Field>(scenes.hectare) else panic("that's a field")
   field = Field { ..hectare, pump: pump_name }
   state.fields.put((grower, "{number}"), Private(grower, field))
 }
@@ -69,13 +65,10 @@ fn add_farm(edit state: State, grower: Str) {
 
 test "only agronomists change the tables" {
   role = each(0..3)
-  expect is_allowed("bo", role, state => state.soils.put("new", soil)) == (role > 0)
-
-  crop = json.decode<Crop>(scenes.maize)
-  expect is_allowed("bo", role, state => state.crops.put("new", crop)) == (role > 0)
-
-  rules = json.decode<SensorRules>(scenes.standard_rules)
-  expect is_allowed("bo", role, state => state.sensor_rules.put("new", rules)) == (role > 0)
+  expect is_allowed("bo", role, state => state.soils.put("new", loam)) == (role > 0)
+  expect is_allowed("bo", role, state => state.crops.put("new", maize)) == (role > 0)
+  expect is_allowed("bo", role, state => state.sensor_rules.put("new", standard_rules))
+    == (role > 0)
 }
 
 test "a grower can change only their own farm" {
