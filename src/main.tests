@@ -19,7 +19,7 @@ import ./season { Day }
 import ./units { Points }
 
 // A scene begins on 2027-03-01, just after 09:00 UTC.
-fn with_server(scenario: fn()) {
+pub fn with_server(scenario: fn()) {
   scenarios.run(main, settings: ["ADMIN_NAME=admin", "ADMIN_PASSWORD=admin password"], scenario)
 }
 
@@ -70,100 +70,6 @@ test "a pump's step is 1 to 120 whole minutes, and is 1 if it's left out" with s
     expect ann.get("/pumps").int_at("well.step_minutes") == 120
     expect ann.put("/pumps/well", well).status() == 200
     expect ann.get("/pumps").int_at("well.step_minutes") == 1
-  })
-}
-
-test "a member can change the tables only while they're an agronomist" with scenarios {
-  with_server(() => {
-    id = anonymous().post("/join", "name=ida&password=ida+password", :form).text_at("id")
-    (ida, admin) = (log_in("ida"), log_in("admin"))
-    expect ida.put("/soils/loam", loam).status() == 403
-    expect ida.put("/members/{id}/role", `{"role":"agronomist"}`).status() == 403
-
-    expect admin.put("/members/{id}/role", `{"role":"agronomist"}`).status() == 204
-    expect ida.put("/soils/loam", loam).status() == 200
-    expect ida.put("/soils/loam", loam.replace("30.0", "10.9")).status() == 400
-    expect ida.put("/crops/maize", maize).status() == 200
-    expect ida.get("/crops").text_at("maize.stages.1.name") == "leafy"
-    expect ida.put("/sensor-rules/standard", standard_rules).status() == 200
-    expect ida.get("/sensor-rules").int_at("standard.stuck_readings") == 3
-    expect sign_up("ann").get("/soils").json_at("loam") == loam
-
-    expect admin.put("/members/{id}/role", `{"role":"grower"}`).status() == 204
-    expect ida.put("/soils/loam", loam).status() == 403
-  })
-}
-
-test "a field can name only rows that exist, and keeps its pump from being deleted" with scenarios {
-  with_server(() => {
-    ann = new_grower("ann")
-    expect ann.get("/fields").json_at("north") == hectare
-    for (part, name) in [("soil", "loam"), ("crop", "maize"), ("sensor_rules", "standard")] {
-      expect ann.put("/fields/south", hectare.replace(name, "other")).text_at("field") == part
-    }
-
-    expect sign_up("bo").put("/fields/south", hectare).text_at("field") == "pump"
-
-    expect ann.delete("/pumps/well").status() == 409
-    expect ann.delete("/fields/north").status() == 204
-    expect ann.delete("/fields/north").status() == 404
-    expect ann.delete("/pumps/well").status() == 204
-  })
-}
-
-test "if a pump is deleted while a field takes it up, only one succeeds" with scenarios {
-  with_server(() => {
-    ann = new_grower("ann")
-    _ = ann.put("/pumps/river", well)
-    statuses = simulate(only: [], () => tasks.map_index(2, i => {
-      if i == 0 { return ann.delete("/pumps/river").status() }
-      ann.put("/fields/north", hectare.replace("well", "river")).status()
-    }))
-
-    expect statuses == [204, 400] or statuses == [409, 200]
-  })
-}
-
-test "measured weather replaces a forecast, and not the other way round" with scenarios {
-  with_server(() => {
-    ann = sign_up("ann")
-    expect ann.post("/forecast", warm_days("2027-02-28", 2, rain_mm: 1)).status() == 204
-    expect ann.post("/weather", warm_days("2027-02-28", 1, rain_mm: 2)).status() == 204
-    expect ann.post("/forecast", warm_days("2027-02-28", 2, rain_mm: 3)).status() == 204
-
-    saved = ann.get("/weather")
-    expect saved.json_at("2027-02-28.rain_mm") == "2.0"
-    expect saved.json_at("2027-03-01.rain_mm") == "3.0"
-
-    expect ann.delete("/weather?from=2027-02-28&to=2027-02-28").status() == 204
-    left = ann.get("/weather")
-    expect not left.body.contains("2027-02-28") and left.body.contains("2027-03-01")
-  })
-}
-
-// The access test knows a leak by a name in it, and weather has none.
-test "a grower can't see or delete another's weather" with scenarios {
-  with_server(() => {
-    (ann, bo, cy) = (sign_up("ann"), sign_up("bo"), sign_up("cy"))
-    _ = bo.post("/weather", warm_days("2027-03-01", 1))
-    for other in [ann, cy] {
-      expect other.get("/weather").body == `{}`
-      expect other.delete("/weather?from=0000-01-01&to=9999-12-31").status() == 204
-    }
-
-    expect bo.get("/weather").text_at("2027-03-01.source") == "measured"
-  })
-}
-
-test "a report with a day that can't be right is refused whole" with scenarios {
-  with_server(() => {
-    ann = sign_up("ann")
-    expect ann.post("/weather", warm_days("2027-03-01", 2)).text_at("error") == "future_date"
-    expect ann.post("/weather", warm_days("2027-03-01", 1).replace(":15", ":26")).status() == 400
-    expect ann.get("/weather").body == `{}`
-
-    wait(1h)  // It's now March 2 in Kiribati.
-    expect ann.post("/weather", warm_days("2027-03-01", 2)).status() == 204
   })
 }
 
@@ -1116,14 +1022,6 @@ test "hours that are sent while their pump is deleted don't outlast it" with sce
   })
 }
 
-test "a member can leave on a day that they've watered" with scenarios {
-  with_server(() => {
-    ann = new_grower("ann")
-    expect ann.post("/fields/north/waterings", watering("01:00", 500)).status() == 204
-    expect ann.delete("/me").status() == 204
-  })
-}
-
 test "after any requests, the advice and records that are served are the plain version's" (
   seed: u64,
 ) with scenarios {
@@ -1252,14 +1150,5 @@ test "nobody else can tell what pumps, fields, records or weather Ann has" with 
       "/pumps/well/hours",
       "/pumps/hidden/hours",
     ])
-  })
-}
-
-test "an old session needs the password to delete the account" with scenarios {
-  with_server(() => {
-    ann = sign_up("ann")
-    wait(day)
-    expect ann.delete("/me").status() == 403
-    expect ann.call("DELETE", "/me", `{"password":"ann password"}`).status() == 204
   })
 }
