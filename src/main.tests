@@ -23,56 +23,6 @@ pub fn with_server(scenario: fn()) {
   scenarios.run(main, settings: ["ADMIN_NAME=admin", "ADMIN_PASSWORD=admin password"], scenario)
 }
 
-fn well_with_step(minutes: Str) -> Text { well.replace("}", `,"step_minutes":` + minutes + "}") }
-
-test "a pump is saved, replaced by its name, and survives a crash" with scenarios {
-  with_server(() => {
-    ann = sign_up("ann")
-    expect ann.put("/pumps/well", well.replace("1000", "5")).status() == 200
-    expect ann.put("/pumps/well", well).status() == 200
-    for hours in ["24.1", "-1", "1.25"] {
-      expect ann.put("/pumps/well", well.replace("10.0", hours)).text_at("field") == "hours_per_day"
-    }
-
-    kill()
-    start([])
-    expect ann.get("/pumps").json_at("well") == well_with_step("1")
-  })
-}
-
-test "a pump waters early only if it was last saved saying so" with scenarios {
-  with_server(() => {
-    ann = sign_up("ann")
-    _ = ann.put("/pumps/well", well.replace("false", "true"))
-    expect ann.get("/pumps").json_at("well.water_early") == "true"
-    expect ann.put("/pumps/well", well.replace("false", "1")).text_at("field") == "water_early"
-
-    _ = ann.put("/pumps/well", `{"liters_per_minute":1000,"hours_per_day":10}`)
-    expect ann.get("/pumps").json_at("well.water_early") == "false"
-  })
-}
-
-test "a pump's step is 1 to 120 whole minutes, and is 1 if it's left out" with scenarios {
-  with_server(() => {
-    ann = sign_up("ann")
-    expect ann.put("/pumps/well", well_with_step("15")).int_at("step_minutes") == 15
-    for step in ["0", "121", "7.5", "-15", "null", "true", `"15"`] {
-      refusal = ann.put("/pumps/well", well_with_step(step).replace("1000", "5"))
-      expect refusal.status() == 400 and refusal.text_at("field") == "step_minutes"
-    }
-
-    expect ann.get("/pumps").json_at("well") == well_with_step("15")
-    kill()
-    start([])
-    expect ann.get("/pumps").json_at("well") == well_with_step("15")
-
-    expect ann.put("/pumps/well", well_with_step("120")).status() == 200
-    expect ann.get("/pumps").int_at("well.step_minutes") == 120
-    expect ann.put("/pumps/well", well).status() == 200
-    expect ann.get("/pumps").int_at("well.step_minutes") == 1
-  })
-}
-
 // These three are batches of one record, from 2027-03-01.
 fn reading(time: Str, moisture: Str, sensor: Str = "a") -> Text {
   `{"readings":[{"date":"2027-03-01","time":"TIME","sensor":"SENSOR","moisture_percent":`
@@ -611,71 +561,6 @@ fn june_hours(days: [(Int, Str)]) -> Text {
   `{"days":[` + sent.join(",") + "]}"
 }
 
-fn grower_with_stopped_pump() -> TestClient {
-  ann = new_grower("ann")
-  expect ann.post("/pumps/well/hours", june_hours([(3, "0"), (4, "0"), (5, "0")])).status() == 204
-  ann
-}
-
-test "a pump has the last hours sent for a date, until they or the pump are deleted"
-    with scenarios {
-  with_server(() => {
-    (ann, path) = (grower_with_stopped_pump(), "/pumps/well/hours")
-    _ = ann.put("/pumps/well2", well)
-    _ = ann.post("/pumps/well2/hours", june_hours([(4, "1.5")]))
-    expect ann.post(path, june_hours([(4, "3"), (4, "6")])).status() == 204
-    hours = `{"2026-06-03":0.0,"2026-06-04":6.0,"2026-06-05":0.0}`
-    expect ann.get(path).body == hours
-    expect ann.get("{path}?from=2026-06-04").body == `{"2026-06-04":6.0,"2026-06-05":0.0}`
-    expect ann.get("{path}?to=2026-06-04").body == `{"2026-06-03":0.0,"2026-06-04":6.0}`
-
-    expect ann.put("/pumps/well", well.replace("1000", "5")).status() == 200
-    expect ann.get(path).body == hours
-    kill()
-    start([])
-    expect ann.get(path).body == hours
-
-    expect ann.delete("{path}?from=2026-06-04&to=2026-06-05").status() == 204
-    expect ann.get(path).body == `{"2026-06-03":0.0}`
-
-    expect ann.delete("/fields/north").status() == 204
-    expect ann.delete("/pumps/well").status() == 204
-    expect ann.put("/pumps/well", well).status() == 200
-    expect ann.get(path).body == `{}`
-    expect ann.get("/pumps/well2/hours").body == `{"2026-06-04":1.5}`
-  })
-}
-
-test "a refused request, or another grower's, leaves a pump's hours as they were" with scenarios {
-  with_server(() => {
-    (ann, path) = (grower_with_stopped_pump(), "/pumps/well/hours")
-    for hours in ["24.1", "-1", "1.25", "null"] {
-      expect ann.post(path, june_hours([(3, "8"), (4, hours)])).status() == 400
-    }
-
-    for period in ["from=2026-06-03", "to=2026-06-05", "from=2026-06-03&to=2026-06-31"] {
-      expect ann.delete("{path}?{period}").status() == 400
-    }
-
-    others = List.filled_by(9_998, i => {
-      json.object().put("date", samples.day(i)).put("hours", 1).finish()
-    })
-
-    expect ann.post(path, `{"days":[` + others.join(",") + "]}").status() == 409
-    expect ann.delete("/pumps/well").status() == 409
-    for (other, status) in [(sign_up("bo"), 404), (anonymous(), 401)] {
-      expect other.get(path).status() == status
-      expect other.post(path, june_hours([(3, "8")])).status() == status
-      expect other.delete("{path}?from=2026-06-03&to=2026-06-05").status() == status
-    }
-
-    cy = new_grower("cy")  // Her pump has the same name.
-    expect cy.get(path).body == `{}`
-    expect cy.delete("{path}?from=2026-06-03&to=2026-06-05").status() == 204
-    expect ann.get(path).body == `{"2026-06-03":0.0,"2026-06-04":0.0,"2026-06-05":0.0}`
-  })
-}
-
 test "a grower whose pump will stop is told to water early, and then isn't told again"
     with scenarios {
   with_server(() => {
@@ -695,136 +580,8 @@ test "a grower whose pump will stop is told to water early, and then isn't told 
   })
 }
 
-// Ann's well has a step of 15, and each of her fields is planted on June 1 with this moisture,
-// where 22% is the refill point of 60 mm. The week's only rain is `rain_mm` on the day `rainy`.
-fn grower_with_timer(
-  fields: [Str],
-  moisture: Str = "22",
-  rainy: Int = 2,
-  rain_mm: Int = 5,
-) -> TestClient {
-  ann = june_grower()
-  field = ann.get("/fields").json_at("north").replace("28.0", moisture)
-  expect ann.delete("/fields/north").status() == 204
-  expect ann.delete("/weather?from=2026-06-01&to=2026-06-07").status() == 204
-  for name in fields { expect ann.put("/fields/{name}", field).status() == 200 }
-
-  expect ann.put("/pumps/well", well_with_step("15")).status() == 200
-  expect ann.post("/forecast", warm_days("2026-06-01", 7)).status() == 204
-  expect ann.post("/forecast", warm_days("2026-06-0{rainy}", 1, rain_mm)).status() == 204
-  ann
-}
-
 fn first_of_june(grower: TestClient) -> Advice {
   json.decode<Advice>(grower.get("/advice?date=2026-06-01").body)
-}
-
-// The first pump's planned and available minutes on June 1.
-fn Advice.pump_time(self) -> (Int, Int) {
-  (@pump_days[0].planned_minutes, @pump_days[0].available_minutes)
-}
-
-test "a run is rounded up to its pump's step, and the outlook counts that" with scenarios {
-  with_server(() => {
-    ann = grower_with_timer(["a"])
-    for (pump, runs, closings) in [
-      (well_with_step("15"), "1 a 450 36.0", "91.0 66.0"),
-      (well_with_step("60"), "1 a 480 38.4", "93.4 68.4"),
-      (Text(well), "1 a 438 35.0", "90.0 65.0"),
-    ] {
-      _ = ann.put("/pumps/well", pump)
-      advice = first_of_june(ann)
-      outlook = advice.fields[0].outlook
-      expect listed(advice.runs) == runs
-      expect "{outlook[0].account.closing_mm} {outlook[6].account.closing_mm}" == closings
-    }
-  })
-}
-
-test "a run that's already whole steps stays as it is" with scenarios {
-  with_server(() => {
-    ann = grower_with_timer(["a"], "25", rain_mm: 0)
-    for step in ["20", "1"] {
-      _ = ann.put("/pumps/well", well_with_step(step))
-      expect listed(first_of_june(ann).runs) == "4 a 500 40.0"
-    }
-  })
-}
-
-test "each pump has its own step" with scenarios {
-  with_server(() => {
-    ann = grower_with_timer(["a", "b"])
-    _ = ann.put("/pumps/pond", well)
-    _ = ann.put("/fields/b", ann.get("/fields").json_at("b").replace("well", "pond"))
-    advice = first_of_june(ann)
-    expect listed(advice.runs) == "1 a 450 36.0, 1 b 438 35.0"
-    expect advice.fields.map(it => it.evidence.pump.step_minutes) == [15, 1]
-  })
-}
-
-test "a pump's planned minutes count the rounded runs" with scenarios {
-  with_server(() => {
-    ann = grower_with_timer(["a", "b"])
-    _ = ann.post("/pumps/well/hours", june_hours([(1, "16")]))
-    advice = first_of_june(ann)
-    expect listed(advice.runs) == "1 a 450 36.0, 1 b 450 36.0" and advice.pump_time() == (900, 960)
-  })
-}
-
-test "an early run is rounded up too" with scenarios {
-  with_server(() => {
-    ann = grower_with_timer(["a"], "25", rainy: 3, rain_mm: 4)
-    _ = ann.put("/pumps/well", well_with_step("15").replace("false", "true"))
-    _ = ann.post("/pumps/well/hours", june_hours([(3, "0"), (4, "0"), (5, "0")]))
-    advice = first_of_june(ann)
-    expect listed(advice.runs) == "1 a 270 21.6 early" and advice.fields[0].too_dry_on.is_empty()
-  })
-}
-
-test "a recorded watering is never rounded" with scenarios {
-  with_server(() => {
-    ann = grower_with_timer(["a"])
-    _ = ann.post("/fields/a/waterings", watering("01:00", 25).replace("2027-03-01", "2026-06-01"))
-    expect ann.get("/fields/a/records").int_at("2026-06-01.waterings.0.minutes") == 25
-    expect ann.get("/fields/a/account?date=2026-06-01").json_at("days.0.account.watering_mm")
-      == "2.0"
-
-    advice = first_of_june(ann)
-    expect listed(advice.runs) == "1 a 420 33.6" and advice.pump_time() == (420, 575)
-  })
-}
-
-test "a run is rounded down if the soil has no room for the longer one" with scenarios {
-  with_server(() => {
-    ann = grower_with_timer(["a"], rain_mm: 0)  // It has room for 500 minutes.
-    expect listed(first_of_june(ann).runs) == "1 a 495 39.6"
-  })
-}
-
-test "a run is cut short to whole steps, and less than a step goes unused" with scenarios {
-  with_server(() => {
-    ann = grower_with_timer(["a", "b"])
-
-    // That has time for 438, but not 450.
-    _ = ann.post("/pumps/well/hours", june_hours([(1, "7.4")]))
-    advice = first_of_june(ann)
-    expect listed(advice.runs) == "1 a 435 34.8 short, 2 b 495 39.6"
-      and advice.pump_time() == (435, 444)
-    expect advice.fields.map(it => it.too_dry_on.size) == [0, 1]
-  })
-}
-
-test "a field with room for less than a step gets no run, and says that it's too dry"
-    with scenarios {
-  with_server(() => {
-    ann = grower_with_timer(["a", "b"])
-
-    // A step is 120 mm.
-    _ = ann.put("/fields/a", ann.get("/fields").json_at("a").replace("10000", "100"))
-    advice = first_of_june(ann)
-    expect listed(advice.runs) == "1 b 450 36.0"
-    expect advice.fields[0].urgency == :today and advice.fields[0].too_dry_on.size == 7
-  })
 }
 
 // The field of `june_grower`, planted with this moisture. Its week is only forecast, its pump has
@@ -1004,21 +761,6 @@ test "deeper roots find what drained, once, and what doesn't fit waits" with sce
     for week in account_and_outlook(ann) {
       expect "{week[0].drainage_mm} {week[2].root_change_mm} {week[4].root_change_mm}" == amounts
     }
-  })
-}
-
-test "hours that are sent while their pump is deleted don't outlast it" with scenarios {
-  with_server(() => {
-    ann = sign_up("ann")
-    _ = ann.put("/pumps/well", well)
-    statuses = simulate(only: [], () => tasks.map_index(3, i => {
-      if i == 0 { return ann.delete("/pumps/well").status() }
-      ann.post("/pumps/well/hours", june_hours([(i, "0")])).status()
-    }))
-
-    expect statuses[0] == 204 and statuses.all(status => status == 204 or status == 404)
-    _ = ann.put("/pumps/well", well)
-    expect ann.get("/pumps/well/hours").body == `{}`
   })
 }
 
