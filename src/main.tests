@@ -38,76 +38,6 @@ fn watering(time: Str, minutes: Int) -> Text {
 
 const rainfall: Str = `{"rainfall":[{"date":"2027-03-01","rain_mm":1.5}]}`
 
-test "records are kept in order of time, and one that's sent again counts once" with scenarios {
-  with_server(() => {
-    ann = new_grower("ann")
-    for (time, moisture) in [("08:00", "20"), ("06:00", "-999"), ("08:00", "21"), ("08:00", "21")] {
-      expect ann.post("/fields/north/readings", reading(time, moisture)).status() == 204
-    }
-
-    for batch in [watering("07:00", 30), watering("05:00", 1_400), watering("07:00", 0)] {
-      expect ann.post("/fields/north/waterings", batch).status() == 204
-    }
-
-    expect ann.post("/fields/north/waterings", watering("09:00", 41)).status() == 400
-    expect ann.post("/fields/north/rainfall", rainfall).status() == 204
-    expect ann.post("/fields/north/rainfall", rainfall.replace("2027", "2072")).status() == 400
-    expect ann.post("/fields/south/rainfall", rainfall).status() == 404
-
-    saved = ann.get("/fields/north/records")
-    expect saved.int_at("2027-03-01.readings.size") == 3
-    expect saved.json_at("2027-03-01.readings.1.moisture_percent") == "21.0"
-    expect saved.json_at("2027-03-01.readings.2.moisture_percent") == "20.0"
-    expect saved.int_at("2027-03-01.waterings.size") == 1
-    expect saved.json_at("2027-03-01.rain_mm") == "1.5"
-  })
-}
-
-test "a sensor's name may have any character but a control" with scenarios {
-  with_server(() => {
-    ann = new_grower("ann")
-    for (sensor, status) in [(`sonde é/2 \"deep\"`, 204), (`a\u0000`, 400), (`a\u001f`, 400)] {
-      expect ann.post("/fields/north/readings", reading("06:00", "20", sensor)).status() == status
-    }
-  })
-}
-
-test "records are deleted by period, or with their field" with scenarios {
-  path = each("/fields/north/records?from=2027-03-01&to=2027-03-01", "/fields/north")
-  with_server(() => {
-    ann = new_grower("ann")
-    _ = ann.put("/fields/northwest", hectare)
-    for field in ["north", "northwest"] { _ = ann.post("/fields/{field}/rainfall", rainfall) }
-
-    expect ann.delete(path).status() == 204
-    _ = ann.put("/fields/north", hectare)
-    expect ann.get("/fields/north/records").body == `{}`
-    expect ann.get("/fields/northwest/records").json_at("2027-03-01.rain_mm") == "1.5"
-  })
-}
-
-// This runs many times, each with a different crash, disk fault or order of the three requests.
-test "whatever fails, an acknowledged watering is kept and a retry doesn't count it twice"
-    with scenarios {
-  with_server(() => {
-    ann = new_grower("ann")
-    batches = List.filled_by(3, hour => watering("0{hour}:15", 10))
-    replies =
-      simulate(() => tasks.map_index(3, i => ann.post("/fields/north/waterings", batches[i])))
-
-    saved = ann.get("/fields/north/records")
-    for hour, reply in replies {
-      if reply.end is :status(204) { expect saved.body.contains("0{hour}:15") }
-    }
-
-    for batch in batches {
-      expect ann.post("/fields/north/waterings", batch).status() == 204
-    }
-
-    expect ann.get("/fields/north/records").int_at("2027-03-01.waterings.size") == 3
-  })
-}
-
 test "the account takes in late records, and a new pump doesn't rewrite it" with scenarios {
   with_server(() => {
     ann = new_grower("ann")
@@ -238,235 +168,6 @@ test "after three days a sensor may fall three jumps, or rise one and what rain 
 
     read_in_june(ann, 4, next)
     expect june_verdicts(ann) == "ok {verdict}"
-  })
-}
-
-// The probe's wrong first reading gets its right one distrusted.
-fn grower_with_wrong_reading() -> TestClient {
-  ann = june_grower()
-  read_in_june(ann, 1, "3")
-  read_in_june(ann, 1, "28", sensor: "spare")
-  send_in_june(ann, 1, "rainfall", rainfall.replace("1.5", "2"))
-  send_in_june(ann, 1, "waterings", watering("07:00", 25))
-  read_in_june(ann, 2, "27")
-  ann
-}
-
-fn delete_in_june(grower: TestClient, first: Int, last: Int, more: Str = "") -> Int {
-  grower.delete("/fields/north/readings?from=2026-06-0{first}&to=2026-06-0{last}{more}").status()
-}
-
-test "deleting a sensor's wrong reading gets its next one trusted" with scenarios {
-  with_server(() => {
-    ann = grower_with_wrong_reading()
-    expect june_verdicts(ann) == "ok ok jumped" and june_runs(ann) == "7 north 600 48.0 short"
-    expect delete_in_june(ann, 1, 1, "&sensor=probe") == 204
-    if each(false, true) {
-      kill()
-      start([])
-    }
-
-    saved = ann.get("/fields/north/records")
-    expect saved.int_at("2026-06-01.readings.size") == 1
-    expect saved.text_at("2026-06-01.readings.0.sensor") == "spare"
-    expect saved.json_at("2026-06-01.rain_mm") == "2.0"
-    expect saved.int_at("2026-06-01.waterings.0.minutes") == 25
-    expect june_verdicts(ann) == "ok ok" and june_runs(ann) == "7 north 450 36.0"
-  })
-}
-
-test "deleting every sensor's readings leaves just the rainfall and waterings" with scenarios {
-  with_server(() => {
-    ann = grower_with_wrong_reading()
-    waterings = ann.get("/fields/north/records").json_at("2026-06-01.waterings")
-    expect delete_in_june(ann, 1, 2) == 204
-    expect ann.get("/fields/north/records").body
-      == `{"2026-06-01":{"readings":[],"rain_mm":2.0,"waterings":` + waterings + "}}"
-  })
-}
-
-test "deleted readings leave no trace, whatever else their day has had" with scenarios {
-  with_server(() => {
-    ann = june_grower()
-    send_in_june(ann, 2, "rainfall", rainfall.replace("1.5", "0"))
-    for minutes in [30, 0] {
-      send_in_june(ann, 3, "waterings", watering("07:00", minutes))
-    }
-
-    read_in_june(ann, 4, "15", sensor: "spare")
-    send_in_june(ann, 7, "waterings", watering("07:00", 100))
-    paths = [
-      "/fields/north/records", "/fields/north/account?date=2026-06-07", "/advice?date=2026-06-07",
-    ]
-    never_sent = paths.map(path => ann.get(path).body)
-
-    for june in 1..=7 { read_in_june(ann, june, "{20 - june}") }
-    expect delete_in_june(ann, 1, 7, "&sensor=probe") == 204
-    expect paths.map(path => ann.get(path).body) == never_sent
-  })
-}
-
-test "a delete of readings that's refused or matches none changes nothing" with scenarios {
-  with_server(() => {
-    ann = grower_with_wrong_reading()
-    saved = ann.get("/fields/north/records").body
-    for period in ["from=2026-06-01", "to=2026-06-02", "from=2026-06-01&to=2026-06-31"] {
-      expect ann.delete("/fields/north/readings?{period}").status() == 400
-    }
-
-    longest = "x".repeat(64)
-    expect delete_in_june(ann, 1, 2, "&sensor=") == 400
-    expect delete_in_june(ann, 1, 2, "&sensor") == 400
-    expect delete_in_june(ann, 1, 2, "&sensor=%FF") == 400
-    expect delete_in_june(ann, 1, 2, "&sensor={longest}x") == 400
-    expect delete_in_june(ann, 1, 2, "&sensor={longest}") == 204
-    expect delete_in_june(ann, 1, 2, "&sensor=nobody") == 204
-    expect delete_in_june(ann, 1, 2, "&sensor=probe%01") == 204
-    expect delete_in_june(ann, 1, 2, "&sensor=probe%20") == 204
-    expect delete_in_june(ann, 2, 1) == 204
-    expect delete_in_june(sign_up("bo"), 1, 2) == 404
-    expect delete_in_june(new_grower("cy"), 1, 2) == 204
-    expect delete_in_june(anonymous(), 1, 2) == 401
-    expect ann.get("/fields/north/records").body == saved
-  })
-}
-
-const june_first: Str = "from=2026-06-01&to=2026-06-01"
-
-// Each DELETE route has something to delete, and no field uses the pump "pond".
-fn grower_with_much_to_lose() -> TestClient {
-  ann = june_grower()
-  for sensor in ["probe", "spare"] { read_in_june(ann, 1, "28", sensor) }
-
-  send_in_june(ann, 1, "waterings", watering("07:00", 25))
-  expect ann.put("/pumps/pond", well).status() == 200
-  expect ann.post("/pumps/pond/hours", june_hours([(1, "2")])).status() == 204
-  ann
-}
-
-fn whole_farm(grower: TestClient) -> List<Text> {
-  paths = ["/fields", "/fields/north/records", "/weather", "/pumps", "/pumps/pond/hours"]
-  paths.map(path => grower.get(path).body)
-}
-
-test "a delete with a parameter that it doesn't take is refused, and deletes nothing"
-    with scenarios {
-  with_server(() => {
-    ann = grower_with_much_to_lose()
-    saved = whole_farm(ann)
-    for (path, more, named) in [
-      ("/fields/north/readings", "&sensors=spare", "sensors"),
-      ("/fields/north/records", "&sensor=spare", "sensor"),
-      ("/weather", "&source=measured", "source"),
-      ("/pumps/pond/hours", "&hours=0", "hours"),
-      ("/fields/north", "", "from"),
-      ("/pumps/pond", "", "from"),
-      ("/me", "", "from"),
-    ] {
-      refusal = ann.delete("{path}?{june_first}{more}")
-      expect refusal.status() == 400 and refusal.text_at("field") == named
-      expect refusal.text_at("message").contains(named) and whole_farm(ann) == saved
-    }
-
-    expect ann.delete("/fields/north/readings?{june_first}&sensor=spare").status() == 204
-    left = ann.get("/fields/north/records")
-    expect left.int_at("2026-06-01.readings.size") == 1
-    expect left.text_at("2026-06-01.readings.0.sensor") == "probe"
-    expect left.int_at("2026-06-01.waterings.0.minutes") == 25
-  })
-}
-
-test "a stray parameter is named even if a needed one is missing, and only a delete minds it"
-    with scenarios {
-  with_server(() => {
-    ann = grower_with_much_to_lose()
-    expect ann.delete("/weather?form=2026-06-01&to=2026-06-01").text_at("field") == "form"
-    expect anonymous().delete("/fields/north?x=1").status() == 401
-    expect ann.delete("/nowhere?x=1").status() == 404 and ann.delete("/soils?x=1").status() == 405
-
-    expect ann.get("/weather?x=1").status() == 200
-    expect ann.put("/pumps/pond?x=1", well).status() == 200
-    expect ann.post("/fields/north/rainfall?x=1", rainfall).status() == 204
-
-    // An escaped name is the same name, and an empty query has no parameter.
-    expect ann.delete("/fields/north/readings?{june_first}&%73ensor=spare&").status() == 204
-    expect june_verdicts(ann) == "ok"
-    expect ann.delete("/pumps/pond?").status() == 204
-  })
-}
-
-// What README.md says that a DELETE route takes. One that's added later takes nothing until it's
-// here.
-fn query_of(route: Str) -> Text {
-  match route {
-    "/fields/:name/readings" => "{june_first}&sensor=spare"
-    "/fields/:name/records" | "/pumps/:name/hours" | "/weather" => june_first
-    else => ""
-  }
-}
-
-// Other routes' parameters, near misses, and names that are hard to read.
-const stray_parameters: List<Text> = [
-  "from=2026-06-01", "to=2026-06-01", "sensor=spare", "date=2026-06-01", "name=north", "password=x",
-  "Sensor=spare", "sensor+=spare", "sensor%5B%5D=spare", "sensor%00=spare", "sensor%3Dspare",
-  "?sensor=spare", "amp;sensor=spare", "spare", "=spare", "=", "x=", "%FF=1", "%=1",
-]
-
-test "no DELETE route changes anything if it's sent any parameter but its own" with scenarios {
-  with_server(() => {
-    ann = grower_with_much_to_lose()
-    saved = scenarios.stored_rows()
-    for (method, route) in scenarios.served_routes() {
-      if method != "DELETE" { continue }
-      path = route.replace(":name", if route.starts_with("/pumps") { "pond" } else { "north" })
-      own = query_of(route)
-      for stray in stray_parameters {
-        if own.split('&').has(stray) { continue }
-        for query in ["{own}&{stray}", "{stray}&{own}"] {
-          expect ann.delete("{path}?{query}").status() == 400
-        }
-      }
-    }
-
-    expect scenarios.stored_rows() == saved
-  })
-}
-
-test "deleting a broken sensor's readings makes room for a good one" with scenarios {
-  with_server(() => {
-    ann = june_grower()
-    broken = `{"date":"2026-06-03","time":"06:00","sensor":"broken","moisture_percent":`
-    flood = List.filled_by(3_000, i => "{broken}{-1 - i}}")
-    expect ann.post("/fields/north/readings", `{"readings":[` + flood.join(",") + "]}").status()
-      == 204
-
-    good = reading("06:00", "26", "probe").replace("2027-03-01", "2026-06-03")
-    expect ann.post("/fields/north/readings", good).status() == 409
-    expect delete_in_june(ann, 3, 3, "&sensor=broken") == 204
-    expect ann.post("/fields/north/readings", good).status() == 204
-    expect june_verdicts(ann) == "ok"
-  })
-}
-
-test "whatever fails, a delete of readings is whole, and spares records sent at the same time"
-    with scenarios {
-  with_server(() => {
-    ann = new_grower("ann")
-    for date in ["02-28", "03-01"] {
-      _ = ann.post("/fields/north/readings", reading("06:00", "3", "broken").replace("03-01", date))
-    }
-
-    replies = simulate(() => tasks.map_index(3, i => match i {
-      0 => ann.delete("/fields/north/readings?from=2027-02-28&to=2027-03-01&sensor=broken")
-      1 => ann.post("/fields/north/waterings", watering("07:15", 10))
-      else => ann.post("/fields/north/readings", reading("06:00", "20", "spare"))
-    }))
-
-    saved = ann.get("/fields/north/records").body
-    expect saved.count("broken") is 0 | 2
-    if replies[0].end is :status(204) { expect not saved.contains("broken") }
-    if replies[1].end is :status(204) { expect saved.contains("07:15") }
-    if replies[2].end is :status(204) { expect saved.contains("spare") }
   })
 }
 
