@@ -7,16 +7,11 @@ import server/request_search
 import server/scenarios { Reply, TestClient, anonymous, as_user, day, kill, start, wait }
 import server/two_worlds
 import ./advice { Advice }
-import ./balance { Entry }
-import ./crops { Crop, DegreeDays, Stage }
 import ./plain_advice { expect_plain_advice }
 import ./requests { Grower }
-import ./samples { listed }
 import ./scenes {
   grass, hectare, loam, log_in, maize, new_grower, sign_up, standard_rules, warm_days, well,
 }
-import ./season { Day }
-import ./units { Points }
 
 // A scene begins on 2027-03-01, just after 09:00 UTC.
 pub fn with_server(scenario: fn()) {
@@ -37,26 +32,6 @@ fn watering(time: Str, minutes: Int) -> Text {
 }
 
 const rainfall: Str = `{"rainfall":[{"date":"2027-03-01","rain_mm":1.5}]}`
-
-test "the account takes in late records, and a new pump doesn't rewrite it" with scenarios {
-  with_server(() => {
-    ann = new_grower("ann")
-    path = "/fields/north/account?date=2027-03-01"
-    _ = ann.post("/weather", warm_days("2027-02-26", 4))
-    refused = ann.get(path)
-    expect refused.status() == 409 and refused.text_at("date") == "2027-02-25"
-
-    _ = ann.post("/weather", warm_days("2027-02-25", 1))
-    _ = ann.post("/fields/north/waterings", watering("07:00", 100))
-    _ = ann.post("/fields/north/rainfall", rainfall)
-    _ = ann.post("/fields/north/readings", reading("06:00", "20"))
-    _ = ann.put("/pumps/well", well.replace("1000", "5"))
-    expect ann.get(path).json_at("days.4.account")
-      == `{"opening_mm":59.0,"root_change_mm":0.0,`
-        + `"sensor_correction_mm":-1.5,"rain_mm":1.5,"watering_mm":8.0,"crop_use_mm":6.0,`
-        + `"drainage_mm":0.0,"closing_mm":61.0,"capacity_mm":100.0}`
-  })
-}
 
 test "a grower is advised, follows the advice, and then isn't told again" with scenarios {
   with_server(() => {
@@ -83,20 +58,6 @@ test "a grower is advised, follows the advice, and then isn't told again" with s
   })
 }
 
-test "a distrusted reading doesn't displace a trusted one for the same time" with scenarios {
-  with_server(() => {
-    (ann, path) = (new_grower("ann"), "/advice?date=2027-03-01")
-    _ = ann.put("/fields/north", hectare.replace("24.5", "23.5"))  // It opens with 54 mm of 100.
-    _ = ann.post("/weather", warm_days("2027-02-25", 5))
-    expect ann.get(path).int_at("runs.0.minutes") == 575
-
-    for moisture in ["29", "-999"] {
-      expect ann.post("/fields/north/readings", reading("06:00", moisture)).status() == 204
-      expect ann.get(path).json_at("runs") == "[]"
-    }
-  })
-}
-
 // Ann's field is planted on 2026-06-01 with 90 mm of a possible 100, and has a week of dry weather.
 // It uses 5 mm a day, and 5 mm is one point of moisture.
 fn june_grower() -> TestClient {
@@ -112,63 +73,6 @@ fn june_grower() -> TestClient {
 fn send_in_june(grower: TestClient, june: Int, kind: Str, batch: Str) {
   dated = batch.replace("2027-03-01", "2026-06-0{june}")
   expect grower.post("/fields/north/{kind}", dated).status() == 204
-}
-
-fn read_in_june(grower: TestClient, june: Int, moisture: Str, sensor: Str = "probe") {
-  send_in_june(grower, june, "readings", reading("06:00", moisture, sensor))
-}
-
-data AccountReply is json.Json { days: List<Day> }
-
-fn june_account(grower: TestClient) -> List<Day> {
-  json.decode<AccountReply>(grower.get("/fields/north/account?date=2026-06-07").body).days
-}
-
-// The verdicts on the week's readings, in order of date.
-fn june_verdicts(grower: TestClient) -> Text {
-  june_account(grower)
-    .flat_map(past => {
-      past.readings_used.map(_ => "ok") + past.readings_distrusted.map(it => it.reason.name)
-    })
-    .join(" ")
-}
-
-fn june_runs(grower: TestClient) -> Text {
-  listed(json.decode<Advice>(grower.get("/advice?date=2026-06-07").body).runs)
-}
-
-test "a probe that fails high doesn't cancel a dry field's run" with scenarios {
-  with_server(() => {
-    ann = june_grower()
-    read_in_june(ann, 1, "28")
-    for june in 2..=7 { read_in_june(ann, june, "45") }
-
-    expect june_runs(ann) == "7 north 500 40.0"
-    expect june_verdicts(ann) == "ok" + " jumped".repeat(6)
-    expect june_account(ann).all(past => past.account.sensor_correction_mm == 0)
-  })
-}
-
-test "after three days a sensor may fall three jumps, or rise one and what rain can explain"
-    with scenarios {
-  (first, rain_mm, furthest, too_far) = each(
-    ("20", "0", "5", "4.9"),
-    ("20", "0", "25", "25.1"),
-    ("20", "20", "29", "29.1"),
-    ("20", "100", "35", "35.1"),  // Field capacity is 30.
-    ("33", "100", "38", "38.1"),
-  )
-  (next, verdict) = each((furthest, "ok"), (too_far, "jumped"))
-  with_server(() => {
-    ann = june_grower()
-    read_in_june(ann, 1, first)
-    if rain_mm != "0" {
-      send_in_june(ann, 3, "rainfall", rainfall.replace("1.5", rain_mm))
-    }
-
-    read_in_june(ann, 4, next)
-    expect june_verdicts(ann) == "ok {verdict}"
-  })
 }
 
 test "watering a field before it's planted takes up its pump" with scenarios {
@@ -278,190 +182,6 @@ test "a grower whose pump will stop is told to water early, and then isn't told 
 
     send_in_june(ann, 1, "waterings", watering("07:00", 312))
     expect ann.get(path).json_at("runs") == "[]"
-  })
-}
-
-fn first_of_june(grower: TestClient) -> Advice {
-  json.decode<Advice>(grower.get("/advice?date=2026-06-01").body)
-}
-
-// The field of `june_grower`, planted with this moisture. Its week is only forecast, its pump has
-// all day, and its readings have this weight.
-fn all_day_grower(moisture: Str, correction_percent: Int = 100) -> TestClient {
-  ann = june_grower()
-  rules = standard_rules.replace(":50", ":{correction_percent}")
-  field = ann.get("/fields").json_at("north").replace("28.0", moisture)
-  expect log_in("admin").put("/sensor-rules/standard", rules).status() == 200
-  expect ann.put("/fields/north", field).status() == 200
-  expect ann.put("/pumps/well", well.replace("10.0", "24")).status() == 200
-  expect ann.delete("/weather?from=2026-06-01&to=2026-06-07").status() == 204
-  expect ann.post("/forecast", warm_days("2026-06-01", 7)).status() == 204
-  ann
-}
-
-fn read_at(grower: TestClient, june: Int, time: Str, moisture: Str, sensor: Str = "probe") {
-  send_in_june(grower, june, "readings", reading(time, moisture, sensor))
-}
-
-fn correction_and_closing(grower: TestClient, june: Int) -> Text {
-  entry = june_account(grower)[june - 1].account
-  "{entry.sensor_correction_mm} {entry.closing_mm}"
-}
-
-test "recording a watering doesn't cancel the reading before it" with scenarios {
-  (weight, first_run, amounts, next_run) = each(
-    (100, "1 north 500 40.0", "20.0 75.0", "5 north 500 40.0"),
-    (50, "1 north 625 50.0", "10.0 65.0", "3 north 500 40.0"),
-  )
-  with_server(() => {
-    ann = all_day_grower("18", weight)
-    read_at(ann, 1, "05:00", "22")
-    expect june_account(ann)[0].account.sensor_correction_mm.units == 2 * weight
-    expect listed(first_of_june(ann).runs) == first_run
-
-    send_in_june(ann, 1, "waterings", watering("07:00", 250))
-    expect correction_and_closing(ann, 1) == amounts
-    expect listed(first_of_june(ann).runs) == next_run
-  })
-}
-
-test "a correction allows for the water that its readings had seen" with scenarios {
-  (began, has_spare, amounts) = each(("04:00", false, "15.2 70.2"), ("07:00", true, "20.0 75.0"))
-  with_server(() => {
-    ann = all_day_grower("18")
-    read_at(ann, 1, "05:00", "22")
-    if has_spare { read_at(ann, 1, "12:00", "26", sensor: "spare") }
-    send_in_june(ann, 1, "waterings", watering(began, 250))
-    expect correction_and_closing(ann, 1) == amounts
-  })
-}
-
-test "a watering explains a rise only by the whole minutes that had run" with scenarios {
-  (time, furthest, too_far) =
-    each(("06:00", "23", "23.1"), ("09:05", "25", "25.1"), ("09:04:59", "24.9", "25"))
-  (next, verdicts) = each((furthest, "ok"), (too_far, "ok jumped"))
-  with_server(() => {
-    ann = all_day_grower("18")
-    read_at(ann, 1, "01:00", "18")
-    send_in_june(ann, 1, "waterings", watering("07:00", 500))
-    read_at(ann, 1, time, next)
-    expect june_verdicts(ann) == verdicts
-  })
-}
-
-test "a probe counts as no more than full and no less than empty, and is listed as sent"
-    with scenarios {
-  (probe, spare, amounts) = each(
-    ("18.0", "30.0", "24.0 15.0 562"),
-    ("18.0", "42.0", "24.0 15.0 562"),
-    ("4.0", "22.0", "16.0 -2.5 781"),
-  )
-  with_server(() => {
-    ann = all_day_grower("18", correction_percent: 50)
-    read_at(ann, 1, "05:00", probe)
-    read_at(ann, 1, "05:00", spare, sensor: "spare")
-    (first, run) = (june_account(ann)[0], first_of_june(ann).runs[0])
-    expect first.readings_used.map(it => "{it.moisture_percent}").join(" ") == "{probe} {spare}"
-
-    sensed = first.sensed_percent else panic("two readings were used")
-    expect "{sensed} {first.account.sensor_correction_mm} {run.minutes}" == amounts
-    expect run.date == first.date
-  })
-}
-
-fn grower_who_waters_overnight() -> TestClient {
-  ann = all_day_grower("22")
-  send_in_june(ann, 1, "waterings", watering("23:30", 500))
-  ann
-}
-
-test "correct readings don't erase an overnight watering" with scenarios {
-  with_server(() => {
-    ann = grower_who_waters_overnight()
-    for (june, time, moisture) in [
-      (1, "12:00", "21.5"),
-      (2, "00:00", "21.5"),
-      (2, "12:00", "28.5"),
-      (3, "00:00", "28"),
-      (3, "12:00", "27.5"),
-    ] {
-      read_at(ann, june, time, moisture)
-    }
-
-    expect june_verdicts(ann) == "ok ok ok"  // Each day lists its last, and any that's distrusted.
-    expect [1, 2, 3].map(june => correction_and_closing(ann, june)).join(", ")
-      == "0.0 95.0, 0.0 90.0, 0.0 85.0"
-    expect ann.get("/advice?date=2026-06-03").json_at("runs") == "[]"
-  })
-}
-
-test "a reading during an overnight watering counts with what was still to come, up to full"
-    with scenarios {
-  (moisture, amounts) = each(("23", "0.0 90.0"), ("20", "-12.0 78.0"), ("28", "5.0 95.0"))
-  with_server(() => {
-    ann = grower_who_waters_overnight()
-    read_at(ann, 2, "02:00", moisture)
-    expect correction_and_closing(ann, 2) == amounts
-    expect june_account(ann)[1].sensed_percent == Points.read(moisture)
-  })
-}
-
-test "a watering that runs into the day of planting counts alike, whichever date is asked about"
-    with scenarios {
-  asked_on = each("2026-06-01", "2026-06-07")
-  with_server(() => {
-    ann = all_day_grower("26")
-    overnight = watering("23:30", 500).replace("2027-03-01", "2026-05-31")
-    expect ann.post("/fields/north/waterings", overnight).status() == 204
-    read_at(ann, 1, "02:00", "20")  // That's 50 mm, with 28 to come.
-    expect ann.get("/fields/north/account?date={asked_on}")
-        .json_at("days.0.account.sensor_correction_mm")
-      == "0.0"
-  })
-}
-
-// Each stage is its degree days, its roots and its allowed depletion. A day adds 10 degree days.
-fn grower_with_stages(moisture: Str, stages: [(Int, Int, Int)]) -> TestClient {
-  ann = all_day_grower(moisture)
-  var crop = json.decode<Crop>(grass)
-  crop.stages = stages.map(((warmth, root_depth_mm, allowed_depletion_percent)) => Stage {
-    ..crop.stages[0],
-    from_degree_days: DegreeDays(warmth),
-    root_depth_mm,
-    allowed_depletion_percent,
-  })
-
-  expect log_in("admin").put("/crops/grass", json.encode(crop)).status() == 200
-  ann
-}
-
-// The week's entries in the account, and then in June 1's outlook.
-fn account_and_outlook(grower: TestClient) -> List<List<Entry>> {
-  outlook = first_of_june(grower).fields[0].outlook
-  [june_account(grower).map(it => it.account), outlook.map(it => it.account)]
-}
-
-test "a field that was planted full isn't flooded when its roots deepen" with scenarios {
-  with_server(() => {
-    ann = grower_with_stages("30", [(0, 250, 50), (40, 1_000, 40)])
-    for week in account_and_outlook(ann) {
-      expect week[4].root_change_mm == 150 and week[4].closing_mm == 175
-    }
-
-    for june in [1, 5] {
-      expect ann.get("/advice?date=2026-06-0{june}").json_at("runs") == "[]"
-    }
-  })
-}
-
-test "deeper roots find what drained, once, and what doesn't fit waits" with scenarios {
-  (gauge, amounts) = each(("120", "70.0 50.0 35.0"), ("50", "0.0 5.0 10.0"))
-  with_server(() => {
-    ann = grower_with_stages("12", [(0, 250, 50), (20, 500, 40), (40, 1_000, 40)])
-    send_in_june(ann, 1, "rainfall", rainfall.replace("1.5", gauge))
-    for week in account_and_outlook(ann) {
-      expect "{week[0].drainage_mm} {week[2].root_change_mm} {week[4].root_change_mm}" == amounts
-    }
   })
 }
 

@@ -15,7 +15,9 @@ pub fn february(number: Int) -> Date { Date.of(2027, 2, number) else panic("that
 
 pub fn march(number: Int) -> Date { Date.of(2027, 3, number) else panic("that's a date") }
 
-// This is the June before those two.
+// These two are in the year before.
+pub fn may(number: Int) -> Date { Date.of(2026, 5, number) else panic("that's a date") }
+
 pub fn june(number: Int) -> Date { Date.of(2026, 6, number) else panic("that's a date") }
 
 // The date that's `number` days after `hectare` is planted.

@@ -1,0 +1,72 @@
+// A field's account, as its records come in and its roots change.
+import server/scenarios { TestClient }
+import /src/balance { Entry }
+import /src/crops { Crop, DegreeDays, Stage }
+import /src/farm { Pump }
+import /src/main { with_server }
+import /src/samples { february, grass, june, well }
+import /src/units { Percent, RootDepth }
+import /src/weather { Rain }
+import ./helpers {
+  Setup, advice_on, all_day_farm, june_account, new_grower, runs_advised, save, send, send_rainfall,
+  send_reading, send_watering, today, warm_days,
+}
+
+test "the account takes in late records, and a new pump doesn't rewrite it" with scenarios {
+  with_server(() => {
+    (ann, path) = (new_grower("ann"), "/fields/north/account?date=2027-03-01")
+    send(ann, "/weather", warm_days(february(26), 4))
+    refused = ann.get(path)
+    expect refused.status() == 409 and refused.text_at("date") == "2027-02-25"
+
+    send(ann, "/weather", warm_days(february(25), 1))
+    send_watering(ann, today, "07:00", 100)
+    send_rainfall(ann, today, 1.5)
+    send_reading(ann, today, "06:00", 20)
+    save(ann, "/pumps/well", Pump { ..well, liters_per_minute: 5 })
+    expect ann.get(path).json_at("days.4.account")
+      == `{"opening_mm":59.0,"root_change_mm":0.0,`
+        + `"sensor_correction_mm":-1.5,"rain_mm":1.5,"watering_mm":8.0,"crop_use_mm":6.0,`
+        + `"drainage_mm":0.0,"closing_mm":61.0,"capacity_mm":100.0}`
+  })
+}
+
+// Each stage is its degree days, its roots and its allowed depletion. A day adds 10 degree days.
+fn grass_with_stages(stages: [(DegreeDays, RootDepth, Percent)]) -> Crop {
+  Crop {
+    ..grass,
+    stages: stages.map(((from_degree_days, root_depth_mm, allowed_depletion_percent)) => {
+      Stage { ..grass.stages[0], from_degree_days, root_depth_mm, allowed_depletion_percent }
+    }),
+  }
+}
+
+// The week's entries in the account, and then in June 1's outlook.
+fn account_and_outlook(grower: TestClient) -> List<List<Entry>> {
+  outlook = advice_on(grower, june(1)).fields[0].outlook
+  [june_account(grower).map(it => it.account), outlook.map(it => it.account)]
+}
+
+test "a field that was planted full isn't flooded when its roots deepen" with scenarios {
+  with_server(() => {
+    crop = grass_with_stages([(0, 250, 50), (40, 1_000, 40)])
+    ann = new_grower("ann", Setup { ..all_day_farm.planted_at(30), crop })
+    for week in account_and_outlook(ann) {
+      expect week[4].root_change_mm == 150 and week[4].closing_mm == 175
+    }
+
+    for day in [1, 5] { expect runs_advised(ann, june(day)) == "" }
+  })
+}
+
+test "deeper roots find what drained, once, and what doesn't fit waits" with scenarios {
+  (gauge, amounts) = each((Rain(120), "70.0 50.0 35.0"), (50, "0.0 5.0 10.0"))
+  with_server(() => {
+    crop = grass_with_stages([(0, 250, 50), (20, 500, 40), (40, 1_000, 40)])
+    ann = new_grower("ann", Setup { ..all_day_farm.planted_at(12), crop })
+    send_rainfall(ann, june(1), gauge)
+    for week in account_and_outlook(ann) {
+      expect "{week[0].drainage_mm} {week[2].root_change_mm} {week[4].root_change_mm}" == amounts
+    }
+  })
+}
