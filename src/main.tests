@@ -10,8 +10,8 @@ import ./plain_advice { expect_plain_advice }
 import ./requests { Grower }
 import ./samples { february, hectare, june, march, well }
 import ./scenes/helpers {
-  advice_on, dated_hours, log_in, new_grower, one_reading, save, send, send_rainfall, send_watering,
-  sign_up, today, warm_days,
+  advice_on, dated_hours, log_in, new_grower, one_reading, save, save_pump, send, send_rainfall,
+  send_watering, sign_up, today, warm_days,
 }
 import ./units { Mm }
 
@@ -40,7 +40,7 @@ test "after any requests, the advice and records that are served are the plain v
 fn set_up_customer(name: Str) -> Customer {
   (owner, spare) = (new_grower(name), log_in(name))
   (field, hours) = ("{name}-field", "/pumps/{name}-spare/hours")
-  save(owner, "/pumps/{name}-spare", well)
+  save_pump(owner, "{name}-spare", well)
   save(owner, "/fields/{field}", hectare)
 
   // These are sent with two values, so that the tests' copy of a request has something to change.
@@ -88,8 +88,8 @@ test "no sequence of requests breaks a rule" (seed: request_search.Seed) with sc
 
 // Adds to each of a grower's tables, both under a new name and under one that others use too.
 fn add_secrets(grower: TestClient) -> Reply {
-  save(grower, "/pumps/hidden", well)
-  save(grower, "/pumps/well", Pump { ..well, hours_per_day: 3 })
+  save_pump(grower, "hidden", well)
+  save_pump(grower, "well", Pump { ..well, hours_per_day: 3 })
   for pump in ["hidden", "well"] {
     send(grower, "/pumps/{pump}/hours", dated_hours([(today, 0)]))
   }
@@ -119,7 +119,7 @@ test "nobody else can tell what pumps, fields, records or weather Ann has" with 
   two_worlds.run(with_server, worlds => {
     (admin, ann, bo) = (log_in("admin"), new_grower("ann"), set_up_customer("bo").people[0])
     for grower in [admin, ann, bo] {
-      for pump in ["well", "spare"] { save(grower, "/pumps/{pump}", well) }
+      for pump in ["well", "spare"] { save_pump(grower, "{pump}", well) }
       save(grower, "/fields/north", hectare)
       send(grower, "/forecast", warm_days(february(25), 6))
     }

@@ -8,8 +8,8 @@ import /src/samples { february, grass, june, well }
 import /src/units { Percent, RootDepth }
 import /src/weather { Rain }
 import ./helpers {
-  Setup, advice_on, all_day_farm, june_account, new_grower, runs_advised, save, send, send_rainfall,
-  send_reading, send_watering, today, warm_days,
+  Setup, advice_on, all_day_farm, june_account, new_grower, runs_advised, save, save_pump, send,
+  send_rainfall, send_reading, send_watering, today, warm_days,
 }
 
 test "the account takes in late records, and a new pump doesn't rewrite it" with scenarios {
@@ -23,7 +23,7 @@ test "the account takes in late records, and a new pump doesn't rewrite it" with
     send_watering(ann, today, "07:00", 100)
     send_rainfall(ann, today, 1.5)
     send_reading(ann, today, "06:00", 20)
-    save(ann, "/pumps/well", Pump { ..well, liters_per_minute: 5 })
+    save_pump(ann, "well", Pump { ..well, liters_per_minute: 5 })
     expect ann.get(path).json_at("days.4.account")
       == `{"opening_mm":59.0,"root_change_mm":0.0,`
         + `"sensor_correction_mm":-1.5,"rain_mm":1.5,"watering_mm":8.0,"crop_use_mm":6.0,`

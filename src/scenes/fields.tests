@@ -5,7 +5,7 @@ import server/scenarios
 import /src/farm { Field }
 import /src/main { with_server }
 import /src/samples { hectare, well }
-import ./helpers { new_grower, save, sign_up }
+import ./helpers { new_grower, save, save_pump, sign_up }
 
 test "a field can name only rows that exist, and keeps its pump from being deleted" with scenarios {
   with_server(() => {
@@ -34,7 +34,7 @@ test "a field can name only rows that exist, and keeps its pump from being delet
 test "if a pump is deleted while a field takes it up, only one succeeds" with scenarios {
   with_server(() => {
     ann = new_grower("ann")
-    save(ann, "/pumps/river", well)
+    save_pump(ann, "river", well)
     statuses = simulate(only: [], () => tasks.map_index(2, i => {
       if i == 0 { return ann.delete("/pumps/river").status() }
       ann.put("/fields/north", json.encode(Field { ..hectare, pump: "river" })).status()

@@ -60,7 +60,7 @@ pub fn new_grower(name: Str, setup: Setup = Setup {}) -> TestClient {
   save(admin, "/soils/loam", loam)
   save(admin, "/crops/{setup.field.crop}", setup.crop)
   save(admin, "/sensor-rules/standard", rules)
-  save(grower, "/pumps/well", setup.pump)
+  save_pump(grower, "well", setup.pump)
   for field in setup.field_names { save(grower, "/fields/{field}", setup.field) }
 
   if setup.first_week is some(source) {
@@ -71,9 +71,19 @@ pub fn new_grower(name: Str, setup: Setup = Setup {}) -> TestClient {
   grower
 }
 
-// These two expect the request to succeed.
+// These three expect the request to succeed.
 pub fn save<T: Json>(client: TestClient, path: Str, row: T) {
   expect client.put(path, json.encode(row)).status() == 200
+}
+
+// A step of 1 is left out. If its set-up sends a step, the access test can't try this route.
+pub fn save_pump(grower: TestClient, name: Str, pump: Pump) {
+  var sent = json.object()
+    .put("liters_per_minute", pump.liters_per_minute)
+    .put("hours_per_day", pump.hours_per_day)
+    .put("water_early", pump.water_early)
+  if pump.step_minutes > 1 { sent = sent.put("step_minutes", pump.step_minutes) }
+  expect grower.put("/pumps/{name}", sent.finish()).status() == 200
 }
 
 pub fn send(grower: TestClient, path: Str, batch: Str) {

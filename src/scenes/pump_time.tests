@@ -6,7 +6,8 @@ import /src/farm { Field, Pump }
 import /src/main { with_server }
 import /src/samples { february, hectare, march, well }
 import ./helpers {
-  Setup, advice_on, new_grower, one_watering, save, send, send_watering, today, warm_days,
+  Setup, advice_on, new_grower, one_watering, save, save_pump, send, send_watering, today,
+  warm_days,
 }
 
 const weather_through_today = warm_days(february(25), 5)
@@ -44,7 +45,7 @@ test "a watering that's sent again stays on the pump that ran, until it's withdr
   with_server(() => {
     ann = new_grower("ann", Setup { field_names: ["north", "south"] })
     send(ann, "/weather", weather_through_today)
-    save(ann, "/pumps/river", Pump { ..well, liters_per_minute: 5 })
+    save_pump(ann, "river", Pump { ..well, liters_per_minute: 5 })
     send_watering(ann, today, "01:00", 500, field: "south")
     save(ann, "/fields/south", Field { ..hectare, pump: "river" })
     advice = ann.get("/advice?date={today}")

@@ -6,7 +6,7 @@ import /src/farm { Pump }
 import /src/main { with_server }
 import /src/samples { june, well }
 import ./helpers {
-  batch_of, dated, dated_hours, new_grower, save, send, sign_up, stopped_june_3_to_5,
+  batch_of, dated, dated_hours, new_grower, save, save_pump, send, sign_up, stopped_june_3_to_5,
 }
 
 // Each value is JSON, so that it can be one that no Pump has. The defaults are the sample well's.
@@ -80,7 +80,7 @@ test "a pump has the last hours sent for a date, until they or the pump are dele
   with_server(() => {
     (ann, path) = (new_grower("ann"), "/pumps/well/hours")
     send(ann, path, stopped_june_3_to_5)
-    save(ann, "/pumps/well2", well)
+    save_pump(ann, "well2", well)
     send(ann, "/pumps/well2/hours", dated_hours([(june(4), 1.5)]))
     send(ann, path, dated_hours([(june(4), 3), (june(4), 6)]))
     listed = `{"2026-06-03":0.0,"2026-06-04":6.0,"2026-06-05":0.0}`
@@ -88,7 +88,7 @@ test "a pump has the last hours sent for a date, until they or the pump are dele
     expect ann.get("{path}?from=2026-06-04").body == `{"2026-06-04":6.0,"2026-06-05":0.0}`
     expect ann.get("{path}?to=2026-06-04").body == `{"2026-06-03":0.0,"2026-06-04":6.0}`
 
-    save(ann, "/pumps/well", Pump { ..well, liters_per_minute: 5 })
+    save_pump(ann, "well", Pump { ..well, liters_per_minute: 5 })
     expect ann.get(path).body == listed
     kill()
     start([])
@@ -99,7 +99,7 @@ test "a pump has the last hours sent for a date, until they or the pump are dele
 
     expect ann.delete("/fields/north").status() == 204
     expect ann.delete("/pumps/well").status() == 204
-    save(ann, "/pumps/well", well)
+    save_pump(ann, "well", well)
     expect ann.get(path).body == `{}`
     expect ann.get("/pumps/well2/hours").body == `{"2026-06-04":1.5}`
   })
@@ -138,14 +138,14 @@ test "a refused request, or another grower's, leaves a pump's hours as they were
 test "hours that are sent while their pump is deleted don't outlast it" with scenarios {
   with_server(() => {
     ann = sign_up("ann")
-    save(ann, "/pumps/well", well)
+    save_pump(ann, "well", well)
     statuses = simulate(only: [], () => tasks.map_index(3, i => {
       if i == 0 { return ann.delete("/pumps/well").status() }
       ann.post("/pumps/well/hours", dated_hours([(june(i), 0)])).status()
     }))
 
     expect statuses[0] == 204 and statuses.all(status => status == 204 or status == 404)
-    save(ann, "/pumps/well", well)
+    save_pump(ann, "well", well)
     expect ann.get("/pumps/well/hours").body == `{}`
   })
 }

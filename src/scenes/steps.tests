@@ -5,8 +5,8 @@ import /src/farm { Field, Pump }
 import /src/main { with_server }
 import /src/samples { june, listed, well }
 import ./helpers {
-  Setup, advice_on, dated_hours, june_farm, new_grower, runs_advised, save, send, send_watering,
-  stopped_june_3_to_5, warm_days,
+  Setup, advice_on, dated_hours, june_farm, new_grower, runs_advised, save, save_pump, send,
+  send_watering, stopped_june_3_to_5, warm_days,
 }
 
 // Field a is planted at its refill point of 60 mm, so it has room for 500 minutes.
@@ -36,7 +36,7 @@ test "a run is rounded up to its pump's step, and the outlook counts that" with 
       (60, "1 a 480 38.4", "93.4 68.4"),
       (1, "1 a 438 35.0", "90.0 65.0"),
     ] {
-      save(ann, "/pumps/well", Pump { ..well, step_minutes })
+      save_pump(ann, "well", Pump { ..well, step_minutes })
       advice = advice_on(ann, june(1))
       outlook = advice.fields[0].outlook
       expect listed(advice.runs) == runs
@@ -49,7 +49,7 @@ test "a run that's already whole steps stays as it is" with scenarios {
   with_server(() => {
     ann = new_grower("ann", timer_farm.planted_at(25))
     for step_minutes in [20, 1] {
-      save(ann, "/pumps/well", Pump { ..well, step_minutes })
+      save_pump(ann, "well", Pump { ..well, step_minutes })
       expect runs_advised(ann, june(1)) == "4 a 500 40.0"
     }
   })
@@ -59,7 +59,7 @@ test "each pump has its own step" with scenarios {
   with_server(() => {
     ann = new_grower("ann", timer_farm)
     send(ann, "/forecast", rain_on_june_2)
-    save(ann, "/pumps/pond", well)
+    save_pump(ann, "pond", well)
     save(ann, "/fields/b", Field { ..timer_farm.field, pump: "pond" })
     advice = advice_on(ann, june(1))
     expect listed(advice.runs) == "1 a 450 36.0, 1 b 438 35.0"

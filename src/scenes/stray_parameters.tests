@@ -3,8 +3,8 @@ import server/scenarios { TestClient, anonymous }
 import /src/main { with_server }
 import /src/samples { june, well }
 import ./helpers {
-  dated_hours, june_farm, june_verdicts, new_grower, one_rainfall, save, send, send_reading,
-  send_watering, today,
+  dated_hours, june_farm, june_verdicts, new_grower, one_rainfall, save, save_pump, send,
+  send_reading, send_watering, today,
 }
 
 const june_first: Str = "from=2026-06-01&to=2026-06-01"
@@ -14,7 +14,7 @@ fn send_much_to_lose(grower: TestClient) {
   for sensor in ["probe", "spare"] { send_reading(grower, june(1), "06:00", 28, sensor) }
 
   send_watering(grower, june(1), "07:00", 25)
-  save(grower, "/pumps/pond", well)
+  save_pump(grower, "pond", well)
   send(grower, "/pumps/pond/hours", dated_hours([(june(1), 2)]))
 }
 
