@@ -4,8 +4,8 @@ import /src/farm { Pump }
 import /src/main { with_server }
 import /src/samples { february, june, well }
 import ./helpers {
-  Setup, june_farm, new_grower, send, send_reading, send_watering, stopped_june_3_to_5, today,
-  warm_days,
+  Setup, all_day_farm, june_farm, new_grower, send, send_reading, send_watering,
+  stopped_june_3_to_5, today, warm_days,
 }
 
 test "a grower is advised, follows the advice, and then isn't told again" with scenarios {
@@ -48,5 +48,21 @@ test "a grower whose pump will stop is told to water early, and then isn't told 
 
     send_watering(ann, june(1), "07:00", 312)
     expect ann.get(path).json_at("runs") == "[]"
+  })
+}
+
+test "the evidence says when a reading was last trusted, and how many past days were only forecast"
+    with scenarios {
+  with_server(() => {
+    (ann, path) = (new_grower("ann", all_day_farm.planted_at(28)), "/advice?date=2026-06-05")
+    send(ann, "/weather", warm_days(june(1), 2))
+    expect not ann.get(path).body.contains("last_trusted_reading_on")
+
+    send_reading(ann, june(2), "06:00", 27)
+    send_reading(ann, june(4), "06:00", -999)
+    advice = ann.get(path)
+    expect advice.int_at("fields.0.evidence.recent_days.size") == 5
+    expect advice.text_at("fields.0.evidence.last_trusted_reading_on") == "2026-06-02"
+    expect advice.int_at("fields.0.evidence.past_days_with_only_a_forecast") == 2
   })
 }

@@ -37,6 +37,18 @@ test "a member can change the tables only while they're an agronomist" with scen
   })
 }
 
+test "a wrong password is refused, and logging out ends just that session" with scenarios {
+  with_server(() => {
+    first = new_grower("ann")
+    expect anonymous().post("/login", "name=ann&password=wrong+password", :form).status() == 401
+
+    second = log_in("ann")
+    expect first.post("/logout", "").status() == 204
+    expect first.get("/fields").status() == 401
+    expect second.get("/fields").text_at("north.soil") == "loam"
+  })
+}
+
 test "a member can leave on a day that they've watered" with scenarios {
   with_server(() => {
     ann = new_grower("ann")

@@ -1,13 +1,15 @@
 // Saving, listing and deleting a field's records.
+import json
 import tasks
 import time
 import server/scenarios
 import /src/main { with_server }
+import /src/records { DayRecords }
 import /src/samples { hectare }
 import /src/units { Points }
 import ./helpers {
-  Setup, new_grower, one_rainfall, one_reading, one_watering, save, send, send_rainfall,
-  send_reading, send_watering, today,
+  Setup, all_day_farm, batch_of, dated, new_grower, one_rainfall, one_reading, one_watering, save,
+  send, send_rainfall, send_reading, send_watering, today,
 }
 
 test "records are kept in order of time, and one that's sent again counts once" with scenarios {
@@ -43,6 +45,20 @@ test "a sensor's name may have any character but a control" with scenarios {
       batch = one_reading(today, "06:00", 20, sensor)
       expect ann.post("/fields/north/readings", batch).status() == status
     }
+  })
+}
+
+test "a batch may have 10,000 records, and a larger one saves nothing" with scenarios {
+  with_server(() => {
+    ann = new_grower("ann", all_day_farm.planted_at(22))
+    rainfall = List.filled_by(10_001, i => dated(samples.day(-i)).put("rain_mm", 1).finish())
+    refusal = ann.post("/fields/north/rainfall", batch_of("rainfall", rainfall))
+    expect refusal.status() == 400 and refusal.text_at("field") == "rainfall"
+    expect ann.get("/fields/north/records").body == `{}`
+
+    send(ann, "/fields/north/rainfall", batch_of("rainfall", rainfall[..10_000]))
+    listed = json.decode<Map<time.Date, DayRecords>>(ann.get("/fields/north/records").body)
+    expect listed.size == 10_000
   })
 }
 

@@ -149,6 +149,32 @@ test "a reading during an overnight watering counts with what was still to come,
   })
 }
 
+test "with two sensors, what was still to come is averaged too" with scenarios {
+  with_server(() => {
+    ann = new_grower("ann", all_day_farm.planted_at(22))
+    send_watering(ann, june(1), "23:30", 500)
+    send_reading(ann, june(2), "02:00", 20)
+    send_reading(ann, june(2), "12:00", 26, sensor: "spare")
+    expect june_account(ann)[1].sensed_percent == 23
+    expect correction_and_closing(ann, 2) == "-11.0 79.0"
+  })
+}
+
+test "a watering that began before planting reaches the account only through a reading"
+    with scenarios {
+  with_server(() => {
+    ann = new_grower("ann", all_day_farm.planted_at(22))
+    send_watering(ann, may(31), "23:30", 500)
+    expect june_account(ann)[0].account.watering_mm == 0
+    expect correction_and_closing(ann, 1) == "0.0 55.0"
+    expect runs_advised(ann, june(1)) == "1 north 500 40.0"
+    expect advice_on(ann, june(1)).pump_days[0].available_minutes == 970
+
+    send_reading(ann, june(1), "02:00", 24.4)
+    expect correction_and_closing(ann, 1) == "40.0 95.0" and runs_advised(ann, june(1)) == ""
+  })
+}
+
 test "a watering that runs into the day of planting counts alike, whichever date is asked about"
     with scenarios {
   asked_on = each(june(1), june(7))
