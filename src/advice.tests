@@ -23,6 +23,9 @@ fn farm_with(fields: [(Str, Rain)], days_of_weather: Int = 8) -> Farm {
   }
 }
 
+// For early.tests.
+pub fn plan_with_no_early_runs(farm: Farm, date: Date) -> Plan { farm.usual_plan(date).0 }
+
 fn Farm.runs(self) -> Text { listed(@advise(today).runs) }
 
 test "fields come in order of urgency, and share their pump" {

@@ -1,10 +1,14 @@
-// Chooses the early runs, by trying the rest of the plan with and without each one. A farm may need
-// thousands of trials, so they follow only each field's water, and leave the runs to a Plan.
+// Chooses the early runs, by trying the rest of the plan with and without each one.
+//
+// A trial makes its decisions with the functions that a Plan does: `Plot.thirst`, and pumping's
+// `place_in_queue`, `minutes_to_set` and `minutes_granted`. Only the walk through a day's queue is
+// written again here. A farm may need thousands of trials, and a Rota would copy every field's
+// names and settings on each day of each one. early.tests compares the two walks.
 import time { Date }
-import ./balance { SoilWater }
-import ./dryness { Dryness }
+import ./balance { Entry, SoilWater }
+import ./evidence { Evidence }
 import ./outlook { PlannedDay }
-import ./plan { Plan, Plot }
+import ./plan { Plan, Plot, Thirst }
 import ./pumping
 import ./units { Minutes, Mm }
 
@@ -19,17 +23,12 @@ pub fn add_runs(usual: Plan) -> Plan {
     identical(result, usual)
   }
 
-  waiting = usual.plots.filter(plot => plot.evidence.pump.water_early).sorted_by(it => it.name[..])
+  waiting = usual.plots.filter(plot => plot.evidence.pump.water_early)
   if waiting.is_empty() { return usual }
 
   var chosen = Set<(Date, Text)>()
-  for pump, plots in waiting.group_by(plot => plot.evidence.field.pump) {
-    free = usual.rotas.map(rota => {
-      minutes = rota.free.get(pump) else panic("a field's pump exists")
-      pumping.in_whole_steps(minutes, plots[0].evidence.pump.step_minutes)
-    })
-
-    chosen.extend(Sharers { plots, free }.early_runs())
+  for pump, plots in take waiting.group_by(plot => plot.evidence.field.pump) {
+    chosen.extend(Sharers(usual, pump, plots).early_runs())
   }
 
   // Nothing proves that the trials went as the plan does, so the plan itself is checked.
@@ -48,16 +47,25 @@ pub fn is_no_drier(days: [PlannedDay], usual: [PlannedDay]) -> Bool {
     and every ahead, day in days { day.shortfall() <= usual[ahead].shortfall() }
 }
 
-// The fields that share a pump, in order of name, and the minutes that it has on each day. Those
-// and the bids are whole steps, so what a run leaves is too. No other field is affected by their
-// runs.
-data Sharers { plots: [Plot], free: [Minutes] }
+// The fields that share a pump, and the minutes that it has on each day. No other field is affected
+// by their runs. They're in order of name, so that a tie in the queue is settled by their
+// positions, which are quicker to compare.
+data Sharers { plots: List<Plot>, free: List<Minutes> }
 
-// The minutes that the plot at `at` could use on the day that's `ahead` of today.
-data Bid { at: Size, ahead: Size, opening: SoilWater, dryness: Dryness, minutes: Int }
+fn Sharers.new(usual: Plan, pump: Str, take plots: List<Plot>) -> Sharers {
+  plots.sort_by(plot => plot.name[..])
+  free = usual.rotas.map(rota => rota.free.get(pump) else panic("a field's pump exists"))
+  Sharers { plots, free }
+}
 
-// A day on which the due fields have had their runs. The others' bids come driest first.
-data TrialDay { closings: List<SoilWater>, minutes_left: Int, not_due: List<Bid> = [] }
+// A field's day as it would go with no run.
+data Unwatered { opening: SoilWater, entry: Entry }
+
+// The minutes that the plot at `at` asks for on a day that opens like this.
+data Bid { at: Size, opening: SoilWater, minutes: Int, is_due: Bool, place: (Int, Size) }
+
+// How each field ends the day that's `ahead` of today, with the runs that have been given so far.
+data TrialDay { ahead: Size, closings: List<SoilWater>, minutes_left: Minutes }
 
 // The date and the field of each run that helps.
 fn Sharers.early_runs(self) -> List<(Date, Text)> {
@@ -65,20 +73,18 @@ fn Sharers.early_runs(self) -> List<(Date, Text)> {
   var openings = @plots.map(plot => plot.outlook.so_far.corrected_opening())
   for ahead in 0..@free.size {
     var day = @water_due_fields(ahead, openings)
-    var without_run = @shortfalls_after(ahead, day.closings)
-    for bid in day.not_due {
-      plot = @plots[bid.at]
-      minutes = min(bid.minutes, day.minutes_left)
-      if minutes == 0 or not plot.may_run_early(ahead) { continue }
+    var without_run = @shortfalls_after(day)
+    for bid in @early_bids(ahead, openings) {
+      if @minutes_granted(day, bid) == 0 { continue }
 
       // The field isn't short today either way, so only the later days are compared.
-      var closings = copy day.closings
-      closings[bid.at] = @closing(bid, minutes)
-      with_run = @shortfalls_after(ahead, closings)
+      var tried = copy day
+      @serve(edit tried, bid)
+      with_run = @shortfalls_after(tried)
       if helps(with_run, without_run) {
+        plot = @plots[bid.at]
         runs.push((plot.outlook.prospects[ahead].date, plot.name))
-        (day.closings, without_run) = (closings, with_run)
-        day.minutes_left -= minutes
+        (day, without_run) = (tried, with_run)
       }
     }
 
@@ -94,57 +100,79 @@ fn helps(with_run: [Mm], without_run: [Mm]) -> Bool {
 }
 
 // Each field's shortfall on each day after this one, if there are no more early runs.
-fn Sharers.shortfalls_after(self, ahead: Size, take closings: List<SoilWater>) -> List<Mm> {
+fn Sharers.shortfalls_after(self, take day: TrialDay) -> List<Mm> {
   var shortfalls = List<Mm>()
-  for later in ahead + 1..@free.size {
-    closings = @water_due_fields(later, closings).closings
+  for later in day.ahead + 1..@free.size {
+    day = @water_due_fields(later, day.closings)
     for at, plot in @plots {
       refill_point = plot.outlook.prospects[later].refill_point()
-      shortfalls.push(max(refill_point - closings[at].roots.water, 0))
+      shortfalls.push(max(refill_point - day.closings[at].roots.water, 0))
     }
   }
 
   shortfalls
 }
 
-// This has to share the pump's time as a Rota does.
 fn Sharers.water_due_fields(self, ahead: Size, openings: [SoilWater]) -> TrialDay {
-  bids = List.filled_by(@plots.size, at => @bid(at, ahead, openings[at]))
-  var day = TrialDay { closings: copy openings, minutes_left: @free[ahead] }
-  for bid in bids.sorted_by(bid => bid.dryness.reserve()) {
-    is_due = bid.dryness.is_too_dry()
-    minutes = if is_due { min(bid.minutes, day.minutes_left) } else { 0 }
-    day.closings[bid.at] = @closing(bid, minutes)
-    day.minutes_left -= minutes
-    if not is_due { day.not_due.push(bid) }
+  unwatered = @unwatered(ahead, openings)
+  closings = unwatered.map(it => it.entry.closing())
+  var day = TrialDay { ahead, closings, minutes_left: @free[ahead] }
+  for bid in @queue(ahead, unwatered, runs_early: false) {
+    if day.minutes_left == 0 { break }
+    @serve(edit day, bid)
   }
 
   day
 }
 
-fn Sharers.bid(self, at: Size, ahead: Size, opening: SoilWater) -> Bid {
-  Plot { evidence, outlook, .. } = @plots[at]
-  prospect = outlook.prospects[ahead]
-  unwatered = prospect.settle(opening)
-  wanted = outlook.water_to_fill(ahead, unwatered)
-  Bid {
-    at,
-    ahead,
-    opening,
-    dryness: Dryness { water: unwatered.closing_mm, refill_point: prospect.refill_point() },
-    minutes: pumping.minutes_to_set(
-      evidence.field,
-      evidence.pump.liters_per_minute,
-      evidence.pump.step_minutes,
-      wanted,
-      unwatered.room(),
-    ),
-  }
+// What the fields that aren't due would ask for if they ran early.
+fn Sharers.early_bids(self, ahead: Size, openings: [SoilWater]) -> List<Bid> {
+  @queue(ahead, @unwatered(ahead, openings), runs_early: true).filter(bid => not bid.is_due)
 }
 
-// How the bidder ends its day if it gets these minutes.
-fn Sharers.closing(self, bid: Bid, minutes: Int) -> SoilWater {
-  Plot { evidence, outlook, .. } = @plots[bid.at]
-  water = evidence.field.depth_of(minutes * evidence.pump.liters_per_minute)
-  outlook.prospects[bid.ahead].settle(bid.opening, water).closing()
+fn Sharers.unwatered(self, ahead: Size, openings: [SoilWater]) -> List<Unwatered> {
+  List.filled_by(@plots.size, at => {
+    opening = openings[at]
+    Unwatered { opening, entry: @plots[at].outlook.prospects[ahead].settle(opening) }
+  })
+}
+
+// A bid for each field that wants water, most urgent first. A stopped pump has no queue.
+fn Sharers.queue(self, ahead: Size, unwatered: [Unwatered], runs_early: Bool) -> List<Bid> {
+  if @free[ahead] == 0 { return [] }
+
+  var bids = List<Bid>()
+  bids.reserve(@plots.size)
+  for at, plot in @plots {
+    Thirst { wanted, room, dryness } = plot.thirst(ahead, unwatered[at].entry, runs_early)
+    if wanted == 0 { continue }
+
+    Evidence { field, pump, .. } = plot.evidence.value
+    minutes = pumping.minutes_to_set(field, pump.liters_per_minute, pump.step_minutes, wanted, room)
+    bids.push(Bid {
+      at,
+      opening: unwatered[at].opening,
+      minutes,
+      is_due: dryness.is_too_dry(),
+      place: pumping.place_in_queue(dryness, at),
+    })
+  }
+
+  bids.sort_by(bid => bid.place)
+  bids
+}
+
+fn Sharers.minutes_granted(self, day: TrialDay, bid: Bid) -> Int {
+  pumping.minutes_granted(bid.minutes, day.minutes_left, @plots[bid.at].evidence.pump.step_minutes)
+}
+
+// Gives the bidder what the pump has for it, which may be nothing.
+fn Sharers.serve(self, edit day: TrialDay, bid: Bid) {
+  minutes = @minutes_granted(day, bid)
+  if minutes == 0 { return }
+
+  plot = @plots[bid.at]
+  entry = plot.outlook.prospects[day.ahead].settle(bid.opening, plot.water_from(minutes))
+  day.closings[bid.at] = entry.closing()
+  day.minutes_left -= minutes
 }

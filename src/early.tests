@@ -1,6 +1,7 @@
 import ./advice { Advice, Farm }
 import ./crops { Stage }
 import ./farm { HoursPerDay, Pump, StepMinutes }
+import ./histories { Sketch }
 import ./records { DayRecords, Watering }
 import ./samples { at, grass, june, listed, maize_field, planting_of, warm, watering, well }
 import ./season { Planting }
@@ -140,4 +141,28 @@ test "the last check refuses an outlook that's further below its refill point on
   usual = farm_with(["a"], stopped).with_water_early_off().advise(june(1)).fields[0].outlook
   expect is_no_drier(watered, usual) and is_no_drier(usual, usual)
   expect not is_no_drier(usual, watered) and not is_no_drier(watered[..3], usual)
+}
+
+// Each day is given the early runs that the plan has, whether or not the trials would choose them.
+test "a trial shares a pump's time as the plan does" (sketch: Sketch) {
+  history = histories.each_kind(sketch)
+  usual = advice.plan_with_no_early_runs(history.farm(), history.today)
+  for planned in [usual, add_runs(usual)] {
+    for pump, on_pump in planned.plots.group_by(plot => plot.evidence.field.pump) {
+      sharers = Sharers(planned, pump, on_pump)
+      plots = sharers.plots
+      var openings = plots.map(plot => plot.outlook.so_far.corrected_opening())
+      for ahead, rota in planned.rotas {
+        var day = sharers.water_due_fields(ahead, openings)
+        for bid in sharers.early_bids(ahead, openings) {
+          if rota.runs.any(run => run.field == plots[bid.at].name) { sharers.serve(edit day, bid) }
+        }
+
+        expect day.closings == plots.map(plot => plot.outlook.planned[ahead].account.closing())
+        expect sharers.free[ahead] - day.minutes_left
+          == rota.runs.sum(run => if run.pump == pump { run.minutes } else { 0 })
+        openings = day.closings
+      }
+    }
+  }
 }

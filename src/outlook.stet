@@ -14,6 +14,10 @@ pub data Prospect { date: Date, stage: Stage, conditions: Conditions }
 
 pub fn Prospect.refill_point(self) -> Level { @stage.refill_point(@conditions.capacity) }
 
+pub fn Prospect.dryness(self, entry: Entry) -> Dryness {
+  Dryness { water: entry.closing_mm, refill_point: @refill_point() }
+}
+
 // The day's entry, if it opens like this and gets this much more watering.
 pub fn Prospect.settle(self, opening: SoilWater, watering: Depth = 0) -> Entry {
   balance.settle(opening, Conditions { ..@conditions, watering: @conditions.watering + watering })
@@ -26,7 +30,7 @@ pub fn PlannedDay.is_too_dry(self) -> Bool { @account.closing_mm < @refill_point
 
 pub fn PlannedDay.shortfall(self) -> Mm { max(@refill_point_mm - @account.closing_mm, 0) }
 
-pub fn PlannedDay.dryness(self) -> Dryness {
+spec fn PlannedDay.dryness(self) -> Dryness {
   Dryness { water: @account.closing_mm, refill_point: @refill_point_mm }
 }
 
@@ -149,17 +153,16 @@ pub fn Outlook.next_day(self, watering: Depth = 0) -> PlannedDay {
   }
 }
 
-// The water to put on in the next day, if that would end too dry or is to have an early run.
-pub fn Outlook.water_wanted(self, runs_early: Bool = false) -> Depth? {
-  unwatered = @next_day()
-  if not unwatered.is_too_dry() and not runs_early { return none }
-  @water_to_fill(@planned.size, unwatered.account)
+// The water to put on in the day that's `ahead` of today, if that would end too dry or is to have
+// an early run. `unwatered` is that day's entry with no run.
+pub fn Outlook.water_wanted(self, ahead: Size, unwatered: Entry, runs_early: Bool) -> Depth? {
+  if not @prospects[ahead].dryness(unwatered).is_too_dry() and not runs_early { return none }
+  @water_to_fill(ahead, unwatered)
 }
 
-// What a run should put on in the day that's `ahead` of today, given that day's entry with no run.
 // It's enough to fill the soil, less the rain that's coming, but at least enough to see the crop
 // through the day.
-pub fn Outlook.water_to_fill(self, ahead: Size, unwatered: Entry) -> Depth {
+fn Outlook.water_to_fill(self, ahead: Size, unwatered: Entry) -> Depth {
   claim result.units
     >= unwatered.room().units - rain_on(@prospects, ahead + 1) - rain_on(@prospects, ahead + 2)
 
@@ -181,7 +184,8 @@ pub fn Outlook.plan_day(edit self, watering: Depth) -> PlannedDay {
   claim result.without_run(earlier) == (old self).next_day().dryness()
 
   // The water that's wanted is enough.
-  claim if (old self).water_wanted() returns wanted {
+  spec unwatered = (old self).next_day().account
+  claim if (old self).water_wanted(old @planned.size, unwatered, runs_early: false) returns wanted {
     watering < (wanted else 0) or not result.is_too_dry()
   }
 

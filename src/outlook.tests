@@ -15,41 +15,45 @@ fn outlook(rains: [Rain], today: DayRecords = DayRecords {}) -> Outlook {
   Outlook(planting, planting.season(weather, day(4))[4], forecast[1..])
 }
 
+fn Outlook.wanted_today(self, runs_early: Bool = false) -> Depth? {
+  @water_wanted(0, @next_day().account, runs_early)
+}
+
 test "a dry field wants filling, less the rain of the next two days" {
-  expect outlook([0]).water_wanted() == 41
-  expect outlook([0, 5, 10, 20]).water_wanted() == 26
+  expect outlook([0]).wanted_today() == 41
+  expect outlook([0, 5, 10, 20]).wanted_today() == 26
 }
 
 test "rain tomorrow doesn't leave the crop short today" {
-  expect outlook([0, 90]).water_wanted() == 7
+  expect outlook([0, 90]).wanted_today() == 7
 }
 
 test "an empty soil wants the day's use on top of its refill point" {
   var planting = maize_field()
   planting.field.moisture_at_planting_percent = 10
   today = planting.season(warm_spell(1), day(0))[0]
-  expect Outlook(planting, today, [(day(1), Weather { ..warm, rain_mm: 90 })]).water_wanted()
+  expect Outlook(planting, today, [(day(1), Weather { ..warm, rain_mm: 90 })]).wanted_today()
     == 27.5
 }
 
 test "a field that would end the day at its refill point wants nothing" {
-  expect outlook([7]).water_wanted() is none
-  expect outlook([6.9]).water_wanted() == 34.1
+  expect outlook([7]).wanted_today() is none
+  expect outlook([6.9]).wanted_today() == 34.1
 }
 
 test "a field that isn't due can be filled too, unless the coming rain would fill it" {
   outlooks = [outlook([10]), outlook([10, 4]), outlook([10, 90])]
-  expect outlooks.map(it => it.water_to_fill(0, it.next_day().account)) == [31, 27, 0]
+  expect outlooks.map(it => it.wanted_today(runs_early: true)) == [31, 27, 0]
 }
 
 test "today's gauge isn't added to today's forecast" {
-  expect outlook([4], DayRecords { rain_mm: 3 }).water_wanted() == 37
-  expect outlook([4], DayRecords { rain_mm: 6 }).water_wanted() == 35
+  expect outlook([4], DayRecords { rain_mm: 3 }).wanted_today() == 37
+  expect outlook([4], DayRecords { rain_mm: 6 }).wanted_today() == 35
 }
 
 test "today's watering and sensor correction each count once" {
-  expect outlook([0], DayRecords { waterings: [watering(50)] }).water_wanted() == 37
-  expect outlook([0], DayRecords { readings: [reading(6, 18.6)] }).water_wanted() == 46
+  expect outlook([0], DayRecords { waterings: [watering(50)] }).wanted_today() == 37
+  expect outlook([0], DayRecords { readings: [reading(6, 18.6)] }).wanted_today() == 46
 }
 
 test "a forecast that comes true gives the account that was planned" {

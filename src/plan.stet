@@ -1,10 +1,12 @@
 // Plans a farm's pumping a day at a time, and carries each field's outlook forward by its share.
 import time { Date }
+import ./balance { Entry }
+import ./dryness { Dryness }
 import ./evidence { Evidence }
 import ./outlook { Outlook, PlannedDay, come_after, rain_on, recorded }
 import ./pumping { Need, Rota, Run, depth, fits, minutes_for }
 import ./season { Planting }
-import ./units { Minutes }
+import ./units { Depth, Minutes }
 import ./weather { Weather }
 
 // What a field asked for on one day, and the pump time that it got.
@@ -81,21 +83,38 @@ fn Plot.restarted(self) -> Plot {
 }
 
 // A stage that allows 100% depletion has no refill point, and is never watered.
-pub fn Plot.may_run_early(self, ahead: Size) -> Bool {
+fn Plot.may_run_early(self, ahead: Size) -> Bool {
   @evidence.pump.water_early and @outlook.prospects[ahead].refill_point() > 0
 }
 
+// The part of a Need that depends on the day.
+pub data Thirst { wanted: Depth, room: Depth, dryness: Dryness }
+
+// What the field asks for on the day that's `ahead` of today, given that day's entry with no run.
+pub fn Plot.thirst(self, ahead: Size, unwatered: Entry, runs_early: Bool) -> Thirst {
+  Thirst {
+    wanted: @outlook.water_wanted(ahead, unwatered, runs_early and @may_run_early(ahead)) else 0,
+    room: unwatered.room(),
+    dryness: @outlook.prospects[ahead].dryness(unwatered),
+  }
+}
+
 fn Plot.need(self, runs_early: Bool) -> Need {
-  unwatered = @outlook.next_day()
+  Thirst { wanted, room, dryness } = @thirst(@turns.size, @outlook.next_day().account, runs_early)
   Need {
     name: @name,
     field: @evidence.field,
     liters_per_minute: @evidence.pump.liters_per_minute,
     step_minutes: @evidence.pump.step_minutes,
-    wanted: @outlook.water_wanted(runs_early and @may_run_early(@turns.size)) else 0,
-    room: unwatered.account.room(),
-    dryness: unwatered.dryness(),
+    wanted,
+    room,
+    dryness,
   }
+}
+
+// What a run of this length puts on the field.
+pub fn Plot.water_from(self, minutes: Minutes) -> Depth {
+  @evidence.field.depth_of(minutes * @evidence.pump.liters_per_minute)
 }
 
 fn Plot.take_turn(edit self, runs_early: Bool, minutes: Minutes) {
@@ -104,7 +123,7 @@ fn Plot.take_turn(edit self, runs_early: Bool, minutes: Minutes) {
   claim runs_early or not @turns[@turns.size - 1].is_early()
 
   need = @need(runs_early)
-  water = need.field.depth_of(minutes * need.liters_per_minute)
+  water = @water_from(minutes)
   prove if minutes >= need.minutes() and fits(need, minutes + need.step_minutes, need.room) {
     water >= need.wanted
   }

@@ -20,7 +20,11 @@ pub spec fn is_more_urgent(a: Need, b: Need) -> Bool {
   is_drier(a.dryness, b.dryness) or not is_drier(b.dryness, a.dryness) and a.name < b.name
 }
 
-// A field's turn at its pump. It has no minutes if nothing could be done for the field.
+// The order in which fields get a pump's time, lowest first. `name` is the field's name, or a
+// number that sorts as its name does.
+pub fn place_in_queue<N>(dryness: Dryness, take name: N) -> (Int, N) { (dryness.reserve(), name) }
+
+// What a field gets from its pump. It has no minutes if nothing could be done for the field.
 pub data Run is Json {
   date: Date,
   field: Text,
@@ -69,8 +73,13 @@ pub fn minutes_to_set(
   steps * step_minutes
 }
 
+// What a field that asks for these minutes gets, when its turn comes and its pump has `left`.
+pub fn minutes_granted(asked: Int, left: Minutes, step_minutes: StepMinutes) -> Int {
+  min(asked, in_whole_steps(left, step_minutes))
+}
+
 // The part of a pump's time that its timer can be set to.
-pub fn in_whole_steps(minutes: Minutes, step_minutes: StepMinutes) -> Minutes {
+fn in_whole_steps(minutes: Minutes, step_minutes: StepMinutes) -> Minutes {
   claim result % step_minutes == 0 and result <= minutes < result + step_minutes
 
   minutes / step_minutes * step_minutes
@@ -182,7 +191,7 @@ fn by_urgency(needs: [Need]) -> List<Need> {
     dryness.reserve_is_exact(a, b)
   }
 
-  needs.sorted_by(need => (need.dryness.reserve(), need.name[..]))
+  needs.sorted_by(need => place_in_queue(need.dryness, need.name[..]))
 }
 
 // Returns a run for each need. The needs come most urgent first, and `free` has the minutes that
@@ -230,7 +239,7 @@ pub fn share_out(date: Date, needs: [Need], free: Map<Text, Minutes>) -> List<Ru
 
     pump = need.field.pump
     available = left.get(pump) else panic("a field's pump exists")
-    minutes = min(need.minutes(), in_whole_steps(available, need.step_minutes))
+    minutes = minutes_granted(need.minutes(), available, need.step_minutes)
     left[pump] = available - minutes
     runs.push(Run {
       date,
