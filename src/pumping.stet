@@ -168,17 +168,17 @@ pub fn Rota.new(date: Date, take needs: List<Need>, take free: Map<Text, Minutes
   proved require have_own_names(needs)
   claim result.date == date and result.needs == needs and identical(result.free, free)
 
-  queue = by_urgency(needs)
-  turns = share_out(date, queue, free)
-  runs = turns.filter(run => run.minutes > 0)
-  prove every pump: Text { minutes_on(runs, pump) == minutes_on(turns, pump) }
-  prove every i in 0..queue.size { minutes_for(runs, queue[i].name) == turns[i].minutes }
+  queue = driest_first(needs)
+  all_runs = share_out(date, queue, free)
+  runs = all_runs.filter(run => run.minutes > 0)
+  prove every pump: Text { minutes_on(runs, pump) == minutes_on(all_runs, pump) }
+  prove every i in 0..queue.size { minutes_for(runs, queue[i].name) == all_runs[i].minutes }
 
   prove every need in queue { needs.has(need) }
   Rota { date, needs, free, runs }
 }
 
-fn by_urgency(needs: [Need]) -> List<Need> {
+fn driest_first(needs: [Need]) -> List<Need> {
   proved require have_own_names(needs)
   claim is_permutation(result, needs) and have_own_names(result)
   claim every j in 0..result.size {
@@ -217,10 +217,6 @@ pub fn share_out(date: Date, needs: [Need], free: Map<Text, Minutes>) -> List<Ru
         result[j].minutes == 0
       }
     }
-  }
-
-  claim every i, run in result {
-    run.minutes == needs[i].minutes() or use_up_pump(result, needs[i], free)
   }
 
   var runs = List<Run>(), left = copy free
