@@ -14,8 +14,8 @@ pub data Sensed {
 // Water that has drained below the roots, and that they haven't reached yet.
 pub type Drained = Mm where it >= 0
 
-// What one day hands on to the next.
-pub data SoilWater { roots: RootZone, below: Drained = 0 }
+// The water in a field's soil, around the roots and below them.
+pub data SoilWater { root_zone: RootZone, below: Drained = 0 }
 
 // What happens to a field in one day.
 pub data Conditions {
@@ -55,8 +55,8 @@ pub Entry is Equal
 pub fn Entry.closing(self) -> SoilWater {
   claim result.below == @below + @drainage_mm  // Only drainage adds to it, and only once.
 
-  roots = RootZone { water: @closing_mm, capacity: @capacity_mm }
-  SoilWater { roots, below: @below + @drainage_mm }
+  root_zone = RootZone { water: @closing_mm, capacity: @capacity_mm }
+  SoilWater { root_zone, below: @below + @drainage_mm }
 }
 
 // Water carries over from one day to the next, and changes with the roots only if the capacity
@@ -68,7 +68,7 @@ pub spec fn Entry.follows(self, before: Entry) -> Bool {
 // Rule 13. Soil that the roots newly reach has what it held at planting, which is `reached`. Any
 // more comes out of the water below, and none is left there while that soil has room.
 pub spec fn Entry.takes_up(self, opening: SoilWater, reached: Depth) -> Bool {
-  room = @capacity_mm.units - opening.roots.capacity.units
+  room = @capacity_mm.units - opening.root_zone.capacity.units
   taken = opening.below.units - @below.units
   if room <= 0 { return taken == 0 }
   taken >= 0
@@ -85,12 +85,12 @@ pub spec fn Entry.is_corrected_by(self, sensed: Sensed?, demand: Demand) -> Bool
 // The soil before the day's rain, watering and use.
 pub fn Entry.corrected_opening(self) -> SoilWater {
   water = @opening_mm + @root_change_mm + @sensor_correction_mm
-  SoilWater { roots: RootZone { water, capacity: @capacity_mm }, below: @below }
+  SoilWater { root_zone: RootZone { water, capacity: @capacity_mm }, below: @below }
 }
 
 // The soil's remaining capacity. It doesn't count on the day's use, so this much fits at any hour.
 pub fn Entry.room(self) -> Depth {
-  max(@capacity_mm - @corrected_opening().roots.water - @rain_mm - @watering_mm, 0)
+  max(@capacity_mm - @corrected_opening().root_zone.water - @rain_mm - @watering_mm, 0)
 }
 
 // Water that's within the room isn't wasted: the day drains no more than it would have without it.
@@ -104,24 +104,24 @@ pub proof fn room_never_drains(opening: SoilWater, day: Conditions, watered: Con
 
 pub fn settle(opening: SoilWater, day: Conditions) -> Entry {
   // The entry shows what it was given, so a correction can't hide in another line.
-  claim result.opening_mm == opening.roots.water and result.capacity_mm == day.capacity
+  claim result.opening_mm == opening.root_zone.water and result.capacity_mm == day.capacity
   claim result.rain_mm == day.rain and result.watering_mm == day.watering
   claim result.crop_use_mm == day.demand
     or result.crop_use_mm < day.demand and result.closing_mm == 0
-  claim if day.capacity == opening.roots.capacity { result.root_change_mm == 0 }
+  claim if day.capacity == opening.root_zone.capacity { result.root_change_mm == 0 }
   claim if day.sensed is none { result.sensor_correction_mm == 0 }
   claim result.is_corrected_by(day.sensed, day.demand)
   claim result.takes_up(opening, day.reached)
 
   change = root_change(opening, day)
-  start = opening.roots.water + change
+  start = opening.root_zone.water + change
   correction = sensor_correction(start, day.sensed, day.demand, day.rain)
   supply = start + correction + day.rain + day.watering
   crop_use = min(day.demand, supply)
   closing = min(supply - crop_use, day.capacity)
 
   Entry {
-    opening_mm: opening.roots.water,
+    opening_mm: opening.root_zone.water,
     root_change_mm: change,
     sensor_correction_mm: correction,
     rain_mm: day.rain,
@@ -137,7 +137,7 @@ pub fn settle(opening: SoilWater, day: Conditions) -> Entry {
 // Soil that the roots newly reach has what it held at planting, and as much drained water as fits.
 // Soil that they leave is taken to be as moist as the rest.
 fn root_change(opening: SoilWater, day: Conditions) -> Mm {
-  RootZone { water, capacity } = opening.roots
+  RootZone { water, capacity } = opening.root_zone
   if day.capacity >= capacity {
     return min(day.reached + opening.below, day.capacity - capacity)
   }
@@ -163,7 +163,7 @@ pub fn Account.new(at_planting: RootZone) -> Account { Account { at_planting } }
 
 // What the next day opens with.
 pub fn Account.latest(self) -> SoilWater {
-  @entries.last()?.closing() else SoilWater { roots: @at_planting }
+  @entries.last()?.closing() else SoilWater { root_zone: @at_planting }
 }
 
 pub fn Account.add_day(edit self, day: Conditions) -> Entry {

@@ -1,4 +1,4 @@
-const half_full = SoilWater { roots: RootZone { water: 50, capacity: 100 } }
+const half_full = SoilWater { root_zone: RootZone { water: 50, capacity: 100 } }
 const dry_day = Conditions { capacity: 100, demand: 5 }
 
 test "rain and watering add water, and what doesn't fit drains" {
@@ -14,7 +14,7 @@ test "the most rain and the most watering can drain together" {
 }
 
 test "a crop can't use water that isn't there" {
-  entry = settle(SoilWater { roots: RootZone { water: 1.2, capacity: 100 } }, dry_day)
+  entry = settle(SoilWater { root_zone: RootZone { water: 1.2, capacity: 100 } }, dry_day)
   expect entry.crop_use_mm == 1.2 and entry.closing_mm == 0
 }
 

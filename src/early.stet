@@ -106,7 +106,7 @@ fn Sharers.shortfalls_after(self, take day: TrialDay) -> List<Mm> {
     day = @water_due_fields(later, day.closings)
     for at, plot in @plots {
       refill_point = plot.outlook.prospects[later].refill_point()
-      shortfalls.push(max(refill_point - day.closings[at].roots.water, 0))
+      shortfalls.push(max(refill_point - day.closings[at].root_zone.water, 0))
     }
   }
 

@@ -7,7 +7,7 @@ import time { Date }
 import ./balance { Account, Conditions, Entry, Sensed }
 import ./crops { Crop, DegreeDays, Stage }
 import ./farm { Field }
-import ./progress { Progress }
+import ./watering_progress { WateringProgress }
 import ./records { DayRecords, Watering }
 import ./sensors { Distrusted, Reading, Sample, Screen, SensorRules }
 import ./soils { Soil }
@@ -122,28 +122,28 @@ fn Planting.settle_day(
     @sensed(
       result.stage.root_depth_mm,
       result.readings_used,
-      Progress(@field, @waterings_before(date), records.waterings),
+      WateringProgress(@field, @waterings_before(date), records.waterings),
     ),
     result.stage.demand(weather.et0_mm),
   )
   claim result.date == date and account.entries == old account.entries + [result.account]
 
   stage = @crop.stage_at(degree_days)
-  roots = stage.root_depth_mm
+  root_depth = stage.root_depth_mm
   rain = measured_rain(records, weather)
-  progress = Progress(@field, @waterings_before(date), records.waterings)
+  progress = WateringProgress(@field, @waterings_before(date), records.waterings)
 
-  readings_distrusted = screen.admit_all(samples(records.readings, roots, rain, progress))
+  readings_distrusted = screen.admit_all(samples(records.readings, root_depth, rain, progress))
   readings_used = screen.readings_used()
-  screen.end_day(soils.wetting(roots, rain + progress.whole_day()))
+  screen.end_day(soils.wetting(root_depth, rain + progress.all_water_by_end_of_day()))
 
   entry = account.add_day(Conditions {
-    capacity: @soil.capacity(roots),
+    capacity: @soil.capacity(root_depth),
     demand: stage.demand(weather.et0_mm),
-    reached: @water_reached(roots_before, roots),
+    reached: @water_reached(roots_before, root_depth),
     rain,
     watering: @field.depth_of(records.liters()),
-    sensed: @sensed(roots, readings_used, progress),
+    sensed: @sensed(root_depth, readings_used, progress),
   })
 
   Day {
@@ -159,8 +159,8 @@ fn Planting.settle_day(
 }
 
 // What the soil that roots newly reach held at planting.
-pub fn Planting.water_reached(self, before: RootDepth, roots: RootDepth) -> Depth {
-  @soil.water_reached(before, roots, @field.moisture_at_planting_percent)
+pub fn Planting.water_reached(self, before: RootDepth, root_depth: RootDepth) -> Depth {
+  @soil.water_reached(before, root_depth, @field.moisture_at_planting_percent)
 }
 
 // Those that began the day before, even if that's before planting.
@@ -171,9 +171,17 @@ fn Planting.waterings_before(self, date: Date) -> [Watering] {
 }
 
 // All of the day's rain may have come before a reading.
-fn samples(readings: [Reading], roots: RootDepth, rain: Depth, progress: Progress) -> List<Sample> {
+fn samples(
+  readings: [Reading],
+  root_depth: RootDepth,
+  rain: Depth,
+  progress: WateringProgress,
+) -> List<Sample> {
   readings.map(reading => {
-    Sample { reading, wetting: soils.wetting(roots, rain + progress.since_midnight(reading.time)) }
+    Sample {
+      reading,
+      wetting: soils.wetting(root_depth, rain + progress.all_water_by(reading.time)),
+    }
   })
 }
 
@@ -183,12 +191,17 @@ fn Planting.moisture(self, used: [Reading]) -> Moisture? {
 
 // The account already has all of yesterday's waterings, so what they had still to put on is added
 // to what was found.
-fn Planting.sensed(self, roots: RootDepth, used: [Reading], progress: Progress) -> Sensed? {
-  found = @soil.root_zone(roots, try @moisture(used))
-  to_come = mean(used.map(reading => progress.to_come(reading.time)))
+fn Planting.sensed(
+  self,
+  root_depth: RootDepth,
+  used: [Reading],
+  progress: WateringProgress,
+) -> Sensed? {
+  found = @soil.root_zone(root_depth, try @moisture(used))
+  to_come = mean(used.map(reading => progress.overnight_water_after(reading.time)))
   Sensed {
     water: min(found.water + to_come, found.capacity),
-    watering_seen: mean(used.map(reading => progress.seen(reading.time))),
+    watering_seen: mean(used.map(reading => progress.todays_water_by(reading.time))),
     weight: @rules.correction_percent,
   }
 }

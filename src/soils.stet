@@ -12,8 +12,8 @@ pub data RootZone { water: Mm, capacity: Mm } where 0 <= water <= capacity and 0
 
 pub type Capacity = Mm where 0 < it <= 5_000
 
-pub fn Soil.capacity(self, roots: RootDepth) -> Capacity {
-  water_in(roots, @field_capacity_percent - @wilting_point_percent)
+pub fn Soil.capacity(self, root_depth: RootDepth) -> Capacity {
+  water_in(root_depth, @field_capacity_percent - @wilting_point_percent)
 }
 
 // Soil that's wetter than its field capacity counts as full, since the excess drains. Soil that's
@@ -32,23 +32,32 @@ pub fn Soil.mean_moisture(self, moistures: [Points]) -> Moisture? {
   total.div(moistures.size, :half_even)
 }
 
-pub fn Soil.root_zone(self, roots: RootDepth, moisture: Moisture) -> RootZone {
-  water = water_in(roots, @held(moisture) - @wilting_point_percent)
-  RootZone { water, capacity: @capacity(roots) }
+pub fn Soil.root_zone(self, root_depth: RootDepth, moisture: Moisture) -> RootZone {
+  water = water_in(root_depth, @held(moisture) - @wilting_point_percent)
+  RootZone { water, capacity: @capacity(root_depth) }
 }
 
 // The water in the soil that roots reach between these two depths. It's the difference of two root
 // zones, so that rounding doesn't leave a full soil short of full.
-pub fn Soil.water_reached(self, before: RootDepth, roots: RootDepth, moisture: Moisture) -> Depth {
+pub fn Soil.water_reached(
+  self,
+  before: RootDepth,
+  root_depth: RootDepth,
+  moisture: Moisture,
+) -> Depth {
   // It's that soil's own water, rounded up or down.
   spec held = min(max(moisture.units, @wilting_point_percent.units), @field_capacity_percent.units)
-  spec hundredths = (held - @wilting_point_percent.units) * max(roots - before, 0)
+  spec hundredths = (held - @wilting_point_percent.units) * max(root_depth - before, 0)
   claim hundredths - 100 < result.units * 100 < hundredths + 100
 
-  max(@root_zone(roots, moisture).water - @root_zone(before, moisture).water, 0)
+  max(@root_zone(root_depth, moisture).water - @root_zone(before, moisture).water, 0)
 }
 
-fn water_in(roots: RootDepth, moisture: Moisture) -> Mm { Mm.units(moisture.units * roots / 100) }
+fn water_in(root_depth: RootDepth, moisture: Moisture) -> Mm {
+  Mm.units(moisture.units * root_depth / 100)
+}
 
 // How far this much water would raise the moisture around the roots, if none drained.
-pub fn wetting(roots: RootDepth, water: Mm) -> Points { Points.units(water.units * 100 / roots) }
+pub fn wetting(root_depth: RootDepth, water: Mm) -> Points {
+  Points.units(water.units * 100 / root_depth)
+}

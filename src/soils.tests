@@ -12,8 +12,8 @@ expect loam.mean_moisture([20, 31]) == 25 and loam.mean_moisture([4, 22, 60]) ==
 
 test "any soil is full at field capacity and empty at its wilting point" (
   soil: Soil,
-  roots: RootDepth,
+  root_depth: RootDepth,
 ) {
-  expect soil.root_zone(roots, soil.field_capacity_percent).water == soil.capacity(roots)
-  expect soil.root_zone(roots, soil.wilting_point_percent).water == 0
+  expect soil.root_zone(root_depth, soil.field_capacity_percent).water == soil.capacity(root_depth)
+  expect soil.root_zone(root_depth, soil.wilting_point_percent).water == 0
 }

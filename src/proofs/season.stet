@@ -47,11 +47,12 @@ pub fn distrusted_reading_changes_nothing(
     roots_before,
   )
 
-  spec roots = with_it.stage.root_depth_mm
+  spec root_depth = with_it.stage.root_depth_mm
   spec rain = measured_rain(records, weather)
-  spec progress = Progress(planting.field, planting.waterings_before(date), records.waterings)
-  spec all = samples(records.readings, roots, rain, progress)
-  prove samples(fewer.readings, roots, rain, progress) == all[..at] + all[at + 1..]
+  spec progress =
+    WateringProgress(planting.field, planting.waterings_before(date), records.waterings)
+  spec all = samples(records.readings, root_depth, rain, progress)
+  prove samples(fewer.readings, root_depth, rain, progress) == all[..at] + all[at + 1..]
   prove every i, sample in all { sample.reading != reading or i == at }
 
   proof_only(
@@ -109,27 +110,35 @@ pub fn later_watering_changes_nothing(
     timeline.pumped_by(records.waterings, ms) == timeline.pumped_by(fewer.waterings, ms)
   }
 
-  spec roots = with_it.stage.root_depth_mm
+  spec root_depth = with_it.stage.root_depth_mm
   spec rain = measured_rain(records, weather)
-  spec all = Progress(planting.field, planting.waterings_before(date), records.waterings)
-  spec others = Progress(planting.field, planting.waterings_before(date), fewer.waterings)
-  prove every reading in records.readings { all.seen(reading.time) == others.seen(reading.time) }
+  spec all = WateringProgress(planting.field, planting.waterings_before(date), records.waterings)
+  spec others = WateringProgress(planting.field, planting.waterings_before(date), fewer.waterings)
   prove every reading in records.readings {
-    all.since_midnight(reading.time) == others.since_midnight(reading.time)
+    all.todays_water_by(reading.time) == others.todays_water_by(reading.time)
   }
 
-  prove samples(records.readings, roots, rain, all)
-    == samples(records.readings, roots, rain, others)
+  prove every reading in records.readings {
+    all.all_water_by(reading.time) == others.all_water_by(reading.time)
+  }
+
+  prove samples(records.readings, root_depth, rain, all)
+    == samples(records.readings, root_depth, rain, others)
   prove with_it.readings_distrusted == without_it.readings_distrusted
   prove with_it.readings_used == without_it.readings_used
 
   // The readings used are among those, so they sense the same too.
   spec used = with_it.readings_used
   prove every reading in used { records.readings.has(reading) }
-  prove every reading in used { all.seen(reading.time) == others.seen(reading.time) }
-  prove used.map(it => all.seen(it.time)) == used.map(it => others.seen(it.time))
-  prove used.map(it => all.to_come(it.time)) == used.map(it => others.to_come(it.time))
-  prove planting.sensed(roots, used, all) == planting.sensed(roots, used, others)
+  prove every reading in used {
+    all.todays_water_by(reading.time) == others.todays_water_by(reading.time)
+  }
+
+  prove used.map(it => all.todays_water_by(it.time))
+    == used.map(it => others.todays_water_by(it.time))
+  prove used.map(it => all.overnight_water_after(it.time))
+    == used.map(it => others.overnight_water_after(it.time))
+  prove planting.sensed(root_depth, used, all) == planting.sensed(root_depth, used, others)
   prove with_it.account.root_change_mm == without_it.account.root_change_mm
 
   with_it.readings_used == without_it.readings_used
