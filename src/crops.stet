@@ -50,6 +50,16 @@ pub fn Crop.stage_at(self, warmth: DegreeDays) -> Stage {
     else panic("the first stage starts at 0")
 }
 
+// How far a crop has grown when a day begins.
+pub data Growth {
+  degree_days: DegreeDays,
+  root_depth: RootDepth,  // The day before's, which the day's own stage may change.
+}
+
+pub fn Crop.growth_at_planting(self) -> Growth {
+  Growth { degree_days: 0, root_depth: @stage_at(0).root_depth_mm }
+}
+
 // What the crop uses in a day if the soil has it.
 pub fn Stage.demand(self, et0: Et0) -> Demand {
   Mm.units((et0.units * @water_use_factor.units + 50) / 100)

@@ -1,7 +1,7 @@
 // Carries one field's account forward through the forecast, a day at a time, starting with today.
 import time { Date }
 import ./balance { Conditions, Entry, SoilWater }
-import ./crops { Stage }
+import ./crops { Growth, Stage }
 import ./dryness { Dryness, Level }
 import ./season { Day, Planting }
 import ./units { Depth, Mm }
@@ -106,14 +106,17 @@ pub fn Outlook.new(planting: Planting, today: Day, coming: [(Date, Weather)]) ->
   claim result.today == today.date and result.so_far == today.account and result.planned.is_empty()
   claim result.prospects.size == coming.size + 1
 
-  Planting { soil, crop, .. } = planting
   so_far = today.account
+
+  // The outlook opens after today's root change, so the roots are already at today's depth.
+  var growth = Growth { degree_days: today.degree_days, root_depth: today.stage.root_depth_mm }
+  (_, dry_today) = planting.grow(edit growth, today.weather)
 
   // What the gauge has caught today is part of today's forecast, and doesn't come on top of it.
   forecast_rain: Depth = if today.weather.source is :forecast { today.weather.rain_mm } else { 0 }
   rest_of_today = Conditions {
     capacity: so_far.capacity_mm,
-    demand: today.stage.demand(today.weather.et0_mm),
+    demand: dry_today.demand,
     rain: max(so_far.rain_mm, forecast_rain),
     watering: so_far.watering_mm,
   }
@@ -121,19 +124,10 @@ pub fn Outlook.new(planting: Planting, today: Day, coming: [(Date, Weather)]) ->
   var prospects: List<Prospect> = [
     Prospect { date: today.date, stage: today.stage, conditions: rest_of_today },
   ]
-  var degree_days = today.degree_days + crop.warmth(today.weather.low_c, today.weather.high_c)
   for (date, weather) in coming {
-    stage = crop.stage_at(degree_days)
-    roots_before = prospects[prospects.size - 1].stage.root_depth_mm
-    conditions = Conditions {
-      capacity: soil.capacity(stage.root_depth_mm),
-      demand: stage.demand(weather.et0_mm),
-      reached: planting.water_reached(roots_before, stage.root_depth_mm),
-      rain: weather.rain_mm,
-    }
-
+    (stage, dry_day) = planting.grow(edit growth, weather)
+    conditions = Conditions { ..dry_day, rain: weather.rain_mm }
     prospects.push(Prospect { date, stage, conditions })
-    degree_days += crop.warmth(weather.low_c, weather.high_c)
   }
 
   Outlook { today: today.date, so_far, prospects }

@@ -5,7 +5,7 @@ part proofs/season
 import json { Json }
 import time { Date }
 import ./balance { Account, Conditions, Entry, Sensed }
-import ./crops { Crop, DegreeDays, Stage }
+import ./crops { Crop, DegreeDays, Growth, Stage }
 import ./farm { Field }
 import ./watering_progress { WateringProgress }
 import ./records { DayRecords, Watering }
@@ -41,6 +41,19 @@ pub data Day is Json {
 pub data NoAccount is Json { reason: Obstacle, date: Date }
 pub type Obstacle = not_planted | missing_weather
 
+// All that one day hands on to the next.
+type Carryover { account: Account, screen: Screen, growth: Growth }
+  claim @screen.is_between_days()
+
+fn Planting.first_carryover(self) -> Carryover {
+  growth = @crop.growth_at_planting()
+  Carryover {
+    account: Account(@soil.root_zone(growth.root_depth, @field.moisture_at_planting_percent)),
+    screen: Screen(@rules, @soil.field_capacity_percent),
+    growth,
+  }
+}
+
 spec fn Planting.deepens_rightly(self, before: Day, day: Day) -> Bool {
   planted = @field.moisture_at_planting_percent
   reached = @soil.water_reached(before.stage.root_depth_mm, day.stage.root_depth_mm, planted)
@@ -75,28 +88,26 @@ pub fn Planting.season(self, weather: Map<Date, Weather>, last: Date) -> List<Da
   first = @field.planted_on
   if last < first { fail NoAccount { reason: :not_planted, date: first } }
 
-  first_roots = @crop.stage_at(0).root_depth_mm
-  var account = Account(@soil.root_zone(first_roots, @field.moisture_at_planting_percent))
-  var screen = Screen(@rules, @soil.field_capacity_percent)
-  var degree_days: DegreeDays = 0, days = List<Day>()
+  var carried = @first_carryover(), days = List<Day>()
   for number in first.day_number()..last.day_number() + 1 {
-    invariant days.size == number - first.day_number() and account.entries.size == days.size
+    invariant days.size == number - first.day_number() and carried.account.entries.size == days.size
     invariant every age, day in days {
-      day.account == account.entries[age] and day.date.day_number() == first.day_number() + age
+      day.account == carried.account.entries[age]
+        and day.date.day_number() == first.day_number() + age
+    }
+
+    invariant if days.last() is some(before) {
+      carried.growth.root_depth == before.stage.root_depth_mm
     }
 
     date = Date.from_day_number(number)
     today = weather.get(date) else fail NoAccount { reason: :missing_weather, date }
     records = @records.get(date) else DayRecords {}
-    roots_before = days.last()?.stage.root_depth_mm else first_roots
-    spec opening = account.latest()
-    day = @settle_day(edit account, edit screen, date, today, records, degree_days, roots_before)
-    prove if days.last() is some(before) {
-      roots_before == before.stage.root_depth_mm and opening == before.account.closing()
-    }
+    spec opening = carried.account.latest()
+    day = @settle_day(edit carried, date, today, records)
+    prove if days.last() is some(before) { opening == before.account.closing() }
 
     days.push(day)
-    degree_days += @crop.warmth(today.low_c, today.high_c)
   }
 
   days
@@ -104,43 +115,38 @@ pub fn Planting.season(self, weather: Map<Date, Weather>, last: Date) -> List<Da
 
 fn Planting.settle_day(
   self,
-  edit account: Account,
-  edit screen: Screen,
+  edit carried: Carryover,
   date: Date,
   weather: Weather,
   records: DayRecords,
-  degree_days: DegreeDays,
-  roots_before: RootDepth,
 ) -> Day {
-  proved require screen.is_between_days()
-  claim screen.is_between_days()
+  claim result.stage == @crop.stage_at(old carried.growth.degree_days)
+  claim carried.growth.root_depth == result.stage.root_depth_mm
+  claim every used in result.readings_used { records.readings.has(used) }
   claim result.account.takes_up(
-    (old account).latest(),
-    @water_reached(roots_before, result.stage.root_depth_mm),
+    (old carried).account.latest(),
+    @water_reached(old carried.growth.root_depth, result.stage.root_depth_mm),
   )
   claim result.account.is_corrected_by(
-    @sensed(
-      result.stage.root_depth_mm,
-      result.readings_used,
-      WateringProgress(@field, @waterings_before(date), records.waterings),
-    ),
+    @sensed(result.stage.root_depth_mm, result.readings_used, @progress(date, records)),
     result.stage.demand(weather.et0_mm),
   )
-  claim result.date == date and account.entries == old account.entries + [result.account]
+  claim result.date == date
+    and carried.account.entries == old carried.account.entries + [result.account]
 
-  stage = @crop.stage_at(degree_days)
+  degree_days = carried.growth.degree_days
+  (stage, dry_day) = @grow(edit carried.growth, weather)
   root_depth = stage.root_depth_mm
   rain = measured_rain(records, weather)
-  progress = WateringProgress(@field, @waterings_before(date), records.waterings)
+  progress = @progress(date, records)
 
-  readings_distrusted = screen.admit_all(samples(records.readings, root_depth, rain, progress))
-  readings_used = screen.readings_used()
-  screen.end_day(soils.wetting(root_depth, rain + progress.all_water_by_end_of_day()))
+  readings_distrusted =
+    carried.screen.admit_all(samples(records.readings, root_depth, rain, progress))
+  readings_used = carried.screen.readings_used()
+  carried.screen.end_day(soils.wetting(root_depth, rain + progress.all_water_by_end_of_day()))
 
-  entry = account.add_day(Conditions {
-    capacity: @soil.capacity(root_depth),
-    demand: stage.demand(weather.et0_mm),
-    reached: @water_reached(roots_before, root_depth),
+  entry = carried.account.add_day(Conditions {
+    ..dry_day,
     rain,
     watering: @field.depth_of(records.liters()),
     sensed: @sensed(root_depth, readings_used, progress),
@@ -158,9 +164,28 @@ fn Planting.settle_day(
   }
 }
 
+// Takes the crop through one day, for the account or an outlook. Returns that day's stage, and its
+// conditions with no rain, watering or reading.
+pub fn Planting.grow(self, edit growth: Growth, weather: Weather) -> (Stage, Conditions) {
+  stage = @crop.stage_at(growth.degree_days)
+  dry_day = Conditions {
+    capacity: @soil.capacity(stage.root_depth_mm),
+    demand: stage.demand(weather.et0_mm),
+    reached: @water_reached(growth.root_depth, stage.root_depth_mm),
+  }
+
+  growth.degree_days += @crop.warmth(weather.low_c, weather.high_c)
+  growth.root_depth = stage.root_depth_mm
+  (stage, dry_day)
+}
+
 // What the soil that roots newly reach held at planting.
-pub fn Planting.water_reached(self, before: RootDepth, root_depth: RootDepth) -> Depth {
+fn Planting.water_reached(self, before: RootDepth, root_depth: RootDepth) -> Depth {
   @soil.water_reached(before, root_depth, @field.moisture_at_planting_percent)
+}
+
+fn Planting.progress(self, date: Date, records: DayRecords) -> WateringProgress {
+  WateringProgress(@field, @waterings_before(date), records.waterings)
 }
 
 // Those that began the day before, even if that's before planting.

@@ -2,20 +2,15 @@
 part of season
 
 // Rule 2, for any one day. If a reading is listed as distrusted, then without it the day has the
-// same entry and evidence, and hands on the same account and screen. Nothing else reaches later
-// days.
+// same entry and evidence, and hands on the same Carryover. Nothing else reaches later days.
 pub fn distrusted_reading_changes_nothing(
   planting: Planting,
-  account: Account,
-  screen: Screen,
+  carried: Carryover,
   date: Date,
   weather: Weather,
   records: DayRecords,
-  degree_days: DegreeDays,
-  roots_before: RootDepth,
   at: Size,
 ) -> ProofOnly<Bool> {
-  proved require screen.is_between_days()
   claim result
 
   // A saved day has no reading twice.
@@ -23,41 +18,23 @@ pub fn distrusted_reading_changes_nothing(
   others = records.readings[..at] + records.readings[at + 1..]
   if others.has(reading) { return proof_only(true) }
 
-  var account_with = copy account, screen_with = copy screen
-  with_it = planting.settle_day(
-    edit account_with,
-    edit screen_with,
-    date,
-    weather,
-    records,
-    degree_days,
-    roots_before,
-  )
+  var carried_with = copy carried
+  with_it = planting.settle_day(edit carried_with, date, weather, records)
   if not with_it.readings_distrusted.any(it => it.reading == reading) { return proof_only(true) }
 
-  var account_without = copy account, screen_without = copy screen
+  var carried_without = copy carried
   fewer = DayRecords { ..records, readings: others }
-  without_it = planting.settle_day(
-    edit account_without,
-    edit screen_without,
-    date,
-    weather,
-    fewer,
-    degree_days,
-    roots_before,
-  )
+  without_it = planting.settle_day(edit carried_without, date, weather, fewer)
 
   spec root_depth = with_it.stage.root_depth_mm
   spec rain = measured_rain(records, weather)
-  spec progress =
-    WateringProgress(planting.field, planting.waterings_before(date), records.waterings)
+  spec progress = planting.progress(date, records)
   spec all = samples(records.readings, root_depth, rain, progress)
   prove samples(fewer.readings, root_depth, rain, progress) == all[..at] + all[at + 1..]
   prove every i, sample in all { sample.reading != reading or i == at }
 
   proof_only(
-    identical(account_with, account_without)
-      and identical(screen_with, screen_without)
+    identical(carried_with, carried_without)
       and with_it == Day { ..without_it, readings_distrusted: with_it.readings_distrusted }
   )
 }
@@ -66,44 +43,26 @@ pub fn distrusted_reading_changes_nothing(
 // the same verdicts and the same correction.
 pub fn later_watering_changes_nothing(
   planting: Planting,
-  account: Account,
-  screen: Screen,
+  carried: Carryover,
   date: Date,
   weather: Weather,
   records: DayRecords,
-  degree_days: DegreeDays,
-  roots_before: RootDepth,
   at: Size,
 ) -> Bool {
-  proved require screen.is_between_days()
   claim result
 
   later = records.waterings.get(at) else return true
   began = later.time.ms_since_midnight()
   if records.readings.any(it => it.time.ms_since_midnight() > began) { return true }
 
-  var account_with = copy account, screen_with = copy screen
-  with_it = planting.settle_day(
-    edit account_with,
-    edit screen_with,
-    date,
-    weather,
-    records,
-    degree_days,
-    roots_before,
-  )
+  var carried_with = copy carried
+  with_it = planting.settle_day(edit carried_with, date, weather, records)
 
-  var account_without = copy account, screen_without = copy screen
+  var carried_without = copy carried
   fewer = DayRecords { ..records, waterings: records.waterings[..at] + records.waterings[at + 1..] }
-  without_it = planting.settle_day(
-    edit account_without,
-    edit screen_without,
-    date,
-    weather,
-    fewer,
-    degree_days,
-    roots_before,
-  )
+  without_it = planting.settle_day(edit carried_without, date, weather, fewer)
+
+  prove with_it.stage == without_it.stage
 
   // The watering has pumped nothing by any reading's time, so the screen is given the same samples.
   prove every ms in 0..=began {
@@ -112,8 +71,8 @@ pub fn later_watering_changes_nothing(
 
   spec root_depth = with_it.stage.root_depth_mm
   spec rain = measured_rain(records, weather)
-  spec all = WateringProgress(planting.field, planting.waterings_before(date), records.waterings)
-  spec others = WateringProgress(planting.field, planting.waterings_before(date), fewer.waterings)
+  spec all = planting.progress(date, records)
+  spec others = planting.progress(date, fewer)
   prove every reading in records.readings {
     all.todays_water_by(reading.time) == others.todays_water_by(reading.time)
   }
