@@ -1,5 +1,5 @@
 // A farm's advice: which fields need water, how much and how soon.
-part promises, proofs/advice
+part pump_time, promises, proofs/advice
 
 import json { Json }
 import time { Date }
@@ -118,7 +118,7 @@ pub fn Farm.advise(self, today: Date) -> Advice {
     date: today,
     planned_through: planned.rotas[planned.rotas.size - 1].date,
     runs,
-    fields: by_urgency(planned.plots, usual.plots),
+    fields: soonest_due_first(planned.plots, usual.plots),
     unadvised,
     pump_days: planned.rotas.flat_map(pump_days),
   }
@@ -203,11 +203,11 @@ fn Farm.plan(self, today: Date, take plots: List<Plot>, coming: [(Date, Weather)
   claim has_pump_time_of(self, result)
 
   var planned = Plan(today, plots)
-  planned.add_day(today, @free_minutes(today, @minutes_run(today, 0)))
+  planned.add_day(today, @free_minutes(today, today))
   for i, (date, _) in coming {
     invariant planned.today == today and planned.rotas.size == i + 1
 
-    planned.add_day(date, @free_minutes(date, @minutes_run(today, i + 1)))
+    planned.add_day(date, @free_minutes(today, date))
   }
 
   planned
@@ -226,70 +226,6 @@ fn Farm.weather_after(self, today: Date) -> List<(Date, Weather)> {
   coming
 }
 
-// What the waterings so far take from each pump, on the day that's `ahead` of today. That includes
-// its time on fields that get no advice, or that have since been deleted or moved to another pump.
-fn Farm.minutes_run(self, today: Date, ahead: Size) -> Map<Text, Int> {
-  claim every pump: Text {
-    (result.get(pump) else 0) == already_run(self, pump, today, ahead)
-  }
-
-  var minutes = Map<Text, Int>()
-  @add_up_date(edit minutes, today, ahead)
-  if today.plus_days(-1) is some(yesterday) { @add_up_date(edit minutes, yesterday, ahead + 1) }
-  minutes
-}
-
-fn Farm.add_up_date(self, edit minutes: Map<Text, Int>, began: Date, days_later: Size) {
-  claim every pump: Text {
-    (minutes.get(pump) else 0)
-      == ((old minutes).get(pump) else 0) + minutes_from(self, pump, began, days_later)
-  }
-
-  add_up(edit minutes, @deleted_waterings.get(began) else [], days_later)
-  for _, planting in @plantings {
-    invariant every pump: Text {
-      (minutes.get(pump) else 0)
-          + _rest.entry_list().sum(it => minutes_on_field(it.value, pump, began, days_later))
-        == ((old minutes).get(pump) else 0) + minutes_from(self, pump, began, days_later)
-    }
-
-    if planting.records.get(began) is some(records) {
-      add_up(edit minutes, records.waterings, days_later)
-    }
-  }
-}
-
-fn add_up(edit minutes: Map<Text, Int>, waterings: [Watering], days_later: Size) {
-  claim every pump: Text {
-    (minutes.get(pump) else 0)
-      == ((old minutes).get(pump) else 0) + minutes_of(waterings, pump, days_later)
-  }
-
-  for watering in waterings {
-    minutes.get_or_insert(watering.pump, 0) += watering.pump_time(days_later)
-  }
-}
-
-// A grower may have run a pump past its hours, which leaves it none.
-fn Farm.free_minutes(self, date: Date, used: Map<Text, Int>) -> Map<Text, Minutes> {
-  claim every name: Text {
-    (result.get(name) else 0)
-      == if @pumps.get(name) is some(pump) {
-        max(minutes_allowed(self, name, pump, date) - (used.get(name) else 0), 0)
-      } else {
-        0
-      }
-  }
-
-  var free = Map<Text, Minutes>()
-  for name, pump in @pumps {
-    hours = @pump_hours.get(name)?.get(date) else pump.hours_per_day
-    free[name] = max(minutes_in(hours) - (used.get(name) else 0), 0)
-  }
-
-  free
-}
-
 fn pump_days(rota: Rota) -> List<PumpDay> {
   claim every day in result { shows_pump(day, rota) }
 
@@ -302,7 +238,7 @@ fn pump_days(rota: Rota) -> List<PumpDay> {
 }
 
 // `usual` has the same fields, planned with no early runs.
-fn by_urgency(plots: [Plot], usual: [Plot]) -> List<FieldAdvice> {
+fn soonest_due_first(plots: [Plot], usual: [Plot]) -> List<FieldAdvice> {
   proved require have_own_names(usual) and plots.size == usual.size
   proved require every i, plot in plots {
     plot.is_same_field(usual[i]) and plot.turns.size > 0 and plot.turns.size == usual[i].turns.size
