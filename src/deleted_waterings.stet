@@ -3,11 +3,9 @@
 import time { Date, TimeOfDay }
 import server/saved_state { Tx }
 import ./access
+import ./quotas { max_deleted_waterings }
 import ./state { State }
 import ./weather
-
-// How many a grower can have. Beyond that, the oldest are forgotten, if they may be.
-pub const max_kept = 10_000
 
 // The grower, the date, the field, and the milliseconds from midnight to when it began.
 pub type WateringKey = (Text, Date, Text, Int)
@@ -23,11 +21,13 @@ pub fn may_forget(date: Date, now: Moment) -> Bool { weather.has_ended(date, now
 pub fn set_aside(edit state: State, tx: Tx, field: Str, first: Date, last: Date) {
   viewer = access.writer_for(tx)
   grower = viewer.grower()
-  for (date, watering) in viewer.latest_waterings(state, field, first, last, max_kept) {
+  for (date, watering) in viewer.latest_waterings(
+    state, field, first, last, max_deleted_waterings,
+  ) {
     state.deleted_waterings.put(key(grower, date, field, watering.time), viewer.own(watering))
   }
 
-  excess = max(state.deleted_waterings.count_under(grower) - max_kept, 0)
+  excess = max(state.deleted_waterings.count_under(grower) - max_deleted_waterings, 0)
   for oldest in state.deleted_waterings.all().under(grower).limit(excess).keys() {
     if may_forget(oldest.1, tx.now) { state.deleted_waterings.remove(oldest) }
   }

@@ -7,8 +7,8 @@ import ./units
 
 const pump = Pump { liters_per_minute: 500, hours_per_day: 8 }
 
-// Returns whether the rules let `user_id` make this edit, starting from a State with Ann's farm.
-fn is_allowed(user_id: Str, role: Int = 0, make_edit: fn(edit State)) -> Bool {
+// Why the rules refuse this edit by `user_id`, if they do, starting from a State with Ann's farm.
+fn refusal(user_id: Str, role: Int = 0, make_edit: fn(edit State)) -> Text? {
   var before = State {}
   before.soils.put("loam", loam)
   before.crops.put("maize", maize)
@@ -17,7 +17,11 @@ fn is_allowed(user_id: Str, role: Int = 0, make_edit: fn(edit State)) -> Bool {
   var after = copy before, tx = saved_state.fake_tx(user_id, Moment.epoch(), role)
   make_edit(edit after)
   saved_state.run_rules(before, after, edit tx)
-  tx.broken_rule is none
+  tx.broken_rule.map(broken => Text(broken.text()))
+}
+
+fn is_allowed(user_id: Str, role: Int = 0, make_edit: fn(edit State)) -> Bool {
+  refusal(user_id, role, make_edit) is none
 }
 
 fn add_pump(edit state: State, grower: Str, number: Int) {
@@ -146,6 +150,36 @@ test "a grower has at most 10,000 deleted waterings" {
     "ann",
     state => for i in 1..10_001 { add_deleted_watering(edit state, "ann", i) },
   )
+}
+
+// Ann already has one of each, so `quota` more are too many.
+fn expect_message_gives(quota: Int, of_what: Str, add_one: fn(edit State, Int)) {
+  message = refusal("ann", state => for i in 1..=quota { add_one(edit state, i) })
+  expect message is some(text) and text.contains(" {quota.with_commas()} {of_what}")
+}
+
+test "each quota's message gives its number" {
+  expect_message_gives(quotas.max_pumps, "pumps", (state, i) => add_pump(edit state, "ann", i))
+  expect_message_gives(quotas.max_fields, "fields", (state, i) => add_field(edit state, "ann", i))
+  expect_message_gives(quotas.max_dated_hours, "days of dated pump hours", (state, i) => {
+    add_hours(edit state, "ann", i)
+  })
+
+  expect_message_gives(quotas.max_weather_days, "days of weather", (state, i) => {
+    add_weather(edit state, "ann", i)
+  })
+
+  expect_message_gives(quotas.max_field_days, "field days", (state, i) => {
+    add_records(edit state, "ann", i)
+  })
+
+  expect_message_gives(quotas.max_deleted_waterings, "waterings from", (state, i) => {
+    add_deleted_watering(edit state, "ann", i)
+  })
+
+  message = refusal("ann", state => add_records(edit state, "ann", 1, quotas.max_readings + 1))
+  (readings, waterings) = (quotas.max_readings.with_commas(), quotas.max_waterings.with_commas())
+  expect message is some(text) and text.contains(" {readings} readings and {waterings} waterings")
 }
 
 test "deleting records gives a pump none of today's time back" {
