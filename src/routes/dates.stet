@@ -4,15 +4,8 @@ import time
 import server/http
 import /src/weather
 
-// A batch holds up to 10,000 records, which is more than the usual limit on a body allows.
-pub const batch_options = http.Options { max_body: 2_000_000 }
-
-pub const max_batch = 10_000
-
-// A delete may cover all of a grower's 75,000 field days, which takes about a second.
-pub const delete_options = http.Options { cpu: 10s }
-
-// As in ?from=2027-06-01&to=2027-06-30, which includes both days.
+// As in ?from=2027-06-01&to=2027-06-30, which includes both days. deletes.stet lists these
+// parameters again, and a delete is refused any that it doesn't list, so change the two together.
 pub data Period is http.Query { from: time.Date, to: time.Date }
 
 // The same for a read, which may leave out either end.

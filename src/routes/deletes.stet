@@ -4,7 +4,8 @@ import error
 import url
 import server/http
 
-// A DELETE route takes no parameters until it's listed here.
+// A DELETE route takes no parameters until it's listed here. These are the fields of
+// `ReadingsToDelete` in records.stet, and of `Period` in dates.stet.
 fn takes(route: Str, parameter: Str) -> Bool {
   match route {
     "/fields/:name/readings" => parameter is "from" | "to" | "sensor"

@@ -8,10 +8,11 @@ import /src/farm { Field }
 import /src/state { database }
 import /src/units { Name }
 import ./dates
+import ./limits
 
 pub fn add_routes(edit router: http.Router<Text>) {
   router.read("GET /fields", list)
-  router.with(dates.delete_options, group => group.write("DELETE /fields/:name", delete))
+  router.with(limits.delete_options, group => group.write("DELETE /fields/:name", delete))
 
   // allow(mass-assignment): the grower sets every part of a Field.
   router.write("PUT /fields/:name", save)

@@ -9,6 +9,7 @@ import /src/farm { HoursPerDay, Pump }
 import /src/state { database }
 import /src/units { Name }
 import ./dates { OpenPeriod, Period }
+import ./limits
 
 pub fn add_routes(edit router: http.Router<Text>) {
   router.read("GET /pumps", list)
@@ -19,7 +20,7 @@ pub fn add_routes(edit router: http.Router<Text>) {
 
   router.read("GET /pumps/:name/hours", list_hours)
   router.write("DELETE /pumps/:name/hours", delete_hours)
-  router.with(dates.batch_options, group => group.write("POST /pumps/:name/hours", add_hours))
+  router.with(limits.batch_options, group => group.write("POST /pumps/:name/hours", add_hours))
 }
 
 fn list(caller: SignedIn<Text>, request: Request) -> Map<Text, Pump> {
@@ -49,7 +50,7 @@ fn delete(caller: SignedIn<Text>, request: Request, name: Name) -> Response {
 }
 
 data NewHours { date: Date, hours: HoursPerDay }
-type NewDays = List<NewHours> where it.size <= dates.max_batch
+type NewDays = List<NewHours> where it.size <= limits.max_batch
 data HoursBatch is Json { days: NewDays }
 
 fn add_hours(caller: SignedIn<Text>, request: Request, name: Name, batch: HoursBatch) -> Response {

@@ -13,19 +13,17 @@ import /src/state { State, database }
 import /src/units { Minutes, Name, Points }
 import /src/weather { Rain }
 import ./dates { OpenPeriod, Period }
+import ./limits
 
 pub fn add_routes(edit router: http.Router<Text>) {
-  // Listing a field that's at both of its grower's quotas takes more than the usual memory.
-  router.with(http.Options { memory: 512 << 20 }, group => {
-    group.read("GET /fields/:name/records", list)
-  })
+  router.with(limits.listing_options, group => group.read("GET /fields/:name/records", list))
 
-  router.with(dates.delete_options, group => {
+  router.with(limits.delete_options, group => {
     group.write("DELETE /fields/:name/records", delete)
     group.write("DELETE /fields/:name/readings", delete_readings)
   })
 
-  router.with(dates.batch_options, group => {
+  router.with(limits.batch_options, group => {
     group.write("POST /fields/:name/readings", add_readings)
     group.write("POST /fields/:name/rainfall", add_rainfall)
     group.write("POST /fields/:name/waterings", add_waterings)
@@ -51,7 +49,7 @@ fn edit_day(
 type SensorName = Name where it.bytes.all(byte => byte >= ' '), "must not have control characters"
 
 data NewReading { date: Date, time: TimeOfDay, sensor: SensorName, moisture_percent: Points }
-type NewReadings = List<NewReading> where it.size <= dates.max_batch
+type NewReadings = List<NewReading> where it.size <= limits.max_batch
 data ReadingBatch is Json { readings: NewReadings }
 
 fn add_readings(
@@ -79,7 +77,7 @@ fn add_readings(
 }
 
 data NewRainfall { date: Date, rain_mm: Rain }
-type NewRainfalls = List<NewRainfall> where it.size <= dates.max_batch
+type NewRainfalls = List<NewRainfall> where it.size <= limits.max_batch
 data RainfallBatch is Json { rainfall: NewRainfalls }
 
 fn add_rainfall(
@@ -99,7 +97,7 @@ fn add_rainfall(
 }
 
 data NewWatering { date: Date, time: TimeOfDay, minutes: Minutes }
-type NewWaterings = List<NewWatering> where it.size <= dates.max_batch
+type NewWaterings = List<NewWatering> where it.size <= limits.max_batch
 data WateringBatch is Json { waterings: NewWaterings }
 
 fn add_waterings(
@@ -155,7 +153,8 @@ fn delete(caller: SignedIn<Text>, request: Request, name: Name, period: Period) 
 }
 
 // An empty `sensor=` is refused, so that it isn't taken to mean every sensor. It needn't be a
-// SensorName, since older readings may have been saved under any Name.
+// SensorName, since older readings may have been saved under any Name. deletes.stet lists these
+// parameters again, so change the two together.
 data ReadingsToDelete { from: Date, to: Date, sensor: Name? }
 ReadingsToDelete is http.Query { null_is_none = false }
 

@@ -9,11 +9,12 @@ import /src/state { database }
 import /src/units { Celsius }
 import /src/weather { Rain, Source, Weather }
 import ./dates { OpenPeriod, Period }
+import ./limits
 
 pub fn add_routes(edit router: http.Router<Text>) {
   router.read("GET /weather", list)
   router.write("DELETE /weather", delete)
-  router.with(dates.batch_options, group => {
+  router.with(limits.batch_options, group => {
     group.write("POST /weather", add_measured)
     group.write("POST /forecast", add_forecast)
   })
@@ -22,7 +23,7 @@ pub fn add_routes(edit router: http.Router<Text>) {
 data NewDay { date: time.Date, low_c: Celsius, high_c: Celsius, et0_mm: Et0, rain_mm: Rain }
   where low_c <= high_c, "must not have a low_c above its high_c"
 
-type NewDays = List<NewDay> where it.size <= dates.max_batch
+type NewDays = List<NewDay> where it.size <= limits.max_batch
 data Report is Json { days: NewDays }
 
 fn add_measured(caller: SignedIn<Text>, request: Request, report: Report) -> Response {
