@@ -20,16 +20,16 @@
 These add to SPEC.md and README.md.
 
 ### The account
-- It counts the water that roots can draw, from 0 at the wilting point to the capacity at field capacity. A moisture outside those counts as empty or full.
+- A planting moisture below the wilting point counts as empty, and one above field capacity counts as full.
 - Opening + root change + sensor correction + rain + watering − crop use − drainage = closing.
 - It's worked out afresh from the records and today's tables, so a late record, an edited field or an edited table changes past days too.
 - Missing weather is never guessed. A field has no account or advice until every day from its planting through today has measured weather or a forecast.
 - A day's warmth is the mean of its low and high, each held between the crop's base and ceiling, less the base. Its stage is set by the warmth before that day.
-- Crop use is ET0 times the stage's factor, to the nearest tenth, and never more than the soil has. What then doesn't fit drains.
+- Crop use is rounded to the nearest tenth, and is never more than the soil has. Only what doesn't fit after that drains.
 - When roots deepen, they find only the drainage of earlier days, and what doesn't fit waits for the next deepening. An outlook does the same, with its own drainage from today on.
 - The planting moisture's part of what they find is how much more the deeper root zone held at planting than the shallower one, with each rounded down.
 - Roots that get shallower leave soil that's as moist as the rest. Its water isn't drainage, and if they deepen again, that soil counts as newly reached.
-- A field's gauge overrides the farm's measured rain. Forecast rain never enters the account, though a forecast's temperatures and ET0 stand in for measured ones.
+- A field's gauge overrides the farm's measured rain. Forecast rain never enters the account, even today's.
 - A watering's water counts wholly on its date, at the flow that the field's pump had when it was first sent. Its depth is rounded down.
 
 ### Sensors
@@ -57,7 +57,7 @@ These add to SPEC.md and README.md.
 ### Records
 - Dates and times are the farm's own. A measurement is refused if its date hasn't begun anywhere on Earth.
 - A batch or a delete is saved whole or not at all. A number with too many decimal places is refused, and not rounded.
-- Every different reading is kept until it's deleted, and counts toward the quotas below, trusted or not. An exact copy is kept once.
+- Every different reading is kept until it's deleted, trusted or not. An exact copy is kept once.
 - Any other record replaces the one with the same date and time, as far as it has those. A forecast never replaces measured weather.
 - A watering that's sent again changes only its minutes, and 0 minutes withdraws it. To correct its pump or flow, withdraw or delete it first.
 - A day with no records isn't listed. One that was emptied by withdrawing a watering still counts among the field days, until a delete of records or readings covers its date.

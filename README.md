@@ -1,17 +1,28 @@
 # Field Watering Advice
-An HTTP service that tells growers which fields need water, how much and how soon. Agronomists store soils, crops and rules for distrusting sensors. Growers send weather, readings and past watering. The service works out a daily account of the water around each field's roots, and returns pumping times in order of urgency, with the evidence.
+This HTTP service tells the growers of a farming cooperative which fields need water, how soon, and how long to run their pumps. Agronomists describe the soils, the crops and when to distrust a sensor. Growers send their weather, sensor readings and past waterings. The service keeps a daily account of the water around each field's roots, and plans up to two weeks of pumping from it, with the evidence that it used.
 
-## Running it
-    stet build
-    ADMIN_NAME=admin ADMIN_PASSWORD='a long secret' tmp/main
+## How it decides
+A soil's **moisture** is the percentage of its volume that's water. The soil is full at its **field capacity**, and any more water drains away. It's empty at its **wilting point**, where roots can draw no more. The account counts the water between those two, as deep as the roots reach, in millimeters. A millimeter is a liter on each square meter.
 
-It listens on `HOST` and `PORT` (127.0.0.1:8080), and keeps its data in the folder `DATA` (data/). The admin appoints agronomists, and may do all that they do.
+A crop goes through **stages** as it gathers warmth, which is measured in **degree days**. For a crop that grows above 10 °C, a day that averages 20 °C adds 10. Each day the crop uses **ET0**, the reference evapotranspiration, times its stage's `water_use_factor`. ET0 is the water that well-watered grass would lose in that day's weather, and many weather services report it.
 
-**Anyone who can reach the service may join** as a grower. Batches on a full field can take gigabytes of disk for a while, since each rewrites every day that it touches, and so can deletes of readings. So leave disk to spare, or limit who can reach it. The largest deletes also make other changes wait for a second or two.
+Each stage also has an **allowed depletion**, which is the share of a full soil's water that the crop can lose without harm. What's left then is the **refill point**. So a field that holds 100 mm and may lose 40% has a refill point of 60 mm. The field is **due** on a day that would end below that. It's then given a **run** of its pump, which never puts on more than the soil has **room** for.
+
+## Getting advice
+Build the server and start it. It keeps running until you stop it, so it needs a terminal of its own.
+
+```sh
+stet build
+ADMIN_NAME=admin ADMIN_PASSWORD='a long secret' tmp/main
+```
+
+It listens on 127.0.0.1:8080 and keeps its data in the folder data/, unless you set `HOST`, `PORT` or `DATA`. The admin appoints agronomists, and may do all that they do.
+
+Once it's listening, paste this into a second terminal. It needs curl 7.82 or later, and a server with no data yet. The admin describes a soil, a crop and the sensor rules. Then a grower named Ann joins, describes her pump and her field, sends her records, and asks what to do on June 2. Her field's `efficiency_percent` is the share of the pumped water that reaches its roots, and its `rainfall` is what its own rain gauge caught.
 
 ```sh
 sign_in() { curl -s 127.0.0.1:8080/$1 --json "$2" | sed 's/.*"token":"\([^"]*\)".*/\1/'; }
-send() { curl -s -X $1 127.0.0.1:8080$2 -H "Authorization: Bearer $token" --json "$3"; }
+send() { curl -s -w '\n' -X $1 127.0.0.1:8080$2 -H "Authorization: Bearer $token" --json "$3"; }
 
 token=$(sign_in login '{"name": "admin", "password": "a long secret"}')
 send PUT /soils/loam '{"field_capacity_percent": 30, "wilting_point_percent": 10}'
@@ -36,17 +47,26 @@ send POST /fields/north/readings '{"readings": [
 curl -s '127.0.0.1:8080/advice?date=2026-06-02' -H "Authorization: Bearer $token"
 ```
 
-The advice has:
-- `runs`: what to pump, by date and then most urgent first. Here it's
-  `{"date":"2026-06-02","field":"north","pump":"well","minutes":312,"water_mm":24.9,"room_mm":25.0,"is_cut_short":false,"is_early":false}`.
-  A field is due on a day that would end with more than its stage's allowed depletion. A run is cut short if its pump's time, and not the soil's room, took a step off it. It's early if its field wasn't due that day. A day's early runs come last.
-- `fields`, most urgent first. Each has its `urgency` (`today`, `soon` or `not_due`), the day it's `due_on`, any days that it's still `too_dry_on`, and the `outlook` for its account if the advice is followed. Its `evidence` has its soil, sensor rules and pump, and the last seven days, with their stages and each reading that was used or distrusted. Here the 44 has `jumped`.
-- `unadvised`: the fields that aren't planted yet, or that lack a day of weather, with that date.
-- `pump_days`: each pump on each planned day, by date and then name, with its `available_minutes` after recorded waterings, and its `planned_minutes`.
-- `planned_through`: the forecast's last day, up to two weeks in all. `not_due` says nothing beyond it.
+The last reply is the advice. Its one run tells Ann to pump for 312 minutes on June 2:
+
+```json
+{"date":"2026-06-02","field":"north","pump":"well","minutes":312,"water_mm":24.9,"room_mm":25.0,"is_cut_short":false,"is_early":false}
+```
+
+## Reading the advice
+- `runs` says what to pump, by date and then most urgent first. A run is cut short if its pump's time, and not the soil's room, made it shorter. It's early if its field wasn't due that day.
+- `fields` lists the fields, most urgent first. Each has an `urgency` of `today`, `soon` or `not_due`, and the date that it's `due_on`. Its `outlook` is how its account will go on if you follow the advice, and `too_dry_on` lists the days that will end below the refill point even so.
+- `unadvised` lists the fields that aren't planted yet, or that lack a day of weather, each with that date.
+- `pump_days` has each pump on each planned day, by date and then name. It gives the `available_minutes` that recorded waterings have left, and the `planned_minutes`.
+- `planned_through` is the plan's last day. The plan goes as far as the forecast does without a gap, up to two weeks in all, and `not_due` says nothing beyond it.
+
+Each field's `evidence` has its soil, its sensor rules and its pump, and these three things:
+- `recent_days` has the last seven days of the account, with each day's stage and the readings that were used or distrusted. In the example, the reading of 44 is distrusted because it has `jumped`.
+- `last_trusted_reading_on` is the latest day since planting on which a reading was trusted, so no sensor has checked the account since then. It's left out if there has been none.
+- `past_days_with_only_a_forecast` counts the days from planting through yesterday that have a forecast but no measured weather. The account takes their temperatures and ET0 from the forecast, and counts only the rain that the field's own gauge caught. Send the measured weather to put them right.
 
 ## Setting a timer's step
-If a pump's timer is set in steps, save the pump with `step_minutes`, a whole number from 1 to 120. It's 1 if it's left out, even when you replace a pump that had one.
+If a pump's timer is set in steps, save the pump with `step_minutes`, which is a whole number from 1 to 120. It's 1 if it's left out, even when you replace a pump that had one.
 
 ```sh
 send PUT /pumps/well '{"liters_per_minute": 1000, "hours_per_day": 10, "step_minutes": 15}'
@@ -54,10 +74,10 @@ send PUT /pumps/well '{"liters_per_minute": 1000, "hours_per_day": 10, "step_min
 
 Each of its runs, early or not, is then rounded up to whole steps, so 438 minutes becomes 450. The amounts, outlooks and `pump_days` count the minutes that you're told to set. Record a watering with the minutes that really ran, which are never rounded.
 
-**A run is rounded down if the longer one wouldn't fit** the soil's room or the pump's hours. So the 312 minutes above, which fill the soil, become 300. It's as many whole steps as fit. If not even one does, the field gets no run that day, and its `too_dry_on` shows it. That can be every day for a small field on a strong pump.
+**A run is rounded down if the longer one wouldn't fit** the soil's room or the pump's hours. It gets as many whole steps as do fit, so the 312 minutes above, which fill the soil, become 300. If not even one step fits, the field gets no run that day, and its `too_dry_on` shows it. That can be every day for a small field on a strong pump.
 
 ## Watering early
-Fields that fall due together can be too much for their pump, and a pump may be stopped on the day that it's needed. Send its hours for those dates, and save it with `"water_early": true`, which is false if it's left out.
+Fields that fall due together can be too much for their pump, and a pump may be stopped on the day that it's needed. To plan for that, send the pump's hours for those dates, and save it with `"water_early": true`, which is false if it's left out.
 
 Each day, the fields that are due get their runs first. Then the pump's other fields are considered, driest first. One gets an early run only if that leaves some field less far below its refill point on some day, and none further below on any. The field that's helped may be another one.
 
@@ -66,25 +86,23 @@ Each day, the fields that are due get their runs first. Then the pump's other fi
 A field's `urgency`, `due_on` and place in the list are what they'd be with no early runs, so one that's only `soon` may have a run today. Its `outlook` and `too_dry_on` count all of its runs.
 
 ## How far to trust a sensor
-A rise is trusted only as far as `max_jump_percent`, plus what rain and the watering that had run by then could add up to field capacity. But no rule can always tell a failed probe from a real change, and these may all be believed:
-- a wrong first reading
-- a drift in small steps
-- a probe that sticks at a value which a fall or added water could explain
-- a stuck probe that flickers by more than `stuck_within_percent`
+The sensor rules distrust a reading that's out of range, that's stuck at one value, or that jumps too far. But no rule can always tell a failed sensor from a real change. The service may believe a wrong first reading, or a drift in small steps. It may also believe a sensor that sticks at a value which a fall or added water could explain, or a stuck one that flickers by more than `stuck_within_percent`.
 
 A wrong reading that's believed can get the right ones after it distrusted. Delete it, and they're judged afresh.
 
-The corrected account sets the soil's room. A `correction_percent` of 100 gives the sensors the most weight. With less, a field may be watered while a sensor reads full.
+Trusted readings correct the account, and the corrected account sets the soil's room. A `correction_percent` of 100 gives the sensors the most weight. With less, a field may be watered while a sensor reads full.
 
-A reading counts as no wetter than field capacity and no drier than the wilting point, so `sensed_percent` may differ from the mean of the readings as they're listed. It has seen only the whole minutes of watering that had run by its time. So a later watering doesn't cancel its correction, and one that's still running from the night before isn't erased by it.
+A reading counts as no wetter than field capacity and no drier than the wilting point, so a day's `sensed_percent` may differ from the mean of the readings as they're listed. It has seen only the whole minutes of watering that had run by its time. So a later watering doesn't cancel its correction, and one that's still running from the night before isn't erased by it.
 
-**A probe stands for the whole root zone,** however deep the roots are.
+**A sensor stands for the whole root zone,** however deep the roots are.
 
 ## Limits
 - **The water that deeper roots reach is an estimate.** That soil is taken to have the field's planting moisture, plus what the account has drained since and roots haven't yet reached, up to field capacity.
 - **A watering's time is its start.** Resending it with another time counts it twice, so withdraw the first by sending it with 0 minutes.
 - **Deleting a growing season's records can change today's advice,** since the account and the verdicts are worked out afresh from planting.
+- **Distrusted readings count toward a grower's quotas** until they're deleted, so a broken sensor can crowd out a good one.
 - **Passwords can't be changed.**
+- **Anyone who can reach the service may join** as a grower. Batches on a full field can take gigabytes of disk for a while, since each rewrites every day that it touches, and so can deletes of readings. So leave disk to spare, or limit who can reach it. The largest deletes also make other changes wait for a second or two.
 
 ## Routes
 | Who | Route | For |
@@ -106,63 +124,28 @@ A reading counts as no wetter than field capacity and no drier than the wilting 
 
 A `DELETE` with a query parameter that isn't shown here is refused, and deletes nothing. Other methods ignore such parameters.
 
-Moisture is in percent of the soil's volume, and `et0_mm` is the day's reference evapotranspiration. Amounts of water, moisture, temperatures and hours have one decimal place. NOTES.md says how the advice is worked out.
+Amounts of water, moisture, temperatures and hours have one decimal place. NOTES.md has the rest of the rules, including how much a grower may store.
 
 ## What's proved and what's tested
-The rules are numbered as in NOTES.md. src/promises.stet states rules 3 to 5 and 9 to 11, which are about the whole advice for any farm.
+The compiler checks a proof for every possible farm, while a test tries only some. The numbers here are those of the rules in NOTES.md.
 
-**The proofs are about the account, and not the real soil.** A run fits the room that the account shows, which is too large if the account is too dry. A wrong reading that's believed, or water that nobody recorded, can make it so.
+The proofs stop in three places.
+- **They're about the account, and not the real soil.** A wrong reading that's believed, or water that nobody recorded, can make the account show more room than the soil has.
+- **They don't cover storage or HTTP,** apart from rule 6's. Saving records, loading a farm and writing the reply are only tested. No proof says that a record is accepted, or that a request can't fail or run out of memory.
+- **Those about sensors cover one reading or one day at a time.** It's only tested that every reading is judged before it's used, and that each sensor's history is carried through the season.
 
-**The proofs stop at the store,** apart from rule 6's. Saving a request's records under the right field and date, loading a farm, and writing the reply are only tested. Nor does any proof say that a request can't panic or run out of memory, or that a record is accepted.
+**The account (1, 13).** It's proved that every day since planting balances exactly, shows the sensors' correction separately, and opens with what the day before closed with. It's also proved that soil which roots newly reach is credited with its water at planting, to within a tenth of a millimeter, and beyond that only with water that has drained. For outlooks, that last part is only tested. Working out each day's stage and amounts from the records is only tested too, and that includes the size of a correction.
 
-**The proofs about sensors cover one reading or one day at a time** (rules 2, 7 and 12). It's only tested that every reading is judged before it's used, and that each sensor's history is carried through the season.
+**Sensors (2, 7, 8, 12).** Four things are proved. A reading is distrusted if it's out of range, or rises by more than `max_jump_percent` beyond what water explains. Leaving out a distrusted reading changes neither its day's account nor what the next day starts from. A watering that began after a day's readings changes neither their verdicts nor that day's correction. Deleting a day's readings removes just the chosen ones. It's only tested how much of a rise water explains, which readings are stuck, replaced or have fallen too far, and that the whole advice is as if distrusted or deleted readings were never sent.
 
-1. **The account balances.**
-   - Proved: Every day balances exactly. The account has each day since planting, and each opens with what the day before closed with, as do an outlook's days after today. After the first day, there's a root change only if the capacity changed. A correction can't hide in the rain or the watering, and there's none unless something was sensed. The mean that's taken of readings is between the wilting point and field capacity.
-   - Only tested: Working out a day's stage, rain, watering, crop use and sensed moisture from the records. The water at planting, and what roots lose when they get shallower. The size of a correction, with what its readings had seen and what an overnight watering had still to put on.
-2. **A distrusted reading has no effect.**
-   - Proved: Leaving out a reading that a day lists as distrusted changes neither that day's account and readings used, nor what it hands on to the next day. A reading that's out of range is distrusted. Adding readings to a day loses none, and keeps none twice.
-   - Only tested: That the whole advice is the same if it's never sent. Which readings are replaced, stuck or have fallen too far, and the order in which they're saved.
-   - The rule covers only readings that were accepted, since distrusted ones count toward the limits until they're deleted.
-3. **Watering fits the soil.**
-   - Proved: Each run fits the room in its field's outlook for that day, and its `water_mm` and `room_mm` are right. The outlook starts from today's account, with its correction, rain and watering, and counts every run's water. Water that fits the room adds nothing to that day's drainage.
-   - Only tested: An outlook's forecast rain and crop use, and its capacity after today.
-4. **Watering fits the pump.**
-   - Proved: Each run is on its field's pump. A pump's runs on a day fit its hours for that date, less the waterings recorded through today. That counts waterings on any field, the deleted ones that were found, and minutes past midnight. Each of the `pump_days` has the right minutes. A watering keeps its pump and flow when more are added to its day, unless it's withdrawn.
-   - Only tested: That a watering is saved with the minutes last sent. Finding the deleted waterings, and replacing or withdrawing them. That `pump_days` has each pump and day once, in order.
-5. **Urgent fields come first.**
-   - Proved: Every field that has an account is advised. If a field is left too dry with room for another step, its pump has less than a step left that day, and gave no time to a less urgent field.
-   - Proved: Runs are in order of date, dryness and name. Fields say when they'd be due with no early runs, and are in that order, and then by dryness and name.
-   - Proved: A run is marked early exactly when its field isn't due that day. It's then on a pump that waters early, and for a stage that has a refill point.
-   - Only tested: The refill point, the test for being below it, and `too_dry_on`. How much more than the day's need a run puts on, and `is_cut_short`. Which early runs are given, and their size. How far the plan reaches, and the list of `unadvised` fields.
-6. **A farm is private.**
-   - Proved: What's saved in a farm's pumps, fields, records and weather can be opened only in the name of the signed-in member, or by the store for its indexes. That doesn't cover the names and dates that they're filed under.
-   - Only tested: That no reply to anyone else, even the admin, depends on any of those. How long a reply takes isn't compared.
-7. **An unexplained rise isn't trusted.**
-   - Proved: A reading is distrusted if it's above its sensor's last trusted one by more than `max_jump_percent` plus what water explains. That counts the water from the last one's day up to what's given for this reading, and only up to field capacity, so waiting explains nothing. No smaller rise has `jumped`.
-   - Only tested: How far a reading may fall over several days. Which minutes of watering fall on which side of midnight. Turning the rain and the minutes that had run into points of moisture, and judging a field by its own soil and rules.
-8. **Deleted readings leave no trace.**
-   - Proved: Deleting from a day removes just that sensor's readings, or all if none is named, and leaves its rainfall and waterings.
-   - Only tested: That the records, account and advice are the same as if they were never sent. Choosing the days, dropping the empty ones, the order of the readings that stay, and freeing the quotas.
-9. **Watering early does no harm.**
-   - Checked on every call: The request fails if any field would end a day further below its refill point than with no early runs.
-   - Proved: If no pump waters early, the outlooks are those of the plan with no early runs.
-   - Only tested: That the check never fails. That the plan with no early runs is the one given with `water_early` off.
-10. **Early runs take only spare time.**
-    - Proved: On a day when a pump runs early, each of its due fields has had all that it can use. Either it has no room for another step, or it isn't left too dry and is full apart from the next two days' rain.
-    - Only tested: The refill point, and an outlook's forecast rain.
-11. **Runs are whole steps.**
-    - Proved: Every run is one or more whole steps of its field's pump.
-    - Only tested: That a run is rounded up when that fits, and by less than a step.
-12. **A reading doesn't see a later watering.**
-    - Proved: Leaving out a watering that began after each of a day's readings changes neither that day's correction nor the readings that it uses and distrusts. The liters that a date's waterings had pumped by a given time are those of their whole minutes.
-    - Only tested: That it changes no earlier day, and so nothing that the day starts from.
-13. **Deeper roots find planted and drained water.**
-    - Proved: On each day of the account, soil that roots newly reach has its water at planting, to within a tenth of a millimeter. Any more comes out of earlier days' drainage, once, and none is left waiting while that soil has room.
-    - Only tested: The same for outlooks, and for the trials of early runs.
-14. **A misspelled delete deletes nothing.**
-    - Only tested: Every `DELETE` route that the server has is sent parameters that it doesn't take.
+**Runs (3, 4, 11).** It's proved that every run is whole steps and fits the room in its field's outlook, which starts from today's account and counts every run. It's also proved that a pump's runs fit its hours for that date, less the waterings that were recorded on any field. The outlook's forecast rain, crop use and later capacity are only tested. So are finding the deleted waterings, and rounding a run up when that fits.
 
-**These are checked on every change,** and aren't proved: that only agronomists change the tables, that a grower changes only their own farm, that whatever a field names exists, that dated hours belong to a pump, that a deleted watering is set aside unless the day after it is over, and the quotas.
+**Urgency (5).** It's proved that every field with an account is advised, and that runs and fields come in order of urgency. It's also proved that if a field is left too dry with room for another step, its pump has less than a step left that day, and gave no time to a less urgent field. The refill point, the comparison with it, and how far a run goes beyond the day's need are only tested. So are `too_dry_on`, `is_cut_short`, `unadvised` and how far the plan reaches.
 
-**The tests** compare every amount, verdict, run and order with a plain model of NOTES.md, on generated farms of up to 130 days with their own crops, soils, sensor rules, weather, pump hours and steps. They also compare the server's advice with that model after generated requests, which include edits, deletes and crashes. One checks that a probe which reads the true moisture is always trusted and corrects nothing, whenever the pump runs. Others cover disk faults, requests that race, and farms at the quotas, whose reports take up to a few seconds, even with all 200 fields on one pump that waters early. The script that fills every quota, slow/largest.py, is run by hand.
+**Watering early (9, 10).** It's proved that only a pump which waters early has early runs, and only on a day when its due fields have had all that they can use. That they do no harm is checked on every call: the request fails if any field would end a day further below its refill point than with no early runs. It's only tested that this never happens, that the plan it compares with is the one for `water_early` off, and that the right early runs are chosen.
+
+**Privacy (6).** It's proved that a farm's saved pumps, fields, records and weather can be opened only in the name of the signed-in member, or by the store for its indexes. That doesn't cover the names and dates that they're filed under. It's only tested that no reply to anyone else, even the admin, depends on any of those, and how long a reply takes isn't compared.
+
+**Changes (6, 14).** Nothing is proved about who may change what. Instead, every change is checked before it's saved: only agronomists change the tables, a grower changes only their own farm and keeps within the quotas, and a delete neither removes something that's still in use nor gives a pump today's time back. It's only tested that a delete with a stray parameter deletes nothing.
+
+The tests compare every amount, verdict and run with a separate, plain version of the rules, on generated farms of up to 130 days and after generated requests. Others cover crashes, disk faults and requests that race. Farms at the quotas are tested too, and their reports take up to a few seconds. The script that fills every quota, slow/largest.py, is run by hand.
